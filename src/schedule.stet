@@ -1,0 +1,95 @@
+// The payments that a request asks for, and how they divide among contract years.
+import time { Date }
+import ./money { Dollars, Money }
+import ./years { contract_year }
+
+pub type PaymentCount = Int where it >= 1
+
+pub table Interval | months: Int | word: Str {
+  month            | 1           | "month"
+  quarter          | 3           | "quarter"
+  half_year        | 6           | "half year"
+  year             | 12          | "year"
+}
+
+// `amount` is the total of all the payments. A single withdrawal is a series of one.
+pub data Schedule { amount: Money, count: PaymentCount, interval: Interval, starts_on: Date }
+  where fits_calendar(starts_on, count, interval)
+
+// Whether the last payment is due by the end of the year 9999, where dates end.
+pub fn fits_calendar(starts_on: Date, count: PaymentCount, interval: Interval) -> Bool {
+  count - 1 <= (120_000 - starts_on.year * 12 - starts_on.month) / interval.months
+}
+
+pub data Payment { due_on: Date, amount: Money }
+
+// Divides the amount evenly. The earliest payments get any odd cents.
+pub fn Schedule.payments(self) -> List<Payment> {
+  claim result.size == @count
+  claim result.sum(payment => payment.amount) == @amount
+
+  even_cents = @amount.units / @count
+  odd_cents = @amount.units % @count
+  var payments = List<Payment>()
+  for index in 0..@count {
+    invariant payments.sum(payment => payment.amount).units
+      == even_cents * index + min(index, odd_cents)
+
+    // Counting from the first date lets a series on the 31st return to it after a short month.
+    due_on =
+      @starts_on.plus_months(index * @interval.months) else panic("a schedule fits the calendar")
+    amount = Dollars.units(even_cents + if index < odd_cents { 1 } else { 0 })
+    payments.push(Payment { due_on, amount })
+  }
+
+  payments
+}
+
+// The payments of one request that fall in one contract year.
+pub data Share { year: Int, first_on: Date, last_on: Date, count: Int, amount: Money }
+
+// Splits the schedule at each anniversary of the issue date.
+pub fn Schedule.shares(self, issued: Date) -> List<Share> {
+  claim result.sum(share => share.amount) == @amount
+
+  group_by_year(@payments(), issued)
+}
+
+fn group_by_year(payments: [Payment], issued: Date) -> List<Share> {
+  claim result.sum(share => share.amount) == payments.sum(payment => payment.amount)
+
+  // Each year's share is exactly the payments that fall in that year.
+  claim every year: Int { shared_to(result, year) == due_in(payments, issued, year) }
+
+  var shares = List<Share>()
+  for at, Payment { due_on, amount } in payments {
+    invariant shares.sum(share => share.amount) == payments[..at].sum(payment => payment.amount)
+    invariant every year: Int {
+      shared_to(shares, year) == due_in(payments[..at], issued, year)
+    }
+
+    year = contract_year(issued, due_on)
+    if shares.last() is some(last) and last.year == year {
+      shares[shares.size - 1] = Share {
+        ..last,
+        last_on: due_on,
+        count: last.count + 1,
+        amount: last.amount + amount,
+      }
+    } else {
+      shares.push(Share { year, first_on: due_on, last_on: due_on, count: 1, amount })
+    }
+  }
+
+  shares
+}
+
+spec fn shared_to(shares: [Share], year: Int) -> Int {
+  shares.sum(share => if share.year == year { share.amount.units } else { 0 })
+}
+
+spec fn due_in(payments: [Payment], issued: Date, year: Int) -> Int {
+  payments.sum(payment => {
+    if contract_year(issued, payment.due_on) == year { payment.amount.units } else { 0 }
+  })
+}
