@@ -1,0 +1,113 @@
+// The contract register, and the free allowance that it gives each contract year.
+import csv
+import time { Date }
+import ./money { Dollars, Money }
+
+pub type Percent = Decimal(4) where 0 <= it <= 100
+type ContractYear = Int where it >= 1
+
+// The contracts, by their numbers in capitals.
+pub type Register = Map<Text, Contract>
+
+pub data Contract {
+  owner_email: Text,  // in lower case
+  issued: Date,
+  years: Map<Int, Terms>,
+}
+
+// What the register says about one contract year.
+pub data Terms { value: Money, free_percent: Percent, taken_elsewhere: Money }
+
+pub data Allowance {
+  amount: Money,
+  taken_elsewhere: Money,
+  estimated_from: Int?,  // the year whose terms stand in, if this year has none yet
+}
+
+// What mailed requests may take free in the year.
+pub fn Allowance.available(self) -> Money { max(@amount - @taken_elsewhere, 0) }
+
+fn Terms.allowance(self) -> Money {
+  // It's the percentage of the value, rounded down to a cent.
+  claim result.units == @value.units * @free_percent.units / 1_000_000
+
+  @value.mul_div(@free_percent.units, 1_000_000, :down) else never
+}
+
+// Returns none if the register has no terms for this year or an earlier one.
+pub fn Contract.allowance(self, year: Int) -> Allowance? {
+  claim if @years.get(year) is some(terms) {
+    result is some(allowance)
+      and allowance.amount == terms.allowance()
+      and allowance.taken_elsewhere == terms.taken_elsewhere
+  }
+
+  if @years.get(year) is some(terms) {
+    return Allowance {
+      amount: terms.allowance(),
+      taken_elsewhere: terms.taken_elsewhere,
+      estimated_from: none,
+    }
+  }
+
+  latest = try @years.keys().filter(known => known < year).max()
+  Allowance { amount: @years[latest].allowance(), taken_elsewhere: 0, estimated_from: latest }
+}
+
+data Row {
+  contract: Text,
+  owner_email: Text,
+  issue_date: Date,
+  year: ContractYear,
+  value: Money,
+  free_percent: Percent,
+  free_taken_elsewhere: Money?,
+}
+
+Row is csv.Csv
+
+pub table Problem | message: LogLine {
+  no_number       | "the contract number is blank"
+  conflict        | "the owner_email or issue_date differs from this contract's earlier rows"
+  repeated_year   | "this contract already has a row for that year"
+}
+
+pub data BadRow { line: Int, problem: Problem }
+
+BadRow is Shown {
+  fn text(self) -> LogLine { "line {@line}: {@problem.message}" }
+}
+
+// Reads CSV that has a row for each contract year whose value is known.
+pub fn parse(text: Str) -> Register {
+  var register = Map<Text, Contract>(), reader = csv.named_reader(text, ',')
+  reader.rename_columns(name => name.trim().lower_ascii())
+  while reader.next() {
+    row = reader.decode<Row>(csv.RecordOptions { trim_cells: true })
+    add_row(edit register, row) catch problem { fail BadRow { line: reader.line, problem } }
+  }
+
+  register
+}
+
+fn add_row(edit register: Register, row: Row) {
+  if row.contract.is_empty() { fail Problem.no_number }
+  owner_email = row.owner_email.lower_ascii()
+  edit contract = register.get_or_insert(row.contract.upper_ascii(), Contract {
+    owner_email,
+    issued: row.issue_date,
+    years: Map(),
+  })
+
+  if contract.owner_email != owner_email or contract.issued != row.issue_date {
+    fail Problem.conflict
+  }
+
+  if contract.years.has(row.year) { fail Problem.repeated_year }
+
+  contract.years[row.year] = Terms {
+    value: row.value,
+    free_percent: row.free_percent,
+    taken_elsewhere: row.free_taken_elsewhere else 0,
+  }
+}
