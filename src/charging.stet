@@ -30,9 +30,55 @@ type Used = Map<(Text, Int), Money>
 pub fn charge_all(register: Register, take requests: List<Request>) -> List<Entry> {
   require requests.all(request => register.has(request.contract))
 
+  // Every request is charged once, in receipt order.
+  claim if succeeds {
+    is_permutation(result.map(entry => entry.request), old requests)
+  }
+
+  claim if succeeds {
+    every i in 1..result.size {
+      result[i - 1].request.received_at <= result[i].request.received_at
+    }
+  }
+
+  claim if succeeds {
+    every entry in result { adds_up(entry) }
+  }
+
+  // The parts are the request's own shares, so each draws on the year that its payments fall in.
+  claim if succeeds {
+    every entry in result {
+      entry.parts.map(part => part.share)
+        == entry.request.schedule.shares(register[entry.request.contract].issued)
+    }
+  }
+
+  // No year gives more than its own allowance, whatever other years left unused.
+  claim if succeeds {
+    every number, contract in register {
+      every year: Int {
+        total_free(result, number, year) <= available(contract, year)
+      }
+    }
+  }
+
+  // The first n requests get all that they ask for, up to the allowance, whatever comes after them.
+  claim if succeeds {
+    every n in 0..=result.size { is_fair(register, result[..n]) }
+  }
+
   requests.sort_by_int(request => request.received_at.micros())
   var entries = List<Entry>(), used = Map<(Text, Int), Money>()
-  for request in requests {
+  for at, request in requests {
+    invariant entries.map(entry => entry.request) == requests[..at]
+    invariant every entry in entries { adds_up(entry) }
+    invariant every n in 0..=entries.size { is_fair(register, entries[..n]) }
+    invariant every number: Text {
+      every year: Int {
+        given(used, number, year) == total_free(entries, number, year)
+      }
+    }
+
     entries.push(charge(request, register[request.contract], edit used))
   }
 
@@ -40,16 +86,110 @@ pub fn charge_all(register: Register, take requests: List<Request>) -> List<Entr
 }
 
 fn charge(request: Request, contract: Contract, edit used: Used) -> Entry {
+  proved require every year: Int {
+    given(used, request.contract, year) <= available(contract, year)
+  }
+
+  claim if succeeds { result.request == request and adds_up(result) }
+  claim if succeeds {
+    result.parts.map(part => part.share) == request.schedule.shares(contract.issued)
+  }
+
+  claim if succeeds {
+    every year: Int {
+      free_in(result.parts, year) == min(
+        asked_in(result.parts, year),
+        available(contract, year) - given(old used, request.contract, year),
+      )
+    }
+  }
+
+  claim if succeeds {
+    every number: Text {
+      every year: Int {
+        given(used, number, year)
+          == given(old used, number, year)
+            + if number == request.contract { free_in(result.parts, year) } else { 0 }
+      }
+    }
+  }
+
   var parts = List<Part>()
-  for share in request.schedule.shares(contract.issued) {
+  shares = request.schedule.shares(contract.issued)
+  for at, share in shares {
+    invariant parts.map(part => part.share) == shares[..at]
+    invariant parts.sum(part => part.free) + parts.sum(part => part.charged)
+      == shares[..at].sum(each => each.amount)
+    invariant every year: Int {
+      free_in(parts, year) == min(
+        asked_in(parts, year),
+        available(contract, year) - given(old used, request.contract, year),
+      )
+    }
+
+    invariant every number: Text {
+      every year: Int {
+        given(used, number, year)
+          == given(old used, number, year)
+            + if number == request.contract { free_in(parts, year) } else { 0 }
+      }
+    }
+
     allowance = contract.allowance(share.year)
       else fail NoValue { contract: request.contract, year: share.year }
-    edit given = used.get_or_insert((request.contract, share.year), 0)
-    left = allowance.available() - given
+    edit so_far = used.get_or_insert((request.contract, share.year), 0)
+    left = allowance.available() - so_far
     free = min(share.amount, left)
-    given += free
+    so_far += free
     parts.push(Part { share, allowance, left, free, charged: share.amount - free })
   }
 
   Entry { request, parts }
+}
+
+// The terms that the claims use. Their amounts are in cents.
+
+spec fn adds_up(entry: Entry) -> Bool {
+  entry.parts.sum(part => part.free) + entry.parts.sum(part => part.charged)
+    == entry.request.schedule.amount
+}
+
+spec fn is_fair(register: Register, entries: [Entry]) -> Bool {
+  every number, contract in register {
+    every year: Int {
+      total_free(entries, number, year)
+        == min(total_asked(entries, number, year), available(contract, year))
+    }
+  }
+}
+
+spec fn available(contract: Contract, year: Int) -> Int {
+  allowance = contract.allowance(year) else return 0
+  max(allowance.amount.units - allowance.taken_elsewhere.units, 0)
+}
+
+spec fn given(used: Used, number: Text, year: Int) -> Int { used.get((number, year))?.units else 0 }
+
+spec fn free_in(parts: [Part], year: Int) -> Int {
+  parts.sum(part => if part.share.year == year { part.free.units } else { 0 })
+}
+
+spec fn asked_in(parts: [Part], year: Int) -> Int {
+  parts.sum(part => if part.share.year == year { part.share.amount.units } else { 0 })
+}
+
+spec fn total_free(entries: [Entry], number: Text, year: Int) -> Int {
+  entries.sum(entry => if entry.request.contract == number {
+    free_in(entry.parts, year)
+  } else {
+    0
+  })
+}
+
+spec fn total_asked(entries: [Entry], number: Text, year: Int) -> Int {
+  entries.sum(entry => if entry.request.contract == number {
+    asked_in(entry.parts, year)
+  } else {
+    0
+  })
 }
