@@ -1,0 +1,117 @@
+// The request form: lines such as "Amount: $500.00" in the text of an owner's message.
+import time { Date }
+import unicode
+import ./money { Money }
+import ./refusal { Refusal }
+import ./schedule { Interval, PaymentCount }
+
+pub data Form {
+  contract: Text,  // in capitals
+  amount: Money,
+  count: PaymentCount = 1,
+  interval: Interval = :month,
+  starts_on: Date? = none,
+}
+
+table Field | label: Str      | expected: Str {
+  contract  | "Contract"      | "a contract number"
+  amount    | "Amount"        | "dollars and cents above zero, such as $1,500.00"
+  payments  | "Payments"      | "a whole number above zero"
+  interval  | "Every"         | "month, quarter, half year or year"
+  start     | "First payment" | "a date such as 2027-03-01"
+}
+
+fn Field.missing(self) -> Refusal { :missing_line(@label) }
+fn Field.bad(self) -> Refusal { :bad_line(@label, @expected) }
+
+pub fn parse(text: Str) -> Form {
+  values = field_values(own_lines(text))
+  if not values.has(:contract) and not values.has(:amount) { fail Refusal.no_form }
+
+  contract = values.get(:contract) else fail Field.contract.missing()
+  if contract.is_empty() { fail Field.contract.bad() }
+  amount =
+    money.parse(values.get(:amount) else fail Field.amount.missing()) else fail Field.amount.bad()
+  if amount == 0 { fail Field.amount.bad() }
+  var form = Form { contract: contract.upper_ascii(), amount }
+
+  if values.get(:payments) is some(digits) {
+    form.count = parse_count(digits) else fail Field.payments.bad()
+  } else if values.has(:interval) {
+    fail Field.payments.missing()
+  }
+
+  if values.get(:interval) is some(word) {
+    form.interval = Interval.all.first_where(interval => word.equals_no_case_ascii(interval.word))
+      else fail Field.interval.bad()
+  } else if form.count > 1 {
+    fail Field.interval.missing()
+  }
+
+  if values.get(:start) is some(date) {
+    form.starts_on = Date.parse(date) else fail Field.start.bad()
+  }
+
+  form
+}
+
+fn parse_count(digits: Str) -> PaymentCount? { PaymentCount.of(try digits.parse_digits(10)) }
+
+// Returns the trimmed lines that come before any earlier mail that's quoted. Otherwise a reply such
+// as "Has this been paid?" would be charged as a new request.
+fn own_lines(text: Str) -> List<Str> {
+  var lines = text.lines().map(line => unicode.trim(line))
+  for at in 0..lines.size {
+    if starts_quoted_mail(lines[at..]) {
+      lines.truncate(at)
+      break
+    }
+  }
+
+  lines
+}
+
+fn starts_quoted_mail(lines: [Str]) -> Bool {
+  line = lines[0].lower_ascii()
+  if line.ends_with(" wrote:") or line == "wrote:" { return true }
+  if line.starts_with("--") and (line.contains("original message") or line.contains("forwarded")) {
+    return true
+  }
+
+  next = (lines.get(1) else return false).lower_ascii()
+  line.starts_with("from:")
+    and ["sent:", "date:", "to:", "subject:"].any(name => next.starts_with(name))
+}
+
+// A line with an unknown label is refused if it's in a paragraph with the form's lines, since it
+// may be one of them misspelled. Elsewhere, as in a signature, it's ignored.
+fn field_values(lines: [Str]) -> Map<Field, Text> {
+  var values = Map<Field, Text>()
+  for paragraph in lines.split_where(line => line.is_empty()) {
+    labeled = paragraph.filter_map(line => split_label(line))
+    if not labeled.any(((label, _)) => field_called(label) is not none) { continue }
+    for (label, value) in labeled {
+      if field_called(label) is some(field) {
+        if values.has(field) { fail Refusal.repeated_line(field.label) }
+        values[field] = value
+      } else if value.bytes.any(byte => byte.is_letter() or byte.is_digit()) {
+        fail Refusal.unknown_line(label)
+      }
+    }
+  }
+
+  values
+}
+
+// A label is one to three plain words before a colon, so a line that's quoted with > has none.
+fn split_label(line: Str) -> (Str, Str)? {
+  (before, after) = line.cut(':')
+  label = unicode.trim(before)
+  is_plain = label.bytes.all(byte => byte.is_letter() or byte is ' ' | '-' | '_')
+  if not is_plain or not 1 <= label.words().count() <= 3 { return none }
+  (label, unicode.trim(try after))
+}
+
+fn field_called(label: Str) -> Field? {
+  Field.all.first_where(field => label.equals_no_case_ascii(field.label))
+}

@@ -1,0 +1,66 @@
+import ./samples { day }
+
+const single = "Contract: A-1\nAmount: 500\n"
+
+test "a single withdrawal needs only a contract and an amount" {
+  expect parse(
+    "Dear desk,\r\nMy request:\r\n  CONTRACT : a-1\r\namount:\u{a0}$500\r\nThanks :)\r\n"
+  ) == Form { contract: "A-1", amount: 500 }
+}
+
+test "a series says how many payments, how often and from when" {
+  expect parse("{single}Payments: 4\nEvery: Half year\n\nFirst payment: 2027-02-01") == Form {
+    contract: "A-1",
+    amount: 500,
+    count: 4,
+    interval: :half_year,
+    starts_on: day("2027-02-01"),
+  }
+}
+
+test "a form that's incomplete or unclear is refused" {
+  (text, reason) = each(
+    ("Hello", "It has no Contract or Amount line outside quoted mail."),
+    ("Amount: 5", "The Contract line is missing."),
+    ("Contract: A-1", "The Amount line is missing."),
+    ("{single}Payments: 2", "The Every line is missing."),
+    ("{single}Every: month", "The Payments line is missing."),
+    ("{single}\nAmount: 600", "It has more than one Amount line."),
+    ("{single}Frist payment: 2027-06-01", "The form has no line called Frist payment."),
+  )
+  _ = parse(text) catch refusal {
+    expect refusal.reason() == reason
+    return
+  }
+
+  expect false
+}
+
+test "a value that can't be read is refused" {
+  (text, field) = each(
+    ("Contract:\nAmount: 5", Field.contract),
+    ("Contract: A-1\nAmount: 0.00", Field.amount),
+    ("Contract: A-1\nAmount: 500 each", Field.amount),
+    ("{single}Payments: 0", Field.payments),
+    ("{single}Payments: 99999999999999999999", Field.payments),
+    ("{single}Payments: 2\nEvery: fortnight", Field.interval),
+    ("{single}First payment: 02/03/2027", Field.start),
+  )
+  expect parse(text) fails :bad_line(label, _) and label == field.label
+}
+
+test "a signature's labels are ignored" {
+  expect parse("{single}\nAnn\nPhone: 555 0100") == Form { contract: "A-1", amount: 500 }
+}
+
+test "quoted mail isn't a request" {
+  quoted = each(
+    "> Contract: A-1\n> Amount: 500",
+    "On Monday, Ann <ann@example.com> wrote:\n\n{single}",
+    "-----Original Message-----\n\n{single}",
+    "---------- Forwarded message ---------\n\n{single}",
+    "From: Ann\nSent: Monday\n\n{single}",
+  )
+  expect parse("Has this been paid?\n\n{quoted}") fails :no_form
+  expect parse("Contract: B-2\nAmount: 7\n\n{quoted}") == Form { contract: "B-2", amount: 7 }
+}

@@ -1,0 +1,18 @@
+// Why a message wasn't charged.
+
+pub type Refusal =
+  | no_form
+  | missing_line(label: Text)
+  | repeated_line(label: Text)
+  | unknown_line(label: Text)
+  | bad_line(label: Text, expected: Text)
+
+pub fn Refusal.reason(self) -> Text {
+  match self {
+    :no_form => "It has no Contract or Amount line outside quoted mail."
+    :missing_line(label) => "The {label} line is missing."
+    :repeated_line(label) => "It has more than one {label} line."
+    :unknown_line(label) => "The form has no line called {label}."
+    :bad_line(label, expected) => "The {label} line must be {expected}."
+  }
+}
