@@ -8,3 +8,18 @@ pub fn register_csv(rows: [Str]) -> Text {
   for row in rows { text.add("{row}\n") }
   text
 }
+
+// One message of an mbox file. `received` is a time in UTC, such as "4 Jan 2027 09:00".
+pub fn mail(id: Str, received: Str, body: Str, from: Str = "Ann <ann@example.com>") -> Text {
+  """
+    From - Fri Jan  8 17:00:00 2027
+    Received: from mail.example.com by desk.example; {received} +0000
+    Message-ID: <{id}@example.com>
+    From: {from}
+    Subject: Withdrawal
+
+    {body}
+
+
+    """
+}

@@ -1,0 +1,83 @@
+import time
+import ./samples { mail }
+
+const body = "Contract: A-1\nAmount: 500\n"
+const from_ann = "From: ann@example.com\n"
+
+fn read_text(file: [u8]) -> Mailbox {
+  var chunk: List<u8>? = copy file
+  read(() => chunk.take())
+}
+
+fn read_message(message: Str) -> Mailbox { read_text("From - Fri Jan  8 17:00:00 2027\n{message}") }
+
+fn received(headers: Str) -> Text {
+  time.format(read_message("{headers}{from_ann}\n{body}").letters[0].received_at)
+}
+
+test "every message is kept, with its place in the file" {
+  file = mail("a", "4 Jan 2027 09:00", "Hello")
+    + mail("b", "4 Jan 2027 08:00", body, from: "Ann <ANN@example.com>")
+  mailbox = read_text(file.replace("\n", each("\n", "\r\n")))
+  expect mailbox.refused.map(refused => (refused.heading.position, refused.refusal))
+    == [(1, :no_form)]
+  expect mailbox.letters == [
+    Letter {
+      heading: Heading { position: 2, from: "Ann <ANN@example.com>", subject: "Withdrawal" },
+      message_id: "b@example.com",
+      received_at: time.parse("2027-01-04T08:00:00Z") else panic("that's a time"),
+      sender: "ann@example.com",
+      form: Form { contract: "A-1", amount: 500 },
+    },
+  ]
+}
+
+expect read_text("") == Mailbox {}
+expect read_text("contract,value\n") fails mbox.FormatError {}
+
+test "the received time is the desk's, and never the sender's" {
+  forged = "Received: by sender; 1 Jan 2027 00:00 +0000\n"
+  dated = "Date: Fri, 1 Jan 2027 00:00:00 +0000\n"
+  stamp = "Received: from a (b; c)\n\tby desk;\n\tMon, 4 Jan 2027 09:00:00 -0500 (EST)\n"
+  expect received("{stamp}{forged}{dated}") == "2027-01-04T14:00:00.000Z"
+  expect received("Received: by desk\n{forged}{dated}") == "2027-01-08T17:00:00.000Z"
+  expect received(dated) == "2027-01-08T17:00:00.000Z"
+  expect read_text("From - \n{dated}{from_ann}\n{body}").refused[0].refusal == :no_received_date
+}
+
+test "the form is found in encoded and multipart mail" {
+  content = each(
+    "Content-Transfer-Encoding: base64\n\nQ29udHJhY3Q6IEEtMQpBbW91bnQ6IDUwMAo=\n",
+    "Content-Transfer-Encoding: quoted-printable\n\nContract: A-1\nAmount:=205=\n00\n\nRen=E9e\n",
+    "Content-Type: multipart/alternative; boundary=x\n\n--x\n\n{body}--x\nContent-Type: text/html\n\n{body}--x--\n",
+  )
+  expect read_message("{from_ann}{content}").letters[0].form
+    == Form { contract: "A-1", amount: 500 }
+}
+
+test "mail that can't be trusted to mean one thing is refused" {
+  (message, refusal) = each(
+    ("Subject: Hi\n\n{body}", Refusal.unclear_sender),
+    ("From: ann@example.com, bob@example.com\n\n{body}", Refusal.unclear_sender),
+    ("{from_ann}From: bob@example.com\n\n{body}", Refusal.unclear_sender),
+    ("{from_ann}Content-Type: text/html\n\n{body}", Refusal.no_plain_text),
+    ("{from_ann}Content-Type: multipart/mixed; boundary=x\n\n--x\n\n{body}", Refusal.damaged),
+    ("{from_ann}Content-Transfer-Encoding: base64\n\nQ29ud*HJhY\n", Refusal.damaged),
+    ("{from_ann}\nContract: A-1\nAmount: 50", Refusal.damaged),
+  )
+  expect read_message(message).refused.map(refused => refused.refusal) == [refusal]
+}
+
+test "a sender's Content-Length can't swallow the next message" {
+  next = mail("b", "4 Jan 2027 09:00", body)
+  length = each(0..4) + next.size
+  expect read_message("{from_ann}Content-Length: {length}\n\nHi\n\n{next}").letters.size == 1
+}
+
+test "a damaged mailbox doesn't crash the reader" (position: u16, new_byte: u8?) {
+  var file = copy mail("a", "4 Jan 2027 09:00", "{body}Payments: 2\nEvery: year").bytes
+  index = Int(position) % file.size
+  if new_byte is some(byte) { file[index] = byte } else { file.truncate(index) }
+  mailbox = read_text(file) catch mbox.FormatError(_) { return }
+  expect file.is_empty() or mailbox.letters.size + mailbox.refused.size == 1
+}
