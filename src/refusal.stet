@@ -10,6 +10,13 @@ pub type Refusal =
   | repeated_line(label: Text)
   | unknown_line(label: Text)
   | bad_line(label: Text, expected: Text)
+  | unknown_contract(number: Text)
+  | not_owner(number: Text)
+  | before_issue
+  | backdated
+  | past_calendar
+  | under_a_cent
+  | no_value(year: Int)
 
 pub fn Refusal.reason(self) -> Text {
   match self {
@@ -22,5 +29,12 @@ pub fn Refusal.reason(self) -> Text {
     :repeated_line(label) => "It has more than one {label} line."
     :unknown_line(label) => "The form has no line called {label}."
     :bad_line(label, expected) => "The {label} line must be {expected}."
+    :unknown_contract(number) => "Contract {number} isn't in the register."
+    :not_owner(number) => "The sender isn't the registered owner of contract {number}."
+    :before_issue => "It was received before the contract was issued."
+    :backdated => "Its first payment is dated before the day it was received."
+    :past_calendar => "Its payments run past the year 9999."
+    :under_a_cent => "Its payments would be less than a cent each."
+    :no_value(year) => "The register has no value for contract year {year} or an earlier one."
   }
 }

@@ -1,0 +1,57 @@
+import time
+import ./form { Form }
+import ./mailbox { Heading }
+import ./register as registers
+import ./samples { day, register_csv }
+
+fn accept_from_ann(
+  form: Form,
+  at: Str = "2027-03-15T02:00:00Z",
+  zone_rule: Str = "UTC0",
+) -> Request {
+  register = registers.parse(register_csv([
+    "A-1,ann@example.com,2024-03-15,3,10000,10,",
+    "B-2,bob@example.com,2024-03-15,3,10000,10,",
+  ])) catch e {
+    panic("{e}")
+  }
+
+  letter = Letter {
+    heading: Heading { position: 1, from: "Ann", subject: "" },
+    message_id: none,
+    received_at: time.parse(at) else panic("that's a time"),
+    sender: "ann@example.com",
+    form,
+  }
+
+  accept(letter, register, zone.parse_posix(zone_rule) else panic("that's a zone"))
+}
+
+const plain = Form { contract: "A-1", amount: 5 }
+
+test "a request without a date is paid on the day that the desk received it" {
+  expect accept_from_ann(plain).schedule.starts_on == day("2027-03-15")
+  expect accept_from_ann(plain, zone_rule: "EST5").schedule.starts_on == day("2027-03-14")
+}
+
+test "a first payment may be on that day or later, but not earlier" {
+  start = day(each("2027-03-15", "9999-12-31"))
+  expect accept_from_ann(Form { ..plain, starts_on: start }).schedule.starts_on == start
+  expect accept_from_ann(Form { ..plain, starts_on: day("2027-03-14") }) fails :backdated
+}
+
+test "only the owner of a registered contract may ask" {
+  expect accept_from_ann(Form { ..plain, contract: "B-2" }) fails :not_owner("B-2")
+  expect accept_from_ann(Form { ..plain, contract: "C-3" }) fails :unknown_contract("C-3")
+}
+
+test "a request from before the register's years is refused" {
+  expect accept_from_ann(plain, "2024-03-14T12:00:00Z") fails :before_issue
+  expect accept_from_ann(plain, "2026-03-14T12:00:00Z") fails :no_value(2)
+}
+
+test "a series has to be payable" {
+  expect accept_from_ann(Form { ..plain, count: 500 }).schedule.count == 500
+  expect accept_from_ann(Form { ..plain, count: 501 }) fails :under_a_cent
+  expect accept_from_ann(Form { ..plain, count: Int.max_value() }) fails :past_calendar
+}
