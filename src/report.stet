@@ -1,0 +1,62 @@
+// The words of the report that the clerk reads.
+import printf
+import zone { Zone }
+import ./charging { Entry, Part }
+import ./mailbox { Refused }
+import ./money { show }
+import ./schedule { Share }
+
+pub fn charged(label: Str, entry: Entry, desk_zone: Zone) -> Text {
+  request = entry.request
+  received = desk_zone.format("%Y-%m-%d %H:%M:%S", request.received_at)
+  var text =
+    "{label}: contract {safe(request.contract)}, received {received} from {safe(request.sender)}\n"
+  text.add("  {show(request.schedule.amount)} requested: {totals(entry)}\n")
+  if entry.parts.size > 1 {
+    text.add("  Split by contract year. Unused allowance doesn't carry past an anniversary.\n")
+  }
+
+  for part in entry.parts {
+    text.add("  Year {part.share.year}, {payments(part.share)}: ")
+    text.add("{show(part.free)} free, {show(part.charged)} charged\n    {reason(part)}\n")
+  }
+
+  text
+}
+
+fn totals(entry: Entry) -> Text { "{show(entry.free())} free, {show(entry.charged())} charged" }
+
+fn payments(share: Share) -> Text {
+  if share.count == 1 { return "1 payment on {share.first_on}" }
+  "{share.count} payments from {share.first_on} to {share.last_on}"
+}
+
+fn reason(part: Part) -> Text {
+  allowance = "the year's {show(part.allowance.amount)} allowance"
+  var text = if part.charged == 0 {
+    "It fits in the {show(part.left)} that was left of {allowance}."
+  } else if part.free == 0 {
+    "Nothing was left of {allowance}."
+  } else {
+    "Only {show(part.left)} was left of {allowance}."
+  }
+
+  if part.allowance.taken_elsewhere > 0 {
+    text.add(" {show(part.allowance.taken_elsewhere)} had been taken elsewhere.")
+  }
+
+  if part.allowance.estimated_from is some(year) {
+    text.add(" That's an estimate from year {year}.")
+  }
+
+  text
+}
+
+pub fn refused(message: Refused) -> Text {
+  heading = message.heading
+  "REFUSED: message {heading.position} from {safe(heading.from)}, \"{safe(heading.subject)}\"\n"
+    + "  {safe(message.refusal.reason())}\n"
+}
+
+// Keeps a sender's words from adding lines to the report, or from controlling the terminal.
+fn safe(text: Str) -> Text { printf.replace_control_chars(text) }
