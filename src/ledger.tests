@@ -1,0 +1,59 @@
+import ./charging { NoValue }
+import ./money { Money }
+import ./register as registers
+import ./samples { day, register_csv }
+import ./schedule { Schedule }
+
+const year_3 = "A-1,ann@example.com,2024-03-15,3,10000,10,"
+const year_4 = "A-1,ann@example.com,2024-03-15,4,5000,10,"
+
+fn register_of(rows: [Str]) -> Register {
+  registers.parse(register_csv(rows)) catch e { panic("{e}") }
+}
+
+fn asks(received: Str, amount: Money, start: Str) -> Request {
+  Request {
+    message_id: none,
+    received_at: day(received).start_of_day(),
+    sender: "ann@example.com",
+    contract: "A-1",
+    schedule: Schedule { amount, count: 1, interval: :month, starts_on: day(start) },
+  }
+}
+
+fn ledger_with(request: Request) -> Ledger {
+  Ledger { entries: [] }.with_requests(register_of([year_3]), [request])
+}
+
+fn Ledger.free_amounts(self) -> List<Text> { @entries.map(entry => "{entry.free()}") }
+
+test "a later week gets only what the earlier ones left" {
+  ledger = ledger_with(asks("2027-01-04", 800, "2027-01-04")).with_requests(register_of([year_3]), [
+    asks(each("2027-01-04", "2027-01-11"), 700, "2027-01-11"),
+  ])
+  expect ledger.free_amounts() == ["800.00", "200.00"]
+}
+
+test "a request that turns up late takes its place in receipt order" {
+  ledger = ledger_with(asks("2027-01-04", 800, "2027-01-04"))
+    .with_requests(register_of([year_3]), [asks("2027-01-03", 700, "2027-01-11")])
+  expect ledger.free_amounts() == ["700.00", "300.00"]
+}
+
+test "a year's real value replaces the estimate" {
+  ledger = ledger_with(asks("2027-01-04", 800, "2027-04-01"))
+  expect ledger.free_amounts() == ["800.00"]
+  expect ledger.with_requests(register_of([year_3, year_4]), []).free_amounts() == ["500.00"]
+}
+
+test "a contract may leave the register, but a year that was charged may not" {
+  ledger = ledger_with(asks("2027-01-04", 800, "2027-01-04"))
+  expect ledger.with_requests(register_of([]), []) == ledger
+  expect ledger.with_requests(register_of([year_4]), []) fails NoValue { contract: "A-1", year: 3 }
+}
+
+test "a saved ledger reads back" (ledger: Ledger) { expect Ledger.parse(ledger.encode()) == ledger }
+
+test "a damaged ledger isn't taken for an empty one" {
+  expect Ledger.parse(each("", "\{}", "\{\"entries\":[")) fails _
+}
