@@ -14,4 +14,4 @@ NEW: contract A-1001, received 2027-01-06 11:30:00 from ann@example.com
 REFUSED: message 3 from Eve Ray <eve@example.com>, "For my father"
   The sender isn't the registered owner of contract B-2002.
 
-2 new, 1 refused
+2 new, 0 revised, 0 already reported, 1 refused

@@ -1,8 +1,11 @@
-// withdrawals REGISTER MAILBOX
+// withdrawals REGISTER MAILBOX --ledger FILE [--first-run]
 import cli
+import file_changes
 import io
 import system
 import zone
+import ./charging { NoValue }
+import ./ledger { Ledger }
 import ./mailbox { Mailbox }
 import ./register { Register }
 import ./week
@@ -11,9 +14,13 @@ import ./week
 data Options {
   register: cli.File,  // the contract register, as CSV
   mailbox: cli.File,   // the desk's exported mail, as mbox
+  ledger: cli.File,    // where the requests of earlier weeks are kept
+  first_run: Bool,     // start a new ledger
 }
 
-Options is cli.Cli { register as "REGISTER", mailbox as "MAILBOX" }
+Options is cli.Cli {
+  register as "REGISTER", mailbox as "MAILBOX", ledger as "--ledger FILE"
+}
 
 // The ways that a run can fail. Each one holds the message for the user.
 type Failure = bad_input(Text) | write_failed(Text)
@@ -33,13 +40,43 @@ fn read_mailbox(path: Path) -> Mailbox {
   }
 }
 
+// A mistyped name mustn't start an empty ledger, which would give every allowance out again.
+fn parse_ledger(saved: [u8]?, is_first_run: Bool) -> Ledger {
+  bytes = saved else {
+    if is_first_run { return Ledger { entries: [] } }
+    fail Failure.bad_input("there's no such ledger. To start a new one, add --first-run")
+  }
+
+  if is_first_run {
+    fail Failure.bad_input("the ledger already exists, so leave out --first-run")
+  }
+
+  Ledger.parse(bytes) catch e { fail Failure.bad_input("can't read the ledger: {e}") }
+}
+
 // Returns whether every message was accepted.
 fn run(options: Options) -> Bool {
   desk_zone = zone.local(system.time_zone()) catch e { fail Failure.bad_input("{e}") }
   contracts = read_register(options.register.path())
-  outcome = week.process(contracts, read_mailbox(options.mailbox.path()), desk_zone)
+  mail = read_mailbox(options.mailbox.path())
+  saved = file_changes.snapshot(options.ledger.path()) catch e {
+    fail Failure.bad_input("can't read the ledger: {e}")
+  }
+
+  earlier = parse_ledger(saved.bytes, options.first_run)
+  outcome = week.process(contracts, earlier, mail, desk_zone) catch NoValue { contract, year } {
+    fail Failure.bad_input(
+      "the ledger has a request for year {year} of contract {contract}, but the register has no value for it"
+    )
+  }
+
+  // The report comes first, so that a request is never recorded without having been reported.
   io.write_stdout(outcome.report(desk_zone)) catch e {
-    fail Failure.write_failed("the report is incomplete: {e}")
+    fail Failure.write_failed("the report is incomplete, so the ledger wasn't changed: {e}")
+  }
+
+  saved.replace_if_unchanged(options.ledger.path(), outcome.ledger.encode()) catch e {
+    fail Failure.write_failed("can't save the ledger, so run again before you use this report: {e}")
   }
 
   outcome.refused.is_empty()

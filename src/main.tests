@@ -1,13 +1,18 @@
 // These tests run the real main on a simulated machine.
-import server/scenarios { CommandResult, run_command, start_command, write_file }
+import server/scenarios { CommandResult, read_file, run_command, start_command, write_file }
 import ./samples { mail, register_csv }
 
 const example_register: [u8] = embed "../example/register.csv"
 const example_mailbox: [u8] = embed "../example/week.mbox"
 const example_report: [u8] = embed "../example/report.txt"
+const empty_ledger = `{"entries":[]}`
 
 fn with_tool(scene: fn()) {
-  files: List<(Str, [u8])> = [("register", example_register), ("mail", example_mailbox)]
+  files: List<(Str, [u8])> = [
+    ("register", example_register),
+    ("mail", example_mailbox),
+    ("ledger", empty_ledger.bytes),
+  ]
   scenarios.run(main, autostart: false, files: files, scene)
 }
 
@@ -17,7 +22,7 @@ fn complaint(exit_code: u8, message: Str) -> CommandResult {
 
 test "the example in README.md" with scenarios {
   with_tool(() => {
-    expect run_command("register mail")
+    expect run_command("register mail --ledger new --first-run")
       == CommandResult { exit_code: 1, stdout: example_report.utf8_lossy() }
   })
 }
@@ -25,35 +30,143 @@ test "the example in README.md" with scenarios {
 test "an empty mailbox is a quiet week" with scenarios {
   with_tool(() => {
     write_file("mail", "")
-    expect run_command("register mail") == CommandResult { stdout: "0 new, 0 refused\n" }
+    expect run_command("register mail --ledger ledger")
+      == CommandResult { stdout: "0 new, 0 revised, 0 already reported, 0 refused\n" }
   })
 }
 
 test "the desk's time zone decides the day of receipt" with scenarios {
   with_tool(() => {
     write_file("mail", mail("a", "15 Mar 2027 02:00", "Contract: A-1001\nAmount: 5"))
-    expect run_command("TZ=EST5 register mail").stdout.contains("Year 3, 1 payment on 2027-03-14")
+    expect run_command("TZ=EST5 register mail --ledger ledger").stdout
+      .contains("Year 3, 1 payment on 2027-03-14")
   })
 }
 
 test "input that can't be read stops the run" with scenarios {
   with_tool(() => {
-    expect run_command("x mail")
+    expect run_command("x mail --ledger ledger")
       == complaint(2, "can't read the register: \"x\": no such file or folder")
-    expect run_command("register register") == complaint(
+    expect run_command("register register --ledger ledger") == complaint(
       2,
       "can't read the mailbox: the file isn't an mbox, because it doesn't begin with a From line that ends in LF or CR LF",
     )
     write_file("register", register_csv([",ann@example.com,2024-03-15,3,1000,10,"]))
-    expect run_command("register mail")
+    expect run_command("register mail --ledger ledger")
       == complaint(2, "can't read the register: line 2: the contract number is blank")
   })
 }
 
 test "a report that nobody reads is a failure" with scenarios {
   with_tool(() => {
-    process = start_command("register mail")
+    process = start_command("register mail --ledger ledger")
     process.close_output()
     expect process.wait_for_exit(1m) == 3
+    expect read_file("ledger") == empty_ledger
+  })
+}
+
+const weekly = "register mail --ledger ledger"
+
+fn summary(result: CommandResult) -> Text { result.stdout.lines().last() else "" }
+
+test "allowance that was used in one week is gone in the next" with scenarios {
+  with_tool(() => {
+    _ = run_command(weekly)
+    write_file("mail", mail("next", "16 Mar 2027 09:00", "Contract: A-1001\nAmount: 1500"))
+    result = run_command(weekly)
+    expect result.exit_code == 0
+    expect result.stdout.contains("$1,500.00 requested: $1,000.00 free, $500.00 charged")
+    expect summary(result) == "1 new, 0 revised, 0 already reported, 0 refused"
+  })
+}
+
+test "an export that's run again charges nothing, even after the owner's address changes"
+    with scenarios {
+  with_tool(() => {
+    _ = run_command(weekly)
+    saved = read_file("ledger")
+    write_file("register", example_register.replace("ann@", each("ann@", "lee@")))
+    result = run_command(weekly)
+    expect result.stdout.starts_with("ALREADY REPORTED: contract A-1001, received 2027-01-04")
+    expect summary(result) == "0 new, 0 revised, 2 already reported, 1 refused"
+    expect read_file("ledger") == saved
+  })
+}
+
+test "a message that was delivered twice is charged once, but a reused ID loses nothing"
+    with scenarios {
+  with_tool(() => {
+    body = "Contract: A-1001\nAmount: 5"
+    write_file(
+      "mail",
+      mail("a", "5 Jan 2027 00:01", body)
+        + mail("a", "4 Jan 2027 23:59", body)
+        + mail("a", "6 Jan 2027 09:00", "{body}0"),
+    )
+    result = run_command(weekly)
+    expect result.stdout.contains("It's a copy of message 2.")
+    expect summary(result) == "2 new, 0 revised, 0 already reported, 1 refused"
+  })
+}
+
+test "messages without an ID are told apart by when they were received" with scenarios {
+  with_tool(() => {
+    body = "Contract: A-1001\nAmount: 5"
+    both = mail("a", "4 Jan 2027 09:00", body) + mail("a", "5 Jan 2027 09:00", body)
+    write_file("mail", both.replace("Message-ID: <a@example.com>\n", each("", "Message-ID: <>\n")))
+    expect summary(run_command(weekly)) == "2 new, 0 revised, 0 already reported, 0 refused"
+    expect summary(run_command(weekly)) == "0 new, 0 revised, 2 already reported, 0 refused"
+  })
+}
+
+test "a lower value at the anniversary revises a series, once" with scenarios {
+  with_tool(() => {
+    _ = run_command(weekly)
+    write_file("mail", "")
+    write_file("register", concat([
+      example_register,
+      "A-1001,ann@example.com,2024-03-15,4,30000,10,\n",
+    ]))
+    expect run_command(weekly) == CommandResult {
+      stdout: """
+        REVISED: contract A-1001, received 2027-01-06 11:30:00 from ann@example.com
+          $6,000.00 requested: $3,500.00 free, $2,500.00 charged
+          Split by contract year. Unused allowance doesn't carry past an anniversary.
+          Year 3, 2 payments from 2027-01-15 to 2027-02-15: $500.00 free, $1,500.00 charged
+            Only $500.00 was left of the year's $5,000.00 allowance.
+          Year 4, 4 payments from 2027-03-15 to 2027-06-15: $3,000.00 free, $1,000.00 charged
+            Only $3,000.00 was left of the year's $3,000.00 allowance.
+          Last reported for year 3: $500.00 free, $1,500.00 charged
+          Last reported for year 4: $4,000.00 free, $0.00 charged
+
+        0 new, 1 revised, 0 already reported, 0 refused
+
+        """,
+    }
+
+    expect summary(run_command(weekly)) == "0 new, 0 revised, 0 already reported, 0 refused"
+  })
+}
+
+test "a ledger is never started or replaced by mistake" with scenarios {
+  with_tool(() => {
+    expect run_command("register mail --ledger legder")
+      == complaint(2, "there's no such ledger. To start a new one, add --first-run")
+    expect run_command("{weekly} --first-run")
+      == complaint(2, "the ledger already exists, so leave out --first-run")
+    expect run_command("register mail --ledger register").exit_code == 2
+    expect read_file("register") == example_register.utf8_lossy()
+  })
+}
+
+test "a register that has lost a charged year stops the run" with scenarios {
+  with_tool(() => {
+    _ = run_command(weekly)
+    write_file("register", register_csv(["A-1001,ann@example.com,2024-03-15,4,30000,10,"]))
+    expect run_command(weekly) == complaint(
+      2,
+      "the ledger has a request for year 3 of contract A-1001, but the register has no value for it",
+    )
   })
 }

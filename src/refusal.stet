@@ -17,6 +17,7 @@ pub type Refusal =
   | past_calendar
   | under_a_cent
   | no_value(year: Int)
+  | duplicate(of: Int)
 
 pub fn Refusal.reason(self) -> Text {
   match self {
@@ -36,5 +37,6 @@ pub fn Refusal.reason(self) -> Text {
     :past_calendar => "Its payments run past the year 9999."
     :under_a_cent => "Its payments would be less than a cent each."
     :no_value(year) => "The register has no value for contract year {year} or an earlier one."
+    :duplicate(position) => "It's a copy of message {position}."
   }
 }

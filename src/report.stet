@@ -3,7 +3,7 @@ import printf
 import zone { Zone }
 import ./charging { Entry, Part }
 import ./mailbox { Refused }
-import ./money { show }
+import ./money { Money, show }
 import ./schedule { Share }
 
 pub fn charged(label: Str, entry: Entry, desk_zone: Zone) -> Text {
@@ -11,20 +11,32 @@ pub fn charged(label: Str, entry: Entry, desk_zone: Zone) -> Text {
   received = desk_zone.format("%Y-%m-%d %H:%M:%S", request.received_at)
   var text =
     "{label}: contract {safe(request.contract)}, received {received} from {safe(request.sender)}\n"
-  text.add("  {show(request.schedule.amount)} requested: {totals(entry)}\n")
+  text.add(
+    "  {show(request.schedule.amount)} requested: {amounts(entry.free(), entry.charged())}\n"
+  )
   if entry.parts.size > 1 {
     text.add("  Split by contract year. Unused allowance doesn't carry past an anniversary.\n")
   }
 
   for part in entry.parts {
     text.add("  Year {part.share.year}, {payments(part.share)}: ")
-    text.add("{show(part.free)} free, {show(part.charged)} charged\n    {reason(part)}\n")
+    text.add("{amounts(part.free, part.charged)}\n    {reason(part)}\n")
   }
 
   text
 }
 
-fn totals(entry: Entry) -> Text { "{show(entry.free())} free, {show(entry.charged())} charged" }
+// How a revised request was charged when it was last reported.
+pub fn previously(entry: Entry) -> Text {
+  var text = ""
+  for part in entry.parts {
+    text.add("  Last reported for year {part.share.year}: {amounts(part.free, part.charged)}\n")
+  }
+
+  text
+}
+
+fn amounts(free: Money, charged: Money) -> Text { "{show(free)} free, {show(charged)} charged" }
 
 fn payments(share: Share) -> Text {
   if share.count == 1 { return "1 payment on {share.first_on}" }

@@ -20,10 +20,13 @@ expect_text() {
 
 export TZ=UTC
 example=$(dirname "$0")/../example
-expect_exit 1 "$PROGRAM" "$example/register.csv" "$example/week.mbox"
+expect_exit 1 "$PROGRAM" "$example/register.csv" "$example/week.mbox" --ledger ledger.json --first-run
 diff "$example/report.txt" out
 
-expect_exit 2 "$PROGRAM" "$example/register.csv" missing
+expect_exit 1 "$PROGRAM" "$example/register.csv" "$example/week.mbox" --ledger ledger.json
+expect_text out '0 new, 0 revised, 2 already reported, 1 refused'
+
+expect_exit 2 "$PROGRAM" "$example/register.csv" missing --ledger ledger.json
 expect_text err 'no such file or folder'
 
 expect_exit 0 "$PROGRAM" --help

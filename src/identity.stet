@@ -1,0 +1,45 @@
+// Recognizes a request that has been seen before, in this export or an earlier one.
+import ./charging { Request }
+import ./mailbox { Letter }
+import ./money { Money }
+import ./schedule { Interval }
+
+// It has what's asked for as well as the Message-ID, so that a mail program that reuses an ID
+// doesn't lose a request. It leaves out the first payment's date, which may differ between two
+// deliveries of one message.
+pub data Identity {
+  message: MessageKey,
+  sender: Text,
+  contract: Text,
+  amount: Money,
+  count: Int,
+  interval: Interval,
+}
+
+pub type MessageKey = id(Text) | received(Moment)
+
+fn message_key(message_id: Text?, received_at: Moment) -> MessageKey {
+  if message_id is some(id) and not id.is_empty() { :id(id) } else { :received(received_at) }
+}
+
+pub fn Identity.of_letter(letter: Letter) -> Identity {
+  Identity {
+    message: message_key(letter.message_id, letter.received_at),
+    sender: letter.sender,
+    contract: letter.form.contract,
+    amount: letter.form.amount,
+    count: letter.form.count,
+    interval: letter.form.interval,
+  }
+}
+
+pub fn Identity.of_request(request: Request) -> Identity {
+  Identity {
+    message: message_key(request.message_id, request.received_at),
+    sender: request.sender,
+    contract: request.contract,
+    amount: request.schedule.amount,
+    count: request.schedule.count,
+    interval: request.schedule.interval,
+  }
+}
