@@ -56,6 +56,9 @@ fn parse_ledger(saved: [u8]?, is_first_run: Bool) -> Ledger {
 
 // Returns whether every message was accepted.
 fn run(options: Options) -> Bool {
+  // A request is never recorded without having been reported.
+  claim before file_changes.Snapshot.replace_if_unchanged(_, _, _, _) { io.write_stdout returned _ }
+
   desk_zone = zone.local(system.time_zone()) catch e { fail Failure.bad_input("{e}") }
   contracts = read_register(options.register.path())
   mail = read_mailbox(options.mailbox.path())
@@ -70,7 +73,6 @@ fn run(options: Options) -> Bool {
     )
   }
 
-  // The report comes first, so that a request is never recorded without having been reported.
   io.write_stdout(outcome.report(desk_zone)) catch e {
     fail Failure.write_failed("the report is incomplete, so the ledger wasn't changed: {e}")
   }

@@ -1,5 +1,9 @@
 // These tests run the real main on a simulated machine.
-import server/scenarios { CommandResult, read_file, run_command, start_command, write_file }
+import tasks
+import server/scenarios {
+  CommandResult, check_all_or_nothing, check_concurrent, read_file, run_command, start_command,
+  write_file,
+}
 import ./samples { mail, register_csv }
 
 const example_register: [u8] = embed "../example/register.csv"
@@ -168,5 +172,36 @@ test "a register that has lost a charged year stops the run" with scenarios {
       2,
       "the ledger has a request for year 3 of contract A-1001, but the register has no value for it",
     )
+  })
+}
+
+test "whatever fails, the ledger is the old one or the new one" with scenarios {
+  with_tool(() => {
+    write_file("mail", mail("a", "4 Jan 2027 09:00", "Contract: A-1001\nAmount: 5"))
+    check_all_or_nothing(weekly)
+  })
+}
+
+test "two clerks at once can't both give away the same allowance" with scenarios {
+  with_tool(() => {
+    for name in ["a", "b"] {
+      write_file(name, mail(name, "4 Jan 2027 09:00", "Contract: A-1001\nAmount: 4000"))
+    }
+
+    simulate(only: [:slow], () => {
+      results = tasks.map(["a", "b"], name => run_command("register {name} --ledger ledger"))
+      finished = results.filter(result => result.exit_code == 0)
+      saved = Ledger.parse(read_file("ledger") else "")
+      expect results.all(result => result.exit_code == 0 or result.stderr.contains("run again"))
+      expect finished.size >= 1 and saved.entries.size == finished.size
+      expect finished.count(result => result.stdout.contains("$4,000.00 free")) == 1
+    })
+  })
+}
+
+test "two runs at once act as if one ran after the other" with scenarios {
+  with_tool(() => {
+    write_file("other", mail("a", "5 Jan 2027 09:00", "Contract: A-1001\nAmount: 4000"))
+    check_concurrent(weekly, "register other --ledger ledger", busy: ["run again"])
   })
 }

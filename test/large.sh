@@ -1,0 +1,40 @@
+#!/bin/sh
+# Runs far more than a desk's year of mail through the built program, twice, and then the longest
+# series that the calendar allows.
+set -eu
+export TZ=UTC
+
+awk 'BEGIN {
+  print "contract,owner_email,issue_date,year,value,free_percent,free_taken_elsewhere"
+  for (i = 0; i < 50000; i++) printf "C-%d,owner%d@example.com,2024-03-15,3,10000,10,\n", i, i
+}' > register.csv
+
+# Each contract gets two series, and the later one is first in the file.
+awk 'BEGIN {
+  for (i = 0; i < 100000; i++) {
+    printf "From - Mon Jan  4 %s:00:00 2027\nMessage-ID: <%d@example.com>\n", i < 50000 ? 10 : "09", i
+    printf "From: owner%d@example.com\n\nContract: C-%d\n", i % 50000, i % 50000
+    printf "Amount: %d\nPayments: 12\nEvery: month\n\n", i < 50000 ? 2400 : 1200
+  }
+}' > week.mbox
+
+"$PROGRAM" register.csv week.mbox --ledger ledger.json --first-run > report
+test "$(tail -n 1 report)" = '100000 new, 0 revised, 0 already reported, 0 refused'
+test "$(grep -cF '$1,200.00 requested: $1,200.00 free, $0.00 charged' report)" = 50000
+test "$(grep -cF '$2,400.00 requested: $700.00 free, $1,700.00 charged' report)" = 50000
+
+"$PROGRAM" register.csv week.mbox --ledger ledger.json > report
+test "$(tail -n 1 report)" = '0 new, 0 revised, 100000 already reported, 0 refused'
+
+cat > longest.mbox <<'END'
+From - Mon Jan  4 09:00:00 2027
+From: owner0@example.com
+
+Contract: C-0
+Amount: 92233720368547758.07
+Payments: 95676
+Every: month
+END
+"$PROGRAM" register.csv longest.mbox --ledger longest.json --first-run > report
+grep -qF '$7,974,000.00 free, $92,233,720,360,573,758.07 charged' report
+grep -qF 'to 9999-12-04' report
