@@ -103,13 +103,11 @@ fn field_values(lines: [Str]) -> Map<Field, Text> {
   values
 }
 
-// A label is one to three plain words before a colon, so a line that's quoted with > has none.
+// A label is whatever comes before a colon, unless the line is quoted.
 fn split_label(line: Str) -> (Str, Str)? {
-  (before, after) = line.cut(':')
-  label = unicode.trim(before)
-  is_plain = label.bytes.all(byte => byte.is_letter() or byte is ' ' | '-' | '_')
-  if not is_plain or not 1 <= label.words().count() <= 3 { return none }
-  (label, unicode.trim(try after))
+  if line.starts_with(">") { return none }
+  (label, value) = line.cut(':')
+  (unicode.trim(label), unicode.trim(try value))
 }
 
 fn field_called(label: Str) -> Field? {

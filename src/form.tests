@@ -27,6 +27,8 @@ test "a form that's incomplete or unclear is refused" {
     ("{single}Every: month", "The Payments line is missing."),
     ("{single}\nAmount: 600", "It has more than one Amount line."),
     ("{single}Frist payment: 2027-06-01", "The form has no line called Frist payment."),
+    ("{single}1st payment: 2027-06-01", "The form has no line called 1st payment."),
+    ("{single}Date of first payment: June", "The form has no line called Date of first payment."),
   )
   _ = parse(text) catch refusal {
     expect refusal.reason() == reason

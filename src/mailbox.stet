@@ -75,6 +75,9 @@ fn delivery_time(headers: mime.Headers) -> Moment? {
 fn sender(headers: mime.Headers) -> Text? {
   [field] = headers.get_all("from") else return none
   [mailbox] = (mime.parse_mailboxes_strict(field) catch _ { return none }) else return none
+
+  // An empty address would match an owner who has none in the register.
+  if mailbox.address.is_empty() { return none }
   mailbox.address.lower_ascii()
 }
 

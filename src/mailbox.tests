@@ -57,6 +57,7 @@ test "the form is found in encoded and multipart mail" {
 
 test "mail that can't be trusted to mean one thing is refused" {
   (message, refusal) = each(
+    ("From: Ann <>\n\n{body}", Refusal.unclear_sender),
     ("Subject: Hi\n\n{body}", Refusal.unclear_sender),
     ("From: ann@example.com, bob@example.com\n\n{body}", Refusal.unclear_sender),
     ("{from_ann}From: bob@example.com\n\n{body}", Refusal.unclear_sender),
