@@ -22,3 +22,27 @@
 5. Nobody bears a charge while that year still has allowance left.
 6. No request is charged twice, even if it's exported again.
 7. No message is dropped in silence: it's charged, or the report says why it wasn't.
+
+## Other rules that a user would notice
+- The received time is that of the message's first Received field, which the desk's server adds. If
+  that's missing or unreadable, it's the time on the mbox separator line, in UTC unless it names a
+  zone. The sender's Date field is never used.
+- Requests that were received at the same time are charged in file order, after any in the ledger.
+- A request holds allowance from the time it's received, even for payments in later years.
+- A first payment that's dated before the day of receipt is refused, and so is mail that was received
+  before the contract was issued, or whose first year has no value in the register.
+- A series' odd cents go to its earliest payments. Each payment has to be at least a cent.
+- A payment day that a month lacks falls on that month's last day. So does a 29 February anniversary.
+- Labels, contract numbers and addresses ignore ASCII case.
+- Quoted and forwarded mail isn't read, so a reply doesn't repeat a request.
+- A form with a repeated line is refused, and so is one with an unknown `Label: value` line in the same
+  paragraph. HTML-only mail, damaged mail and mail that ends in the middle of a line are refused too.
+- Two messages are one request if they have the same Message-ID, sender, contract, amount, number of
+  payments and interval. Without a Message-ID, the received time stands in for it. A second copy in
+  one export is refused.
+- Refusals aren't remembered. A message that's exported again is judged again, and keeps its place in
+  receipt order if it's then accepted.
+- An accepted request stays accepted, even if the owner's address changes.
+- If a contract leaves the register, its ledger entries stay as they are. If it's still there but a
+  year that was charged can no longer be valued, the run stops.
+- A new ledger can be read only by the user who created it, until they change its permissions.

@@ -51,6 +51,7 @@ pub data Share { year: Int, first_on: Date, last_on: Date, count: Int, amount: M
 // Splits the schedule at each anniversary of the issue date.
 pub fn Schedule.shares(self, issued: Date) -> List<Share> {
   claim result.sum(share => share.amount) == @amount
+  claim every year: Int { shared_to(result, year) == due_in(@payments(), issued, year) }
 
   group_by_year(@payments(), issued)
 }
