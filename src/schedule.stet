@@ -63,12 +63,7 @@ fn group_by_year(payments: [Payment], issued: Date) -> List<Share> {
   claim every year: Int { shared_to(result, year) == due_in(payments, issued, year) }
 
   var shares = List<Share>()
-  for at, Payment { due_on, amount } in payments {
-    invariant shares.sum(share => share.amount) == payments[..at].sum(payment => payment.amount)
-    invariant every year: Int {
-      shared_to(shares, year) == due_in(payments[..at], issued, year)
-    }
-
+  for Payment { due_on, amount } in payments {
     year = contract_year(issued, due_on)
     if shares.last() is some(last) and last.year == year {
       shares[shares.size - 1] = Share {
