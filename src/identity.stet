@@ -43,3 +43,24 @@ pub fn Identity.of_request(request: Request) -> Identity {
     interval: request.schedule.interval,
   }
 }
+
+// One delivery of a message, by what's sure to be left of it if an export stops at the end of a
+// line in its form. A form that has lost its Payments and Every lines reads as a single withdrawal,
+// and so has another Identity.
+pub data Delivery {
+  message: MessageKey,
+  received_at: Moment,
+  sender: Text,
+  contract: Text,
+  amount: Money,
+}
+
+pub fn Delivery.of_request(request: Request) -> Delivery {
+  Delivery {
+    message: message_key(request.message_id, request.received_at),
+    received_at: request.received_at,
+    sender: request.sender,
+    contract: request.contract,
+    amount: request.schedule.amount,
+  }
+}

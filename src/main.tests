@@ -114,6 +114,36 @@ test "a message that was delivered twice is charged once, but a reused ID loses 
   })
 }
 
+test "a message that's cut short in one export isn't charged again from another" with scenarios {
+  with_tool(() => {
+    whole = mail(
+      "a",
+      "4 Jan 2027 09:00",
+      "Contract: A-1001\nAmount: 3000\nPayments: 2\nEvery: month",
+    ).replace("Message-ID", each("Message-ID", "X-Other"))
+    cut = whole.cut_text("Payments").0
+    is_cut_first = each(true, false)
+    write_file("mail", if is_cut_first { cut } else { whole })
+    expect summary(run_command(weekly)) == "1 new, 0 revised, 0 already reported, 0 refused"
+    saved = read_file("ledger")
+    write_file("mail", if is_cut_first { whole } else { cut })
+    result = run_command(weekly)
+    expect result.stdout.contains("One of the two was cut short.")
+    expect summary(result) == "0 new, 0 revised, 0 already reported, 1 refused"
+    expect read_file("ledger") == saved
+  })
+}
+
+test "a reused ID with the same amount and other payments is a new request" with scenarios {
+  with_tool(() => {
+    body = "Contract: A-1001\nAmount: 3000"
+    write_file("mail", mail("a", "4 Jan 2027 09:00", body))
+    _ = run_command(weekly)
+    write_file("mail", mail("a", "11 Jan 2027 09:00", "{body}\nPayments: 2\nEvery: month"))
+    expect summary(run_command(weekly)) == "1 new, 0 revised, 0 already reported, 0 refused"
+  })
+}
+
 test "messages without an ID are told apart by when they were received" with scenarios {
   with_tool(() => {
     body = "Contract: A-1001\nAmount: 5"

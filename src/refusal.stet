@@ -18,6 +18,7 @@ pub type Refusal =
   | under_a_cent
   | no_value(year: Int)
   | duplicate(of: Int)
+  | changed_copy
 
 pub fn Refusal.reason(self) -> Text {
   match self {
@@ -38,5 +39,7 @@ pub fn Refusal.reason(self) -> Text {
     :under_a_cent => "Its payments would be less than a cent each."
     :no_value(year) => "The register has no value for contract year {year} or an earlier one."
     :duplicate(position) => "It's a copy of message {position}."
+    :changed_copy =>
+      "It was charged from an earlier export, with other payments. One of the two was cut short."
   }
 }

@@ -1,7 +1,7 @@
 // One week's work, from the mailbox to the report. It uses no ports.
 import zone { Zone }
 import ./charging { Entry, Request }
-import ./identity { Identity }
+import ./identity { Delivery, Identity }
 import ./intake
 import ./ledger { Ledger }
 import ./mailbox { Mailbox, Refused }
@@ -18,6 +18,8 @@ pub data Week { ledger: Ledger, notices: List<Notice>, refused: List<Refused> }
 
 pub fn process(register: Register, earlier: Ledger, mailbox: Mailbox, desk_zone: Zone) -> Week {
   known = Map.of(earlier.entries, entry => (Identity.of_request(entry.request), entry))
+  var delivered = Set<Delivery>()
+  for entry in earlier.entries { delivered.add(Delivery.of_request(entry.request)) }
   var positions = Map<Identity, Int>()  // where each accepted request is in this mailbox
   var requests = List<Request>(), refused = copy mailbox.refused
 
@@ -28,7 +30,12 @@ pub fn process(register: Register, earlier: Ledger, mailbox: Mailbox, desk_zone:
       if positions.get(identity) is some(position) { fail Refusal.duplicate(position) }
 
       // A request that was accepted once stays accepted, even if the owner's address has changed.
-      if not known.has(identity) { requests.push(intake.accept(letter, register, desk_zone)) }
+      if not known.has(identity) {
+        request = intake.accept(letter, register, desk_zone)
+        if delivered.has(Delivery.of_request(request)) { fail Refusal.changed_copy }
+        requests.push(request)
+      }
+
       positions[identity] = letter.heading.position
     } catch refusal {
       refused.push(Refused { heading: letter.heading, refusal })
