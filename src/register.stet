@@ -40,6 +40,20 @@ pub fn Contract.allowance(self, year: Int) -> Allowance? {
     result is some(allowance)
       and allowance.amount == terms.allowance()
       and allowance.taken_elsewhere == terms.taken_elsewhere
+      and allowance.estimated_from is none
+  }
+
+  claim (result is none) == every known, _ in @years { known > year }
+
+  // A year without a row gets the latest earlier row's percentage of its value, and nothing
+  // besides.
+  claim if not @years.has(year) and result is some(allowance) {
+    allowance.estimated_from is some(source)
+      and @years.get(source) is some(terms)
+      and source < year
+      and (every known, _ in @years { known <= source or known > year })
+      and allowance.amount == terms.allowance()
+      and allowance.taken_elsewhere == 0
   }
 
   if @years.get(year) is some(terms) {
@@ -52,6 +66,18 @@ pub fn Contract.allowance(self, year: Int) -> Allowance? {
 
   latest = try @years.keys().filter(known => known < year).max()
   Allowance { amount: @years[latest].allowance(), taken_elsewhere: 0, estimated_from: latest }
+}
+
+// What was taken in other years, however little, makes no difference to this year's allowance.
+pub proof fn nothing_carries_over(a: Contract, b: Contract, year: Int) {
+  require every known: Int {
+    a.years.get(known)?.value == b.years.get(known)?.value
+      and a.years.get(known)?.free_percent == b.years.get(known)?.free_percent
+  }
+
+  require a.years.get(year)?.taken_elsewhere == b.years.get(year)?.taken_elsewhere
+
+  claim a.allowance(year) == b.allowance(year)
 }
 
 data Row {
