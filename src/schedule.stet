@@ -27,6 +27,16 @@ pub data Payment { due_on: Date, amount: Money }
 pub fn Schedule.payments(self) -> List<Payment> {
   claim result.size == @count
   claim result.sum(payment => payment.amount) == @amount
+  claim every index, payment in result {
+    is_months_after(payment.due_on, @starts_on, index * months_in(@interval))
+  }
+
+  // No two payments differ by more than a cent, and none is larger than an earlier one.
+  claim every later in 0..result.size {
+    every earlier in 0..later {
+      0 <= result[earlier].amount.units - result[later].amount.units <= 1
+    }
+  }
 
   even_cents = @amount.units / @count
   odd_cents = @amount.units % @count
@@ -52,6 +62,9 @@ pub data Share { year: Int, first_on: Date, last_on: Date, count: Int, amount: M
 pub fn Schedule.shares(self, issued: Date) -> List<Share> {
   claim result.sum(share => share.amount) == @amount
   claim every year: Int { shared_to(result, year) == due_in(@payments(), issued, year) }
+
+  // No share reaches back to a year that ended before the first payment.
+  claim every share in result { share.year >= contract_year(issued, @starts_on) }
 
   group_by_year(@payments(), issued)
 }
@@ -88,4 +101,20 @@ spec fn due_in(payments: [Payment], issued: Date, year: Int) -> Int {
   payments.sum(payment => {
     if contract_year(issued, payment.due_on) == year { payment.amount.units } else { 0 }
   })
+}
+
+// This repeats Interval's column, so that a slip in the table can't pass.
+spec fn months_in(interval: Interval) -> Int {
+  match interval {
+    :month => 1
+    :quarter => 3
+    :half_year => 6
+    :year => 12
+  }
+}
+
+// It's the same day of the month as `start`, or the last day of a month that's too short for that.
+spec fn is_months_after(date: Date, start: Date, months: Int) -> Bool {
+  (date.year - start.year) * 12 + date.month - start.month == months
+    and date.day == min(start.day, time.days_in_month(date.year, date.month))
 }
