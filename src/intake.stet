@@ -1,4 +1,5 @@
 // Decides whether a letter is a request that the desk can charge.
+import time { Date }
 import zone { Zone }
 import ./charging { Request }
 import ./mailbox { Letter }
@@ -9,6 +10,27 @@ import ./years { contract_year }
 
 // The desk's time zone decides which day the letter was received on.
 pub fn accept(letter: Letter, register: Register, desk_zone: Zone) -> Request {
+  claim succeeds == is_acceptable(letter, register, desk_zone)
+  claim if succeeds { is_request_of(result, letter, desk_zone) }
+
+  // A request can't be paid before the day it was received, or draw on a year that had ended by
+  // then.
+  claim if succeeds {
+    result.schedule.starts_on >= day_of_receipt(letter, desk_zone)
+      and register.get(result.contract) is some(contract)
+      and every share in result.schedule.shares(contract.issued) {
+        share.year >= contract_year(contract.issued, day_of_receipt(letter, desk_zone))
+      }
+  }
+
+  // An accepted request can be charged, so it can't stop the week's run.
+  claim if succeeds {
+    register.get(result.contract) is some(contract)
+      and every share in result.schedule.shares(contract.issued) {
+        contract.allowance(share.year) is not none
+      }
+  }
+
   form = letter.form
   contract = register.get(form.contract) else fail Refusal.unknown_contract(form.contract)
   if letter.sender != contract.owner_email { fail Refusal.not_owner(form.contract) }
@@ -38,4 +60,37 @@ pub fn accept(letter: Letter, register: Register, desk_zone: Zone) -> Request {
       starts_on,
     },
   }
+}
+
+// The terms that the claims use.
+
+pub spec fn day_of_receipt(letter: Letter, desk_zone: Zone) -> Date {
+  desk_zone.to_local(letter.received_at).date
+}
+
+spec fn first_day(letter: Letter, desk_zone: Zone) -> Date {
+  letter.form.starts_on else day_of_receipt(letter, desk_zone)
+}
+
+pub spec fn is_acceptable(letter: Letter, register: Register, desk_zone: Zone) -> Bool {
+  form = letter.form
+  contract = register.get(form.contract) else return false
+  start = first_day(letter, desk_zone)
+  letter.sender == contract.owner_email
+    and contract.issued <= day_of_receipt(letter, desk_zone) <= start
+    and start.year * 12 + start.month + (form.count - 1) * form.interval.months <= 9999 * 12 + 12
+    and form.amount.units >= form.count
+    and any known, _ in contract.years { known <= contract_year(contract.issued, start) }
+}
+
+// Whether the request is just what the letter asks for.
+pub spec fn is_request_of(request: Request, letter: Letter, desk_zone: Zone) -> Bool {
+  request.message_id == letter.message_id
+    and request.received_at == letter.received_at
+    and request.sender == letter.sender
+    and request.contract == letter.form.contract
+    and request.schedule.amount == letter.form.amount
+    and request.schedule.count == letter.form.count
+    and request.schedule.interval == letter.form.interval
+    and request.schedule.starts_on == first_day(letter, desk_zone)
 }
