@@ -17,8 +17,24 @@ pub data Part { share: Share, allowance: Allowance, left: Money, free: Money, ch
 
 pub data Entry { request: Request, parts: List<Part> }
 
-pub fn Entry.free(self) -> Money { @parts.sum(part => part.free) }
-pub fn Entry.charged(self) -> Money { @parts.sum(part => part.charged) }
+pub fn Entry.free(self) -> Money {
+  claim result.units == @parts.sum(part => part.free.units)
+
+  @parts.sum(part => part.free)
+}
+
+pub fn Entry.charged(self) -> Money {
+  claim result.units == @parts.sum(part => part.charged.units)
+
+  @parts.sum(part => part.charged)
+}
+
+// The two totals that the report prints come to exactly the request's amount.
+pub proof fn totals_add_up(entry: Entry) {
+  require adds_up(entry)
+
+  claim entry.free() + entry.charged() == entry.request.schedule.amount
+}
 
 // The register has no value for a year that a payment falls in, nor for any earlier one.
 pub data NoValue { contract: Text, year: Int }
@@ -149,9 +165,11 @@ fn charge(request: Request, contract: Contract, edit used: Used) -> Entry {
 
 // The terms that the claims use. Their amounts are in cents.
 
-spec fn adds_up(entry: Entry) -> Bool {
+// The whole request adds up, and so does each year's part of it.
+pub spec fn adds_up(entry: Entry) -> Bool {
   entry.parts.sum(part => part.free) + entry.parts.sum(part => part.charged)
-    == entry.request.schedule.amount
+      == entry.request.schedule.amount
+    and every part in entry.parts { part.free + part.charged == part.share.amount }
 }
 
 spec fn is_fair(register: Register, entries: [Entry]) -> Bool {
