@@ -58,6 +58,17 @@ pub fn charge_all(register: Register, take requests: List<Request>) -> List<Entr
   }
 
   claim if succeeds {
+    keeps_ties(result.map(entry => entry.request), old requests, (a, b) => {
+      a.received_at.micros() < b.received_at.micros()
+    })
+  }
+
+  // It fails only for want of a value.
+  claim if fails {
+    any request in old requests { not is_valued(request, register[request.contract]) }
+  }
+
+  claim if succeeds {
     every entry in result { adds_up(entry) }
   }
 
@@ -95,7 +106,13 @@ pub fn charge_all(register: Register, take requests: List<Request>) -> List<Entr
       }
     }
 
-    entries.push(charge(request, register[request.contract], edit used))
+    entry = charge(request, register[request.contract], edit used)
+
+    // The earlier entries are untouched, so only the whole list has to be shown fair.
+    prove is_fair(register, entries)
+    prove is_fair(register, entries + [entry])
+    proof stays_fair(register, entries, entry)
+    entries.push(entry)
   }
 
   entries
@@ -106,6 +123,7 @@ fn charge(request: Request, contract: Contract, edit used: Used) -> Entry {
     given(used, request.contract, year) <= available(contract, year)
   }
 
+  claim if fails { not is_valued(request, contract) }
   claim if succeeds { result.request == request and adds_up(result) }
   claim if succeeds {
     result.parts.map(part => part.share) == request.schedule.shares(contract.issued)
@@ -172,6 +190,13 @@ pub spec fn adds_up(entry: Entry) -> Bool {
     and every part in entry.parts { part.free + part.charged == part.share.amount }
 }
 
+// Whether the register gives an allowance for every year that the request's payments fall in.
+pub spec fn is_valued(request: Request, contract: Contract) -> Bool {
+  every share in request.schedule.shares(contract.issued) {
+    contract.allowance(share.year) is not none
+  }
+}
+
 spec fn is_fair(register: Register, entries: [Entry]) -> Bool {
   every number, contract in register {
     every year: Int {
@@ -210,4 +235,13 @@ spec fn total_asked(entries: [Entry], number: Text, year: Int) -> Int {
   } else {
     0
   })
+}
+
+proof fn stays_fair(register: Register, entries: [Entry], next: Entry) {
+  require every n in 0..=entries.size { is_fair(register, entries[..n]) }
+  require is_fair(register, entries + [next])
+
+  claim every n in 0..=entries.size + 1 { is_fair(register, (entries + [next])[..n]) }
+
+  prove every n in 0..=entries.size { identical((entries + [next])[..n], entries[..n]) }
 }
