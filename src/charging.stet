@@ -197,7 +197,7 @@ pub spec fn is_valued(request: Request, contract: Contract) -> Bool {
   }
 }
 
-spec fn is_fair(register: Register, entries: [Entry]) -> Bool {
+pub spec fn is_fair(register: Register, entries: [Entry]) -> Bool {
   every number, contract in register {
     every year: Int {
       total_free(entries, number, year)
@@ -206,7 +206,7 @@ spec fn is_fair(register: Register, entries: [Entry]) -> Bool {
   }
 }
 
-spec fn available(contract: Contract, year: Int) -> Int {
+pub spec fn available(contract: Contract, year: Int) -> Int {
   allowance = contract.allowance(year) else return 0
   max(allowance.amount.units - allowance.taken_elsewhere.units, 0)
 }
@@ -221,7 +221,7 @@ spec fn asked_in(parts: [Part], year: Int) -> Int {
   parts.sum(part => if part.share.year == year { part.share.amount.units } else { 0 })
 }
 
-spec fn total_free(entries: [Entry], number: Text, year: Int) -> Int {
+pub spec fn total_free(entries: [Entry], number: Text, year: Int) -> Int {
   entries.sum(entry => if entry.request.contract == number {
     free_in(entry.parts, year)
   } else {

@@ -1,6 +1,8 @@
 // The requests that earlier runs accepted, and how each was last reported.
+part proofs/ledger
+
 import json { Json }
-import ./charging { Entry, Request }
+import ./charging { Entry, Request, adds_up, available, is_fair, is_valued, total_free }
 import ./register { Register }
 
 pub data Ledger { entries: List<Entry> }
@@ -13,11 +15,75 @@ pub fn Ledger.encode(self) -> Text { json.encode(self) + "\n" }
 // the register's values have, or if a request that was received before it has only now turned up.
 // A contract that has left the register keeps its entries as they were.
 pub fn Ledger.with_requests(self, register: Register, requests: [Request]) -> Ledger {
+  proved require every request in requests { register.has(request.contract) }
+
+  // No request is lost, repeated or made up.
+  claim if succeeds { is_permutation(result.requests(), @requests() + requests) }
+  claim if succeeds { result.keeps_the_rules(register) }
+  claim if succeeds { result.closed(register) == @closed(register) }
+
+  // At the same received time, earlier weeks' requests stay in order, and ahead of the new ones.
+  claim if succeeds {
+    keeps_ties(
+      result.open(register).map(entry => entry.request),
+      @open(register).map(entry => entry.request) + requests,
+      (a, b) => a.received_at.micros() < b.received_at.micros(),
+    )
+  }
+
+  claim if fails {
+    any request in @requests() + requests {
+      register.get(request.contract) is some(contract) and not is_valued(request, contract)
+    }
+  }
+
   var open = List<Request>(), closed = List<Entry>()
-  for entry in @entries {
+  for at, entry in @entries {
+    invariant open == @entries[..at]
+      .filter(each => register.has(each.request.contract))
+      .map(each => each.request)
+    invariant closed == @entries[..at].filter(each => not register.has(each.request.contract))
+
     if register.has(entry.request.contract) { open.push(entry.request) } else { closed.push(entry) }
   }
 
   open.extend(requests)
-  Ledger { entries: charging.charge_all(register, open) + closed }
+  charged = charging.charge_all(register, open)
+  spec halves = (charged, closed)
+  ledger = Ledger { entries: charged + closed }
+  proof splits_back(ledger, register, halves.0, halves.1)
+  proof keeps_every_request(self, ledger, register, requests)
+  ledger
+}
+
+// The terms that the claims use.
+
+pub spec fn Ledger.requests(self) -> [Request] { @entries.map(entry => entry.request) }
+
+// The entries whose contracts are in the register, and the others.
+pub spec fn Ledger.open(self, register: Register) -> [Entry] {
+  @entries.filter(entry => register.has(entry.request.contract))
+}
+
+pub spec fn Ledger.closed(self, register: Register) -> [Entry] {
+  @entries.filter(entry => not register.has(entry.request.contract))
+}
+
+// The spec's rules, over the requests of all the weeks so far.
+pub spec fn Ledger.keeps_the_rules(self, register: Register) -> Bool {
+  entries = @open(register)
+  (every entry in entries { adds_up(entry) })
+    and (every entry in entries {
+      register.get(entry.request.contract) is some(contract)
+        and entry.parts.map(part => part.share) == entry.request.schedule.shares(contract.issued)
+    })
+    and (every number, contract in register {
+      every year: Int {
+        total_free(entries, number, year) <= available(contract, year)
+      }
+    })
+    and (every i in 1..entries.size {
+      entries[i - 1].request.received_at <= entries[i].request.received_at
+    })
+    and every n in 0..=entries.size { is_fair(register, entries[..n]) }
 }
