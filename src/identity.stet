@@ -1,5 +1,7 @@
 // Recognizes a request that has been seen before, in this export or an earlier one.
+import zone { Zone }
 import ./charging { Request }
+import ./intake { is_request_of }
 import ./mailbox { Letter }
 import ./money { Money }
 import ./schedule { Interval }
@@ -55,6 +57,16 @@ pub data Delivery {
   amount: Money,
 }
 
+pub fn Delivery.of_letter(letter: Letter) -> Delivery {
+  Delivery {
+    message: message_key(letter.message_id, letter.received_at),
+    received_at: letter.received_at,
+    sender: letter.sender,
+    contract: letter.form.contract,
+    amount: letter.form.amount,
+  }
+}
+
 pub fn Delivery.of_request(request: Request) -> Delivery {
   Delivery {
     message: message_key(request.message_id, request.received_at),
@@ -63,4 +75,32 @@ pub fn Delivery.of_request(request: Request) -> Delivery {
     contract: request.contract,
     amount: request.schedule.amount,
   }
+}
+
+// The other modules' claims compare requests by these two keys, so here's what that comes to.
+pub proof fn keys_compare_requests(a: Request, b: Request) {
+  claim (Identity.of_request(a) == Identity.of_request(b))
+    == (is_same_message(a, b)
+      and a.schedule.count == b.schedule.count
+      and a.schedule.interval == b.schedule.interval)
+
+  claim (Delivery.of_request(a) == Delivery.of_request(b))
+    == (is_same_message(a, b) and a.received_at == b.received_at)
+}
+
+// A letter that's exported again is recognized as the request that was made from it.
+pub proof fn keys_survive_acceptance(request: Request, letter: Letter, desk_zone: Zone) {
+  require is_request_of(request, letter, desk_zone)
+
+  claim Identity.of_request(request) == Identity.of_letter(letter)
+  claim Delivery.of_request(request) == Delivery.of_letter(letter)
+}
+
+spec fn is_same_message(a: Request, b: Request) -> Bool {
+  id = a.message_id else ""
+  id == (b.message_id else "")
+    and (id != "" or a.received_at == b.received_at)
+    and a.sender == b.sender
+    and a.contract == b.contract
+    and a.schedule.amount == b.schedule.amount
 }

@@ -1,14 +1,13 @@
 // One week's work, from the mailbox to the report. It uses no ports.
 import zone { Zone }
-import ./charging { Entry, Request }
-import ./identity { Delivery, Identity }
-import ./intake
+import ./charging { Entry }
+import ./identity { Identity }
 import ./ledger { Ledger }
 import ./mailbox { Mailbox, Refused }
 import ./money { Money }
-import ./refusal { Refusal }
 import ./register { Register }
 import ./report
+import ./screening { History }
 
 pub type Status = new | revised(was: Entry) | repeated
 pub data Notice { status: Status, entry: Entry }
@@ -17,36 +16,18 @@ pub data Notice { status: Status, entry: Entry }
 pub data Week { ledger: Ledger, notices: List<Notice>, refused: List<Refused> }
 
 pub fn process(register: Register, earlier: Ledger, mailbox: Mailbox, desk_zone: Zone) -> Week {
-  known = Map.of(earlier.entries, entry => (Identity.of_request(entry.request), entry))
-  var delivered = Set<Delivery>()
-  for entry in earlier.entries { delivered.add(Delivery.of_request(entry.request)) }
-  var positions = Map<Identity, Int>()  // where each accepted request is in this mailbox
-  var requests = List<Request>(), refused = copy mailbox.refused
+  history = History.of(earlier.entries)
 
   // In receipt order, the copy of a message that counts is the one that came first.
-  for letter in mailbox.letters.sorted_by(letter => letter.received_at) {
-    identity = Identity.of_letter(letter)
-    {
-      if positions.get(identity) is some(position) { fail Refusal.duplicate(position) }
-
-      // A request that was accepted once stays accepted, even if the owner's address has changed.
-      if not known.has(identity) {
-        request = intake.accept(letter, register, desk_zone)
-        if delivered.has(Delivery.of_request(request)) { fail Refusal.changed_copy }
-        requests.push(request)
-      }
-
-      positions[identity] = letter.heading.position
-    } catch refusal {
-      refused.push(Refused { heading: letter.heading, refusal })
-    }
-  }
-
+  letters = mailbox.letters.sorted_by(letter => letter.received_at)
+  screened = screening.screen(letters, history, register, desk_zone)
+  var refused = mailbox.refused + screened.refused
   refused.sort_by_int(message => message.heading.position)
-  ledger = earlier.with_requests(register, requests)
+
+  ledger = earlier.with_requests(register, screened.requests)
   var notices = ledger.entries.filter_map(entry => {
     identity = Identity.of_request(entry.request)
-    notice(entry, known.get(identity), positions.has(identity))
+    notice(entry, history.known.get(identity), screened.positions.has(identity))
   })
 
   notices.sort_by(each => each.entry.request.received_at)

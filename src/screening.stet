@@ -1,0 +1,139 @@
+// Sorts a mailbox's letters into new requests, repeats of earlier ones, and refusals.
+import zone { Zone }
+import ./charging { Entry, Request }
+import ./identity { Delivery, Identity }
+import ./intake { is_acceptable, is_request_of }
+import ./mailbox { Letter, Refused }
+import ./refusal { Refusal }
+import ./register { Register }
+
+// The requests of earlier weeks.
+pub data History { known: Map<Identity, Entry>, delivered: Set<Delivery> }
+
+pub fn History.of(entries: [Entry]) -> History {
+  claim every entry in entries { result.known.has(Identity.of_request(entry.request)) }
+  claim every identity, entry in result.known {
+    entries.has(entry) and Identity.of_request(entry.request) == identity
+  }
+
+  claim every delivery: Delivery {
+    result.delivered.has(delivery)
+      == any entry in entries { Delivery.of_request(entry.request) == delivery }
+  }
+
+  var delivered = Set<Delivery>()
+  for entry in entries { delivered.add(Delivery.of_request(entry.request)) }
+  History {
+    known: Map.of(entries, entry => (Identity.of_request(entry.request), entry)),
+    delivered,
+  }
+}
+
+// `requests` are the new ones. `positions` says where those and the repeats are in the mailbox.
+pub data Screened { requests: List<Request>, positions: Map<Identity, Int>, refused: List<Refused> }
+
+// Of several copies of a message, the one that counts is the first in `letters`.
+pub fn screen(
+  letters: [Letter],
+  history: History,
+  register: Register,
+  desk_zone: Zone,
+) -> Screened {
+  // Each letter is either taken or refused.
+  claim result.positions.size + result.refused.size == letters.size
+  claim every letter in letters {
+    result.positions.get(Identity.of_letter(letter)) == letter.heading.position
+      or is_refused(letter, result.refused)
+  }
+
+  claim every letter in letters {
+    if history.known.has(Identity.of_letter(letter))
+        or is_fresh(letter, history, register, desk_zone) {
+      result.positions.has(Identity.of_letter(letter))
+    }
+  }
+
+  claim every identity, _ in result.positions {
+    any letter in letters { Identity.of_letter(letter) == identity }
+  }
+
+  claim every identity, _ in result.positions {
+    history.known.has(identity)
+      or any request in result.requests { Identity.of_request(request) == identity }
+  }
+
+  claim result.requests.all_distinct(request => Identity.of_request(request))
+  claim every request in result.requests { result.positions.has(Identity.of_request(request)) }
+  claim every request in result.requests {
+    any letter in letters {
+      is_fresh(letter, history, register, desk_zone) and is_request_of(request, letter, desk_zone)
+    }
+  }
+
+  var requests = List<Request>(), positions = Map<Identity, Int>(), refused = List<Refused>()
+  for at, letter in letters {
+    invariant positions.size + refused.size == at
+    invariant every done in letters[..at] {
+      positions.get(Identity.of_letter(done)) == done.heading.position or is_refused(done, refused)
+    }
+
+    invariant every done in letters[..at] {
+      if history.known.has(Identity.of_letter(done))
+          or is_fresh(done, history, register, desk_zone) {
+        positions.has(Identity.of_letter(done))
+      }
+    }
+
+    invariant every key, _ in positions {
+      any done in letters { Identity.of_letter(done) == key }
+    }
+
+    invariant every key, _ in positions {
+      history.known.has(key) or any request in requests { Identity.of_request(request) == key }
+    }
+
+    invariant requests.all_distinct(request => Identity.of_request(request))
+    invariant every request in requests { positions.has(Identity.of_request(request)) }
+    invariant every request in requests {
+      any done in letters {
+        is_fresh(done, history, register, desk_zone) and is_request_of(request, done, desk_zone)
+      }
+    }
+
+    identity = Identity.of_letter(letter)
+    {
+      if positions.get(identity) is some(position) { fail Refusal.duplicate(position) }
+
+      // A request that was accepted once stays accepted, even if the owner's address has changed.
+      if not history.known.has(identity) {
+        request = intake.accept(letter, register, desk_zone)
+        if history.delivered.has(Delivery.of_letter(letter)) { fail Refusal.changed_copy }
+        requests.push(request)
+      }
+
+      positions[identity] = letter.heading.position
+    } catch refusal {
+      refused.push(Refused { heading: letter.heading, refusal })
+    }
+  }
+
+  Screened { requests, positions, refused }
+}
+
+// The terms that the claims use.
+
+pub spec fn is_refused(letter: Letter, refused: [Refused]) -> Bool {
+  any message in refused { message.heading == letter.heading }
+}
+
+// Whether the letter can be accepted, and no earlier week has had it.
+pub spec fn is_fresh(
+  letter: Letter,
+  history: History,
+  register: Register,
+  desk_zone: Zone,
+) -> Bool {
+  is_acceptable(letter, register, desk_zone)
+    and not history.known.has(Identity.of_letter(letter))
+    and not history.delivered.has(Delivery.of_letter(letter))
+}
