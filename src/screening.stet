@@ -1,6 +1,6 @@
 // Sorts a mailbox's letters into new requests, repeats of earlier ones, and refusals.
 import zone { Zone }
-import ./charging { Entry, Request }
+import ./charging { Entry, Request, is_valued }
 import ./identity { Delivery, Identity }
 import ./intake { is_acceptable, is_request_of }
 import ./mailbox { Letter, Refused }
@@ -68,6 +68,10 @@ pub fn screen(
     any letter in letters {
       is_fresh(letter, history, register, desk_zone) and is_request_of(request, letter, desk_zone)
     }
+  }
+
+  claim every request in result.requests {
+    register.get(request.contract) is some(contract) and is_valued(request, contract)
   }
 
   var requests = List<Request>(), positions = Map<Identity, Int>(), refused = List<Refused>()

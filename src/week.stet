@@ -1,9 +1,10 @@
 // One week's work, from the mailbox to the report. It uses no ports.
 import zone { Zone }
-import ./charging { Entry }
-import ./identity { Identity }
+import ./charging { Entry, is_valued }
+import ./identity { Delivery, Identity }
+import ./intake { is_acceptable, is_request_of }
 import ./ledger { Ledger }
-import ./mailbox { Mailbox, Refused }
+import ./mailbox { Letter, Mailbox, Refused }
 import ./money { Money }
 import ./register { Register }
 import ./report
@@ -16,21 +17,82 @@ pub data Notice { status: Status, entry: Entry }
 pub data Week { ledger: Ledger, notices: List<Notice>, refused: List<Refused> }
 
 pub fn process(register: Register, earlier: Ledger, mailbox: Mailbox, desk_zone: Zone) -> Week {
+  // The rules hold over all the weeks so far, and no earlier request is lost.
+  claim if succeeds { result.ledger.keeps_the_rules(register) }
+  claim if succeeds { result.ledger.closed(register) == earlier.closed(register) }
+  claim if succeeds {
+    every request in earlier.requests() { result.ledger.requests().has(request) }
+  }
+
+  // No request is charged twice.
+  claim if succeeds and has_no_repeats(earlier) { has_no_repeats(result.ledger) }
+
+  // Any other request is just what a letter asked for, and wasn't charged in an earlier week.
+  claim if succeeds {
+    every request in result.ledger.requests() {
+      earlier.requests().has(request) or any letter in mailbox.letters {
+        is_acceptable(letter, register, desk_zone)
+          and not was_charged(letter, earlier)
+          and is_request_of(request, letter, desk_zone)
+      }
+    }
+  }
+
+  // A letter that can be accepted is charged, this week if not before.
+  claim if succeeds {
+    every letter in mailbox.letters {
+      if is_acceptable(letter, register, desk_zone) { was_charged(letter, result.ledger) }
+    }
+  }
+
+  // No mail can stop the run, but only a register that has lost a year that was charged before.
+  claim if fails {
+    any request in earlier.requests() {
+      register.get(request.contract) is some(contract) and not is_valued(request, contract)
+    }
+  }
+
   history = History.of(earlier.entries)
 
   // In receipt order, the copy of a message that counts is the one that came first.
   letters = mailbox.letters.sorted_by(letter => letter.received_at)
   screened = screening.screen(letters, history, register, desk_zone)
-  var refused = mailbox.refused + screened.refused
-  refused.sort_by_int(message => message.heading.position)
+
+  prove is_permutation(letters, mailbox.letters)
+  prove every request in screened.requests {
+    register.get(request.contract) is some(contract) and is_valued(request, contract)
+  }
+
+  prove every request in screened.requests { not history.known.has(Identity.of_request(request)) }
+  prove every letter in letters {
+    was_charged(letter, earlier)
+      == (history.known.has(Identity.of_letter(letter))
+        or history.delivered.has(Delivery.of_letter(letter)))
+  }
+
+  prove if has_no_repeats(earlier) {
+    (earlier.requests() + screened.requests).all_distinct(request => Identity.of_request(request))
+  }
 
   ledger = earlier.with_requests(register, screened.requests)
+  proof permutation_has_same_items(ledger.requests(), earlier.requests() + screened.requests)
+  prove every identity, _ in screened.positions { has_identity(ledger, identity) }
+  prove every letter in letters {
+    if was_charged(letter, earlier) { was_charged(letter, ledger) }
+  }
+
+  prove every letter in letters {
+    if is_acceptable(letter, register, desk_zone) { was_charged(letter, ledger) }
+  }
+
   var notices = ledger.entries.filter_map(entry => {
     identity = Identity.of_request(entry.request)
     notice(entry, history.known.get(identity), screened.positions.has(identity))
   })
 
   notices.sort_by(each => each.entry.request.received_at)
+  var refused = mailbox.refused + screened.refused
+  refused.sort_by_int(message => message.heading.position)
   Week { ledger, notices, refused }
 }
 
@@ -62,4 +124,22 @@ pub fn Week.report(self, desk_zone: Zone) -> Text {
   revised = @notices.count(each => each.status is :revised(_))
   repeated = @notices.count(each => each.status is :repeated)
   text + "{new} new, {revised} revised, {repeated} already reported, {@refused.size} refused\n"
+}
+
+// The terms that the claims use.
+
+spec fn has_no_repeats(ledger: Ledger) -> Bool {
+  ledger.requests().all_distinct(request => Identity.of_request(request))
+}
+
+// Whether the ledger has the letter's request, or one from a copy that was cut short elsewhere.
+spec fn was_charged(letter: Letter, ledger: Ledger) -> Bool {
+  any request in ledger.requests() {
+    Identity.of_request(request) == Identity.of_letter(letter)
+      or Delivery.of_request(request) == Delivery.of_letter(letter)
+  }
+}
+
+spec fn has_identity(ledger: Ledger, identity: Identity) -> Bool {
+  any request in ledger.requests() { Identity.of_request(request) == identity }
 }
