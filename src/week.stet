@@ -45,6 +45,26 @@ pub fn process(register: Register, earlier: Ledger, mailbox: Mailbox, desk_zone:
     }
   }
 
+  // A request is announced as new only once, and as revised only if its charges have changed.
+  claim if succeeds {
+    every each in result.notices {
+      result.ledger.entries.has(each.entry) and has_true_status(each, earlier)
+    }
+  }
+
+  claim if succeeds and has_no_repeats(earlier) {
+    result.notices.all_distinct(each => identity_of(each.entry))
+  }
+
+  // No entry is added to the ledger, or has its charges changed, without a notice.
+  claim if succeeds {
+    every entry in result.ledger.entries {
+      (any each in result.notices { each.entry == entry }) or any was in earlier.entries {
+        identity_of(was) == identity_of(entry) and has_same_charges(was, entry)
+      }
+    }
+  }
+
   // No mail can stop the run, but only a register that has lost a year that was charged before.
   claim if fails {
     any request in earlier.requests() {
@@ -85,18 +105,52 @@ pub fn process(register: Register, earlier: Ledger, mailbox: Mailbox, desk_zone:
     if is_acceptable(letter, register, desk_zone) { was_charged(letter, ledger) }
   }
 
-  var notices = ledger.entries.filter_map(entry => {
-    identity = Identity.of_request(entry.request)
-    notice(entry, history.known.get(identity), screened.positions.has(identity))
-  })
-
-  notices.sort_by(each => each.entry.request.received_at)
+  notices = announce(ledger, history.known, screened.positions)
   var refused = mailbox.refused + screened.refused
   refused.sort_by_int(message => message.heading.position)
   Week { ledger, notices, refused }
 }
 
+// `known` has the earlier weeks' entries, and `positions` the mailbox's requests.
+fn announce(
+  ledger: Ledger,
+  known: Map<Identity, Entry>,
+  positions: Map<Identity, Int>,
+) -> List<Notice> {
+  claim every each in result {
+    ledger.entries.has(each.entry)
+      and is_status_of(each.status, each.entry, known.get(identity_of(each.entry)))
+  }
+
+  claim every entry in ledger.entries {
+    (any each in result { each.entry == entry })
+      or (not positions.has(identity_of(entry))
+        and known.get(identity_of(entry)) is some(was)
+        and has_same_charges(was, entry))
+  }
+
+  claim if has_no_repeats(ledger) { result.all_distinct(each => identity_of(each.entry)) }
+  claim every i in 1..result.size {
+    result[i - 1].entry.request.received_at <= result[i].entry.request.received_at
+  }
+
+  var notices = ledger.entries.filter_map(entry => {
+    identity = Identity.of_request(entry.request)
+    notice(entry, known.get(identity), positions.has(identity))
+  })
+
+  notices.sort_by(each => each.entry.request.received_at)
+  notices
+}
+
 fn notice(entry: Entry, earlier: Entry?, is_in_mailbox: Bool) -> Notice? {
+  claim if result is some(given) {
+    given.entry == entry and is_status_of(given.status, entry, earlier)
+  }
+
+  claim (result is none)
+    == (not is_in_mailbox and earlier is some(last) and has_same_charges(last, entry))
+
   was = earlier else return Notice { status: :new, entry }
   if charges(was) != charges(entry) { return Notice { status: :revised(was), entry } }
   if is_in_mailbox { Notice { status: :repeated, entry } } else { none }
@@ -142,4 +196,28 @@ spec fn was_charged(letter: Letter, ledger: Ledger) -> Bool {
 
 spec fn has_identity(ledger: Ledger, identity: Identity) -> Bool {
   any request in ledger.requests() { Identity.of_request(request) == identity }
+}
+
+spec fn identity_of(entry: Entry) -> Identity { Identity.of_request(entry.request) }
+
+// `earlier` is how the request was last reported, if it ever was.
+spec fn is_status_of(status: Status, entry: Entry, earlier: Entry?) -> Bool {
+  last = earlier else return status is :new
+  if has_same_charges(last, entry) { status is :repeated } else { status == :revised(last) }
+}
+
+spec fn has_same_charges(a: Entry, b: Entry) -> Bool {
+  a.parts.size == b.parts.size and every i in 0..a.parts.size {
+    a.parts[i].share.year == b.parts[i].share.year
+      and a.parts[i].free == b.parts[i].free
+      and a.parts[i].charged == b.parts[i].charged
+  }
+}
+
+spec fn has_true_status(given: Notice, earlier: Ledger) -> Bool {
+  identity = identity_of(given.entry)
+  if given.status is :new { return not has_identity(earlier, identity) }
+  any was in earlier.entries {
+    identity_of(was) == identity and is_status_of(given.status, given.entry, was)
+  }
 }
