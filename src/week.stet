@@ -1,6 +1,8 @@
 // One week's work, from the mailbox to the report. It uses no ports.
+part proofs/week
+
 import zone { Zone }
-import ./charging { Entry, is_valued }
+import ./charging { Entry, adds_up, is_valued }
 import ./identity { Delivery, Identity }
 import ./intake { is_acceptable, is_request_of }
 import ./ledger { Ledger }
@@ -8,7 +10,7 @@ import ./mailbox { Letter, Mailbox, Refused }
 import ./money { Money }
 import ./register { Register }
 import ./report
-import ./screening { History }
+import ./screening { History, Screened, is_refused }
 
 pub type Status = new | revised(was: Entry) | repeated
 pub data Notice { status: Status, entry: Entry }
@@ -45,24 +47,25 @@ pub fn process(register: Register, earlier: Ledger, mailbox: Mailbox, desk_zone:
     }
   }
 
-  // A request is announced as new only once, and as revised only if its charges have changed.
-  claim if succeeds {
-    every each in result.notices {
-      result.ledger.entries.has(each.entry) and has_true_status(each, earlier)
-    }
-  }
-
+  // A request is announced as new only once, and nothing is added or changed without a notice.
+  claim if succeeds { result.has_true_notices(earlier) }
+  claim if succeeds { result.announces_every_change(earlier) }
   claim if succeeds and has_no_repeats(earlier) {
     result.notices.all_distinct(each => identity_of(each.entry))
   }
 
-  // No entry is added to the ledger, or has its charges changed, without a notice.
-  claim if succeeds {
-    every entry in result.ledger.entries {
-      (any each in result.notices { each.entry == entry }) or any was in earlier.entries {
-        identity_of(was) == identity_of(entry) and has_same_charges(was, entry)
-      }
+  // The totals that are printed add up. A closed entry is only as good as it was before.
+  claim if succeeds and all_add_up(earlier) { all_add_up(result.ledger) }
+  claim if succeeds and all_add_up(earlier) {
+    every each in result.notices {
+      each.entry.free() + each.entry.charged() == each.entry.request.schedule.amount
     }
+  }
+
+  // Each message is charged or refused, and never both.
+  claim if succeeds { result.drops_no_message(mailbox) }
+  claim if succeeds and has_no_repeats(earlier) {
+    result.answer_count(mailbox) == mailbox.letters.size + mailbox.refused.size
   }
 
   // No mail can stop the run, but only a register that has lost a year that was charged before.
@@ -77,6 +80,7 @@ pub fn process(register: Register, earlier: Ledger, mailbox: Mailbox, desk_zone:
   // In receipt order, the copy of a message that counts is the one that came first.
   letters = mailbox.letters.sorted_by(letter => letter.received_at)
   screened = screening.screen(letters, history, register, desk_zone)
+  spec as_screened = screened
 
   prove is_permutation(letters, mailbox.letters)
   prove every request in screened.requests {
@@ -105,10 +109,25 @@ pub fn process(register: Register, earlier: Ledger, mailbox: Mailbox, desk_zone:
     if is_acceptable(letter, register, desk_zone) { was_charged(letter, ledger) }
   }
 
+  prove every request in ledger.requests() {
+    history.known.has(Identity.of_request(request))
+      or screened.positions.has(Identity.of_request(request))
+  }
+
+  prove every letter in letters {
+    if has_identity(ledger, Identity.of_letter(letter)) {
+      screened.positions.has(Identity.of_letter(letter))
+    }
+  }
+
   notices = announce(ledger, history.known, screened.positions)
   var refused = mailbox.refused + screened.refused
   refused.sort_by_int(message => message.heading.position)
-  Week { ledger, notices, refused }
+  week = Week { ledger, notices, refused }
+  proof notices_are_true(week, earlier, history.known, as_screened.positions)
+  proof still_add_up(week.ledger, earlier, register)
+  proof mail_is_answered(week, earlier, mailbox, letters, history.known, as_screened)
+  week
 }
 
 // `known` has the earlier weeks' entries, and `positions` the mailbox's requests.
@@ -117,18 +136,7 @@ fn announce(
   known: Map<Identity, Entry>,
   positions: Map<Identity, Int>,
 ) -> List<Notice> {
-  claim every each in result {
-    ledger.entries.has(each.entry)
-      and is_status_of(each.status, each.entry, known.get(identity_of(each.entry)))
-  }
-
-  claim every entry in ledger.entries {
-    (any each in result { each.entry == entry })
-      or (not positions.has(identity_of(entry))
-        and known.get(identity_of(entry)) is some(was)
-        and has_same_charges(was, entry))
-  }
-
+  claim are_notices_of(result, ledger, known, positions)
   claim if has_no_repeats(ledger) { result.all_distinct(each => identity_of(each.entry)) }
   claim every i in 1..result.size {
     result[i - 1].entry.request.received_at <= result[i].entry.request.received_at
@@ -220,4 +228,75 @@ spec fn has_true_status(given: Notice, earlier: Ledger) -> Bool {
   any was in earlier.entries {
     identity_of(was) == identity and is_status_of(given.status, given.entry, was)
   }
+}
+
+spec fn all_add_up(ledger: Ledger) -> Bool {
+  every entry in ledger.entries { adds_up(entry) }
+}
+
+spec fn has_notice(notices: [Notice], identity: Identity) -> Bool {
+  any each in notices { identity_of(each.entry) == identity }
+}
+
+spec fn has_letter(mailbox: Mailbox, identity: Identity) -> Bool {
+  any letter in mailbox.letters { Identity.of_letter(letter) == identity }
+}
+
+spec fn are_copies_refused(letter: Letter, mailbox: Mailbox, refused: [Refused]) -> Bool {
+  every other in mailbox.letters {
+    Identity.of_letter(other) != Identity.of_letter(letter)
+      or other.heading.position == letter.heading.position
+      or is_refused(other, refused)
+  }
+}
+
+spec fn Week.has_true_notices(self, earlier: Ledger) -> Bool {
+  opaque
+  every each in @notices {
+    @ledger.entries.has(each.entry) and has_true_status(each, earlier)
+  }
+}
+
+spec fn Week.announces_every_change(self, earlier: Ledger) -> Bool {
+  opaque
+  every entry in @ledger.entries {
+    (any each in @notices { each.entry == entry }) or any was in earlier.entries {
+      identity_of(was) == identity_of(entry) and has_same_charges(was, entry)
+    }
+  }
+}
+
+// A message is refused, or else it has a notice and any other copies of it are refused.
+spec fn Week.drops_no_message(self, mailbox: Mailbox) -> Bool {
+  opaque
+  (every message in mailbox.refused { @refused.has(message) }) and every letter in mailbox.letters {
+    is_refused(letter, @refused)
+      or (has_notice(@notices, Identity.of_letter(letter))
+        and are_copies_refused(letter, mailbox, @refused))
+  }
+}
+
+// The refusals, and the notices that are about a letter in the mailbox.
+spec fn Week.answer_count(self, mailbox: Mailbox) -> Int {
+  opaque
+  @notices.count(each => has_letter(mailbox, identity_of(each.entry))) + @refused.size
+}
+
+spec fn are_notices_of(
+  notices: [Notice],
+  ledger: Ledger,
+  known: Map<Identity, Entry>,
+  positions: Map<Identity, Int>,
+) -> Bool {
+  opaque
+  (every each in notices {
+    ledger.entries.has(each.entry)
+      and is_status_of(each.status, each.entry, known.get(identity_of(each.entry)))
+  })
+    and every entry in ledger.entries {
+      (any each in notices { each.entry == entry })
+        or (not positions.has(identity_of(entry))
+          and known.get(identity_of(entry)) is some(was)
+          and has_same_charges(was, entry))
+    }
 }
