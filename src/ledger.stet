@@ -11,6 +11,9 @@ pub Ledger is Json { is_saved = true }
 pub fn Ledger.parse(saved: [u8]) -> Ledger { json.decode_saved<Ledger>(saved) }
 pub fn Ledger.encode(self) -> Text { json.encode(self) + "\n" }
 
+// Next week starts from exactly what this week saved.
+pub proof fn reads_back(ledger: Ledger) { claim Ledger.parse(ledger.encode()) == ledger }
+
 // Adds the requests, and charges the old ones again along with them. An old one's charges change if
 // the register's values have, or if a request that was received before it has only now turned up.
 // A contract that has left the register keeps its entries as they were.

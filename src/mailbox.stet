@@ -25,17 +25,29 @@ pub data Mailbox { letters: List<Letter> = [], refused: List<Refused> = [] }
 
 // `next_chunk` returns the file a piece at a time, so only one message is in memory at once.
 pub fn read<E>(next_chunk: fn() -> List<u8>? fails E) -> Mailbox {
+  // No message that the reader finds is left out. Its last call finds the end of the file.
+  claim if succeeds {
+    result.letters.size + result.refused.size == mbox.Reader.next.calls.size - 1
+  }
+
   var reader = mbox.Reader.new(), mailbox = Mailbox {}
   reader.max_message_bytes = system.no_limit
 
   // A sender can write that field, and could use it to swallow the next owner's request.
   reader.trusts_content_length = false
-  while reader.next(() => next_chunk()) is some(message) { mailbox.add(message) }
+  while reader.next(() => next_chunk()) is some(message) {
+    invariant mailbox.letters.size + mailbox.refused.size == mbox.Reader.next.calls.size
+
+    mailbox.add(message)
+  }
 
   mailbox
 }
 
 fn Mailbox.add(edit self, message: mbox.Message) {
+  claim @letters.size + @refused.size == old @letters.size + old @refused.size + 1
+  claim (old @letters).is_prefix_of(@letters) and (old @refused).is_prefix_of(@refused)
+
   (root, problems) = mime.parse(message.bytes, mime.Limits {})
   heading = Heading {
     position: @letters.size + @refused.size + 1,

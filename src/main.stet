@@ -22,6 +22,15 @@ Options is cli.Cli {
   register as "REGISTER", mailbox as "MAILBOX", ledger as "--ledger FILE"
 }
 
+// The ledger is written only by `run`, and only if no other run has changed it.
+claim never uses files except [
+  files.read,
+  file_changes.snapshot,
+  file_changes.Snapshot.replace_if_unchanged,
+]
+
+claim never uses file_changes.Snapshot.replace_if_unchanged except [run]
+
 // The ways that a run can fail. Each one holds the message for the user.
 type Failure = bad_input(Text) | write_failed(Text)
 
@@ -58,6 +67,34 @@ fn parse_ledger(saved: [u8]?, is_first_run: Bool) -> Ledger {
 fn run(options: Options) -> Bool {
   // A request is never recorded without having been reported.
   claim before file_changes.Snapshot.replace_if_unchanged(_, _, _, _) { io.write_stdout returned _ }
+
+  // What's printed and saved is the week's own outcome, and that started from the saved ledger.
+  claim before io.write_stdout(text) {
+    last week.process(_, _, _, desk) returned outcome and text == outcome.report(desk).bytes
+  }
+
+  claim before file_changes.Snapshot.replace_if_unchanged(seen, _, bytes, _) {
+    last week.process(_, before_run, _, _) returned outcome
+      and bytes == outcome.ledger.encode().bytes
+      and if seen.bytes is some(was) {
+        Ledger.parse(was) == before_run
+      } else {
+        before_run.entries.is_empty()
+      }
+  }
+
+  claim before week.process(register_used, _, mail_used, _) {
+    (last read_register returned r and identical(r, register_used))
+      and (last read_mailbox returned m and m == mail_used)
+  }
+
+  claim week.process.calls.size <= 1
+
+  // A run that finishes has saved the ledger, and says so if any message was refused.
+  claim if succeeds { file_changes.Snapshot.replace_if_unchanged returned _ }
+  claim if succeeds {
+    last week.process returned outcome and result == outcome.refused.is_empty()
+  }
 
   desk_zone = zone.local(system.time_zone()) catch e { fail Failure.bad_input("{e}") }
   contracts = read_register(options.register.path())
