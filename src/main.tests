@@ -183,6 +183,60 @@ test "a lower value at the anniversary revises a series, once" with scenarios {
   })
 }
 
+test "a contract that leaves the register and comes back doesn't get its allowance again"
+    with scenarios {
+  with_tool(() => {
+    _ = run_command(weekly)
+    saved = read_file("ledger")
+    write_file("register", register_csv([]))
+    expect summary(run_command(weekly)) == "0 new, 0 revised, 2 already reported, 1 refused"
+    expect read_file("ledger") == saved
+
+    write_file("register", example_register)
+    write_file("mail", mail("next", "11 Jan 2027 09:00", "Contract: A-1001\nAmount: 5"))
+    result = run_command(weekly)
+    expect result.stdout.contains("$5.00 requested: $0.00 free, $5.00 charged")
+    expect summary(result) == "1 new, 0 revised, 0 already reported, 0 refused"
+  })
+}
+
+test "a refused message is reported with its reason, and uses no allowance" with scenarios {
+  at = "4 Jan 2027 09:00"
+  body = "Contract: A-1001\nAmount: 5000"
+  good = mail("a", at, body)
+  (message, reason) = each(
+    (copy good.trim_end(), "The message is damaged or cut short."),
+    ("From - \nFrom: ann@example.com\n\n{body}\n", "Nothing shows when the desk received it."),
+    (mail("a", at, body, from: "Ann <>"), "It doesn't have exactly one sender."),
+    (good.replace("Subject", "Content-Type: text/html\nSubject"), "It has no plain-text body."),
+    (mail("a", at, "{body}\nPayments: 0"), "The Payments line must be a whole number above zero."),
+    (good.replace("A-1001", "Z-9"), "Contract Z-9 isn't in the register."),
+    (mail("a", "4 Jan 2020 09:00", body), "It was received before the contract was issued."),
+    (
+      mail("a", at, "{body}\nFirst payment: 2027-01-03"),
+      "Its first payment is dated before the day it was received.",
+    ),
+    (mail("a", at, "{body}\nPayments: 9000\nEvery: year"), "Its payments run past the year 9999."),
+    (
+      mail("a", at, "Contract: A-1001\nAmount: 0.01\nPayments: 2\nEvery: year"),
+      "Its payments would be less than a cent each.",
+    ),
+    (
+      mail("a", "4 Jan 2025 09:00", body),
+      "The register has no value for contract year 1 or an earlier one.",
+    ),
+  )
+  with_tool(() => {
+    write_file("mail", message)
+    result = run_command(weekly)
+    expect result.exit_code == 1 and result.stdout.starts_with("REFUSED: message 1 from ")
+    expect result.stdout.ends_with(
+      "\n  {reason}\n\n0 new, 0 revised, 0 already reported, 1 refused\n"
+    )
+    expect read_file("ledger") == "{empty_ledger}\n"
+  })
+}
+
 test "a ledger is never started or replaced by mistake" with scenarios {
   with_tool(() => {
     expect run_command("register mail --ledger legder")

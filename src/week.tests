@@ -38,15 +38,23 @@ data Ask {
 data Figures { year_3: Value, taken_in_3: Taken, year_4: Value? }
 data Batch { asks: List<Ask>, figures: Figures, exports_old_mail: Bool }
 
-fn ask_as_mail(id: Int, ask: Ask) -> Text {
-  body = """
+fn ask_as_form(ask: Ask) -> Text {
+  """
     Contract: {ask.account.number}
     Amount: {ask.cents / 100}.{(ask.cents % 100).zero_pad(2)}
     Payments: {ask.count}
     Every: {ask.interval.word}
     First payment: 2027-01-{ask.due.day}
     """
-  mail("{id}", "4 Jan 2027 {ask.hour}:00", body)
+}
+
+fn ask_as_mail(id: Int, ask: Ask) -> Text {
+  mail("{id}", "4 Jan 2027 {ask.hour}:00", ask_as_form(ask))
+}
+
+fn mailbox_of(file: Str) -> Mailbox {
+  var chunk: List<u8>? = copy file.bytes
+  mailboxes.read(() => chunk.take())
 }
 
 fn figures_as_register(figures: Figures) -> Register {
@@ -125,8 +133,7 @@ test "what the reports have said so far matches the model" (batches: List<Batch>
       if id >= old_count or batch.exports_old_mail { file.add(ask_as_mail(id, ask)) }
     }
 
-    var chunk: List<u8>? = file.into_bytes()
-    mailbox = mailboxes.read(() => chunk.take())
+    mailbox = mailbox_of(file)
     week = process(figures_as_register(batch.figures), Ledger.parse(saved), mailbox, Zone.new_utc())
     saved = week.ledger.encode()
 
@@ -141,5 +148,99 @@ test "what the reports have said so far matches the model" (batches: List<Batch>
 
     expect week.refused.is_empty()
     expect reported == model(asks, batch.figures)
+  }
+}
+
+// A message that has to be refused, which is sent along with a good one.
+type Stray = second_copy | from_stranger | backdated | no_form
+data Sent { ask: Ask, stray: Stray? }
+data Export { sent: List<Sent>, figures: Figures }
+
+// The report doesn't show a Message-ID, so each request is received in a minute of its own.
+fn time_of(id: Int, ask: Ask) -> Text { "{ask.hour}:{id.zero_pad(2)}" }
+
+fn stray_as_mail(id: Int, ask: Ask, stray: Stray) -> Text {
+  later = "5 Jan 2027 09:00"
+  match stray {
+    :second_copy => mail("{id}", later, ask_as_form(ask))
+    :from_stranger => mail("{id}", later, ask_as_form(ask), from: "eve@example.com")
+    :backdated => mail("late{id}", "1 Feb 2027 09:00", ask_as_form(ask))
+    :no_form => mail("chat{id}", later, "Has it been paid?")
+  }
+}
+
+// Reads the cents from the end of a line such as "…: $1,000.00 free, $5.00 charged".
+fn printed_amounts(line: Str) -> (Int, Int) {
+  [.., free, "free,", charged, "charged"] = line.words().list() else panic("no amounts in {line}")
+  (printed_cents(free), printed_cents(charged))
+}
+
+fn printed_cents(word: Str) -> Int {
+  word.trim_prefix("$").replace(",", "").replace(".", "").to_int() else panic("{word} isn't money")
+}
+
+// The claims stop at a Week, so this reads the text that the clerk gets. Each export has all the
+// mail.
+test "the printed report answers every message, with the model's amounts" (exports: List<Export>) {
+  var ledger = Ledger { entries: [] }, asks = List<Ask>(), file = ""
+  var message_count = 0
+  var stray_positions = List<Int>()
+  var last_week = Map<Text, Map<Int, (Int, Int)>>()
+  for export in exports.first_items(3) {
+    for Sent { ask, stray } in export.sent.first_items(6) {
+      file.add(mail("{asks.size}", "4 Jan 2027 {time_of(asks.size, ask)}", ask_as_form(ask)))
+      message_count += 1
+      if stray is some(kind) {
+        file.add(stray_as_mail(asks.size, ask, kind))
+        message_count += 1
+        stray_positions.push(message_count)
+      }
+
+      asks.push(ask)
+    }
+
+    week = process(figures_as_register(export.figures), ledger, mailbox_of(file), Zone.new_utc())
+    text = week.report(Zone.new_utc())
+    ledger = week.ledger
+    blocks = text.split_text("\n\n").list()
+    expect blocks.size == message_count + 1
+
+    // The model lists the requests in receipt order, as the report has to.
+    outcome = model(asks, export.figures)
+    var labels = List<Str>()
+    for key, by_year in outcome {
+      id = key.cut('@').0.to_int() else panic("an ID starts with a number")
+      ask = asks[id]
+      lines = blocks[labels.size].lines()
+      label = if not last_week.has(key) {
+        "NEW"
+      } else if last_week[key] != by_year {
+        "REVISED"
+      } else {
+        "ALREADY REPORTED"
+      }
+
+      labels.push(label)
+      expect lines[0]
+        == "{label}: contract {ask.account.number}, received 2027-01-04 {time_of(id, ask)}:00 from ann@example.com"
+
+      amounts = by_year.values()
+      expect printed_cents(lines[1].trim().cut(' ').0) == ask.cents
+      expect printed_amounts(lines[1]) == (amounts.sum(each => each.0), amounts.sum(each => each.1))
+      expect lines
+          .filter(line => line.starts_with("  Year "))
+          .map(line => ("{line.cut(',').0}", printed_amounts(line)))
+        == by_year.map((year, cents) => ("  Year {year}", cents))
+    }
+
+    for index, position in stray_positions {
+      expect blocks[asks.size + index].starts_with("REFUSED: message {position} from ")
+    }
+
+    counts =
+      ["NEW", "REVISED", "ALREADY REPORTED"].map(label => labels.count(each => each == label))
+    expect blocks[message_count]
+      == "{counts[0]} new, {counts[1]} revised, {counts[2]} already reported, {stray_positions.size} refused\n"
+    last_week = outcome
   }
 }
