@@ -87,7 +87,6 @@ pub fn process(register: Register, earlier: Ledger, mailbox: Mailbox, desk_zone:
     register.get(request.contract) is some(contract) and is_valued(request, contract)
   }
 
-  prove every request in screened.requests { not history.known.has(Identity.of_request(request)) }
   prove every letter in letters {
     was_charged(letter, earlier)
       == (history.known.has(Identity.of_letter(letter))
@@ -107,11 +106,6 @@ pub fn process(register: Register, earlier: Ledger, mailbox: Mailbox, desk_zone:
 
   prove every letter in letters {
     if is_acceptable(letter, register, desk_zone) { was_charged(letter, ledger) }
-  }
-
-  prove every request in ledger.requests() {
-    history.known.has(Identity.of_request(request))
-      or screened.positions.has(Identity.of_request(request))
   }
 
   prove every letter in letters {

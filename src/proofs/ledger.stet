@@ -8,9 +8,6 @@ proof fn splits_back(ledger: Ledger, register: Register, open: [Entry], closed: 
 
   claim ledger.open(register) == open and ledger.closed(register) == closed
 
-  filter_join(open, closed, entry => register.has(entry.request.contract))
-  filter_join(open, closed, entry => not register.has(entry.request.contract))
-  filter_all(open, entry => register.has(entry.request.contract))
   filter_none(closed, entry => register.has(entry.request.contract))
   filter_none(open, entry => not register.has(entry.request.contract))
   filter_all(closed, entry => not register.has(entry.request.contract))
@@ -40,11 +37,6 @@ proof fn is_open_or_closed(ledger: Ledger, register: Register) {
     ledger.entries,
     entry => register.has(entry.request.contract),
     entry => not register.has(entry.request.contract),
-  )
-  permutation_map(
-    ledger.open(register) + ledger.closed(register),
-    ledger.entries,
-    entry => entry.request,
   )
   map_join(ledger.open(register), ledger.closed(register), entry => entry.request)
 }

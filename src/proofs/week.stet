@@ -61,17 +61,6 @@ proof fn mail_is_answered(
   }
 
   prove every identity, _ in screened.positions { has_notice(week.notices, identity) }
-  prove every identity, _ in screened.positions { has_letter(mailbox, identity) }
-  prove every each in week.notices { has_identity(week.ledger, identity_of(each.entry)) }
-  prove every each in week.notices {
-    has_letter(mailbox, identity_of(each.entry)) == screened.positions.has(identity_of(each.entry))
-  }
-
-  prove every message in screened.refused { week.refused.has(message) }
-  prove every letter in mailbox.letters {
-    is_refused(letter, week.refused)
-      or screened.positions.get(Identity.of_letter(letter)) == letter.heading.position
-  }
 
   if has_no_repeats(earlier) { one_notice_each(week.notices, mailbox, screened.positions) }
 }
@@ -86,7 +75,6 @@ proof fn one_notice_each(notices: [Notice], mailbox: Mailbox, positions: Map<Ide
   claim notices.count(each => has_letter(mailbox, identity_of(each.entry))) == positions.size
 
   mailed = notices.filter(each => has_letter(mailbox, identity_of(each.entry)))
-  filter_is(notices, each => has_letter(mailbox, identity_of(each.entry)))
   pigeonhole(mailed, each => identity_of(each.entry), positions.keys())
   pigeonhole(positions.keys(), identity => identity, mailed.map(each => identity_of(each.entry)))
 }
