@@ -51,21 +51,53 @@ machine's time zone or the one that TZ names. The From address can be forged, so
 server has to reject forged mail.
 
 ## What's proved
-For the requests that are charged together, given the register as it was read:
-- Each is charged once, in order of its received time.
-- Its free and charged parts add up to exactly its amount.
-- Each payment counts against the contract year that its date falls in.
-- No year gives more free than its own allowance, less what was taken elsewhere. So nothing carries over.
-- The earliest requests get all that they ask for, up to the allowance, whatever comes after them.
-- For a year that has its own row, the allowance is the percentage of the value, rounded down.
+The proofs start from the register and the messages as they were read, and end at the entries that the
+report is made from. They cover every run that doesn't crash.
 
-It's also proved that the ledger is saved only after the report has been written.
+**Charging,** over all the weeks in the ledger, for each contract that's in the register:
+- No year gives more free than its own allowance, less what was taken elsewhere.
+- That allowance is the percentage of the value, rounded down, from the year's own row or else the latest
+  earlier one. What other years used makes no difference to it, so nothing carries over.
+- Requests are charged in order of their received time. The earliest get all that they ask for, up to
+  the allowance, whatever comes after them.
+- A request's free and charged totals add up to exactly its amount, and so does each year's part.
+- A series' payments fall due a whole interval apart, on the first payment's day of the month or a
+  shorter month's last. They differ by a cent at most, with the larger ones first.
+- Each payment counts against the contract year that its date falls in.
+
+**Messages:**
+- Each message that's found in the mailbox is either refused or has an entry, and never both.
+- A readable form is accepted only if it's from the registered owner of a contract that has been issued,
+  isn't backdated, has a value for its first year, pays at least a cent each time and ends by 9999.
+  If it's all of those it's charged, unless it's a copy of a request that has been.
+- The request has its message's contract, amount, payments, sender and received time. It can't start
+  before the day of receipt, or draw on a year that had ended by then.
+- Charging fails only if the register can no longer value a request that's already in the ledger.
+
+**From week to week:**
+- No request is lost from the ledger, and none is charged twice. NOTES.md says when two messages count
+  as one. The entries of a contract that has left the register don't change.
+- A request is NEW only if the ledger didn't have it, and REVISED only if its charges have changed.
+  Nothing is added to the ledger, and no charge changes, without an entry for the report.
+- A run starts from the saved ledger, and saves its own outcome only after its report has been written.
+  What's saved reads back exactly, and the tool writes no other file.
+
+The tool doesn't check a ledger that somebody else has edited. If that has a request twice, it's charged
+twice, and the count of entries to messages may be off.
 
 ## What's only tested
-- Reading the mail, the form and the register, and deciding which messages to refuse.
-- The payments' dates and even sizes, estimated allowances, and the order of ties.
-- Carrying requests from week to week, recognizing repeats, and announcing revisions. Several weeks of
-  generated mail are compared with a plain model.
-- The report's words and totals.
+- Splitting the mailbox into messages, reading each one's sender, received time and form, and reading
+  the register. The day of receipt comes from the time zone library, which the proofs take as given.
+- The order of requests that were received at the same time. Charging is proved to keep ties as it's
+  given them, with earlier weeks' first, but not that it's given them in file order.
+- Which of two copies of a message counts, and which reason a refusal gives.
+- The report's text: that it prints each entry with the right amounts, dates and reason. Several weeks of
+  generated mail are run, and the printed amounts are compared with a plain model's.
+- The exit codes, and that a missing ledger is started only with `--first-run`.
+- That damaged input doesn't crash the tool.
 - That a crash or two runs at once can't damage the ledger or give out an allowance twice.
 - Size: 100,000 requests on 50,000 contracts take about 2 seconds and 400 MB.
+
+## What's checked at run time
+A ledger's amounts can't be negative and its schedules have to fit the calendar, or it isn't read. Just
+before the ledger is saved, the run checks that nothing else has changed it.
