@@ -67,9 +67,9 @@ report is made from. They cover every run that doesn't crash.
 
 **Messages:**
 - Each message that's found in the mailbox is either refused or has an entry, and never both.
-- A readable form is accepted only if it's from the registered owner of a contract that has been issued,
+- A new request is accepted only if it's from the registered owner of a contract that has been issued,
   isn't backdated, has a value for its first year, pays at least a cent each time and ends by 9999.
-  If it's all of those it's charged, unless it's a copy of a request that has been.
+  A readable form that's all of those is charged, unless it's a copy of a request that has been.
 - The request has its message's contract, amount, payments, sender and received time. It can't start
   before the day of receipt, or draw on a year that had ended by then.
 - Charging fails only if the register can no longer value a request that's already in the ledger.
@@ -80,7 +80,7 @@ report is made from. They cover every run that doesn't crash.
 - A request is NEW only if the ledger didn't have it, and REVISED only if its charges have changed.
   Nothing is added to the ledger, and no charge changes, without an entry for the report.
 - A run starts from the saved ledger, and saves its own outcome only after its report has been written.
-  What's saved reads back exactly, and the tool writes no other file.
+  What's saved reads back exactly.
 
 The tool doesn't check a ledger that somebody else has edited. If that has a request twice, it's charged
 twice, and the count of entries to messages may be off.
@@ -100,4 +100,5 @@ twice, and the count of entries to messages may be off.
 
 ## What's checked at run time
 A ledger's amounts can't be negative and its schedules have to fit the calendar, or it isn't read. Just
-before the ledger is saved, the run checks that nothing else has changed it.
+before the ledger is saved, the run checks that nothing else has changed it. The limits in package.stet
+keep the tool from changing any other file.
