@@ -134,6 +134,21 @@ test "a message that's cut short in one export isn't charged again from another"
   })
 }
 
+test "an export that has a message both whole and cut short charges the whole one, once"
+    with scenarios {
+  with_tool(() => {
+    form = "Contract: A-1001\nAmount: 3000\nPayments: 2\nEvery: month\nFirst payment: 2027-06-01"
+    whole = mail("a", "4 Jan 2027 09:00", form)
+    cut = whole.cut_text(each("Payments", "First")).0
+    tied = mail("b", "4 Jan 2027 09:00", "Contract: A-1001\nAmount: 5")
+    write_file("mail", each(cut + tied + whole, whole + tied + cut))
+    result = run_command(weekly)
+    expect summary(result) == "2 new, 0 revised, 0 already reported, 1 refused"
+    expect result.stdout.lines()[2].starts_with("  Year 4, 2 payments from 2027-06-01")
+    expect result.stdout.contains("It's a copy of message")
+  })
+}
+
 test "a reused ID with the same amount and other payments is a new request" with scenarios {
   with_tool(() => {
     body = "Contract: A-1001\nAmount: 3000"
