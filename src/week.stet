@@ -26,8 +26,9 @@ pub fn process(register: Register, earlier: Ledger, mailbox: Mailbox, desk_zone:
     every request in earlier.requests() { result.ledger.requests().has(request) }
   }
 
-  // No request is charged twice.
+  // No request is charged twice, and nor is one delivery, however its copies were cut short.
   claim if succeeds and has_no_repeats(earlier) { has_no_repeats(result.ledger) }
+  claim if succeeds and has_one_per_delivery(earlier) { has_one_per_delivery(result.ledger) }
 
   // Any other request is just what a letter asked for, and wasn't charged in an earlier week.
   claim if succeeds {
@@ -186,6 +187,10 @@ pub fn Week.report(self, desk_zone: Zone) -> Text {
 
 spec fn has_no_repeats(ledger: Ledger) -> Bool {
   ledger.requests().all_distinct(request => Identity.of_request(request))
+}
+
+spec fn has_one_per_delivery(ledger: Ledger) -> Bool {
+  ledger.requests().all_distinct(request => Delivery.of_request(request))
 }
 
 // Whether the ledger has the letter's request, or one from a copy that was cut short elsewhere.
