@@ -43,7 +43,7 @@
 - An export that stops at the end of a line can leave a series looking like a single withdrawal. So a
   message is refused if the ledger has one with the same Message-ID, received time, sender, contract and
   amount, but other payments. The one that was charged first stands, as it does if only the First payment
-  line was lost.
+  line was lost. If one export has both copies, the fuller one is charged and the other is refused.
 - Refusals aren't remembered. A message that's exported again is judged again, and keeps its place in
   receipt order if it's then accepted.
 - An accepted request stays accepted, even if the owner's address changes.

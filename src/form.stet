@@ -13,6 +13,9 @@ pub data Form {
   starts_on: Date? = none,
 }
 
+// How many of the optional parts it has: a series, and a date.
+pub fn Form.detail_count(self) -> Int { [@count > 1, @starts_on is not none].count(has => has) }
+
 table Field | label: Str      | expected: Str {
   contract  | "Contract"      | "a contract number"
   amount    | "Amount"        | "dollars and cents above zero, such as $1,500.00"

@@ -96,6 +96,12 @@ pub proof fn keys_survive_acceptance(request: Request, letter: Letter, desk_zone
   claim Delivery.of_request(request) == Delivery.of_letter(letter)
 }
 
+// Whether the letter is the request's own message, or a copy of which one of the two was cut short.
+pub spec fn is_copy_of(letter: Letter, request: Request) -> Bool {
+  Identity.of_request(request) == Identity.of_letter(letter)
+    or Delivery.of_request(request) == Delivery.of_letter(letter)
+}
+
 spec fn is_same_message(a: Request, b: Request) -> Bool {
   id = a.message_id else ""
   id == (b.message_id else "")

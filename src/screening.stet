@@ -1,7 +1,7 @@
 // Sorts a mailbox's letters into new requests, repeats of earlier ones, and refusals.
 import zone { Zone }
 import ./charging { Entry, Request, is_valued }
-import ./identity { Delivery, Identity }
+import ./identity { Delivery, Identity, is_copy_of }
 import ./intake { is_acceptable, is_request_of }
 import ./mailbox { Letter, Refused }
 import ./refusal { Refusal }
@@ -32,6 +32,22 @@ pub fn History.of(entries: [Entry]) -> History {
 // `requests` are the new ones. `positions` says where those and the repeats are in the mailbox.
 pub data Screened { requests: List<Request>, positions: Map<Identity, Int>, refused: List<Refused> }
 
+// Puts letters in receipt order, with ties in file order. Copies of one delivery come together, and
+// the one whose form has the most comes first, since the others were cut short.
+pub fn in_order(letters: [Letter]) -> List<Letter> {
+  claim is_permutation(result, letters)
+
+  var first_seen = Map<Delivery, Int>(), place_of = Map<Int, Int>()
+  for letter in letters {
+    position = letter.heading.position
+    place_of[position] = first_seen.get_or_insert(Delivery.of_letter(letter), position)
+  }
+
+  letters.sorted_by(letter => {
+    (letter.received_at, place_of[letter.heading.position], -letter.form.detail_count())
+  })
+}
+
 // Of several copies of a message, the one that counts is the first in `letters`.
 pub fn screen(
   letters: [Letter],
@@ -47,9 +63,14 @@ pub fn screen(
   }
 
   claim every letter in letters {
-    if history.known.has(Identity.of_letter(letter))
-        or is_fresh(letter, history, register, desk_zone) {
+    if history.known.has(Identity.of_letter(letter)) {
       result.positions.has(Identity.of_letter(letter))
+    }
+  }
+
+  claim every letter in letters {
+    if is_fresh(letter, history, register, desk_zone) {
+      any request in result.requests { is_copy_of(letter, request) }
     }
   }
 
@@ -63,6 +84,7 @@ pub fn screen(
   }
 
   claim result.requests.all_distinct(request => Identity.of_request(request))
+  claim result.requests.all_distinct(request => Delivery.of_request(request))
   claim every request in result.requests { result.positions.has(Identity.of_request(request)) }
   claim every request in result.requests {
     any letter in letters {
@@ -75,6 +97,7 @@ pub fn screen(
   }
 
   var requests = List<Request>(), positions = Map<Identity, Int>(), refused = List<Refused>()
+  var delivered = Map<Delivery, Int>()  // where each of `requests` is in the mailbox
   for at, letter in letters {
     invariant positions.size + refused.size == at
     invariant every done in letters[..at] {
@@ -82,11 +105,21 @@ pub fn screen(
     }
 
     invariant every done in letters[..at] {
-      if history.known.has(Identity.of_letter(done))
-          or is_fresh(done, history, register, desk_zone) {
-        positions.has(Identity.of_letter(done))
+      if history.known.has(Identity.of_letter(done)) { positions.has(Identity.of_letter(done)) }
+    }
+
+    invariant every done in letters[..at] {
+      if is_fresh(done, history, register, desk_zone) {
+        any request in requests { is_copy_of(done, request) }
       }
     }
+
+    invariant every key, _ in delivered {
+      any request in requests { Delivery.of_request(request) == key }
+    }
+
+    invariant every request in requests { delivered.has(Delivery.of_request(request)) }
+    invariant requests.all_distinct(request => Delivery.of_request(request))
 
     invariant every key, _ in positions {
       any done in letters { Identity.of_letter(done) == key }
@@ -111,7 +144,10 @@ pub fn screen(
       // A request that was accepted once stays accepted, even if the owner's address has changed.
       if not history.known.has(identity) {
         request = intake.accept(letter, register, desk_zone)
-        if history.delivered.has(Delivery.of_letter(letter)) { fail Refusal.changed_copy }
+        delivery = Delivery.of_letter(letter)
+        if history.delivered.has(delivery) { fail Refusal.changed_copy }
+        if delivered.get(delivery) is some(position) { fail Refusal.duplicate(position) }
+        delivered[delivery] = letter.heading.position
         requests.push(request)
       }
 

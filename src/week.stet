@@ -3,7 +3,7 @@ part proofs/week
 
 import zone { Zone }
 import ./charging { Entry, adds_up, is_valued }
-import ./identity { Delivery, Identity }
+import ./identity { Delivery, Identity, is_copy_of }
 import ./intake { is_acceptable, is_request_of }
 import ./ledger { Ledger }
 import ./mailbox { Letter, Mailbox, Refused }
@@ -79,7 +79,7 @@ pub fn process(register: Register, earlier: Ledger, mailbox: Mailbox, desk_zone:
   history = History.of(earlier.entries)
 
   // In receipt order, the copy of a message that counts is the one that came first.
-  letters = mailbox.letters.sorted_by(letter => letter.received_at)
+  letters = screening.in_order(mailbox.letters)
   screened = screening.screen(letters, history, register, desk_zone)
   spec as_screened = screened
 
@@ -96,6 +96,10 @@ pub fn process(register: Register, earlier: Ledger, mailbox: Mailbox, desk_zone:
 
   prove if has_no_repeats(earlier) {
     (earlier.requests() + screened.requests).all_distinct(request => Identity.of_request(request))
+  }
+
+  prove if has_one_per_delivery(earlier) {
+    (earlier.requests() + screened.requests).all_distinct(request => Delivery.of_request(request))
   }
 
   ledger = earlier.with_requests(register, screened.requests)
@@ -193,12 +197,8 @@ spec fn has_one_per_delivery(ledger: Ledger) -> Bool {
   ledger.requests().all_distinct(request => Delivery.of_request(request))
 }
 
-// Whether the ledger has the letter's request, or one from a copy that was cut short elsewhere.
 spec fn was_charged(letter: Letter, ledger: Ledger) -> Bool {
-  any request in ledger.requests() {
-    Identity.of_request(request) == Identity.of_letter(letter)
-      or Delivery.of_request(request) == Delivery.of_letter(letter)
-  }
+  any request in ledger.requests() { is_copy_of(letter, request) }
 }
 
 spec fn has_identity(ledger: Ledger, identity: Identity) -> Bool {
