@@ -149,6 +149,25 @@ test "an export that has a message both whole and cut short charges the whole on
   })
 }
 
+test "a message that differs from the one that was charged isn't shown as already reported"
+    with scenarios {
+  body = "Contract: A-1001\nAmount: 3000"
+  (at, form, reason) = each(
+    ("4 Jan 2027 09:00", "{body}\nFirst payment: 2027-06-01", "One of the two was cut short."),
+    ("4 Feb 2027 09:00", "{body}", "Check whether it's a new request."),
+    ("3 Jan 2027 09:00", "{body}", "Check whether it's a new request."),
+  )
+  with_tool(() => {
+    write_file("mail", mail("a", "4 Jan 2027 09:00", body))
+    _ = run_command(weekly)
+    saved = read_file("ledger")
+    write_file("mail", mail("a", at, form))
+    result = run_command(weekly)
+    expect summary(result) == "0 new, 0 revised, 0 already reported, 1 refused"
+    expect result.stdout.contains(reason) and read_file("ledger") == saved
+  })
+}
+
 test "a reused ID with the same amount and other payments is a new request" with scenarios {
   with_tool(() => {
     body = "Contract: A-1001\nAmount: 3000"
