@@ -96,6 +96,13 @@ pub proof fn keys_survive_acceptance(request: Request, letter: Letter, desk_zone
   claim Delivery.of_request(request) == Delivery.of_letter(letter)
 }
 
+// Whether the request has the letter's received time and all that its form says.
+pub spec fn asks_for(letter: Letter, request: Request) -> Bool {
+  Identity.of_request(request) == Identity.of_letter(letter)
+    and request.received_at == letter.received_at
+    and if letter.form.starts_on is some(date) { request.schedule.starts_on == date }
+}
+
 // Whether the letter is the request's own message, or a copy of which one of the two was cut short.
 pub spec fn is_copy_of(letter: Letter, request: Request) -> Bool {
   Identity.of_request(request) == Identity.of_letter(letter)

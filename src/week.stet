@@ -3,7 +3,7 @@ part proofs/week
 
 import zone { Zone }
 import ./charging { Entry, adds_up, is_valued }
-import ./identity { Delivery, Identity, is_copy_of }
+import ./identity { Delivery, Identity, asks_for, is_copy_of }
 import ./intake { is_acceptable, is_request_of }
 import ./ledger { Ledger }
 import ./mailbox { Letter, Mailbox, Refused }
@@ -265,12 +265,13 @@ spec fn Week.announces_every_change(self, earlier: Ledger) -> Bool {
   }
 }
 
-// A message is refused, or else it has a notice and any other copies of it are refused.
+// A message is refused, or else it has a notice of what it asks for and any other copies of it are
+// refused.
 spec fn Week.drops_no_message(self, mailbox: Mailbox) -> Bool {
   opaque
   (every message in mailbox.refused { @refused.has(message) }) and every letter in mailbox.letters {
     is_refused(letter, @refused)
-      or (has_notice(@notices, Identity.of_letter(letter))
+      or ((any each in @notices { asks_for(letter, each.entry.request) })
         and are_copies_refused(letter, mailbox, @refused))
   }
 }
