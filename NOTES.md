@@ -39,11 +39,12 @@
   paragraph. HTML-only mail, damaged mail and mail that ends in the middle of a line are refused too.
 - Two messages are one request if they have the same Message-ID, sender, contract, amount, number of
   payments and interval. Without a Message-ID, the received time stands in for it. A second copy in
-  one export is refused.
+  one export is refused. So is one in a later export, if it was received at another time or names another
+  day for the first payment.
 - An export that stops at the end of a line can leave a series looking like a single withdrawal. So a
   message is refused if the ledger has one with the same Message-ID, received time, sender, contract and
-  amount, but other payments. The one that was charged first stands, as it does if only the First payment
-  line was lost. If one export has both copies, the fuller one is charged and the other is refused.
+  amount, but other payments. The one that was charged first stands. If one export has both copies,
+  the fuller one is charged and the other is refused.
 - Refusals aren't remembered. A message that's exported again is judged again, and keeps its place in
   receipt order if it's then accepted.
 - An accepted request stays accepted, even if the owner's address changes.

@@ -19,6 +19,7 @@ pub type Refusal =
   | no_value(year: Int)
   | duplicate(of: Int)
   | changed_copy
+  | other_delivery
 
 pub fn Refusal.reason(self) -> Text {
   match self {
@@ -41,5 +42,6 @@ pub fn Refusal.reason(self) -> Text {
     :duplicate(position) => "It's a copy of message {position}."
     :changed_copy =>
       "It was charged from an earlier export, with other payments. One of the two was cut short."
+    :other_delivery => "A message with this ID and amount was charged, but was received at another time. Check whether it's a new request."
   }
 }

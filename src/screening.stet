@@ -1,7 +1,7 @@
 // Sorts a mailbox's letters into new requests, repeats of earlier ones, and refusals.
 import zone { Zone }
 import ./charging { Entry, Request, is_valued }
-import ./identity { Delivery, Identity, is_copy_of }
+import ./identity { Delivery, Identity, asks_for, is_copy_of }
 import ./intake { is_acceptable, is_request_of }
 import ./mailbox { Letter, Refused }
 import ./refusal { Refusal }
@@ -55,17 +55,20 @@ pub fn screen(
   register: Register,
   desk_zone: Zone,
 ) -> Screened {
+  proved require every identity, entry in history.known {
+    Identity.of_request(entry.request) == identity
+  }
+
   // Each letter is either taken or refused.
   claim result.positions.size + result.refused.size == letters.size
   claim every letter in letters {
-    result.positions.get(Identity.of_letter(letter)) == letter.heading.position
+    (result.positions.get(Identity.of_letter(letter)) == letter.heading.position
+        and has_request(letter, history, result.requests))
       or is_refused(letter, result.refused)
   }
 
   claim every letter in letters {
-    if history.known.has(Identity.of_letter(letter)) {
-      result.positions.has(Identity.of_letter(letter))
-    }
+    if is_repeat(letter, history) { result.positions.has(Identity.of_letter(letter)) }
   }
 
   claim every letter in letters {
@@ -75,7 +78,9 @@ pub fn screen(
   }
 
   claim every identity, _ in result.positions {
-    any letter in letters { Identity.of_letter(letter) == identity }
+    any letter in letters {
+      Identity.of_letter(letter) == identity and has_request(letter, history, result.requests)
+    }
   }
 
   claim every identity, _ in result.positions {
@@ -101,11 +106,13 @@ pub fn screen(
   for at, letter in letters {
     invariant positions.size + refused.size == at
     invariant every done in letters[..at] {
-      positions.get(Identity.of_letter(done)) == done.heading.position or is_refused(done, refused)
+      (positions.get(Identity.of_letter(done)) == done.heading.position
+          and has_request(done, history, requests))
+        or is_refused(done, refused)
     }
 
     invariant every done in letters[..at] {
-      if history.known.has(Identity.of_letter(done)) { positions.has(Identity.of_letter(done)) }
+      if is_repeat(done, history) { positions.has(Identity.of_letter(done)) }
     }
 
     invariant every done in letters[..at] {
@@ -122,7 +129,9 @@ pub fn screen(
     invariant requests.all_distinct(request => Delivery.of_request(request))
 
     invariant every key, _ in positions {
-      any done in letters { Identity.of_letter(done) == key }
+      any done in letters {
+        Identity.of_letter(done) == key and has_request(done, history, requests)
+      }
     }
 
     invariant every key, _ in positions {
@@ -142,7 +151,9 @@ pub fn screen(
       if positions.get(identity) is some(position) { fail Refusal.duplicate(position) }
 
       // A request that was accepted once stays accepted, even if the owner's address has changed.
-      if not history.known.has(identity) {
+      if history.known.get(identity) is some(was) {
+        check_repeat(letter, was.request)
+      } else {
         request = intake.accept(letter, register, desk_zone)
         delivery = Delivery.of_letter(letter)
         if history.delivered.has(delivery) { fail Refusal.changed_copy }
@@ -160,10 +171,28 @@ pub fn screen(
   Screened { requests, positions, refused }
 }
 
+// A letter with a charged request's Identity may still be another request, if its ID was reused, or
+// the whole of one that was cut short. The clerk has to hear of either.
+fn check_repeat(letter: Letter, request: Request) {
+  if letter.received_at != request.received_at { fail Refusal.other_delivery }
+  if letter.form.starts_on is some(date) and date != request.schedule.starts_on {
+    fail Refusal.changed_copy
+  }
+}
+
 // The terms that the claims use.
 
 pub spec fn is_refused(letter: Letter, refused: [Refused]) -> Bool {
   any message in refused { message.heading == letter.heading }
+}
+
+pub spec fn is_repeat(letter: Letter, history: History) -> Bool {
+  history.known.get(Identity.of_letter(letter)) is some(was) and asks_for(letter, was.request)
+}
+
+// Whether what the letter asks for was accepted in an earlier week, or is among the new requests.
+pub spec fn has_request(letter: Letter, history: History, requests: [Request]) -> Bool {
+  is_repeat(letter, history) or any request in requests { asks_for(letter, request) }
 }
 
 // Whether the letter can be accepted, and no earlier week has had it.

@@ -2,7 +2,7 @@
 part proofs/week
 
 import zone { Zone }
-import ./charging { Entry, adds_up, is_valued }
+import ./charging { Entry, Request, adds_up, is_valued }
 import ./identity { Delivery, Identity, asks_for, is_copy_of }
 import ./intake { is_acceptable, is_request_of }
 import ./ledger { Ledger }
@@ -10,7 +10,7 @@ import ./mailbox { Letter, Mailbox, Refused }
 import ./money { Money }
 import ./register { Register }
 import ./report
-import ./screening { History, Screened, is_refused }
+import ./screening { History, Screened, has_request, is_refused, is_repeat }
 
 pub type Status = new | revised(was: Entry) | repeated
 pub data Notice { status: Status, entry: Entry }
@@ -113,11 +113,7 @@ pub fn process(register: Register, earlier: Ledger, mailbox: Mailbox, desk_zone:
     if is_acceptable(letter, register, desk_zone) { was_charged(letter, ledger) }
   }
 
-  prove every letter in letters {
-    if has_identity(ledger, Identity.of_letter(letter)) {
-      screened.positions.has(Identity.of_letter(letter))
-    }
-  }
+  proof ledger_has_what_was_taken(earlier, ledger, letters, history, screened)
 
   notices = announce(ledger, history.known, screened.positions)
   var refused = mailbox.refused + screened.refused
@@ -237,8 +233,12 @@ spec fn has_notice(notices: [Notice], identity: Identity) -> Bool {
   any each in notices { identity_of(each.entry) == identity }
 }
 
-spec fn has_letter(mailbox: Mailbox, identity: Identity) -> Bool {
-  any letter in mailbox.letters { Identity.of_letter(letter) == identity }
+spec fn has_letter(mailbox: Mailbox, request: Request) -> Bool {
+  any letter in mailbox.letters { asks_for(letter, request) }
+}
+
+spec fn is_in_ledger(letter: Letter, ledger: Ledger) -> Bool {
+  any request in ledger.requests() { asks_for(letter, request) }
 }
 
 spec fn are_copies_refused(letter: Letter, mailbox: Mailbox, refused: [Refused]) -> Bool {
@@ -279,7 +279,7 @@ spec fn Week.drops_no_message(self, mailbox: Mailbox) -> Bool {
 // The refusals, and the notices that are about a letter in the mailbox.
 spec fn Week.answer_count(self, mailbox: Mailbox) -> Int {
   opaque
-  @notices.count(each => has_letter(mailbox, identity_of(each.entry))) + @refused.size
+  @notices.count(each => has_letter(mailbox, each.entry.request)) + @refused.size
 }
 
 spec fn are_notices_of(

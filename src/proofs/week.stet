@@ -25,6 +25,46 @@ proof fn still_add_up(ledger: Ledger, earlier: Ledger, register: Register) {
   claim if all_add_up(earlier) { all_add_up(ledger) }
 }
 
+proof fn ledger_has_what_was_taken(
+  earlier: Ledger,
+  ledger: Ledger,
+  letters: [Letter],
+  history: History,
+  screened: Screened,
+) {
+  require every entry in earlier.entries { history.known.has(identity_of(entry)) }
+  require every identity, entry in history.known {
+    earlier.entries.has(entry) and identity_of(entry) == identity
+  }
+
+  require is_permutation(ledger.requests(), earlier.requests() + screened.requests)
+  require every request in screened.requests {
+    screened.positions.has(Identity.of_request(request))
+  }
+
+  require every letter in letters {
+    if is_repeat(letter, history) { screened.positions.has(Identity.of_letter(letter)) }
+  }
+
+  claim every letter in letters {
+    if has_request(letter, history, screened.requests) { is_in_ledger(letter, ledger) }
+  }
+
+  claim if has_no_repeats(earlier) {
+    every letter in letters {
+      if is_in_ledger(letter, ledger) { screened.positions.has(Identity.of_letter(letter)) }
+    }
+  }
+
+  permutation_has_same_items(ledger.requests(), earlier.requests() + screened.requests)
+  prove every _, entry in history.known { ledger.requests().has(entry.request) }
+  prove if has_no_repeats(earlier) {
+    every request in earlier.requests() {
+      history.known.get(Identity.of_request(request)) is some(was) and was.request == request
+    }
+  }
+}
+
 proof fn mail_is_answered(
   week: Week,
   earlier: Ledger,
@@ -39,18 +79,21 @@ proof fn mail_is_answered(
   require every identity, _ in screened.positions { has_identity(week.ledger, identity) }
   require screened.positions.size + screened.refused.size == letters.size
   require every letter in letters {
-    screened.positions.get(Identity.of_letter(letter)) == letter.heading.position
+    (screened.positions.get(Identity.of_letter(letter)) == letter.heading.position
+        and is_in_ledger(letter, week.ledger))
       or is_refused(letter, screened.refused)
   }
 
-  require every letter in letters {
-    if has_identity(week.ledger, Identity.of_letter(letter)) {
-      screened.positions.has(Identity.of_letter(letter))
+  require if has_no_repeats(earlier) {
+    has_no_repeats(week.ledger) and every letter in letters {
+      if is_in_ledger(letter, week.ledger) { screened.positions.has(Identity.of_letter(letter)) }
     }
   }
 
   require every identity, _ in screened.positions {
-    any letter in letters { Identity.of_letter(letter) == identity }
+    any letter in letters {
+      Identity.of_letter(letter) == identity and is_in_ledger(letter, week.ledger)
+    }
   }
 
   require if has_no_repeats(earlier) { week.notices.all_distinct(each => identity_of(each.entry)) }
@@ -69,12 +112,12 @@ proof fn one_notice_each(notices: [Notice], mailbox: Mailbox, positions: Map<Ide
   require notices.all_distinct(each => identity_of(each.entry))
   require every identity, _ in positions { has_notice(notices, identity) }
   require every each in notices {
-    has_letter(mailbox, identity_of(each.entry)) == positions.has(identity_of(each.entry))
+    has_letter(mailbox, each.entry.request) == positions.has(identity_of(each.entry))
   }
 
-  claim notices.count(each => has_letter(mailbox, identity_of(each.entry))) == positions.size
+  claim notices.count(each => has_letter(mailbox, each.entry.request)) == positions.size
 
-  mailed = notices.filter(each => has_letter(mailbox, identity_of(each.entry)))
+  mailed = notices.filter(each => has_letter(mailbox, each.entry.request))
   pigeonhole(mailed, each => identity_of(each.entry), positions.keys())
   pigeonhole(positions.keys(), identity => identity, mailed.map(each => identity_of(each.entry)))
 }
