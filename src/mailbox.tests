@@ -69,6 +69,16 @@ test "mail that can't be trusted to mean one thing is refused" {
   expect read_message(message).refused.map(refused => refused.refusal) == [refusal]
 }
 
+test "encoded mail that stops partway through its amount is refused" {
+  (encoding, start, rest) = each(
+    ("base64", "Q29udHJhY3Q6IEEtMQpBbW91bnQ6ICAgJDMw\n", "MDAw\n"),
+    ("quoted-printable", "Contract: A-1\nAmount: 30=\n", "000=\n"),
+  )
+  cut = "{from_ann}Content-Transfer-Encoding: {encoding}\n\n{start}"
+  expect read_message(cut).refused.map(refused => refused.refusal) == [:damaged]
+  expect read_message("{cut}{rest}\n").letters[0].form.amount == 30_000
+}
+
 test "a sender's Content-Length can't swallow the next message" {
   next = mail("b", "4 Jan 2027 09:00", body)
   length = each(0..4) + next.size
