@@ -1,4 +1,5 @@
 // Runs several weeks of generated mail, and compares the outcome with a plain model of the spec.
+import codec
 import ./mailbox as mailboxes
 import ./register as registers
 import ./samples { mail, register_csv }
@@ -242,5 +243,56 @@ test "the printed report answers every message, with the model's amounts" (expor
     expect blocks[message_count]
       == "{counts[0]} new, {counts[1]} revised, {counts[2]} already reported, {stray_positions.size} refused\n"
     last_week = outcome
+  }
+}
+
+type Encoding = plain | base64 | quoted_printable
+type LineWidth = Int where 1 <= it <= 12
+type Exports = cut_then_whole | whole_then_cut | joined
+
+// Short lines put a break at every kind of place in the form.
+fn encoded_mail(text: Str, encoding: Encoding, width: LineWidth) -> Text {
+  (name, body) = match encoding {
+    :plain => ("7bit", copy text)
+    :base64 => ("base64", broken(codec.base64(text), 4 * width, "\n"))
+    :quoted_printable =>
+      ("quoted-printable", text.lines().map(line => broken(line, width, "=\n")).join("\n"))
+  }
+
+  mail("a", "4 Jan 2027 09:00", body)
+    .replace("Subject", "Content-Transfer-Encoding: {name}\nSubject")
+}
+
+fn broken(line: Str, width: Int, separator: Str) -> Text {
+  line.bytes.chunks(width).map(piece => piece.utf8_lossy()).join(separator)
+}
+
+test "wherever an export cuts a message, it's charged once and for its whole amount" (
+  ask: Ask,
+  encoding: Encoding,
+  width: LineWidth,
+  exports: Exports,
+  has_crlf: Bool,
+) {
+  register = figures_as_register(Figures { year_3: 10_000, taken_in_3: 0, year_4: none })
+  whole = encoded_mail(ask_as_form(ask), encoding, width)
+    .replace("\n", if has_crlf { "\r\n" } else { "\n" })
+  for size in whole.cut_text("Received").0.size..whole.size {
+    cut = whole.first_bytes(size)
+
+    // After half a line, what follows isn't a separator, so the file isn't two exports any more.
+    if exports is :joined and not cut.ends_with("\n") { continue }
+    files: List<Text> = match exports {
+      :cut_then_whole => [cut, whole]
+      :whole_then_cut => [whole, cut]
+      :joined => [cut + whole]
+    }
+
+    var ledger = Ledger { entries: [] }
+    for file in files {
+      ledger = process(register, ledger, mailbox_of(file), Zone.new_utc()).ledger
+    }
+
+    expect ledger.entries.map(entry => entry.request.schedule.amount.units) == [ask.cents]
   }
 }
