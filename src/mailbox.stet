@@ -35,16 +35,35 @@ pub fn read<E>(next_chunk: fn() -> List<u8>? fails E) -> Mailbox {
 
   // A sender can write that field, and could use it to swallow the next owner's request.
   reader.trusts_content_length = false
-  while reader.next(() => next_chunk()) is some(message) {
+  var window = Window {}
+  while reader.next(() => window.pass_on(next_chunk())) is some(message) {
     invariant mailbox.letters.size + mailbox.refused.size == mbox.Reader.next.calls.size
 
-    mailbox.add(message)
+    mailbox.add(message, is_closed: window.end_message(reader.offset()))
   }
 
   mailbox
 }
 
-fn Mailbox.add(edit self, message: mbox.Message) {
+// The reader doesn't say whether a message had the empty line that closes it, so this keeps the
+// bytes to look at. `start` and `message_start` are offsets in the file.
+type Window { bytes: List<u8> = [], start: Int = 0, message_start: Int = 0 }
+
+fn Window.pass_on(edit self, take chunk: List<u8>?) -> List<u8>? {
+  @bytes.remove_range(0, @message_start - @start)
+  @start = @message_start
+  if chunk is some(bytes) { @bytes.extend(bytes) }
+  chunk
+}
+
+// Returns whether the message that ends at this offset was closed.
+fn Window.end_message(edit self, offset: Int) -> Bool {
+  @message_start = offset
+  before = @bytes[..offset - @start]
+  before.ends_with("\n\n") or before.ends_with("\n\r\n")
+}
+
+fn Mailbox.add(edit self, message: mbox.Message, is_closed: Bool) {
   claim @letters.size + @refused.size == old @letters.size + old @refused.size + 1
   claim (old @letters).is_prefix_of(@letters) and (old @refused).is_prefix_of(@refused)
 
@@ -65,7 +84,7 @@ fn Mailbox.add(edit self, message: mbox.Message) {
         else message.received_at
         else fail Refusal.no_received_date,
       sender: sender(root.headers) else fail Refusal.unclear_sender,
-      form: form.parse(plain_text(root)),
+      form: form.parse(plain_text(root, is_closed)),
     })
   } catch refusal {
     @refused.push(Refused { heading, refusal })
@@ -93,7 +112,7 @@ fn sender(headers: mime.Headers) -> Text? {
   mailbox.address.lower_ascii()
 }
 
-fn plain_text(root: mime.Part) -> Text {
+fn plain_text(root: mime.Part, is_closed: Bool) -> Text {
   parts = root.body_parts("text/plain").filter(part => part.headers.content_type() == "text/plain")
   if parts.is_empty() { fail Refusal.no_plain_text }
 
@@ -102,5 +121,10 @@ fn plain_text(root: mime.Part) -> Text {
     _ = part.decoded_body_strict() catch _ { fail Refusal.damaged }
   }
 
-  parts.map(part => part.text_lossy()).join("\n")
+  text = parts.map(part => part.text_lossy()).join("\n")
+
+  // An encoding breaks its lines anywhere, so the text can stop in the middle of a line though the
+  // export doesn't. A multipart's last boundary shows that it's whole.
+  if not (text.ends_with("\n") or is_closed or root.is_multipart) { fail Refusal.damaged }
+  text
 }

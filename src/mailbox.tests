@@ -79,6 +79,16 @@ test "encoded mail that stops partway through its amount is refused" {
   expect read_message("{cut}{rest}\n").letters[0].form.amount == 30_000
 }
 
+test "encoded mail needn't end its last line, however the file is read" {
+  message = "From - Fri Jan  8 17:00:00 2027\n{from_ann}Content-Transfer-Encoding: base64\n\n"
+    + "Q29udHJhY3Q6IEEtMQpBbW91bnQ6ICAgJDMw\n"
+  file = "{message}\n{message}{message}\n".replace("\n", each("\n", "\r\n"))
+  var chunks = file.bytes.chunks(each(1, 7, 100, 1000)).map(chunk => copy chunk).reversed()
+  mailbox = read(() => chunks.pop())
+  expect mailbox.letters.map(letter => letter.heading.position) == [1, 3]
+  expect mailbox.refused.map(refused => refused.refusal) == [:damaged]
+}
+
 test "a sender's Content-Length can't swallow the next message" {
   next = mail("b", "4 Jan 2027 09:00", body)
   length = each(0..4) + next.size
