@@ -4,7 +4,7 @@ import server/scenarios {
   CommandResult, check_all_or_nothing, check_concurrent, read_file, run_command, start_command,
   write_file,
 }
-import ./samples { mail, register_csv }
+import ./samples { mail, register_csv, with_field }
 
 const example_register: [u8] = embed "../example/register.csv"
 const example_mailbox: [u8] = embed "../example/week.mbox"
@@ -175,6 +175,18 @@ test "a reused ID with the same amount and other payments is a new request" with
     _ = run_command(weekly)
     write_file("mail", mail("a", "11 Jan 2027 09:00", "{body}\nPayments: 2\nEvery: month"))
     expect summary(run_command(weekly)) == "1 new, 0 revised, 0 already reported, 0 refused"
+  })
+}
+
+test "a reply that quotes a request in another language isn't charged" with scenarios {
+  with_tool(() => {
+    form = "Contract: A-1001\nAmount: 3000"
+    quote = "Paid yet?\n\nVon: Ann <ann@example.com>\nGesendet: Montag\nAn: Desk\n\n{form}"
+    reply = with_field(mail("b", "5 Jan 2027 09:00", quote), "In-Reply-To: <a@example.com>")
+    write_file("mail", mail("a", "4 Jan 2027 09:00", form) + reply)
+    result = run_command(weekly)
+    expect summary(result) == "1 new, 0 revised, 0 already reported, 1 refused"
+    expect result.stdout.contains("It's a reply that repeats a request which has been charged.")
   })
 }
 

@@ -23,3 +23,8 @@ pub fn mail(id: Str, received: Str, body: Str, from: Str = "Ann <ann@example.com
 
     """
 }
+
+// Adds a field to the header of a message from `mail`.
+pub fn with_field(message: Str, field: Str) -> Text {
+  message.replace("Subject: Withdrawal", "{field}\nSubject: Withdrawal")
+}
