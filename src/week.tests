@@ -2,7 +2,7 @@
 import codec
 import ./mailbox as mailboxes
 import ./register as registers
-import ./samples { mail, register_csv }
+import ./samples { mail, register_csv, with_field }
 import ./schedule { Interval }
 
 // The anniversaries are on 15 March and at the end of February.
@@ -259,12 +259,22 @@ fn encoded_mail(text: Str, encoding: Encoding, width: LineWidth) -> Text {
       ("quoted-printable", text.lines().map(line => broken(line, width, "=\n")).join("\n"))
   }
 
-  mail("a", "4 Jan 2027 09:00", body)
-    .replace("Subject", "Content-Transfer-Encoding: {name}\nSubject")
+  with_field(mail("a", "4 Jan 2027 09:00", body), "Content-Transfer-Encoding: {name}")
 }
 
 fn broken(line: Str, width: Int, separator: Str) -> Text {
   line.bytes.chunks(width).map(piece => piece.utf8_lossy()).join(separator)
+}
+
+// Runs each export in turn, and returns the cents of each request in the ledger.
+fn amounts_charged(files: [Text]) -> List<Int> {
+  register = figures_as_register(Figures { year_3: 10_000, taken_in_3: 0, year_4: none })
+  var ledger = Ledger { entries: [] }
+  for file in files {
+    ledger = process(register, ledger, mailbox_of(file), Zone.new_utc()).ledger
+  }
+
+  ledger.entries.map(entry => entry.request.schedule.amount.units)
 }
 
 test "wherever an export cuts a message, it's charged once and for its whole amount" (
@@ -274,7 +284,6 @@ test "wherever an export cuts a message, it's charged once and for its whole amo
   exports: Exports,
   has_crlf: Bool,
 ) {
-  register = figures_as_register(Figures { year_3: 10_000, taken_in_3: 0, year_4: none })
   whole = encoded_mail(ask_as_form(ask), encoding, width)
     .replace("\n", if has_crlf { "\r\n" } else { "\n" })
   for size in whole.cut_text("Received").0.size..whole.size {
@@ -288,11 +297,38 @@ test "wherever an export cuts a message, it's charged once and for its whole amo
       :joined => [cut + whole]
     }
 
-    var ledger = Ledger { entries: [] }
-    for file in files {
-      ledger = process(register, ledger, mailbox_of(file), Zone.new_utc()).ledger
-    }
-
-    expect ledger.entries.map(entry => entry.request.schedule.amount.units) == [ask.cents]
+    expect amounts_charged(files) == [ask.cents]
   }
+}
+
+table Thread | field: Str {
+  to_own     | "In-Reply-To: <0@example.com>"
+  to_desk    | "In-Reply-To: <ack@desk.example>\nReferences: <0@example.com> <ack@desk.example>"
+  forwarded  | "References: <old@example.com>\n <0@example.com>"
+}
+
+fn exports_of(first: Str, second: Str, are_joined: Bool) -> List<Text> {
+  if are_joined { [second + first] } else { [first, second] }
+}
+
+test "however a reply marks its quote, the request is charged once" (
+  ask: Ask,
+  mark: Text,
+  thread: Thread,
+  are_joined: Bool,
+) {
+  reply = mail("1", "5 Jan 2027 09:00", "Paid yet?\n\n{mark}\n\n{ask_as_form(ask)}")
+  files = exports_of(ask_as_mail(0, ask), with_field(reply, thread.field), are_joined)
+  expect amounts_charged(files) == [ask.cents]
+}
+
+test "a reply that asks for something else is charged" (
+  ask: Ask,
+  thread: Thread,
+  are_joined: Bool,
+) {
+  (was, now) = each(("Amount: ", "Amount: 1"), ("2027-", "2028-"))
+  form = ask_as_form(ask).replace(was, now)
+  reply = with_field(mail("1", "5 Jan 2027 09:00", form), thread.field)
+  expect amounts_charged(exports_of(ask_as_mail(0, ask), reply, are_joined)).size == 2
 }
