@@ -34,7 +34,9 @@
 - A series' odd cents go to its earliest payments. Each payment has to be at least a cent.
 - A payment day that a month lacks falls on that month's last day. So does a 29 February anniversary.
 - Labels, contract numbers and addresses ignore ASCII case.
-- Quoted and forwarded mail isn't read, so a reply doesn't repeat a request.
+- Quoted and forwarded mail isn't read, where it's marked by > or in one of the usual English ways.
+  However it's marked, a reply or a forward is refused if its form repeats a charged request that its
+  In-Reply-To or References field names. So an owner who wants the same again sends a new message.
 - A form with a repeated line is refused, and so is one with an unknown `Label: value` line in the same
   paragraph. HTML-only mail, damaged mail and mail that ends in the middle of a line are refused too.
   Encoded text needn't end its last line if the mbox has the empty line that closes the message.

@@ -69,7 +69,8 @@ report is made from. They cover every run that doesn't crash.
 - Each message that's found in the mailbox is either refused or has an entry, and never both.
 - A new request is accepted only if it's from the registered owner of a contract that has been issued,
   isn't backdated, has a value for its first year, pays at least a cent each time and ends by 9999.
-  A readable form that's all of those is charged, unless it's a copy of a request that has been.
+  A readable form that's all of those is charged, unless it's a copy of a request that has been,
+  or a reply that repeats one.
 - The request has its message's contract, amount, payments, sender and received time. It can't start
   before the day of receipt, or draw on a year that had ended by then.
 - Charging fails only if the register can no longer value a request that's already in the ledger.

@@ -35,6 +35,11 @@ pub fn Identity.of_letter(letter: Letter) -> Identity {
   }
 }
 
+// The Identity that the letter's form would have had in another message.
+pub fn Identity.of_form_in(id: Text, letter: Letter) -> Identity {
+  Identity { ..Identity.of_letter(letter), message: :id(id) }
+}
+
 pub fn Identity.of_request(request: Request) -> Identity {
   Identity {
     message: message_key(request.message_id, request.received_at),
@@ -107,6 +112,13 @@ pub spec fn asks_for(letter: Letter, request: Request) -> Bool {
 pub spec fn is_copy_of(letter: Letter, request: Request) -> Bool {
   Identity.of_request(request) == Identity.of_letter(letter)
     or Delivery.of_request(request) == Delivery.of_letter(letter)
+}
+
+// Whether the letter is a reply to the request's message, and its form says nothing different.
+pub spec fn is_quote_of(letter: Letter, request: Request) -> Bool {
+  (any id in letter.replies_to {
+    Identity.of_request(request) == Identity.of_form_in(id, letter)
+  }) and if letter.form.starts_on is some(date) { request.schedule.starts_on == date }
 }
 
 spec fn is_same_message(a: Request, b: Request) -> Bool {

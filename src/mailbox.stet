@@ -13,6 +13,7 @@ pub data Heading { position: Int, from: Text, subject: Text }
 pub data Letter {
   heading: Heading,
   message_id: Text?,
+  replies_to: List<Text> = [],  // the IDs of the earlier messages in its thread
   received_at: Moment,
   sender: Text,  // the address, in lower case
   form: Form,
@@ -80,6 +81,7 @@ fn Mailbox.add(edit self, message: mbox.Message, is_closed: Bool) {
     @letters.push(Letter {
       heading,
       message_id: message_id(root.headers),
+      replies_to: thread_ids(root.headers),
       received_at: delivery_time(root.headers)
         else message.received_at
         else fail Refusal.no_received_date,
@@ -93,6 +95,11 @@ fn Mailbox.add(edit self, message: mbox.Message, is_closed: Bool) {
 
 fn message_id(headers: mime.Headers) -> Text? {
   mime.parse_message_ids(try headers.get("message-id")).first()
+}
+
+fn thread_ids(headers: mime.Headers) -> List<Text> {
+  fields = headers.get_all("in-reply-to") + headers.get_all("references")
+  fields.flat_map(field => mime.parse_message_ids(field))
 }
 
 // The desk's own server adds the first Received field. The sender can write any of the others, and

@@ -20,6 +20,7 @@ pub type Refusal =
   | duplicate(of: Int)
   | changed_copy
   | other_delivery
+  | quoted_request
 
 pub fn Refusal.reason(self) -> Text {
   match self {
@@ -43,5 +44,6 @@ pub fn Refusal.reason(self) -> Text {
     :changed_copy =>
       "It was charged from an earlier export, with other payments. One of the two was cut short."
     :other_delivery => "A message with this ID and amount was charged, but was received at another time. Check whether it's a new request."
+    :quoted_request => "It's a reply that repeats a request which has been charged. To ask again, the owner has to send a new message."
   }
 }

@@ -1,7 +1,8 @@
 // Sorts a mailbox's letters into new requests, repeats of earlier ones, and refusals.
+import time { Date }
 import zone { Zone }
 import ./charging { Entry, Request, is_valued }
-import ./identity { Delivery, Identity, asks_for, is_copy_of }
+import ./identity { Delivery, Identity, asks_for, is_copy_of, is_quote_of }
 import ./intake { is_acceptable, is_request_of }
 import ./mailbox { Letter, Refused }
 import ./refusal { Refusal }
@@ -73,7 +74,8 @@ pub fn screen(
 
   claim every letter in letters {
     if is_fresh(letter, history, register, desk_zone) {
-      any request in result.requests { is_copy_of(letter, request) }
+      (any request in result.requests { is_copy_of(letter, request) })
+        or is_quote(letter, history, result.requests)
     }
   }
 
@@ -103,6 +105,7 @@ pub fn screen(
 
   var requests = List<Request>(), positions = Map<Identity, Int>(), refused = List<Refused>()
   var delivered = Map<Delivery, Int>()  // where each of `requests` is in the mailbox
+  var starts = Map<Identity, Date>()    // and the day of its first payment
   for at, letter in letters {
     invariant positions.size + refused.size == at
     invariant every done in letters[..at] {
@@ -117,10 +120,11 @@ pub fn screen(
 
     invariant every done in letters[..at] {
       if is_fresh(done, history, register, desk_zone) {
-        any request in requests { is_copy_of(done, request) }
+        (any request in requests { is_copy_of(done, request) }) or is_quote(done, history, requests)
       }
     }
 
+    invariant are_starts_of(starts, requests)
     invariant every key, _ in delivered {
       any request in requests { Delivery.of_request(request) == key }
     }
@@ -158,7 +162,9 @@ pub fn screen(
         delivery = Delivery.of_letter(letter)
         if history.delivered.has(delivery) { fail Refusal.changed_copy }
         if delivered.get(delivery) is some(position) { fail Refusal.duplicate(position) }
+        if repeats_its_thread(letter, history, starts) { fail Refusal.quoted_request }
         delivered[delivery] = letter.heading.position
+        starts[identity] = request.schedule.starts_on
         requests.push(request)
       }
 
@@ -180,6 +186,16 @@ fn check_repeat(letter: Letter, request: Request) {
   }
 }
 
+// Mail programs mark a quote in too many ways for the form's reader to know them all, but they do
+// name the messages that a reply or a forward follows.
+fn repeats_its_thread(letter: Letter, history: History, starts: Map<Identity, Date>) -> Bool {
+  letter.replies_to.any(id => {
+    quoted = Identity.of_form_in(id, letter)
+    start = history.known.get(quoted)?.request.schedule.starts_on else starts.get(quoted)
+    start is some(day) and (letter.form.starts_on else day) == day
+  })
+}
+
 // The terms that the claims use.
 
 pub spec fn is_refused(letter: Letter, refused: [Refused]) -> Bool {
@@ -193,6 +209,19 @@ pub spec fn is_repeat(letter: Letter, history: History) -> Bool {
 // Whether what the letter asks for was accepted in an earlier week, or is among the new requests.
 pub spec fn has_request(letter: Letter, history: History, requests: [Request]) -> Bool {
   is_repeat(letter, history) or any request in requests { asks_for(letter, request) }
+}
+
+pub spec fn is_quote(letter: Letter, history: History, requests: [Request]) -> Bool {
+  (any _, was in history.known { is_quote_of(letter, was.request) })
+    or any request in requests { is_quote_of(letter, request) }
+}
+
+spec fn are_starts_of(starts: Map<Identity, Date>, requests: [Request]) -> Bool {
+  every identity, day in starts {
+    any request in requests {
+      Identity.of_request(request) == identity and request.schedule.starts_on == day
+    }
+  }
 }
 
 // Whether the letter can be accepted, and no earlier week has had it.

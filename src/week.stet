@@ -3,14 +3,14 @@ part proofs/week
 
 import zone { Zone }
 import ./charging { Entry, Request, adds_up, is_valued }
-import ./identity { Delivery, Identity, asks_for, is_copy_of }
+import ./identity { Delivery, Identity, asks_for, is_copy_of, is_quote_of }
 import ./intake { is_acceptable, is_request_of }
 import ./ledger { Ledger }
 import ./mailbox { Letter, Mailbox, Refused }
 import ./money { Money }
 import ./register { Register }
 import ./report
-import ./screening { History, Screened, has_request, is_refused, is_repeat }
+import ./screening { History, Screened, has_request, is_quote, is_refused, is_repeat }
 
 pub type Status = new | revised(was: Entry) | repeated
 pub data Notice { status: Status, entry: Entry }
@@ -41,10 +41,13 @@ pub fn process(register: Register, earlier: Ledger, mailbox: Mailbox, desk_zone:
     }
   }
 
-  // A letter that can be accepted is charged, this week if not before.
+  // A letter that can be accepted is charged, this week if not before, unless it only repeats a
+  // request in its thread.
   claim if succeeds {
     every letter in mailbox.letters {
-      if is_acceptable(letter, register, desk_zone) { was_charged(letter, result.ledger) }
+      if is_acceptable(letter, register, desk_zone) {
+        was_charged(letter, result.ledger) or quotes_a_request(letter, result.ledger)
+      }
     }
   }
 
@@ -109,11 +112,12 @@ pub fn process(register: Register, earlier: Ledger, mailbox: Mailbox, desk_zone:
     if was_charged(letter, earlier) { was_charged(letter, ledger) }
   }
 
-  prove every letter in letters {
-    if is_acceptable(letter, register, desk_zone) { was_charged(letter, ledger) }
-  }
-
   proof ledger_has_what_was_taken(earlier, ledger, letters, history, screened)
+  prove every letter in letters {
+    if is_acceptable(letter, register, desk_zone) {
+      was_charged(letter, ledger) or quotes_a_request(letter, ledger)
+    }
+  }
 
   notices = announce(ledger, history.known, screened.positions)
   var refused = mailbox.refused + screened.refused
@@ -195,6 +199,10 @@ spec fn has_one_per_delivery(ledger: Ledger) -> Bool {
 
 spec fn was_charged(letter: Letter, ledger: Ledger) -> Bool {
   any request in ledger.requests() { is_copy_of(letter, request) }
+}
+
+spec fn quotes_a_request(letter: Letter, ledger: Ledger) -> Bool {
+  any request in ledger.requests() { is_quote_of(letter, request) }
 }
 
 spec fn has_identity(ledger: Ledger, identity: Identity) -> Bool {

@@ -50,6 +50,10 @@ proof fn ledger_has_what_was_taken(
     if has_request(letter, history, screened.requests) { is_in_ledger(letter, ledger) }
   }
 
+  claim every letter in letters {
+    if is_quote(letter, history, screened.requests) { quotes_a_request(letter, ledger) }
+  }
+
   claim if has_no_repeats(earlier) {
     every letter in letters {
       if is_in_ledger(letter, ledger) { screened.positions.has(Identity.of_letter(letter)) }
