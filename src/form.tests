@@ -66,3 +66,10 @@ test "quoted mail isn't a request" {
   expect parse("Has this been paid?\n\n{quoted}") fails :no_form
   expect parse("Contract: B-2\nAmount: 7\n\n{quoted}") == Form { contract: "B-2", amount: 7 }
 }
+
+test "what an owner writes below a quote is read" {
+  quote = "On Monday at 09:15, Desk <desk@example.com> wrote:\n> How many payments?\n"
+  expect parse("{quote}\n{single}") == Form { contract: "A-1", amount: 500 }
+  expect parse("{single}\n{quote}\nPayments: 6\nEvery: month")
+    == Form { contract: "A-1", amount: 500, count: 6 }
+}
