@@ -73,3 +73,30 @@ test "what an owner writes below a quote is read" {
   expect parse("{single}\n{quote}\nPayments: 6\nEvery: month")
     == Form { contract: "A-1", amount: 500, count: 6 }
 }
+
+table Introduction | text: Str {
+  bare             | ""
+  one_line         | "On Monday at 09:15, Desk wrote:\n"
+  spaced           | "On Monday at 09:15, Desk wrote:\n\n"
+  wrapped          | "\nOn Monday at 09:15, Desk <desk@example.com>\nwrote:\n\n"
+}
+
+test "a quote that's marked by > changes nothing, wherever it comes among the form's lines" (
+  quotes: [Introduction?; 6],
+) {
+  lines = [
+    "Contract: A-1",
+    "Amount: 500",
+    "Payments: 2",
+    "Every: year",
+    "First payment: 2027-02-01",
+    "",
+  ]
+  var text = ""
+  for at, line in lines {
+    if quotes[at] is some(quote) { text.add("{quote.text}> Contract: B-2\n>\n> Amount: 7\n") }
+    text.add("{line}\n")
+  }
+
+  expect parse(text) == parse(lines.join("\n"))
+}
