@@ -60,12 +60,14 @@ pub fn parse(text: Str) -> Form {
 
 fn parse_count(digits: Str) -> PaymentCount? { PaymentCount.of(try digits.parse_digits(10)) }
 
-// Returns the trimmed lines that come before any earlier mail that's quoted. Otherwise a reply such
-// as "Has this been paid?" would be charged as a new request.
+// Returns the trimmed lines that come before any earlier mail that's quoted without >. Otherwise a
+// reply such as "Has this been paid?" would be charged as a new request.
 fn own_lines(text: Str) -> List<Str> {
   var lines = text.lines().map(line => unicode.trim(line))
   for at in 0..lines.size {
-    if starts_quoted_mail(lines[at..]) {
+    if introduces_marked_quote(lines[at..]) {
+      lines[at] = ""
+    } else if starts_quoted_mail(lines[at..]) {
       lines.truncate(at)
       break
     }
@@ -74,9 +76,20 @@ fn own_lines(text: Str) -> List<Str> {
   lines
 }
 
+fn is_attribution(line: Str) -> Bool {
+  (line.cut_last(' ').1 else line).equals_no_case_ascii("wrote:")
+}
+
+// The > marks show where such a quote ends, so the owner may go on below it.
+fn introduces_marked_quote(lines: [Str]) -> Bool {
+  is_attribution(lines[0])
+    and lines[1..].first_where(line => not line.is_empty()) is some(next)
+    and next.starts_with(">")
+}
+
 fn starts_quoted_mail(lines: [Str]) -> Bool {
   line = lines[0].lower_ascii()
-  if line.ends_with(" wrote:") or line == "wrote:" { return true }
+  if is_attribution(line) { return true }
   if line.starts_with("--") and (line.contains("original message") or line.contains("forwarded")) {
     return true
   }
