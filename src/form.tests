@@ -100,3 +100,7 @@ test "a quote that's marked by > changes nothing, wherever it comes among the fo
 
   expect parse(text) == parse(lines.join("\n"))
 }
+
+test "a date that lacks its colon isn't passed over" {
+  expect parse("{single}First payment 2027-06-01") fails _
+}
