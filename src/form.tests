@@ -104,3 +104,20 @@ test "a quote that's marked by > changes nothing, wherever it comes among the fo
 test "a date that lacks its colon isn't passed over" {
   expect parse("{single}First payment 2027-06-01") fails _
 }
+
+test "whatever stands in for the colon, an optional line isn't passed over" {
+  (label, value) = each(("Payments", "6"), ("First payment", "2027-06-01"))
+  mark = each("", " ", "\t", " - ", "=", "; ", ". ", " \u{2013} ", "\u{ff1a}")
+  line = "{each(copy label, label.upper_ascii())}{mark}{value}"
+  _ = parse("{single}{each("", "\n")}{line}") catch refusal {
+    expect refusal.reason() == "The {label} line has no colon."
+    return
+  }
+
+  expect false
+}
+
+test "a sentence that starts like a line of the form is only a sentence" {
+  sentence = each("Payments go to account 1234", "Every 1 of you", "Contract 1 is mine", "Payments")
+  expect parse("{single}{sentence}") == Form { contract: "A-1", amount: 500 }
+}
