@@ -41,6 +41,7 @@
 - A form with a repeated line is refused, and so is one with an unknown `Label: value` line in the same
   paragraph. HTML-only mail, damaged mail and mail that ends in the middle of a line are refused too.
   Encoded text needn't end its last line if the mbox has the empty line that closes the message.
+- A line such as "Payments 6" or "First payment - 2027-06-01", which lacks its colon, gets the form refused.
 - Two messages are one request if they have the same Message-ID, sender, contract, amount, number of
   payments and interval. Without a Message-ID, the received time stands in for it. A second copy in
   one export is refused. So is one in a later export, if it was received at another time or names another

@@ -27,9 +27,25 @@ table Field | label: Str      | expected: Str {
 fn Field.missing(self) -> Refusal { :missing_line(@label) }
 fn Field.bad(self) -> Refusal { :bad_line(@label, @expected) }
 
+// Whether the line is the label and then a number, with at most some punctuation between.
+fn Field.lacks_colon_in(self, line: Str) -> Bool {
+  line.first_bytes(@label.size).equals_no_case_ascii(@label)
+    and line.bytes[@label.size..].first_where(byte => byte.is_letter() or byte.is_digit())
+      is some(next)
+    and next.is_digit()
+}
+
 pub fn parse(text: Str) -> Form {
-  values = field_values(own_lines(text))
+  lines = own_lines(text)
+  values = field_values(lines)
   if not values.has(:contract) and not values.has(:amount) { fail Refusal.no_form }
+
+  // A form is valid without these, so nothing else would show that one was mistyped.
+  for field in [Field.payments, :start] {
+    if not values.has(field) and lines.any(line => field.lacks_colon_in(line)) {
+      fail Refusal.no_colon(field.label)
+    }
+  }
 
   contract = values.get(:contract) else fail Field.contract.missing()
   if contract.is_empty() { fail Field.contract.bad() }

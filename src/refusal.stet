@@ -8,6 +8,7 @@ pub type Refusal =
   | no_form
   | missing_line(label: Text)
   | repeated_line(label: Text)
+  | no_colon(label: Text)
   | unknown_line(label: Text)
   | bad_line(label: Text, expected: Text)
   | unknown_contract(number: Text)
@@ -31,6 +32,7 @@ pub fn Refusal.reason(self) -> Text {
     :no_form => "It has no Contract or Amount line outside quoted mail."
     :missing_line(label) => "The {label} line is missing."
     :repeated_line(label) => "It has more than one {label} line."
+    :no_colon(label) => "The {label} line has no colon."
     :unknown_line(label) => "The form has no line called {label}."
     :bad_line(label, expected) => "The {label} line must be {expected}."
     :unknown_contract(number) => "Contract {number} isn't in the register."
