@@ -45,6 +45,12 @@ test "the received time is the desk's, and never the sender's" {
   expect read_text("From - \n{dated}{from_ann}\n{body}").refused[0].refusal == :no_received_date
 }
 
+test "a comment after the desk's date doesn't change it" {
+  comment = each("(a; b)", `(envelope-from "x; 1 Jan 2027 00:00 +0000 \("@example.com)`)
+  expect received("Received: by desk; 20 Mar 2027 09:00 +0000\n\t{comment}\n")
+    == "2027-03-20T09:00:00.000Z"
+}
+
 test "the form is found in encoded and multipart mail" {
   content = each(
     "Content-Transfer-Encoding: base64\n\nQ29udHJhY3Q6IEEtMQpBbW91bnQ6IDUwMAo=\n",
