@@ -51,6 +51,27 @@ test "a comment after the desk's date doesn't change it" {
     == "2027-03-20T09:00:00.000Z"
 }
 
+table Scrap | text: Str {
+  semicolon | ";"
+  date      | "; 1 Jan 2027 00:00 +0000 "
+  open      | "("
+  close     | ")"
+  backslash | "\\"
+  quote     | "\""
+  word      | " x "
+}
+
+// The desk's server copies the sender's greeting and address into its field.
+test "nothing that a sender gets into the desk's field makes the received time earlier" (
+  greeting: List<Scrap>,
+  address: List<Scrap>,
+) {
+  stamp = "from {greeting.map(scrap => scrap.text).join("")} by desk; 20 Mar 2027 09:00 +0000"
+  comment = "(envelope-from {address.map(scrap => scrap.text).join("")})"
+  expect received("Received: {stamp}{each("", " (UTC) {comment}", " {comment}")}\n")
+    == "2027-03-20T09:00:00.000Z"
+}
+
 test "the form is found in encoded and multipart mail" {
   content = each(
     "Content-Transfer-Encoding: base64\n\nQ29udHJhY3Q6IEEtMQpBbW91bnQ6IDUwMAo=\n",
