@@ -26,7 +26,8 @@
 ## Other rules that a user would notice
 - The received time is that of the message's first Received field, which the desk's server adds. If
   that's missing or unreadable, it's the time on the mbox separator line, in UTC unless it names a
-  zone. The sender's Date field is never used.
+  zone. The sender's Date field is never used. If a comment at the field's end gives it more than one date,
+  the latest counts.
 - Requests that were received at the same time are charged in file order, after any in the ledger.
 - A request holds allowance from the time it's received, even for payments in later years.
 - A first payment that's dated before the day of receipt is refused, and so is mail that was received

@@ -106,9 +106,15 @@ fn thread_ids(headers: mime.Headers) -> List<Text> {
 // the Date field, so trusting those would let a request jump the queue.
 fn delivery_time(headers: mime.Headers) -> Moment? {
   stamp = (try headers.get("received")).utf8_lossy()
-  (_, date) = stamp.cut_last(';')
-  (try zone.parse_email_date((try date).trim())).moment()
+  if not stamp.ends_with(")") { return parse_moment(try stamp.cut_last(';').1) }
+
+  // A comment after the date may have the sender's address, which can hold a semicolon, a date and
+  // stray parentheses. Of several dates the latest counts, so writing one gains nothing.
+  pieces = (try stamp.cut(';').1).split(';')
+  pieces.filter_map(piece => parse_moment(piece) else parse_moment(piece.cut('(').0)).max()
 }
+
+fn parse_moment(date: Str) -> Moment? { (try zone.parse_email_date(date.trim())).moment() }
 
 fn sender(headers: mime.Headers) -> Text? {
   [field] = headers.get_all("from") else return none
