@@ -70,3 +70,12 @@ test "a misspelled column isn't taken for a blank one" {
   text = register_csv(["A-1,ann@example.com,2024-03-15,1,1000,10,50"]).replace("elsewhere", "else")
   expect complaint(text).contains("free_taken_elsewhere")
 }
+
+test "a file without the register's header isn't taken for a register with no contracts" {
+  expect complaint(each("", "\n", "Export failed\n")) == "it has no column called contract"
+  for column in register_csv([]).trim().split(',') {
+    expect complaint(register_csv([]).replace(column, "x")) == "it has no column called {column}"
+  }
+
+  expect complaint(register_csv([])) == "accepted"
+}
