@@ -104,10 +104,20 @@ BadRow is Shown {
   fn text(self) -> LogLine { "line {@line}: {@problem.message}" }
 }
 
+pub data NoColumn { name: Text }
+
+NoColumn is Shown {
+  fn text(self) -> LogLine { "it has no column called {@name}" }
+}
+
 // Reads CSV that has a row for each contract year whose value is known.
 pub fn parse(text: Str) -> Register {
   var register = Map<Text, Contract>(), reader = csv.named_reader(text, ',')
   reader.rename_columns(name => name.trim().lower_ascii())
+  for name in csv.column_names<Row>() {
+    if not reader.names.has(name) { fail NoColumn { name } }
+  }
+
   while reader.next() {
     row = reader.decode<Row>(csv.RecordOptions { trim_cells: true })
     add_row(edit register, row) catch problem { fail BadRow { line: reader.line, problem } }
