@@ -4,6 +4,7 @@ import server/scenarios {
   CommandResult, check_all_or_nothing, check_concurrent, read_file, run_command, start_command,
   write_file,
 }
+import ./charging { Entry }
 import ./samples { mail, register_csv, with_field }
 
 const example_register: [u8] = embed "../example/register.csv"
@@ -291,6 +292,24 @@ test "a ledger is never started or replaced by mistake" with scenarios {
       == complaint(2, "the ledger already exists, so leave out --first-run")
     expect run_command("register mail --ledger register").exit_code == 2
     expect read_file("register") == example_register.utf8_lossy()
+  })
+}
+
+test "a ledger that has been edited into nonsense stops the run" with scenarios {
+  with_tool(() => {
+    _ = run_command(weekly)
+    first = Ledger.parse(read_file("ledger") else "").entries[0]
+    var huge = copy first.parts[0]
+    huge.free = 92233720368547758.07
+    (entries, problem): (List<Entry>, Str) = each(
+      ([first, first], "entry 2 repeats an earlier one"),
+      ([Entry { ..first, parts: [huge, huge] }], "the amounts of entry 1 don't add up"),
+    )
+    write_file("ledger", Ledger { entries }.encode())
+
+    // A contract that has left the register has its entries printed as they were saved.
+    if each(false, true) { write_file("register", register_csv([])) }
+    expect run_command(weekly) == complaint(2, "can't read the ledger: {problem}")
   })
 }
 
