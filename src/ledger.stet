@@ -3,6 +3,7 @@ part proofs/ledger
 
 import json { Json }
 import ./charging { Entry, Request, adds_up, available, is_fair, is_valued, total_free }
+import ./identity { Identity }
 import ./register { Register }
 
 pub data Ledger { entries: List<Entry> }
@@ -62,6 +63,14 @@ pub fn Ledger.with_requests(self, register: Register, requests: [Request]) -> Le
 // The terms that the claims use.
 
 pub spec fn Ledger.requests(self) -> [Request] { @entries.map(entry => entry.request) }
+
+pub spec fn has_no_repeats(ledger: Ledger) -> Bool {
+  ledger.requests().all_distinct(request => Identity.of_request(request))
+}
+
+pub spec fn all_add_up(ledger: Ledger) -> Bool {
+  every entry in ledger.entries { adds_up(entry) }
+}
 
 // The entries whose contracts are in the register, and the others.
 pub spec fn Ledger.open(self, register: Register) -> [Entry] {

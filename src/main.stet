@@ -5,7 +5,7 @@ import io
 import system
 import zone
 import ./charging { NoValue }
-import ./ledger { Ledger }
+import ./ledger { Ledger, all_add_up, has_no_repeats }
 import ./mailbox { Mailbox }
 import ./register { Register }
 import ./week
@@ -87,6 +87,9 @@ fn run(options: Options) -> Bool {
     (last read_register returned r and identical(r, register_used))
       and (last read_mailbox returned m and m == mail_used)
   }
+
+  // The week's claims about repeats and totals suppose this, whoever wrote the file.
+  claim before week.process(_, start, _, _) { has_no_repeats(start) and all_add_up(start) }
 
   claim week.process.calls.size <= 1
 

@@ -2,10 +2,10 @@
 part proofs/week
 
 import zone { Zone }
-import ./charging { Entry, Request, adds_up, is_valued }
+import ./charging { Entry, Request, is_valued }
 import ./identity { Delivery, Identity, asks_for, is_copy_of, is_quote_of }
 import ./intake { is_acceptable, is_request_of }
-import ./ledger { Ledger }
+import ./ledger { Ledger, all_add_up, has_no_repeats }
 import ./mailbox { Letter, Mailbox, Refused }
 import ./money { Money }
 import ./register { Register }
@@ -189,10 +189,6 @@ pub fn Week.report(self, desk_zone: Zone) -> Text {
 
 // The terms that the claims use.
 
-spec fn has_no_repeats(ledger: Ledger) -> Bool {
-  ledger.requests().all_distinct(request => Identity.of_request(request))
-}
-
 spec fn has_one_per_delivery(ledger: Ledger) -> Bool {
   ledger.requests().all_distinct(request => Delivery.of_request(request))
 }
@@ -231,10 +227,6 @@ spec fn has_true_status(given: Notice, earlier: Ledger) -> Bool {
   any was in earlier.entries {
     identity_of(was) == identity and is_status_of(given.status, given.entry, was)
   }
-}
-
-spec fn all_add_up(ledger: Ledger) -> Bool {
-  every entry in ledger.entries { adds_up(entry) }
 }
 
 spec fn has_notice(notices: [Notice], identity: Identity) -> Bool {
