@@ -83,9 +83,6 @@ report is made from. They cover every run that doesn't crash.
 - A run starts from the saved ledger, and saves its own outcome only after its report has been written.
   What's saved reads back exactly.
 
-The tool doesn't check a ledger that somebody else has edited. If that has a request twice, it's charged
-twice, and the count of entries to messages may be off.
-
 ## What's only tested
 - Splitting the mailbox into messages, reading each one's sender, received time and form, and reading
   the register. The day of receipt comes from the time zone library, which the proofs take as given.
@@ -100,6 +97,7 @@ twice, and the count of entries to messages may be off.
 - Size: 100,000 requests on 50,000 contracts take about 2 seconds and 400 MB.
 
 ## What's checked at run time
-A ledger's amounts can't be negative and its schedules have to fit the calendar, or it isn't read. Just
-before the ledger is saved, the run checks that nothing else has changed it. The limits in package.stet
+A ledger's amounts can't be negative and its schedules have to fit the calendar, or it isn't read. Nor
+is one that has a request twice, or an entry that doesn't add up. Other edits, such as deleting an
+entry, aren't noticed. Just before the ledger is saved, the run checks that nothing else has changed it. The limits in package.stet
 keep the tool from changing any other file.

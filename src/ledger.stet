@@ -15,6 +15,46 @@ pub fn Ledger.encode(self) -> Text { json.encode(self) + "\n" }
 // Next week starts from exactly what this week saved.
 pub proof fn reads_back(ledger: Ledger) { claim Ledger.parse(ledger.encode()) == ledger }
 
+// What's wrong with an entry that somebody has edited. `number` counts from 1.
+pub type BadEntry = repeated(number: Int) | unbalanced(number: Int)
+
+BadEntry is Shown {
+  fn text(self) -> LogLine {
+    match self {
+      :repeated(number) => "entry {number} repeats an earlier one"
+      :unbalanced(number) => "the amounts of entry {number} don't add up"
+    }
+  }
+}
+
+pub fn Ledger.check(self) {
+  claim succeeds == (has_no_repeats(self) and all_add_up(self))
+
+  var seen = Set<Identity>()
+  for at, entry in @entries {
+    invariant @requests()[..at].all_distinct(request => Identity.of_request(request))
+    invariant every identity: Identity {
+      seen.has(identity) == any i in 0..at { Identity.of_request(@requests()[i]) == identity }
+    }
+
+    invariant every done in @entries[..at] { adds_up(done) }
+
+    identity = Identity.of_request(entry.request)
+    if seen.has(identity) { fail BadEntry.repeated(at + 1) }
+    if not is_balanced(entry) { fail BadEntry.unbalanced(at + 1) }
+    seen.add(identity)
+  }
+}
+
+// The amounts come from a file, so their sum may not fit in Money.
+fn is_balanced(entry: Entry) -> Bool {
+  claim result == adds_up(entry)
+
+  entry.parts.all(part => part.share.amount - part.free == part.charged)
+    and entry.parts.sum(part => i128(part.share.amount.units))
+      == entry.request.schedule.amount.units
+}
+
 // Adds the requests, and charges the old ones again along with them. An old one's charges change if
 // the register's values have, or if a request that was received before it has only now turned up.
 // A contract that has left the register keeps its entries as they were.

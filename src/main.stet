@@ -60,7 +60,13 @@ fn parse_ledger(saved: [u8]?, is_first_run: Bool) -> Ledger {
     fail Failure.bad_input("the ledger already exists, so leave out --first-run")
   }
 
-  Ledger.parse(bytes) catch e { fail Failure.bad_input("can't read the ledger: {e}") }
+  {
+    earlier = Ledger.parse(bytes)
+    earlier.check()
+    earlier
+  } catch e {
+    fail Failure.bad_input("can't read the ledger: {e}")
+  }
 }
 
 // Returns whether every message was accepted.
