@@ -348,6 +348,23 @@ test "two clerks at once can't both give away the same allowance" with scenarios
   })
 }
 
+// After exit code 3, README.md has the clerk pay from the first report if a second run shows its
+// requests as already reported.
+test "two clerks with the same export aren't both told to pay" with scenarios {
+  with_tool(() => {
+    write_file("mail", mail("a", "4 Jan 2027 09:00", "Contract: A-1001\nAmount: 4000"))
+    simulate(only: [:slow], () => {
+      results = tasks.map([1, 2], _ => run_command(weekly))
+      told_to_pay = results.filter(result => result.stdout.contains("NEW:"))
+      expect told_to_pay.count(result => result.exit_code == 0) == 1
+      for result in told_to_pay {
+        if result.exit_code == 0 { continue }
+        expect result.exit_code == 4 and result.stderr.contains("throw this report away")
+      }
+    })
+  })
+}
+
 test "two runs at once act as if one ran after the other" with scenarios {
   with_tool(() => {
     write_file("other", mail("a", "5 Jan 2027 09:00", "Contract: A-1001\nAmount: 4000"))
