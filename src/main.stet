@@ -32,7 +32,7 @@ claim never uses files except [
 claim never uses file_changes.Snapshot.replace_if_unchanged except [run]
 
 // The ways that a run can fail. Each one holds the message for the user.
-type Failure = bad_input(Text) | write_failed(Text)
+type Failure = bad_input(Text) | write_failed(Text) | overtaken(Text)
 
 fn read_register(path: Path) -> Register {
   register.parse(io.read_text(path)) catch e {
@@ -105,6 +105,11 @@ fn run(options: Options) -> Bool {
     last week.process returned outcome and result == outcome.refused.is_empty()
   }
 
+  // A report that another run has overtaken never passes for one that may have been saved.
+  claim if file_changes.Snapshot.replace_if_unchanged failed io.Error { reason: :changed, .. } {
+    fails :overtaken(_)
+  }
+
   desk_zone = zone.local(system.time_zone()) catch e { fail Failure.bad_input("{e}") }
   contracts = read_register(options.register.path())
   mail = read_mailbox(options.mailbox.path())
@@ -140,6 +145,7 @@ fn main() -> u8 {
     return match failure {
       :bad_input(message) => report_error(2, message)
       :write_failed(message) => report_error(3, message)
+      :overtaken(message) => report_error(4, message)
     }
   }
 
