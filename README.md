@@ -22,8 +22,9 @@ announced only once.
 
 It exits with 0 if every message was accepted, 1 if the run finished but some were refused, and 2 if
 an input is wrong and nothing was done. 3 means that writing the report or the ledger failed, so run
-it again and use the new report. If that shows the same requests as ALREADY REPORTED, the ledger was
-saved after all, and the first report stands.
+it again and use the new report. If that shows the same requests as ALREADY REPORTED, and nobody else
+has run them, the ledger was saved after all, and the first report stands. 4 means that another run
+changed the ledger first. Throw that report away, whatever the next one shows, and run it again.
 
 ## The register
 It's CSV in UTF-8, with a row for each contract year whose value is known. Other columns are ignored.

@@ -129,6 +129,12 @@ fn run(options: Options) -> Bool {
   }
 
   saved.replace_if_unchanged(options.ledger.path(), outcome.ledger.encode()) catch e {
+    if e.reason is :changed {
+      fail Failure.overtaken(
+        "the ledger changed during this run, so throw this report away and run again"
+      )
+    }
+
     fail Failure.write_failed("can't save the ledger, so run again before you use this report: {e}")
   }
 
