@@ -12,6 +12,23 @@
   that bears a charge, since it and the free part add up to the request. No fee is worked out.
 - **Can a request be canceled, or be more than the contract is worth?** The spec says nothing of
   either. The tool has no way to cancel one, and doesn't track a balance.
+- **Should a whole message replace a copy that was cut short, and has been charged?** That one may have
+  been paid, so it stands, and the whole one is refused. It could be revised instead.
+- **Should a later phone withdrawal take allowance from earlier mail?** The register gives no date for
+  what was taken elsewhere, so that always comes first, and earlier mail is revised. With a date, it
+  could take its place in receipt order.
+- **May an owner ask for the same again in a reply?** It can't be told from a quote, so it's refused. The
+  alternative is to pay some quotes twice. A quote in an unknown style is still charged if its header
+  doesn't name the request, or if it's exported before the request is.
+- **Should mail with more than the form in it wait for a clerk?** Sentences, HTML parts and unknown labels
+  outside the form's paragraph are ignored, even if they ask for a series or a later date. Refusing them
+  would refuse most signatures too.
+- **Which program exports the mailbox?** We take it to quote body lines that begin with "From ", and to
+  leave out deleted mail. If it doesn't quote them, a stranger can write an owner's message inside
+  their own. Trusting Content-Length would stop that, but would let a sender hide the next message in
+  other programs' exports.
+- **How long may a series be?** Only the year 9999 ends one. The longest adds about 1.7 MB to the ledger
+  for good, and holds every later year's allowance.
 
 ## Rules that must always hold
 1. In no contract year does an owner get more free than that year's allowance, however many weeks

@@ -49,7 +49,8 @@ It's plain-text mail from the owner's registered address, with these lines:
 A single withdrawal needs only the first two. `Amount` is the total of all the payments, and `Every`
 is month, quarter, half year or year. Without `First payment`, it's the day of receipt, in the
 machine's time zone or the one that TZ names. The From address can be forged, so the desk's mail
-server has to reject forged mail.
+server has to reject forged mail. It also has to add a Received field to every message, and the export
+has to quote body lines that begin with "From ", or a sender can forge a time or a whole message.
 
 ## What's proved
 The proofs start from the register and the messages as they were read, and end at the entries that the
@@ -67,7 +68,8 @@ report is made from. They cover every run that doesn't crash.
 - Each payment counts against the contract year that its date falls in.
 
 **Messages:**
-- Each message that's found in the mailbox is either refused or has an entry, and never both.
+- Each message that's found in the mailbox is either refused or has an entry, and never both. The entry
+  has the message's received time and all that its form says.
 - A new request is accepted only if it's from the registered owner of a contract that has been issued,
   isn't backdated, has a value for its first year, pays at least a cent each time and ends by 9999.
   A readable form that's all of those is charged, unless it's a copy of a request that has been,
@@ -79,10 +81,12 @@ report is made from. They cover every run that doesn't crash.
 **From week to week:**
 - No request is lost from the ledger, and none is charged twice. NOTES.md says when two messages count
   as one. The entries of a contract that has left the register don't change.
+- Two copies of a message that differ only in their payments are never both charged, given a ledger
+  that has no such pair already.
 - A request is NEW only if the ledger didn't have it, and REVISED only if its charges have changed.
   Nothing is added to the ledger, and no charge changes, without an entry for the report.
 - A run starts from the saved ledger, and saves its own outcome only after its report has been written.
-  What's saved reads back exactly.
+  What's saved reads back exactly, and passes the check that's made on reading it.
 
 ## What's only tested
 - Splitting the mailbox into messages, reading each one's sender, received time and form, and reading
@@ -90,15 +94,17 @@ report is made from. They cover every run that doesn't crash.
 - The order of requests that were received at the same time. Charging is proved to keep ties as it's
   given them, with earlier weeks' first, but not that it's given them in file order.
 - Which of two copies of a message counts, and which reason a refusal gives.
+- That a message which an export cut short isn't charged for part of its amount, and that a reply which
+  repeats a request is refused.
 - The report's text: that it prints each entry with the right amounts, dates and reason. Several weeks of
   generated mail are run, and the printed amounts are compared with a plain model's.
 - The exit codes, and that a missing ledger is started only with `--first-run`.
 - That damaged input doesn't crash the tool.
 - That a crash or two runs at once can't damage the ledger or give out an allowance twice.
-- Size: 100,000 requests on 50,000 contracts take about 2 seconds and 400 MB.
+- Size: 100,000 requests on 50,000 contracts take about 2 seconds and 430 MB.
 
 ## What's checked at run time
-A ledger's amounts can't be negative and its schedules have to fit the calendar, or it isn't read. Nor
-is one that has a request twice, or an entry that doesn't add up. Other edits, such as deleting an
-entry, aren't noticed. Just before the ledger is saved, the run checks that nothing else has changed it. The limits in package.stet
+A ledger isn't read if it has a negative amount, a schedule that doesn't fit the calendar, a request
+twice or an entry that doesn't add up. Other edits, such as deleting an entry, aren't noticed. Just
+before the ledger is saved, the run checks that nothing else has changed it. The limits in package.stet
 keep the tool from changing any other file.
