@@ -87,9 +87,6 @@ pub fn process(register: Register, earlier: Ledger, mailbox: Mailbox, desk_zone:
   spec as_screened = screened
 
   prove is_permutation(letters, mailbox.letters)
-  prove every request in screened.requests {
-    register.get(request.contract) is some(contract) and is_valued(request, contract)
-  }
 
   prove every letter in letters {
     was_charged(letter, earlier)

@@ -38,5 +38,4 @@ proof fn is_open_or_closed(ledger: Ledger, register: Register) {
     entry => register.has(entry.request.contract),
     entry => not register.has(entry.request.contract),
   )
-  map_join(ledger.open(register), ledger.closed(register), entry => entry.request)
 }

@@ -60,7 +60,6 @@ proof fn ledger_has_what_was_taken(
     }
   }
 
-  permutation_has_same_items(ledger.requests(), earlier.requests() + screened.requests)
   prove every _, entry in history.known { ledger.requests().has(entry.request) }
   prove if has_no_repeats(earlier) {
     every request in earlier.requests() {
