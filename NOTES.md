@@ -17,9 +17,9 @@
 - **Should a later phone withdrawal take allowance from earlier mail?** The register gives no date for
   what was taken elsewhere, so that always comes first, and earlier mail is revised. With a date, it
   could take its place in receipt order.
-- **May an owner ask for the same again in a reply?** It can't be told from a quote, so it's refused. The
-  alternative is to pay some quotes twice. A quote in an unknown style is still charged if its header
-  doesn't name the request, or if it's exported before the request is.
+- **May an owner ask for the same again in a reply?** That can't always be told from a quote, so it's
+  refused. The alternative is to pay some requests twice. A quote in an unknown style is still charged
+  if its header doesn't name the request, or if it's exported before the request is.
 - **Should mail with more than the form in it wait for a clerk?** Sentences, HTML parts and unknown labels
   outside the form's paragraph are ignored, even if they ask for a series or a later date. Refusing them
   would refuse most signatures too.
@@ -43,8 +43,8 @@
 ## Other rules that a user would notice
 - The received time is that of the message's first Received field, which the desk's server adds. If
   that's missing or unreadable, it's the time on the mbox separator line, in UTC unless it names a
-  zone. The sender's Date field is never used. If a comment at the field's end gives it more than one date,
-  the latest counts.
+  zone. The sender's Date field is never used. If a comment at the field's end gives it more than one
+  date, the latest counts.
 - Requests that were received at the same time are charged in file order, after any in the ledger.
 - A request holds allowance from the time it's received, even for payments in later years.
 - A first payment that's dated before the day of receipt is refused, and so is mail that was received
@@ -59,7 +59,7 @@
 - A form with a repeated line is refused, and so is one with an unknown `Label: value` line in the same
   paragraph. HTML-only mail, damaged mail and mail that ends in the middle of a line are refused too.
   Encoded text needn't end its last line if the mbox has the empty line that closes the message.
-- A line such as "Payments 6" or "First payment - 2027-06-01", which lacks its colon, gets the form refused.
+- A form is refused if its Payments or First payment line lacks the colon, as in "Payments 6".
 - Two messages are one request if they have the same Message-ID, sender, contract, amount, number of
   payments and interval. Without a Message-ID, the received time stands in for it. A second copy in
   one export is refused. So is one in a later export, if it was received at another time or names another
