@@ -324,6 +324,43 @@ test "a register that has lost a charged year stops the run" with scenarios {
   })
 }
 
+test "a charged year's row may be corrected, but not left to an estimate" with scenarios {
+  year_2 = "A-1,ann@example.com,2024-03-15,2,90000.00,10,"
+  with_tool(() => {
+    write_file("register", register_csv([year_2, "A-1,ann@example.com,2024-03-15,3,20000.00,10,"]))
+    write_file("mail", mail("a1", "4 Jan 2027 09:00", "Contract: A-1\nAmount: $3,000.00"))
+    expect run_command(weekly).stdout.contains("requested: $2,000.00 free, $1,000.00 charged")
+    saved = read_file("ledger")
+
+    write_file("register", register_csv([year_2]))
+    write_file("mail", mail("a2", "11 Jan 2027 09:00", "Contract: A-1\nAmount: $100.00"))
+    expect run_command(weekly) == complaint(
+      2,
+      "the ledger has a request for year 3 of contract A-1, but the register has no value for it",
+    )
+    expect read_file("ledger") == saved
+
+    write_file("register", register_csv([year_2, "A-1,ann@example.com,2024-03-15,3,25000.00,10,"]))
+    expect run_command(weekly) == CommandResult {
+      stdout: """
+        REVISED: contract A-1, received 2027-01-04 09:00:00 from ann@example.com
+          $3,000.00 requested: $2,500.00 free, $500.00 charged
+          Year 3, 1 payment on 2027-01-04: $2,500.00 free, $500.00 charged
+            Only $2,500.00 was left of the year's $2,500.00 allowance.
+          Last reported for year 3: $2,000.00 free, $1,000.00 charged
+
+        NEW: contract A-1, received 2027-01-11 09:00:00 from ann@example.com
+          $100.00 requested: $0.00 free, $100.00 charged
+          Year 3, 1 payment on 2027-01-11: $0.00 free, $100.00 charged
+            Nothing was left of the year's $2,500.00 allowance.
+
+        1 new, 1 revised, 0 already reported, 0 refused
+
+        """,
+    }
+  })
+}
+
 test "whatever fails, the ledger is the old one or the new one" with scenarios {
   with_tool(() => {
     write_file("mail", mail("a", "4 Jan 2027 09:00", "Contract: A-1001\nAmount: 5"))
