@@ -65,6 +65,7 @@ pub fn Ledger.with_requests(self, register: Register, requests: [Request]) -> Le
   claim if succeeds { is_permutation(result.requests(), @requests() + requests) }
   claim if succeeds { result.keeps_the_rules(register) }
   claim if succeeds { result.closed(register) == @closed(register) }
+  claim if succeeds { result.has_no_fallback_from(self, register) }
 
   // At the same received time, earlier weeks' requests stay in order, and ahead of the new ones.
   claim if succeeds {
@@ -138,4 +139,23 @@ pub spec fn Ledger.keeps_the_rules(self, register: Register) -> Bool {
       entries[i - 1].request.received_at <= entries[i].request.received_at
     })
     and every n in 0..=entries.size { is_fair(register, entries[..n]) }
+}
+
+// No year that a request was charged for from the year's own row has gone back to an estimate.
+pub spec fn Ledger.has_no_fallback_from(self, earlier: Ledger, register: Register) -> Bool {
+  every was in earlier.entries {
+    every now in @open(register) {
+      if now.request == was.request {
+        every part in now.parts {
+          if had_own_row(was, part.share.year) { part.allowance.estimated_from is none }
+        }
+      }
+    }
+  }
+}
+
+spec fn had_own_row(entry: Entry, year: Int) -> Bool {
+  any part in entry.parts {
+    part.share.year == year and part.allowance.estimated_from is none
+  }
 }

@@ -26,6 +26,9 @@ pub fn process(register: Register, earlier: Ledger, mailbox: Mailbox, desk_zone:
     every request in earlier.requests() { result.ledger.requests().has(request) }
   }
 
+  // A year that was charged from its own row never falls back to an estimate.
+  claim if succeeds { result.ledger.has_no_fallback_from(earlier, register) }
+
   // No request is charged twice, and nor is one delivery, however its copies were cut short.
   claim if succeeds and has_no_repeats(earlier) { has_no_repeats(result.ledger) }
   claim if succeeds and has_one_per_delivery(earlier) { has_one_per_delivery(result.ledger) }
