@@ -39,6 +39,7 @@
 5. Nobody bears a charge while that year still has allowance left.
 6. No request is charged twice, even if it's exported again.
 7. No message is dropped in silence: it's charged, or the report says why it wasn't.
+8. A year that was charged from its own row never falls back to an estimate.
 
 ## Other rules that a user would notice
 - The received time is that of the message's first Received field, which the desk's server adds. If
@@ -72,5 +73,6 @@
   receipt order if it's then accepted.
 - An accepted request stays accepted, even if the owner's address changes.
 - If a contract leaves the register, its ledger entries stay as they are. If it's still there but a
-  year that was charged can no longer be valued, the run stops.
+  year that was charged can no longer be valued, the run stops. So it does if a request was charged
+  from a year's own row, the row is gone, and any of that request's payments fall in that year.
 - A new ledger can be read only by the user who created it, until they change its permissions.

@@ -36,6 +36,8 @@ It's CSV in UTF-8, with a row for each contract year whose value is known. Other
 `free_percent` (10 is 10%) of `value`, rounded down to a cent. `free_taken_elsewhere` may be blank. It's
 what was taken free that year without going through this ledger, such as by phone. At an anniversary,
 add a row and keep the old one. Until then, the new year is estimated from the latest earlier row.
+A row that has been charged from may be corrected, but if it's gone, the run stops with exit code 2
+and names the contract and year. A whole contract may leave the register.
 
 ## A request
 It's plain-text mail from the owner's registered address, with these lines:
@@ -76,11 +78,13 @@ report is made from. They cover every run that doesn't crash.
   or a reply that repeats one.
 - The request has its message's contract, amount, payments, sender and received time. It can't start
   before the day of receipt, or draw on a year that had ended by then.
-- Charging fails only if the register can no longer value a request that's already in the ledger.
+- Charging fails only if the register can no longer value a request that's already in the ledger, or
+  has lost a row that it was charged from.
 
 **From week to week:**
 - No request is lost from the ledger, and none is charged twice. NOTES.md says when two messages count
   as one. The entries of a contract that has left the register don't change.
+- A year that a request was charged for from the year's own row never falls back to an estimate.
 - Two copies of a message that differ only in their payments are never both charged, given a ledger
   that has no such pair already.
 - A request is NEW only if the ledger didn't have it, and REVISED only if its charges have changed.

@@ -36,7 +36,7 @@ pub proof fn totals_add_up(entry: Entry) {
   claim entry.free() + entry.charged() == entry.request.schedule.amount
 }
 
-// The register has no value for a year that a payment falls in, nor for any earlier one.
+// The register has no value for a year that a payment falls in, and no estimate can stand in.
 pub data NoValue { contract: Text, year: Int }
 
 // The free amount that has been given so far, by contract number and year.
@@ -77,6 +77,12 @@ pub fn charge_all(register: Register, take requests: List<Request>) -> List<Entr
     every entry in result {
       entry.parts.map(part => part.share)
         == entry.request.schedule.shares(register[entry.request.contract].issued)
+    }
+  }
+
+  claim if succeeds {
+    every entry in result {
+      has_allowances_of(entry.parts, register[entry.request.contract])
     }
   }
 
@@ -125,6 +131,7 @@ fn charge(request: Request, contract: Contract, edit used: Used) -> Entry {
 
   claim if fails { not is_valued(request, contract) }
   claim if succeeds { result.request == request and adds_up(result) }
+  claim if succeeds { has_allowances_of(result.parts, contract) }
   claim if succeeds {
     result.parts.map(part => part.share) == request.schedule.shares(contract.issued)
   }
@@ -195,6 +202,10 @@ pub spec fn is_valued(request: Request, contract: Contract) -> Bool {
   every share in request.schedule.shares(contract.issued) {
     contract.allowance(share.year) is not none
   }
+}
+
+spec fn has_allowances_of(parts: [Part], contract: Contract) -> Bool {
+  every part in parts { contract.allowance(part.share.year) == part.allowance }
 }
 
 pub spec fn is_fair(register: Register, entries: [Entry]) -> Bool {

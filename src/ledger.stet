@@ -2,7 +2,7 @@
 part proofs/ledger
 
 import json { Json }
-import ./charging { Entry, Request, adds_up, available, is_fair, is_valued, total_free }
+import ./charging { Entry, NoValue, Request, adds_up, available, is_fair, is_valued, total_free }
 import ./identity { Identity }
 import ./register { Register }
 
@@ -77,10 +77,12 @@ pub fn Ledger.with_requests(self, register: Register, requests: [Request]) -> Le
   }
 
   claim if fails {
-    any request in @requests() + requests {
+    @has_lost_a_row(register) or any request in @requests() + requests {
       register.get(request.contract) is some(contract) and not is_valued(request, contract)
     }
   }
+
+  @check_rows(register)
 
   var open = List<Request>(), closed = List<Entry>()
   for at, entry in @entries {
@@ -99,6 +101,24 @@ pub fn Ledger.with_requests(self, register: Register, requests: [Request]) -> Le
   proof splits_back(ledger, register, halves.0, halves.1)
   proof keeps_every_request(self, ledger, register, requests)
   ledger
+}
+
+// An estimate stands in for a row that hasn't come yet, and never for one that has gone. A row
+// isn't missed if a corrected issue date has moved the request's payments out of its year.
+fn Ledger.check_rows(self, register: Register) {
+  claim fails == @has_lost_a_row(register)
+
+  for entry in @entries {
+    contract = register.get(entry.request.contract) else continue
+    for part in entry.parts {
+      year = part.share.year
+      if part.allowance.estimated_from is none
+          and not contract.years.has(year)
+          and entry.request.schedule.shares(contract.issued).any(share => share.year == year) {
+        fail NoValue { contract: entry.request.contract, year }
+      }
+    }
+  }
 }
 
 // The terms that the claims use.
@@ -151,6 +171,15 @@ pub spec fn Ledger.has_no_fallback_from(self, earlier: Ledger, register: Registe
         }
       }
     }
+  }
+}
+
+pub spec fn Ledger.has_lost_a_row(self, register: Register) -> Bool {
+  any entry in @entries {
+    register.get(entry.request.contract) is some(contract)
+      and any share in entry.request.schedule.shares(contract.issued) {
+        had_own_row(entry, share.year) and not contract.years.has(share.year)
+      }
   }
 }
 

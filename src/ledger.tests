@@ -52,6 +52,19 @@ test "a contract may leave the register, but a year that was charged may not" {
   expect ledger.with_requests(register_of([year_4]), []) fails NoValue { contract: "A-1", year: 3 }
 }
 
+test "a row that has replaced an estimate can't go again, even while its contract is away" {
+  ledger = ledger_with(asks("2027-01-04", 300, "2027-04-01"))
+    .with_requests(register_of([year_3, year_4]), [])
+    .with_requests(each(register_of([year_4]), register_of([])), [])
+  expect ledger.with_requests(register_of([year_3]), []) fails NoValue { contract: "A-1", year: 4 }
+}
+
+test "a row may go if a corrected issue date moves the payments out of its year" {
+  ledger = ledger_with(asks("2027-01-04", 800, "2027-01-04"))
+  corrected = register_of(["A-1,ann@example.com,2025-03-15,2,5000,10,"])
+  expect ledger.with_requests(corrected, []).free_amounts() == ["500.00"]
+}
+
 test "a saved ledger reads back" (ledger: Ledger) { expect Ledger.parse(ledger.encode()) == ledger }
 
 test "a damaged ledger isn't taken for an empty one" {

@@ -77,7 +77,7 @@ pub fn process(register: Register, earlier: Ledger, mailbox: Mailbox, desk_zone:
 
   // No mail can stop the run, but only a register that has lost a year that was charged before.
   claim if fails {
-    any request in earlier.requests() {
+    earlier.has_lost_a_row(register) or any request in earlier.requests() {
       register.get(request.contract) is some(contract) and not is_valued(request, contract)
     }
   }

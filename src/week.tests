@@ -1,5 +1,6 @@
 // Runs several weeks of generated mail, and compares the outcome with a plain model of the spec.
 import codec
+import ./charging { NoValue }
 import ./mailbox as mailboxes
 import ./register as registers
 import ./samples { mail, register_csv, with_field }
@@ -123,9 +124,14 @@ fn model(asks: [Ask], figures: Figures) -> Outcome {
   outcome
 }
 
+// Once this is so, a run stops if the register lacks that row.
+fn uses_row_4(outcome: Outcome, figures: Figures) -> Bool {
+  figures.year_4 is not none and outcome.any((_, by_year) => by_year.has(4))
+}
+
 test "what the reports have said so far matches the model" (batches: List<Batch>) {
   var saved = Ledger { entries: [] }.encode(), asks = List<Ask>()
-  var reported = Map<Text, Map<Int, (Int, Int)>>()
+  var reported = Map<Text, Map<Int, (Int, Int)>>(), needs_row_4 = false
   for batch in batches.first_items(4) {
     old_count = asks.size
     asks.extend(batch.asks.first_items(8))
@@ -135,7 +141,18 @@ test "what the reports have said so far matches the model" (batches: List<Batch>
     }
 
     mailbox = mailbox_of(file)
-    week = process(figures_as_register(batch.figures), Ledger.parse(saved), mailbox, Zone.new_utc())
+    register = figures_as_register(batch.figures)
+    if needs_row_4 and batch.figures.year_4 is none {
+      expect process(register, Ledger.parse(saved), mailbox, Zone.new_utc()) fails NoValue {
+        year: 4,
+        ..,
+      }
+
+      asks.truncate(old_count)
+      continue
+    }
+
+    week = process(register, Ledger.parse(saved), mailbox, Zone.new_utc())
     saved = week.ledger.encode()
 
     // The clerk acts only on what's new or revised.
@@ -149,6 +166,7 @@ test "what the reports have said so far matches the model" (batches: List<Batch>
 
     expect week.refused.is_empty()
     expect reported == model(asks, batch.figures)
+    needs_row_4 = uses_row_4(reported, batch.figures)
   }
 }
 
@@ -186,7 +204,7 @@ test "the printed report answers every message, with the model's amounts" (expor
   var ledger = Ledger { entries: [] }, asks = List<Ask>(), file = ""
   var message_count = 0
   var stray_positions = List<Int>()
-  var last_week = Map<Text, Map<Int, (Int, Int)>>()
+  var last_week = Map<Text, Map<Int, (Int, Int)>>(), needs_row_4 = false
   for export in exports.first_items(3) {
     for Sent { ask, stray } in export.sent.first_items(6) {
       file.add(mail("{asks.size}", "4 Jan 2027 {time_of(asks.size, ask)}", ask_as_form(ask)))
@@ -200,7 +218,17 @@ test "the printed report answers every message, with the model's amounts" (expor
       asks.push(ask)
     }
 
-    week = process(figures_as_register(export.figures), ledger, mailbox_of(file), Zone.new_utc())
+    register = figures_as_register(export.figures)
+    if needs_row_4 and export.figures.year_4 is none {
+      expect process(register, ledger, mailbox_of(file), Zone.new_utc()) fails NoValue {
+        year: 4,
+        ..,
+      }
+
+      continue
+    }
+
+    week = process(register, ledger, mailbox_of(file), Zone.new_utc())
     text = week.report(Zone.new_utc())
     ledger = week.ledger
     blocks = text.split_text("\n\n").list()
@@ -242,6 +270,7 @@ test "the printed report answers every message, with the model's amounts" (expor
       ["NEW", "REVISED", "ALREADY REPORTED"].map(label => labels.count(each => each == label))
     expect blocks[message_count]
       == "{counts[0]} new, {counts[1]} revised, {counts[2]} already reported, {stray_positions.size} refused\n"
+    needs_row_4 = uses_row_4(outcome, export.figures)
     last_week = outcome
   }
 }
