@@ -201,6 +201,64 @@ test "messages without an ID are told apart by when they were received" with sce
   })
 }
 
+const three_thousand = "Contract: A-1001\nAmount: $3,000.00"
+
+// A request whose Message-ID has no <>.
+fn bare_mail(id: Str, received: Str, body: Str = three_thousand) -> Text {
+  mail(id, received, body).replace("<{id}@example.com>", "{id}@example.com")
+}
+
+// Each entry's first line up to the sender, or a refusal's reason.
+fn answers(result: CommandResult) -> List<Text> {
+  result.stdout.split_text("\n\n").list().filter_map(block => {
+    [first, second, ..] = block.lines() else return none
+    copy if first.starts_with("REFUSED") { second.trim() } else { first.cut_text(" from ").0 }
+  })
+}
+
+test "an ID without <> counts as it does with them" with scenarios {
+  with_tool(() => {
+    write_file(
+      "mail",
+      bare_mail("a1", "4 Jan 2027 09:00")
+        + bare_mail("a1", "4 Jan 2027 09:05")
+        + mail("a1", "4 Jan 2027 09:10", three_thousand)
+        + bare_mail("a2", "5 Jan 2027 09:00"),
+    )
+    result = run_command(weekly)
+    expect result.exit_code == 1
+      and answers(result) == [
+        "NEW: contract A-1001, received 2027-01-04 09:00:00",
+        "NEW: contract A-1001, received 2027-01-05 09:00:00",
+        "It's a copy of message 1.",
+        "It's a copy of message 1.",
+      ]
+    expect result.stdout.contains("requested: $2,000.00 free, $1,000.00 charged")
+  })
+}
+
+// What the version that didn't read such IDs saved for bare_mail("a1", "4 Jan 2027 09:00").
+const old_ledger = `{"entries":[{"request":{"received_at":"2027-01-04T09:00:00.000Z",`
+  + `"sender":"ann@example.com","contract":"A-1001","schedule":{"amount":3000.00,"count":1,`
+  + `"interval":"month","starts_on":"2027-01-04"}},"parts":[{"share":{"year":3,`
+  + `"first_on":"2027-01-04","last_on":"2027-01-04","count":1,"amount":3000.00},`
+  + `"allowance":{"amount":5000.00,"taken_elsewhere":0.00},"left":5000.00,"free":3000.00,`
+  + `"charged":0.00}]}]}`
+
+test "a request that an old ledger has without its ID is already reported" with scenarios {
+  with_tool(() => {
+    write_file("ledger", old_ledger)
+    write_file("mail", bare_mail("a1", "4 Jan 2027 09:00") + bare_mail("a2", "5 Jan 2027 09:00"))
+    result = run_command(weekly)
+    expect result.exit_code == 0
+      and answers(result) == [
+        "ALREADY REPORTED: contract A-1001, received 2027-01-04 09:00:00",
+        "NEW: contract A-1001, received 2027-01-05 09:00:00",
+      ]
+    expect result.stdout.contains("requested: $2,000.00 free, $1,000.00 charged")
+  })
+}
+
 test "a lower value at the anniversary revises a series, once" with scenarios {
   with_tool(() => {
     _ = run_command(weekly)
