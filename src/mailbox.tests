@@ -72,6 +72,28 @@ test "nothing that a sender gets into the desk's field makes the received time e
     == "2027-03-20T09:00:00.000Z"
 }
 
+table Filler | text: Str {
+  space      | " "
+  fold       | "\n\t"
+  comment    | " (added by desk.example) "
+  nested     | "(a (b@example.com) \\) <c>)"
+}
+
+test "an ID is the same however it's written, in a message's own field and in a reply's" (
+  before: List<Filler>,
+  after: List<Filler>,
+  has_opening: Bool,
+  has_closing: Bool,
+) {
+  id = each("a1@example.com", "20270104", "A.1$x=y+z@[192.0.2.1]")
+  value = before.map(filler => filler.text).join("")
+    + "{if has_opening { "<" } else { "" }}{id}{if has_closing { ">" } else { "" }}"
+    + after.map(filler => filler.text).join("")
+  thread = each("In-Reply-To: {value}", "References: old@example.com {value} <ack@desk.example>")
+  letter = read_message("Message-ID: {value}\n{thread}\n{from_ann}\n{body}").letters[0]
+  expect letter.message_id == id and letter.replies_to.has(id)
+}
+
 test "the form is found in encoded and multipart mail" {
   content = each(
     "Content-Transfer-Encoding: base64\n\nQ29udHJhY3Q6IEEtMQpBbW91bnQ6IDUwMAo=\n",

@@ -4,7 +4,7 @@ import server/scenarios {
   CommandResult, check_all_or_nothing, check_concurrent, read_file, run_command, start_command,
   write_file,
 }
-import ./charging { Entry }
+import ./charging { Entry, Request }
 import ./samples { mail, register_csv, with_field }
 
 const example_register: [u8] = embed "../example/register.csv"
@@ -256,6 +256,56 @@ test "a request that an old ledger has without its ID is already reported" with 
         "NEW: contract A-1001, received 2027-01-05 09:00:00",
       ]
     expect result.stdout.contains("requested: $2,000.00 free, $1,000.00 charged")
+  })
+}
+
+// One delivery of one of three messages that all ask for the same.
+data Posting { message: UpToTwo, delivery: UpToTwo }
+type UpToTwo = Int where 0 <= it <= 2
+
+fn Posting.received(self) -> Text { "09:{@message}{@delivery}" }
+
+fn export_of(postings: [Posting]) -> Text {
+  postings
+    .map(posting => bare_mail("{posting.message}", "4 Jan 2027 {posting.received()}"))
+    .join("")
+}
+
+test "whatever an old ledger has, each message is paid, and none is paid again" (
+  old_postings: [Posting?; 3],
+  weeks: [[Posting?; 3]; 3],
+) with scenarios {
+  var all = List<Posting>()
+  for at in 0..9 { all.push(Posting { message: at / 3, delivery: at % 3 }) }
+
+  // The old version charged each delivery, and saved no ID.
+  var paid = all.filter(posting => old_postings.has(posting))
+  entry = Ledger.parse(old_ledger).entries[0]
+  entries = paid.map(posting => {
+    received_at = entry.request.received_at + 10m * posting.message + 1m * posting.delivery
+    Entry { ..entry, request: Request { ..entry.request, received_at } }
+  })
+
+  with_tool(() => {
+    write_file("register", register_csv(["A-1001,ann@example.com,2024-03-15,3,500000,10,"]))
+    write_file("ledger", Ledger { entries }.encode())
+    for postings in weeks.map(drawn => drawn.filter_map(posting => posting)) + [all] {
+      write_file("mail", export_of(postings))
+      printed = answers(run_command(weekly))
+      for posting in all {
+        ending = ": contract A-1001, received 2027-01-04 {posting.received()}:00"
+        if paid.has(posting) {
+          expect printed.has("ALREADY REPORTED{ending}") == postings.has(posting)
+        }
+
+        if printed.has("NEW{ending}") {
+          expect not paid.any(earlier => earlier.message == posting.message)
+          paid.push(posting)
+        }
+      }
+    }
+
+    expect all.all(posting => paid.any(earlier => earlier.message == posting.message))
   })
 }
 
