@@ -1,6 +1,12 @@
 # Notes
 
 ## Open questions about the spec
+- **Should mail wait if it may be a copy of a request in an old ledger?** An earlier version saved no
+  Message-ID if it lacked its <>. A later message with such an ID, and the same sender, contract, amount
+  and payments, could be a second delivery or a new request. We refuse it, since nothing may be charged
+  twice. One export that has the earlier message settles it for good. Without that, the owner has to ask
+  for another amount. Mail whose ID has <> isn't held up, so a second delivery that has gained them on
+  the way, and is exported by itself, would be charged.
 - **Which value sets a year's allowance?** We take the value at the start of that contract year,
   which the register gives. A series can reach a year whose value isn't known yet. That year is
   estimated from the latest earlier value, and its charges are revised once the register has its own.
@@ -37,7 +43,7 @@
 3. Allowance that's unused at an anniversary is gone. Each payment draws only on the year it falls in.
 4. A request that was received later never takes allowance from an earlier one.
 5. Nobody bears a charge while that year still has allowance left.
-6. No request is charged twice, even if it's exported again.
+6. No request is charged twice, even if it's exported again, or the ledger is from an earlier version.
 7. No message is dropped in silence: it's charged, or the report says why it wasn't.
 8. A year that was charged from its own row never falls back to an estimate.
 
@@ -65,6 +71,9 @@
   payments and interval. Without a Message-ID, the received time stands in for it. A second copy in
   one export is refused. So is one in a later export, if it was received at another time or names another
   day for the first payment.
+- A Message-ID is the same with or without its <>, and so is one that a reply names.
+- An old ledger's request that has no ID gets one when its message is exported again. If an earlier
+  version charged two deliveries of that message, both entries stay, and both are ALREADY REPORTED.
 - An export that stops at the end of a line can leave a series looking like a single withdrawal. So a
   message is refused if the ledger has one with the same Message-ID, received time, sender, contract and
   amount, but other payments. The one that was charged first stands. If one export has both copies,

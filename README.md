@@ -13,6 +13,9 @@ The ledger remembers what has been charged. Name the same one every week, and le
 `--first-run` after the first. Exports may overlap. Keep every run's report, since each change is
 announced only once.
 
+An earlier version didn't record a Message-ID that lacks its <>. If your ledger has such requests, export
+their messages once more, so that it learns their IDs. Until then, mail that may be a copy of one is refused.
+
 | A report's entry | Means |
 |-|-|
 | NEW | The request is charged for the first time. |
@@ -75,7 +78,7 @@ report is made from. They cover every run that doesn't crash.
 - A new request is accepted only if it's from the registered owner of a contract that has been issued,
   isn't backdated, has a value for its first year, pays at least a cent each time and ends by 9999.
   A readable form that's all of those is charged, unless it's a copy of a request that has been,
-  or a reply that repeats one.
+  a reply that repeats one, or asks for the same as a request whose ID an earlier version didn't record.
 - The request has its message's contract, amount, payments, sender and received time. It can't start
   before the day of receipt, or draw on a year that had ended by then.
 - Charging fails only if the register can no longer value a request that's already in the ledger, or
@@ -87,17 +90,21 @@ report is made from. They cover every run that doesn't crash.
 - A year that a request was charged for from the year's own row never falls back to an estimate.
 - Two copies of a message that differ only in their payments are never both charged, given a ledger
   that has no such pair already.
+- A message whose ID lacks its <> is never NEW if it asks for the same as a request whose ID is still
+  unknown. Filling in an ID changes nothing else in the ledger, and takes it from a message that asks
+  for exactly that request, with its received time.
 - A request is NEW only if the ledger didn't have it, and REVISED only if its charges have changed.
   Nothing is added to the ledger, and no charge changes, without an entry for the report.
 - A run starts from the saved ledger, and saves its own outcome only after its report has been written.
   What's saved reads back exactly, and passes the check that's made on reading it.
 
 ## What's only tested
-- Splitting the mailbox into messages, reading each one's sender, received time and form, and reading
-  the register. The day of receipt comes from the time zone library, which the proofs take as given.
+- Splitting the mailbox into messages, reading each one's ID, sender, received time and form, and
+  reading the register. The day of receipt comes from the time zone library, which the proofs take as given.
 - The order of requests that were received at the same time. Charging is proved to keep ties as it's
   given them, with earlier weeks' first, but not that it's given them in file order.
 - Which of two copies of a message counts, and which reason a refusal gives.
+- That an old ledger's request gets its ID, and is ALREADY REPORTED, when it's exported again.
 - That a message which an export cut short isn't charged for part of its amount, and that a reply which
   repeats a request is refused.
 - The report's text: that it prints each entry with the right amounts, dates and reason. Several weeks of

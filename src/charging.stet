@@ -3,7 +3,8 @@ import ./money { Money }
 import ./register { Allowance, Contract, Register }
 import ./schedule { Schedule, Share }
 
-// A withdrawal request that has been accepted.
+// A withdrawal request that has been accepted. `message_id` is empty if its message had none, and
+// none if an earlier version didn't record it (old_entries.stet).
 pub data Request {
   message_id: Text?,
   received_at: Moment,

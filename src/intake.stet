@@ -68,7 +68,7 @@ pub spec fn day_of_receipt(letter: Letter, desk_zone: Zone) -> Date {
   desk_zone.to_local(letter.received_at).date
 }
 
-spec fn first_day(letter: Letter, desk_zone: Zone) -> Date {
+pub spec fn first_day(letter: Letter, desk_zone: Zone) -> Date {
   letter.form.starts_on else day_of_receipt(letter, desk_zone)
 }
 

@@ -18,7 +18,7 @@ fn accept_from_ann(
 
   letter = Letter {
     heading: Heading { position: 1, from: "Ann", subject: "" },
-    message_id: none,
+    message_id: "",
     received_at: time.parse(at) else panic("that's a time"),
     sender: "ann@example.com",
     form,

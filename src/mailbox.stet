@@ -12,7 +12,8 @@ pub data Heading { position: Int, from: Text, subject: Text }
 // A message that has a readable form.
 pub data Letter {
   heading: Heading,
-  message_id: Text?,
+  message_id: Text,             // empty if it has none
+  has_bare_id: Bool = false,    // whether the ID was written without <>
   replies_to: List<Text> = [],  // the IDs of the earlier messages in its thread
   received_at: Moment,
   sender: Text,  // the address, in lower case
@@ -78,9 +79,11 @@ fn Mailbox.add(edit self, message: mbox.Message, is_closed: Bool) {
   {
     // An export that stops in the middle of a line may have lost the end of an amount.
     if not problems.is_empty() or not message.bytes.ends_with("\n") { fail Refusal.damaged }
+    (id, has_bare_id) = message_id(root.headers)
     @letters.push(Letter {
       heading,
-      message_id: message_id(root.headers),
+      message_id: id,
+      has_bare_id,
       replies_to: thread_ids(root.headers),
       received_at: delivery_time(root.headers)
         else message.received_at
@@ -93,13 +96,37 @@ fn Mailbox.add(edit self, message: mbox.Message, is_closed: Bool) {
   }
 }
 
-fn message_id(headers: mime.Headers) -> Text? {
-  mime.parse_message_ids(try headers.get("message-id")).first()
+// Returns the ID, and whether it lacks its <>.
+fn message_id(headers: mime.Headers) -> (Text, Bool) {
+  field = headers.get("message-id") else []
+  if mime.parse_message_ids(field).first() is some(id) { return (id, false) }
+  id = bare_ids(field).join("")
+  (id, not id.is_empty())
 }
 
 fn thread_ids(headers: mime.Headers) -> List<Text> {
   fields = headers.get_all("in-reply-to") + headers.get_all("references")
-  fields.flat_map(field => mime.parse_message_ids(field))
+  fields.flat_map(field => mime.parse_message_ids(field) + bare_ids(field))
+}
+
+// Reads each word that's outside the field's comments as if it had <> around it.
+fn bare_ids(field: [u8]) -> List<Text> {
+  var plain = List<u8>(), depth = 0, is_escaped = false
+  for byte in field {
+    if is_escaped {
+      is_escaped = false
+    } else if byte == '(' {
+      depth += 1
+    } else if depth == 0 {
+      plain.push(if byte is '<' | '>' { ' ' } else { byte })
+    } else if byte == ')' {
+      depth -= 1
+    } else {
+      is_escaped = byte == '\\'
+    }
+  }
+
+  plain.words().filter_map(word => mime.parse_message_ids(concat(["<", word, ">"])).pop())
 }
 
 // The desk's own server adds the first Received field. The sender can write any of the others, and

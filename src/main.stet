@@ -7,6 +7,7 @@ import zone
 import ./charging { NoValue }
 import ./ledger { Ledger, all_add_up, has_no_repeats }
 import ./mailbox { Mailbox }
+import ./old_entries
 import ./register { Register }
 import ./week
 
@@ -80,8 +81,8 @@ fn run(options: Options) -> Bool {
   }
 
   claim before file_changes.Snapshot.replace_if_unchanged(seen, _, bytes, _) {
-    last week.process(_, before_run, _, _) returned outcome
-      and bytes == outcome.ledger.encode().bytes
+    (last week.process returned outcome and bytes == outcome.ledger.encode().bytes)
+      and last old_entries.match_up(before_run, _, _) returned _
       and if seen.bytes is some(was) {
         Ledger.parse(was) == before_run
       } else {
@@ -89,15 +90,19 @@ fn run(options: Options) -> Bool {
       }
   }
 
-  claim before week.process(register_used, _, mail_used, _) {
+  claim before old_entries.match_up(_, mail_used, _) {
+    last read_mailbox returned m and m == mail_used
+  }
+
+  claim before week.process(register_used, start, mail_used, _) {
     (last read_register returned r and identical(r, register_used))
-      and (last read_mailbox returned m and m == mail_used)
+      and (last old_entries.match_up returned m and m.ledger == start and m.mailbox == mail_used)
   }
 
   // The week's claims about repeats and totals suppose this, whoever wrote the file.
   claim before week.process(_, start, _, _) { has_no_repeats(start) and all_add_up(start) }
 
-  claim week.process.calls.size <= 1
+  claim week.process.calls.size <= 1 and old_entries.match_up.calls.size <= 1
 
   // A run that finishes has saved the ledger, and says so if any message was refused.
   claim if succeeds { file_changes.Snapshot.replace_if_unchanged returned _ }
@@ -118,7 +123,10 @@ fn run(options: Options) -> Bool {
   }
 
   earlier = parse_ledger(saved.bytes, options.first_run)
-  outcome = week.process(contracts, earlier, mail, desk_zone) catch NoValue { contract, year } {
+  matched = old_entries.match_up(earlier, mail, desk_zone)
+  outcome = week.process(
+    contracts, matched.ledger, matched.mailbox, desk_zone,
+  ) catch NoValue { contract, year } {
     fail Failure.bad_input(
       "the ledger has a request for year {year} of contract {contract}, but the register has no value for it"
     )

@@ -259,6 +259,61 @@ test "a request that an old ledger has without its ID is already reported" with 
   })
 }
 
+test "a possible copy of an old ledger's request waits until that one is exported" with scenarios {
+  (later, answer) = each(
+    (bare_mail("a1", "4 Jan 2027 09:05"), "A message with this ID and amount was charged"),
+    (bare_mail("a2", "4 Jan 2027 09:05"), "NEW"),
+  )
+  with_tool(() => {
+    write_file("ledger", old_ledger)
+    write_file("mail", later + later.replace("a1@example.com", "<a1@example.com>"))
+    expect answers(run_command(weekly)).count(reason => reason.starts_with("It may be a copy")) == 2
+    write_file("mail", bare_mail("a1", "4 Jan 2027 09:00"))
+    expect run_command(weekly).exit_code == 0
+    write_file("mail", later)
+    expect answers(run_command(weekly))[0].starts_with(answer)
+  })
+}
+
+test "an old ledger's request is told from other mail" with scenarios {
+  at = "4 Jan 2027 09:00"
+  own = bare_mail("a1", at)
+  dated = "{three_thousand}\nFirst payment: 2027-06-01"
+  series = "{three_thousand}\nPayments: 2\nEvery: month"
+  (file, counts) = each(
+    (mail("a1", at, three_thousand), (0, 1, 0)),
+    (mail("a2", "5 Jan 2027 09:00", three_thousand), (1, 0, 0)),
+    (bare_mail("a2", "5 Jan 2027 09:00", series), (1, 0, 0)),
+    (bare_mail("a2", at, dated) + own, (1, 1, 0)),
+    (own + bare_mail("a2", at), (1, 1, 0)),
+    (bare_mail("a1", at, series), (0, 0, 1)),
+    (bare_mail("a1", at, dated), (0, 0, 1)),
+    (
+      own
+        + with_field(mail("b", "5 Jan 2027 09:00", three_thousand), "In-Reply-To: a1@example.com"),
+      (0, 1, 1),
+    ),
+  )
+  with_tool(() => {
+    write_file("ledger", old_ledger)
+    write_file("mail", file)
+    expect summary(run_command(weekly))
+      == "{counts.0} new, 0 revised, {counts.1} already reported, {counts.2} refused"
+  })
+}
+
+test "a request that's known to have had no ID doesn't hold up one that has" with scenarios {
+  with_tool(() => {
+    write_file(
+      "mail",
+      mail("a1", "4 Jan 2027 09:00", three_thousand).replace("Message-ID", "X-Other"),
+    )
+    _ = run_command(weekly)
+    write_file("mail", bare_mail("a2", "5 Jan 2027 09:00"))
+    expect summary(run_command(weekly)) == "1 new, 0 revised, 0 already reported, 0 refused"
+  })
+}
+
 // One delivery of one of three messages that all ask for the same.
 data Posting { message: UpToTwo, delivery: UpToTwo }
 type UpToTwo = Int where 0 <= it <= 2

@@ -21,6 +21,7 @@ pub type Refusal =
   | duplicate(of: Int)
   | changed_copy
   | other_delivery
+  | possible_copy
   | quoted_request
 
 pub fn Refusal.reason(self) -> Text {
@@ -46,6 +47,7 @@ pub fn Refusal.reason(self) -> Text {
     :changed_copy =>
       "It was charged from an earlier export, with other payments. One of the two was cut short."
     :other_delivery => "A message with this ID and amount was charged, but was received at another time. Check whether it's a new request."
+    :possible_copy => "It may be a copy of a request that was charged without its ID. To find out, export that request's message along with it."
     :quoted_request => "It's a reply that repeats a request which has been charged. To ask again, the owner has to send a new message."
   }
 }

@@ -1,0 +1,209 @@
+// An earlier version took a Message-ID without <> for none, so its ledgers have requests whose ID
+// isn't known. This matches them up with a mailbox, so that none of them is charged again.
+import time { Date }
+import zone { Zone }
+import ./charging { Entry, Request }
+import ./identity { Delivery, Identity, is_copy_of }
+import ./intake { first_day, is_request_of }
+import ./ledger { Ledger, all_add_up, has_no_repeats }
+import ./mailbox { Letter, Mailbox, Refused }
+import ./screening { is_refused }
+
+pub data Matched { ledger: Ledger, mailbox: Mailbox }
+
+pub fn match_up(take ledger: Ledger, take mailbox: Mailbox, desk_zone: Zone) -> Matched {
+  claim only_gains_ids(old ledger, result.ledger, old mailbox.letters, desk_zone)
+  claim if has_no_repeats(old ledger) { has_no_repeats(result.ledger) }
+  claim if all_add_up(old ledger) { all_add_up(result.ledger) }
+  claim keeps_every_message(old mailbox, result.mailbox, result.ledger)
+  claim has_no_hidden_copy(result.mailbox.letters, result.ledger)
+
+  if ledger.entries.any(entry => entry.request.message_id is none) {
+    fill_in_ids(edit ledger, mailbox.letters, desk_zone)
+  }
+
+  if mailbox.letters.any(letter => letter.has_bare_id) { mailbox = matched_mail(mailbox, ledger) }
+  Matched { ledger, mailbox }
+}
+
+// Gives each such request the ID of its own message, if that has been exported again. A message
+// that was charged twice has its ID on only one entry, and the other is known by its time.
+fn fill_in_ids(edit ledger: Ledger, letters: [Letter], desk_zone: Zone) {
+  claim only_gains_ids(old ledger, ledger, letters, desk_zone)
+  claim if has_no_repeats(old ledger) { has_no_repeats(ledger) }
+
+  ids = ids_on_offer(letters, ledger, desk_zone)
+  var identities = identities_in(ledger)
+  for at in 0..ledger.entries.size {
+    invariant only_gains_ids(old ledger, ledger, letters, desk_zone)
+    invariant every i in at..ledger.entries.size { ledger.entries[i] == (old ledger).entries[i] }
+    invariant if has_no_repeats(old ledger) { has_no_repeats(ledger) }
+    invariant every entry in ledger.entries { identities.has(Identity.of_request(entry.request)) }
+
+    request = ledger.entries[at].request
+    if request.message_id is not none { continue }
+    id = ids.get((Identity.of_request(request), request.schedule.starts_on)) else continue
+    is_free = identities.add(Identity.of_request(Request { ..request, message_id: id }))
+    ledger.entries[at].request.message_id = if is_free { id } else { "" }
+  }
+}
+
+// The letters' IDs, by the request that each would have been without one, and its first day.
+fn ids_on_offer(letters: [Letter], ledger: Ledger, desk_zone: Zone) -> Map<(Identity, Date), Text> {
+  claim every key, id in result {
+    any letter in letters {
+      letter.message_id == id
+        and key == (Identity.of_letter(without_id(letter)), first_day(letter, desk_zone))
+    }
+  }
+
+  deliveries = deliveries_in(ledger)
+  var ids = Map<(Identity, Date), Text>()
+  for letter in letters {
+    if letter.message_id != "" and deliveries.has(Delivery.of_letter(letter)) { continue }
+    starts_on = letter.form.starts_on else desk_zone.to_local(letter.received_at).date
+    _ = ids.get_or_insert((Identity.of_letter(without_id(letter)), starts_on), letter.message_id)
+  }
+
+  ids
+}
+
+// A letter that the ledger knows only by its time goes on without its ID. One that may be another
+// delivery of a request whose ID is still unknown is refused.
+fn matched_mail(take mailbox: Mailbox, ledger: Ledger) -> Mailbox {
+  claim keeps_every_message(old mailbox, result, ledger)
+  claim has_no_hidden_copy(result.letters, ledger)
+
+  identities = identities_in(ledger)
+  deliveries = deliveries_in(ledger)
+  unknown = forms_without_ids(ledger)
+  bare_ids = bare_ids_in(mailbox.letters)
+  var matched = Mailbox { refused: mailbox.refused }
+  for at, letter in mailbox.letters {
+    invariant matched.letters.size + matched.refused.size == at + (old mailbox).refused.size
+    invariant (old mailbox).refused.is_prefix_of(matched.refused)
+    invariant every kept in matched.letters { comes_from(kept, (old mailbox).letters, ledger) }
+    invariant every done in (old mailbox).letters[..at] { is_kept(done, matched, ledger) }
+    invariant has_no_hidden_copy(matched.letters, ledger)
+
+    identity = Identity.of_letter(letter)
+    if not bare_ids.has(letter.message_id) or deliveries.has(Delivery.of_letter(letter)) {
+      matched.letters.push(letter)
+    } else if deliveries.has(Delivery.of_letter(without_id(letter))) {
+      matched.letters.push(without_id(letter))
+    } else if unknown.has(form_of(identity)) and not identities.has(identity) {
+      matched.refused.push(Refused { heading: letter.heading, refusal: :possible_copy })
+    } else {
+      matched.letters.push(letter)
+    }
+  }
+
+  matched
+}
+
+fn without_id(letter: Letter) -> Letter { Letter { ..letter, message_id: "", has_bare_id: false } }
+
+// Who asks for what, in whichever message.
+fn form_of(identity: Identity) -> Identity { Identity { ..identity, message: :id("") } }
+
+fn forms_without_ids(ledger: Ledger) -> Set<Identity> {
+  claim every form: Identity {
+    result.has(form) == any entry in ledger.entries {
+      entry.request.message_id is none and form_of(Identity.of_request(entry.request)) == form
+    }
+  }
+
+  var forms = Set<Identity>()
+  for Entry { request, .. } in ledger.entries {
+    if request.message_id is none { forms.add(form_of(Identity.of_request(request))) }
+  }
+
+  forms
+}
+
+fn bare_ids_in(letters: [Letter]) -> Set<Text> {
+  claim every letter in letters {
+    if letter.has_bare_id { result.has(letter.message_id) }
+  }
+
+  var ids = Set<Text>()
+  for letter in letters {
+    if letter.has_bare_id { ids.add(letter.message_id) }
+  }
+
+  ids
+}
+
+fn identities_in(ledger: Ledger) -> Set<Identity> {
+  Set.of(ledger.entries.map(entry => Identity.of_request(entry.request)))
+}
+
+fn deliveries_in(ledger: Ledger) -> Set<Delivery> {
+  Set.of(ledger.entries.map(entry => Delivery.of_request(entry.request)))
+}
+
+// The terms that the claims use.
+
+// An entry is unchanged, except that a missing ID may be filled in from the request's own letter.
+spec fn only_gains_ids(was: Ledger, now: Ledger, letters: [Letter], desk_zone: Zone) -> Bool {
+  was.entries.size == now.entries.size and every i in 0..was.entries.size {
+    is_same_or_named(was.entries[i], now.entries[i], letters, desk_zone)
+  }
+}
+
+spec fn is_same_or_named(was: Entry, now: Entry, letters: [Letter], desk_zone: Zone) -> Bool {
+  now == was
+    or (was.request.message_id is none
+      and now.parts == was.parts
+      and Request { ..now.request, message_id: none } == was.request
+      and (now.request.message_id == ""
+        or any letter in letters { is_request_of(now.request, letter, desk_zone) }))
+}
+
+// No message is lost or made up.
+spec fn keeps_every_message(was: Mailbox, now: Mailbox, ledger: Ledger) -> Bool {
+  now.letters.size + now.refused.size == was.letters.size + was.refused.size
+    and was.refused.is_prefix_of(now.refused)
+    and (every letter in now.letters { comes_from(letter, was.letters, ledger) })
+    and every letter in was.letters { is_kept(letter, now, ledger) }
+}
+
+spec fn comes_from(letter: Letter, letters: [Letter], ledger: Ledger) -> Bool {
+  letters.has(letter)
+    or (has_delivery(ledger, letter) and any other in letters { letter == without_id(other) })
+}
+
+// A letter loses its ID only if it was charged without one, and is refused only if it asks for the
+// same as a request whose ID is unknown.
+spec fn is_kept(letter: Letter, mailbox: Mailbox, ledger: Ledger) -> Bool {
+  mailbox.letters.has(letter)
+    or (mailbox.letters.has(without_id(letter)) and has_delivery(ledger, without_id(letter)))
+    or (may_be_copy(letter, ledger) and is_refused(letter, mailbox.refused))
+}
+
+// A letter that the earlier version may have charged goes on only if the ledger recognizes it.
+spec fn has_no_hidden_copy(letters: [Letter], ledger: Ledger) -> Bool {
+  every letter in letters {
+    if letter.has_bare_id
+        and (may_be_copy(letter, ledger) or has_delivery(ledger, without_id(letter))) {
+      any entry in ledger.entries { is_copy_of(letter, entry.request) }
+    }
+  }
+}
+
+spec fn has_delivery(ledger: Ledger, letter: Letter) -> Bool {
+  any entry in ledger.entries {
+    Delivery.of_request(entry.request) == Delivery.of_letter(letter)
+  }
+}
+
+spec fn may_be_copy(letter: Letter, ledger: Ledger) -> Bool {
+  any entry in ledger.entries {
+    entry.request.message_id is none
+      and entry.request.sender == letter.sender
+      and entry.request.contract == letter.form.contract
+      and entry.request.schedule.amount == letter.form.amount
+      and entry.request.schedule.count == letter.form.count
+      and entry.request.schedule.interval == letter.form.interval
+  }
+}
