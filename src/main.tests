@@ -447,6 +447,40 @@ test "a refused message is reported with its reason, and uses no allowance" with
   })
 }
 
+const deleted = "It's marked as deleted. That doesn't cancel a request which has been charged."
+
+test "mail that's flagged as deleted is refused, and an unflagged copy is charged" with scenarios {
+  third = mail("a3", "6 Jan 2027 09:00", "Contract: A-1001\nAmount: $1,000.00")
+  with_tool(() => {
+    write_file(
+      "mail",
+      with_field(mail("a1", "4 Jan 2027 09:00", three_thousand), "X-Mozilla-Status: 0009")
+        + with_field(
+          mail("a2", "5 Jan 2027 09:00", "Contract: A-1001\nAmount: $4,000.00"),
+          "X-Status: AD",
+        )
+        + with_field(third, "X-Mozilla-Status: 001b")
+        + with_field(third, "X-Mozilla-Status: 0013\nX-Status: A"),
+    )
+    result = run_command(weekly)
+    expect result.exit_code == 1
+      and result.stdout.contains("It fits in the $5,000.00 that was left")
+    expect answers(result)
+      == ["NEW: contract A-1001, received 2027-01-06 09:00:00", deleted, deleted, deleted]
+  })
+}
+
+test "deleting a request that has been charged doesn't cancel it" with scenarios {
+  message = mail("a", "4 Jan 2027 09:00", three_thousand)
+  with_tool(() => {
+    write_file("mail", message)
+    _ = run_command(weekly)
+    saved = read_file("ledger")
+    write_file("mail", with_field(message, "X-Status: D"))
+    expect answers(run_command(weekly)) == [deleted] and read_file("ledger") == saved
+  })
+}
+
 test "a ledger is never started or replaced by mistake" with scenarios {
   with_tool(() => {
     expect run_command("register mail --ledger legder")
