@@ -1,5 +1,5 @@
 import time
-import ./samples { mail }
+import ./samples { mail, with_field }
 
 const body = "Contract: A-1\nAmount: 500\n"
 const from_ann = "From: ann@example.com\n"
@@ -136,6 +136,28 @@ test "encoded mail needn't end its last line, however the file is read" {
   mailbox = read(() => chunks.pop())
   expect mailbox.letters.map(letter => letter.heading.position) == [1, 3]
   expect mailbox.refused.map(refused => refused.refusal) == [:damaged]
+}
+
+// The mbox library writes X-Status and the others for `standard`. Thunderbird's flags are bits.
+data Marks { standard: List<mbox.Flag>, mozilla: u16?, is_upper_case: Bool }
+
+fn Marks.is_deleted(self) -> Bool { @standard.has(:deleted) or (@mozilla else 0) % 16 >= 8 }
+
+test "a message is read as if it had no flags, unless one says that it's deleted" (marks: Marks) {
+  plain = mail("a", "4 Jan 2027 09:00", "{body}\nAnn\nX-Status: D")
+  bits = marks.mozilla.map(number => Int(number).hex(4)) else ""
+  field = "X-Mozilla-Status: {bits}\nX-Mozilla-Status2: 00000008"
+  var message = copy mbox.parse(plain)[0], file = List<u8>()
+  message.set_flags(mbox.Flags { standard: marks.standard })
+  mbox.write(message, edit file)
+  mailbox = read_text(
+    with_field(file.utf8_lossy(), if marks.is_upper_case { field.upper_ascii() } else { field })
+  )
+  if marks.is_deleted() {
+    expect mailbox.letters.is_empty() and mailbox.refused.size == 1
+  } else {
+    expect mailbox == read_text(plain)
+  }
 }
 
 test "a sender's Content-Length can't swallow the next message" {
