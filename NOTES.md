@@ -78,6 +78,8 @@
   message is refused if the ledger has one with the same Message-ID, received time, sender, contract and
   amount, but other payments. The one that was charged first stands. If one export has both copies,
   the fuller one is charged and the other is refused.
+- A message is refused as deleted, before any other reason, if an X-Status field has a D or an
+  X-Mozilla-Status has the bit 0008. An unflagged copy is judged as if the flagged one weren't there.
 - Refusals aren't remembered. A message that's exported again is judged again, and keeps its place in
   receipt order if it's then accepted.
 - An accepted request stays accepted, even if the owner's address changes.

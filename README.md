@@ -57,6 +57,8 @@ machine's time zone or the one that TZ names. The From address can be forged, so
 server has to reject forged mail. It also has to add a Received field to every message, and the export
 has to quote body lines that begin with "From ", or a sender can forge a time or a whole message.
 
+Mail that the export flags as deleted is refused. That doesn't cancel a request which has been charged.
+
 ## What's proved
 The proofs start from the register and the messages as they were read, and end at the entries that the
 report is made from. They cover every run that doesn't crash.
@@ -99,8 +101,9 @@ report is made from. They cover every run that doesn't crash.
   What's saved reads back exactly, and passes the check that's made on reading it.
 
 ## What's only tested
-- Splitting the mailbox into messages, reading each one's ID, sender, received time and form, and
-  reading the register. The day of receipt comes from the time zone library, which the proofs take as given.
+- Splitting the mailbox into messages, reading each one's flags, ID, sender, received time and form,
+  and reading the register. The day of receipt comes from the time zone library, which the proofs take
+  as given.
 - The order of requests that were received at the same time. Charging is proved to keep ties as it's
   given them, with earlier weeks' first, but not that it's given them in file order.
 - Which of two copies of a message counts, and which reason a refusal gives.

@@ -77,6 +77,8 @@ fn Mailbox.add(edit self, message: mbox.Message, is_closed: Bool) {
   }
 
   {
+    if is_deleted(root.headers) { fail Refusal.deleted }
+
     // An export that stops in the middle of a line may have lost the end of an amount.
     if not problems.is_empty() or not message.bytes.ends_with("\n") { fail Refusal.damaged }
     (id, has_bare_id) = message_id(root.headers)
@@ -94,6 +96,16 @@ fn Mailbox.add(edit self, message: mbox.Message, is_closed: Bool) {
   } catch refusal {
     @refused.push(Refused { heading, refusal })
   }
+}
+
+const mozilla_deleted_bit = 0x0008
+
+// Mail programs leave a deleted message in the file, with a flag, until they compact it.
+fn is_deleted(headers: mime.Headers) -> Bool {
+  headers.get_all("x-status").any(flags => flags.has('D'))
+    or headers.get_all("x-mozilla-status").any(digits => {
+      digits.trim().parse_digits(16) is some(bits) and (bits & mozilla_deleted_bit) != 0
+    })
 }
 
 // Returns the ID, and whether it lacks its <>.

@@ -1,6 +1,7 @@
 // Why a message wasn't charged.
 
 pub type Refusal =
+  | deleted
   | damaged
   | no_received_date
   | unclear_sender
@@ -26,6 +27,7 @@ pub type Refusal =
 
 pub fn Refusal.reason(self) -> Text {
   match self {
+    :deleted => "It's marked as deleted. That doesn't cancel a request which has been charged."
     :damaged => "The message is damaged or cut short."
     :no_received_date => "Nothing shows when the desk received it."
     :unclear_sender => "It doesn't have exactly one sender."
