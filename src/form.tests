@@ -55,6 +55,30 @@ test "a signature's labels are ignored" {
   expect parse("{single}\nAnn\nPhone: 555 0100") == Form { contract: "A-1", amount: 500 }
 }
 
+test "a mislabeled line below a blank line is refused" {
+  (text, label) = each(
+    ("Contract: A-1\n\nAmount: $3,000.00\n\nStart date: 2027-04-01\n\nThanks", "Start date"),
+    ("{single}\nNumber of payments: 6\nFrequency: monthly", "Number of payments"),
+  )
+  expect parse(text) fails :unknown_line(found) and found == label
+}
+
+test "any other paragraph below the form is ignored" {
+  below = each(
+    "Thanks, Ann\n\nPhone: 555 0100",
+    "Phone: 555 0100\nThanks, Ann",
+    "On Wed, Jan 6, 2027 at 9:00 AM The Desk <desk@example.com>\nwrote:\n\n> Please send the form.",
+    "Please call me on: 555 0100",
+    "Line 2: High Street",
+    "E-mail: ann@example.com",
+    "https://example.com",
+    "Regards:",
+    ": Ann",
+    "> Start date: 2027-04-01",
+  )
+  expect parse("Phone: 555 0100\n\n{single}\n{below}") == Form { contract: "A-1", amount: 500 }
+}
+
 test "quoted mail isn't a request" {
   quoted = each(
     "> Contract: A-1\n> Amount: 500",
