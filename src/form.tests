@@ -63,6 +63,50 @@ test "a mislabeled line below a blank line is refused" {
   expect parse(text) fails :unknown_line(found) and found == label
 }
 
+table Word | text: Str {
+  capital  | "Start"
+  lower    | "date"
+  short    | "a"
+  accented | "D\u{e9}but"
+}
+
+table Gap  | text: Str {
+  unspaced | "\n"
+  double   | "\n\n"
+  triple   | "\r\n\r\n\r\n"
+  padded   | "\n \u{a0}\n"
+}
+
+type LaterLine = Int where 1 <= it <= 4
+
+test "however a form is spaced, it reads the same, and a mislabeled line in it is refused" (
+  gaps: [Gap; 5],
+  first_word: Word,
+  more_words: [Word?; 2],
+  mislabeled: LaterLine,
+) {
+  label = ([first_word.text] + more_words.filter_map(word => word?.text)).join(" ")
+  colon = each(": ", ":  ", ":\u{a0}", " : ")
+  lines = [
+    "Contract: A-1",
+    "Amount: 500",
+    "Payments: 2",
+    "Every: year",
+    "First payment: 2027-02-01",
+  ]
+  var right = "", wrong = ""
+  for at, line in lines {
+    right.add("{line}{gaps[at].text}")
+    wrong.add(
+      if at == mislabeled { "{label}{colon}{line.cut_last(' ').1 else ""}" } else { copy line }
+    )
+    wrong.add(gaps[at].text)
+  }
+
+  expect parse(right) == parse(lines.join("\n"))
+  expect parse(wrong) fails :unknown_line(found) and found == label
+}
+
 test "any other paragraph below the form is ignored" {
   below = each(
     "Thanks, Ann\n\nPhone: 555 0100",
