@@ -64,7 +64,9 @@
   However it's marked, a reply or a forward is refused if its form repeats a charged request that its
   In-Reply-To or References field names. So an owner who wants the same again sends a new message.
 - A form with a repeated line is refused, and so is one with an unknown `Label: value` line in the same
-  paragraph. HTML-only mail, damaged mail and mail that ends in the middle of a line are refused too.
+  paragraph, or in a next one that has only such lines (README.md). Any number of blank lines may come
+  between, the letters may be of any alphabet, and extra spaces don't matter.
+- HTML-only mail, damaged mail and mail that ends in the middle of a line are refused.
   Encoded text needn't end its last line if the mbox has the empty line that closes the message.
 - A form is refused if its Payments or First payment line lacks the colon, as in "Payments 6".
 - Two messages are one request if they have the same Message-ID, sender, contract, amount, number of

@@ -57,6 +57,12 @@ machine's time zone or the one that TZ names. The From address can be forged, so
 server has to reject forged mail. It also has to add a Received field to every message, and the export
 has to quote body lines that begin with "From ", or a sender can forge a time or a whole message.
 
+A line with an unknown label, such as `Start date: 2027-04-01`, gets the message refused if it's in one
+of the form's paragraphs. A paragraph straight after one of those is part of the form if each of its lines
+is one to three words of letters, a colon, a space and a value. So a `Phone: 555 0100` that stands alone
+there is refused too. Sentences, HTML parts and unknown labels in any other paragraph are ignored, even if
+they ask for a series or a later date.
+
 Mail that the export flags as deleted is refused. That doesn't cancel a request which has been charged.
 
 ## What's proved

@@ -116,12 +116,21 @@ fn starts_quoted_mail(lines: [Str]) -> Bool {
 }
 
 // A line with an unknown label is refused if it's in a paragraph with the form's lines, since it
-// may be one of them misspelled. Elsewhere, as in a signature, it's ignored.
+// may be one of them misspelled. Many mail programs double-space a form, so the same goes for the
+// next paragraph, if that has only lines like the form's. Elsewhere, as in a signature, it's
+// ignored.
 fn field_values(lines: [Str]) -> Map<Field, Text> {
-  var values = Map<Field, Text>()
+  var values = Map<Field, Text>(), follows_form = false
   for paragraph in lines.split_where(line => line.is_empty()) {
+    if paragraph.is_empty() { continue }
     labeled = paragraph.filter_map(line => split_label(line))
-    if not labeled.any(((label, _)) => field_called(label) is not none) { continue }
+    has_field = labeled.any(((label, _)) => field_called(label) is not none)
+    if follows_form and not has_field and paragraph.all(line => looks_like_field(line)) {
+      fail Refusal.unknown_line(labeled[0].0)
+    }
+
+    follows_form = has_field
+    if not has_field { continue }
     for (label, value) in labeled {
       if field_called(label) is some(field) {
         if values.has(field) { fail Refusal.repeated_line(field.label) }
@@ -133,6 +142,16 @@ fn field_values(lines: [Str]) -> Map<Field, Text> {
   }
 
   values
+}
+
+// Whether a trimmed line is one to three words of letters, a colon, a space and a value.
+fn looks_like_field(line: Str) -> Bool {
+  (label, some(rest)) = line.cut(':') else return false
+  words = unicode.words(label)
+  1 <= words.size <= 3
+    and words.all(word => word.chars.all(c => unicode.is_letter(c)))
+    and rest.chars.first() is some(next)
+    and next.is_space()
 }
 
 // A label is whatever comes before a colon, unless the line is quoted.
