@@ -447,6 +447,49 @@ test "a refused message is reported with its reason, and uses no allowance" with
   })
 }
 
+const too_far = "Its last payment is more than 50 years away."
+
+test "a request's last payment may be 50 years after its day of receipt, but no later"
+    with scenarios {
+  with_tool(() => {
+    write_file(
+      "mail",
+      mail("a1", "4 Jan 2027 09:00", "{three_thousand}\nFirst payment: 2077-01-04")
+        + mail("a2", "4 Jan 2027 10:00", "{three_thousand}\nFirst payment: 2077-01-05")
+        + mail(
+          "a3",
+          "4 Jan 2027 11:00",
+          "Contract: A-1001\nAmount: $60,200.00\nPayments: 602\nEvery: month",
+        )
+        + mail("a4", "4 Jan 2027 12:00", "{three_thousand}\nFirst payment: 2207-03-01"),
+    )
+    result = run_command(weekly)
+    expect answers(result)
+      == ["NEW: contract A-1001, received 2027-01-04 09:00:00", too_far, too_far, too_far]
+    expect result.exit_code == 1
+      and result.stdout.contains("Year 53, 1 payment on 2077-01-04: $3,000.00 free")
+  })
+}
+
+test "a request that's already in the ledger stays accepted, however far away it is"
+    with scenarios {
+  with_tool(() => {
+    write_file(
+      "ledger",
+      old_ledger
+        .replace(`_on":"2027`, `_on":"2207`)
+        .replace(`"year":3`, `"year":183`)
+        .replace(`elsewhere":0.00`, `elsewhere":0.00,"estimated_from":3`),
+    )
+    write_file(
+      "mail",
+      bare_mail("a1", "4 Jan 2027 09:00", "{three_thousand}\nFirst payment: 2207-01-04"),
+    )
+    expect answers(run_command(weekly))
+      == ["ALREADY REPORTED: contract A-1001, received 2027-01-04 09:00:00"]
+  })
+}
+
 const deleted = "It's marked as deleted. That doesn't cancel a request which has been charged."
 
 test "mail that's flagged as deleted is refused, and an unflagged copy is charged" with scenarios {
