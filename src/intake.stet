@@ -23,6 +23,13 @@ pub fn accept(letter: Letter, register: Register, desk_zone: Zone) -> Request {
       }
   }
 
+  // Nor can it hold allowance for a day that's more than 50 years off.
+  claim if succeeds {
+    every payment in result.schedule.payments() {
+      is_within_50_years(payment.due_on, day_of_receipt(letter, desk_zone))
+    }
+  }
+
   // An accepted request can be charged, so it can't stop the week's run.
   claim if succeeds {
     register.get(result.contract) is some(contract)
@@ -70,6 +77,11 @@ pub spec fn day_of_receipt(letter: Letter, desk_zone: Zone) -> Date {
 
 pub spec fn first_day(letter: Letter, desk_zone: Zone) -> Date {
   letter.form.starts_on else day_of_receipt(letter, desk_zone)
+}
+
+spec fn is_within_50_years(date: Date, from: Date) -> Bool {
+  if date.year != from.year + 50 { return date.year < from.year + 50 }
+  if date.month != from.month { date.month < from.month } else { date.day <= from.day }
 }
 
 pub spec fn is_acceptable(letter: Letter, register: Register, desk_zone: Zone) -> Bool {
