@@ -56,6 +56,8 @@
 - A request holds allowance from the time it's received, even for payments in later years.
 - A first payment that's dated before the day of receipt is refused, and so is mail that was received
   before the contract was issued, or whose first year has no value in the register.
+- A new request is refused if its last payment is after the 50th anniversary of its day of receipt.
+  One that's already in the ledger stays accepted.
 - A series' odd cents go to its earliest payments. Each payment has to be at least a cent.
 - A payment day that a month lacks falls on that month's last day. So does a 29 February anniversary.
 - Labels, contract numbers and addresses ignore ASCII case.

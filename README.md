@@ -53,7 +53,9 @@ It's plain-text mail from the owner's registered address, with these lines:
 
 A single withdrawal needs only the first two. `Amount` is the total of all the payments, and `Every`
 is month, quarter, half year or year. Without `First payment`, it's the day of receipt, in the
-machine's time zone or the one that TZ names. The From address can be forged, so the desk's mail
+machine's time zone or the one that TZ names. The last payment has to be within 50 years of receipt.
+
+The From address can be forged, so the desk's mail
 server has to reject forged mail. It also has to add a Received field to every message, and the export
 has to quote body lines that begin with "From ", or a sender can forge a time or a whole message.
 
@@ -84,7 +86,8 @@ report is made from. They cover every run that doesn't crash.
 - Each message that's found in the mailbox is either refused or has an entry, and never both. The entry
   has the message's received time and all that its form says.
 - A new request is accepted only if it's from the registered owner of a contract that has been issued,
-  isn't backdated, has a value for its first year, pays at least a cent each time and ends by 9999.
+  isn't backdated, has a value for its first year, pays at least a cent each time, and ends by 9999 and
+  within 50 years of its day of receipt.
   A readable form that's all of those is charged, unless it's a copy of a request that has been,
   a reply that repeats one, or asks for the same as a request whose ID an earlier version didn't record.
 - The request has its message's contract, amount, payments, sender and received time. It can't start

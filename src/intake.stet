@@ -8,6 +8,8 @@ import ./register { Register }
 import ./schedule { Schedule, fits_calendar }
 import ./years { contract_year }
 
+const max_years_ahead = 50
+
 // The desk's time zone decides which day the letter was received on.
 pub fn accept(letter: Letter, register: Register, desk_zone: Zone) -> Request {
   claim succeeds == is_acceptable(letter, register, desk_zone)
@@ -49,6 +51,11 @@ pub fn accept(letter: Letter, register: Register, desk_zone: Zone) -> Request {
   starts_on = form.starts_on else received_on
   if starts_on < received_on { fail Refusal.backdated }
   if not fits_calendar(starts_on, form.count, form.interval) { fail Refusal.past_calendar }
+  schedule = Schedule { amount: form.amount, count: form.count, interval: form.interval, starts_on }
+  if received_on.plus_months(12 * max_years_ahead) is some(limit) and schedule.ends_on() > limit {
+    fail Refusal.too_far_ahead
+  }
+
   if form.amount.units < form.count { fail Refusal.under_a_cent }
 
   // If the first year has an allowance, so does every later one.
@@ -60,12 +67,7 @@ pub fn accept(letter: Letter, register: Register, desk_zone: Zone) -> Request {
     received_at: letter.received_at,
     sender: letter.sender,
     contract: form.contract,
-    schedule: Schedule {
-      amount: form.amount,
-      count: form.count,
-      interval: form.interval,
-      starts_on,
-    },
+    schedule,
   }
 }
 
@@ -91,6 +93,8 @@ pub spec fn is_acceptable(letter: Letter, register: Register, desk_zone: Zone) -
   letter.sender == contract.owner_email
     and contract.issued <= day_of_receipt(letter, desk_zone) <= start
     and start.year * 12 + start.month + (form.count - 1) * form.interval.months <= 9999 * 12 + 12
+    and (start.plus_months((form.count - 1) * form.interval.months) is some(last)
+      and is_within_50_years(last, day_of_receipt(letter, desk_zone)))
     and form.amount.units >= form.count
     and any known, _ in contract.years { known <= contract_year(contract.issued, start) }
 }

@@ -35,9 +35,29 @@ test "a request without a date is paid on the day that the desk received it" {
 }
 
 test "a first payment may be on that day or later, but not earlier" {
-  start = day(each("2027-03-15", "9999-12-31"))
+  start = day(each("2027-03-15", "2077-03-15"))
   expect accept_from_ann(Form { ..plain, starts_on: start }).schedule.starts_on == start
   expect accept_from_ann(Form { ..plain, starts_on: day("2027-03-14") }) fails :backdated
+}
+
+test "the 50 years run from the desk's day of receipt, and may end on a short month's last" {
+  (at, zone_rule, last, next) = each(
+    ("2027-03-15T02:00:00Z", "EST5", "2077-03-14", "2077-03-15"),
+    ("2028-02-29T12:00:00Z", "UTC0", "2078-02-28", "2078-03-01"),
+    ("2030-02-28T12:00:00Z", "UTC0", "2080-02-28", "2080-02-29"),
+  )
+  expect accept_from_ann(Form { ..plain, starts_on: day(last) }, at, zone_rule).schedule.starts_on
+    == day(last)
+  expect accept_from_ann(
+    Form { ..plain, starts_on: day(each(next, "9999-12-31")) },
+    at,
+    zone_rule,
+  ) fails :too_far_ahead
+}
+
+test "the calendar may end before the 50 years do" {
+  form = Form { ..plain, starts_on: day("9999-12-31") }
+  expect accept_from_ann(form, "9990-01-01T00:00:00Z").schedule.starts_on == day("9999-12-31")
 }
 
 test "only the owner of a registered contract may ask" {
@@ -53,5 +73,6 @@ test "a request from before the register's years is refused" {
 test "a series has to be payable" {
   expect accept_from_ann(Form { ..plain, count: 500 }).schedule.count == 500
   expect accept_from_ann(Form { ..plain, count: 501 }) fails :under_a_cent
+  expect accept_from_ann(Form { ..plain, count: 602 }) fails :too_far_ahead
   expect accept_from_ann(Form { ..plain, count: Int.max_value() }) fails :past_calendar
 }

@@ -17,6 +17,7 @@ pub type Refusal =
   | before_issue
   | backdated
   | past_calendar
+  | too_far_ahead
   | under_a_cent
   | no_value(year: Int)
   | duplicate(of: Int)
@@ -43,6 +44,7 @@ pub fn Refusal.reason(self) -> Text {
     :before_issue => "It was received before the contract was issued."
     :backdated => "Its first payment is dated before the day it was received."
     :past_calendar => "Its payments run past the year 9999."
+    :too_far_ahead => "Its last payment is more than 50 years away."
     :under_a_cent => "Its payments would be less than a cent each."
     :no_value(year) => "The register has no value for contract year {year} or an earlier one."
     :duplicate(position) => "It's a copy of message {position}."

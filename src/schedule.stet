@@ -55,6 +55,11 @@ pub fn Schedule.payments(self) -> List<Payment> {
   payments
 }
 
+// The day of the last payment.
+pub fn Schedule.ends_on(self) -> Date {
+  @starts_on.plus_months((@count - 1) * @interval.months) else panic("a schedule fits the calendar")
+}
+
 // The payments of one request that fall in one contract year.
 pub data Share { year: Int, first_on: Date, last_on: Date, count: Int, amount: Money }
 

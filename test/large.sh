@@ -1,6 +1,6 @@
 #!/bin/sh
 # Runs far more than a desk's year of mail through the built program, twice, and then the longest
-# series that the calendar allows.
+# series that's accepted, and the longest that an old ledger can hold.
 set -eu
 export TZ=UTC
 
@@ -32,9 +32,16 @@ From: owner0@example.com
 
 Contract: C-0
 Amount: 92233720368547758.07
-Payments: 95676
+Payments: 601
 Every: month
 END
 "$PROGRAM" register.csv longest.mbox --ledger longest.json --first-run > report
+grep -qF '$51,000.00 free, $92,233,720,368,496,758.07 charged' report
+grep -qF 'to 2077-01-04' report
+
+# Earlier versions accepted a series up to the end of the calendar.
+sed 's/"count":601,/"count":95676,/' longest.json > older.json
+sed 's/Payments: 601/Payments: 95676/' longest.mbox > older.mbox
+"$PROGRAM" register.csv older.mbox --ledger older.json > report
 grep -qF '$7,974,000.00 free, $92,233,720,360,573,758.07 charged' report
 grep -qF 'to 9999-12-04' report
