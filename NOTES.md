@@ -7,34 +7,6 @@
   twice. One export that has the earlier message settles it for good. Without that, the owner has to ask
   for another amount. Mail whose ID has <> isn't held up, so a second delivery that has gained them on
   the way, and is exported by itself, would be charged.
-- **Which value sets a year's allowance?** We take the value at the start of that contract year,
-  which the register gives. A series can reach a year whose value isn't known yet. That year is
-  estimated from the latest earlier value, and its charges are revised once the register has its own.
-- **How does one week know what the last one used?** The spec names only a mailbox and a register,
-  but an allowance lasts a year. So the tool keeps a ledger of the requests that it has charged.
-- **What does a request look like?** The spec gives no form, so README.md defines one. The amount of
-  a series is its total, since an owner who meant "each payment" then gets too little and not too much.
-- **Is the "charged amount" the surrender charge itself?** We take it to be the part of the request
-  that bears a charge, since it and the free part add up to the request. No fee is worked out.
-- **Can a request be canceled, or be more than the contract is worth?** The spec says nothing of
-  either. The tool has no way to cancel one, and doesn't track a balance.
-- **Should a whole message replace a copy that was cut short, and has been charged?** That one may have
-  been paid, so it stands, and the whole one is refused. It could be revised instead.
-- **Should a later phone withdrawal take allowance from earlier mail?** The register gives no date for
-  what was taken elsewhere, so that always comes first, and earlier mail is revised. With a date, it
-  could take its place in receipt order.
-- **May an owner ask for the same again in a reply?** That can't always be told from a quote, so it's
-  refused. The alternative is to pay some requests twice. A quote in an unknown style is still charged
-  if its header doesn't name the request, or if it's exported before the request is.
-- **Should mail with more than the form in it wait for a clerk?** Sentences, HTML parts and unknown labels
-  outside the form's paragraph are ignored, even if they ask for a series or a later date. Refusing them
-  would refuse most signatures too.
-- **Which program exports the mailbox?** We take it to quote body lines that begin with "From ", and to
-  leave out deleted mail. If it doesn't quote them, a stranger can write an owner's message inside
-  their own. Trusting Content-Length would stop that, but would let a sender hide the next message in
-  other programs' exports.
-- **How long may a series be?** Only the year 9999 ends one. The longest adds about 1.7 MB to the ledger
-  for good, and holds every later year's allowance.
 
 ## Rules that must always hold
 1. In no contract year does an owner get more free than that year's allowance, however many weeks
@@ -48,6 +20,10 @@
 8. A year that was charged from its own row never falls back to an estimate.
 
 ## Other rules that a user would notice
+- A year's allowance comes from the contract's value at the start of that year. A year that's been
+  estimated has its charges revised once the register has its own row.
+- The "charged" amount is the part of a request that bears a surrender charge. No fee is worked out.
+- A request can't be canceled, and no balance is tracked, so one may be more than the contract is worth.
 - The received time is that of the message's first Received field, which the desk's server adds. If
   that's missing or unreadable, it's the time on the mbox separator line, in UTC unless it names a
   zone. The sender's Date field is never used. If a comment at the field's end gives it more than one
@@ -80,8 +56,8 @@
   version charged two deliveries of that message, both entries stay, and both are ALREADY REPORTED.
 - An export that stops at the end of a line can leave a series looking like a single withdrawal. So a
   message is refused if the ledger has one with the same Message-ID, received time, sender, contract and
-  amount, but other payments. The one that was charged first stands. If one export has both copies,
-  the fuller one is charged and the other is refused.
+  amount, but other payments. The one that was charged first stands, even if it's the cut one. If one
+  export has both copies, the fuller one is charged and the other is refused.
 - A message is refused as deleted, before any other reason, if an X-Status field has a D or an
   X-Mozilla-Status has the bit 0008. An unflagged copy is judged as if the flagged one weren't there.
 - Refusals aren't remembered. A message that's exported again is judged again, and keeps its place in

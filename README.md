@@ -37,10 +37,13 @@ It's CSV in UTF-8, with a row for each contract year whose value is known. Other
 
 `year` is 1 from the issue date, and goes up at each anniversary. The year's allowance is
 `free_percent` (10 is 10%) of `value`, rounded down to a cent. `free_taken_elsewhere` may be blank. It's
-what was taken free that year without going through this ledger, such as by phone. At an anniversary,
-add a row and keep the old one. Until then, the new year is estimated from the latest earlier row.
-A row that has been charged from may be corrected, but if it's gone, the run stops with exit code 2
-and names the contract and year. A whole contract may leave the register.
+what was taken free that year without going through this ledger, such as by phone. That has been paid,
+so it comes first, whatever its date, and mail that was received before it may be revised. Put only what
+was really free there, and not any part that bore a charge.
+
+At an anniversary, add a row and keep the old one. Until then, the new year is estimated from the latest
+earlier row. A row that has been charged from may be corrected, but if it's gone, the run stops with exit
+code 2 and names the contract and year. A whole contract may leave the register.
 
 ## A request
 It's plain-text mail from the owner's registered address, with these lines:
@@ -55,15 +58,19 @@ A single withdrawal needs only the first two. `Amount` is the total of all the p
 is month, quarter, half year or year. Without `First payment`, it's the day of receipt, in the
 machine's time zone or the one that TZ names. The last payment has to be within 50 years of receipt.
 
-The From address can be forged, so the desk's mail
-server has to reject forged mail. It also has to add a Received field to every message, and the export
-has to quote body lines that begin with "From ", or a sender can forge a time or a whole message.
+The From address can be forged, so the desk's mail server has to reject forged mail. It also has to add a
+Received field to every message, and the export has to quote body lines that begin with "From ", or a
+sender can forge a time or a whole message.
 
 A line with an unknown label, such as `Start date: 2027-04-01`, gets the message refused if it's in one
 of the form's paragraphs. A paragraph straight after one of those is part of the form if each of its lines
 is one to three words of letters, a colon, a space and a value. So a `Phone: 555 0100` that stands alone
 there is refused too. Sentences, HTML parts and unknown labels in any other paragraph are ignored, even if
 they ask for a series or a later date.
+
+A reply that repeats a charged request is refused, so an owner who wants the same again sends a new message.
+But a quote in a style that the tool doesn't know is charged as a new request if the reply's In-Reply-To and
+References fields don't name the request, or if the reply is exported before the request is.
 
 Mail that the export flags as deleted is refused. That doesn't cancel a request which has been charged.
 
