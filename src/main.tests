@@ -302,6 +302,15 @@ test "an old ledger's request is told from other mail" with scenarios {
   })
 }
 
+test "a reply that repeats an old ledger's request isn't charged" with scenarios {
+  field = each("In-Reply-To: <a1@example.com>", "References: a1@example.com")
+  with_tool(() => {
+    write_file("ledger", old_ledger)
+    write_file("mail", with_field(mail("b", "5 Jan 2027 09:00", three_thousand), field))
+    expect summary(run_command(weekly)) == "0 new, 0 revised, 0 already reported, 1 refused"
+  })
+}
+
 test "a request that's known to have had no ID doesn't hold up one that has" with scenarios {
   with_tool(() => {
     write_file(
