@@ -181,11 +181,12 @@ spec fn is_kept(letter: Letter, mailbox: Mailbox, ledger: Ledger) -> Bool {
     or (may_be_copy(letter, ledger) and is_refused(letter, mailbox.refused))
 }
 
-// A letter that the earlier version may have charged goes on only if the ledger recognizes it.
+// A letter that may be, or quote, one that the earlier version charged goes on only if the ledger
+// recognizes it.
 spec fn has_no_hidden_copy(letters: [Letter], ledger: Ledger) -> Bool {
   every letter in letters {
-    if letter.has_bare_id
-        and (may_be_copy(letter, ledger) or has_delivery(ledger, without_id(letter))) {
+    if ((letter.has_bare_id or letter.replies_to.size > 0) and may_be_copy(letter, ledger))
+        or (letter.has_bare_id and has_delivery(ledger, without_id(letter))) {
       any entry in ledger.entries { is_copy_of(letter, entry.request) }
     }
   }
