@@ -2,11 +2,11 @@
 
 ## Open questions about the spec
 - **Should mail wait if it may be a copy of a request in an old ledger?** An earlier version saved no
-  Message-ID if it lacked its <>. A later message with such an ID, and the same sender, contract, amount
-  and payments, could be a second delivery or a new request. We refuse it, since nothing may be charged
+  Message-ID if it lacked its <>. A later message with such an ID, or a reply, that has the same sender,
+  contract, amount and payments could be a copy or a new request. We refuse it, since nothing may be charged
   twice. One export that has the earlier message settles it for good. Without that, the owner has to ask
-  for another amount. Mail whose ID has <> isn't held up, so a second delivery that has gained them on
-  the way, and is exported by itself, would be charged.
+  for another amount. Other mail isn't held up, so a second delivery whose ID has gained <> on the way, and
+  that's exported by itself, would be charged.
 
 ## Rules that must always hold
 1. In no contract year does an owner get more free than that year's allowance, however many weeks

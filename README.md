@@ -108,9 +108,9 @@ report is made from. They cover every run that doesn't crash.
 - A year that a request was charged for from the year's own row never falls back to an estimate.
 - Two copies of a message that differ only in their payments are never both charged, given a ledger
   that has no such pair already.
-- A message whose ID lacks its <> is never NEW if it asks for the same as a request whose ID is still
-  unknown. Filling in an ID changes nothing else in the ledger, and takes it from a message that asks
-  for exactly that request, with its received time.
+- A reply, or a message whose ID lacks its <>, is never NEW if it asks for the same as a request whose ID
+  is still unknown. Filling in an ID changes nothing else in the ledger, and takes it from a message that
+  asks for exactly that request, with its received time.
 - A request is NEW only if the ledger didn't have it, and REVISED only if its charges have changed.
   Nothing is added to the ledger, and no charge changes, without an entry for the report.
 - A run starts from the saved ledger, and saves its own outcome only after its report has been written.
@@ -123,7 +123,8 @@ report is made from. They cover every run that doesn't crash.
 - The order of requests that were received at the same time. Charging is proved to keep ties as it's
   given them, with earlier weeks' first, but not that it's given them in file order.
 - Which of two copies of a message counts, and which reason a refusal gives.
-- That an old ledger's request gets its ID, and is ALREADY REPORTED, when it's exported again.
+- That an old ledger's request gets its ID, and is ALREADY REPORTED, when it's exported again, and that
+  its ID counts as unknown until then.
 - That a message which an export cut short isn't charged for part of its amount, and that a reply which
   repeats a request is refused.
 - The report's text: that it prints each entry with the right amounts, dates and reason. Several weeks of

@@ -18,12 +18,14 @@ pub fn match_up(take ledger: Ledger, take mailbox: Mailbox, desk_zone: Zone) -> 
   claim keeps_every_message(old mailbox, result.mailbox, result.ledger)
   claim has_no_hidden_copy(result.mailbox.letters, result.ledger)
 
-  if ledger.entries.any(entry => entry.request.message_id is none) {
-    fill_in_ids(edit ledger, mailbox.letters, desk_zone)
+  if ledger.entries.all(entry => entry.request.message_id is not none)
+      and mailbox.letters.all(letter => not letter.has_bare_id) {
+    return Matched { ledger, mailbox }
   }
 
-  if mailbox.letters.any(letter => letter.has_bare_id) { mailbox = matched_mail(mailbox, ledger) }
-  Matched { ledger, mailbox }
+  fill_in_ids(edit ledger, mailbox.letters, desk_zone)
+  matched = matched_mail(mailbox, ledger)
+  Matched { ledger, mailbox: matched }
 }
 
 // Gives each such request the ID of its own message, if that has been exported again. A message
@@ -69,7 +71,7 @@ fn ids_on_offer(letters: [Letter], ledger: Ledger, desk_zone: Zone) -> Map<(Iden
 }
 
 // A letter that the ledger knows only by its time goes on without its ID. One that may be another
-// delivery of a request whose ID is still unknown is refused.
+// delivery of a request whose ID is still unknown, or a reply that quotes it, is refused.
 fn matched_mail(take mailbox: Mailbox, ledger: Ledger) -> Mailbox {
   claim keeps_every_message(old mailbox, result, ledger)
   claim has_no_hidden_copy(result.letters, ledger)
@@ -87,11 +89,14 @@ fn matched_mail(take mailbox: Mailbox, ledger: Ledger) -> Mailbox {
     invariant has_no_hidden_copy(matched.letters, ledger)
 
     identity = Identity.of_letter(letter)
-    if not bare_ids.has(letter.message_id) or deliveries.has(Delivery.of_letter(letter)) {
+    is_bare = bare_ids.has(letter.message_id)  // in this copy or another
+    if deliveries.has(Delivery.of_letter(letter)) {
       matched.letters.push(letter)
-    } else if deliveries.has(Delivery.of_letter(without_id(letter))) {
+    } else if is_bare and deliveries.has(Delivery.of_letter(without_id(letter))) {
       matched.letters.push(without_id(letter))
-    } else if unknown.has(form_of(identity)) and not identities.has(identity) {
+    } else if (is_bare or not letter.replies_to.is_empty())
+        and unknown.has(form_of(identity))
+        and not identities.has(identity) {
       matched.refused.push(Refused { heading: letter.heading, refusal: :possible_copy })
     } else {
       matched.letters.push(letter)
