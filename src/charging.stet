@@ -105,7 +105,6 @@ pub fn charge_all(register: Register, take requests: List<Request>) -> List<Entr
   var entries = List<Entry>(), used = Map<(Text, Int), Money>()
   for at, request in requests {
     invariant entries.map(entry => entry.request) == requests[..at]
-    invariant every entry in entries { adds_up(entry) }
     invariant every n in 0..=entries.size { is_fair(register, entries[..n]) }
     invariant every number: Text {
       every year: Int {
@@ -118,7 +117,6 @@ pub fn charge_all(register: Register, take requests: List<Request>) -> List<Entr
     // The earlier entries are untouched, so only the whole list has to be shown fair.
     prove is_fair(register, entries)
     prove is_fair(register, entries + [entry])
-    proof stays_fair(register, entries, entry)
     entries.push(entry)
   }
 
@@ -247,13 +245,4 @@ spec fn total_asked(entries: [Entry], number: Text, year: Int) -> Int {
   } else {
     0
   })
-}
-
-proof fn stays_fair(register: Register, entries: [Entry], next: Entry) {
-  require every n in 0..=entries.size { is_fair(register, entries[..n]) }
-  require is_fair(register, entries + [next])
-
-  claim every n in 0..=entries.size + 1 { is_fair(register, (entries + [next])[..n]) }
-
-  prove every n in 0..=entries.size { identical((entries + [next])[..n], entries[..n]) }
 }

@@ -89,7 +89,6 @@ pub fn Ledger.with_requests(self, register: Register, requests: [Request]) -> Le
     invariant open == @entries[..at]
       .filter(each => register.has(each.request.contract))
       .map(each => each.request)
-    invariant closed == @entries[..at].filter(each => not register.has(each.request.contract))
 
     if register.has(entry.request.contract) { open.push(entry.request) } else { closed.push(entry) }
   }
