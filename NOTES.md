@@ -1,35 +1,38 @@
 # Notes
 
 ## Open questions about the spec
-- **Should mail wait if it may be a copy of a request in an old ledger?** An earlier version saved no
-  Message-ID if it lacked its <>. A later message with such an ID, or a reply, that has the same sender,
-  contract, amount and payments could be a copy or a new request. We refuse it, since nothing may be charged
-  twice. One export that has the earlier message settles it for good. Without that, the owner has to ask
-  for another amount. Other mail isn't held up, so a second delivery whose ID has gained <> on the way, and
-  that's exported by itself, would be charged.
+- **Is a year still "charged from its own row" once all its payments are stopped?** We say no, since
+  stopped payments draw on no year. So its row may go, and a later request for that year is estimated.
+- **Should a new request need a row if a stop would stop all of it?** We still refuse one whose first year
+  has no value, since stops apply only to accepted requests. Its stop may then be refused too, with no payment
+  left to stop, so export the two together once the row is there.
 
 ## Rules that must always hold
 1. In no contract year does an owner get more free than that year's allowance, however many weeks
    the requests are spread over.
-2. The free and charged parts of a request add up to exactly its amount, to the cent.
+2. The free, charged and stopped parts of a request add up to exactly its amount, to the cent.
 3. Allowance that's unused at an anniversary is gone. Each payment draws only on the year it falls in.
 4. A request that was received later never takes allowance from an earlier one.
 5. Nobody bears a charge while that year still has allowance left.
 6. No request is charged twice, even if it's exported again, or the ledger is from an earlier version.
-7. No message is dropped in silence: it's charged, or the report says why it wasn't.
+7. No message is dropped in silence: it's accepted, or the report says why it wasn't.
 8. A year that was charged from its own row never falls back to an estimate.
+9. A stop never undoes a reported payment that fell due before its day of receipt, and never touches a
+   request that was received after it.
+10. A stopped payment never comes back, whatever is exported again.
 
 ## Other rules that a user would notice
 - A year's allowance comes from the contract's value at the start of that year. A year that's been
   estimated has its charges revised once the register has its own row.
 - The "charged" amount is the part of a request that bears a surrender charge. No fee is worked out.
-- A request can't be canceled, and no balance is tracked, so one may be more than the contract is worth.
+- No balance is tracked, so a request may be more than the contract is worth.
 - The received time is that of the message's first Received field, which the desk's server adds. If
   that's missing or unreadable, it's the time on the mbox separator line, in UTC unless it names a
   zone. The sender's Date field is never used. If a comment at the field's end gives it more than one
   date, the latest counts.
 - Requests that were received at the same time are charged in file order, after any in the ledger.
-- A request holds allowance from the time it's received, even for payments in later years.
+- A request holds allowance from the time it's received, even for payments in later years, until
+  they're stopped.
 - A first payment that's dated before the day of receipt is refused, and so is mail that was received
   before the contract was issued, or whose first year has no value in the register.
 - A new request is refused if its last payment is after the 50th anniversary of its day of receipt.
@@ -54,6 +57,8 @@
 - A Message-ID is the same with or without its <>, and so is one that a reply names.
 - An old ledger's request that has no ID gets one when its message is exported again. If an earlier
   version charged two deliveries of that message, both entries stay, and both are ALREADY REPORTED.
+  Until then, a reply or a message whose ID lacks its <> is refused as a possible copy if it has the same
+  sender, contract, amount and payments.
 - An export that stops at the end of a line can leave a series looking like a single withdrawal. So a
   message is refused if the ledger has one with the same Message-ID, received time, sender, contract and
   amount, but other payments. The one that was charged first stands, even if it's the cut one. If one
@@ -65,5 +70,15 @@
 - An accepted request stays accepted, even if the owner's address changes.
 - If a contract leaves the register, its ledger entries stay as they are. If it's still there but a
   year that was charged can no longer be valued, the run stops. So it does if a request was charged
-  from a year's own row, the row is gone, and any of that request's payments fall in that year.
+  from a year's own row, the row is gone, and any of that request's payments that stand fall in that year.
+- The rules above for mail, forms, copies and replies apply to stops, with Stop in place of Amount and
+  Effective in place of First payment. A stop is never a copy of a request, or a reply that repeats one.
+- A stop is refused if it has a request's Amount, Payments, Every or First payment line, if it was received
+  before the contract was issued, if its Effective date is before its day of receipt, or if it would stop no
+  further payment. That date may be any distance ahead. Without a Stop line, Effective is an unknown label.
+- A stop doesn't reach a request that has the same received time.
+- Stops are handled in receipt order, with the ledger's first at the same time. But a payment that an earlier
+  run stopped is never left to stop, even for a stop that was received sooner and turns up late.
+- If one export has a stop both with and without its Effective line, the cut copy is refused even if the
+  fuller one is, since it would stop more than the owner asked.
 - A new ledger can be read only by the user who created it, until they change its permissions.
