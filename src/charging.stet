@@ -30,11 +30,12 @@ pub fn Entry.charged(self) -> Money {
   @parts.sum(part => part.charged)
 }
 
-// The two totals that the report prints come to exactly the request's amount.
+// The three totals that the report prints come to exactly the request's amount.
 pub proof fn totals_add_up(entry: Entry) {
   require adds_up(entry)
 
-  claim entry.free() + entry.charged() == entry.request.schedule.amount
+  claim entry.free() + entry.charged() + entry.request.schedule.stopped_amount()
+    == entry.request.schedule.amount
 }
 
 // The register has no value for a year that a payment falls in, and no estimate can stand in.
@@ -191,12 +192,14 @@ fn charge(request: Request, contract: Contract, edit used: Used) -> Entry {
 
 // The whole request adds up, and so does each year's part of it.
 pub spec fn adds_up(entry: Entry) -> Bool {
-  entry.parts.sum(part => part.free) + entry.parts.sum(part => part.charged)
+  entry.parts.sum(part => part.free)
+        + entry.parts.sum(part => part.charged)
+        + entry.request.schedule.stopped_amount()
       == entry.request.schedule.amount
     and every part in entry.parts { part.free + part.charged == part.share.amount }
 }
 
-// Whether the register gives an allowance for every year that the request's payments fall in.
+// Whether the register gives an allowance for every year that a standing payment falls in.
 pub spec fn is_valued(request: Request, contract: Contract) -> Bool {
   every share in request.schedule.shares(contract.issued) {
     contract.allowance(share.year) is not none

@@ -50,9 +50,10 @@ pub fn Ledger.check(self) {
 fn is_balanced(entry: Entry) -> Bool {
   claim result == adds_up(entry)
 
+  schedule = entry.request.schedule
   entry.parts.all(part => part.share.amount - part.free == part.charged)
     and entry.parts.sum(part => i128(part.share.amount.units))
-      == entry.request.schedule.amount.units
+      == schedule.amount.units - schedule.stopped_amount().units
 }
 
 // Adds the requests, and charges the old ones again along with them. An old one's charges change if
@@ -103,7 +104,8 @@ pub fn Ledger.with_requests(self, register: Register, requests: [Request]) -> Le
 }
 
 // An estimate stands in for a row that hasn't come yet, and never for one that has gone. A row
-// isn't missed if a corrected issue date has moved the request's payments out of its year.
+// isn't missed if the request's payments in its year have been stopped, or a corrected issue date
+// has moved them out of it.
 fn Ledger.check_rows(self, register: Register) {
   claim fails == @has_lost_a_row(register)
 

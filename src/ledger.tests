@@ -65,6 +65,31 @@ test "a row may go if a corrected issue date moves the payments out of its year"
   expect ledger.with_requests(corrected, []).free_amounts() == ["500.00"]
 }
 
+fn Ledger.stop_first(edit self, from: Str) { @entries[0].request.schedule.stopped_from = day(from) }
+
+test "what a stopped payment held goes to a later request" {
+  var ledger = ledger_with(asks("2027-01-04", 800, "2027-02-01"))
+    .with_requests(register_of([year_3]), [asks("2027-01-11", 700, "2027-01-11")])
+  ledger.stop_first("2027-02-01")
+  expect ledger.with_requests(register_of([year_3]), []).free_amounts() == ["0.00", "700.00"]
+}
+
+test "a stopped payment needs no row" {
+  var ledger = ledger_with(asks("2027-01-04", 800, "2027-02-01"))
+  ledger.stop_first("2027-02-01")
+  expect ledger.with_requests(register_of([year_4]), []).free_amounts() == ["0.00"]
+}
+
+test "an entry adds up only if each payment is either charged or stopped" {
+  var ledger = ledger_with(asks("2027-01-04", 800, "2027-02-01"))
+  ledger.stop_first("2027-02-01")
+  expect ledger.check() fails :unbalanced(1)
+  ledger = ledger.with_requests(register_of([year_3]), [])
+  ledger.check()
+  ledger.stop_first("2027-02-02")
+  expect ledger.check() fails :unbalanced(1)
+}
+
 test "a saved ledger reads back" (ledger: Ledger) { expect Ledger.parse(ledger.encode()) == ledger }
 
 test "a damaged ledger isn't taken for an empty one" {

@@ -1,26 +1,35 @@
 // The words of the report that the clerk reads.
 import printf
+import time { Date }
 import zone { Zone }
 import ./charging { Entry, Part }
 import ./mailbox { Refused }
 import ./money { Money, show }
-import ./schedule { Share }
 
 pub fn charged(label: Str, entry: Entry, desk_zone: Zone) -> Text {
   request = entry.request
   received = desk_zone.format("%Y-%m-%d %H:%M:%S", request.received_at)
   var text =
     "{label}: contract {safe(request.contract)}, received {received} from {safe(request.sender)}\n"
-  text.add(
-    "  {show(request.schedule.amount)} requested: {amounts(entry.free(), entry.charged())}\n"
-  )
+  stopped = request.schedule.stopped()
+  text.add("  {show(request.schedule.amount)} requested: {amounts(entry.free(), entry.charged())}")
+  if not stopped.is_empty() {
+    text.add(", {show(request.schedule.stopped_amount())} stopped")
+  }
+
+  text.add("\n")
   if entry.parts.size > 1 {
     text.add("  Split by contract year. Unused allowance doesn't carry past an anniversary.\n")
   }
 
   for part in entry.parts {
-    text.add("  Year {part.share.year}, {payments(part.share)}: ")
+    share = part.share
+    text.add("  Year {share.year}, {payments(share.count, share.first_on, share.last_on)}: ")
     text.add("{amounts(part.free, part.charged)}\n    {reason(part)}\n")
+  }
+
+  if stopped.first() is some(first) and stopped.last() is some(last) {
+    text.add("  Stopped: {payments(stopped.size, first.due_on, last.due_on)}\n")
   }
 
   text
@@ -38,9 +47,9 @@ pub fn previously(entry: Entry) -> Text {
 
 fn amounts(free: Money, charged: Money) -> Text { "{show(free)} free, {show(charged)} charged" }
 
-fn payments(share: Share) -> Text {
-  if share.count == 1 { return "1 payment on {share.first_on}" }
-  "{share.count} payments from {share.first_on} to {share.last_on}"
+fn payments(count: Int, first_on: Date, last_on: Date) -> Text {
+  if count == 1 { return "1 payment on {first_on}" }
+  "{count} payments from {first_on} to {last_on}"
 }
 
 fn reason(part: Part) -> Text {

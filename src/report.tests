@@ -1,6 +1,8 @@
+import ./charging { Request }
 import ./mailbox { Heading }
 import ./register { Allowance }
 import ./samples { day }
+import ./schedule { Schedule, Share }
 
 const part = Part {
   share: Share {
@@ -29,6 +31,31 @@ test "the reason mentions an estimate, or what was taken elsewhere" {
     .ends_with("allowance. That's an estimate from year 2.")
   expect reason(Part { ..part, allowance: Allowance { ..part.allowance, taken_elsewhere: 600 } })
     .ends_with("allowance. $600.00 had been taken elsewhere.")
+}
+
+test "stopped payments are in the totals, and are listed after those that stand" {
+  request = Request {
+    message_id: "",
+    received_at: day("2027-01-04").start_of_day(),
+    sender: "ann@example.com",
+    contract: "A-1",
+    schedule: Schedule {
+      amount: 900,
+      count: 3,
+      interval: :quarter,
+      starts_on: day("2027-01-04"),
+      stopped_from: day("2027-02-01"),
+    },
+  }
+
+  expect charged("NEW", Entry { request, parts: [part] }, Zone.new_utc()) == """
+    NEW: contract A-1, received 2027-01-04 00:00:00 from ann@example.com
+      $900.00 requested: $300.00 free, $0.00 charged, $600.00 stopped
+      Year 3, 1 payment on 2027-01-04: $300.00 free, $0.00 charged
+        It fits in the $400.00 that was left of the year's $1,000.00 allowance.
+      Stopped: 2 payments from 2027-04-04 to 2027-07-04
+
+    """
 }
 
 test "a sender can't add a line to the report" {

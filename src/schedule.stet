@@ -13,8 +13,13 @@ pub table Interval | months: Int | word: Str {
 }
 
 // `amount` is the total of all the payments. A single withdrawal is a series of one.
-pub data Schedule { amount: Money, count: PaymentCount, interval: Interval, starts_on: Date }
-  where fits_calendar(starts_on, count, interval)
+pub data Schedule {
+  amount: Money,
+  count: PaymentCount,
+  interval: Interval,
+  starts_on: Date,
+  stopped_from: Date? = none,  // payments that are due on or after this day have been stopped
+} where fits_calendar(starts_on, count, interval)
 
 // Whether the last payment is due by the end of the year 9999, where dates end.
 pub fn fits_calendar(starts_on: Date, count: PaymentCount, interval: Interval) -> Bool {
@@ -55,7 +60,23 @@ pub fn Schedule.payments(self) -> List<Payment> {
   payments
 }
 
-// The day of the last payment.
+fn Schedule.is_stopped_on(self, day: Date) -> Bool { @stopped_from is some(first) and day >= first }
+
+// The payments that haven't been stopped.
+pub fn Schedule.standing(self) -> List<Payment> {
+  var payments = @payments()
+  payments.retain(payment => not @is_stopped_on(payment.due_on))
+  payments
+}
+
+pub fn Schedule.stopped(self) -> List<Payment> {
+  if @stopped_from is none { return [] }
+  @payments().filter(payment => @is_stopped_on(payment.due_on))
+}
+
+pub fn Schedule.stopped_amount(self) -> Money { @stopped().sum(payment => payment.amount) }
+
+// The day of the last payment, whether or not it has been stopped.
 pub fn Schedule.ends_on(self) -> Date {
   @starts_on.plus_months((@count - 1) * @interval.months) else panic("a schedule fits the calendar")
 }
@@ -63,15 +84,15 @@ pub fn Schedule.ends_on(self) -> Date {
 // The payments of one request that fall in one contract year.
 pub data Share { year: Int, first_on: Date, last_on: Date, count: Int, amount: Money }
 
-// Splits the schedule at each anniversary of the issue date.
+// Splits the payments that stand at each anniversary of the issue date.
 pub fn Schedule.shares(self, issued: Date) -> List<Share> {
-  claim result.sum(share => share.amount) == @amount
-  claim every year: Int { shared_to(result, year) == due_in(@payments(), issued, year) }
+  claim result.sum(share => share.amount) + @stopped_amount() == @amount
+  claim every year: Int { shared_to(result, year) == due_in(@standing(), issued, year) }
 
   // No share reaches back to a year that ended before the first payment.
   claim every share in result { share.year >= contract_year(issued, @starts_on) }
 
-  group_by_year(@payments(), issued)
+  group_by_year(@standing(), issued)
 }
 
 fn group_by_year(payments: [Payment], issued: Date) -> List<Share> {

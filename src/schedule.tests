@@ -53,3 +53,11 @@ test "a series can run to the end of the calendar and no further" {
   expect monthly(12, 12, "9999-01-31").payments()[11].due_on == day("9999-12-31")
   expect not fits_calendar(day("9999-01-31"), each(13, Int.max_value()), :month)
 }
+
+test "payments are stopped from a day on, and the others keep their dates and cents" {
+  whole = monthly(1000.03, 4, "2027-01-31")
+  (from, count) = each(("2027-01-31", 0), ("2027-02-28", 1), ("2027-03-01", 2), ("2027-05-01", 4))
+  schedule = Schedule { ..whole, stopped_from: day(from) }
+  expect schedule.standing() == whole.payments()[..count]
+  expect schedule.stopped() == whole.payments()[count..]
+}

@@ -65,7 +65,8 @@ pub fn process(register: Register, earlier: Ledger, mailbox: Mailbox, desk_zone:
   claim if succeeds and all_add_up(earlier) { all_add_up(result.ledger) }
   claim if succeeds and all_add_up(earlier) {
     every each in result.notices {
-      each.entry.free() + each.entry.charged() == each.entry.request.schedule.amount
+      each.entry.free() + each.entry.charged() + each.entry.request.schedule.stopped_amount()
+        == each.entry.request.schedule.amount
     }
   }
 
