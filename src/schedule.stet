@@ -76,6 +76,15 @@ pub fn Schedule.stopped(self) -> List<Payment> {
 
 pub fn Schedule.stopped_amount(self) -> Money { @stopped().sum(payment => payment.amount) }
 
+// Whether a payment that stands is due on or after the day.
+pub fn Schedule.has_payment_from(self, day: Date) -> Bool {
+  not @is_stopped_on(day) and @standing().any(payment => payment.due_on >= day)
+}
+
+pub fn Schedule.stop_from(edit self, day: Date) {
+  if not @is_stopped_on(day) { @stopped_from = day }
+}
+
 // The day of the last payment, whether or not it has been stopped.
 pub fn Schedule.ends_on(self) -> Date {
   @starts_on.plus_months((@count - 1) * @interval.months) else panic("a schedule fits the calendar")
