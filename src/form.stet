@@ -1,4 +1,4 @@
-// The request form: lines such as "Amount: $500.00" in the text of an owner's message.
+// The forms for a request and a stop: lines such as "Amount: $500.00" in an owner's message.
 import time { Date }
 import unicode
 import ./money { Money }
@@ -16,13 +16,25 @@ pub data Form {
 // How many of the optional parts it has: a series, and a date.
 pub fn Form.detail_count(self) -> Int { [@count > 1, @starts_on is not none].count(has => has) }
 
+pub data StopForm {
+  contract: Text,  // in capitals
+  amount: Money?,  // none for all
+  effective_on: Date? = none,
+}
+
+pub type AnyForm = request(Form) | stop(StopForm)
+
 table Field | label: Str      | expected: Str {
   contract  | "Contract"      | "a contract number"
   amount    | "Amount"        | "dollars and cents above zero, such as $1,500.00"
   payments  | "Payments"      | "a whole number above zero"
   interval  | "Every"         | "month, quarter, half year or year"
   start     | "First payment" | "a date such as 2027-03-01"
+  stop      | "Stop"          | "a request's amount, or all"
+  effective | "Effective"     | "a date such as 2027-03-01"
 }
+
+const request_fields = [Field.contract, :amount, :payments, :interval, :start]
 
 fn Field.missing(self) -> Refusal { :missing_line(@label) }
 fn Field.bad(self) -> Refusal { :bad_line(@label, @expected) }
@@ -35,24 +47,25 @@ fn Field.lacks_colon_in(self, line: Str) -> Bool {
     and next.is_digit()
 }
 
-pub fn parse(text: Str) -> Form {
+pub fn read(text: Str) -> AnyForm {
   lines = own_lines(text)
-  values = field_values(lines)
+  is_stop = lines.any(line => {
+    split_label(line) is some((label, _)) and label.equals_no_case_ascii(Field.stop.label)
+  })
+
+  if is_stop { :stop(parse_stop(lines)) } else { :request(parse_request(lines)) }
+}
+
+fn parse_request(lines: [Str]) -> Form {
+  values = field_values(lines, request_fields)
   if not values.has(:contract) and not values.has(:amount) { fail Refusal.no_form }
+  check_colons(lines, values, [:payments, :start])
 
-  // A form is valid without these, so nothing else would show that one was mistyped.
-  for field in [Field.payments, :start] {
-    if not values.has(field) and lines.any(line => field.lacks_colon_in(line)) {
-      fail Refusal.no_colon(field.label)
-    }
+  var form = Form {
+    contract: contract_in(values),
+    amount: parse_amount(values.get(:amount) else fail Field.amount.missing())
+      else fail Field.amount.bad(),
   }
-
-  contract = values.get(:contract) else fail Field.contract.missing()
-  if contract.is_empty() { fail Field.contract.bad() }
-  amount =
-    money.parse(values.get(:amount) else fail Field.amount.missing()) else fail Field.amount.bad()
-  if amount == 0 { fail Field.amount.bad() }
-  var form = Form { contract: contract.upper_ascii(), amount }
 
   if values.get(:payments) is some(digits) {
     form.count = parse_count(digits) else fail Field.payments.bad()
@@ -72,6 +85,46 @@ pub fn parse(text: Str) -> Form {
   }
 
   form
+}
+
+fn parse_stop(lines: [Str]) -> StopForm {
+  values = field_values(lines, Field.all)
+  check_colons(lines, values, [:payments, :start, :effective])
+
+  var form = StopForm { contract: contract_in(values), amount: none }
+  if [Field.amount, :payments, :interval, :start].any(field => values.has(field)) {
+    fail Refusal.mixed_forms
+  }
+
+  if not values[:stop].equals_no_case_ascii("all") {
+    form.amount = parse_amount(values[:stop]) else fail Field.stop.bad()
+  }
+
+  if values.get(:effective) is some(date) {
+    form.effective_on = Date.parse(date) else fail Field.effective.bad()
+  }
+
+  form
+}
+
+// A form is valid without these fields, so nothing else would show that one was mistyped.
+fn check_colons(lines: [Str], values: Map<Field, Text>, optional: [Field]) {
+  for field in optional {
+    if not values.has(field) and lines.any(line => field.lacks_colon_in(line)) {
+      fail Refusal.no_colon(field.label)
+    }
+  }
+}
+
+fn contract_in(values: Map<Field, Text>) -> Text {
+  contract = values.get(:contract) else fail Field.contract.missing()
+  if contract.is_empty() { fail Field.contract.bad() }
+  contract.upper_ascii()
+}
+
+fn parse_amount(text: Str) -> Money? {
+  amount = try money.parse(text)
+  if amount == 0 { none } else { amount }
 }
 
 fn parse_count(digits: Str) -> PaymentCount? { PaymentCount.of(try digits.parse_digits(10)) }
@@ -119,12 +172,12 @@ fn starts_quoted_mail(lines: [Str]) -> Bool {
 // may be one of them misspelled. Many mail programs double-space a form, so the same goes for the
 // next paragraph, if that has only lines like the form's. Elsewhere, as in a signature, it's
 // ignored.
-fn field_values(lines: [Str]) -> Map<Field, Text> {
+fn field_values(lines: [Str], fields: [Field]) -> Map<Field, Text> {
   var values = Map<Field, Text>(), follows_form = false
   for paragraph in lines.split_where(line => line.is_empty()) {
     if paragraph.is_empty() { continue }
     labeled = paragraph.filter_map(line => split_label(line))
-    has_field = labeled.any(((label, _)) => field_called(label) is not none)
+    has_field = labeled.any(((label, _)) => field_called(label, fields) is not none)
     if follows_form and not has_field and paragraph.all(line => looks_like_field(line)) {
       fail Refusal.unknown_line(labeled[0].0)
     }
@@ -132,7 +185,7 @@ fn field_values(lines: [Str]) -> Map<Field, Text> {
     follows_form = has_field
     if not has_field { continue }
     for (label, value) in labeled {
-      if field_called(label) is some(field) {
+      if field_called(label, fields) is some(field) {
         if values.has(field) { fail Refusal.repeated_line(field.label) }
         values[field] = value
       } else if value.bytes.any(byte => byte.is_letter() or byte.is_digit()) {
@@ -161,6 +214,6 @@ fn split_label(line: Str) -> (Str, Str)? {
   (unicode.trim(label), unicode.trim(try value))
 }
 
-fn field_called(label: Str) -> Field? {
-  Field.all.first_where(field => label.equals_no_case_ascii(field.label))
+fn field_called(label: Str, fields: [Field]) -> Field? {
+  fields.first_where(field => label.equals_no_case_ascii(field.label))
 }

@@ -2,6 +2,11 @@ import ./samples { day }
 
 const single = "Contract: A-1\nAmount: 500\n"
 
+fn parse(text: Str) -> Form {
+  :request(form) = read(text) else panic("that's a stop")
+  form
+}
+
 test "a single withdrawal needs only a contract and an amount" {
   expect parse(
     "Dear desk,\r\nMy request:\r\n  CONTRACT : a-1\r\namount:\u{a0}$500\r\nThanks :)\r\n"
@@ -188,4 +193,47 @@ test "whatever stands in for the colon, an optional line isn't passed over" {
 test "a sentence that starts like a line of the form is only a sentence" {
   sentence = each("Payments go to account 1234", "Every 1 of you", "Contract 1 is mine", "Payments")
   expect parse("{single}{sentence}") == Form { contract: "A-1", amount: 500 }
+}
+
+const stop_all = "Contract: A-1\nStop: all\n"
+
+test "a stop names an amount or all, and may have a date" {
+  expect read("Contract: a-1\nStop: $6,000.00") == :stop(StopForm { contract: "A-1", amount: 6000 })
+  expect read("stop : ALL\n\neffective: 2027-05-01\n\ncontract: a-1\n\n> Amount: 5")
+    == :stop(StopForm { contract: "A-1", amount: none, effective_on: day("2027-05-01") })
+}
+
+test "a stop that's incomplete or unclear is refused" {
+  mixed = "It mixes a stop with a request."
+  bad_stop = "The Stop line must be a request's amount, or all."
+  (text, reason) = each(
+    ("Stop: all", "The Contract line is missing."),
+    ("{stop_all}Stop: 5", "It has more than one Stop line."),
+    ("{stop_all}Efective: 2027-05-01", "The form has no line called Efective."),
+    ("{stop_all}\nAs of: 2027-05-01", "The form has no line called As of."),
+    ("{stop_all}Effective 2027-05-01", "The Effective line has no colon."),
+    ("{stop_all}First payment 2027-05-01", "The First payment line has no colon."),
+    ("{single}\nThanks\n\nStop: yes\nEffective: soon", mixed),
+    ("{stop_all}Payments: 2", mixed),
+    ("{stop_all}Every: month", mixed),
+    ("{stop_all}First payment: 2027-05-01", mixed),
+    ("Contract: A-1\nStop: yes\nEffective: soon", bad_stop),
+    ("Contract: A-1\nStop: 0.00", bad_stop),
+    ("Contract: A-1\nStop:", bad_stop),
+    ("{stop_all}Effective: soon", "The Effective line must be a date such as 2027-03-01."),
+    ("{stop_all}Effective:", "The Effective line must be a date such as 2027-03-01."),
+  )
+  expect read(text) fails refusal and refusal.reason() == reason
+}
+
+test "without a Stop line of its own, Effective is an unknown label" {
+  expect parse("{single}{each("", "\n")}effective: 2027-04-01") fails :unknown_line("effective")
+  below = each(
+    "\nThanks\n\nEffective: 2027-04-01\nPhone: 555 0100",
+    "Effective 2027-04-01",
+    "Please stop all payments.",
+    "> Stop: all",
+    "\nOn Monday, Ann wrote:\n\n{stop_all}",
+  )
+  expect parse("{single}{below}") == Form { contract: "A-1", amount: 500 }
 }

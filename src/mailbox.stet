@@ -91,7 +91,10 @@ fn Mailbox.add(edit self, message: mbox.Message, is_closed: Bool) {
         else message.received_at
         else fail Refusal.no_received_date,
       sender: sender(root.headers) else fail Refusal.unclear_sender,
-      form: form.parse(plain_text(root, is_closed)),
+      form: match form.read(plain_text(root, is_closed)) {
+        :request(asked) => asked
+        :stop(_) => fail Refusal.unknown_line("Stop")
+      },
     })
   } catch refusal {
     @refused.push(Refused { heading, refusal })

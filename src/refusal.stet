@@ -11,6 +11,7 @@ pub type Refusal =
   | repeated_line(label: Text)
   | no_colon(label: Text)
   | unknown_line(label: Text)
+  | mixed_forms
   | bad_line(label: Text, expected: Text)
   | unknown_contract(number: Text)
   | not_owner(number: Text)
@@ -38,6 +39,7 @@ pub fn Refusal.reason(self) -> Text {
     :repeated_line(label) => "It has more than one {label} line."
     :no_colon(label) => "The {label} line has no colon."
     :unknown_line(label) => "The form has no line called {label}."
+    :mixed_forms => "It mixes a stop with a request."
     :bad_line(label, expected) => "The {label} line must be {expected}."
     :unknown_contract(number) => "Contract {number} isn't in the register."
     :not_owner(number) => "The sender isn't the registered owner of contract {number}."
