@@ -1,11 +1,12 @@
-// Decides whether a letter is a request that the desk can charge.
+// Decides whether a letter is a request that the desk can charge, or a stop that it can take.
 import time { Date }
 import zone { Zone }
 import ./charging { Request }
-import ./mailbox { Letter }
+import ./mailbox { Letter, StopLetter }
 import ./refusal { Refusal }
-import ./register { Register }
+import ./register { Contract, Register }
 import ./schedule { Schedule, fits_calendar }
+import ./stop { Stop }
 import ./years { contract_year }
 
 const max_years_ahead = 50
@@ -41,11 +42,8 @@ pub fn accept(letter: Letter, register: Register, desk_zone: Zone) -> Request {
   }
 
   form = letter.form
-  contract = register.get(form.contract) else fail Refusal.unknown_contract(form.contract)
-  if letter.sender != contract.owner_email { fail Refusal.not_owner(form.contract) }
-
   received_on = desk_zone.to_local(letter.received_at).date
-  if received_on < contract.issued { fail Refusal.before_issue }
+  contract = owned_contract(register, form.contract, letter.sender, received_on)
 
   // An earlier date could reach back past an anniversary, to allowance that has lapsed.
   starts_on = form.starts_on else received_on
@@ -69,6 +67,38 @@ pub fn accept(letter: Letter, register: Register, desk_zone: Zone) -> Request {
     contract: form.contract,
     schedule,
   }
+}
+
+pub fn accept_stop(letter: StopLetter, register: Register, desk_zone: Zone) -> Stop {
+  form = letter.form
+  received_on = desk_zone.to_local(letter.received_at).date
+  _ = owned_contract(register, form.contract, letter.sender, received_on)
+
+  // An earlier date could undo payments that have been made.
+  effective_on = form.effective_on else received_on
+  if effective_on < received_on { fail Refusal.backdated_stop }
+
+  Stop {
+    message_id: letter.message_id,
+    received_at: letter.received_at,
+    sender: letter.sender,
+    contract: form.contract,
+    amount: form.amount,
+    effective_on,
+    has_effective_line: form.effective_on is not none,
+  }
+}
+
+fn owned_contract(
+  register: Register,
+  number: Str,
+  sender: Str,
+  received_on: Date,
+) -> read Contract {
+  contract = register.get(number) else fail Refusal.unknown_contract(number)
+  if sender != contract.owner_email { fail Refusal.not_owner(number) }
+  if received_on < contract.issued { fail Refusal.before_issue }
+  contract
 }
 
 // The terms that the claims use.

@@ -1,13 +1,18 @@
-// The requests that earlier runs accepted, and how each was last reported.
+// The requests and stops that earlier runs accepted, and how each request was last reported.
 part proofs/ledger
 
 import json { Json }
 import ./charging { Entry, NoValue, Request, adds_up, available, is_fair, is_valued, total_free }
 import ./identity { Identity }
 import ./register { Register }
+import ./stop { Stop }
 
-pub data Ledger { entries: List<Entry> }
-pub Ledger is Json { is_saved = true }
+pub data Ledger { entries: List<Entry>, stops: List<Stop> = [] }
+
+pub Ledger is Json {
+  is_saved = true
+  omits_defaults = true
+}
 
 pub fn Ledger.parse(saved: [u8]) -> Ledger { json.decode_saved<Ledger>(saved) }
 pub fn Ledger.encode(self) -> Text { json.encode(self) + "\n" }
@@ -97,7 +102,7 @@ pub fn Ledger.with_requests(self, register: Register, requests: [Request]) -> Le
   open.extend(requests)
   charged = charging.charge_all(register, open)
   spec halves = (charged, closed)
-  ledger = Ledger { entries: charged + closed }
+  ledger = Ledger { entries: charged + closed, stops: @stops }
   proof splits_back(ledger, register, halves.0, halves.1)
   proof keeps_every_request(self, ledger, register, requests)
   ledger

@@ -3,34 +3,41 @@ import system
 import zone
 import extra/mbox
 import extra/mime
-import ./form { Form }
+import ./form { Form, StopForm }
 import ./refusal { Refusal }
 
 // What the clerk needs to find a message. `position` counts from 1, in file order.
 pub data Heading { position: Int, from: Text, subject: Text }
 
 // A message that has a readable form.
-pub data Letter {
+pub data Mail<F> {
   heading: Heading,
   message_id: Text,             // empty if it has none
   has_bare_id: Bool = false,    // whether the ID was written without <>
   replies_to: List<Text> = [],  // the IDs of the earlier messages in its thread
   received_at: Moment,
   sender: Text,  // the address, in lower case
-  form: Form,
+  form: F,
 }
+
+pub type Letter = Mail<Form>
+pub type StopLetter = Mail<StopForm>
 
 pub data Refused { heading: Heading, refusal: Refusal }
 
 // Every message of the file is in one of these lists, in file order.
-pub data Mailbox { letters: List<Letter> = [], refused: List<Refused> = [] }
+pub data Mailbox {
+  letters: List<Letter> = [],
+  stops: List<StopLetter> = [],
+  refused: List<Refused> = [],
+}
+
+pub fn Mailbox.message_count(self) -> Int { @letters.size + @stops.size + @refused.size }
 
 // `next_chunk` returns the file a piece at a time, so only one message is in memory at once.
 pub fn read<E>(next_chunk: fn() -> List<u8>? fails E) -> Mailbox {
   // No message that the reader finds is left out. Its last call finds the end of the file.
-  claim if succeeds {
-    result.letters.size + result.refused.size == mbox.Reader.next.calls.size - 1
-  }
+  claim if succeeds { result.message_count() == mbox.Reader.next.calls.size - 1 }
 
   var reader = mbox.Reader.new(), mailbox = Mailbox {}
   reader.max_message_bytes = system.no_limit
@@ -39,7 +46,7 @@ pub fn read<E>(next_chunk: fn() -> List<u8>? fails E) -> Mailbox {
   reader.trusts_content_length = false
   var window = Window {}
   while reader.next(() => window.pass_on(next_chunk())) is some(message) {
-    invariant mailbox.letters.size + mailbox.refused.size == mbox.Reader.next.calls.size
+    invariant mailbox.message_count() == mbox.Reader.next.calls.size
 
     mailbox.add(message, is_closed: window.end_message(reader.offset()))
   }
@@ -66,12 +73,13 @@ fn Window.end_message(edit self, offset: Int) -> Bool {
 }
 
 fn Mailbox.add(edit self, message: mbox.Message, is_closed: Bool) {
-  claim @letters.size + @refused.size == old @letters.size + old @refused.size + 1
+  claim @message_count() == (old self).message_count() + 1
   claim (old @letters).is_prefix_of(@letters) and (old @refused).is_prefix_of(@refused)
+  claim (old @stops).is_prefix_of(@stops)
 
   (root, problems) = mime.parse(message.bytes, mime.Limits {})
   heading = Heading {
-    position: @letters.size + @refused.size + 1,
+    position: @message_count() + 1,
     from: root.headers.get_text("from") else "",
     subject: root.headers.get_text("subject") else "",
   }
@@ -81,23 +89,34 @@ fn Mailbox.add(edit self, message: mbox.Message, is_closed: Bool) {
 
     // An export that stops in the middle of a line may have lost the end of an amount.
     if not problems.is_empty() or not message.bytes.ends_with("\n") { fail Refusal.damaged }
-    (id, has_bare_id) = message_id(root.headers)
-    @letters.push(Letter {
-      heading,
-      message_id: id,
-      has_bare_id,
-      replies_to: thread_ids(root.headers),
-      received_at: delivery_time(root.headers)
-        else message.received_at
-        else fail Refusal.no_received_date,
-      sender: sender(root.headers) else fail Refusal.unclear_sender,
-      form: match form.read(plain_text(root, is_closed)) {
-        :request(asked) => asked
-        :stop(_) => fail Refusal.unknown_line("Stop")
-      },
-    })
+    received_at =
+      delivery_time(root.headers) else message.received_at else fail Refusal.no_received_date
+    from = sender(root.headers) else fail Refusal.unclear_sender
+    match form.read(plain_text(root, is_closed)) {
+      :request(asked) => @letters.push(mail_of(heading, root.headers, received_at, from, asked))
+      :stop(asked) => @stops.push(mail_of(heading, root.headers, received_at, from, asked))
+    }
   } catch refusal {
     @refused.push(Refused { heading, refusal })
+  }
+}
+
+fn mail_of<F>(
+  heading: Heading,
+  headers: mime.Headers,
+  received_at: Moment,
+  from: Str,
+  take asked: F,
+) -> Mail<F> {
+  (id, has_bare_id) = message_id(headers)
+  Mail {
+    heading,
+    message_id: id,
+    has_bare_id,
+    replies_to: thread_ids(headers),
+    received_at,
+    sender: from,
+    form: asked,
   }
 }
 

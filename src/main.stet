@@ -86,7 +86,7 @@ fn run(options: Options) -> Bool {
       and if seen.bytes is some(was) {
         Ledger.parse(was) == before_run
       } else {
-        before_run.entries.is_empty()
+        before_run.entries.is_empty() and before_run.stops.is_empty()
       }
   }
 

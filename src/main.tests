@@ -657,3 +657,258 @@ test "two runs at once act as if one ran after the other" with scenarios {
     check_concurrent(weekly, "register other --ledger ledger", busy: ["run again"])
   })
 }
+
+const ann_row = "A-1,ann@example.com,2024-03-15,3,50000.00,10,"
+
+fn request_mail(id: Str, received: Str, body: Str, from: Str = "ann@example.com") -> Text {
+  mail(id, received, body, from)
+}
+
+fn stop_mail(id: Str, received: Str, body: Str, from: Str = "ann@example.com") -> Text {
+  mail(id, received, body, from).replace("Subject: Withdrawal", "Subject: Stop")
+}
+
+test "a stop ends a series, and what it held goes to a later request" with scenarios {
+  with_tool(() => {
+    write_file("register", register_csv([ann_row]))
+    write_file(
+      "mail",
+      [
+        request_mail(
+          "s1",
+          "4 Jan 2027 09:00",
+          "Contract: A-1\nAmount: $6,000.00\nPayments: 6\nEvery: month\nFirst payment: 2027-01-15",
+        ),
+        request_mail("w1", "6 Jan 2027 11:30", "Contract: A-1\nAmount: $4,500.00"),
+      ].join(""),
+    )
+    expect run_command(weekly) == CommandResult {
+      stdout: """
+        NEW: contract A-1, received 2027-01-04 09:00:00 from ann@example.com
+          $6,000.00 requested: $6,000.00 free, $0.00 charged
+          Split by contract year. Unused allowance doesn't carry past an anniversary.
+          Year 3, 2 payments from 2027-01-15 to 2027-02-15: $2,000.00 free, $0.00 charged
+            It fits in the $5,000.00 that was left of the year's $5,000.00 allowance.
+          Year 4, 4 payments from 2027-03-15 to 2027-06-15: $4,000.00 free, $0.00 charged
+            It fits in the $5,000.00 that was left of the year's $5,000.00 allowance. That's an estimate from year 3.
+
+        NEW: contract A-1, received 2027-01-06 11:30:00 from ann@example.com
+          $4,500.00 requested: $3,000.00 free, $1,500.00 charged
+          Year 3, 1 payment on 2027-01-06: $3,000.00 free, $1,500.00 charged
+            Only $3,000.00 was left of the year's $5,000.00 allowance.
+
+        2 new, 0 revised, 0 already reported, 0 refused
+
+        """,
+    }
+
+    write_file("mail", stop_mail("x1", "1 Feb 2027 10:00", "Contract: A-1\nStop: $6,000.00"))
+    expect run_command(weekly) == CommandResult {
+      stdout: """
+        REVISED: contract A-1, received 2027-01-04 09:00:00 from ann@example.com
+          $6,000.00 requested: $1,000.00 free, $0.00 charged, $5,000.00 stopped
+          Year 3, 1 payment on 2027-01-15: $1,000.00 free, $0.00 charged
+            It fits in the $5,000.00 that was left of the year's $5,000.00 allowance.
+          Stopped: 5 payments from 2027-02-15 to 2027-06-15
+          Last reported for year 3: $2,000.00 free, $0.00 charged
+          Last reported for year 4: $4,000.00 free, $0.00 charged
+
+        REVISED: contract A-1, received 2027-01-06 11:30:00 from ann@example.com
+          $4,500.00 requested: $4,000.00 free, $500.00 charged
+          Year 3, 1 payment on 2027-01-06: $4,000.00 free, $500.00 charged
+            Only $4,000.00 was left of the year's $5,000.00 allowance.
+          Last reported for year 3: $3,000.00 free, $1,500.00 charged
+
+        NEW STOP: contract A-1, received 2027-02-01 10:00:00 from ann@example.com
+          It stops earlier requests for $6,000.00, effective 2027-02-01.
+
+        1 new, 2 revised, 0 already reported, 0 refused
+
+        """,
+    }
+  })
+}
+
+test "a stop cancels a request that hasn't been reported, even one that turns up later"
+    with scenarios {
+  with_tool(() => {
+    write_file("register", register_csv([ann_row]))
+    write_file(
+      "mail",
+      [
+        stop_mail("x1", "5 Jan 2027 08:00", "Contract: A-1\nStop: $60,000.00"),
+        request_mail("w1", "4 Jan 2027 09:00", "Contract: A-1\nAmount: $60,000.00"),
+        request_mail("w2", "5 Jan 2027 08:10", "Contract: A-1\nAmount: $6,000.00"),
+      ].join(""),
+    )
+    expect run_command(weekly) == CommandResult {
+      stdout: """
+        NEW: contract A-1, received 2027-01-04 09:00:00 from ann@example.com
+          $60,000.00 requested: $0.00 free, $0.00 charged, $60,000.00 stopped
+          Stopped: 1 payment on 2027-01-04
+
+        NEW: contract A-1, received 2027-01-05 08:10:00 from ann@example.com
+          $6,000.00 requested: $5,000.00 free, $1,000.00 charged
+          Year 3, 1 payment on 2027-01-05: $5,000.00 free, $1,000.00 charged
+            Only $5,000.00 was left of the year's $5,000.00 allowance.
+
+        NEW STOP: contract A-1, received 2027-01-05 08:00:00 from ann@example.com
+          It stops earlier requests for $60,000.00, effective 2027-01-05.
+
+        3 new, 0 revised, 0 already reported, 0 refused
+
+        """,
+    }
+
+    write_file(
+      "mail",
+      [
+        request_mail("w0", "4 Jan 2027 08:55", "Contract: A-1\nAmount: $60,000.00"),
+        request_mail("w3", "4 Jan 2027 08:00", "Contract: A-1\nAmount: $100.00"),
+      ].join(""),
+    )
+    expect run_command(weekly) == CommandResult {
+      stdout: """
+        NEW: contract A-1, received 2027-01-04 08:00:00 from ann@example.com
+          $100.00 requested: $100.00 free, $0.00 charged
+          Year 3, 1 payment on 2027-01-04: $100.00 free, $0.00 charged
+            It fits in the $5,000.00 that was left of the year's $5,000.00 allowance.
+
+        NEW: contract A-1, received 2027-01-04 08:55:00 from ann@example.com
+          $60,000.00 requested: $0.00 free, $0.00 charged, $60,000.00 stopped
+          Stopped: 1 payment on 2027-01-04
+
+        REVISED: contract A-1, received 2027-01-05 08:10:00 from ann@example.com
+          $6,000.00 requested: $4,900.00 free, $1,100.00 charged
+          Year 3, 1 payment on 2027-01-05: $4,900.00 free, $1,100.00 charged
+            Only $4,900.00 was left of the year's $5,000.00 allowance.
+          Last reported for year 3: $5,000.00 free, $1,000.00 charged
+
+        2 new, 1 revised, 0 already reported, 0 refused
+
+        """,
+    }
+  })
+}
+
+test "a stop may name a day, and a further one may stop more" with scenarios {
+  with_tool(() => {
+    write_file("register", register_csv([ann_row, "B-2,bob@example.com,2025-06-01,2,20000.00,10,"]))
+    write_file(
+      "mail",
+      [
+        request_mail(
+          "s1",
+          "4 Jan 2027 09:00",
+          "Contract: A-1\nAmount: $1,000.03\nPayments: 4\nEvery: month\nFirst payment: 2027-01-31",
+        ),
+        request_mail(
+          "s2",
+          "4 Jan 2027 10:00",
+          "Contract: A-1\nAmount: $12,000.00\nPayments: 4\nEvery: quarter\nFirst payment: 2027-01-20",
+        ),
+        request_mail(
+          "b1",
+          "4 Jan 2027 11:00",
+          "Contract: B-2\nAmount: $600.00\nPayments: 2\nEvery: half year",
+          from: "bob@example.com",
+        ),
+        stop_mail(
+          "x1",
+          "5 Jan 2027 09:00",
+          "Please end these in April.\n\ncontract: a-1\nstop: ALL\neffective: 2027-04-30\n\nOn Monday, Ann wrote:\n> Contract: A-1\n> Amount: $12,000.00",
+        ),
+        stop_mail(
+          "x2",
+          "6 Jan 2027 09:00",
+          "Contract: A-1\nStop: $12,000.00\nEffective: 2027-04-20",
+        ),
+      ].join(""),
+    )
+    expect run_command(weekly) == CommandResult {
+      stdout: """
+        NEW: contract A-1, received 2027-01-04 09:00:00 from ann@example.com
+          $1,000.03 requested: $750.03 free, $0.00 charged, $250.00 stopped
+          Split by contract year. Unused allowance doesn't carry past an anniversary.
+          Year 3, 2 payments from 2027-01-31 to 2027-02-28: $500.02 free, $0.00 charged
+            It fits in the $5,000.00 that was left of the year's $5,000.00 allowance.
+          Year 4, 1 payment on 2027-03-31: $250.01 free, $0.00 charged
+            It fits in the $5,000.00 that was left of the year's $5,000.00 allowance. That's an estimate from year 3.
+          Stopped: 1 payment on 2027-04-30
+
+        NEW: contract A-1, received 2027-01-04 10:00:00 from ann@example.com
+          $12,000.00 requested: $3,000.00 free, $0.00 charged, $9,000.00 stopped
+          Year 3, 1 payment on 2027-01-20: $3,000.00 free, $0.00 charged
+            It fits in the $4,499.98 that was left of the year's $5,000.00 allowance.
+          Stopped: 3 payments from 2027-04-20 to 2027-10-20
+
+        NEW: contract B-2, received 2027-01-04 11:00:00 from bob@example.com
+          $600.00 requested: $600.00 free, $0.00 charged
+          Split by contract year. Unused allowance doesn't carry past an anniversary.
+          Year 2, 1 payment on 2027-01-04: $300.00 free, $0.00 charged
+            It fits in the $2,000.00 that was left of the year's $2,000.00 allowance.
+          Year 3, 1 payment on 2027-07-04: $300.00 free, $0.00 charged
+            It fits in the $2,000.00 that was left of the year's $2,000.00 allowance. That's an estimate from year 2.
+
+        NEW STOP: contract A-1, received 2027-01-05 09:00:00 from ann@example.com
+          It stops all earlier requests, effective 2027-04-30.
+
+        NEW STOP: contract A-1, received 2027-01-06 09:00:00 from ann@example.com
+          It stops earlier requests for $12,000.00, effective 2027-04-20.
+
+        5 new, 0 revised, 0 already reported, 0 refused
+
+        """,
+    }
+  })
+}
+
+// What the version before stops saved for a series and a single withdrawal.
+const ledger_before_stops = `{"entries":[{"request":{"message_id":"s1@example.com",`
+  + `"received_at":"2027-01-04T09:00:00.000Z","sender":"ann@example.com","contract":"A-1",`
+  + `"schedule":{"amount":8000.00,"count":4,"interval":"month","starts_on":"2027-01-10"}},`
+  + `"parts":[{"share":{"year":3,"first_on":"2027-01-10","last_on":"2027-03-10","count":3,`
+  + `"amount":6000.00},"allowance":{"amount":5000.00,"taken_elsewhere":0.00},"left":5000.00,`
+  + `"free":5000.00,"charged":1000.00},{"share":{"year":4,"first_on":"2027-04-10",`
+  + `"last_on":"2027-04-10","count":1,"amount":2000.00},"allowance":{"amount":5000.00,`
+  + `"taken_elsewhere":0.00,"estimated_from":3},"left":5000.00,"free":2000.00,`
+  + `"charged":0.00}]},{"request":{"message_id":"w1@example.com",`
+  + `"received_at":"2027-01-05T09:00:00.000Z","sender":"ann@example.com","contract":"A-1",`
+  + `"schedule":{"amount":1000.00,"count":1,"interval":"month","starts_on":"2027-02-09"}},`
+  + `"parts":[{"share":{"year":3,"first_on":"2027-02-09","last_on":"2027-02-09","count":1,`
+  + `"amount":1000.00},"allowance":{"amount":5000.00,"taken_elsewhere":0.00},"left":0.00,`
+  + `"free":0.00,"charged":1000.00}]}]}`
+
+test "a stop reaches an older ledger's requests, whichever address sent them" with scenarios {
+  with_tool(() => {
+    write_file("register", register_csv([ann_row.replace("ann@", "ann.lee@")]))
+    write_file("ledger", ledger_before_stops)
+    write_file(
+      "mail",
+      stop_mail("x1", "10 Feb 2027 16:00", "Contract: A-1\nStop: all", from: "ann.lee@example.com"),
+    )
+    expect run_command(weekly) == CommandResult {
+      stdout: """
+        REVISED: contract A-1, received 2027-01-04 09:00:00 from ann@example.com
+          $8,000.00 requested: $2,000.00 free, $0.00 charged, $6,000.00 stopped
+          Year 3, 1 payment on 2027-01-10: $2,000.00 free, $0.00 charged
+            It fits in the $5,000.00 that was left of the year's $5,000.00 allowance.
+          Stopped: 3 payments from 2027-02-10 to 2027-04-10
+          Last reported for year 3: $5,000.00 free, $1,000.00 charged
+          Last reported for year 4: $2,000.00 free, $0.00 charged
+
+        REVISED: contract A-1, received 2027-01-05 09:00:00 from ann@example.com
+          $1,000.00 requested: $1,000.00 free, $0.00 charged
+          Year 3, 1 payment on 2027-02-09: $1,000.00 free, $0.00 charged
+            It fits in the $3,000.00 that was left of the year's $5,000.00 allowance.
+          Last reported for year 3: $0.00 free, $1,000.00 charged
+
+        NEW STOP: contract A-1, received 2027-02-10 16:00:00 from ann.lee@example.com
+          It stops all earlier requests, effective 2027-02-10.
+
+        1 new, 2 revised, 0 already reported, 0 refused
+
+        """,
+    }
+  })
+}

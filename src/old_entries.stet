@@ -80,7 +80,7 @@ fn matched_mail(take mailbox: Mailbox, ledger: Ledger) -> Mailbox {
   deliveries = deliveries_in(ledger)
   unknown = forms_without_ids(ledger)
   bare_ids = bare_ids_in(mailbox.letters)
-  var matched = Mailbox { refused: mailbox.refused }
+  var matched = Mailbox { stops: mailbox.stops, refused: mailbox.refused }
   for at, letter in mailbox.letters {
     invariant matched.letters.size + matched.refused.size == at + (old mailbox).refused.size
     invariant (old mailbox).refused.is_prefix_of(matched.refused)

@@ -1,4 +1,4 @@
-// Why a message wasn't charged.
+// Why a message wasn't accepted.
 
 pub type Refusal =
   | deleted
@@ -17,6 +17,8 @@ pub type Refusal =
   | not_owner(number: Text)
   | before_issue
   | backdated
+  | backdated_stop
+  | nothing_to_stop
   | past_calendar
   | too_far_ahead
   | under_a_cent
@@ -45,6 +47,8 @@ pub fn Refusal.reason(self) -> Text {
     :not_owner(number) => "The sender isn't the registered owner of contract {number}."
     :before_issue => "It was received before the contract was issued."
     :backdated => "Its first payment is dated before the day it was received."
+    :backdated_stop => "Its Effective date is before the day it was received."
+    :nothing_to_stop => "There's no payment left for it to stop."
     :past_calendar => "Its payments run past the year 9999."
     :too_far_ahead => "Its last payment is more than 50 years away."
     :under_a_cent => "Its payments would be less than a cent each."

@@ -5,12 +5,11 @@ import zone { Zone }
 import ./charging { Entry, Part }
 import ./mailbox { Refused }
 import ./money { Money, show }
+import ./stop { Stop }
 
 pub fn charged(label: Str, entry: Entry, desk_zone: Zone) -> Text {
   request = entry.request
-  received = desk_zone.format("%Y-%m-%d %H:%M:%S", request.received_at)
-  var text =
-    "{label}: contract {safe(request.contract)}, received {received} from {safe(request.sender)}\n"
+  var text = title(label, request.contract, request.received_at, request.sender, desk_zone)
   stopped = request.schedule.stopped()
   text.add("  {show(request.schedule.amount)} requested: {amounts(entry.free(), entry.charged())}")
   if not stopped.is_empty() {
@@ -43,6 +42,22 @@ pub fn previously(entry: Entry) -> Text {
   }
 
   text
+}
+
+pub fn accepted_stop(label: Str, stop: Stop, desk_zone: Zone) -> Text {
+  requests = if stop.amount is some(amount) {
+    "earlier requests for {show(amount)}"
+  } else {
+    "all earlier requests"
+  }
+
+  title(label, stop.contract, stop.received_at, stop.sender, desk_zone)
+    + "  It stops {requests}, effective {stop.effective_on}.\n"
+}
+
+fn title(label: Str, contract: Str, received_at: Moment, sender: Str, desk_zone: Zone) -> Text {
+  received = desk_zone.format("%Y-%m-%d %H:%M:%S", received_at)
+  "{label}: contract {safe(contract)}, received {received} from {safe(sender)}\n"
 }
 
 fn amounts(free: Money, charged: Money) -> Text { "{show(free)} free, {show(charged)} charged" }

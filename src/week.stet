@@ -11,12 +11,18 @@ import ./money { Money }
 import ./register { Register }
 import ./report
 import ./screening { History, Screened, has_request, is_quote, is_refused, is_repeat }
+import ./stopping { StopNotice }
 
 pub type Status = new | revised(was: Entry) | repeated
 pub data Notice { status: Status, entry: Entry }
 
 // `notices` has the mailbox's requests, and any earlier ones whose charges have changed.
-pub data Week { ledger: Ledger, notices: List<Notice>, refused: List<Refused> }
+pub data Week {
+  ledger: Ledger,
+  notices: List<Notice>,
+  stops: List<StopNotice>,  // those in the mailbox
+  refused: List<Refused>,
+}
 
 pub fn process(register: Register, earlier: Ledger, mailbox: Mailbox, desk_zone: Zone) -> Week {
   // The rules hold over all the weeks so far, and no earlier request is lost.
@@ -106,7 +112,8 @@ pub fn process(register: Register, earlier: Ledger, mailbox: Mailbox, desk_zone:
     (earlier.requests() + screened.requests).all_distinct(request => Delivery.of_request(request))
   }
 
-  ledger = earlier.with_requests(register, screened.requests)
+  handled = stopping.handle(mailbox.stops, earlier, screened.requests, register, desk_zone)
+  ledger = handled.ledger.with_requests(register, handled.requests)
   proof permutation_has_same_items(ledger.requests(), earlier.requests() + screened.requests)
   prove every identity, _ in screened.positions { has_identity(ledger, identity) }
   prove every letter in letters {
@@ -121,9 +128,9 @@ pub fn process(register: Register, earlier: Ledger, mailbox: Mailbox, desk_zone:
   }
 
   notices = announce(ledger, history.known, screened.positions)
-  var refused = mailbox.refused + screened.refused
+  var refused = mailbox.refused + screened.refused + handled.refused
   refused.sort_by_int(message => message.heading.position)
-  week = Week { ledger, notices, refused }
+  week = Week { ledger, notices, stops: handled.notices, refused }
   proof notices_are_true(week, earlier, history.known, as_screened.positions)
   proof still_add_up(week.ledger, earlier, register)
   proof mail_is_answered(week, earlier, mailbox, letters, history.known, as_screened)
@@ -180,11 +187,17 @@ pub fn Week.report(self, desk_zone: Zone) -> Text {
     text.add("\n")
   }
 
+  for StopNotice { is_new, stop } in @stops {
+    label = if is_new { "NEW STOP" } else { "ALREADY REPORTED STOP" }
+    text.add("{report.accepted_stop(label, stop, desk_zone)}\n")
+  }
+
   for message in @refused { text.add("{report.refused(message)}\n") }
 
-  new = @notices.count(each => each.status is :new)
+  new = @notices.count(each => each.status is :new) + @stops.count(each => each.is_new)
   revised = @notices.count(each => each.status is :revised(_))
-  repeated = @notices.count(each => each.status is :repeated)
+  repeated =
+    @notices.count(each => each.status is :repeated) + @stops.count(each => not each.is_new)
   text + "{new} new, {revised} revised, {repeated} already reported, {@refused.size} refused\n"
 }
 
