@@ -22,6 +22,10 @@ pub data StopForm {
   effective_on: Date? = none,
 }
 
+pub fn StopForm.detail_count(self) -> Int {
+  if @effective_on is none { 0 } else { 1 }
+}
+
 pub type AnyForm = request(Form) | stop(StopForm)
 
 table Field | label: Str      | expected: Str {

@@ -1,10 +1,11 @@
-// Recognizes a request that has been seen before, in this export or an earlier one.
+// Recognizes a request or a stop that has been seen before, in this export or an earlier one.
 import zone { Zone }
 import ./charging { Request }
 import ./intake { is_request_of }
-import ./mailbox { Letter }
+import ./mailbox { Letter, StopLetter }
 import ./money { Money }
 import ./schedule { Interval }
+import ./stop { Stop }
 
 // It has what's asked for as well as the Message-ID, so that a mail program that reuses an ID
 // doesn't lose a request. It leaves out the first payment's date, which may differ between two
@@ -79,6 +80,28 @@ pub fn Delivery.of_request(request: Request) -> Delivery {
     sender: request.sender,
     contract: request.contract,
     amount: request.schedule.amount,
+  }
+}
+
+// A stop's Identity. It leaves out the Effective date, which is all that a cut can take from its
+// form, so with the received time it's also a stop's Delivery.
+pub data StopIdentity { message: MessageKey, sender: Text, contract: Text, amount: Money? }
+
+pub fn StopIdentity.of_letter(letter: StopLetter) -> StopIdentity {
+  StopIdentity {
+    message: message_key(letter.message_id, letter.received_at),
+    sender: letter.sender,
+    contract: letter.form.contract,
+    amount: letter.form.amount,
+  }
+}
+
+pub fn StopIdentity.of_stop(stop: Stop) -> StopIdentity {
+  StopIdentity {
+    message: message_key(stop.message_id, stop.received_at),
+    sender: stop.sender,
+    contract: stop.contract,
+    amount: stop.amount,
   }
 }
 

@@ -668,7 +668,7 @@ fn stop_mail(id: Str, received: Str, body: Str, from: Str = "ann@example.com") -
   mail(id, received, body, from).replace("Subject: Withdrawal", "Subject: Stop")
 }
 
-test "a stop ends a series, and what it held goes to a later request" with scenarios {
+test "a stop ends a series, passes on what it held, and is remembered" with scenarios {
   with_tool(() => {
     write_file("register", register_csv([ann_row]))
     write_file(
@@ -723,6 +723,52 @@ test "a stop ends a series, and what it held goes to a later request" with scena
           It stops earlier requests for $6,000.00, effective 2027-02-01.
 
         1 new, 2 revised, 0 already reported, 0 refused
+
+        """,
+    }
+
+    write_file(
+      "mail",
+      [
+        request_mail(
+          "s1",
+          "4 Jan 2027 09:00",
+          "Contract: A-1\nAmount: $6,000.00\nPayments: 6\nEvery: month\nFirst payment: 2027-01-15",
+        ),
+        stop_mail("x1", "1 Feb 2027 10:00", "Contract: A-1\nStop: $6,000.00"),
+        stop_mail("x2", "2 Feb 2027 10:00", "Contract: A-1\nStop: $6,000.00"),
+        request_mail(
+          "s2",
+          "3 Feb 2027 09:00",
+          "Contract: A-1\nAmount: $6,000.00\nPayments: 6\nEvery: month\nFirst payment: 2027-03-15",
+        ),
+        stop_mail("x3", "4 Feb 2027 10:00", "Contract: A-1\nStop: $4,500.00"),
+      ].join(""),
+    )
+    expect run_command(weekly) == CommandResult {
+      exit_code: 1,
+      stdout: """
+        ALREADY REPORTED: contract A-1, received 2027-01-04 09:00:00 from ann@example.com
+          $6,000.00 requested: $1,000.00 free, $0.00 charged, $5,000.00 stopped
+          Year 3, 1 payment on 2027-01-15: $1,000.00 free, $0.00 charged
+            It fits in the $5,000.00 that was left of the year's $5,000.00 allowance.
+          Stopped: 5 payments from 2027-02-15 to 2027-06-15
+
+        NEW: contract A-1, received 2027-02-03 09:00:00 from ann@example.com
+          $6,000.00 requested: $5,000.00 free, $1,000.00 charged
+          Year 4, 6 payments from 2027-03-15 to 2027-08-15: $5,000.00 free, $1,000.00 charged
+            Only $5,000.00 was left of the year's $5,000.00 allowance. That's an estimate from year 3.
+
+        ALREADY REPORTED STOP: contract A-1, received 2027-02-01 10:00:00 from ann@example.com
+          It stops earlier requests for $6,000.00, effective 2027-02-01.
+
+        REFUSED: message 3 from ann@example.com, "Stop"
+          There's no payment left for it to stop.
+
+        REFUSED: message 5 from ann@example.com, "Stop"
+          There's no payment left for it to stop.
+
+        1 new, 0 revised, 2 already reported, 2 refused
 
         """,
     }
@@ -910,5 +956,210 @@ test "a stop reaches an older ledger's requests, whichever address sent them" wi
 
         """,
     }
+  })
+}
+
+test "a stop that can't be carried out is refused, with the first reason that applies"
+    with scenarios {
+  with_tool(() => {
+    write_file("register", register_csv([ann_row]))
+    write_file(
+      "mail",
+      [
+        request_mail(
+          "s1",
+          "4 Jan 2027 09:00",
+          "Contract: A-1\nAmount: $1,200.00\nPayments: 3\nEvery: month",
+        ),
+        stop_mail("x1", "5 Jan 2027 09:00", "Contract: A-1\nAmount: $1,200.00\nStop: all"),
+        stop_mail("x2", "5 Jan 2027 10:00", "Contract: A-1\nStop: yes"),
+        stop_mail("x3", "5 Jan 2027 11:00", "Contract: A-1\nStop: all\nEffective: soon"),
+        stop_mail("x4", "5 Jan 2027 12:00", "Contract: A-1\nStop: all", from: "eve@example.com"),
+        stop_mail("x5", "5 Jan 2027 13:00", "Contract: A-1\nStop: all\nEffective: 2027-01-04"),
+        stop_mail("x6", "5 Jan 2027 14:00", "Contract: A-1\nStop: $400.00"),
+        stop_mail(
+          "x7",
+          "5 Jan 2027 15:00",
+          "Contract: A-1\nStop: $1,200.00\nEffective: 2027-03-01",
+        ),
+        stop_mail(
+          "x7",
+          "5 Jan 2027 15:00",
+          "Contract: A-1\nStop: $1,200.00\nEffective: 2027-03-01",
+        ),
+        request_mail(
+          "w1",
+          "6 Jan 2027 09:00",
+          "Contract: A-1\nAmount: $100.00\nEffective: 2027-04-01",
+        ),
+      ].join(""),
+    )
+    expect run_command(weekly) == CommandResult {
+      exit_code: 1,
+      stdout: """
+        NEW: contract A-1, received 2027-01-04 09:00:00 from ann@example.com
+          $1,200.00 requested: $800.00 free, $0.00 charged, $400.00 stopped
+          Year 3, 2 payments from 2027-01-04 to 2027-02-04: $800.00 free, $0.00 charged
+            It fits in the $5,000.00 that was left of the year's $5,000.00 allowance.
+          Stopped: 1 payment on 2027-03-04
+
+        NEW STOP: contract A-1, received 2027-01-05 15:00:00 from ann@example.com
+          It stops earlier requests for $1,200.00, effective 2027-03-01.
+
+        REFUSED: message 2 from ann@example.com, "Stop"
+          It mixes a stop with a request.
+
+        REFUSED: message 3 from ann@example.com, "Stop"
+          The Stop line must be a request's amount, or all.
+
+        REFUSED: message 4 from ann@example.com, "Stop"
+          The Effective line must be a date such as 2027-03-01.
+
+        REFUSED: message 5 from eve@example.com, "Stop"
+          The sender isn't the registered owner of contract A-1.
+
+        REFUSED: message 6 from ann@example.com, "Stop"
+          Its Effective date is before the day it was received.
+
+        REFUSED: message 7 from ann@example.com, "Stop"
+          There's no payment left for it to stop.
+
+        REFUSED: message 9 from ann@example.com, "Stop"
+          It's a copy of message 8.
+
+        REFUSED: message 10 from ann@example.com, "Withdrawal"
+          The form has no line called Effective.
+
+        2 new, 0 revised, 0 already reported, 8 refused
+
+        """,
+    }
+  })
+}
+
+const quarterly = "Contract: A-1001\nAmount: 4000\nPayments: 4\nEvery: quarter"
+const stop_all = "Contract: A-1001\nStop: all"
+const nothing_left = "There's no payment left for it to stop."
+
+// A run has reported a series that pays on the 4th of January, April, July and October.
+fn with_series(scene: fn()) {
+  with_tool(() => {
+    expect run_export(mail("s", "4 Jan 2027 09:00", quarterly)).exit_code == 0
+    scene()
+  })
+}
+
+fn run_export(file: Str) -> CommandResult {
+  write_file("mail", file)
+  run_command(weekly)
+}
+
+test "a stop that's exported again is already reported, whatever the register now says"
+    with scenarios {
+  stop = mail("x", "1 Feb 2027 09:00", stop_all)
+    .replace("<x@example.com>", each("<x@example.com>", "x@example.com", ""))
+  with_series(() => {
+    _ = run_export(stop)
+    saved = read_file("ledger")
+    write_file(
+      "register",
+      each(example_register.utf8_lossy().replace("ann@", "lee@"), register_csv([])),
+    )
+    expect answers(run_export(stop + stop)) == [
+      "ALREADY REPORTED STOP: contract A-1001, received 2027-02-01 09:00:00",
+      "It's a copy of message 1.",
+    ]
+    expect read_file("ledger") == saved
+  })
+}
+
+test "a copy of a stop, or a reply that repeats it, doesn't reach a request that came after it"
+    with scenarios {
+  stop = mail("x", "1 Feb 2027 09:00", stop_all)
+  later = mail("w", "1 Feb 2027 10:00", three_thousand)
+  are_joined = each(false, true)
+  (again, reason) = each(
+    (
+      bare_mail("x", "1 Feb 2027 11:00", stop_all),
+      if are_joined { "It's a copy of message 3." } else { "Check whether it's a new stop." },
+    ),
+    (
+      with_field(mail("y", "1 Feb 2027 11:00", stop_all), "In-Reply-To: <x@example.com>"),
+      "To stop more, the owner has to send a new message.",
+    ),
+  )
+  with_series(() => {
+    if not are_joined { _ = run_export(stop) }
+    result = run_export(again + later + if are_joined { stop } else { "" })
+    expect result.stdout.contains("$3,000.00 requested: $3,000.00 free, $0.00 charged\n")
+    expect result.exit_code == 1 and result.stdout.contains(reason)
+  })
+}
+
+test "a reply may stop the request that it follows, and a further one may name another day"
+    with scenarios {
+  form = "Contract: A-1001\nStop: 4000\nEffective: 2027"
+  thread = "References: <s@example.com> <x@example.com>"
+  with_series(() => {
+    result = run_export(
+      with_field(mail(each("x", "s"), "1 Feb 2027 09:00", "{form}-10-01"), thread)
+        + with_field(mail("y", "2 Feb 2027 09:00", "{form}-07-01"), thread)
+    )
+    expect summary(result) == "2 new, 1 revised, 0 already reported, 0 refused"
+    expect result.stdout.contains("Stopped: 2 payments from 2027-07-04 to 2027-10-04")
+  })
+}
+
+test "of a stop's whole and cut copies in one export, only the whole one can count" with scenarios {
+  (date, counts) = each(("2027-10-01", "1 new, 1 revised"), ("2027-11-01", "0 new, 0 revised"))
+  whole = mail("x", "1 Feb 2027 09:00", "{stop_all}\nEffective: {date}")
+  cut = whole.cut_text("Effective").0
+  (file, position) = each((cut + whole, 2), (whole + cut, 1))
+  with_series(() => {
+    result = run_export(file)
+    expect summary(result).starts_with(counts) and not result.stdout.contains("3 payments")
+    expect answers(result).has("It's a copy of message {position}.")
+  })
+}
+
+test "of a stop's whole and cut copies in two exports, the first stands" with scenarios {
+  whole = mail("x", "1 Feb 2027 09:00", "{stop_all}\nEffective: 2027-10-01")
+  cut = copy whole.cut_text("Effective").0
+  (first, second, answer) = each(
+    (cut, whole, "It was accepted from an earlier export, with another effective day."),
+    (whole, cut, "ALREADY REPORTED STOP"),
+  )
+  with_series(() => {
+    _ = run_export(first)
+    saved = read_file("ledger")
+    expect answers(run_export(second))[0].starts_with(answer) and read_file("ledger") == saved
+  })
+}
+
+test "a stop has to pass the checks that any mail does" with scenarios {
+  good = mail("x", "1 Feb 2027 09:00", stop_all)
+  (message, reason) = each(
+    (with_field(good, "X-Status: D"), deleted),
+    (copy good.trim_end(), "The message is damaged or cut short."),
+    (good.replace("A-1001", "Z-9"), "Contract Z-9 isn't in the register."),
+    (good.replace("2027", "2020"), "It was received before the contract was issued."),
+    (mail("x", "4 Jan 2027 09:00", stop_all), nothing_left),
+    (mail("x", "1 Feb 2027 09:00", "{stop_all}\nEffective: 9999-12-31"), nothing_left),
+  )
+  with_series(() => {
+    saved = read_file("ledger")
+    expect answers(run_export(message)) == [reason] and read_file("ledger") == saved
+  })
+}
+
+test "a stop that replies to an old ledger's request isn't taken for a copy of it" with scenarios {
+  stop = bare_mail("x", "4 Jan 2027 10:00", "Contract: A-1001\nStop: 3000")
+  with_tool(() => {
+    write_file("ledger", old_ledger)
+    var result = run_export(with_field(stop, "In-Reply-To: a1@example.com"))
+    expect summary(result) == "1 new, 1 revised, 0 already reported, 0 refused"
+    result = run_export(bare_mail("a1", "4 Jan 2027 09:00") + stop)
+    expect summary(result) == "0 new, 0 revised, 2 already reported, 0 refused"
+    expect result.stdout.contains("$3,000.00 stopped")
   })
 }

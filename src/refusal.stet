@@ -28,6 +28,9 @@ pub type Refusal =
   | other_delivery
   | possible_copy
   | quoted_request
+  | changed_stop
+  | other_stop_delivery
+  | quoted_stop
 
 pub fn Refusal.reason(self) -> Text {
   match self {
@@ -59,5 +62,8 @@ pub fn Refusal.reason(self) -> Text {
     :other_delivery => "A message with this ID and amount was charged, but was received at another time. Check whether it's a new request."
     :possible_copy => "It may be a copy of a request that was charged without its ID. To find out, export that request's message along with it."
     :quoted_request => "It's a reply that repeats a request which has been charged. To ask again, the owner has to send a new message."
+    :changed_stop => "It was accepted from an earlier export, with another effective day. One of the two was cut short."
+    :other_stop_delivery => "A stop with this ID and Stop line was accepted, but was received at another time. Check whether it's a new stop."
+    :quoted_stop => "It's a reply that repeats a stop which has been accepted. To stop more, the owner has to send a new message."
   }
 }

@@ -4,7 +4,7 @@ import zone { Zone }
 import ./charging { Entry, Request, is_valued }
 import ./identity { Delivery, Identity, asks_for, is_copy_of, is_quote_of }
 import ./intake { is_acceptable, is_request_of }
-import ./mailbox { Letter, Refused }
+import ./mailbox { Letter, Mail, Refused }
 import ./refusal { Refusal }
 import ./register { Register }
 
@@ -35,17 +35,21 @@ pub data Screened { requests: List<Request>, positions: Map<Identity, Int>, refu
 
 // Puts letters in receipt order, with ties in file order. Copies of one delivery come together, and
 // the one whose form has the most comes first, since the others were cut short.
-pub fn in_order(letters: [Letter]) -> List<Letter> {
+pub fn in_order<F: Copy + Equal, D: Key + Copy>(
+  letters: [Mail<F>],
+  delivery_of: fn(Mail<F>) -> D,
+  detail_count: fn(F) -> Int,
+) -> List<Mail<F>> {
   claim is_permutation(result, letters)
 
-  var first_seen = Map<Delivery, Int>(), place_of = Map<Int, Int>()
+  var first_seen = Map<D, Int>(), place_of = Map<Int, Int>()
   for letter in letters {
     position = letter.heading.position
-    place_of[position] = first_seen.get_or_insert(Delivery.of_letter(letter), position)
+    place_of[position] = first_seen.get_or_insert(delivery_of(letter), position)
   }
 
   letters.sorted_by(letter => {
-    (letter.received_at, place_of[letter.heading.position], -letter.form.detail_count())
+    (letter.received_at, place_of[letter.heading.position], -detail_count(letter.form))
   })
 }
 

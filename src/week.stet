@@ -92,7 +92,11 @@ pub fn process(register: Register, earlier: Ledger, mailbox: Mailbox, desk_zone:
   history = History.of(earlier.entries)
 
   // In receipt order, the copy of a message that counts is the one that came first.
-  letters = screening.in_order(mailbox.letters)
+  letters = screening.in_order(
+    mailbox.letters,
+    letter => Delivery.of_letter(letter),
+    form => form.detail_count(),
+  )
   screened = screening.screen(letters, history, register, desk_zone)
   spec as_screened = screened
 
