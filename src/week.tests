@@ -70,7 +70,8 @@ fn figures_as_register(figures: Figures) -> Register {
   registers.parse(text) catch e { panic("{e}") }
 }
 
-fn model_year(ask: Ask, payment: Int) -> Int {
+// A number such as 20270231, where a day that the month lacks stands for its last.
+fn model_date(ask: Ask, payment: Int) -> Int {
   months = payment * match ask.interval {
     :month => 1
     :quarter => 3
@@ -78,15 +79,19 @@ fn model_year(ask: Ask, payment: Int) -> Int {
     :year => 12
   }
 
-  year = 2027 + months / 12
-  month = months % 12 + 1
+  (2027 + months / 12) * 10_000 + (months % 12 + 1) * 100 + ask.due.day
+}
+
+fn model_year(ask: Ask, payment: Int) -> Int {
+  date = model_date(ask, payment)
+  year = date / 10_000
   anniversary = if ask.account is :leap_day and year % 4 != 0 {
     228
   } else {
     ask.account.anniversary
   }
 
-  year - 2024 + if month * 100 + ask.due.day >= anniversary { 1 } else { 0 }
+  year - 2024 + if date % 10_000 >= anniversary { 1 } else { 0 }
 }
 
 fn model_allowance(figures: Figures, year: Int) -> Int {
@@ -100,7 +105,8 @@ fn model_allowance(figures: Figures, year: Int) -> Int {
 // Each request's free and charged cents by contract year, keyed by its Message-ID.
 type Outcome = Map<Text, Map<Int, (Int, Int)>>
 
-fn model(asks: [Ask], figures: Figures) -> Outcome {
+// `left_out` has the payments that draw on nothing, by their ask's position and their own.
+fn model(asks: [Ask], figures: Figures, left_out: Set<(Int, Int)> = Set()) -> Outcome {
   var outcome = Map<Text, Map<Int, (Int, Int)>>(), left = Map<(Account, Int), Int>()
   for hour in 10..=13 {
     for id, ask in asks {
@@ -109,6 +115,7 @@ fn model(asks: [Ask], figures: Figures) -> Outcome {
       for payment in 0..ask.count {
         cents = unpaid.ceil_div(ask.count - payment)
         unpaid -= cents
+        if left_out.has((id, payment)) { continue }
         year = model_year(ask, payment)
         edit pot = left.get_or_insert((ask.account, year), model_allowance(figures, year))
         free = min(cents, pot)
@@ -273,6 +280,143 @@ test "the printed report answers every message, with the model's amounts" (expor
     needs_row_4 = uses_row_4(outcome, export.figures)
     last_week = outcome
   }
+}
+
+table Day  | number: Int | mailed: Str   | written: Str {
+  first    | 2027_01_04  | "4 Jan 2027"  | "2027-01-04"
+  january  | 2027_01_15  | "15 Jan 2027" | "2027-01-15"
+  february | 2027_02_28  | "28 Feb 2027" | "2027-02-28"
+  april    | 2027_04_14  | "14 Apr 2027" | "2027-04-14"
+}
+
+type AskId = Int where 0 <= it <= 3
+
+// It's received at the time of day of the ask `beside`, and names the amount of `target`, or all.
+data Halt { day: Day, beside: AskId, target: AskId?, effective: Day? }
+
+// Which of the asks and the halts an export has.
+data Pick { asks: [Bool; 4], halts: [Bool; 4], figures: Figures }
+
+fn halt_as_mail(id: Int, halt: Halt, asks: [Ask]) -> Text {
+  ask = asks[halt.target else 0]
+  amount = if halt.target is none { "all" } else { ask_as_form(ask).lines()[1].cut(':').1 else "" }
+  var form = "Contract: {ask.account.number}\nStop: {amount}"
+  if halt.effective is some(day) { form.add("\nEffective: {day.written}") }
+  mail("stop{id}", "{halt.day.mailed} {time_of(halt.beside, asks[halt.beside])}", form)
+}
+
+fn halt_time(halt: Halt, asks: [Ask]) -> (Int, Text) {
+  (halt.day.number, time_of(halt.beside, asks[halt.beside]))
+}
+
+fn model_stops(halt: Halt, asks: [Ask], id: Int, payment: Int, is_reported: Bool) -> Bool {
+  ask = asks[id]
+  is_due_later = model_date(ask, payment) >= (halt.effective else halt.day).number
+  ask.account == asks[halt.target else 0].account
+    and (halt.target is none or ask.cents == asks[halt.target else 0].cents)
+    and (Day.first.number, time_of(id, ask)) < halt_time(halt, asks)
+    and (is_due_later or (halt.effective is none and not is_reported))
+}
+
+test "whatever each export has, the report stops the payments that the model does" (
+  drawn: [Ask; 4],
+  halts: [Halt; 4],
+  picks: [Pick; 4],
+) {
+  // Two of the requests are for one amount.
+  asks = [drawn[0], drawn[1], drawn[2], Ask { ..drawn[3], cents: drawn[1].cents }]
+  payments = [0, 1, 2, 3].flat_map(id => List.filled_by(asks[id].count, at => (id, Int(at))))
+  var saved = Ledger { entries: [] }.encode(), in_year_4 = List<(Int, Int)>()
+  var reported = Map<Int, Map<Int, (Int, Int)>>(), stopped = Set<(Int, Int)>()
+  var remembered = List<Int>()
+  for pick in picks {
+    var file = ""
+    for id, halt in halts {
+      if pick.halts[id] { file.add(halt_as_mail(id, halt, asks)) }
+    }
+
+    for id, ask in asks {
+      if pick.asks[id] {
+        file.add(mail("{id}", "4 Jan 2027 {time_of(id, ask)}", ask_as_form(ask)))
+      }
+    }
+
+    known = payments.filter(((id, _)) => pick.asks[id] or reported.has(id))
+    mailed = [0, 1, 2, 3].filter(id => pick.halts[id] and not remembered.has(id))
+    var now_stopped = copy stopped, accepted = List<Int>()
+    for number in (remembered + mailed).sorted_by(id => halt_time(halts[id], asks)) {
+      halt = halts[number]
+      if (halt.effective else halt.day).number < halt.day.number { continue }
+      hits = known.filter(((id, at)) => model_stops(halt, asks, id, at, reported.has(id)))
+      if mailed.has(number) and hits.all(hit => now_stopped.has(hit)) { continue }
+      if mailed.has(number) { accepted.push(number) }
+      now_stopped.extend(hits)
+    }
+
+    register = figures_as_register(pick.figures)
+    if pick.figures.year_4 is none and in_year_4.any(payment => not now_stopped.has(payment)) {
+      expect process(
+        register,
+        Ledger.parse(saved),
+        mailbox_of(file),
+        Zone.new_utc(),
+      ) fails NoValue { year: 4, .. }
+
+      continue
+    }
+
+    week = process(register, Ledger.parse(saved), mailbox_of(file), Zone.new_utc())
+    week.ledger.check()
+    saved = week.ledger.encode()
+    stopped = now_stopped
+    standing = known.filter(payment => not stopped.has(payment))
+    outcome = model(asks, pick.figures, Set.of(payments.filter(each => not standing.has(each))))
+    in_year_4 = standing.filter(((id, at)) => {
+      pick.figures.year_4 is not none and model_year(asks[id], at) == 4
+    })
+
+    var blocks = week.report(Zone.new_utc()).split_text("\n\n").map(block => copy block).reversed()
+    for id in [0, 1, 2, 3].sorted_by(id => asks[id].hour) {
+      by_year = outcome["{id}@example.com"]
+      is_revised = reported.get(id) is some(was) and was != by_year
+      if not pick.asks[id] and not is_revised { continue }
+      label = if is_revised {
+        "REVISED"
+      } else if reported.has(id) {
+        "ALREADY REPORTED"
+      } else {
+        "NEW"
+      }
+
+      reported[id] = by_year
+      block = blocks.pop() else ""
+      expect block.starts_with(
+        "{label}: contract {asks[id].account.number}, received 2027-01-04 {time_of(id, asks[id])}"
+      )
+      expect_amounts(block, asks[id], by_year, stopped.count(((of, _)) => of == id))
+    }
+
+    listed = remembered.filter(id => pick.halts[id]) + accepted
+    for id in listed.sorted_by(id => halt_time(halts[id], asks)) {
+      label = if accepted.has(id) { "NEW" } else { "ALREADY REPORTED" }
+      expect (blocks.pop() else "").starts_with("{label} STOP: ")
+    }
+
+    expect blocks.size == mailed.size - accepted.size + 1
+    expect blocks[1..].all(block => block.starts_with("REFUSED: "))
+    remembered.extend(accepted)
+  }
+}
+
+fn expect_amounts(block: Str, ask: Ask, by_year: Map<Int, (Int, Int)>, stopped_count: Int) {
+  lines = block.lines()
+  (free, charged) = (by_year.values().sum(each => each.0), by_year.values().sum(each => each.1))
+  stopped: List<Int> = if stopped_count > 0 { [ask.cents - free - charged] } else { [] }
+  expect lines[1].words().filter(word => word.starts_with("$")).map(word => printed_cents(word))
+    == [ask.cents, free, charged] + stopped
+  expect lines.filter(line => line.starts_with("  Year ")).map(line => printed_amounts(line))
+    == by_year.values()
+  expect block.contains("\n  Stopped: {stopped_count} payment") == (stopped_count > 0)
 }
 
 type Encoding = plain | base64 | quoted_printable
