@@ -1,7 +1,7 @@
 // Charges requests against each contract year's free allowance, in the order they were received.
 import ./money { Money }
 import ./register { Allowance, Contract, Register }
-import ./schedule { Schedule, Share }
+import ./schedule { Schedule, Share, as_asked, draws_on }
 
 // A withdrawal request that has been accepted. `message_id` is empty if its message had none, and
 // none if an earlier version didn't record it (old_entries.stet).
@@ -190,6 +190,11 @@ fn charge(request: Request, contract: Contract, edit used: Used) -> Entry {
 
 // The terms that the claims use. Their amounts are in cents.
 
+// Whether the two differ at most in which payments have been stopped.
+pub spec fn is_same_request(a: Request, b: Request) -> Bool {
+  Request { ..a, schedule: as_asked(a.schedule) } == Request { ..b, schedule: as_asked(b.schedule) }
+}
+
 // The whole request adds up, and so does each year's part of it.
 pub spec fn adds_up(entry: Entry) -> Bool {
   entry.parts.sum(part => part.free)
@@ -201,8 +206,8 @@ pub spec fn adds_up(entry: Entry) -> Bool {
 
 // Whether the register gives an allowance for every year that a standing payment falls in.
 pub spec fn is_valued(request: Request, contract: Contract) -> Bool {
-  every share in request.schedule.shares(contract.issued) {
-    contract.allowance(share.year) is not none
+  every year: Int {
+    if draws_on(request.schedule, contract.issued, year) { contract.allowance(year) is not none }
   }
 }
 

@@ -2,7 +2,7 @@
 import time { Date }
 import zone { Zone }
 import ./charging { Request }
-import ./mailbox { Letter, StopLetter }
+import ./mailbox { Letter, Mail, StopLetter }
 import ./refusal { Refusal }
 import ./register { Contract, Register }
 import ./schedule { Schedule, fits_calendar }
@@ -15,6 +15,7 @@ const max_years_ahead = 50
 pub fn accept(letter: Letter, register: Register, desk_zone: Zone) -> Request {
   claim succeeds == is_acceptable(letter, register, desk_zone)
   claim if succeeds { is_request_of(result, letter, desk_zone) }
+  claim if succeeds { result.schedule.stopped_from is none }
 
   // A request can't be paid before the day it was received, or draw on a year that had ended by
   // then.
@@ -70,6 +71,9 @@ pub fn accept(letter: Letter, register: Register, desk_zone: Zone) -> Request {
 }
 
 pub fn accept_stop(letter: StopLetter, register: Register, desk_zone: Zone) -> Stop {
+  claim succeeds == is_acceptable_stop(letter, register, desk_zone)
+  claim if succeeds { result == stop_of(letter, desk_zone) }
+
   form = letter.form
   received_on = desk_zone.to_local(letter.received_at).date
   _ = owned_contract(register, form.contract, letter.sender, received_on)
@@ -103,7 +107,7 @@ fn owned_contract(
 
 // The terms that the claims use.
 
-pub spec fn day_of_receipt(letter: Letter, desk_zone: Zone) -> Date {
+pub spec fn day_of_receipt<F>(letter: Mail<F>, desk_zone: Zone) -> Date {
   desk_zone.to_local(letter.received_at).date
 }
 
@@ -139,4 +143,24 @@ pub spec fn is_request_of(request: Request, letter: Letter, desk_zone: Zone) -> 
     and request.schedule.count == letter.form.count
     and request.schedule.interval == letter.form.interval
     and request.schedule.starts_on == first_day(letter, desk_zone)
+}
+
+pub spec fn is_acceptable_stop(letter: StopLetter, register: Register, desk_zone: Zone) -> Bool {
+  contract = register.get(letter.form.contract) else return false
+  letter.sender == contract.owner_email
+    and contract.issued <= day_of_receipt(letter, desk_zone)
+    and if letter.form.effective_on is some(date) { date >= day_of_receipt(letter, desk_zone) }
+}
+
+// The stop that the letter asks for.
+pub spec fn stop_of(letter: StopLetter, desk_zone: Zone) -> Stop {
+  Stop {
+    message_id: letter.message_id,
+    received_at: letter.received_at,
+    sender: letter.sender,
+    contract: letter.form.contract,
+    amount: letter.form.amount,
+    effective_on: letter.form.effective_on else day_of_receipt(letter, desk_zone),
+    has_effective_line: letter.form.effective_on is not none,
+  }
 }

@@ -5,6 +5,7 @@ import json { Json }
 import ./charging { Entry, NoValue, Request, adds_up, available, is_fair, is_valued, total_free }
 import ./identity { Identity }
 import ./register { Register }
+import ./schedule { draws_on }
 import ./stop { Stop }
 
 pub data Ledger { entries: List<Entry>, stops: List<Stop> = [] }
@@ -69,6 +70,7 @@ pub fn Ledger.with_requests(self, register: Register, requests: [Request]) -> Le
 
   // No request is lost, repeated or made up.
   claim if succeeds { is_permutation(result.requests(), @requests() + requests) }
+  claim if succeeds { result.stops == @stops }
   claim if succeeds { result.keeps_the_rules(register) }
   claim if succeeds { result.closed(register) == @closed(register) }
   claim if succeeds { result.has_no_fallback_from(self, register) }
@@ -171,21 +173,24 @@ pub spec fn Ledger.keeps_the_rules(self, register: Register) -> Bool {
 pub spec fn Ledger.has_no_fallback_from(self, earlier: Ledger, register: Register) -> Bool {
   every was in earlier.entries {
     every now in @open(register) {
-      if now.request == was.request {
-        every part in now.parts {
-          if had_own_row(was, part.share.year) { part.allowance.estimated_from is none }
-        }
-      }
+      if now.request == was.request { keeps_own_rows(was, now) }
     }
+  }
+}
+
+pub spec fn keeps_own_rows(was: Entry, now: Entry) -> Bool {
+  every part in now.parts {
+    if had_own_row(was, part.share.year) { part.allowance.estimated_from is none }
   }
 }
 
 pub spec fn Ledger.has_lost_a_row(self, register: Register) -> Bool {
   any entry in @entries {
-    register.get(entry.request.contract) is some(contract)
-      and any share in entry.request.schedule.shares(contract.issued) {
-        had_own_row(entry, share.year) and not contract.years.has(share.year)
-      }
+    register.get(entry.request.contract) is some(contract) and any part in entry.parts {
+      part.allowance.estimated_from is none
+        and not contract.years.has(part.share.year)
+        and draws_on(entry.request.schedule, contract.issued, part.share.year)
+    }
   }
 }
 

@@ -151,9 +151,11 @@ fn deliveries_in(ledger: Ledger) -> Set<Delivery> {
 
 // An entry is unchanged, except that a missing ID may be filled in from the request's own letter.
 spec fn only_gains_ids(was: Ledger, now: Ledger, letters: [Letter], desk_zone: Zone) -> Bool {
-  was.entries.size == now.entries.size and every i in 0..was.entries.size {
-    is_same_or_named(was.entries[i], now.entries[i], letters, desk_zone)
-  }
+  was.stops == now.stops
+    and was.entries.size == now.entries.size
+    and every i in 0..was.entries.size {
+      is_same_or_named(was.entries[i], now.entries[i], letters, desk_zone)
+    }
 }
 
 spec fn is_same_or_named(was: Entry, now: Entry, letters: [Letter], desk_zone: Zone) -> Bool {
@@ -168,6 +170,7 @@ spec fn is_same_or_named(was: Entry, now: Entry, letters: [Letter], desk_zone: Z
 // No message is lost or made up.
 spec fn keeps_every_message(was: Mailbox, now: Mailbox, ledger: Ledger) -> Bool {
   now.letters.size + now.refused.size == was.letters.size + was.refused.size
+    and now.stops == was.stops
     and was.refused.is_prefix_of(now.refused)
     and (every letter in now.letters { comes_from(letter, was.letters, ledger) })
     and every letter in was.letters { is_kept(letter, now, ledger) }

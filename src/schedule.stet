@@ -64,12 +64,16 @@ fn Schedule.is_stopped_on(self, day: Date) -> Bool { @stopped_from is some(first
 
 // The payments that haven't been stopped.
 pub fn Schedule.standing(self) -> List<Payment> {
+  claim result == @payments().filter(payment => not is_stopped(self, payment.due_on))
+
   var payments = @payments()
   payments.retain(payment => not @is_stopped_on(payment.due_on))
   payments
 }
 
 pub fn Schedule.stopped(self) -> List<Payment> {
+  claim result == @payments().filter(payment => is_stopped(self, payment.due_on))
+
   if @stopped_from is none { return [] }
   @payments().filter(payment => @is_stopped_on(payment.due_on))
 }
@@ -78,11 +82,27 @@ pub fn Schedule.stopped_amount(self) -> Money { @stopped().sum(payment => paymen
 
 // Whether a payment that stands is due on or after the day.
 pub fn Schedule.has_payment_from(self, day: Date) -> Bool {
+  claim result == any payment in @payments() {
+    payment.due_on >= day and not is_stopped(self, payment.due_on)
+  }
+
   not @is_stopped_on(day) and @standing().any(payment => payment.due_on >= day)
 }
 
 pub fn Schedule.stop_from(edit self, day: Date) {
+  claim as_asked(self) == as_asked(old self)
+  claim every other: Date {
+    is_stopped(self, other) == (is_stopped(old self, other) or other >= day)
+  }
+
   if not @is_stopped_on(day) { @stopped_from = day }
+}
+
+// Whatever is stopped, each payment keeps its date and its cents.
+pub proof fn stops_move_nothing(a: Schedule, b: Schedule) {
+  require as_asked(a) == as_asked(b)
+
+  claim a.payments() == b.payments()
 }
 
 // The day of the last payment, whether or not it has been stopped.
@@ -98,6 +118,11 @@ pub fn Schedule.shares(self, issued: Date) -> List<Share> {
   claim result.sum(share => share.amount) + @stopped_amount() == @amount
   claim every year: Int { shared_to(result, year) == due_in(@standing(), issued, year) }
 
+  // A year has a share only if a payment that stands falls in it.
+  claim every year: Int {
+    (any share in result { share.year == year }) == draws_on(self, issued, year)
+  }
+
   // No share reaches back to a year that ended before the first payment.
   claim every share in result { share.year >= contract_year(issued, @starts_on) }
 
@@ -109,6 +134,13 @@ fn group_by_year(payments: [Payment], issued: Date) -> List<Share> {
 
   // Each year's share is exactly the payments that fall in that year.
   claim every year: Int { shared_to(result, year) == due_in(payments, issued, year) }
+  claim every share in result {
+    any payment in payments { contract_year(issued, payment.due_on) == share.year }
+  }
+
+  claim every payment in payments {
+    any share in result { contract_year(issued, payment.due_on) == share.year }
+  }
 
   var shares = List<Share>()
   for Payment { due_on, amount } in payments {
@@ -127,6 +159,18 @@ fn group_by_year(payments: [Payment], issued: Date) -> List<Share> {
 
   shares
 }
+
+pub spec fn is_stopped(schedule: Schedule, day: Date) -> Bool {
+  schedule.stopped_from is some(first) and first <= day
+}
+
+pub spec fn draws_on(schedule: Schedule, issued: Date, year: Int) -> Bool {
+  any payment in schedule.payments() {
+    not is_stopped(schedule, payment.due_on) and contract_year(issued, payment.due_on) == year
+  }
+}
+
+pub spec fn as_asked(schedule: Schedule) -> Schedule { Schedule { ..schedule, stopped_from: none } }
 
 spec fn shared_to(shares: [Share], year: Int) -> Int {
   shares.sum(share => if share.year == year { share.amount.units } else { 0 })

@@ -96,6 +96,7 @@ pub fn screen(
 
   claim result.requests.all_distinct(request => Identity.of_request(request))
   claim result.requests.all_distinct(request => Delivery.of_request(request))
+  claim every request in result.requests { request.schedule.stopped_from is none }
   claim every request in result.requests { result.positions.has(Identity.of_request(request)) }
   claim every request in result.requests {
     any letter in letters {

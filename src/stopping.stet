@@ -1,14 +1,17 @@
 // Handles a mailbox's stops along with the remembered ones, in the order they were received.
+part proofs/stopping
+
 import zone { Zone }
 import ./charging { Request }
 import ./identity { StopIdentity }
-import ./intake
+import ./intake { is_acceptable_stop, stop_of }
 import ./ledger { Ledger }
 import ./mailbox { Refused, StopLetter }
 import ./refusal { Refusal }
 import ./register { Register }
+import ./schedule { stops_move_nothing }
 import ./screening
-import ./stop { Book, Stop }
+import ./stop { Book, Stop, is_stopped_by, would_stop }
 
 pub data StopNotice { is_new: Bool, stop: Stop }
 
@@ -38,58 +41,181 @@ pub fn handle(
   register: Register,
   desk_zone: Zone,
 ) -> Handled {
-  in_order = screening.in_order(letters, letter => delivery_of(letter), form => form.detail_count())
-  var turns =
-    earlier.stops.map(stop => Turn.remembered(stop)) + in_order.map(letter => Turn.mailed(letter))
-  turns.sort_by(turn => turn.received_at())
+  claim result.applies_every_stop(earlier, requests, register)
+  claim adds_only_mailed_stops(result.ledger, earlier, letters, register, desk_zone)
+  claim answers_every_stop(result.notices, result.refused, letters)
+  claim are_true_notices(result.notices, result.ledger, earlier)
+  claim result.notices.size + result.refused.size == letters.size
 
-  var book = Book.new(earlier.entries.map(entry => entry.request), requests)
-  var seen = Seen { accepted: Map.of(earlier.stops, stop => (StopIdentity.of_stop(stop), stop)) }
-  var stops = copy earlier.stops, notices = List<StopNotice>(), refused = List<Refused>()
-  for turn in turns {
-    match turn {
-      :remembered(stop) => book.apply(stop, is_new: false)
-      :mailed(letter) => {
-        notice = seen.judge(letter, book, register, desk_zone) catch refusal {
-          refused.push(Refused { heading: letter.heading, refusal })
-          continue
-        }
-
-        if notice.is_new {
-          book.apply(notice.stop, is_new: true)
-          stops.push(notice.stop)
-        }
-
-        notices.push(notice)
-      }
+  // A stop from the owner is refused only if it's a copy or a reply, or has no payment to stop.
+  claim every letter in letters {
+    if is_acceptable_stop(letter, register, desk_zone) {
+      is_known_or_cut(letter, result.ledger.stops, letters)
+        or has_nothing_left(
+          stop_of(letter, desk_zone),
+          result.ledger.requests() + result.requests,
+          earlier.entries.size,
+        )
     }
   }
 
-  notices.sort_by(notice => (notice.stop.received_at, notice.is_new))
-  var ledger = Ledger { entries: earlier.entries, stops }
-  for at in 0..ledger.entries.size { ledger.entries[at].request = book.requests[at] }
-  Handled { ledger, requests: book.requests[book.reported_count..], notices, refused }
+  turns = in_turn(earlier.stops, letters)
+  var book = Book.new(earlier.entries.map(entry => entry.request), requests)
+  var answers = Answers {
+    accepted: Map.of(earlier.stops, stop => (StopIdentity.of_stop(stop), stop)),
+  }
+
+  spec start = book.requests
+  spec var applied = List<Stop>()
+  for at, turn in turns {
+    invariant book.reported_count == earlier.entries.size
+    invariant has_applied(
+      book.requests, start, book.reported_count, applied, answers.added, register,
+    )
+    invariant are_stops_of(applied, turns[..at], earlier.stops, answers.added)
+    invariant answers.are_sound(earlier, letters, register, desk_zone)
+    invariant answers.notices.size + answers.refused.size == mailed_count(turns[..at])
+    invariant every done in turns[..at] {
+      if done is :mailed(letter) { is_answered(letter, answers.notices, answers.refused) }
+    }
+
+    invariant every done in turns[..at] {
+      if done is :mailed(letter) and is_acceptable_stop(letter, register, desk_zone) {
+        is_known_or_cut(letter, earlier.stops + answers.added, letters)
+          or has_nothing_left(stop_of(letter, desk_zone), book.requests, book.reported_count)
+      }
+    }
+
+    spec (was, had) = (book.requests, answers.added)
+    (stop, is_new) = match turn {
+      :remembered(known) => (known, false)
+      :mailed(letter) => (answers.add(letter, book, register, desk_zone) else continue, true)
+    }
+
+    book.apply(stop, is_new)
+    proof one_more_stop(start, was, book, applied, had, stop, is_new, register)
+    spec applied = applied + [stop]
+  }
+
+  spec answered = answers
+  handled = Handled {
+    ledger: updated(earlier, book.requests[..book.reported_count], answers.added),
+    requests: book.requests[book.reported_count..],
+    notices: answers.notices.sorted_by(notice => (notice.stop.received_at, notice.is_new)),
+    refused: answers.refused,
+  }
+
+  proof all_are_applied(
+    handled, earlier, requests, book.requests, applied, answered.added, register,
+  )
+  proof answers_stand(handled, answered, earlier, letters, register, desk_zone)
+  handled
+}
+
+// At the same received time, the remembered stops come first.
+fn in_turn(remembered: [Stop], letters: [StopLetter]) -> List<Turn> {
+  claim every turn in result {
+    match turn {
+      :remembered(stop) => remembered.has(stop)
+      :mailed(letter) => letters.has(letter)
+    }
+  }
+
+  claim every stop in remembered { result.has(:remembered(stop)) }
+  claim every letter in letters { result.has(:mailed(letter)) }
+  claim mailed_count(result) == letters.size
+  claim every i in 1..result.size { result[i - 1].received_at() <= result[i].received_at() }
+
+  in_order = screening.in_order(letters, letter => delivery_of(letter), form => form.detail_count())
+  known = remembered.map(stop => Turn.remembered(stop))
+  mailed = in_order.map(letter => Turn.mailed(letter))
+  prove mailed_count(known) == 0 and mailed_count(mailed) == letters.size
+  prove mailed_count(known + mailed) == letters.size
+  (known + mailed).sorted_by(turn => turn.received_at())
 }
 
 fn delivery_of(letter: StopLetter) -> (StopIdentity, Moment) {
   (StopIdentity.of_letter(letter), letter.received_at)
 }
 
-// The stops so far, for recognizing copies and replies.
-type Seen {
-  accepted: Map<StopIdentity, Stop>,                // in any week
-  positions: Map<StopIdentity, Int> = Map(),        // where they are in this mailbox
-  dated: Map<(StopIdentity, Moment), Int> = Map(),  // and where any with an Effective line are
+// The ledger with these requests in place of its own, and with the added stops.
+fn updated(earlier: Ledger, requests: [Request], added: [Stop]) -> Ledger {
+  require requests.size == earlier.entries.size
+
+  claim result.stops == earlier.stops + added and result.entries.size == requests.size
+  claim every at, entry in result.entries {
+    entry.request == requests[at] and entry.parts == earlier.entries[at].parts
+  }
+
+  var ledger = Ledger { entries: earlier.entries, stops: earlier.stops + added }
+  for at, request in requests { ledger.entries[at].request = request }
+  ledger
 }
 
-// Fails if the letter is refused.
-fn Seen.judge(
+// What has become of the letters so far.
+type Answers {
+  accepted: Map<StopIdentity, Stop>,                // in any week
+  positions: Map<StopIdentity, Int> = Map(),        // where those are in this mailbox
+  dated: Map<(StopIdentity, Moment), Int> = Map(),  // and where any with an Effective line are
+  added: List<Stop> = [],
+  notices: List<StopNotice> = [],
+  refused: List<Refused> = [],
+}
+
+// Announces or refuses the letter. Returns its stop if that's new.
+fn Answers.add(
   edit self,
   letter: StopLetter,
   book: Book,
   register: Register,
   desk_zone: Zone,
+) -> Stop? {
+  proved require @has_true_keys()
+
+  if letter.form.effective_on is not none { @dated[delivery_of(letter)] = letter.heading.position }
+  notice = @judge(letter, book, register, desk_zone) catch refusal {
+    @refused.push(Refused { heading: letter.heading, refusal })
+    return none
+  }
+
+  identity = StopIdentity.of_letter(letter)
+  @positions[identity] = letter.heading.position
+  @notices.push(notice)
+  if not notice.is_new { return none }
+  @accepted[identity] = notice.stop
+  @added.push(notice.stop)
+  notice.stop
+}
+
+// Fails if the letter is refused.
+fn Answers.judge(
+  self,
+  letter: StopLetter,
+  book: Book,
+  register: Register,
+  desk_zone: Zone,
 ) -> StopNotice {
+  proved require @has_true_keys()
+
+  spec key = StopIdentity.of_letter(letter)
+  claim if succeeds {
+    is_letter_of(letter, result.stop) and not @positions.has(key)
+  }
+
+  claim if succeeds and not result.is_new { @accepted.get(key) == result.stop }
+  claim if succeeds and result.is_new {
+    is_acceptable_stop(letter, register, desk_zone)
+      and result.stop == stop_of(letter, desk_zone)
+      and not @accepted.has(key)
+      and not has_nothing_left(result.stop, book.requests, book.reported_count)
+  }
+
+  claim if fails and is_acceptable_stop(letter, register, desk_zone) {
+    (any _, stop in @accepted { repeats(letter, stop) })
+      or (letter.form.effective_on is none and @dated.has(delivery_of(letter)))
+      or has_nothing_left(stop_of(letter, desk_zone), book.requests, book.reported_count)
+  }
+
   identity = StopIdentity.of_letter(letter)
   if @positions.get(identity) is some(position) { fail Refusal.duplicate(position) }
 
@@ -97,11 +223,9 @@ fn Seen.judge(
   if @accepted.get(identity) is some(stop) {
     if letter.received_at != stop.received_at { fail Refusal.other_stop_delivery }
     if not agrees_with(letter, stop) { fail Refusal.changed_stop }
-    @positions[identity] = letter.heading.position
     return StopNotice { is_new: false, stop }
   }
 
-  if letter.form.effective_on is not none { @dated[delivery_of(letter)] = letter.heading.position }
   stop = intake.accept_stop(letter, register, desk_zone)
 
   // The fuller copy was refused, and this one would stop more than the owner asked.
@@ -111,12 +235,10 @@ fn Seen.judge(
 
   if @repeats_its_thread(letter) { fail Refusal.quoted_stop }
   if not book.has_payment_for(stop) { fail Refusal.nothing_to_stop }
-  @accepted[identity] = stop
-  @positions[identity] = letter.heading.position
   StopNotice { is_new: true, stop }
 }
 
-fn Seen.repeats_its_thread(self, letter: StopLetter) -> Bool {
+fn Answers.repeats_its_thread(self, letter: StopLetter) -> Bool {
   letter.replies_to.any(id => {
     @accepted.get(StopIdentity { ..StopIdentity.of_letter(letter), message: :id(id) }) is some(stop)
       and agrees_with(letter, stop)
@@ -126,4 +248,109 @@ fn Seen.repeats_its_thread(self, letter: StopLetter) -> Bool {
 // Whether the letter names no other effective day than the stop's.
 fn agrees_with(letter: StopLetter, stop: Stop) -> Bool {
   (letter.form.effective_on else stop.effective_on) == stop.effective_on
+}
+
+// The terms that the claims use.
+
+// The stops that `now` has gained.
+pub spec fn stops_since(now: Ledger, earlier: Ledger) -> [Stop] {
+  now.stops[min(earlier.stops.size, now.stops.size)..]
+}
+
+// The new stops apply to every request, and the remembered ones to the new requests.
+pub spec fn Handled.applies_every_stop(
+  self,
+  earlier: Ledger,
+  requests: [Request],
+  register: Register,
+) -> Bool {
+  @ledger.entries.size == earlier.entries.size
+    and @requests.size == requests.size
+    and (every at, was in earlier.entries {
+      now = @ledger.entries[at]
+      now.parts == was.parts
+        and is_stopped_by(stops_since(@ledger, earlier), was.request, now.request, true)
+        and (register.has(was.request.contract) or now == was)
+    })
+    and every at, was in requests { is_stopped_by(@ledger.stops, was, @requests[at], false) }
+}
+
+// No stop is lost or accepted twice, and a new one is just what an acceptable letter asks for.
+pub spec fn adds_only_mailed_stops(
+  now: Ledger,
+  earlier: Ledger,
+  letters: [StopLetter],
+  register: Register,
+  desk_zone: Zone,
+) -> Bool {
+  earlier.stops.is_prefix_of(now.stops)
+    and stops_since(now, earlier).all_distinct(stop => StopIdentity.of_stop(stop))
+    and every stop in stops_since(now, earlier) {
+      not is_remembered(stop, earlier) and is_mailed(stop, letters, register, desk_zone)
+    }
+}
+
+spec fn is_remembered(stop: Stop, earlier: Ledger) -> Bool {
+  any other in earlier.stops { StopIdentity.of_stop(other) == StopIdentity.of_stop(stop) }
+}
+
+spec fn is_mailed(stop: Stop, letters: [StopLetter], register: Register, desk_zone: Zone) -> Bool {
+  any letter in letters {
+    is_acceptable_stop(letter, register, desk_zone) and stop == stop_of(letter, desk_zone)
+  }
+}
+
+pub spec fn answers_every_stop(
+  notices: [StopNotice],
+  refused: [Refused],
+  letters: [StopLetter],
+) -> Bool {
+  every letter in letters { is_answered(letter, notices, refused) }
+}
+
+spec fn is_answered(letter: StopLetter, notices: [StopNotice], refused: [Refused]) -> Bool {
+  (any notice in notices { is_letter_of(letter, notice.stop) })
+    or any message in refused { message.heading == letter.heading }
+}
+
+// Every new stop is announced, and only those are announced as new.
+pub spec fn are_true_notices(notices: [StopNotice], now: Ledger, earlier: Ledger) -> Bool {
+  (every stop in stops_since(now, earlier) {
+    any notice in notices { notice.stop == stop }
+  })
+    and every notice in notices {
+      now.stops.has(notice.stop) and notice.is_new != is_remembered(notice.stop, earlier)
+    }
+}
+
+// Whether the stop has the letter's received time and all that its form says.
+spec fn is_letter_of(letter: StopLetter, stop: Stop) -> Bool {
+  StopIdentity.of_stop(stop) == StopIdentity.of_letter(letter)
+    and stop.received_at == letter.received_at
+    and if letter.form.effective_on is some(date) { stop.effective_on == date }
+}
+
+// Whether the letter is the stop's own message, a copy of that, or a reply that says the same.
+spec fn repeats(letter: StopLetter, stop: Stop) -> Bool {
+  StopIdentity.of_stop(stop) == StopIdentity.of_letter(letter)
+    or ((any id in letter.replies_to {
+      StopIdentity.of_stop(stop)
+        == StopIdentity { ..StopIdentity.of_letter(letter), message: :id(id) }
+    }) and if letter.form.effective_on is some(date) { stop.effective_on == date })
+}
+
+pub spec fn is_known_or_cut(letter: StopLetter, stops: [Stop], letters: [StopLetter]) -> Bool {
+  (any stop in stops { repeats(letter, stop) })
+    or (letter.form.effective_on is none and has_dated_copy(delivery_of(letter), letters))
+}
+
+spec fn has_dated_copy(delivery: (StopIdentity, Moment), letters: [StopLetter]) -> Bool {
+  any letter in letters {
+    delivery_of(letter) == delivery and letter.form.effective_on is not none
+  }
+}
+
+pub spec fn has_nothing_left(stop: Stop, requests: [Request], reported_count: Int) -> Bool {
+  opaque
+  every at, request in requests { not would_stop(stop, request, at < reported_count) }
 }

@@ -1,17 +1,23 @@
 // One week's work, from the mailbox to the report. It uses no ports.
 part proofs/week
 
+import time { Date }
 import zone { Zone }
-import ./charging { Entry, Request, is_valued }
+import ./charging { Entry, Request, is_same_request, is_valued }
 import ./identity { Delivery, Identity, asks_for, is_copy_of, is_quote_of }
-import ./intake { is_acceptable, is_request_of }
-import ./ledger { Ledger, all_add_up, has_no_repeats }
+import ./intake { day_of_receipt, is_acceptable, is_acceptable_stop, is_request_of, stop_of }
+import ./ledger { Ledger, all_add_up, has_no_repeats, keeps_own_rows }
 import ./mailbox { Letter, Mailbox, Refused }
 import ./money { Money }
 import ./register { Register }
 import ./report
+import ./schedule { Schedule, as_asked, draws_on, is_stopped, stops_move_nothing }
 import ./screening { History, Screened, has_request, is_quote, is_refused, is_repeat }
-import ./stopping { StopNotice }
+import ./stop { Stop, is_stopped_by, would_stop }
+import ./stopping {
+  Handled, StopNotice, adds_only_mailed_stops, answers_every_stop, are_true_notices,
+  has_nothing_left, is_known_or_cut, stops_since,
+}
 
 pub type Status = new | revised(was: Entry) | repeated
 pub data Notice { status: Status, entry: Entry }
@@ -29,23 +35,62 @@ pub fn process(register: Register, earlier: Ledger, mailbox: Mailbox, desk_zone:
   claim if succeeds { result.ledger.keeps_the_rules(register) }
   claim if succeeds { result.ledger.closed(register) == earlier.closed(register) }
   claim if succeeds {
-    every request in earlier.requests() { result.ledger.requests().has(request) }
+    every was in earlier.requests() {
+      any now in result.ledger.requests() {
+        is_stopped_by(stops_since(result.ledger, earlier), was, now, true)
+      }
+    }
   }
 
   // A year that was charged from its own row never falls back to an estimate.
-  claim if succeeds { result.ledger.has_no_fallback_from(earlier, register) }
+  claim if succeeds and has_no_repeats(earlier) {
+    has_no_fallback(earlier, result.ledger, register)
+  }
 
   // No request is charged twice, and nor is one delivery, however its copies were cut short.
   claim if succeeds and has_no_repeats(earlier) { has_no_repeats(result.ledger) }
   claim if succeeds and has_one_per_delivery(earlier) { has_one_per_delivery(result.ledger) }
 
-  // Any other request is just what a letter asked for, and wasn't charged in an earlier week.
+  // Any other request is just what a letter asked for, and wasn't charged in an earlier week. The
+  // stops of every week apply to it.
   claim if succeeds {
     every request in result.ledger.requests() {
-      earlier.requests().has(request) or any letter in mailbox.letters {
-        is_acceptable(letter, register, desk_zone)
-          and not was_charged(letter, earlier)
-          and is_request_of(request, letter, desk_zone)
+      (any was in earlier.requests() {
+        is_stopped_by(stops_since(result.ledger, earlier), was, request, true)
+      })
+        or (is_stopped_by(result.ledger.stops, unstopped(request), request, false)
+          and any letter in mailbox.letters {
+            is_acceptable(letter, register, desk_zone)
+              and not was_charged(letter, earlier)
+              and is_request_of(request, letter, desk_zone)
+          })
+    }
+  }
+
+  // Stops are remembered, and each one in the mailbox is announced or refused.
+  claim if succeeds {
+    adds_only_mailed_stops(result.ledger, earlier, mailbox.stops, register, desk_zone)
+      and answers_every_stop(result.stops, result.refused, mailbox.stops)
+      and are_true_notices(result.stops, result.ledger, earlier)
+  }
+
+  // A stop from the owner is refused only if it's a copy or a reply, or has no payment to stop.
+  claim if succeeds {
+    every letter in mailbox.stops {
+      if is_acceptable_stop(letter, register, desk_zone) {
+        is_known_or_cut(letter, result.ledger.stops, mailbox.stops)
+          or finds_no_payment(stop_of(letter, desk_zone), result.ledger, earlier)
+      }
+    }
+  }
+
+  // Whatever the stops say, they do no harm to what has been reported.
+  claim if succeeds and has_no_repeats(earlier) {
+    every was in earlier.requests() {
+      every now in result.ledger.requests() {
+        if Identity.of_request(now) == Identity.of_request(was) {
+          is_unharmed(was, now, mailbox, desk_zone)
+        }
       }
     }
   }
@@ -79,7 +124,7 @@ pub fn process(register: Register, earlier: Ledger, mailbox: Mailbox, desk_zone:
   // Each message is charged or refused, and never both.
   claim if succeeds { result.drops_no_message(mailbox) }
   claim if succeeds and has_no_repeats(earlier) {
-    result.answer_count(mailbox) == mailbox.letters.size + mailbox.refused.size
+    result.answer_count(mailbox) == mailbox.message_count()
   }
 
   // No mail can stop the run, but only a register that has lost a year that was charged before.
@@ -117,8 +162,14 @@ pub fn process(register: Register, earlier: Ledger, mailbox: Mailbox, desk_zone:
   }
 
   handled = stopping.handle(mailbox.stops, earlier, screened.requests, register, desk_zone)
+  spec as_handled = handled
+  proof stops_need_no_new_row(earlier, screened.requests, handled, register)
   ledger = handled.ledger.with_requests(register, handled.requests)
-  proof permutation_has_same_items(ledger.requests(), earlier.requests() + screened.requests)
+  proof stops_lose_nothing(earlier, screened.requests, handled, ledger, register)
+  proof stops_repeat_nothing(earlier, screened.requests, handled, ledger, register)
+  proof stops_keep_entries(earlier, screened.requests, handled, ledger, register)
+  proof stops_leave_nothing(earlier, screened.requests, handled, ledger, register)
+  proof stops_do_no_harm(earlier, ledger, mailbox, register, desk_zone)
   prove every identity, _ in screened.positions { has_identity(ledger, identity) }
   prove every letter in letters {
     if was_charged(letter, earlier) { was_charged(letter, ledger) }
@@ -137,7 +188,7 @@ pub fn process(register: Register, earlier: Ledger, mailbox: Mailbox, desk_zone:
   week = Week { ledger, notices, stops: handled.notices, refused }
   proof notices_are_true(week, earlier, history.known, as_screened.positions)
   proof still_add_up(week.ledger, earlier, register)
-  proof mail_is_answered(week, earlier, mailbox, letters, history.known, as_screened)
+  proof mail_is_answered(week, earlier, mailbox, letters, history.known, as_screened, as_handled)
   week
 }
 
@@ -209,6 +260,42 @@ pub fn Week.report(self, desk_zone: Zone) -> Text {
 
 spec fn has_one_per_delivery(ledger: Ledger) -> Bool {
   ledger.requests().all_distinct(request => Delivery.of_request(request))
+}
+
+spec fn has_no_fallback(earlier: Ledger, ledger: Ledger, register: Register) -> Bool {
+  opaque
+  every was in earlier.entries {
+    every now in ledger.open(register) {
+      if identity_of(now) == identity_of(was) { keeps_own_rows(was, now) }
+    }
+  }
+}
+
+spec fn finds_no_payment(stop: Stop, ledger: Ledger, earlier: Ledger) -> Bool {
+  opaque
+  every request in ledger.requests() {
+    not would_stop(stop, request, has_identity(earlier, Identity.of_request(request)))
+  }
+}
+
+spec fn unstopped(request: Request) -> Request {
+  Request { ..request, schedule: as_asked(request.schedule) }
+}
+
+// No stopped payment comes back. Any other is stopped only if a stop for its contract came after
+// the request, and the payment wasn't due before that day.
+spec fn is_unharmed(was: Request, now: Request, mailbox: Mailbox, desk_zone: Zone) -> Bool {
+  is_same_request(was, now) and every due_on: Date {
+    if is_stopped(was.schedule, due_on) {
+      is_stopped(now.schedule, due_on)
+    } else {
+      not is_stopped(now.schedule, due_on) or any letter in mailbox.stops {
+        letter.form.contract == was.contract
+          and letter.received_at > was.received_at
+          and day_of_receipt(letter, desk_zone) <= due_on
+      }
+    }
+  }
 }
 
 spec fn was_charged(letter: Letter, ledger: Ledger) -> Bool {
@@ -294,10 +381,10 @@ spec fn Week.drops_no_message(self, mailbox: Mailbox) -> Bool {
   }
 }
 
-// The refusals, and the notices that are about a letter in the mailbox.
+// The refusals, the stops, and the notices that are about a letter in the mailbox.
 spec fn Week.answer_count(self, mailbox: Mailbox) -> Int {
   opaque
-  @notices.count(each => has_letter(mailbox, each.entry.request)) + @refused.size
+  @notices.count(each => has_letter(mailbox, each.entry.request)) + @stops.size + @refused.size
 }
 
 spec fn are_notices_of(

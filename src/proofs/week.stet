@@ -37,7 +37,12 @@ proof fn ledger_has_what_was_taken(
     earlier.entries.has(entry) and identity_of(entry) == identity
   }
 
-  require is_permutation(ledger.requests(), earlier.requests() + screened.requests)
+  require every was in earlier.requests() { has_same_request(ledger, was) }
+  require every was in screened.requests { has_same_request(ledger, was) }
+  require every now in ledger.requests() {
+    any was in earlier.requests() + screened.requests { is_same_request(was, now) }
+  }
+
   require every request in screened.requests {
     screened.positions.has(Identity.of_request(request))
   }
@@ -60,7 +65,7 @@ proof fn ledger_has_what_was_taken(
     }
   }
 
-  prove every _, entry in history.known { ledger.requests().has(entry.request) }
+  prove every _, entry in history.known { has_same_request(ledger, entry.request) }
   prove if has_no_repeats(earlier) {
     every request in earlier.requests() {
       history.known.get(Identity.of_request(request)) is some(was) and was.request == request
@@ -75,9 +80,12 @@ proof fn mail_is_answered(
   letters: [Letter],
   known: Map<Identity, Entry>,
   screened: Screened,
+  handled: Handled,
 ) {
   require is_permutation(letters, mailbox.letters)
-  require is_permutation(week.refused, mailbox.refused + screened.refused)
+  require is_permutation(week.refused, mailbox.refused + screened.refused + handled.refused)
+  require week.stops.size + handled.refused.size == mailbox.stops.size
+  require answers_every_stop(week.stops, handled.refused, mailbox.stops)
   require are_notices_of(week.notices, week.ledger, known, screened.positions)
   require every identity, _ in screened.positions { has_identity(week.ledger, identity) }
   require screened.positions.size + screened.refused.size == letters.size
@@ -102,9 +110,8 @@ proof fn mail_is_answered(
   require if has_no_repeats(earlier) { week.notices.all_distinct(each => identity_of(each.entry)) }
 
   claim week.drops_no_message(mailbox)
-  claim if has_no_repeats(earlier) {
-    week.answer_count(mailbox) == mailbox.letters.size + mailbox.refused.size
-  }
+  claim answers_every_stop(week.stops, week.refused, mailbox.stops)
+  claim if has_no_repeats(earlier) { week.answer_count(mailbox) == mailbox.message_count() }
 
   prove every identity, _ in screened.positions { has_notice(week.notices, identity) }
 
@@ -123,4 +130,217 @@ proof fn one_notice_each(notices: [Notice], mailbox: Mailbox, positions: Map<Ide
   mailed = notices.filter(each => has_letter(mailbox, each.entry.request))
   pigeonhole(mailed, each => identity_of(each.entry), positions.keys())
   pigeonhole(positions.keys(), identity => identity, mailed.map(each => identity_of(each.entry)))
+}
+
+spec fn has_same_request(ledger: Ledger, was: Request) -> Bool {
+  any now in ledger.requests() { is_same_request(was, now) }
+}
+
+// Stops only take payments away, so they can't be why a year has no value.
+proof fn stops_need_no_new_row(
+  earlier: Ledger,
+  requests: [Request],
+  handled: Handled,
+  register: Register,
+) {
+  require handled.applies_every_stop(earlier, requests, register)
+  require every request in requests {
+    register.get(request.contract) is some(contract) and is_valued(request, contract)
+  }
+
+  claim every request in handled.requests { register.has(request.contract) }
+  claim if handled.ledger.has_lost_a_row(register) { earlier.has_lost_a_row(register) }
+  claim if lacks_a_value(handled.ledger.requests() + handled.requests, register) {
+    lacks_a_value(earlier.requests(), register)
+  }
+
+  prove every at, was in earlier.entries {
+    if register.get(was.request.contract) is some(contract) {
+      has_no_new_year(
+        was.request.schedule,
+        handled.ledger.entries[at].request.schedule,
+        contract.issued,
+      )
+    }
+  } by {
+    if register.get(was.request.contract) is some(contract) {
+      stops_add_no_year(
+        was.request.schedule,
+        handled.ledger.entries[at].request.schedule,
+        contract.issued,
+      )
+    }
+  }
+
+  prove every at, was in requests {
+    has_no_new_year(was.schedule, handled.requests[at].schedule, register[was.contract].issued)
+  } by {
+    stops_add_no_year(was.schedule, handled.requests[at].schedule, register[was.contract].issued)
+  }
+}
+
+spec fn lacks_a_value(requests: [Request], register: Register) -> Bool {
+  any request in requests {
+    register.get(request.contract) is some(contract) and not is_valued(request, contract)
+  }
+}
+
+spec fn has_no_new_year(was: Schedule, now: Schedule, issued: Date) -> Bool {
+  every year: Int {
+    if draws_on(now, issued, year) { draws_on(was, issued, year) }
+  }
+}
+
+proof fn stops_add_no_year(was: Schedule, now: Schedule, issued: Date) {
+  require as_asked(was) == as_asked(now)
+  require every day: Date {
+    if is_stopped(was, day) { is_stopped(now, day) }
+  }
+
+  claim has_no_new_year(was, now, issued)
+
+  stops_move_nothing(was, now)
+}
+
+proof fn stops_lose_nothing(
+  earlier: Ledger,
+  requests: [Request],
+  handled: Handled,
+  ledger: Ledger,
+  register: Register,
+) {
+  require handled.applies_every_stop(earlier, requests, register)
+  require is_permutation(ledger.requests(), handled.ledger.requests() + handled.requests)
+  require ledger.stops == handled.ledger.stops
+
+  claim every was in earlier.requests() {
+    any now in ledger.requests() { is_stopped_by(stops_since(ledger, earlier), was, now, true) }
+  }
+
+  claim every was in earlier.requests() + requests { has_same_request(ledger, was) }
+  claim every was in earlier.requests() + requests {
+    has_identity(ledger, Identity.of_request(was))
+  }
+
+  claim every letter: Letter {
+    if any was in earlier.requests() + requests { is_copy_of(letter, was) } {
+      was_charged(letter, ledger)
+    }
+  }
+
+  claim every now in ledger.requests() {
+    (any was in earlier.requests() { is_stopped_by(stops_since(ledger, earlier), was, now, true) })
+      or any was in requests { is_stopped_by(ledger.stops, was, now, false) }
+  }
+
+  permutation_has_same_items(ledger.requests(), handled.ledger.requests() + handled.requests)
+  prove every at, _ in earlier.entries { ledger.requests().has(handled.ledger.requests()[at]) }
+  prove every at, _ in requests { ledger.requests().has(handled.requests[at]) }
+}
+
+proof fn stops_repeat_nothing(
+  earlier: Ledger,
+  requests: [Request],
+  handled: Handled,
+  ledger: Ledger,
+  register: Register,
+) {
+  require handled.applies_every_stop(earlier, requests, register)
+  require is_permutation(ledger.requests(), handled.ledger.requests() + handled.requests)
+
+  spec was = earlier.requests() + requests
+  claim if was.all_distinct(request => Identity.of_request(request)) { has_no_repeats(ledger) }
+  claim if was.all_distinct(request => Delivery.of_request(request)) {
+    has_one_per_delivery(ledger)
+  }
+
+  now = handled.ledger.requests() + handled.requests
+  prove now.size == was.size and every at in 0..now.size { is_same_request(was[at], now[at]) }
+  permutation_distinct(ledger.requests(), now, request => Identity.of_request(request))
+  permutation_distinct(ledger.requests(), now, request => Delivery.of_request(request))
+}
+
+proof fn stops_keep_entries(
+  earlier: Ledger,
+  requests: [Request],
+  handled: Handled,
+  ledger: Ledger,
+  register: Register,
+) {
+  require handled.applies_every_stop(earlier, requests, register)
+  require ledger.has_no_fallback_from(handled.ledger, register)
+  require is_permutation(ledger.requests(), handled.ledger.requests() + handled.requests)
+
+  claim handled.ledger.closed(register) == earlier.closed(register)
+  claim if has_no_repeats(ledger) { has_no_fallback(earlier, ledger, register) }
+
+  same_closed(earlier.entries, handled.ledger.entries, register)
+  permutation_has_same_items(ledger.requests(), handled.ledger.requests() + handled.requests)
+  prove every at, _ in earlier.entries { ledger.requests().has(handled.ledger.requests()[at]) }
+  prove every now in ledger.open(register) { ledger.requests().has(now.request) }
+}
+
+proof fn same_closed(was: [Entry], now: [Entry], register: Register) {
+  require was.size == now.size
+  require every at, entry in was {
+    now[at].request.contract == entry.request.contract
+      and (register.has(entry.request.contract) or now[at] == entry)
+  }
+
+  claim now.filter(entry => not register.has(entry.request.contract))
+    == was.filter(entry => not register.has(entry.request.contract))
+
+  if was.size > 0 {
+    same_closed(was[..was.size - 1], now[..now.size - 1], register)
+  }
+}
+
+proof fn stops_do_no_harm(
+  earlier: Ledger,
+  ledger: Ledger,
+  mailbox: Mailbox,
+  register: Register,
+  desk_zone: Zone,
+) {
+  require adds_only_mailed_stops(ledger, earlier, mailbox.stops, register, desk_zone)
+  require every was in earlier.requests() {
+    any now in ledger.requests() { is_stopped_by(stops_since(ledger, earlier), was, now, true) }
+  }
+
+  claim if has_no_repeats(ledger) {
+    every was in earlier.requests() {
+      every now in ledger.requests() {
+        if Identity.of_request(now) == Identity.of_request(was) {
+          is_unharmed(was, now, mailbox, desk_zone)
+        }
+      }
+    }
+  }
+}
+
+proof fn stops_leave_nothing(
+  earlier: Ledger,
+  requests: [Request],
+  handled: Handled,
+  ledger: Ledger,
+  register: Register,
+) {
+  spec now = handled.ledger.requests() + handled.requests
+
+  require handled.applies_every_stop(earlier, requests, register)
+  require is_permutation(ledger.requests(), now)
+  require every request in requests { not has_identity(earlier, Identity.of_request(request)) }
+
+  claim every stop: Stop {
+    if has_nothing_left(stop, now, earlier.entries.size) { finds_no_payment(stop, ledger, earlier) }
+  }
+
+  permutation_has_same_items(ledger.requests(), now)
+  prove every at, request in now {
+    is_same_request((earlier.requests() + requests)[at], request)
+  }
+
+  prove every at, request in now {
+    has_identity(earlier, Identity.of_request(request)) == (at < earlier.entries.size)
+  }
 }

@@ -1,0 +1,149 @@
+// What holds while stops are handled one after another, and lemmas about it.
+part of stopping
+
+spec fn mailed_count(turns: [Turn]) -> Int { turns.count(turn => turn is :mailed(_)) }
+
+// `applied` are all the stops so far, and `added` the new ones among them.
+spec fn has_applied(
+  now: [Request],
+  start: [Request],
+  reported_count: Int,
+  applied: [Stop],
+  added: [Stop],
+  register: Register,
+) -> Bool {
+  opaque
+  now.size == start.size and every at, was in start {
+    if at < reported_count {
+      is_stopped_by(added, was, now[at], true) and (register.has(was.contract) or now[at] == was)
+    } else {
+      is_stopped_by(applied, was, now[at], false)
+    }
+  }
+}
+
+spec fn are_stops_of(applied: [Stop], done: [Turn], remembered: [Stop], added: [Stop]) -> Bool {
+  (every stop in applied { remembered.has(stop) or added.has(stop) })
+    and (every stop in added { applied.has(stop) })
+    and every turn in done {
+      if turn is :remembered(stop) { applied.has(stop) }
+    }
+}
+
+spec fn Answers.has_true_keys(self) -> Bool {
+  (every key, stop in @accepted { key == StopIdentity.of_stop(stop) })
+    and every key, _ in @positions { @accepted.has(key) }
+}
+
+spec fn Answers.are_sound(
+  self,
+  earlier: Ledger,
+  letters: [StopLetter],
+  register: Register,
+  desk_zone: Zone,
+) -> Bool {
+  @has_true_keys()
+    and (every stop in earlier.stops { @accepted.has(StopIdentity.of_stop(stop)) })
+    and (every _, stop in @accepted { earlier.stops.has(stop) or @added.has(stop) })
+    and (every delivery, _ in @dated { has_dated_copy(delivery, letters) })
+    and @added.all_distinct(stop => StopIdentity.of_stop(stop))
+    and (every stop in @added {
+      @positions.has(StopIdentity.of_stop(stop))
+        and not is_remembered(stop, earlier)
+        and is_mailed(stop, letters, register, desk_zone)
+        and any notice in @notices { notice.stop == stop }
+    })
+    and every notice in @notices {
+      if notice.is_new { @added.has(notice.stop) } else { earlier.stops.has(notice.stop) }
+    }
+}
+
+proof fn one_more_stop(
+  start: [Request],
+  was: [Request],
+  book: Book,
+  applied: [Stop],
+  added: [Stop],
+  stop: Stop,
+  is_new: Bool,
+  register: Register,
+) {
+  spec (now, count) = (book.requests, book.reported_count)
+
+  require has_applied(was, start, count, applied, added, register)
+  require now.size == was.size, not is_new or register.has(stop.contract)
+  require every at, request in was {
+    if request.contract != stop.contract or (at < count and not is_new) {
+      now[at] == request
+    } else {
+      is_stopped_by([stop], request, now[at], at < count)
+    }
+  }
+
+  claim has_applied(
+    now,
+    start,
+    count,
+    applied + [stop],
+    if is_new { added + [stop] } else { added },
+    register,
+  )
+  claim every other: Stop {
+    if has_nothing_left(other, was, count) { has_nothing_left(other, now, count) }
+  }
+
+  prove every at, request in was { request.schedule.payments() == now[at].schedule.payments() } by {
+    stops_move_nothing(request.schedule, now[at].schedule)
+  }
+}
+
+proof fn all_are_applied(
+  handled: Handled,
+  earlier: Ledger,
+  requests: [Request],
+  now: [Request],
+  applied: [Stop],
+  added: [Stop],
+  register: Register,
+) {
+  spec count = earlier.entries.size
+
+  require has_applied(now, earlier.requests() + requests, count, applied, added, register)
+  require handled.ledger.stops == earlier.stops + added
+  require every stop in applied { handled.ledger.stops.has(stop) }
+  require every stop in handled.ledger.stops { applied.has(stop) }
+  require count <= now.size, handled.requests == now[count..], handled.ledger.entries.size == count
+  require every at, entry in handled.ledger.entries {
+    entry.request == now[at] and entry.parts == earlier.entries[at].parts
+  }
+
+  claim handled.applies_every_stop(earlier, requests, register)
+  claim handled.ledger.requests() + handled.requests == now
+
+  prove stops_since(handled.ledger, earlier) == added
+  prove every at, was in requests { is_stopped_by(applied, was, handled.requests[at], false) } by {
+    prove (earlier.requests() + requests)[count + at] == was
+  }
+}
+
+proof fn answers_stand(
+  handled: Handled,
+  answers: Answers,
+  earlier: Ledger,
+  letters: [StopLetter],
+  register: Register,
+  desk_zone: Zone,
+) {
+  require answers.are_sound(earlier, letters, register, desk_zone)
+  require answers_every_stop(answers.notices, answers.refused, letters)
+  require handled.ledger.stops == earlier.stops + answers.added
+  require is_permutation(handled.notices, answers.notices), handled.refused == answers.refused
+
+  claim adds_only_mailed_stops(handled.ledger, earlier, letters, register, desk_zone)
+  claim answers_every_stop(handled.notices, handled.refused, letters)
+  claim are_true_notices(handled.notices, handled.ledger, earlier)
+
+  prove stops_since(handled.ledger, earlier) == answers.added
+
+  permutation_has_same_items(handled.notices, answers.notices)
+}
