@@ -182,6 +182,7 @@ pub fn process(register: Register, earlier: Ledger, mailbox: Mailbox, desk_zone:
     }
   }
 
+  _ = take handled.ledger  // That's a whole copy of the entries, so free it now.
   notices = announce(ledger, history.known, screened.positions)
   var refused = mailbox.refused + screened.refused + handled.refused
   refused.sort_by_int(message => message.heading.position)
