@@ -1163,3 +1163,11 @@ test "a stop that replies to an old ledger's request isn't taken for a copy of i
     expect result.stdout.contains("$3,000.00 stopped")
   })
 }
+
+test "a stop and a request that are run at once act as if one ran after the other" with scenarios {
+  with_series(() => {
+    write_file("mail", mail("x", "1 Feb 2027 09:00", stop_all))
+    write_file("other", mail("w", "5 Jan 2027 09:00", three_thousand))
+    check_concurrent(weekly, "register other --ledger ledger", busy: ["run again"])
+  })
+}

@@ -1,6 +1,6 @@
 #!/bin/sh
-# Runs far more than a desk's year of mail through the built program, twice, and then the longest
-# series that's accepted, and the longest that an old ledger can hold.
+# Runs far more than a desk's year of mail through the built program, twice, and stops half of it.
+# Then runs the longest series that's accepted, and stops the longest that an old ledger can hold.
 set -eu
 export TZ=UTC
 
@@ -26,6 +26,18 @@ test "$(grep -cF '$2,400.00 requested: $700.00 free, $1,700.00 charged' report)"
 "$PROGRAM" register.csv week.mbox --ledger ledger.json > report
 test "$(tail -n 1 report)" = '0 new, 0 revised, 100000 already reported, 0 refused'
 
+awk 'BEGIN {
+  for (i = 0; i < 50000; i++) {
+    printf "From - Mon Feb  1 09:00:00 2027\nMessage-ID: <stop%d@example.com>\n", i
+    printf "From: owner%d@example.com\n\nContract: C-%d\nStop: 1200\n\n", i, i
+  }
+}' > stops.mbox
+
+"$PROGRAM" register.csv stops.mbox --ledger ledger.json > report
+test "$(tail -n 1 report)" = '50000 new, 100000 revised, 0 already reported, 0 refused'
+test "$(grep -cF '$1,200.00 requested: $100.00 free, $0.00 charged, $1,100.00 stopped' report)" = 50000
+test "$(grep -cF '$2,400.00 requested: $1,600.00 free, $800.00 charged' report)" = 50000
+
 cat > longest.mbox <<'END'
 From - Mon Jan  4 09:00:00 2027
 From: owner0@example.com
@@ -45,3 +57,7 @@ sed 's/Payments: 601/Payments: 95676/' longest.mbox > older.mbox
 "$PROGRAM" register.csv older.mbox --ledger older.json > report
 grep -qF '$7,974,000.00 free, $92,233,720,360,573,758.07 charged' report
 grep -qF 'to 9999-12-04' report
+
+printf 'From - Mon Feb  1 09:00:00 2027\nFrom: owner0@example.com\n\nContract: C-0\nStop: all\n' > stop.mbox
+"$PROGRAM" register.csv stop.mbox --ledger older.json > report
+grep -qF 'Stopped: 95675 payments from 2027-02-04 to 9999-12-04' report
