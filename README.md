@@ -2,7 +2,8 @@
 
 Reads a mailbox of owners' withdrawal requests, and charges each against its contract year's free
 allowance in the order they were received. A series of payments is split at each anniversary. For
-each request it prints the free amount, the charged amount and the reason.
+each request it prints the free amount, the charged amount and the reason. An owner can also stop
+payments by mail.
 
 ## Running it
 Build it with `stet build`, which writes tmp/main. This prints [example/report.txt](example/report.txt):
@@ -15,13 +16,17 @@ announced only once.
 
 An earlier version didn't record a Message-ID that lacks its <>. If your ledger has such requests, export
 their messages once more, so that it learns their IDs. Until then, mail that may be a copy of one is refused.
+One case isn't caught: a second delivery of such a message is charged if its ID has gained <> on the way,
+and it's exported by itself.
 
 | A report's entry | Means |
 |-|-|
 | NEW | The request is charged for the first time. |
-| REVISED | An earlier request's charges have changed, because the register did, or because mail that was received before it has turned up. |
+| REVISED | An earlier request's charges have changed, because the register did, because payments were stopped, or because mail that was received before it has turned up. |
 | ALREADY REPORTED | The request was in an earlier export, and nothing has changed. Don't pay it again. |
-| REFUSED | The message wasn't charged, for the reason given. |
+| NEW STOP | The stop is accepted. The requests that it changes are listed above it. |
+| ALREADY REPORTED STOP | The stop was in an earlier export. |
+| REFUSED | The message wasn't accepted, for the reason given. |
 
 It exits with 0 if every message was accepted, 1 if the run finished but some were refused, and 2 if
 an input is wrong and nothing was done. 3 means that writing the report or the ledger failed, so run
@@ -43,7 +48,8 @@ was really free there, and not any part that bore a charge.
 
 At an anniversary, add a row and keep the old one. Until then, the new year is estimated from the latest
 earlier row. A row that has been charged from may be corrected, but if it's gone, the run stops with exit
-code 2 and names the contract and year. A whole contract may leave the register.
+code 2 and names the contract and year. Stopped payments need no row, and a whole contract may leave the
+register.
 
 ## A request
 It's plain-text mail from the owner's registered address, with these lines:
@@ -74,6 +80,40 @@ References fields don't name the request, or if the reply is exported before the
 
 Mail that the export flags as deleted is refused. That doesn't cancel a request which has been charged.
 
+## A stop
+It's mail from the owner's registered address too:
+
+    Contract: A-1001
+    Stop: $6,000.00
+    Effective: 2027-05-01
+
+`Stop` is a request's whole Amount, or `all`. It applies to each such request on the contract that was
+received before it, even one that turns up in a later export. Payments that are due on or after the
+`Effective` day are stopped, and what they held goes to the other requests. Without that line it's the day
+of receipt, and a request that no earlier run has reported is stopped whole, since it hasn't been paid.
+A further stop may stop more, but nothing brings a payment back.
+
+If that stop follows the example's week, its series is reported again:
+
+    REVISED: contract A-1001, received 2027-01-06 11:30:00 from ann@example.com
+      $6,000.00 requested: $2,500.00 free, $1,500.00 charged, $2,000.00 stopped
+      …
+      Stopped: 2 payments from 2027-05-15 to 2027-06-15
+      Last reported for year 3: $500.00 free, $1,500.00 charged
+      Last reported for year 4: $4,000.00 free, $0.00 charged
+
+    NEW STOP: contract A-1001, received 2027-02-01 10:00:00 from ann@example.com
+      It stops earlier requests for $6,000.00, effective 2027-05-01.
+
+Its limits:
+- Two requests for one amount are both stopped.
+- A sentence, such as "Please stop my payments", stops nothing.
+- The tool doesn't know what the desk has paid. A payment that the desk made after the stop arrived has to
+  be reversed.
+- A stop with no payment left to stop is refused, and isn't remembered. If its request turns up later,
+  export the two together.
+- If an export ends just before a stop's Effective line, it counts as a stop without one.
+
 ## What's proved
 The proofs start from the register and the messages as they were read, and end at the entries that the
 report is made from. They cover every run that doesn't crash.
@@ -84,10 +124,12 @@ report is made from. They cover every run that doesn't crash.
   earlier one. What other years used makes no difference to it, so nothing carries over.
 - Requests are charged in order of their received time. The earliest get all that they ask for, up to
   the allowance, whatever comes after them.
-- A request's free and charged totals add up to exactly its amount, and so does each year's part.
+- A request's free, charged and stopped totals add up to exactly its amount, and each year's free and
+  charged parts to that year's payments.
 - A series' payments fall due a whole interval apart, on the first payment's day of the month or a
   shorter month's last. They differ by a cent at most, with the larger ones first.
-- Each payment counts against the contract year that its date falls in.
+- Each payment that stands counts against the contract year that its date falls in, and a stopped one
+  against none.
 
 **Messages:**
 - Each message that's found in the mailbox is either refused or has an entry, and never both. The entry
@@ -100,7 +142,18 @@ report is made from. They cover every run that doesn't crash.
 - The request has its message's contract, amount, payments, sender and received time. It can't start
   before the day of receipt, or draw on a year that had ended by then.
 - Charging fails only if the register can no longer value a request that's already in the ledger, or
-  has lost a row that it was charged from.
+  has lost a row that it was charged from. Payments that have been stopped don't count for either.
+
+**Stops:**
+- The payments that are stopped are exactly those that were already, and those that an accepted stop
+  reaches by the rules above. The others keep their dates and cents.
+- A stop never undoes a reported payment that fell due before its day of receipt, and never touches a
+  request that was received after it. A payment that's stopped in the ledger stays stopped.
+- A new stop is accepted only if it's from the registered owner of a contract that has been issued, and
+  isn't backdated. Such a stop is refused only if it's a copy, a reply that repeats a stop, or leaves no
+  payment that it would reach standing.
+- No stop is lost from the ledger or accepted twice. One is NEW only if the ledger didn't have it, and
+  none is added without an entry for the report.
 
 **From week to week:**
 - No request is lost from the ledger, and none is charged twice. NOTES.md says when two messages count
@@ -123,16 +176,18 @@ report is made from. They cover every run that doesn't crash.
 - The order of requests that were received at the same time. Charging is proved to keep ties as it's
   given them, with earlier weeks' first, but not that it's given them in file order.
 - Which of two copies of a message counts, and which reason a refusal gives.
+- Which of several stops for the same payments is accepted, and that one with nothing to stop is refused.
 - That an old ledger's request gets its ID, and is ALREADY REPORTED, when it's exported again, and that
   its ID counts as unknown until then.
 - That a message which an export cut short isn't charged for part of its amount, and that a reply which
-  repeats a request is refused.
+  repeats a request or a stop is refused.
 - The report's text: that it prints each entry with the right amounts, dates and reason. Several weeks of
-  generated mail are run, and the printed amounts are compared with a plain model's.
+  generated requests and stops are run, and the printed amounts are compared with a plain model's.
 - The exit codes, and that a missing ledger is started only with `--first-run`.
 - That damaged input doesn't crash the tool.
 - That a crash or two runs at once can't damage the ledger or give out an allowance twice.
-- Size: 100,000 requests on 50,000 contracts take about 2 seconds and 430 MB.
+- Size: 100,000 requests on 50,000 contracts take about 2 seconds and 440 MB, and so do 50,000 stops of
+  them. Each stop looks at all of its contract's requests, so 10,000 of each on one contract take 5 seconds.
 
 ## What's checked at run time
 A ledger isn't read if it has a negative amount, a schedule that doesn't fit the calendar, a request
