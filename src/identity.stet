@@ -105,7 +105,8 @@ pub fn StopIdentity.of_stop(stop: Stop) -> StopIdentity {
   }
 }
 
-// The other modules' claims compare requests by these two keys, so here's what that comes to.
+// The other modules' claims compare requests by these two keys, and stops by theirs, so here's what
+// that comes to.
 pub proof fn keys_compare_requests(a: Request, b: Request) {
   claim (Identity.of_request(a) == Identity.of_request(b))
     == (is_same_message(a, b)
@@ -114,6 +115,15 @@ pub proof fn keys_compare_requests(a: Request, b: Request) {
 
   claim (Delivery.of_request(a) == Delivery.of_request(b))
     == (is_same_message(a, b) and a.received_at == b.received_at)
+}
+
+pub proof fn keys_compare_stops(a: Stop, b: Stop) {
+  claim (StopIdentity.of_stop(a) == StopIdentity.of_stop(b))
+    == (a.message_id == b.message_id
+      and (a.message_id != "" or a.received_at == b.received_at)
+      and a.sender == b.sender
+      and a.contract == b.contract
+      and a.amount == b.amount)
 }
 
 // A letter that's exported again is recognized as the request that was made from it.

@@ -32,7 +32,7 @@ pub data Mailbox {
   refused: List<Refused> = [],
 }
 
-pub fn Mailbox.message_count(self) -> Int { @letters.size + @stops.size + @refused.size }
+pub spec fn Mailbox.message_count(self) -> Int { @letters.size + @stops.size + @refused.size }
 
 // `next_chunk` returns the file a piece at a time, so only one message is in memory at once.
 pub fn read<E>(next_chunk: fn() -> List<u8>? fails E) -> Mailbox {
@@ -79,7 +79,7 @@ fn Mailbox.add(edit self, message: mbox.Message, is_closed: Bool) {
 
   (root, problems) = mime.parse(message.bytes, mime.Limits {})
   heading = Heading {
-    position: @message_count() + 1,
+    position: @letters.size + @stops.size + @refused.size + 1,
     from: root.headers.get_text("from") else "",
     subject: root.headers.get_text("subject") else "",
   }
