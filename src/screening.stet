@@ -155,6 +155,7 @@ pub fn screen(
       }
     }
 
+    prove if repeats_its_thread(letter, history, starts) { is_quote(letter, history, requests) }
     identity = Identity.of_letter(letter)
     {
       if positions.get(identity) is some(position) { fail Refusal.duplicate(position) }

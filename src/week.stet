@@ -205,12 +205,16 @@ fn announce(
     result[i - 1].entry.request.received_at <= result[i].entry.request.received_at
   }
 
+  prove if has_no_repeats(ledger) { ledger.entries.all_distinct(entry => identity_of(entry)) }
   var notices = ledger.entries.filter_map(entry => {
     identity = Identity.of_request(entry.request)
     notice(entry, known.get(identity), positions.has(identity))
   })
 
+  prove if has_no_repeats(ledger) { notices.all_distinct(each => identity_of(each.entry)) }
+  spec unsorted = notices
   notices.sort_by(each => each.entry.request.received_at)
+  proof permutation_distinct(notices, unsorted, each => identity_of(each.entry))
   notices
 }
 
