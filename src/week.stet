@@ -11,7 +11,7 @@ import ./mailbox { Letter, Mailbox, Refused }
 import ./money { Money }
 import ./register { Register }
 import ./report
-import ./schedule { Schedule, as_asked, draws_on, is_stopped, stops_move_nothing }
+import ./schedule { Schedule, as_asked, draws_on, is_stopped }
 import ./screening { History, Screened, has_request, is_quote, is_refused, is_repeat }
 import ./stop { Stop, is_stopped_by, would_stop }
 import ./stopping {
@@ -145,8 +145,6 @@ pub fn process(register: Register, earlier: Ledger, mailbox: Mailbox, desk_zone:
   screened = screening.screen(letters, history, register, desk_zone)
   spec as_screened = screened
 
-  prove is_permutation(letters, mailbox.letters)
-
   prove every letter in letters {
     was_charged(letter, earlier)
       == (history.known.has(Identity.of_letter(letter))
@@ -170,10 +168,6 @@ pub fn process(register: Register, earlier: Ledger, mailbox: Mailbox, desk_zone:
   proof stops_keep_entries(earlier, screened.requests, handled, ledger, register)
   proof stops_leave_nothing(earlier, screened.requests, handled, ledger, register)
   proof stops_do_no_harm(earlier, ledger, mailbox, register, desk_zone)
-  prove every identity, _ in screened.positions { has_identity(ledger, identity) }
-  prove every letter in letters {
-    if was_charged(letter, earlier) { was_charged(letter, ledger) }
-  }
 
   proof ledger_has_what_was_taken(earlier, ledger, letters, history, screened)
   prove every letter in letters {

@@ -120,10 +120,7 @@ proof fn all_are_applied(
   claim handled.applies_every_stop(earlier, requests, register)
   claim handled.ledger.requests() + handled.requests == now
 
-  prove stops_since(handled.ledger, earlier) == added
-  prove every at, was in requests { is_stopped_by(applied, was, handled.requests[at], false) } by {
-    prove (earlier.requests() + requests)[count + at] == was
-  }
+  prove every at, was in requests { is_stopped_by(applied, was, handled.requests[at], false) }
 }
 
 proof fn answers_stand(
@@ -142,8 +139,4 @@ proof fn answers_stand(
   claim adds_only_mailed_stops(handled.ledger, earlier, letters, register, desk_zone)
   claim answers_every_stop(handled.notices, handled.refused, letters)
   claim are_true_notices(handled.notices, handled.ledger, earlier)
-
-  prove stops_since(handled.ledger, earlier) == answers.added
-
-  permutation_has_same_items(handled.notices, answers.notices)
 }

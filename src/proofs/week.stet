@@ -162,20 +162,10 @@ proof fn stops_need_no_new_row(
         contract.issued,
       )
     }
-  } by {
-    if register.get(was.request.contract) is some(contract) {
-      stops_add_no_year(
-        was.request.schedule,
-        handled.ledger.entries[at].request.schedule,
-        contract.issued,
-      )
-    }
   }
 
   prove every at, was in requests {
     has_no_new_year(was.schedule, handled.requests[at].schedule, register[was.contract].issued)
-  } by {
-    stops_add_no_year(was.schedule, handled.requests[at].schedule, register[was.contract].issued)
   }
 }
 
@@ -189,17 +179,6 @@ spec fn has_no_new_year(was: Schedule, now: Schedule, issued: Date) -> Bool {
   every year: Int {
     if draws_on(now, issued, year) { draws_on(was, issued, year) }
   }
-}
-
-proof fn stops_add_no_year(was: Schedule, now: Schedule, issued: Date) {
-  require as_asked(was) == as_asked(now)
-  require every day: Date {
-    if is_stopped(was, day) { is_stopped(now, day) }
-  }
-
-  claim has_no_new_year(was, now, issued)
-
-  stops_move_nothing(was, now)
 }
 
 proof fn stops_lose_nothing(
@@ -232,10 +211,6 @@ proof fn stops_lose_nothing(
     (any was in earlier.requests() { is_stopped_by(stops_since(ledger, earlier), was, now, true) })
       or any was in requests { is_stopped_by(ledger.stops, was, now, false) }
   }
-
-  permutation_has_same_items(ledger.requests(), handled.ledger.requests() + handled.requests)
-  prove every at, _ in earlier.entries { ledger.requests().has(handled.ledger.requests()[at]) }
-  prove every at, _ in requests { ledger.requests().has(handled.requests[at]) }
 }
 
 proof fn stops_repeat_nothing(
@@ -276,7 +251,6 @@ proof fn stops_keep_entries(
 
   same_closed(earlier.entries, handled.ledger.entries, register)
   permutation_has_same_items(ledger.requests(), handled.ledger.requests() + handled.requests)
-  prove every at, _ in earlier.entries { ledger.requests().has(handled.ledger.requests()[at]) }
   prove every now in ledger.open(register) { ledger.requests().has(now.request) }
 }
 
@@ -335,7 +309,6 @@ proof fn stops_leave_nothing(
     if has_nothing_left(stop, now, earlier.entries.size) { finds_no_payment(stop, ledger, earlier) }
   }
 
-  permutation_has_same_items(ledger.requests(), now)
   prove every at, request in now {
     is_same_request((earlier.requests() + requests)[at], request)
   }
