@@ -1,11 +1,11 @@
 # Notes
 
 ## Open questions about the spec
-- **Is a year still "charged from its own row" once all its payments are stopped?** We say no, since
-  stopped payments draw on no year. So its row may go, and a later request for that year is estimated.
-- **Should a new request need a row if a stop would stop all of it?** We still refuse one whose first year
-  has no value, since stops apply only to accepted requests. Its stop may then be refused too, with no payment
-  left to stop, so export the two together once the row is there.
+- **Does a reply repeat a request for the free amount if it has the figure in place of `free`?** We say yes,
+  and refuse it, since that's "then an ordinary request for that amount" and the owner could be paid twice.
+- **What if no figure for the free amount agrees with the export's stops?** That takes a stop which would reach
+  only that request, and a copy or a reply which stops more if the first is refused. We refuse the request, with
+  a reason that the ticket doesn't list, and carry out the stops. It gets its figure when it's exported again.
 
 ## Rules that must always hold
 1. In no contract year does an owner get more free than that year's allowance, however many weeks
@@ -20,6 +20,9 @@
 9. A stop never undoes a reported payment that fell due before its day of receipt, and never touches a
    request that was received after it.
 10. A stopped payment never comes back, whatever is exported again.
+11. When a request for the free amount is first reported, none of it bears a charge. Unless it's stopped,
+    it leaves nothing of that year's allowance.
+12. A request's amount never changes once it has been reported, even if it was for the free amount.
 
 ## Other rules that a user would notice
 - A year's allowance comes from the contract's value at the start of that year. A year that's been
@@ -34,7 +37,8 @@
 - A request holds allowance from the time it's received, even for payments in later years, until
   they're stopped.
 - A first payment that's dated before the day of receipt is refused, and so is mail that was received
-  before the contract was issued, or whose first year has no value in the register.
+  before the contract was issued, or whose first year has no value in the register, even if a stop
+  would stop all of it.
 - A new request is refused if its last payment is after the 50th anniversary of its day of receipt.
   One that's already in the ledger stays accepted.
 - A series' odd cents go to its earliest payments. Each payment has to be at least a cent.
@@ -71,6 +75,12 @@
 - If a contract leaves the register, its ledger entries stay as they are. If it's still there but a
   year that was charged can no longer be valued, the run stops. So it does if a request was charged
   from a year's own row, the row is gone, and any of that request's payments that stand fall in that year.
+  Once all of a year's payments are stopped, its row may go, and a later request for that year is estimated.
+- `Amount: free` asks for what's left once all of the run's stops are carried out, even those received after
+  it. A stop reaches it by that figure or by `all`. If it turns up late, it may revise later requests.
+- A request for the free amount is refused if it has more than one payment, which is checked straight after
+  the form; if its year would be estimated, checked after the year's value; or, last of all, if nothing is left.
+- When two messages are compared, `free` is an amount of its own, which differs from every figure.
 - The rules above for mail, forms, copies and replies apply to stops, with Stop in place of Amount and
   Effective in place of First payment. A stop is never a copy of a request, or a reply that repeats one.
 - A stop is refused if it has a request's Amount, Payments, Every or First payment line, if it was received
