@@ -11,6 +11,12 @@ pub data Request {
   sender: Text,
   contract: Text,
   schedule: Schedule,
+  is_for_free_amount: Bool = false,  // whether its message had `free` in place of the figure
+}
+
+// The amount as its form gave it.
+pub fn Request.written_amount(self) -> Money? {
+  if @is_for_free_amount { none } else { @schedule.amount }
 }
 
 // How one year's share of a request was charged. `left` is the allowance that remained before it.

@@ -7,7 +7,7 @@ import ./schedule { Interval, PaymentCount }
 
 pub data Form {
   contract: Text,  // in capitals
-  amount: Money,
+  amount: Money?,  // none for whatever is still free
   count: PaymentCount = 1,
   interval: Interval = :month,
   starts_on: Date? = none,
@@ -65,10 +65,10 @@ fn parse_request(lines: [Str]) -> Form {
   if not values.has(:contract) and not values.has(:amount) { fail Refusal.no_form }
   check_colons(lines, values, [:payments, :start])
 
-  var form = Form {
-    contract: contract_in(values),
-    amount: parse_amount(values.get(:amount) else fail Field.amount.missing())
-      else fail Field.amount.bad(),
+  var form = Form { contract: contract_in(values), amount: none }
+  amount = values.get(:amount) else fail Field.amount.missing()
+  if not amount.equals_no_case_ascii("free") {
+    form.amount = parse_amount(amount) else fail Field.amount.bad()
   }
 
   if values.get(:payments) is some(digits) {

@@ -13,6 +13,11 @@ test "a single withdrawal needs only a contract and an amount" {
   ) == Form { contract: "A-1", amount: 500 }
 }
 
+test "the amount may be the word free, in any case" {
+  expect parse("Contract: A-1\nAmount: {each("free", "FREE", " Free ")}")
+    == Form { contract: "A-1", amount: none }
+}
+
 test "a series says how many payments, how often and from when" {
   expect parse("{single}Payments: 4\nEvery: Half year\n\nFirst payment: 2027-02-01") == Form {
     contract: "A-1",
@@ -48,6 +53,10 @@ test "a value that can't be read is refused" {
     ("Contract:\nAmount: 5", Field.contract),
     ("Contract: A-1\nAmount: 0.00", Field.amount),
     ("Contract: A-1\nAmount: 500 each", Field.amount),
+    ("Contract: A-1\nAmount: $free", Field.amount),
+    ("Contract: A-1\nAmount: free 500", Field.amount),
+    ("Contract: A-1\nAmount: all", Field.amount),
+    ("Contract: A-1\nStop: free", Field.stop),
     ("{single}Payments: 0", Field.payments),
     ("{single}Payments: 99999999999999999999", Field.payments),
     ("{single}Payments: 2\nEvery: fortnight", Field.interval),

@@ -47,6 +47,6 @@ test "stopped payments and other contracts hold nothing" {
 
 test "however much is held, what's left is never below nothing" {
   var huge = copy series
-  huge.schedule.amount = money.Dollars.units(Int.max_value())
+  huge.schedule.amount = Dollars.units(Int.max_value())
   expect left_for([ask_on("2027-01-06")], reported: [huge, huge, huge]) == [0]
 }

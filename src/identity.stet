@@ -9,12 +9,12 @@ import ./stop { Stop }
 
 // It has what's asked for as well as the Message-ID, so that a mail program that reuses an ID
 // doesn't lose a request. It leaves out the first payment's date, which may differ between two
-// deliveries of one message.
+// deliveries of one message. So may the figure for the free amount, so `amount` is none for that.
 pub data Identity {
   message: MessageKey,
   sender: Text,
   contract: Text,
-  amount: Money,
+  amount: Money?,
   count: Int,
   interval: Interval,
 }
@@ -46,7 +46,7 @@ pub fn Identity.of_request(request: Request) -> Identity {
     message: message_key(request.message_id, request.received_at),
     sender: request.sender,
     contract: request.contract,
-    amount: request.schedule.amount,
+    amount: request.written_amount(),
     count: request.schedule.count,
     interval: request.schedule.interval,
   }
@@ -60,7 +60,7 @@ pub data Delivery {
   received_at: Moment,
   sender: Text,
   contract: Text,
-  amount: Money,
+  amount: Money?,
 }
 
 pub fn Delivery.of_letter(letter: Letter) -> Delivery {
@@ -79,7 +79,7 @@ pub fn Delivery.of_request(request: Request) -> Delivery {
     received_at: request.received_at,
     sender: request.sender,
     contract: request.contract,
-    amount: request.schedule.amount,
+    amount: request.written_amount(),
   }
 }
 
@@ -160,5 +160,6 @@ spec fn is_same_message(a: Request, b: Request) -> Bool {
     and (id != "" or a.received_at == b.received_at)
     and a.sender == b.sender
     and a.contract == b.contract
-    and a.schedule.amount == b.schedule.amount
+    and a.is_for_free_amount == b.is_for_free_amount
+    and (a.is_for_free_amount or a.schedule.amount == b.schedule.amount)
 }

@@ -11,7 +11,8 @@ import ./years { contract_year }
 
 const max_years_ahead = 50
 
-// The desk's time zone decides which day the letter was received on.
+// The desk's time zone decides which day the letter was received on. A request for the free
+// amount is for $0.00 until it's given its figure.
 pub fn accept(letter: Letter, register: Register, desk_zone: Zone) -> Request {
   claim succeeds == is_acceptable(letter, register, desk_zone)
   claim if succeeds { is_request_of(result, letter, desk_zone) }
@@ -43,6 +44,7 @@ pub fn accept(letter: Letter, register: Register, desk_zone: Zone) -> Request {
   }
 
   form = letter.form
+  if form.amount is none and form.count > 1 { fail Refusal.free_series }
   received_on = desk_zone.to_local(letter.received_at).date
   contract = owned_contract(register, form.contract, letter.sender, received_on)
 
@@ -50,16 +52,25 @@ pub fn accept(letter: Letter, register: Register, desk_zone: Zone) -> Request {
   starts_on = form.starts_on else received_on
   if starts_on < received_on { fail Refusal.backdated }
   if not fits_calendar(starts_on, form.count, form.interval) { fail Refusal.past_calendar }
-  schedule = Schedule { amount: form.amount, count: form.count, interval: form.interval, starts_on }
+  schedule = Schedule {
+    amount: form.amount else 0,
+    count: form.count,
+    interval: form.interval,
+    starts_on,
+  }
+
   if received_on.plus_months(12 * max_years_ahead) is some(limit) and schedule.ends_on() > limit {
     fail Refusal.too_far_ahead
   }
 
-  if form.amount.units < form.count { fail Refusal.under_a_cent }
+  if form.amount is some(amount) and amount.units < form.count { fail Refusal.under_a_cent }
 
   // If the first year has an allowance, so does every later one.
   first_year = contract_year(contract.issued, starts_on)
   if contract.allowance(first_year) is none { fail Refusal.no_value(first_year) }
+  if form.amount is none and not contract.years.has(first_year) {
+    fail Refusal.free_unknown(first_year)
+  }
 
   Request {
     message_id: letter.message_id,
@@ -67,6 +78,7 @@ pub fn accept(letter: Letter, register: Register, desk_zone: Zone) -> Request {
     sender: letter.sender,
     contract: form.contract,
     schedule,
+    is_for_free_amount: form.amount is none,
   }
 }
 
@@ -129,8 +141,12 @@ pub spec fn is_acceptable(letter: Letter, register: Register, desk_zone: Zone) -
     and start.year * 12 + start.month + (form.count - 1) * form.interval.months <= 9999 * 12 + 12
     and (start.plus_months((form.count - 1) * form.interval.months) is some(last)
       and is_within_50_years(last, day_of_receipt(letter, desk_zone)))
-    and form.amount.units >= form.count
-    and any known, _ in contract.years { known <= contract_year(contract.issued, start) }
+    and (any known, _ in contract.years { known <= contract_year(contract.issued, start) })
+    and if form.amount is some(amount) {
+      amount.units >= form.count
+    } else {
+      form.count == 1 and contract.years.has(contract_year(contract.issued, start))
+    }
 }
 
 // Whether the request is just what the letter asks for.
@@ -139,7 +155,7 @@ pub spec fn is_request_of(request: Request, letter: Letter, desk_zone: Zone) -> 
     and request.received_at == letter.received_at
     and request.sender == letter.sender
     and request.contract == letter.form.contract
-    and request.schedule.amount == letter.form.amount
+    and request.written_amount() == letter.form.amount
     and request.schedule.count == letter.form.count
     and request.schedule.interval == letter.form.interval
     and request.schedule.starts_on == first_day(letter, desk_zone)

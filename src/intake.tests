@@ -76,3 +76,13 @@ test "a series has to be payable" {
   expect accept_from_ann(Form { ..plain, count: 602 }) fails :too_far_ahead
   expect accept_from_ann(Form { ..plain, count: Int.max_value() }) fails :past_calendar
 }
+
+test "the free amount has to be a single withdrawal, in a year that has its own row" {
+  free = Form { ..plain, amount: none }
+  expect accept_from_ann(free, "2027-03-14T12:00:00Z").is_for_free_amount
+  expect accept_from_ann(Form { ..free, contract: "C-3", count: each(2, 602) }) fails :free_series
+  expect accept_from_ann(Form { ..free, contract: "B-2" }) fails :not_owner("B-2")
+  expect accept_from_ann(Form { ..free, starts_on: day("2077-03-16") }) fails :too_far_ahead
+  expect accept_from_ann(free, "2026-03-14T12:00:00Z") fails :no_value(2)
+  expect accept_from_ann(free) fails :free_unknown(4)
+}

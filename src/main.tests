@@ -1171,3 +1171,214 @@ test "a stop and a request that are run at once act as if one ran after the othe
     check_concurrent(weekly, "register other --ledger ledger", busy: ["run again"])
   })
 }
+
+fn titled_mail(id: Str, received: Str, subject: Str, body: Str) -> Text {
+  mail(id, received, body, "ann@example.com").replace("Subject: Withdrawal", "Subject: {subject}")
+}
+
+const first_run = "register mail --ledger new --first-run"
+
+test "the free amount is what's left, and is then an ordinary request for that figure"
+    with scenarios {
+  with_tool(() => {
+    write_file("register", register_csv([
+      "A-1,ann@example.com,2024-03-15,3,50000.00,10,250.50",
+      "A-1,ann@example.com,2024-03-15,4,60000.00,10,",
+    ]))
+    write_file(
+      "mail",
+      [
+        request_mail(
+          "a1",
+          "6 Jan 2027 10:00",
+          "Contract: A-1\nAmount: $6,000.00\nPayments: 6\nEvery: month\nFirst payment: 2027-01-15",
+        ),
+        request_mail("a2", "7 Jan 2027 09:00", "Contract: A-1\nAmount: free"),
+        request_mail(
+          "a3",
+          "7 Jan 2027 11:00",
+          "Contract: A-1\nAmount: FREE\nFirst payment: 2027-03-15",
+        ),
+        request_mail("a4", "8 Jan 2027 09:00", "Contract: A-1\nAmount: $100.00"),
+      ].join(""),
+    )
+    expect run_command(first_run) == CommandResult {
+      stdout: """
+        NEW: contract A-1, received 2027-01-06 10:00:00 from ann@example.com
+          $6,000.00 requested: $6,000.00 free, $0.00 charged
+          Split by contract year. Unused allowance doesn't carry past an anniversary.
+          Year 3, 2 payments from 2027-01-15 to 2027-02-15: $2,000.00 free, $0.00 charged
+            It fits in the $4,749.50 that was left of the year's $5,000.00 allowance. $250.50 had been taken elsewhere.
+          Year 4, 4 payments from 2027-03-15 to 2027-06-15: $4,000.00 free, $0.00 charged
+            It fits in the $6,000.00 that was left of the year's $6,000.00 allowance.
+
+        NEW: contract A-1, received 2027-01-07 09:00:00 from ann@example.com
+          $2,749.50 requested: $2,749.50 free, $0.00 charged
+          Year 3, 1 payment on 2027-01-07: $2,749.50 free, $0.00 charged
+            It fits in the $2,749.50 that was left of the year's $5,000.00 allowance. $250.50 had been taken elsewhere.
+
+        NEW: contract A-1, received 2027-01-07 11:00:00 from ann@example.com
+          $2,000.00 requested: $2,000.00 free, $0.00 charged
+          Year 4, 1 payment on 2027-03-15: $2,000.00 free, $0.00 charged
+            It fits in the $2,000.00 that was left of the year's $6,000.00 allowance.
+
+        NEW: contract A-1, received 2027-01-08 09:00:00 from ann@example.com
+          $100.00 requested: $0.00 free, $100.00 charged
+          Year 3, 1 payment on 2027-01-08: $0.00 free, $100.00 charged
+            Nothing was left of the year's $5,000.00 allowance. $250.50 had been taken elsewhere.
+
+        4 new, 0 revised, 0 already reported, 0 refused
+
+        """,
+    }
+
+    write_file("register", register_csv([
+      "A-1,ann@example.com,2024-03-15,3,48000.00,10,250.50",
+      "A-1,ann@example.com,2024-03-15,4,65000.00,10,",
+    ]))
+    write_file("mail", "")
+    expect run_command("register mail --ledger new") == CommandResult {
+      stdout: """
+        REVISED: contract A-1, received 2027-01-07 09:00:00 from ann@example.com
+          $2,749.50 requested: $2,549.50 free, $200.00 charged
+          Year 3, 1 payment on 2027-01-07: $2,549.50 free, $200.00 charged
+            Only $2,549.50 was left of the year's $4,800.00 allowance. $250.50 had been taken elsewhere.
+          Last reported for year 3: $2,749.50 free, $0.00 charged
+
+        0 new, 1 revised, 0 already reported, 0 refused
+
+        """,
+    }
+
+    write_file("mail", stop_mail("a5", "1 Feb 2027 10:00", "Contract: A-1\nStop: $2,000.00"))
+    expect run_command("register mail --ledger new") == CommandResult {
+      stdout: """
+        REVISED: contract A-1, received 2027-01-07 11:00:00 from ann@example.com
+          $2,000.00 requested: $0.00 free, $0.00 charged, $2,000.00 stopped
+          Stopped: 1 payment on 2027-03-15
+          Last reported for year 4: $2,000.00 free, $0.00 charged
+
+        NEW STOP: contract A-1, received 2027-02-01 10:00:00 from ann@example.com
+          It stops earlier requests for $2,000.00, effective 2027-02-01.
+
+        1 new, 1 revised, 0 already reported, 0 refused
+
+        """,
+    }
+  })
+}
+
+test "the free amount is worked out in receipt order, and only one request gets it" with scenarios {
+  with_tool(() => {
+    write_file("register", register_csv(["A-1,ann@example.com,2024-03-15,3,50000.00,10,"]))
+    write_file(
+      "mail",
+      [
+        titled_mail("b3", "8 Jan 2027 10:00", "Again", "Contract: A-1\nAmount: free"),
+        request_mail("b2", "7 Jan 2027 10:00", "Contract: A-1\nAmount: free"),
+        request_mail("b1", "6 Jan 2027 10:00", "Contract: A-1\nAmount: $1,234.56"),
+      ].join(""),
+    )
+    expect run_command(first_run) == CommandResult {
+      exit_code: 1,
+      stdout: """
+        NEW: contract A-1, received 2027-01-06 10:00:00 from ann@example.com
+          $1,234.56 requested: $1,234.56 free, $0.00 charged
+          Year 3, 1 payment on 2027-01-06: $1,234.56 free, $0.00 charged
+            It fits in the $5,000.00 that was left of the year's $5,000.00 allowance.
+
+        NEW: contract A-1, received 2027-01-07 10:00:00 from ann@example.com
+          $3,765.44 requested: $3,765.44 free, $0.00 charged
+          Year 3, 1 payment on 2027-01-07: $3,765.44 free, $0.00 charged
+            It fits in the $3,765.44 that was left of the year's $5,000.00 allowance.
+
+        REFUSED: message 1 from ann@example.com, "Again"
+          Nothing is left of the allowance for contract year 3.
+
+        2 new, 0 revised, 0 already reported, 1 refused
+
+        """,
+    }
+  })
+}
+
+test "a stopped payment leaves its allowance to a request for the free amount" with scenarios {
+  with_tool(() => {
+    write_file("register", register_csv(["A-1,ann@example.com,2024-03-15,3,50000.00,10,"]))
+    write_file(
+      "mail",
+      [
+        request_mail("c1", "6 Jan 2027 10:00", "Contract: A-1\nAmount: $50,000.00"),
+        stop_mail("c2", "6 Jan 2027 11:00", "Contract: A-1\nStop: $50,000.00"),
+        request_mail("c3", "6 Jan 2027 12:00", "Contract: A-1\nAmount: free"),
+      ].join(""),
+    )
+    expect run_command(first_run) == CommandResult {
+      stdout: """
+        NEW: contract A-1, received 2027-01-06 10:00:00 from ann@example.com
+          $50,000.00 requested: $0.00 free, $0.00 charged, $50,000.00 stopped
+          Stopped: 1 payment on 2027-01-06
+
+        NEW: contract A-1, received 2027-01-06 12:00:00 from ann@example.com
+          $5,000.00 requested: $5,000.00 free, $0.00 charged
+          Year 3, 1 payment on 2027-01-06: $5,000.00 free, $0.00 charged
+            It fits in the $5,000.00 that was left of the year's $5,000.00 allowance.
+
+        NEW STOP: contract A-1, received 2027-01-06 11:00:00 from ann@example.com
+          It stops earlier requests for $50,000.00, effective 2027-01-06.
+
+        3 new, 0 revised, 0 already reported, 0 refused
+
+        """,
+    }
+  })
+}
+
+test "a request for the free amount is refused with the first reason that applies" with scenarios {
+  with_tool(() => {
+    write_file("register", register_csv(["A-1,ann@example.com,2024-03-15,3,50000.00,10,5000.00"]))
+    write_file(
+      "mail",
+      [
+        titled_mail(
+          "d1",
+          "6 Jan 2027 10:00",
+          "Series",
+          "Contract: A-1\nAmount: free\nPayments: 6\nEvery: month",
+        ),
+        titled_mail(
+          "d2",
+          "6 Jan 2027 11:00",
+          "Next year",
+          "Contract: A-1\nAmount: free\nFirst payment: 2027-03-15",
+        ),
+        titled_mail("d3", "6 Jan 2027 12:00", "This year", "Contract: A-1\nAmount: free"),
+        titled_mail(
+          "d4",
+          "6 Jan 2027 13:00",
+          "Yesterday",
+          "Contract: A-1\nAmount: free\nFirst payment: 2027-01-05",
+        ),
+      ].join(""),
+    )
+    expect run_command(first_run) == CommandResult {
+      exit_code: 1,
+      stdout: """
+        REFUSED: message 1 from ann@example.com, "Series"
+          The free amount can only be taken as a single withdrawal.
+
+        REFUSED: message 2 from ann@example.com, "Next year"
+          The free amount isn't known until the register has a row for contract year 4.
+
+        REFUSED: message 3 from ann@example.com, "This year"
+          Nothing is left of the allowance for contract year 3.
+
+        REFUSED: message 4 from ann@example.com, "Yesterday"
+          Its first payment is dated before the day it was received.
+
+        0 new, 0 revised, 0 already reported, 4 refused
+
+        """,
+    }
+  })
+}

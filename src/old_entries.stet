@@ -211,7 +211,7 @@ spec fn may_be_copy(letter: Letter, ledger: Ledger) -> Bool {
     entry.request.message_id is none
       and entry.request.sender == letter.sender
       and entry.request.contract == letter.form.contract
-      and entry.request.schedule.amount == letter.form.amount
+      and entry.request.written_amount() == letter.form.amount
       and entry.request.schedule.count == letter.form.count
       and entry.request.schedule.interval == letter.form.interval
   }

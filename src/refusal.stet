@@ -23,6 +23,10 @@ pub type Refusal =
   | too_far_ahead
   | under_a_cent
   | no_value(year: Int)
+  | free_series
+  | free_unknown(year: Int)
+  | nothing_free(year: Int)
+  | free_circular
   | duplicate(of: Int)
   | changed_copy
   | other_delivery
@@ -56,6 +60,12 @@ pub fn Refusal.reason(self) -> Text {
     :too_far_ahead => "Its last payment is more than 50 years away."
     :under_a_cent => "Its payments would be less than a cent each."
     :no_value(year) => "The register has no value for contract year {year} or an earlier one."
+    :free_series => "The free amount can only be taken as a single withdrawal."
+    :free_unknown(year) =>
+      "The free amount isn't known until the register has a row for contract year {year}."
+    :nothing_free(year) => "Nothing is left of the allowance for contract year {year}."
+    :free_circular =>
+      "The free amount and this export's stops depend on each other. Export it again."
     :duplicate(position) => "It's a copy of message {position}."
     :changed_copy =>
       "It was charged from an earlier export, with other payments. One of the two was cut short."

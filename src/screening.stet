@@ -2,11 +2,13 @@
 import time { Date }
 import zone { Zone }
 import ./charging { Entry, Request, is_valued }
+import ./free_amount { Ask, Figure }
 import ./identity { Delivery, Identity, asks_for, is_copy_of, is_quote_of }
 import ./intake { is_acceptable, is_request_of }
 import ./mailbox { Letter, Mail, Refused }
 import ./refusal { Refusal }
 import ./register { Register }
+import ./years { contract_year }
 
 // The requests of earlier weeks.
 pub data History { known: Map<Identity, Entry>, delivered: Set<Delivery> }
@@ -31,7 +33,13 @@ pub fn History.of(entries: [Entry]) -> History {
 }
 
 // `requests` are the new ones. `positions` says where those and the repeats are in the mailbox.
-pub data Screened { requests: List<Request>, positions: Map<Identity, Int>, refused: List<Refused> }
+// `asks` are the letters that were accepted or refused by their figures.
+pub data Screened {
+  requests: List<Request>,
+  positions: Map<Identity, Int>,
+  refused: List<Refused>,
+  asks: List<Ask>,
+}
 
 // Puts letters in receipt order, with ties in file order. Copies of one delivery come together, and
 // the one whose form has the most comes first, since the others were cut short.
@@ -53,13 +61,16 @@ pub fn in_order<F: Copy + Equal, D: Key + Copy>(
   })
 }
 
-// Of several copies of a message, the one that counts is the first in `letters`.
+// Of several copies of a message, the one that counts is the first in `letters`. Each letter has
+// a figure, which is used only if it asks for the free amount.
 pub fn screen(
   letters: [Letter],
+  figures: [Figure],
   history: History,
   register: Register,
   desk_zone: Zone,
 ) -> Screened {
+  require figures.size == letters.size
   proved require every identity, entry in history.known {
     Identity.of_request(entry.request) == identity
   }
@@ -111,6 +122,7 @@ pub fn screen(
   var requests = List<Request>(), positions = Map<Identity, Int>(), refused = List<Refused>()
   var delivered = Map<Delivery, Int>()  // where each of `requests` is in the mailbox
   var starts = Map<Identity, Date>()    // and the day of its first payment
+  var asks = List<Ask>()
   for at, letter in letters {
     invariant positions.size + refused.size == at
     invariant every done in letters[..at] {
@@ -164,11 +176,20 @@ pub fn screen(
       if history.known.get(identity) is some(was) {
         check_repeat(letter, was.request)
       } else {
-        request = intake.accept(letter, register, desk_zone)
+        var request = intake.accept(letter, register, desk_zone)
         delivery = Delivery.of_letter(letter)
         if history.delivered.has(delivery) { fail Refusal.changed_copy }
         if delivered.get(delivery) is some(position) { fail Refusal.duplicate(position) }
         if repeats_its_thread(letter, history, starts) { fail Refusal.quoted_request }
+        if request.is_for_free_amount {
+          Request { received_at, contract, .. } = request
+          year = contract_year(register[contract].issued, request.schedule.starts_on)
+          asks.push(Ask { letter_index: at, received_at, contract, year, ahead: requests.size })
+          :amount(figure) = figures[at] else fail Refusal.free_circular
+          if figure == 0 { fail Refusal.nothing_free(year) }
+          request.schedule.amount = figure
+        }
+
         delivered[delivery] = letter.heading.position
         starts[identity] = request.schedule.starts_on
         requests.push(request)
@@ -180,7 +201,7 @@ pub fn screen(
     }
   }
 
-  Screened { requests, positions, refused }
+  Screened { requests, positions, refused, asks }
 }
 
 // A letter with a charged request's Identity may still be another request, if its ID was reused, or

@@ -4,10 +4,11 @@ part proofs/week
 import time { Date }
 import zone { Zone }
 import ./charging { Entry, Request, is_same_request, is_valued }
+import ./free_amount { Guesses }
 import ./identity { Delivery, Identity, asks_for, is_copy_of, is_quote_of }
 import ./intake { day_of_receipt, is_acceptable, is_acceptable_stop, is_request_of, stop_of }
 import ./ledger { Ledger, all_add_up, has_no_repeats, keeps_own_rows }
-import ./mailbox { Letter, Mailbox, Refused }
+import ./mailbox { Letter, Mailbox, Refused, StopLetter }
 import ./money { Money }
 import ./register { Register }
 import ./report
@@ -142,7 +143,7 @@ pub fn process(register: Register, earlier: Ledger, mailbox: Mailbox, desk_zone:
     letter => Delivery.of_letter(letter),
     form => form.detail_count(),
   )
-  screened = screening.screen(letters, history, register, desk_zone)
+  (screened, handled) = judge(letters, mailbox.stops, earlier, history, register, desk_zone)
   spec as_screened = screened
 
   prove every letter in letters {
@@ -159,7 +160,6 @@ pub fn process(register: Register, earlier: Ledger, mailbox: Mailbox, desk_zone:
     (earlier.requests() + screened.requests).all_distinct(request => Delivery.of_request(request))
   }
 
-  handled = stopping.handle(mailbox.stops, earlier, screened.requests, register, desk_zone)
   spec as_handled = handled
   proof stops_need_no_new_row(earlier, screened.requests, handled, register)
   ledger = handled.ledger.with_requests(register, handled.requests)
@@ -185,6 +185,24 @@ pub fn process(register: Register, earlier: Ledger, mailbox: Mailbox, desk_zone:
   proof still_add_up(week.ledger, earlier, register)
   proof mail_is_answered(week, earlier, mailbox, letters, history.known, as_screened, as_handled)
   week
+}
+
+// Screens the letters and carries out the stops. That takes one round, unless a new letter asks for
+// the free amount.
+fn judge(
+  letters: [Letter],
+  stops: [StopLetter],
+  earlier: Ledger,
+  history: History,
+  register: Register,
+  desk_zone: Zone,
+) -> (Screened, Handled) {
+  var guesses = Guesses.new(letters.size)
+  loop {
+    screened = screening.screen(letters, guesses.figures, history, register, desk_zone)
+    handled = stopping.handle(stops, earlier, screened.requests, register, desk_zone)
+    if not guesses.correct(screened.asks, handled, register) { return (screened, handled) }
+  }
 }
 
 // `known` has the earlier weeks' entries, and `positions` the mailbox's requests.
