@@ -151,6 +151,9 @@ pub spec fn is_copy_of(letter: Letter, request: Request) -> Bool {
 pub spec fn is_quote_of(letter: Letter, request: Request) -> Bool {
   (any id in letter.replies_to {
     Identity.of_request(request) == Identity.of_form_in(id, letter)
+      or (Identity.of_request(request)
+          == Identity { ..Identity.of_form_in(id, letter), amount: none }
+        and letter.form.amount == request.schedule.amount)
   }) and if letter.form.starts_on is some(date) { request.schedule.starts_on == date }
 }
 

@@ -1382,3 +1382,86 @@ test "a request for the free amount is refused with the first reason that applie
     }
   })
 }
+
+const all_free = "Contract: A-1001\nAmount: free"
+
+test "a request for the free amount that's exported again keeps its figure" with scenarios {
+  message = mail("f", "4 Jan 2027 09:00", all_free)
+    .replace("<f@example.com>", each("<f@example.com>", "f@example.com", ""))
+  with_tool(() => {
+    _ = run_export(message)
+    write_file("register", example_register.replace("50000.00", "60000.00"))
+    result = run_export(message + message)
+    expect answers(result) == [
+      "ALREADY REPORTED: contract A-1001, received 2027-01-04 09:00:00",
+      "It's a copy of message 1.",
+    ]
+    expect result.stdout.contains("$5,000.00 requested: $5,000.00 free, $0.00 charged")
+  })
+}
+
+test "a copy of a request for the free amount, or a reply that repeats it, gets no more"
+    with scenarios {
+  first = mail("f", "4 Jan 2027 09:00", all_free)
+  are_joined = each(false, true)
+
+  // It comes after the anniversary, when there's a new allowance to take.
+  later = "16 Mar 2027 09:00"
+  reply = mail("r", later, all_free.replace("free", each("free", "$5,000.00")))
+  (again, reason) = each(
+    (
+      mail("f", later, all_free),
+      if are_joined { "It's a copy of message 2." } else { "Check whether it's a new request." },
+    ),
+    (
+      with_field(reply, "In-Reply-To: <f@example.com>"),
+      "To ask again, the owner has to send a new message.",
+    ),
+  )
+  with_tool(() => {
+    write_file(
+      "register",
+      example_register + "A-1001,ann@example.com,2024-03-15,4,60000.00,10,\n".bytes,
+    )
+    if not are_joined { _ = run_export(first) }
+    result = run_export(again + if are_joined { first } else { "" })
+    expect summary(result)
+      == "{if are_joined { 1 } else { 0 }} new, 0 revised, 0 already reported, 1 refused"
+    expect result.stdout.contains(reason)
+  })
+}
+
+test "the word free doesn't repeat a figure, and nor does another figure repeat it" with scenarios {
+  (first, second) = each((three_thousand, all_free), (all_free, three_thousand))
+  reply =
+    with_field(mail(each("a", "b"), "5 Jan 2027 09:00", second), "In-Reply-To: <a@example.com>")
+  with_tool(() => {
+    _ = run_export(mail("a", "4 Jan 2027 09:00", first))
+    expect summary(run_export(reply)) == "1 new, 0 revised, 0 already reported, 0 refused"
+  })
+}
+
+test "a message that was refused the free amount has no copies" with scenarios {
+  nothing = "Nothing is left of the allowance for contract year 3."
+  refused = mail("f", "5 Jan 2027 09:00", all_free)
+  reply = with_field(mail("r", "6 Jan 2027 09:00", all_free), "In-Reply-To: <f@example.com>")
+  with_tool(() => {
+    _ = run_export(mail("a", "4 Jan 2027 09:00", all_free))
+    expect answers(run_export(refused + refused + reply)) == [nothing, nothing, nothing]
+  })
+}
+
+test "a cut copy of a request for the free amount doesn't take another year's" with scenarios {
+  whole = mail("f", "4 Jan 2027 09:00", "{all_free}\nFirst payment: 2027-04-01")
+  cut = copy whole.cut_text("First").0
+  with_tool(() => {
+    write_file(
+      "register",
+      example_register + "A-1001,ann@example.com,2024-03-15,4,60000.00,10,\n".bytes,
+    )
+    result = run_export(cut + whole)
+    expect result.stdout.contains("$6,000.00 requested")
+      and answers(result)[1..] == ["It's a copy of message 2."]
+    expect summary(run_export(cut)) == "0 new, 0 revised, 1 already reported, 0 refused"
+  })
+}

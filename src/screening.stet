@@ -1,5 +1,4 @@
 // Sorts a mailbox's letters into new requests, repeats of earlier ones, and refusals.
-import time { Date }
 import zone { Zone }
 import ./charging { Entry, Request, is_valued }
 import ./free_amount { Ask, Figure }
@@ -8,6 +7,7 @@ import ./intake { is_acceptable, is_request_of }
 import ./mailbox { Letter, Mail, Refused }
 import ./refusal { Refusal }
 import ./register { Register }
+import ./schedule { Schedule }
 import ./years { contract_year }
 
 // The requests of earlier weeks.
@@ -120,8 +120,8 @@ pub fn screen(
   }
 
   var requests = List<Request>(), positions = Map<Identity, Int>(), refused = List<Refused>()
-  var delivered = Map<Delivery, Int>()  // where each of `requests` is in the mailbox
-  var starts = Map<Identity, Date>()    // and the day of its first payment
+  var delivered = Map<Delivery, Int>()       // where each of `requests` is in the mailbox
+  var schedules = Map<Identity, Schedule>()  // and its payments
   var asks = List<Ask>()
   for at, letter in letters {
     invariant positions.size + refused.size == at
@@ -141,7 +141,7 @@ pub fn screen(
       }
     }
 
-    invariant are_starts_of(starts, requests)
+    invariant are_schedules_of(schedules, requests)
     invariant every key, _ in delivered {
       any request in requests { Delivery.of_request(request) == key }
     }
@@ -167,7 +167,7 @@ pub fn screen(
       }
     }
 
-    prove if repeats_its_thread(letter, history, starts) { is_quote(letter, history, requests) }
+    prove if repeats_its_thread(letter, history, schedules) { is_quote(letter, history, requests) }
     identity = Identity.of_letter(letter)
     {
       if positions.get(identity) is some(position) { fail Refusal.duplicate(position) }
@@ -180,7 +180,7 @@ pub fn screen(
         delivery = Delivery.of_letter(letter)
         if history.delivered.has(delivery) { fail Refusal.changed_copy }
         if delivered.get(delivery) is some(position) { fail Refusal.duplicate(position) }
-        if repeats_its_thread(letter, history, starts) { fail Refusal.quoted_request }
+        if repeats_its_thread(letter, history, schedules) { fail Refusal.quoted_request }
         if request.is_for_free_amount {
           Request { received_at, contract, .. } = request
           year = contract_year(register[contract].issued, request.schedule.starts_on)
@@ -191,7 +191,7 @@ pub fn screen(
         }
 
         delivered[delivery] = letter.heading.position
-        starts[identity] = request.schedule.starts_on
+        schedules[identity] = request.schedule
         requests.push(request)
       }
 
@@ -214,13 +214,30 @@ fn check_repeat(letter: Letter, request: Request) {
 }
 
 // Mail programs mark a quote in too many ways for the form's reader to know them all, but they do
-// name the messages that a reply or a forward follows.
-fn repeats_its_thread(letter: Letter, history: History, starts: Map<Identity, Date>) -> Bool {
+// name the messages that a reply or a forward follows. A request for the free amount is repeated
+// by its figure too.
+fn repeats_its_thread(
+  letter: Letter,
+  history: History,
+  schedules: Map<Identity, Schedule>,
+) -> Bool {
   letter.replies_to.any(id => {
     quoted = Identity.of_form_in(id, letter)
-    start = history.known.get(quoted)?.request.schedule.starts_on else starts.get(quoted)
-    start is some(day) and (letter.form.starts_on else day) == day
+    repeats(letter, quoted, history, schedules)
+      or repeats(letter, Identity { ..quoted, amount: none }, history, schedules)
   })
+}
+
+fn repeats(
+  letter: Letter,
+  quoted: Identity,
+  history: History,
+  schedules: Map<Identity, Schedule>,
+) -> Bool {
+  schedule =
+    history.known.get(quoted)?.request.schedule else schedules.get(quoted) else return false
+  (letter.form.amount else schedule.amount) == schedule.amount
+    and (letter.form.starts_on else schedule.starts_on) == schedule.starts_on
 }
 
 // The terms that the claims use.
@@ -243,10 +260,10 @@ pub spec fn is_quote(letter: Letter, history: History, requests: [Request]) -> B
     or any request in requests { is_quote_of(letter, request) }
 }
 
-spec fn are_starts_of(starts: Map<Identity, Date>, requests: [Request]) -> Bool {
-  every identity, day in starts {
+spec fn are_schedules_of(schedules: Map<Identity, Schedule>, requests: [Request]) -> Bool {
+  every identity, schedule in schedules {
     any request in requests {
-      Identity.of_request(request) == identity and request.schedule.starts_on == day
+      Identity.of_request(request) == identity and request.schedule == schedule
     }
   }
 }
