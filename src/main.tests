@@ -1465,3 +1465,67 @@ test "a cut copy of a request for the free amount doesn't take another year's" w
     expect summary(run_export(cut)) == "0 new, 0 revised, 1 already reported, 0 refused"
   })
 }
+
+test "a stop that comes after a request for the free amount counts toward its figure"
+    with scenarios {
+  with_tool(() => {
+    result = run_export(
+      mail("w", "4 Jan 2027 09:00", three_thousand)
+        + mail("f", "4 Jan 2027 10:00", all_free)
+        + mail("x", "4 Jan 2027 11:00", "Contract: A-1001\nStop: 2000")
+        + mail("y", "4 Jan 2027 12:00", "Contract: A-1001\nStop: 3000")
+    )
+    expect result.stdout.contains("$5,000.00 requested: $5,000.00 free, $0.00 charged\n")
+    expect summary(result) == "3 new, 0 revised, 0 already reported, 1 refused"
+    expect answers(result).last() == nothing_left
+  })
+}
+
+test "a stop that reaches only the free amount still has its copy refused" with scenarios {
+  with_tool(() => {
+    result = run_export(
+      mail("f", "4 Jan 2027 09:00", all_free)
+        + mail("x", "4 Jan 2027 10:00", stop_all)
+        + mail("w", "4 Jan 2027 11:00", three_thousand)
+        + mail("x", "4 Jan 2027 12:00", stop_all)
+        + mail("g", "4 Jan 2027 13:00", all_free)
+    )
+    expect result.stdout.lines().filter(line => line.contains("requested")) == [
+      "  $5,000.00 requested: $0.00 free, $0.00 charged, $5,000.00 stopped",
+      "  $3,000.00 requested: $3,000.00 free, $0.00 charged",
+      "  $2,000.00 requested: $2,000.00 free, $0.00 charged",
+    ]
+    expect answers(result).last() == "It's a copy of message 2."
+  })
+}
+
+// If it has a figure, the first stop is accepted and the reply refused, which leaves it nothing. If
+// it has none, the reply stops the $5,000.00, which leaves it that.
+test "a free amount that no figure fits is refused, and gets one from the next export"
+    with scenarios {
+  file = mail("w", "4 Jan 2027 09:00", "Contract: A-1001\nAmount: 5000")
+    + mail("f", "4 Jan 2027 10:00", "{all_free}\nFirst payment: 2027-03-01")
+    + mail("x", "4 Jan 2027 11:00", "{stop_all}\nEffective: 2027-02-01")
+    + with_field(mail("y", "4 Jan 2027 12:00", stop_all), "In-Reply-To: <x@example.com>")
+    + mail("b", "4 Jan 2027 13:00", "Contract: B-2002\nAmount: free", from: "bob@example.com")
+  with_tool(() => {
+    var result = run_export(file)
+    expect result.stdout.contains("$1,500.00 requested: $1,500.00 free, $0.00 charged")
+    expect answers(result)[3..] == [
+      "The free amount and this export's stops depend on each other. Export it again.",
+      nothing_left,
+    ]
+    result = run_export(file)
+    expect result.stdout.starts_with("ALREADY REPORTED")
+    expect answers(result)[1] == "NEW: contract A-1001, received 2027-01-04 10:00:00"
+    expect summary(result) == "2 new, 0 revised, 3 already reported, 0 refused"
+  })
+}
+
+test "two clerks at once can't both give out the free amount" with scenarios {
+  with_tool(() => {
+    write_file("mail", mail("f", "4 Jan 2027 09:00", all_free))
+    write_file("other", mail("g", "4 Jan 2027 09:00", all_free))
+    check_concurrent(weekly, "register other --ledger ledger", busy: ["run again"])
+  })
+}

@@ -505,3 +505,141 @@ test "a reply that asks for something else is charged" (
   reply = with_field(mail("1", "5 Jan 2027 09:00", form), thread.field)
   expect amounts_charged(exports_of(ask_as_mail(0, ask), reply, are_joined)).size == 2
 }
+
+// Whole dollars from a small range, so that stops often name a free amount's figure.
+type Few = Int where 1 <= it <= 4
+type Pot = Int where 0 <= it <= 6
+type Month = Int where 1 <= it <= 4
+
+// Payments are due on the 20th, so from March they're in year 4.
+type Wish =
+  | series(dollars_each: Few, count: Few, month: Month)
+  | free(month: Month)
+  | stop(dollars: Few?, month: Month?)
+
+// It's received on 4 January. `weeks` says which exports have it.
+data Note { wish: Wish, hour: Hour, weeks: [Bool; 3] }
+
+fn note_as_mail(id: Int, note: Note) -> Text {
+  form = match note.wish {
+    :series(dollars_each, count, month) => "Amount: {dollars_each * count}\nPayments: {count}\nEvery: month\nFirst payment: 2027-0{month}-20"
+    :free(month) => "Amount: free\nFirst payment: 2027-0{month}-20"
+    :stop(dollars, month) => (if dollars is some(figure) { "Stop: {figure}" } else { "Stop: all" })
+      + if month is some(from) { "\nEffective: 2027-0{from}-10" } else { "" }
+  }
+
+  mail("{id}", "4 Jan 2027 {note.hour}:00", "Contract: A-1\n{form}")
+}
+
+fn register_with(year_3: Pot, year_4: Pot) -> Register {
+  registers.parse(register_csv([
+    "A-1,ann@example.com,2024-03-15,3,{year_3 + 1},100,1",
+    "A-1,ann@example.com,2024-03-15,4,{year_4},100,",
+  ])) catch e {
+    panic("{e}")
+  }
+}
+
+// Each request's ID, with the cents that it asked for and that were free and charged.
+// `order` has the notes that count, and `figures` remembers each request's payment in dollars.
+fn model_with_free(
+  notes: [Note],
+  order: [Int],
+  take left: [Int; 2],
+  edit figures: Map<Int, Int>,
+) -> List<(Int, List<Int>)> {
+  var outcome = List<(Int, List<Int>)>()
+  for id in order.sorted_by(each => notes[each].hour) {
+    (dollars, count, start): (Int, Int, Int) = match notes[id].wish {
+      :series(dollars_each, payments, month) => (dollars_each, payments, month)
+      :free(month) => (figures.get(id) else left[if month < 3 { 0 } else { 1 }], 1, month)
+      :stop(_, _) => continue
+    }
+
+    if dollars == 0 { continue }
+    figures[id] = dollars
+    var free = 0, charged = 0
+    for month in start..start + count {
+      if order.any(other => stops_payment(notes[other], notes[id].hour, dollars * count, month)) {
+        continue
+      }
+
+      edit pot = left[if month < 3 { 0 } else { 1 }]
+      taken = min(dollars, pot)
+      pot -= taken
+      free += taken
+      charged += dollars - taken
+    }
+
+    outcome.push((id, [dollars * count * 100, free * 100, charged * 100]))
+  }
+
+  outcome
+}
+
+fn stops_payment(note: Note, hour: Hour, total: Int, due_month: Int) -> Bool {
+  note.wish is :stop(dollars, month)
+    and note.hour > hour
+    and (dollars is none or dollars == total)
+    and due_month >= (month else 1)
+}
+
+test "whatever each export has, the free amount is the model's" (
+  notes: [Note; 8],
+  allowances: [[Pot; 2]; 3],
+) {
+  var saved = Ledger { entries: [] }.encode(), accepted = List<Int>(), figures = Map<Int, Int>()
+  for number, [year_3, year_4] in allowances {
+    mailed = [0, 1, 2, 3, 4, 5, 6, 7].filter(id => notes[id].weeks[number])
+    mailbox = mailbox_of(mailed.map(id => note_as_mail(id, notes[id])).join(""))
+    week = process(register_with(year_3, year_4), Ledger.parse(saved), mailbox, Zone.new_utc())
+    week.ledger.check()
+    saved = week.ledger.encode()
+
+    order = accepted + mailed.filter(id => not accepted.has(id))
+    charges = week.ledger.entries.map(entry => {
+      id = entry.request.message_id?.cut('@').0.to_int() else panic("an ID starts with a number")
+      (
+        id,
+        [entry.request.schedule.amount, entry.free(), entry.charged()].map(amount => amount.units),
+      )
+    })
+
+    expect charges == model_with_free(notes, order, [year_3, year_4], edit figures)
+
+    // Which stops are accepted is checked against the model of stops, further up.
+    refused = week.refused.map(message => mailed[message.heading.position - 1])
+    accepted = order.filter(id => not refused.has(id))
+    expect week.refused.all(message => message.refusal is :nothing_free(_) | :nothing_to_stop)
+  }
+}
+
+// Its message may have another's ID, or be a reply to another.
+data Tangled { note: Note, id: Few, replies_to: Few? }
+
+test "however stops and requests copy each other, the free amount is all that's left" (
+  messages: [Tangled; 8],
+  year_3: Pot,
+  year_4: Pot,
+) {
+  var ledger = Ledger { entries: [] }
+  for number in 0..3 {
+    file = messages.filter(each => each.note.weeks[number]).map(each => {
+      message = note_as_mail(each.id, each.note)
+      if each.replies_to is some(id) {
+        with_field(message, "In-Reply-To: <{id}@example.com>")
+      } else {
+        message
+      }
+    })
+
+    week = process(register_with(year_3, year_4), ledger, mailbox_of(file.join("")), Zone.new_utc())
+    ledger = week.ledger
+    ledger.check()
+    for Notice { status, entry } in week.notices {
+      if status is :new and entry.request.is_for_free_amount {
+        expect entry.parts.all(part => part.charged == 0 and part.free == part.left)
+      }
+    }
+  }
+}
