@@ -1,4 +1,5 @@
 // Charges requests against each contract year's free allowance, in the order they were received.
+import json { Json }
 import ./money { Money }
 import ./register { Allowance, Contract, Register }
 import ./schedule { Schedule, Share, as_asked, draws_on }
@@ -13,6 +14,8 @@ pub data Request {
   schedule: Schedule,
   is_for_free_amount: Bool = false,  // whether its message had `free` in place of the figure
 }
+
+pub Request is Json { omits_defaults = true }
 
 // The amount as its form gave it.
 pub fn Request.written_amount(self) -> Money? {

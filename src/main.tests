@@ -1529,3 +1529,11 @@ test "two clerks at once can't both give out the free amount" with scenarios {
     check_concurrent(weekly, "register other --ledger ledger", busy: ["run again"])
   })
 }
+
+test "a ledger without a request for the free amount is saved as it was before" with scenarios {
+  with_tool(() => {
+    write_file("register", register_csv([ann_row]))
+    write_file("ledger", ledger_before_stops)
+    expect run_export("").exit_code == 0 and read_file("ledger") == ledger_before_stops + "\n"
+  })
+}
