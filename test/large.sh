@@ -1,5 +1,6 @@
 #!/bin/sh
 # Runs far more than a desk's year of mail through the built program, twice, and stops half of it.
+# Then asks for the free amount of each contract, and many times of one.
 # Then runs the longest series that's accepted, and stops the longest that an old ledger can hold.
 set -eu
 export TZ=UTC
@@ -37,6 +38,23 @@ awk 'BEGIN {
 test "$(tail -n 1 report)" = '50000 new, 100000 revised, 0 already reported, 0 refused'
 test "$(grep -cF '$1,200.00 requested: $100.00 free, $0.00 charged, $1,100.00 stopped' report)" = 50000
 test "$(grep -cF '$2,400.00 requested: $1,600.00 free, $800.00 charged' report)" = 50000
+
+awk 'BEGIN {
+  for (i = 0; i < 50000; i++) {
+    printf "From - Tue Feb  2 09:00:00 2027\nMessage-ID: <free%d@example.com>\n", i
+    printf "From: owner%d@example.com\n\nContract: C-%d\nAmount: free\n\n", i, i
+  }
+}' > free.mbox
+
+"$PROGRAM" register.csv free.mbox --ledger ledger.json > report
+test "$(tail -n 1 report)" = '50000 new, 0 revised, 0 already reported, 0 refused'
+test "$(grep -cF '$300.00 requested: $300.00 free, $0.00 charged' report)" = 50000
+
+sed 's/owner[0-9]*@/owner0@/; s/C-[0-9]*/C-0/' free.mbox > rivals.mbox
+code=0
+"$PROGRAM" register.csv rivals.mbox --ledger rivals.json --first-run > report || code=$?
+test "$code" = 1
+test "$(tail -n 1 report)" = '1 new, 0 revised, 0 already reported, 49999 refused'
 
 cat > longest.mbox <<'END'
 From - Mon Jan  4 09:00:00 2027
