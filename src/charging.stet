@@ -240,11 +240,11 @@ pub spec fn available(contract: Contract, year: Int) -> Int {
 
 spec fn given(used: Used, number: Text, year: Int) -> Int { used.get((number, year))?.units else 0 }
 
-spec fn free_in(parts: [Part], year: Int) -> Int {
+pub spec fn free_in(parts: [Part], year: Int) -> Int {
   parts.sum(part => if part.share.year == year { part.free.units } else { 0 })
 }
 
-spec fn asked_in(parts: [Part], year: Int) -> Int {
+pub spec fn asked_in(parts: [Part], year: Int) -> Int {
   parts.sum(part => if part.share.year == year { part.share.amount.units } else { 0 })
 }
 
@@ -256,7 +256,7 @@ pub spec fn total_free(entries: [Entry], number: Text, year: Int) -> Int {
   })
 }
 
-spec fn total_asked(entries: [Entry], number: Text, year: Int) -> Int {
+pub spec fn total_asked(entries: [Entry], number: Text, year: Int) -> Int {
   entries.sum(entry => if entry.request.contract == number {
     asked_in(entry.parts, year)
   } else {

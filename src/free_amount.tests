@@ -12,7 +12,14 @@ const series = Request {
 }
 
 fn ask_on(received: Str, year: Int = 3, ahead: Size = 0) -> Ask {
-  Ask { letter_index: 0, received_at: day(received).start_of_day(), contract: "A-1", year, ahead }
+  Ask {
+    letter_index: 0,
+    received_at: day(received).start_of_day(),
+    contract: "A-1",
+    year,
+    ahead,
+    figure: :amount(0),
+  }
 }
 
 fn left_for(asks: [Ask], reported: [Request] = [], fresh: [Request] = []) -> List<Money> {

@@ -129,8 +129,22 @@ pub fn Schedule.shares(self, issued: Date) -> List<Share> {
   group_by_year(@standing(), issued)
 }
 
+pub proof fn single_has_one_share(single: Schedule, issued: Date) {
+  require single.count == 1
+
+  spec shares = single.shares(issued)
+  claim if is_stopped(single, single.starts_on) {
+    shares.size == 0
+  } else {
+    shares.size == 1
+      and shares[0].year == contract_year(issued, single.starts_on)
+      and shares[0].amount == single.amount
+  }
+}
+
 fn group_by_year(payments: [Payment], issued: Date) -> List<Share> {
   claim result.sum(share => share.amount) == payments.sum(payment => payment.amount)
+  claim result.size <= payments.size
 
   // Each year's share is exactly the payments that fall in that year.
   claim every year: Int { shared_to(result, year) == due_in(payments, issued, year) }
@@ -172,7 +186,7 @@ pub spec fn draws_on(schedule: Schedule, issued: Date, year: Int) -> Bool {
 
 pub spec fn as_asked(schedule: Schedule) -> Schedule { Schedule { ..schedule, stopped_from: none } }
 
-spec fn shared_to(shares: [Share], year: Int) -> Int {
+pub spec fn shared_to(shares: [Share], year: Int) -> Int {
   shares.sum(share => if share.year == year { share.amount.units } else { 0 })
 }
 

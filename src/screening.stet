@@ -1,9 +1,9 @@
 // Sorts a mailbox's letters into new requests, repeats of earlier ones, and refusals.
 import zone { Zone }
 import ./charging { Entry, Request, is_valued }
-import ./free_amount { Ask, Figure }
+import ./free_amount { Ask, Figure, are_in_order, have_their_figures, is_in_receipt_order }
 import ./identity { Delivery, Identity, asks_for, is_copy_of, is_quote_of }
-import ./intake { is_acceptable, is_request_of }
+import ./intake { first_day, is_acceptable, is_request_of }
 import ./mailbox { Letter, Mail, Refused }
 import ./refusal { Refusal }
 import ./register { Register }
@@ -49,6 +49,9 @@ pub fn in_order<F: Copy + Equal, D: Key + Copy>(
   detail_count: fn(F) -> Int,
 ) -> List<Mail<F>> {
   claim is_permutation(result, letters)
+  claim every j in 0..result.size {
+    every i in 0..j { result[i].received_at <= result[j].received_at }
+  }
 
   var first_seen = Map<D, Int>(), place_of = Map<Int, Int>()
   for letter in letters {
@@ -71,6 +74,10 @@ pub fn screen(
   desk_zone: Zone,
 ) -> Screened {
   require figures.size == letters.size
+  proved require every j in 0..letters.size {
+    every i in 0..j { letters[i].received_at <= letters[j].received_at }
+  }
+
   proved require every identity, entry in history.known {
     Identity.of_request(entry.request) == identity
   }
@@ -91,6 +98,7 @@ pub fn screen(
     if is_fresh(letter, history, register, desk_zone) {
       (any request in result.requests { is_copy_of(letter, request) })
         or is_quote(letter, history, result.requests)
+        or has_no_figure(letter, result.asks, result.refused, register, desk_zone)
     }
   }
 
@@ -119,6 +127,9 @@ pub fn screen(
     register.get(request.contract) is some(contract) and is_valued(request, contract)
   }
 
+  claim is_in_receipt_order(result.requests) and are_in_order(result.asks, result.requests.size)
+  claim have_their_figures(result.requests, result.asks, register)
+
   var requests = List<Request>(), positions = Map<Identity, Int>(), refused = List<Refused>()
   var delivered = Map<Delivery, Int>()       // where each of `requests` is in the mailbox
   var schedules = Map<Identity, Schedule>()  // and its payments
@@ -137,10 +148,19 @@ pub fn screen(
 
     invariant every done in letters[..at] {
       if is_fresh(done, history, register, desk_zone) {
-        (any request in requests { is_copy_of(done, request) }) or is_quote(done, history, requests)
+        (any request in requests { is_copy_of(done, request) })
+          or is_quote(done, history, requests)
+          or has_no_figure(done, asks, refused, register, desk_zone)
       }
     }
 
+    invariant is_in_receipt_order(requests) and are_in_order(asks, requests.size)
+    invariant have_their_figures(requests, asks, register)
+    invariant every request in requests {
+      at > 0 and request.received_at <= letters[at - 1].received_at
+    }
+
+    invariant every ask in asks { at > 0 and ask.received_at <= letters[at - 1].received_at }
     invariant are_schedules_of(schedules, requests)
     invariant every key, _ in delivered {
       any request in requests { Delivery.of_request(request) == key }
@@ -184,7 +204,15 @@ pub fn screen(
         if request.is_for_free_amount {
           Request { received_at, contract, .. } = request
           year = contract_year(register[contract].issued, request.schedule.starts_on)
-          asks.push(Ask { letter_index: at, received_at, contract, year, ahead: requests.size })
+          asks.push(Ask {
+            letter_index: at,
+            received_at,
+            contract,
+            year,
+            ahead: requests.size,
+            figure: figures[at],
+          })
+
           :amount(figure) = figures[at] else fail Refusal.free_circular
           if figure == 0 { fail Refusal.nothing_free(year) }
           request.schedule.amount = figure
@@ -258,6 +286,33 @@ pub spec fn has_request(letter: Letter, history: History, requests: [Request]) -
 pub spec fn is_quote(letter: Letter, history: History, requests: [Request]) -> Bool {
   (any _, was in history.known { is_quote_of(letter, was.request) })
     or any request in requests { is_quote_of(letter, request) }
+}
+
+// Whether the letter asks for the free amount, and its figure was nothing or was circular.
+pub spec fn has_no_figure(
+  letter: Letter,
+  asks: [Ask],
+  refused: [Refused],
+  register: Register,
+  desk_zone: Zone,
+) -> Bool {
+  letter.form.amount is none
+    and (is_circular(letter, refused) or any ask in asks {
+      ask.figure == :amount(0)
+        and ask.contract == letter.form.contract
+        and ask.year == first_year(letter, register, desk_zone)
+    })
+}
+
+pub spec fn is_circular(letter: Letter, refused: [Refused]) -> Bool {
+  any message in refused {
+    message.heading == letter.heading and message.refusal is :free_circular
+  }
+}
+
+pub spec fn first_year(letter: Letter, register: Register, desk_zone: Zone) -> Int {
+  contract = register.get(letter.form.contract) else return 0
+  contract_year(contract.issued, first_day(letter, desk_zone))
 }
 
 spec fn are_schedules_of(schedules: Map<Identity, Schedule>, requests: [Request]) -> Bool {

@@ -4,7 +4,10 @@ part proofs/week
 import time { Date }
 import zone { Zone }
 import ./charging { Entry, Request, is_same_request, is_valued }
-import ./free_amount { Guesses }
+import ./free_amount {
+  Guesses, are_right, have_their_figures, is_charged_from, is_in_receipt_order, is_used_up,
+  takes_what_is_left,
+}
 import ./identity { Delivery, Identity, asks_for, is_copy_of, is_quote_of }
 import ./intake { day_of_receipt, is_acceptable, is_acceptable_stop, is_request_of, stop_of }
 import ./ledger { Ledger, all_add_up, has_no_repeats, keeps_own_rows }
@@ -13,7 +16,10 @@ import ./money { Money }
 import ./register { Register }
 import ./report
 import ./schedule { Schedule, as_asked, draws_on, is_stopped }
-import ./screening { History, Screened, has_request, is_quote, is_refused, is_repeat }
+import ./screening {
+  History, Screened, first_year, has_no_figure, has_request, is_circular, is_quote, is_refused,
+  is_repeat,
+}
 import ./stop { Stop, is_stopped_by, would_stop }
 import ./stopping {
   Handled, StopNotice, adds_only_mailed_stops, answers_every_stop, are_true_notices,
@@ -68,6 +74,23 @@ pub fn process(register: Register, earlier: Ledger, mailbox: Mailbox, desk_zone:
     }
   }
 
+  // A new request for the free amount is for just what those before it left. It bears no charge,
+  // and leaves nothing unless it's stopped.
+  claim if succeeds and has_no_repeats(earlier) {
+    gives_what_is_free(result.ledger, earlier, register)
+  }
+
+  // Once a request has been reported, its amount never changes.
+  claim if succeeds and has_no_repeats(earlier) {
+    every was in earlier.requests() {
+      every now in result.ledger.requests() {
+        if Identity.of_request(now) == Identity.of_request(was) {
+          now.schedule.amount == was.schedule.amount
+        }
+      }
+    }
+  }
+
   // Stops are remembered, and each one in the mailbox is announced or refused.
   claim if succeeds {
     adds_only_mailed_stops(result.ledger, earlier, mailbox.stops, register, desk_zone)
@@ -97,11 +120,13 @@ pub fn process(register: Register, earlier: Ledger, mailbox: Mailbox, desk_zone:
   }
 
   // A letter that can be accepted is charged, this week if not before, unless it only repeats a
-  // request in its thread.
+  // request in its thread, or asks for the free amount when there's none to give.
   claim if succeeds {
     every letter in mailbox.letters {
       if is_acceptable(letter, register, desk_zone) {
-        was_charged(letter, result.ledger) or quotes_a_request(letter, result.ledger)
+        was_charged(letter, result.ledger)
+          or quotes_a_request(letter, result.ledger)
+          or gets_nothing_free(letter, result.ledger, result.refused, register, desk_zone)
       }
     }
   }
@@ -169,10 +194,13 @@ pub fn process(register: Register, earlier: Ledger, mailbox: Mailbox, desk_zone:
   proof stops_leave_nothing(earlier, screened.requests, handled, ledger, register)
   proof stops_do_no_harm(earlier, ledger, mailbox, register, desk_zone)
 
+  proof free_amounts_are_right(earlier, screened, handled, ledger, register)
   proof ledger_has_what_was_taken(earlier, ledger, letters, history, screened)
   prove every letter in letters {
     if is_acceptable(letter, register, desk_zone) {
-      was_charged(letter, ledger) or quotes_a_request(letter, ledger)
+      was_charged(letter, ledger)
+        or quotes_a_request(letter, ledger)
+        or has_no_figure(letter, screened.asks, screened.refused, register, desk_zone)
     }
   }
 
@@ -182,14 +210,15 @@ pub fn process(register: Register, earlier: Ledger, mailbox: Mailbox, desk_zone:
   refused.sort_by_int(message => message.heading.position)
   week = Week { ledger, notices, stops: handled.notices, refused }
   proof notices_are_true(week, earlier, history.known, as_screened.positions)
+  proof refusals_leave_nothing(week, as_screened, mailbox, as_handled, register, desk_zone)
   proof still_add_up(week.ledger, earlier, register)
   proof mail_is_answered(week, earlier, mailbox, letters, history.known, as_screened, as_handled)
   week
 }
 
 // Screens the letters and carries out the stops. That takes one round, unless a new letter asks for
-// the free amount.
-fn judge(
+// the free amount. It's inline so that it's proved with what `process` knows.
+inline fn judge(
   letters: [Letter],
   stops: [StopLetter],
   earlier: Ledger,
@@ -286,6 +315,30 @@ spec fn has_no_fallback(earlier: Ledger, ledger: Ledger, register: Register) -> 
       if identity_of(now) == identity_of(was) { keeps_own_rows(was, now) }
     }
   }
+}
+
+spec fn gives_what_is_free(ledger: Ledger, earlier: Ledger, register: Register) -> Bool {
+  opaque
+  every at, entry in ledger.open(register) {
+    if entry.request.is_for_free_amount and not has_identity(earlier, identity_of(entry)) {
+      takes_what_is_left(ledger.open(register), at, register)
+    }
+  }
+}
+
+// Whether the letter asks for the free amount of a year that's used up, or is refused as circular.
+spec fn gets_nothing_free(
+  letter: Letter,
+  ledger: Ledger,
+  refused: [Refused],
+  register: Register,
+  desk_zone: Zone,
+) -> Bool {
+  opaque
+  year = first_year(letter, register, desk_zone)
+  letter.form.amount is none
+    and (is_used_up(ledger.open(register), register, letter.form.contract, year)
+      or is_circular(letter, refused))
 }
 
 spec fn finds_no_payment(stop: Stop, ledger: Ledger, earlier: Ledger) -> Bool {

@@ -317,3 +317,71 @@ proof fn stops_leave_nothing(
     has_identity(earlier, Identity.of_request(request)) == (at < earlier.entries.size)
   }
 }
+
+spec fn has_true_zeros(asks: [free_amount.Ask], ledger: Ledger, register: Register) -> Bool {
+  opaque
+  every ask in asks {
+    if ask.figure == :amount(0) and register.has(ask.contract) {
+      is_used_up(ledger.open(register), register, ask.contract, ask.year)
+    }
+  }
+}
+
+proof fn free_amounts_are_right(
+  earlier: Ledger,
+  screened: Screened,
+  handled: Handled,
+  ledger: Ledger,
+  register: Register,
+) {
+  require handled.applies_every_stop(earlier, screened.requests, register)
+  require is_charged_from(ledger, handled.ledger, handled.requests, register)
+  require is_permutation(ledger.requests(), handled.ledger.requests() + handled.requests)
+  require is_in_receipt_order(screened.requests),
+    have_their_figures(screened.requests, screened.asks, register)
+  require are_right(screened.asks, handled.ledger.requests(), handled.requests, register)
+
+  claim has_true_zeros(screened.asks, ledger, register)
+  claim if has_no_repeats(ledger) { gives_what_is_free(ledger, earlier, register) }
+
+  free_amount.zeros_are_used_up(ledger, handled.ledger, handled.requests, screened.asks, register)
+  if has_no_repeats(ledger) {
+    prove every at, request in handled.requests { is_same_request(screened.requests[at], request) }
+    prove is_in_receipt_order(handled.requests)
+    prove have_their_figures(handled.requests, screened.asks, register)
+    prove ledger.entries.all_distinct(entry => entry.request)
+    prove ledger.open(register).all_distinct(entry => entry.request)
+    free_amount.figures_are_the_rest(
+      ledger, handled.ledger, handled.requests, screened.asks, register,
+    )
+    prove every request in handled.ledger.requests() {
+      has_identity(earlier, Identity.of_request(request))
+    }
+
+    prove every entry in ledger.open(register) { ledger.requests().has(entry.request) }
+    prove every entry in ledger.open(register) {
+      has_identity(earlier, identity_of(entry)) or handled.requests.has(entry.request)
+    }
+  }
+}
+
+proof fn refusals_leave_nothing(
+  week: Week,
+  screened: Screened,
+  mailbox: Mailbox,
+  handled: Handled,
+  register: Register,
+  desk_zone: Zone,
+) {
+  require is_permutation(week.refused, mailbox.refused + screened.refused + handled.refused)
+  require has_true_zeros(screened.asks, week.ledger, register)
+
+  claim every letter in mailbox.letters {
+    if register.has(letter.form.contract)
+        and has_no_figure(letter, screened.asks, screened.refused, register, desk_zone) {
+      gets_nothing_free(letter, week.ledger, week.refused, register, desk_zone)
+    }
+  }
+
+  prove every message in screened.refused { week.refused.has(message) }
+}
