@@ -34,17 +34,8 @@ proof fn prefix_is_earlier(
     ask.year,
   )
 
-  filter_all(sorted[..count], request => request.received_at <= ask.received_at)
   filter_none(sorted[count..], request => request.received_at <= ask.received_at)
-  filter_join(sorted[..count], sorted[count..], request => request.received_at <= ask.received_at)
-  prove sorted[..count] + sorted[count..] == sorted
-  permutation_filter(sorted, reported, request => request.received_at <= ask.received_at)
   prove sorted.filter(request => request.received_at <= ask.received_at) == sorted[..count]
-  permutation_sum(
-    sorted[..count],
-    reported.filter(request => request.received_at <= ask.received_at),
-    request => held_by(request, register, ask.contract, ask.year),
-  )
 }
 
 // What comes before a new request once they're all sorted.
@@ -65,39 +56,8 @@ proof fn are_ahead(sorted: [Request], reported: [Request], fresh: [Request], at:
   all = reported + fresh
   permutation_distinct(all, sorted, request => request)
   prove all[reported.size + ahead] == sorted[at]
-  prove every i in 0..at {
-    if sorted[i].received_at == sorted[at].received_at {
-      appears_before(all, sorted[i], sorted[at])
-    }
-  } by {
-    tied_items_kept_order(
-      sorted,
-      all,
-      i,
-      at,
-      (a, b) => a.received_at.micros() < b.received_at.micros(),
-    )
-  }
-
-  prove every i in at + 1..sorted.size {
-    if sorted[i].received_at == sorted[at].received_at {
-      appears_before(all, sorted[at], sorted[i])
-    }
-  } by {
-    tied_items_kept_order(
-      sorted,
-      all,
-      at,
-      i,
-      (a, b) => a.received_at.micros() < b.received_at.micros(),
-    )
-  }
-
-  prove every request in sorted[..at] { earlier.has(request) or fresh[..ahead].has(request) }
   prove every request in earlier { sorted[..at].has(request) }
   prove every request in fresh[..ahead] { sorted[..at].has(request) }
-  prove sorted[..at].all_distinct(request => request)
-  prove (earlier + fresh[..ahead]).all_distinct(request => request)
 }
 
 spec fn have_own_shares(entries: [Entry], register: Register) -> Bool {
@@ -116,11 +76,6 @@ proof fn asked_is_held(entries: [Entry], register: Register, number: Text, year:
 
   prove every entry in entries {
     asked_in(entry.parts, year) == shared_to(entry.parts.map(part => part.share), year)
-  }
-
-  prove every entry in entries {
-    held_by(entry.request, register, number, year)
-      == if entry.request.contract == number { asked_in(entry.parts, year) } else { 0 }
   }
 }
 
@@ -211,7 +166,6 @@ proof fn figure_is_the_rest(
   earlier = reported.filter(request => request.received_at <= ask.received_at)
   prove is_in_receipt_order(sorted)
   are_ahead(sorted, reported, fresh, at, ask.ahead)
-  prove is_permutation(sorted[..at], earlier + fresh[..ask.ahead])
   prove total_held(sorted[..at], register, ask.contract, ask.year)
     == total_held(earlier + fresh[..ask.ahead], register, ask.contract, ask.year)
   prove entries[..at].map(entry => entry.request) == sorted[..at]
@@ -275,9 +229,6 @@ proof fn nothing_left_is_used_up(
   }
 
   some_hold_no_more(reported, fresh, register, ask)
-  prove total_held(entries.map(entry => entry.request), register, ask.contract, ask.year)
-    == total_held(reported + fresh, register, ask.contract, ask.year)
-  prove entries[..entries.size] == entries
   prove is_fair(register, entries)
 }
 

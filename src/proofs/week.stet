@@ -310,10 +310,6 @@ proof fn stops_leave_nothing(
   }
 
   prove every at, request in now {
-    is_same_request((earlier.requests() + requests)[at], request)
-  }
-
-  prove every at, request in now {
     has_identity(earlier, Identity.of_request(request)) == (at < earlier.entries.size)
   }
 }
@@ -346,9 +342,6 @@ proof fn free_amounts_are_right(
 
   free_amount.zeros_are_used_up(ledger, handled.ledger, handled.requests, screened.asks, register)
   if has_no_repeats(ledger) {
-    prove every at, request in handled.requests { is_same_request(screened.requests[at], request) }
-    prove is_in_receipt_order(handled.requests)
-    prove have_their_figures(handled.requests, screened.asks, register)
     prove ledger.entries.all_distinct(entry => entry.request)
     prove ledger.open(register).all_distinct(entry => entry.request)
     free_amount.figures_are_the_rest(
@@ -359,9 +352,6 @@ proof fn free_amounts_are_right(
     }
 
     prove every entry in ledger.open(register) { ledger.requests().has(entry.request) }
-    prove every entry in ledger.open(register) {
-      has_identity(earlier, identity_of(entry)) or handled.requests.has(entry.request)
-    }
   }
 }
 
@@ -382,6 +372,4 @@ proof fn refusals_leave_nothing(
       gets_nothing_free(letter, week.ledger, week.refused, register, desk_zone)
     }
   }
-
-  prove every message in screened.refused { week.refused.has(message) }
 }
