@@ -2,8 +2,8 @@
 
 Reads a mailbox of owners' withdrawal requests, and charges each against its contract year's free
 allowance in the order they were received. A series of payments is split at each anniversary. For
-each request it prints the free amount, the charged amount and the reason. An owner can also stop
-payments by mail.
+each request it prints the free amount, the charged amount and the reason. An owner can also ask
+for whatever is still free, or stop payments.
 
 ## Running it
 Build it with `stet build`, which writes tmp/main. This prints [example/report.txt](example/report.txt):
@@ -80,6 +80,31 @@ References fields don't name the request, or if the reply is exported before the
 
 Mail that the export flags as deleted is refused. That doesn't cancel a request which has been charged.
 
+## Asking for whatever is still free
+An owner may write `free`, in any case, in place of the amount:
+
+    Contract: B-2002
+    Amount: free
+
+It's a single withdrawal, which may have a `First payment` line. It's for all that's left of the allowance of
+the year that the payment falls in, after what was taken elsewhere and what the requests before it hold.
+Stopped payments hold nothing, even if a later message in the same export stops them.
+
+    NEW: contract B-2002, received 2027-02-01 10:00:00 from bob@example.com
+      $1,500.00 requested: $1,500.00 free, $0.00 charged
+      Year 6, 1 payment on 2027-02-01: $1,500.00 free, $0.00 charged
+        It fits in the $1,500.00 that was left of the year's $2,000.00 allowance. $500.00 had been taken elsewhere.
+
+From then on it's an ordinary request for that figure. Its charges may be revised, but its amount stays. A stop
+names it by that figure or by `all`, and `Stop: free` is refused.
+
+It's refused if it has more than one payment, if the register has no row for its year yet, or if nothing is
+left. Rarely, an export's stops and the figure depend on each other (NOTES.md). The report then says to export it
+again.
+
+Don't run an earlier version on a ledger that has such a request. It would forget that the request was for the
+free amount, and so its message could be charged again.
+
 ## A stop
 It's mail from the owner's registered address too:
 
@@ -137,12 +162,20 @@ report is made from. They cover every run that doesn't crash.
 - A new request is accepted only if it's from the registered owner of a contract that has been issued,
   isn't backdated, has a value for its first year, pays at least a cent each time, and ends by 9999 and
   within 50 years of its day of receipt.
-  A readable form that's all of those is charged, unless it's a copy of a request that has been,
+  A readable form with a figure that's all of those is charged, unless it's a copy of a request that has been,
   a reply that repeats one, or asks for the same as a request whose ID an earlier version didn't record.
-- The request has its message's contract, amount, payments, sender and received time. It can't start
-  before the day of receipt, or draw on a year that had ended by then.
+- The request has its message's contract, payments, sender and received time, and any figure that it gave. It
+  can't start before the day of receipt, or draw on a year that had ended by then.
 - Charging fails only if the register can no longer value a request that's already in the ledger, or
   has lost a row that it was charged from. Payments that have been stopped don't count for either.
+
+**The free amount:**
+- A new request for it is a single payment, in a year that has its own row. Its amount is exactly what the
+  requests before it left of that year's allowance, once the run's stops are carried out.
+- When it's first reported, none of it bears a charge. Unless it's stopped, it leaves nothing of that allowance.
+- Its amount never changes once it has been reported, and nor does any other request's.
+- Besides the reasons above, it's refused only if the year's allowance is all used when the run ends, or with the
+  reason that it and the export's stops depend on each other.
 
 **Stops:**
 - The payments that are stopped are exactly those that were already, and those that an accepted stop
@@ -177,6 +210,9 @@ report is made from. They cover every run that doesn't crash.
   given them, with earlier weeks' first, but not that it's given them in file order.
 - Which of two copies of a message counts, and which reason a refusal gives.
 - Which of several stops for the same payments is accepted, and that one with nothing to stop is refused.
+- That the free amount is refused as used up only if the requests before it used it, and not later ones. That
+  it's refused for its stops only if they do depend on each other, and that working out its figure comes to an end.
+  A plain model checks the figures and refusals over several weeks of generated mail.
 - That an old ledger's request gets its ID, and is ALREADY REPORTED, when it's exported again, and that
   its ID counts as unknown until then.
 - That a message which an export cut short isn't charged for part of its amount, and that a reply which
@@ -188,6 +224,7 @@ report is made from. They cover every run that doesn't crash.
 - That a crash or two runs at once can't damage the ledger or give out an allowance twice.
 - Size: 100,000 requests on 50,000 contracts take about 2 seconds and 440 MB, and so do 50,000 stops of
   them. Each stop looks at all of its contract's requests, so 10,000 of each on one contract take 5 seconds.
+  50,000 requests for the free amount on top of those take about 2 seconds and 490 MB.
 
 ## What's checked at run time
 A ledger isn't read if it has a negative amount, a schedule that doesn't fit the calendar, a request
