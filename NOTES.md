@@ -80,7 +80,8 @@
   it. A stop reaches it by that figure or by `all`. If it turns up late, it may revise later requests.
 - A request for the free amount is refused if it has more than one payment, which is checked straight after
   the form; if its year would be estimated, checked after the year's value; or, last of all, if nothing is left.
-- When two messages are compared, `free` is an amount of its own, which differs from every figure.
+- In telling copies of a message apart, `free` is an amount of its own. But a reply repeats a request for the
+  free amount if it has either the word or that request's figure.
 - The rules above for mail, forms, copies and replies apply to stops, with Stop in place of Amount and
   Effective in place of First payment. A stop is never a copy of a request, or a reply that repeats one.
 - A stop is refused if it has a request's Amount, Payments, Every or First payment line, if it was received
