@@ -141,9 +141,12 @@ Its limits:
 
 ## What's proved
 The proofs start from the register and the messages as they were read, and end at the entries that the
-report is made from. They cover every run that doesn't crash.
+report is made from. They cover every run that finishes. Reading is only tested, so a message or a line
+that the tool overlooks isn't covered, and [REVIEWS.md](REVIEWS.md) has cases of both. "From the owner" means
+that the From address is the registered one.
 
-**Charging,** over all the weeks in the ledger, for each contract that's in the register:
+**Charging,** over all the weeks in the ledger, for each contract that's in the register. These rules hold
+for the latest figures, so the desk has to act on each REVISED entry.
 - No year gives more free than its own allowance, less what was taken elsewhere.
 - That allowance is the percentage of the value, rounded down, from the year's own row or else the latest
   earlier one. What other years used makes no difference to it, so nothing carries over.
@@ -157,46 +160,47 @@ report is made from. They cover every run that doesn't crash.
   against none.
 
 **Messages:**
-- Each message that's found in the mailbox is either refused or has an entry, and never both. The entry
-  has the message's received time and all that its form says.
-- A new request is accepted only if it's from the registered owner of a contract that has been issued,
-  isn't backdated, has a value for its first year, pays at least a cent each time, and ends by 9999 and
-  within 50 years of its day of receipt.
-  A readable form with a figure that's all of those is charged, unless it's a copy of a request that has been,
-  a reply that repeats one, or asks for the same as a request whose ID an earlier version didn't record.
-- The request has its message's contract, payments, sender and received time, and any figure that it gave. It
-  can't start before the day of receipt, or draw on a year that had ended by then.
-- Charging fails only if the register can no longer value a request that's already in the ledger, or
-  has lost a row that it was charged from. Payments that have been stopped don't count for either.
+- Each message that's found in the mailbox is either refused or has an entry in the report, and never both.
+  The entry has the message's sender and received time, and all that was read from its form.
+- A new request is accepted only if it's from the owner of a contract that has been issued, isn't backdated,
+  has a value for its first year, and pays at least a cent each time. It also has to end within 50 years of
+  its day of receipt, and by the year 9999.
+- A request that passes those checks and gives a figure is charged, with three exceptions: a copy of a charged
+  request, a reply that repeats one, and mail that asks for the same as a request whose ID an earlier version
+  didn't record.
+- A request can't start before its day of receipt, or draw on a year that had ended by then.
+- Charging stops the run only if the register can no longer value a request that's already in the ledger, or
+  has lost a row that one was charged from. Stopped payments don't count for either.
 
 **The free amount:**
 - A new request for it is a single payment, in a year that has its own row. Its amount is exactly what the
   requests before it left of that year's allowance, once the run's stops are carried out.
 - When it's first reported, none of it bears a charge. Unless it's stopped, it leaves nothing of that allowance.
 - Its amount never changes once it has been reported, and nor does any other request's.
-- Besides the reasons above, it's refused only if the year's allowance is all used when the run ends, or with the
-  reason that it and the export's stops depend on each other.
+- Apart from the checks and exceptions above, it's refused only if the year's allowance is all used by the end of the
+  run, or with the words "Export it again". Those should come only when its figure and the export's stops depend on
+  each other, but that's only tested.
 
 **Stops:**
 - The payments that are stopped are exactly those that were already, and those that an accepted stop
   reaches by the rules above. The others keep their dates and cents.
 - A stop never undoes a reported payment that fell due before its day of receipt, and never touches a
   request that was received after it. A payment that's stopped in the ledger stays stopped.
-- A new stop is accepted only if it's from the registered owner of a contract that has been issued, and
-  isn't backdated. Such a stop is refused only if it's a copy, a reply that repeats a stop, or leaves no
-  payment that it would reach standing.
-- No stop is lost from the ledger or accepted twice. One is NEW only if the ledger didn't have it, and
-  none is added without an entry for the report.
+- A new stop is accepted only if it's from the owner of a contract that has been issued, and isn't backdated.
+- Such a stop is refused only if it's a copy, if it's a reply that repeats a stop, or if there's no payment left
+  for it to stop by the end of the run.
+- A stop is NEW only if the ledger didn't have it, and none is added without an entry in the report.
 
 **From week to week:**
-- No request is lost from the ledger, and none is charged twice. NOTES.md says when two messages count
-  as one. The entries of a contract that has left the register don't change.
-- A year that a request was charged for from the year's own row never falls back to an estimate.
-- Two copies of a message that differ only in their payments are never both charged, given a ledger
-  that has no such pair already.
-- A reply, or a message whose ID lacks its <>, is never NEW if it asks for the same as a request whose ID
-  is still unknown. Filling in an ID changes nothing else in the ledger, and takes it from a message that
-  asks for exactly that request, with its received time.
+- No request or stop is lost from the ledger. The entries of a contract that has left the register don't change.
+- No request or stop is accepted twice. Two messages count as one if they have the same Message-ID, sender,
+  contract, amount, number of payments and interval. Without an ID, the received time stands in for it.
+- Two copies that differ only in their payments are never both charged, if they have the same received time
+  and the ledger has no such pair already. A cut copy with another received time can be charged as well.
+- Once a request has been charged from a year's own row, it never falls back to an estimate for that year.
+- While an old ledger's request has no ID, mail that asks for the same is never NEW if it's a reply or its ID
+  lacks the <>. The request takes an ID only from a message that matches it exactly, received time included,
+  and nothing else in the ledger changes when it does.
 - A request is NEW only if the ledger didn't have it, and REVISED only if its charges have changed.
   Nothing is added to the ledger, and no charge changes, without an entry for the report.
 - A run starts from the saved ledger, and saves its own outcome only after its report has been written.
@@ -210,9 +214,9 @@ report is made from. They cover every run that doesn't crash.
   given them, with earlier weeks' first, but not that it's given them in file order.
 - Which of two copies of a message counts, and which reason a refusal gives.
 - Which of several stops for the same payments is accepted, and that one with nothing to stop is refused.
-- That the free amount is refused as used up only if the requests before it used it, and not later ones. That
-  it's refused for its stops only if they do depend on each other, and that working out its figure comes to an end.
-  A plain model checks the figures and refusals over several weeks of generated mail.
+- That the free amount is refused as used up only if the requests before it used it, and not later ones, and that
+  working out its figure comes to an end. A plain model checks the figures and refusals over several weeks of
+  generated mail.
 - That an old ledger's request gets its ID, and is ALREADY REPORTED, when it's exported again, and that
   its ID counts as unknown until then.
 - That a message which an export cut short isn't charged for part of its amount, and that a reply which
