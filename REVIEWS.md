@@ -100,3 +100,118 @@ Input that's trusted:
   $4,955.00 is given free in place of $500.00.
 - `From: Eve <eve@evil.com> Ann <ann@example.com>`, with no comma, counts as from Ann alone. That's safe only if the desk's
   server rejects such a field, or checks its last address.
+
+## 2027-01-07, a second look, of commit de7834c
+
+### What was tried
+All of it was run through the built program. The code is as it was for the review above, so those findings still
+stand, and aren't repeated here.
+- 20,000 generated histories of three overlapping exports, with second deliveries, cut copies, replies, missing and
+  bare IDs, ties, stops and `free`, around an anniversary in four time zones. Without ties, file order never mattered.
+  A rerun changed nothing, except once after "Export it again", and it didn't say that a second time.
+- Replies after a change of address, copies of refused messages, attachments, uuencoded and flowed text, labels in
+  other scripts, invisible characters, separator lines, and received times from the year 0 to 99999.
+- Huge and malformed header fields from a stranger, odd numbers and columns in the register, odd command lines, a
+  dangling link as the ledger, and the ledger's owner and permissions after a save. Nothing crashed.
+
+The register, the times and "the series" are as above. I found nothing wrong in the charging.
+
+### Bugs, worst first
+**1. A reply that repeats a charged request is paid again if the owner's address has changed.**
+- Input: $3,000.00 is charged from ann@example.com, with the ID `<a@x>`. The register's address is then changed to
+  ann@new.example. On 2027-01-11 she writes from there, with `In-Reply-To: <a@x>` and `References: <a@x>`:
+
+      Has this been paid?
+
+      Am 04.01.2027 schrieb Ann:
+
+      Contract: A-1
+      Amount: $3,000.00
+
+- Right: refused, as it is if her address stays the same. NOTES.md: "However it's marked, a reply or a forward is
+  refused if its form repeats a charged request that its In-Reply-To or References field names."
+- Seen: NEW, $2,000.00 free and $1,000.00 charged, exit code 0. A reply with the figure of a free amount is paid too.
+  A reply that quotes an accepted `Stop: all` is a NEW STOP, and cancels a request that she made after the real one.
+
+**2. A stop's second delivery cancels a request that was sent after the stop, if its first delivery is refused.**
+- Input: a new ledger, and one export. `Stop: all` is received at 09:00, a request for $3,000.00 at 09:03, and the same
+  stop, with the same Message-ID, at 09:05.
+- Right: the request is paid and both copies are refused. NOTES.md says that a second copy in one export is refused,
+  and that a stop never touches a request that was received after it. That's what happens if the first copy has
+  something to stop.
+- Seen: the first copy is refused with "There's no payment left for it to stop." The second is a NEW STOP, and the
+  $3,000.00 is stopped for good.
+- Likewise, with year 3 used up and a row for year 4, `Amount: free` is refused at 23:58 on 2027-03-14. Its second
+  delivery at 00:03 is NEW, and takes all $5,000.00 of year 4.
+- NOTES.md's second open question and the test "a message that was refused the free amount has no copies" suggest
+  that this was meant. If so, the owner should confirm it, since the rule for copies says otherwise.
+
+**3. A correct line is ignored if it starts its own paragraph with an invisible character.**
+- Input: `Contract: A-1`, `Amount: $6,000.00` and `First payment: 2027-04-01`, double-spaced, with a zero-width space
+  (U+200B) before `First`. Pasting can leave one, and on screen the form looks just right.
+- Right: paid on 2027-04-01, or else refused, as it is without the blank lines.
+- Seen: NEW, paid on 2027-01-04 from year 3, exit code 0. It's the same with U+FEFF or U+200E. With U+200B before a
+  double-spaced `Effective: 2027-05-01`, five payments of the series are stopped for good, and not two.
+- `First payment` is also ignored there with two spaces or a no-break space between its words, if "Thanks, Ann" is on
+  the next line. NOTES.md says that extra spaces don't matter.
+
+**4. A small message from a stranger takes gigabytes of memory.**
+- Input: a 607 KB message from eve@example.com. Its header has 5,600 lines of `X-A<number>: ` and 60 letters. Its body
+  is these five lines, 8,000 times over:
+
+      hi
+      begin 644 a
+      #86)C
+      `
+      end
+
+- Right: it's refused at little cost. Without the extra header lines the run takes 15 MB, and README.md gives 440 MB
+  for 100,000 requests.
+- Seen: it's refused, but the run takes 6.6 GB. That grows with the header's size times the number of repeats: 700
+  lines with 8,000, 16,000 and 32,000 repeats take 0.8, 1.7 and 3.3 GB. At that rate a 2 MB message needs over 40 GB,
+  and nobody's requests could be run until the clerk found it. I didn't run that size.
+
+**5. An unknown label in the next paragraph is ignored if it's in Hindi, Thai or Tamil.**
+- Input: `Contract: A-1`, `Amount: $6,000.00`, a blank line, and `तारीख: 2027-04-01`.
+- Right: refused, as `Дата: 2027-04-01` is. NOTES.md says that the letters may be of any alphabet.
+- Seen: NEW, paid on 2027-01-04, exit code 0. So are `วันที่`, `தேதி`, and `Début` if its accent is a separate character.
+
+**6. If the desk's own date can't be read, a sender can backdate a request into a year that has ended.**
+- Input: the separator line says 2027-03-20 03:30. The desk's server names its zone, and adds the sender's address:
+
+      Received: from a by desk; Sat, 20 Mar 2027 09:00:00 IST (envelope-from ";10 Mar 2027 09:00 +0000;"@example.com)
+
+- Right: received on 2027-03-20, in year 4, as it is without the comment or with `+0530`. NOTES.md says that the latest
+  date counts, or the separator's if the field is unreadable.
+- Seen: NEW, received on 2027-03-10, and $3,000.00 is free from year 3's lapsed allowance. Few servers write such a zone.
+
+**7. A separator line that names its zone isn't read.**
+- Input: a request with no Received field, under `From ann@example.com Mon Jan  4 23:30:00 EST 2027`.
+- Right: received on 2027-01-05 at 04:30, as it is with `-0500`. NOTES.md: "in UTC unless it names a zone".
+- Seen: refused with "Nothing shows when the desk received it." So it is with UTC, GMT or CET.
+
+### For the owner to decide
+Each of these was seen and could hurt someone, but the rules allow it or leave it open.
+
+Paid twice:
+- An owner who tries to stop the series in their own words is paid another $6,000.00 at once, and the series goes on.
+  That happens with "Please stop this request:" above its Contract and Amount lines, even in a reply to it, and with
+  `Stop all`, without the colon, below them. README.md says only that a sentence stops nothing.
+- An export is cut in the middle of `Amount: 1500`, and then gains a last line ending, as many editors add. $15.00 is
+  NEW. Next week the whole message, with the same ID and time, is NEW for $1,500.00.
+
+Paid or stopped otherwise than the owner asked:
+- A received time in the future isn't questioned. If a wrong clock dates a `Stop: all` in 2037 and it finds one request
+  to stop, every new request on that contract until then is stopped whole. Later reports exit with 0 and don't name the
+  stop. A sender can get such a time too, by a date between semicolons anywhere in a Received field that ends in "(UTC)".
+- A picture in the middle of a form can leave its later lines in a text part with a file name, such as ATT00001.txt.
+  Those are ignored, so a series is paid at once. README.md doesn't mention attachments.
+- A label with a full-width colon, as in `开始日期：2027-04-01`, is ignored even in the form's own paragraph.
+- In format=flowed mail with delsp=yes, an amount that's wrapped as `15 ` and `00` is read as $15.00, and not $1,500.00.
+
+Input that's trusted:
+- A message vanishes, with exit code 0, if its separator line has a two-digit year, a Unix time, or a byte order mark
+  before it. That's like bug 4 of the first review, but nothing has been cut.
+- A register value of `50.000` is read as $50.00, though an owner's `1.500` is refused as easy to misread.
+- A ditto mark (`"`) that's typed by hand in a notes column, on two rows, hides the second row. Its year is then
+  estimated, here at $5,000.00 in place of $1,000.00.
