@@ -1537,3 +1537,69 @@ test "a ledger without a request for the free amount is saved as it was before" 
     expect run_export("").exit_code == 0 and read_file("ledger") == ledger_before_stops + "\n"
   })
 }
+
+const two_years = [ann_row, "A-1,ann@example.com,2024-03-15,4,60000.00,10,"]
+const six_thousand = "Contract: A-1\nAmount: $6,000.00"
+const monthly = "Contract: A-1\nAmount: $6,000.00\nPayments: 6\nEvery: month"
+const from_january = "{monthly}\nFirst payment: 2027-01-15"
+const quoted_request = "It's a reply that repeats a request which has been charged. To ask again, the owner has to send a new message."
+
+fn with_two_years(scene: fn()) {
+  with_tool(() => {
+    write_file("register", register_csv(two_years))
+    scene()
+  })
+}
+
+// Makes a message from `mail` a reply.
+fn replying_to(id: Str, message: Str) -> Text {
+  with_field(message, "In-Reply-To: <{id}@example.com>\nReferences: <{id}@example.com>")
+}
+
+// What each request in the report comes to.
+fn totals(result: CommandResult) -> List<Text> {
+  result.stdout.lines().filter(line => line.contains(" requested: ")).map(line => copy line.trim())
+}
+
+test "a reply isn't paid again if it leaves out the payments, or comes from a new address"
+    with scenarios {
+  single = "Contract: A-1\nAmount: $2,000.00"
+  stop = "Contract: A-1\nStop: $6,000.00\nEffective: 2027-05-01"
+  with_two_years(() => {
+    var result = run_export(
+      mail("a1", "4 Jan 2027 09:00", from_january)
+        + mail("a2", "5 Jan 2027 09:00", single)
+        + replying_to(
+          "a1",
+          mail("a3", "6 Jan 2027 09:00", "Please stop this request:\n\n{six_thousand}"),
+        )
+        + mail("x1", "7 Jan 2027 09:00", stop)
+    )
+    expect answers(result) == [
+      "NEW: contract A-1, received 2027-01-04 09:00:00",
+      "NEW: contract A-1, received 2027-01-05 09:00:00",
+      "NEW STOP: contract A-1, received 2027-01-07 09:00:00",
+      quoted_request,
+    ]
+
+    moved = "ann@new.example"
+    write_file("register", register_csv(two_years).replace("ann@example.com", moved))
+    quote = "Did you get this?\n\nAm 05.01.2027 schrieb Ann:\n\n"
+    result = run_export(
+      replying_to("a2", mail("a4", "11 Jan 2027 09:00", "{quote}{single}", moved))
+        + replying_to("a2", mail("a5", "12 Jan 2027 09:00", "Contract: A-1\nAmount: 200", moved))
+        + mail("a6", "13 Jan 2027 09:00", "{six_thousand}\nFirst payment: 2027-06-01", moved)
+        + replying_to("x1", mail("x2", "14 Jan 2027 09:00", "{quote}{stop}", moved))
+    )
+    expect answers(result) == [
+      "NEW: contract A-1, received 2027-01-12 09:00:00",
+      "NEW: contract A-1, received 2027-01-13 09:00:00",
+      quoted_request,
+      "It's a reply that repeats a stop which has been accepted. To stop more, the owner has to send a new message.",
+    ]
+    expect totals(result) == [
+      "$200.00 requested: $200.00 free, $0.00 charged",
+      "$6,000.00 requested: $4,000.00 free, $2,000.00 charged",
+    ]
+  })
+}
