@@ -9,6 +9,7 @@ pub data Form {
   contract: Text,  // in capitals
   amount: Money?,  // none for whatever is still free
   count: PaymentCount = 1,
+  has_payments_line: Bool = false,
   interval: Interval = :month,
   starts_on: Date? = none,
 }
@@ -73,6 +74,7 @@ fn parse_request(lines: [Str]) -> Form {
 
   if values.get(:payments) is some(digits) {
     form.count = parse_count(digits) else fail Field.payments.bad()
+    form.has_payments_line = true
   } else if values.has(:interval) {
     fail Field.payments.missing()
   }

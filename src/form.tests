@@ -23,6 +23,7 @@ test "a series says how many payments, how often and from when" {
     contract: "A-1",
     amount: 500,
     count: 4,
+    has_payments_line: true,
     interval: :half_year,
     starts_on: day("2027-02-01"),
   }
@@ -153,7 +154,7 @@ test "what an owner writes below a quote is read" {
   quote = "On Monday at 09:15, Desk <desk@example.com> wrote:\n> How many payments?\n"
   expect parse("{quote}\n{single}") == Form { contract: "A-1", amount: 500 }
   expect parse("{single}\n{quote}\nPayments: 6\nEvery: month")
-    == Form { contract: "A-1", amount: 500, count: 6 }
+    == Form { contract: "A-1", amount: 500, count: 6, has_payments_line: true }
 }
 
 table Introduction | text: Str {

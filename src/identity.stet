@@ -1,6 +1,7 @@
 // Recognizes a request or a stop that has been seen before, in this export or an earlier one.
 import zone { Zone }
 import ./charging { Request }
+import ./form { Form }
 import ./intake { is_request_of }
 import ./mailbox { Letter, StopLetter }
 import ./money { Money }
@@ -149,12 +150,31 @@ pub spec fn is_copy_of(letter: Letter, request: Request) -> Bool {
 
 // Whether the letter is a reply to the request's message, and its form says nothing different.
 pub spec fn is_quote_of(letter: Letter, request: Request) -> Bool {
-  (any id in letter.replies_to {
-    Identity.of_request(request) == Identity.of_form_in(id, letter)
-      or (Identity.of_request(request)
-          == Identity { ..Identity.of_form_in(id, letter), amount: none }
-        and letter.form.amount == request.schedule.amount)
-  }) and if letter.form.starts_on is some(date) { request.schedule.starts_on == date }
+  request.message_id is some(id)
+    and id != ""
+    and letter.replies_to.has(id)
+    and says_nothing_different(letter.form, request)
+}
+
+pub spec fn quotes_an_earlier(letter: Letter, requests: [Request]) -> Bool {
+  any request in requests {
+    request.received_at < letter.received_at and is_quote_of(letter, request)
+  }
+}
+
+// A request for the free amount has both the word and a figure. A single payment has no interval.
+pub spec fn says_nothing_different(form: Form, request: Request) -> Bool {
+  form.contract == request.contract
+    and (if form.amount is some(figure) {
+      figure == request.schedule.amount
+    } else {
+      request.is_for_free_amount
+    })
+    and (if form.has_payments_line {
+      form.count == request.schedule.count
+        and if form.count > 1 { form.interval == request.schedule.interval }
+    })
+    and if form.starts_on is some(date) { request.schedule.starts_on == date }
 }
 
 spec fn is_same_message(a: Request, b: Request) -> Bool {

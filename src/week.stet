@@ -8,7 +8,7 @@ import ./free_amount {
   Guesses, are_right, have_their_figures, is_charged_from, is_in_receipt_order, is_used_up,
   takes_what_is_left,
 }
-import ./identity { Delivery, Identity, asks_for, is_copy_of, is_quote_of }
+import ./identity { Delivery, Identity, asks_for, is_copy_of, is_quote_of, quotes_an_earlier }
 import ./intake { day_of_receipt, is_acceptable, is_acceptable_stop, is_request_of, stop_of }
 import ./ledger { Ledger, all_add_up, has_no_repeats, keeps_own_rows }
 import ./mailbox { Letter, Mailbox, Refused, StopLetter }
@@ -71,6 +71,17 @@ pub fn process(register: Register, earlier: Ledger, mailbox: Mailbox, desk_zone:
               and not was_charged(letter, earlier)
               and is_request_of(request, letter, desk_zone)
           })
+    }
+  }
+
+  // A reply is never paid if it repeats a request from an earlier week, or one received before it.
+  claim if succeeds and has_no_repeats(earlier) {
+    every request in result.ledger.requests() {
+      has_identity(earlier, Identity.of_request(request)) or any letter in mailbox.letters {
+        asks_for(letter, request)
+          and not quotes_a_request(letter, earlier)
+          and not quotes_an_earlier(letter, result.ledger.requests())
+      }
     }
   }
 

@@ -2,6 +2,7 @@
 import codec
 import ./charging { NoValue }
 import ./mailbox as mailboxes
+import ./refusal { Refusal }
 import ./register as registers
 import ./samples { mail, register_csv, with_field }
 import ./schedule { Interval }
@@ -504,6 +505,80 @@ test "a reply that asks for something else is charged" (
   form = ask_as_form(ask).replace(was, now)
   reply = with_field(mail("1", "5 Jan 2027 09:00", form), thread.field)
   expect amounts_charged(exports_of(ask_as_mail(0, ask), reply, are_joined)).size == 2
+}
+
+// What a reply's form does with a part of the one that it follows.
+type Echo = left_out | same | other
+
+fn Echo.line(self, same: Str, other: Str) -> Text {
+  match self {
+    :left_out => ""
+    :same => "\n{same}"
+    :other => "\n{other}"
+  }
+}
+
+// Runs a first export, and then a second once the owner's address is `address`. With `forgets_ids`,
+// the ledger between them is one that an earlier version would have saved.
+fn second_week(first: Str, second: Str, address: Str, forgets_ids: Bool = false) -> Week {
+  rows = Account.all.map(account => "{account.number},ann@example.com,{account.issued},3,9000,10,")
+  csv = register_csv(rows.map(row => row[..]))
+  var ledger = Ledger { entries: [] }
+  ledger = process(registers.parse(csv), ledger, mailbox_of(first), Zone.new_utc()).ledger
+  for edit entry in ledger.entries {
+    if forgets_ids { entry.request.message_id = none }
+  }
+
+  register = registers.parse(csv.replace("ann@example.com", address))
+  process(register, ledger, mailbox_of(second), Zone.new_utc())
+}
+
+test "from any address, a reply is paid only if it gives another amount, other payments or date" (
+  ask: Ask,
+  thread: Thread,
+  has_other_amount: Bool,
+  payments: Echo,
+  date: Echo,
+) {
+  [contract, amount, count, interval, start] = ask_as_form(ask).lines() else panic("it has five")
+  other_payments = each(
+    "Payments: {ask.count % 30 + 1}\n{interval}",
+    if ask.count > 1 { "Payments: 1" } else { "Payments: 2\n{interval}" },
+    "Payments: {max(ask.count, 2)}\nEvery: {if ask.interval is :year { "month" } else { "year" }}",
+  )
+  form = "{contract}\n{if has_other_amount { amount.replace(": ", ": 1") } else { copy amount }}"
+    + payments.line("{count}\n{interval}", other_payments)
+    + date.line(start, start.replace("2027", "2028"))
+  (address, forgets_ids) =
+    each(("ann@example.com", false), ("lee@example.com", false), ("lee@example.com", true))
+  reply = with_field(mail("1", "5 Jan 2027 09:00", form, address), thread.field)
+  week = second_week(ask_as_mail(0, ask), reply, address, forgets_ids)
+  if has_other_amount or payments is :other or date is :other {
+    expect week.ledger.entries.size == 2
+  } else {
+    expect week.refused.map(message => message.refusal)
+      == [if forgets_ids { Refusal.possible_copy } else { :quoted_request }]
+  }
+}
+
+test "from any address, a reply stops more only if it gives another amount or date" {
+  (has_other_amount, date) = (each(false, true), each(Echo.all))
+  address = each("ann@example.com", "lee@example.com")
+  request = "Contract: A-1\nAmount: 60\nFirst payment: 2027-08-01"
+  stop = "Contract: A-1\nStop: all\nEffective: 2027-05-01"
+  form = "Contract: A-1\nStop: {if has_other_amount { "60" } else { "all" }}"
+    + date.line("Effective: 2027-05-01", "Effective: 2027-06-01")
+  week = second_week(
+    mail("a", "4 Jan 2027 09:00", request) + mail("0", "5 Jan 2027 09:00", stop),
+    mail("b", "6 Jan 2027 09:00", request, address)
+      + with_field(mail("1", "7 Jan 2027 09:00", form, address), each(Thread.all).field),
+    address,
+  )
+  if has_other_amount or date is :other {
+    expect week.ledger.stops.size == 2
+  } else {
+    expect week.refused.map(message => message.refusal) == [:quoted_stop]
+  }
 }
 
 // Whole dollars from a small range, so that stops often name a free amount's figure.
