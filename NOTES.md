@@ -1,11 +1,9 @@
 # Notes
 
 ## Open questions about the spec
-- **Does a reply repeat a request for the free amount if it has the figure in place of `free`?** We say yes,
-  and refuse it, since that's "then an ordinary request for that amount" and the owner could be paid twice.
-- **What if no figure for the free amount agrees with the export's stops?** That takes a stop which would reach
-  only that request, and a copy or a reply which stops more if the first is refused. We refuse the request, with
-  a reason that the ticket doesn't list, and carry out the stops. It gets its figure when it's exported again.
+- **What if a reply is received before the request that it repeats?** That request hasn't been charged when the
+  reply is judged, so both are paid, even from one export. The same goes for a reply that's received at the same
+  time and is ahead of it in the file. Should one of the two be refused?
 
 ## Rules that must always hold
 1. In no contract year does an owner get more free than that year's allowance, however many weeks
@@ -23,6 +21,7 @@
 11. When a request for the free amount is first reported, none of it bears a charge. Unless it's stopped,
     it leaves nothing of that year's allowance.
 12. A request's amount never changes once it has been reported, even if it was for the free amount.
+13. A reply that names a charged request and repeats it is never paid, whatever address it's from.
 
 ## Other rules that a user would notice
 - A year's allowance comes from the contract's value at the start of that year. A year that's been
@@ -48,6 +47,8 @@
   What comes after a quote is read only if the quote is marked by >.
   However it's marked, a reply or a forward is refused if its form repeats a charged request that its
   In-Reply-To or References field names. So an owner who wants the same again sends a new message.
+- A reply repeats a request if it has the same contract and amount, and gives no other payments or date.
+  `Payments: 1` is other payments than a series has. Every doesn't count for a single payment.
 - A form with a repeated line is refused, and so is one with an unknown `Label: value` line in the same
   paragraph, or in a next one that has only such lines (README.md). Any number of blank lines may come
   between, the letters may be of any alphabet, and extra spaces don't matter.
@@ -62,7 +63,7 @@
 - An old ledger's request that has no ID gets one when its message is exported again. If an earlier
   version charged two deliveries of that message, both entries stay, and both are ALREADY REPORTED.
   Until then, a reply or a message whose ID lacks its <> is refused as a possible copy if it has the same
-  sender, contract, amount and payments.
+  sender, contract, amount and payments. So is any reply that repeats it, whatever message that names.
 - An export that stops at the end of a line can leave a series looking like a single withdrawal. So a
   message is refused if the ledger has one with the same Message-ID, received time, sender, contract and
   amount, but other payments. The one that was charged first stands, even if it's the cut one. If one
@@ -80,6 +81,9 @@
   it. A stop reaches it by that figure or by `all`. If it turns up late, it may revise later requests.
 - A request for the free amount is refused if it has more than one payment, which is checked straight after
   the form; if its year would be estimated, checked after the year's value; or, last of all, if nothing is left.
+- If no figure for the free amount agrees with the export's stops, the request is refused and the stops are
+  carried out. It gets its figure when it's exported again. That takes a stop which would reach only that
+  request, and a copy or a reply which stops more if the first is refused.
 - In telling copies of a message apart, `free` is an amount of its own. But a reply repeats a request for the
   free amount if it has either the word or that request's figure.
 - The rules above for mail, forms, copies and replies apply to stops, with Stop in place of Amount and

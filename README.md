@@ -74,9 +74,11 @@ is one to three words of letters, a colon, a space and a value. So a `Phone: 555
 there is refused too. Sentences, HTML parts and unknown labels in any other paragraph are ignored, even if
 they ask for a series or a later date.
 
-A reply that repeats a charged request is refused, so an owner who wants the same again sends a new message.
-But a quote in a style that the tool doesn't know is charged as a new request if the reply's In-Reply-To and
-References fields don't name the request, or if the reply is exported before the request is.
+A reply that repeats a charged request is refused, whichever address it's from, and even if it leaves out
+Payments and Every. So an owner who wants the same again sends a new message. A reply that gives another amount,
+other payments or another date is a new request. So is a quote in a style that the tool doesn't know, if the
+reply's In-Reply-To and References fields don't name the request, or if the reply is received or exported
+before the request is.
 
 Mail that the export flags as deleted is refused. That doesn't cancel a request which has been charged.
 

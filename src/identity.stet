@@ -37,11 +37,6 @@ pub fn Identity.of_letter(letter: Letter) -> Identity {
   }
 }
 
-// The Identity that the letter's form would have had in another message.
-pub fn Identity.of_form_in(id: Text, letter: Letter) -> Identity {
-  Identity { ..Identity.of_letter(letter), message: :id(id) }
-}
-
 pub fn Identity.of_request(request: Request) -> Identity {
   Identity {
     message: message_key(request.message_id, request.received_at),

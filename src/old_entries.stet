@@ -3,10 +3,11 @@
 import time { Date }
 import zone { Zone }
 import ./charging { Entry, Request }
-import ./identity { Delivery, Identity, is_copy_of }
+import ./identity { Delivery, Identity, is_copy_of, says_nothing_different }
 import ./intake { first_day, is_request_of }
 import ./ledger { Ledger, all_add_up, has_no_repeats }
 import ./mailbox { Letter, Mailbox, Refused }
+import ./replies { Quotable }
 import ./screening { is_refused }
 
 pub data Matched { ledger: Ledger, mailbox: Mailbox }
@@ -79,6 +80,7 @@ fn matched_mail(take mailbox: Mailbox, ledger: Ledger) -> Mailbox {
   identities = identities_in(ledger)
   deliveries = deliveries_in(ledger)
   unknown = forms_without_ids(ledger)
+  quotable = requests_without_ids(ledger)
   bare_ids = bare_ids_in(mailbox.letters)
   var matched = Mailbox { stops: mailbox.stops, refused: mailbox.refused }
   for at, letter in mailbox.letters {
@@ -90,13 +92,14 @@ fn matched_mail(take mailbox: Mailbox, ledger: Ledger) -> Mailbox {
 
     identity = Identity.of_letter(letter)
     is_bare = bare_ids.has(letter.message_id)  // in this copy or another
+    is_reply = not letter.replies_to.is_empty()
+    is_suspect = ((is_bare or is_reply) and unknown.has(form_of(identity)))
+      or (is_reply and quotable.is_repeated_by(none, letter.form))
     if deliveries.has(Delivery.of_letter(letter)) {
       matched.letters.push(letter)
     } else if is_bare and deliveries.has(Delivery.of_letter(without_id(letter))) {
       matched.letters.push(without_id(letter))
-    } else if (is_bare or not letter.replies_to.is_empty())
-        and unknown.has(form_of(identity))
-        and not identities.has(identity) {
+    } else if is_suspect and not identities.has(identity) {
       matched.refused.push(Refused { heading: letter.heading, refusal: :possible_copy })
     } else {
       matched.letters.push(letter)
@@ -124,6 +127,20 @@ fn forms_without_ids(ledger: Ledger) -> Set<Identity> {
   }
 
   forms
+}
+
+fn requests_without_ids(ledger: Ledger) -> Quotable {
+  claim every request: Request {
+    result.has(request)
+      == (request.message_id is none and any entry in ledger.entries { entry.request == request })
+  }
+
+  var quotable = Quotable.new()
+  for Entry { request, .. } in ledger.entries {
+    if request.message_id is none { quotable.add(request) }
+  }
+
+  quotable
 }
 
 fn bare_ids_in(letters: [Letter]) -> Set<Text> {
@@ -186,7 +203,8 @@ spec fn comes_from(letter: Letter, letters: [Letter], ledger: Ledger) -> Bool {
 spec fn is_kept(letter: Letter, mailbox: Mailbox, ledger: Ledger) -> Bool {
   mailbox.letters.has(letter)
     or (mailbox.letters.has(without_id(letter)) and has_delivery(ledger, without_id(letter)))
-    or (may_be_copy(letter, ledger) and is_refused(letter, mailbox.refused))
+    or ((may_be_copy(letter, ledger) or may_be_quote(letter, ledger))
+      and is_refused(letter, mailbox.refused))
 }
 
 // A letter that may be, or quote, one that the earlier version charged goes on only if the ledger
@@ -194,6 +212,7 @@ spec fn is_kept(letter: Letter, mailbox: Mailbox, ledger: Ledger) -> Bool {
 spec fn has_no_hidden_copy(letters: [Letter], ledger: Ledger) -> Bool {
   every letter in letters {
     if ((letter.has_bare_id or letter.replies_to.size > 0) and may_be_copy(letter, ledger))
+        or may_be_quote(letter, ledger)
         or (letter.has_bare_id and has_delivery(ledger, without_id(letter))) {
       any entry in ledger.entries { is_copy_of(letter, entry.request) }
     }
@@ -214,5 +233,11 @@ spec fn may_be_copy(letter: Letter, ledger: Ledger) -> Bool {
       and entry.request.written_amount() == letter.form.amount
       and entry.request.schedule.count == letter.form.count
       and entry.request.schedule.interval == letter.form.interval
+  }
+}
+
+spec fn may_be_quote(letter: Letter, ledger: Ledger) -> Bool {
+  letter.replies_to.size > 0 and any entry in ledger.entries {
+    entry.request.message_id is none and says_nothing_different(letter.form, entry.request)
   }
 }

@@ -2,12 +2,12 @@
 import zone { Zone }
 import ./charging { Entry, Request, is_valued }
 import ./free_amount { Ask, Figure, are_in_order, have_their_figures, is_in_receipt_order }
-import ./identity { Delivery, Identity, asks_for, is_copy_of, is_quote_of }
+import ./identity { Delivery, Identity, asks_for, is_copy_of, is_quote_of, quotes_an_earlier }
 import ./intake { first_day, is_acceptable, is_request_of }
 import ./mailbox { Letter, Mail, Refused }
 import ./refusal { Refusal }
 import ./register { Register }
-import ./schedule { Schedule }
+import ./replies { Quotable }
 import ./years { contract_year }
 
 // The requests of earlier weeks.
@@ -30,6 +30,14 @@ pub fn History.of(entries: [Entry]) -> History {
     known: Map.of(entries, entry => (Identity.of_request(entry.request), entry)),
     delivered,
   }
+}
+
+fn History.quotable(self) -> Quotable {
+  claim every request: Request { result.has(request) == @has(request) }
+
+  var quotable = Quotable.new()
+  for _, entry in @known { quotable.add(entry.request) }
+  quotable
 }
 
 // `requests` are the new ones. `positions` says where those and the repeats are in the mailbox.
@@ -124,6 +132,10 @@ pub fn screen(
   }
 
   claim every request in result.requests {
+    any letter in letters { may_be_paid_for(request, letter, history, result.requests) }
+  }
+
+  claim every request in result.requests {
     register.get(request.contract) is some(contract) and is_valued(request, contract)
   }
 
@@ -131,9 +143,8 @@ pub fn screen(
   claim have_their_figures(result.requests, result.asks, register)
 
   var requests = List<Request>(), positions = Map<Identity, Int>(), refused = List<Refused>()
-  var delivered = Map<Delivery, Int>()       // where each of `requests` is in the mailbox
-  var schedules = Map<Identity, Schedule>()  // and its payments
-  var asks = List<Ask>()
+  var delivered = Map<Delivery, Int>()  // where each of `requests` is in the mailbox
+  var asks = List<Ask>(), quotable = history.quotable()
   for at, letter in letters {
     invariant positions.size + refused.size == at
     invariant every done in letters[..at] {
@@ -161,7 +172,14 @@ pub fn screen(
     }
 
     invariant every ask in asks { at > 0 and ask.received_at <= letters[at - 1].received_at }
-    invariant are_schedules_of(schedules, requests)
+    invariant every request: Request {
+      quotable.has(request) == (history.has(request) or requests.has(request))
+    }
+
+    invariant every request in requests {
+      any done in letters { may_be_paid_for(request, done, history, requests) }
+    }
+
     invariant every key, _ in delivered {
       any request in requests { Delivery.of_request(request) == key }
     }
@@ -187,7 +205,7 @@ pub fn screen(
       }
     }
 
-    prove if repeats_its_thread(letter, history, schedules) { is_quote(letter, history, requests) }
+    prove repeats_its_thread(letter, quotable) == is_quote(letter, history, requests)
     identity = Identity.of_letter(letter)
     {
       if positions.get(identity) is some(position) { fail Refusal.duplicate(position) }
@@ -200,7 +218,7 @@ pub fn screen(
         delivery = Delivery.of_letter(letter)
         if history.delivered.has(delivery) { fail Refusal.changed_copy }
         if delivered.get(delivery) is some(position) { fail Refusal.duplicate(position) }
-        if repeats_its_thread(letter, history, schedules) { fail Refusal.quoted_request }
+        if repeats_its_thread(letter, quotable) { fail Refusal.quoted_request }
         if request.is_for_free_amount {
           Request { received_at, contract, .. } = request
           year = contract_year(register[contract].issued, request.schedule.starts_on)
@@ -219,7 +237,7 @@ pub fn screen(
         }
 
         delivered[delivery] = letter.heading.position
-        schedules[identity] = request.schedule
+        quotable.add(request)
         requests.push(request)
       }
 
@@ -241,31 +259,8 @@ fn check_repeat(letter: Letter, request: Request) {
   }
 }
 
-// Mail programs mark a quote in too many ways for the form's reader to know them all, but they do
-// name the messages that a reply or a forward follows. A request for the free amount is repeated
-// by its figure too.
-fn repeats_its_thread(
-  letter: Letter,
-  history: History,
-  schedules: Map<Identity, Schedule>,
-) -> Bool {
-  letter.replies_to.any(id => {
-    quoted = Identity.of_form_in(id, letter)
-    repeats(letter, quoted, history, schedules)
-      or repeats(letter, Identity { ..quoted, amount: none }, history, schedules)
-  })
-}
-
-fn repeats(
-  letter: Letter,
-  quoted: Identity,
-  history: History,
-  schedules: Map<Identity, Schedule>,
-) -> Bool {
-  schedule =
-    history.known.get(quoted)?.request.schedule else schedules.get(quoted) else return false
-  (letter.form.amount else schedule.amount) == schedule.amount
-    and (letter.form.starts_on else schedule.starts_on) == schedule.starts_on
+fn repeats_its_thread(letter: Letter, quotable: Quotable) -> Bool {
+  letter.replies_to.any(id => id != "" and quotable.is_repeated_by(id, letter.form))
 }
 
 // The terms that the claims use.
@@ -315,12 +310,20 @@ pub spec fn first_year(letter: Letter, register: Register, desk_zone: Zone) -> I
   contract_year(contract.issued, first_day(letter, desk_zone))
 }
 
-spec fn are_schedules_of(schedules: Map<Identity, Schedule>, requests: [Request]) -> Bool {
-  every identity, schedule in schedules {
-    any request in requests {
-      Identity.of_request(request) == identity and request.schedule == schedule
-    }
-  }
+spec fn History.has(self, request: Request) -> Bool {
+  any _, was in @known { was.request == request }
+}
+
+// Whether the letter asks for the request, and isn't a reply that repeats one from before it.
+pub spec fn may_be_paid_for(
+  request: Request,
+  letter: Letter,
+  history: History,
+  requests: [Request],
+) -> Bool {
+  asks_for(letter, request)
+    and not is_quote(letter, history, [])
+    and not quotes_an_earlier(letter, requests)
 }
 
 // Whether the letter can be accepted, and no earlier week has had it.

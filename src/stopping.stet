@@ -63,6 +63,7 @@ pub fn handle(
   var book = Book.new(earlier.entries.map(entry => entry.request), requests)
   var answers = Answers {
     accepted: Map.of(earlier.stops, stop => (StopIdentity.of_stop(stop), stop)),
+    quotable: quotable_of(earlier.stops),
   }
 
   spec start = book.requests
@@ -152,9 +153,24 @@ fn updated(earlier: Ledger, requests: [Request], added: [Stop]) -> Ledger {
   ledger
 }
 
+// Accepted stops, by Message-ID and contract. A reply repeats one whoever sent it.
+type Quotable = Map<(Text, Text), List<Stop>>
+
+fn quotable_of(stops: [Stop]) -> Quotable {
+  claim has_only(result, stops)
+
+  var quotable = Map<(Text, Text), List<Stop>>()
+  for stop in stops {
+    quotable.get_or_insert((stop.message_id, stop.contract), []).push(stop)
+  }
+
+  quotable
+}
+
 // What has become of the letters so far.
 type Answers {
   accepted: Map<StopIdentity, Stop>,                // in any week
+  quotable: Quotable,                               // the same stops
   positions: Map<StopIdentity, Int> = Map(),        // where those are in this mailbox
   dated: Map<(StopIdentity, Moment), Int> = Map(),  // and where any with an Effective line are
   added: List<Stop> = [],
@@ -183,6 +199,7 @@ fn Answers.add(
   @notices.push(notice)
   if not notice.is_new { return none }
   @accepted[identity] = notice.stop
+  @quotable.get_or_insert((letter.message_id, letter.form.contract), []).push(notice.stop)
   @added.push(notice.stop)
   notice.stop
 }
@@ -212,6 +229,7 @@ fn Answers.judge(
 
   claim if fails and is_acceptable_stop(letter, register, desk_zone) {
     (any _, stop in @accepted { repeats(letter, stop) })
+      or @repeats_its_thread(letter)
       or (letter.form.effective_on is none and @dated.has(delivery_of(letter)))
       or has_nothing_left(stop_of(letter, desk_zone), book.requests, book.reported_count)
   }
@@ -240,8 +258,9 @@ fn Answers.judge(
 
 fn Answers.repeats_its_thread(self, letter: StopLetter) -> Bool {
   letter.replies_to.any(id => {
-    @accepted.get(StopIdentity { ..StopIdentity.of_letter(letter), message: :id(id) }) is some(stop)
-      and agrees_with(letter, stop)
+    id != ""
+      and @quotable.get((id, letter.form.contract)) is some(stops)
+      and stops.any(stop => stop.amount == letter.form.amount and agrees_with(letter, stop))
   })
 }
 
@@ -333,10 +352,11 @@ spec fn is_letter_of(letter: StopLetter, stop: Stop) -> Bool {
 // Whether the letter is the stop's own message, a copy of that, or a reply that says the same.
 spec fn repeats(letter: StopLetter, stop: Stop) -> Bool {
   StopIdentity.of_stop(stop) == StopIdentity.of_letter(letter)
-    or ((any id in letter.replies_to {
-      StopIdentity.of_stop(stop)
-        == StopIdentity { ..StopIdentity.of_letter(letter), message: :id(id) }
-    }) and if letter.form.effective_on is some(date) { stop.effective_on == date })
+    or (stop.message_id != ""
+      and letter.replies_to.has(stop.message_id)
+      and stop.contract == letter.form.contract
+      and stop.amount == letter.form.amount
+      and if letter.form.effective_on is some(date) { stop.effective_on == date })
 }
 
 pub spec fn is_known_or_cut(letter: StopLetter, stops: [Stop], letters: [StopLetter]) -> Bool {

@@ -2,6 +2,7 @@
 import codec
 import ./charging { NoValue }
 import ./mailbox as mailboxes
+import ./old_entries
 import ./refusal { Refusal }
 import ./register as registers
 import ./samples { mail, register_csv, with_field }
@@ -530,7 +531,8 @@ fn second_week(first: Str, second: Str, address: Str, forgets_ids: Bool = false)
   }
 
   register = registers.parse(csv.replace("ann@example.com", address))
-  process(register, ledger, mailbox_of(second), Zone.new_utc())
+  matched = old_entries.match_up(ledger, mailbox_of(second), Zone.new_utc())
+  process(register, matched.ledger, matched.mailbox, Zone.new_utc())
 }
 
 test "from any address, a reply is paid only if it gives another amount, other payments or date" (
