@@ -1603,3 +1603,38 @@ test "a reply isn't paid again if it leaves out the payments, or comes from a ne
     ]
   })
 }
+
+test "a line without its colon isn't passed over, whatever its value is" with scenarios {
+  with_two_years(() => {
+    result = run_export(
+      mail("a1", "4 Jan 2027 09:00", "{from_january}\nPayments go to my bank.")
+        + mail("x1", "5 Jan 2027 09:00", "Contract: A-1\nStop: all\nEffective May 1, 2027")
+        + mail(
+          "a2",
+          "5 Jan 2027 10:00",
+          "Contract: A-1\n\nAmount: $6,000.00\n\nFirst payment April 1, 2027",
+        )
+        + mail("a3", "5 Jan 2027 11:00", "{six_thousand}\nPayments six")
+        + mail("a4", "5 Jan 2027 12:00", "Contract: A-1\nAmount: $500.00\nEvery month")
+        + mail("a5", "5 Jan 2027 13:00", "{six_thousand}\nStop all")
+        + mail(
+          "a6",
+          "6 Jan 2027 09:00",
+          "Contract: A-1\nAmount: $700.00\nEverything else stays as it is.\n\nThanks, Ann\n\nEvery effort is made to keep this mail free of viruses.",
+        )
+    )
+    expect answers(result) == [
+      "NEW: contract A-1, received 2027-01-04 09:00:00",
+      "NEW: contract A-1, received 2027-01-06 09:00:00",
+      "The Effective line has no colon.",
+      "The First payment line has no colon.",
+      "The Payments line has no colon.",
+      "The Every line has no colon.",
+      "The Stop line has no colon.",
+    ]
+    expect totals(result) == [
+      "$6,000.00 requested: $6,000.00 free, $0.00 charged",
+      "$700.00 requested: $700.00 free, $0.00 charged",
+    ]
+  })
+}
