@@ -247,3 +247,57 @@ test "without a Stop line of its own, Effective is an unknown label" {
   )
   expect parse("{single}{below}") == Form { contract: "A-1", amount: 500 }
 }
+
+// Where a line is put: among the form's lines, in the next paragraph, further down, or above it.
+table Place    | before: Str          | after: Str | is_near: Bool {
+  first        | ""                   | "\n"       | true
+  last         | "\n"                 | ""         | true
+  next         | "\n\n"               | ""         | true
+  late_in_next | "\n\n \n\nThanks,\n" | "\nAnn"    | true
+  further      | "\n\nThanks\n\n"     | ""         | false
+  above        | ""                   | "\n\n"     | false
+}
+
+fn Place.put(self, line: Str, form: Str) -> Text {
+  if @before.is_empty() { "{line}{@after}{form}" } else { "{form}{@before}{line}{@after}" }
+}
+
+table Mark   | text: Str {
+  space      | " "
+  tab        | "\t"
+  hard_space | "\u{a0}"
+  comma      | ", "
+  dash       | "-"
+  wide_colon | "\u{ff1a}"
+}
+
+const optional_lines = [
+  ("Payments", "Contract: A-1\nAmount: 5\nPayments: 1"),
+  ("Every", "Contract: A-1\nAmount: 5\nPayments: 2\nEvery: year"),
+  ("First payment", "Contract: A-1\nAmount: 5\nFirst payment: 2027-02-01"),
+  ("Stop", "Contract: A-1\nStop: all"),
+  ("Effective", "Contract: A-1\nStop: all\nEffective: 2027-02-01"),
+]
+
+test "a label without its colon is refused in or just below any form that lacks that line" (
+  words: List<(Mark, Word)>,
+  is_upper_case: Bool,
+  space: Mark,
+) {
+  label = each(optional_lines).0
+  form = each(optional_lines).1
+  place = each(Place.all)
+  typed = label.replace(" ", if space is :hard_space { " \u{a0}" } else { " " })
+  line = (if is_upper_case { typed.upper_ascii() } else { typed })
+    + words.map(((mark, word)) => "{mark.text}{word.text}").join("")
+  if place.is_near and not form.contains("{label}:") {
+    expect read(place.put(line, form)) fails :no_colon(found) and found == label
+  } else {
+    expect read(place.put(line, form)) == read(form)
+  }
+}
+
+test "a longer word that starts like a label isn't one" (ending: Word, place: Place) {
+  line = "{each(optional_lines).0}{each(ending.text, "\u{e9}")} stays as it is"
+  expect read(place.put(line, single.trim())) == read(single)
+}
