@@ -54,7 +54,9 @@
   between, the letters may be of any alphabet, and extra spaces don't matter.
 - HTML-only mail, damaged mail and mail that ends in the middle of a line are refused.
   Encoded text needn't end its last line if the mbox has the empty line that closes the message.
-- A form is refused if its Payments or First payment line lacks the colon, as in "Payments 6".
+- A Payments or First payment line that has a number but no colon, as in "Payments 6", is refused in any
+  paragraph, and not just near the form (README.md). A line that's refused as an unknown label, such as
+  `Effective date: May 1`, gets that reason and not the one for a missing colon.
 - Two messages are one request if they have the same Message-ID, sender, contract, amount, number of
   payments and interval. Without a Message-ID, the received time stands in for it. A second copy in
   one export is refused. So is one in a later export, if it was received at another time or names another

@@ -71,8 +71,12 @@ sender can forge a time or a whole message.
 A line with an unknown label, such as `Start date: 2027-04-01`, gets the message refused if it's in one
 of the form's paragraphs. A paragraph straight after one of those is part of the form if each of its lines
 is one to three words of letters, a colon, a space and a value. So a `Phone: 555 0100` that stands alone
-there is refused too. Sentences, HTML parts and unknown labels in any other paragraph are ignored, even if
-they ask for a series or a later date.
+there is refused too.
+
+So is a line that begins with the whole words Payments, Every, First payment, Stop or Effective, with no colon
+next, unless the form has that line properly too. That goes for the form's paragraphs and the one straight after
+each, and it includes a sentence there, such as "Payments go to my bank". Other sentences, HTML parts and unknown
+labels in any other paragraph are ignored, even if they ask for a series or a later date.
 
 A reply that repeats a charged request is refused, whichever address it's from, and even if it leaves out
 Payments and Every. So an owner who wants the same again sends a new message. A reply that gives another amount,

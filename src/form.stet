@@ -40,16 +40,29 @@ table Field | label: Str      | expected: Str {
 }
 
 const request_fields = [Field.contract, :amount, :payments, :interval, :start]
+const optional_fields = [Field.payments, :interval, :start, :stop, :effective]
 
 fn Field.missing(self) -> Refusal { :missing_line(@label) }
 fn Field.bad(self) -> Refusal { :bad_line(@label, @expected) }
 
 // Whether the line is the label and then a number, with at most some punctuation between.
-fn Field.lacks_colon_in(self, line: Str) -> Bool {
+fn Field.is_before_number_in(self, line: Str) -> Bool {
   line.first_bytes(@label.size).equals_no_case_ascii(@label)
     and line.bytes[@label.size..].first_where(byte => byte.is_letter() or byte.is_digit())
       is some(next)
     and next.is_digit()
+}
+
+// Whether the line begins with the label's whole words, with no colon next.
+fn Field.lacks_colon_in(self, line: Str) -> Bool {
+  var rest = line
+  for word in @label.words() {
+    (first, after) = unicode.split_prefix_where(rest, c => unicode.is_letter(c) or c.is_digit())
+    if not first.equals_no_case_ascii(word) { return false }
+    rest = unicode.trim(after)
+  }
+
+  not rest.starts_with(":")
 }
 
 pub fn read(text: Str) -> AnyForm {
@@ -62,9 +75,9 @@ pub fn read(text: Str) -> AnyForm {
 }
 
 fn parse_request(lines: [Str]) -> Form {
-  values = field_values(lines, request_fields)
+  (values, nearby) = field_values(lines, request_fields)
   if not values.has(:contract) and not values.has(:amount) { fail Refusal.no_form }
-  check_colons(lines, values, [:payments, :start])
+  check_colons(lines, nearby, values, [:payments, :start])
 
   var form = Form { contract: contract_in(values), amount: none }
   amount = values.get(:amount) else fail Field.amount.missing()
@@ -94,8 +107,8 @@ fn parse_request(lines: [Str]) -> Form {
 }
 
 fn parse_stop(lines: [Str]) -> StopForm {
-  values = field_values(lines, Field.all)
-  check_colons(lines, values, [:payments, :start, :effective])
+  (values, nearby) = field_values(lines, Field.all)
+  check_colons(lines, nearby, values, [:payments, :start, :effective])
 
   var form = StopForm { contract: contract_in(values), amount: none }
   if [Field.amount, :payments, :interval, :start].any(field => values.has(field)) {
@@ -113,10 +126,17 @@ fn parse_stop(lines: [Str]) -> StopForm {
   form
 }
 
-// A form is valid without these fields, so nothing else would show that one was mistyped.
-fn check_colons(lines: [Str], values: Map<Field, Text>, optional: [Field]) {
-  for field in optional {
-    if not values.has(field) and lines.any(line => field.lacks_colon_in(line)) {
+// A form is valid without the optional fields, so nothing else would show that one was mistyped.
+// Those that are `numbered` are recognized anywhere by their number, and the rest only `nearby`.
+fn check_colons(lines: [Str], nearby: [Str], values: Map<Field, Text>, numbered: [Field]) {
+  for field in numbered {
+    if not values.has(field) and lines.any(line => field.is_before_number_in(line)) {
+      fail Refusal.no_colon(field.label)
+    }
+  }
+
+  for field in optional_fields {
+    if not values.has(field) and nearby.any(line => field.lacks_colon_in(line)) {
       fail Refusal.no_colon(field.label)
     }
   }
@@ -177,9 +197,9 @@ fn starts_quoted_mail(lines: [Str]) -> Bool {
 // A line with an unknown label is refused if it's in a paragraph with the form's lines, since it
 // may be one of them misspelled. Many mail programs double-space a form, so the same goes for the
 // next paragraph, if that has only lines like the form's. Elsewhere, as in a signature, it's
-// ignored.
-fn field_values(lines: [Str], fields: [Field]) -> Map<Field, Text> {
-  var values = Map<Field, Text>(), follows_form = false
+// ignored. This also returns the lines of the form's paragraphs, and of the one after each.
+fn field_values(lines: [Str], fields: [Field]) -> (Map<Field, Text>, List<Str>) {
+  var values = Map<Field, Text>(), nearby = List<Str>(), follows_form = false
   for paragraph in lines.split_where(line => line.is_empty()) {
     if paragraph.is_empty() { continue }
     labeled = paragraph.filter_map(line => split_label(line))
@@ -188,6 +208,7 @@ fn field_values(lines: [Str], fields: [Field]) -> Map<Field, Text> {
       fail Refusal.unknown_line(labeled[0].0)
     }
 
+    if has_field or follows_form { nearby.extend(paragraph) }
     follows_form = has_field
     if not has_field { continue }
     for (label, value) in labeled {
@@ -200,7 +221,7 @@ fn field_values(lines: [Str], fields: [Field]) -> Map<Field, Text> {
     }
   }
 
-  values
+  (values, nearby)
 }
 
 // Whether a trimmed line is one to three words of letters, a colon, a space and a value.

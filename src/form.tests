@@ -200,10 +200,16 @@ test "whatever stands in for the colon, an optional line isn't passed over" {
   expect false
 }
 
-test "a sentence that starts like a line of the form is only a sentence" {
-  sentence = each("Payments go to account 1234", "Every 1 of you", "Contract 1 is mine", "Payments")
-  expect parse("{single}{sentence}") == Form { contract: "A-1", amount: 500 }
+test "a sentence that starts like an optional line is only a sentence further down" {
+  sentence =
+    each("Payments go to account 1234", "Every 1 of you", "Payments", "Effective 2027-04-01")
+  expect parse("{single}{sentence}") fails :no_colon(_)
+  expect parse("{single}\nThanks\n\n{sentence}") == Form { contract: "A-1", amount: 500 }
 }
+
+expect parse("{single}Contract 1 is mine") == Form { contract: "A-1", amount: 500 }
+expect parse("{single}\nThanks\n\nPayments 6") fails :no_colon("Payments")
+expect parse("{single}Payments per year: 6") fails :unknown_line("Payments per year")
 
 const stop_all = "Contract: A-1\nStop: all\n"
 
@@ -240,7 +246,6 @@ test "without a Stop line of its own, Effective is an unknown label" {
   expect parse("{single}{each("", "\n")}effective: 2027-04-01") fails :unknown_line("effective")
   below = each(
     "\nThanks\n\nEffective: 2027-04-01\nPhone: 555 0100",
-    "Effective 2027-04-01",
     "Please stop all payments.",
     "> Stop: all",
     "\nOn Monday, Ann wrote:\n\n{stop_all}",
