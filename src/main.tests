@@ -1638,3 +1638,41 @@ test "a line without its colon isn't passed over, whatever its value is" with sc
     ]
   })
 }
+
+test "From and To lines don't hide the rest of a form" with scenarios {
+  unknown = "The form has no line called From."
+  quoted = "Contract: A-1\nAmount: $100.00"
+  with_two_years(() => {
+    result = run_export(
+      mail("a1", "4 Jan 2027 09:00", "{monthly}\nFrom: 2027-04-01\nTo: 2027-09-01")
+        + mail(
+          "a2",
+          "4 Jan 2027 10:00",
+          from_january.replace("Payments", "From: my annuity\nTo: my checking account\nPayments"),
+        )
+        + mail(
+          "a3",
+          "5 Jan 2027 09:00",
+          "Contract: A-1\nAmount: $500.00\n________________________________\nFrom: The Desk\nSent: Monday\nTo: Ann\nSubject: Your form\n\n{quoted}",
+        )
+        + mail(
+          "a4",
+          "5 Jan 2027 10:00",
+          "Has this been paid?\n\nFrom: Ann\nTo: The Desk\n\n{quoted}",
+        )
+        + mail(
+          "x1",
+          "6 Jan 2027 09:00",
+          "Contract: A-1\nStop: all\n\nFrom: 2027-05-01\nTo: 2027-06-30",
+        )
+    )
+    expect answers(result) == [
+      "NEW: contract A-1, received 2027-01-05 09:00:00",
+      unknown,
+      unknown,
+      "It has no Contract or Amount line outside quoted mail.",
+      unknown,
+    ]
+    expect totals(result) == ["$500.00 requested: $500.00 free, $0.00 charged"]
+  })
+}
