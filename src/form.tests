@@ -306,3 +306,46 @@ test "a longer word that starts like a label isn't one" (ending: Word, place: Pl
   line = "{each(optional_lines).0}{each(ending.text, "\u{e9}")} stays as it is"
   expect read(place.put(line, single.trim())) == read(single)
 }
+
+table Header | label: Str {
+  from       | "From"
+  to         | "To"
+  date       | "Date"
+  cc         | "Cc"
+}
+
+// What the text reads as, or why it's refused.
+fn outcome(text: Str) -> Text { "{read(text) catch refusal { return refusal.reason() }}" }
+
+test "below a line of the form, a header without Sent or Subject is as any unknown labels are" (
+  headers: List<Header>,
+  gaps: [Gap; 6],
+  place: LaterLine,
+) {
+  lines = each(
+    ["Contract: A-1", "Amount: 500", "Payments: 2", "Every: year", "First payment: 2027-02-01"],
+    ["Stop: all", "Thanks, Ann", "Contract: A-1", "Thanks again", "Effective: 2027-02-01"],
+  )
+  block = ([Header.from] + headers).map(header => "{header.label}: my bank").join("\n")
+  var text = "Subject: my form\n\n"
+  for at, line in lines {
+    if at == place { text.add("{block}{gaps[5].text}") }
+    text.add("{line}{gaps[at].text}")
+  }
+
+  expect outcome(text) == outcome(text.replace("From", "Source")).replace("Source", "From")
+}
+
+test "a header is quoted mail above the form, or below it with Sent or Subject" (
+  headers: List<Header>,
+  gap: Gap,
+) {
+  block = "From: Desk\n{each("To", "Date")}: Ann\n"
+    + headers.map(header => "{header.label}: Ann\n").join("")
+  quoted = "\nContract: B-2\nAmount: 7\nPayments six"
+  expect parse("Has this been paid?{gap.text}{block}{quoted}") fails :no_form
+
+  mark = each("Sent: Monday\n", "SUBJECT: Your form\n")
+  expect parse(each("{single}{gap.text}{block}{mark}", "{single}\n-----\n{mark}{block}") + quoted)
+    == Form { contract: "A-1", amount: 500 }
+}
