@@ -44,6 +44,7 @@
 - A payment day that a month lacks falls on that month's last day. So does a 29 February anniversary.
 - Labels, contract numbers and addresses ignore ASCII case.
 - Quoted and forwarded mail isn't read, where it's marked by > or in one of the usual English ways.
+  A `From:` line marks it only if a Sent, Date, To or Subject line comes next, and as README.md says.
   What comes after a quote is read only if the quote is marked by >.
   However it's marked, a reply or a forward is refused if its form repeats a charged request that its
   In-Reply-To or References field names. So an owner who wants the same again sends a new message.

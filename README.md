@@ -78,6 +78,10 @@ next, unless the form has that line properly too. That goes for the form's parag
 each, and it includes a sentence there, such as "Payments go to my bank". Other sentences, HTML parts and unknown
 labels in any other paragraph are ignored, even if they ask for a series or a later date.
 
+Quoted mail isn't read. Below a line of the form, `From:` starts it only if that paragraph has a `Sent:` or
+`Subject:` line, and is otherwise an unknown label. A line that ends in "wrote:" always starts it, even in the
+owner's own sentence. Unless a quote that's marked by > comes next, any lines of the form below that are lost.
+
 A reply that repeats a charged request is refused, whichever address it's from, and even if it leaves out
 Payments and Every. So an owner who wants the same again sends a new message. A reply that gives another amount,
 other payments or another date is a new request. So is a quote in a style that the tool doesn't know, if the

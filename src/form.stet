@@ -47,7 +47,7 @@ fn Field.bad(self) -> Refusal { :bad_line(@label, @expected) }
 
 // Whether the line is the label and then a number, with at most some punctuation between.
 fn Field.is_before_number_in(self, line: Str) -> Bool {
-  line.first_bytes(@label.size).equals_no_case_ascii(@label)
+  begins_with(line, @label)
     and line.bytes[@label.size..].first_where(byte => byte.is_letter() or byte.is_digit())
       is some(next)
     and next.is_digit()
@@ -158,17 +158,27 @@ fn parse_count(digits: Str) -> PaymentCount? { PaymentCount.of(try digits.parse_
 // Returns the trimmed lines that come before any earlier mail that's quoted without >. Otherwise a
 // reply such as "Has this been paid?" would be charged as a new request.
 fn own_lines(text: Str) -> List<Str> {
-  var lines = text.lines().map(line => unicode.trim(line))
-  for at in 0..lines.size {
-    if introduces_marked_quote(lines[at..]) {
-      lines[at] = ""
-    } else if starts_quoted_mail(lines[at..]) {
-      lines.truncate(at)
-      break
+  var lines = List<Str>(), is_below_form = false, has_header = false
+  written = text.lines().map(line => unicode.trim(line))
+  for at, line in written {
+    // Below a line of the form, From and To may as well be an owner's dates or accounts.
+    if at == 0 or written[at - 1].is_empty() { has_header = has_sent_or_subject(written[at..]) }
+    if introduces_marked_quote(written[at..]) {
+      lines.push("")
+      continue
     }
+
+    if starts_quoted_mail(line) { break }
+    if (has_header or not is_below_form) and starts_header(written[at..]) { break }
+    is_below_form = is_below_form or is_field_line(line)
+    lines.push(line)
   }
 
   lines
+}
+
+fn is_field_line(line: Str) -> Bool {
+  split_label(line) is some((label, _)) and field_called(label, Field.all) is not none
 }
 
 fn is_attribution(line: Str) -> Bool {
@@ -182,16 +192,26 @@ fn introduces_marked_quote(lines: [Str]) -> Bool {
     and next.starts_with(">")
 }
 
-fn starts_quoted_mail(lines: [Str]) -> Bool {
-  line = lines[0].lower_ascii()
+fn starts_quoted_mail(line: Str) -> Bool {
   if is_attribution(line) { return true }
-  if line.starts_with("--") and (line.contains("original message") or line.contains("forwarded")) {
-    return true
-  }
+  line.starts_with("--")
+    and ["original message", "forwarded"].any(words => line.lower_ascii().contains(words))
+}
 
-  next = (lines.get(1) else return false).lower_ascii()
-  line.starts_with("from:")
-    and ["sent:", "date:", "to:", "subject:"].any(name => next.starts_with(name))
+fn starts_header(lines: [Str]) -> Bool {
+  begins_with(lines[0], "from:")
+    and lines.get(1) is some(next)
+    and ["sent:", "date:", "to:", "subject:"].any(name => begins_with(next, name))
+}
+
+// Looks only at the first paragraph of the lines.
+fn has_sent_or_subject(lines: [Str]) -> Bool {
+  paragraph = lines[..lines.find_where(line => line.is_empty()) else lines.size]
+  paragraph.any(line => begins_with(line, "sent:") or begins_with(line, "subject:"))
+}
+
+fn begins_with(line: Str, start: Str) -> Bool {
+  line.first_bytes(start.size).equals_no_case_ascii(start)
 }
 
 // A line with an unknown label is refused if it's in a paragraph with the form's lines, since it
