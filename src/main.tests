@@ -1676,3 +1676,37 @@ test "From and To lines don't hide the rest of a form" with scenarios {
     expect totals(result) == ["$500.00 requested: $500.00 free, $0.00 charged"]
   })
 }
+
+test "a stop's cut copy is refused when the whole one's form is" with scenarios {
+  whole = mail("x1", "1 Feb 2027 10:00", "Contract: A-1\nStop: all\nEffective: 5/1/2027")
+  with_two_years(() => {
+    result = run_export(
+      mail("a1", "4 Jan 2027 09:00", from_january) + whole + whole.cut_text("Effective").0
+    )
+    expect answers(result) == [
+      "NEW: contract A-1, received 2027-01-04 09:00:00",
+      "The Effective line must be a date such as 2027-03-01.",
+      "It's a copy of message 2.",
+    ]
+    expect totals(result) == ["$6,000.00 requested: $6,000.00 free, $0.00 charged"]
+  })
+}
+
+test "a request's cut copy is refused when the whole one is" with scenarios {
+  three = "Contract: A-1\nAmount: $3,000.00"
+  whole = mail("a2", "5 Jan 2027 09:00", "{three}\nPayments: 6\nEvery: monthly")
+  with_two_years(() => {
+    result = run_export(
+      mail("a1", "4 Jan 2027 09:00", six_thousand)
+        + mail("a1", "4 Jan 2027 09:00", "{monthly}\nFirst payment: 2027-01-01")
+        + whole
+        + whole.cut_text("Payments").0
+    )
+    expect answers(result) == [
+      "It's a copy of message 2.",
+      "Its first payment is dated before the day it was received.",
+      "The Every line must be month, quarter, half year or year.",
+      "It's a copy of message 3.",
+    ]
+  })
+}
