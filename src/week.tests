@@ -476,6 +476,54 @@ test "wherever an export cuts a message, it's charged once and for its whole amo
   }
 }
 
+table Line      | text: Str {
+  series        | "Payments: 2\nEvery: month"
+  bad_series    | "Payments: 2\nEvery: monthly"
+  dated         | "First payment: 2027-06-01"
+  backdated     | "First payment: 2026-06-01"
+  effective     | "Effective: 2027-06-01"
+  bad_effective | "Effective: 6/1/2027"
+  unknown       | "Phone: 555 0100"
+  closing       | "\nMerci, Ren\u{e9}e"
+}
+
+// The ledger after one export, and the refusals by position. The export starts with a request for
+// a stop to reach.
+fn after_export(file: Str) -> (Ledger, Map<Int, Refusal>) {
+  first = mail("s", "3 Jan 2027 09:00", "Contract: A-1\nAmount: 9\nFirst payment: 2027-09-01")
+  week = second_week("", first + file, "ann@example.com")
+  (week.ledger, Map.of(week.refused, message => (message.heading.position, message.refusal)))
+}
+
+test "whatever becomes of a message, a cut copy in its export changes nothing" (
+  more_lines: [Line?; 3],
+  encoding: Encoding,
+  width: LineWidth,
+  has_id: Bool,
+  has_crlf: Bool,
+  is_damaged: Bool,
+) {
+  text = "Contract: A-1\n{each("Amount: 600", "Amount: free", "Stop: all")}"
+    + more_lines.filter_map(line => line).map(line => "\n{line.text}").join("")
+  whole = encoded_mail("{text}\n\nAnn", encoding, width)
+    .replace("Message-ID", if has_id { "Message-ID" } else { "X-Other" })
+    .replace("\n", if has_crlf { "\r\n" } else { "\n" })
+  fuller = if is_damaged { whole.trim_end() } else { whole[..] }
+  (expected, _) = after_export(fuller)
+  for size in "Contract: A-1\nStop".size..=text.size {
+    cut = encoded_mail(text.first_bytes(size), encoding, width)
+      .replace("Message-ID", if has_id { "Message-ID" } else { "X-Other" })
+    (file, at, of) = if is_damaged or size % 2 == 0 {
+      (cut + fuller, 2, 3)
+    } else {
+      (fuller + cut, 3, 2)
+    }
+
+    (ledger, refusals) = after_export(file)
+    expect ledger == expected and refusals.get(at) == :duplicate(of)
+  }
+}
+
 table Thread | field: Str {
   to_own     | "In-Reply-To: <0@example.com>"
   to_desk    | "In-Reply-To: <ack@desk.example>\nReferences: <0@example.com> <ack@desk.example>"
