@@ -22,6 +22,7 @@
     it leaves nothing of that year's allowance.
 12. A request's amount never changes once it has been reported, even if it was for the free amount.
 13. A reply that names a charged request and repeats it is never paid, whatever address it's from.
+14. A cut copy is never NEW if its export has more of that message, not marked as deleted.
 
 ## Other rules that a user would notice
 - A year's allowance comes from the contract's value at the start of that year. A year that's been
@@ -71,6 +72,9 @@
   message is refused if the ledger has one with the same Message-ID, received time, sender, contract and
   amount, but other payments. The one that was charged first stands, even if it's the cut one. If one
   export has both copies, the fuller one is charged and the other is refused.
+- In finding a cut copy (README.md), line endings and any space at the end of the text don't count. So
+  `Amount: 15` is the start of `Amount: 1500`. A cut copy is refused as a copy even if it's also damaged or its
+  form is incomplete, and the reason names a message that isn't itself a cut copy.
 - A message is refused as deleted, before any other reason, if an X-Status field has a D or an
   X-Mozilla-Status has the bit 0008. An unflagged copy is judged as if the flagged one weren't there.
 - Refusals aren't remembered. A message that's exported again is judged again, and keeps its place in

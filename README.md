@@ -88,6 +88,13 @@ other payments or another date is a new request. So is a quote in a style that t
 reply's In-Reply-To and References fields don't name the request, or if the reply is received or exported
 before the request is.
 
+A cut copy has the same sender, received time and Message-ID (or none) as a fuller message in its export, and
+its text is the start of that one's. It's refused as a copy, even if the fuller one is refused, unless that's
+flagged as deleted. A cut copy that's already in the ledger stands.
+
+A later delivery of a refused message is judged by itself. So it may be accepted, and a stop may then reach a
+request that came between the two.
+
 Mail that the export flags as deleted is refused. That doesn't cancel a request which has been charged.
 
 ## Asking for whatever is still free

@@ -3,6 +3,7 @@ import system
 import zone
 import extra/mbox
 import extra/mime
+import ./cut_copies { Body }
 import ./form { Form, StopForm }
 import ./refusal { Refusal }
 
@@ -18,6 +19,7 @@ pub data Mail<F> {
   received_at: Moment,
   sender: Text,  // the address, in lower case
   form: F,
+  cut_from: Int? = none,  // if it's a cut copy, the position of the fuller message
 }
 
 pub type Letter = Mail<Form>
@@ -34,7 +36,8 @@ pub data Mailbox {
 
 pub spec fn Mailbox.message_count(self) -> Int { @letters.size + @stops.size + @refused.size }
 
-// `next_chunk` returns the file a piece at a time, so only one message is in memory at once.
+// `next_chunk` returns the file a piece at a time, so only the messages' plain text stays in
+// memory.
 pub fn read<E>(next_chunk: fn() -> List<u8>? fails E) -> Mailbox {
   // No message that the reader finds is left out. Its last call finds the end of the file.
   claim if succeeds { result.message_count() == mbox.Reader.next.calls.size - 1 }
@@ -44,13 +47,14 @@ pub fn read<E>(next_chunk: fn() -> List<u8>? fails E) -> Mailbox {
 
   // A sender can write that field, and could use it to swallow the next owner's request.
   reader.trusts_content_length = false
-  var window = Window {}
+  var window = Window {}, bodies = List<Body>()
   while reader.next(() => window.pass_on(next_chunk())) is some(message) {
     invariant mailbox.message_count() == mbox.Reader.next.calls.size
 
-    mailbox.add(message, is_closed: window.end_message(reader.offset()))
+    mailbox.add(message, edit bodies, is_closed: window.end_message(reader.offset()))
   }
 
+  mailbox.mark_cut_copies(cut_copies.find(bodies))
   mailbox
 }
 
@@ -72,7 +76,7 @@ fn Window.end_message(edit self, offset: Int) -> Bool {
   before.ends_with("\n\n") or before.ends_with("\n\r\n")
 }
 
-fn Mailbox.add(edit self, message: mbox.Message, is_closed: Bool) {
+fn Mailbox.add(edit self, message: mbox.Message, edit bodies: List<Body>, is_closed: Bool) {
   claim @message_count() == (old self).message_count() + 1
   claim (old @letters).is_prefix_of(@letters) and (old @refused).is_prefix_of(@refused)
   claim (old @stops).is_prefix_of(@stops)
@@ -84,6 +88,7 @@ fn Mailbox.add(edit self, message: mbox.Message, is_closed: Bool) {
     subject: root.headers.get_text("subject") else "",
   }
 
+  if body_of(root, message.received_at, heading.position) is some(body) { bodies.push(body) }
   {
     if is_deleted(root.headers) { fail Refusal.deleted }
 
@@ -98,6 +103,35 @@ fn Mailbox.add(edit self, message: mbox.Message, is_closed: Bool) {
     }
   } catch refusal {
     @refused.push(Refused { heading, refusal })
+  }
+}
+
+// A readable one isn't refused here, since it stands if it's already in the ledger.
+fn Mailbox.mark_cut_copies(edit self, cut_from: Map<Int, Int>) {
+  claim @message_count() == (old self).message_count()
+
+  for edit letter in @letters { letter.cut_from = cut_from.get(letter.heading.position) }
+  for edit letter in @stops { letter.cut_from = cut_from.get(letter.heading.position) }
+  for edit message in @refused {
+    if cut_from.get(message.heading.position) is some(fuller) {
+      message.refusal = :duplicate(fuller)
+    }
+  }
+}
+
+// As much as can be read of a message, even a damaged one. A deleted one doesn't count.
+fn body_of(root: mime.Part, separator_time: Moment?, position: Int) -> Body? {
+  if is_deleted(root.headers) { return none }
+
+  // `plain_parts` would leave out a uuencoded file, but not the first line of one that's cut.
+  parts: List<mime.Part> = if is_plain(root) { [root] } else { plain_parts(root) }
+  if parts.is_empty() { return none }
+  Body {
+    position,
+    received_at: delivery_time(root.headers) else try separator_time,
+    message_id: message_id(root.headers).0,
+    sender: try sender(root.headers),
+    text: parts.map(part => part.decoded_body_lossy()).join("\n"),
   }
 }
 
@@ -186,8 +220,14 @@ fn sender(headers: mime.Headers) -> Text? {
   mailbox.address.lower_ascii()
 }
 
+fn plain_parts(root: mime.Part) -> List<mime.Part> {
+  root.body_parts("text/plain").filter(part => is_plain(part))
+}
+
+fn is_plain(part: mime.Part) -> Bool { part.headers.content_type() == "text/plain" }
+
 fn plain_text(root: mime.Part, is_closed: Bool) -> Text {
-  parts = root.body_parts("text/plain").filter(part => part.headers.content_type() == "text/plain")
+  parts = plain_parts(root)
   if parts.is_empty() { fail Refusal.no_plain_text }
 
   // A broken transfer encoding may lose digits. A stray byte in a signature does no harm.

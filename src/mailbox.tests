@@ -173,3 +173,13 @@ test "a damaged mailbox doesn't crash the reader" (position: u16, new_byte: u8?)
   mailbox = read_text(file) catch mbox.FormatError(_) { return }
   expect file.is_empty() or mailbox.letters.size + mailbox.refused.size == 1
 }
+
+test "a cut copy is found whatever the fuller message has after the cut" {
+  start = "From - Fri Jan  8 17:00:00 2027\n{from_ann}\n{body}\nRen\u{e9}e\n"
+  file = "begin 644 a\n#86)C\n`\nend\n"
+  (cut, rest): (Text, List<u8>) = each(
+    (copy start, copy "\u{e9}".bytes[..1]),
+    ("{start}{file.cut_text(each("#", "`", "end")).0}", copy "{file}Payments: 2\n".bytes),
+  )
+  expect read_text(concat([cut, start, rest])).letters.map(letter => letter.cut_from) == [2]
+}

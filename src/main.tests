@@ -1710,3 +1710,35 @@ test "a request's cut copy is refused when the whole one is" with scenarios {
     ]
   })
 }
+
+test "a cut copy that's already in the ledger stands, beside its whole message" with scenarios {
+  (form, more, label) = each(
+    (three_thousand, "Payments: 2\nEvery: {each("month", "monthly")}", "ALREADY REPORTED"),
+    (stop_all, "Effective: {each("2027-10-01", "10/1/2027")}", "ALREADY REPORTED STOP"),
+  )
+  cut = mail("x", "1 Feb 2027 09:00", form)
+  whole = mail("x", "1 Feb 2027 09:00", "{form}\n{more}")
+  with_series(() => {
+    _ = run_export(cut)
+    saved = read_file("ledger")
+    result = run_export(each(cut + whole, whole + cut))
+    expect answers(result)[0] == "{label}: contract A-1001, received 2027-02-01 09:00:00"
+    expect summary(result) == "0 new, 0 revised, 1 already reported, 1 refused"
+    expect read_file("ledger") == saved
+  })
+}
+
+test "a message isn't a cut copy of one that's deleted, or of another delivery" with scenarios {
+  at = "4 Jan 2027 09:00"
+  form = "{three_thousand}\nPayments: 2\nEvery: monthly"
+  fuller = each(
+    with_field(mail("a", at, form), "X-Status: D"),
+    mail("b", at, form),
+    mail("a", "4 Jan 2027 09:01", form),
+    mail("a", at, form, from: "eve@example.com"),
+  )
+  with_tool(() => {
+    expect summary(run_export(fuller + mail("a", at, three_thousand)))
+      == "1 new, 0 revised, 0 already reported, 1 refused"
+  })
+}

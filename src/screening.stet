@@ -50,7 +50,7 @@ pub data Screened {
 }
 
 // Puts letters in receipt order, with ties in file order. Copies of one delivery come together, and
-// the one whose form has the most comes first, since the others were cut short.
+// the one whose text and form have the most comes first, since the others were cut short.
 pub fn in_order<F: Copy + Equal, D: Key + Copy>(
   letters: [Mail<F>],
   delivery_of: fn(Mail<F>) -> D,
@@ -68,7 +68,8 @@ pub fn in_order<F: Copy + Equal, D: Key + Copy>(
   }
 
   letters.sorted_by(letter => {
-    (letter.received_at, place_of[letter.heading.position], -detail_count(letter.form))
+    is_cut = letter.cut_from is not none
+    (letter.received_at, place_of[letter.heading.position], is_cut, -detail_count(letter.form))
   })
 }
 
@@ -214,6 +215,7 @@ pub fn screen(
       if history.known.get(identity) is some(was) {
         check_repeat(letter, was.request)
       } else {
+        if letter.cut_from is some(position) { fail Refusal.duplicate(position) }
         var request = intake.accept(letter, register, desk_zone)
         delivery = Delivery.of_letter(letter)
         if history.delivered.has(delivery) { fail Refusal.changed_copy }
@@ -326,7 +328,7 @@ pub spec fn may_be_paid_for(
     and not quotes_an_earlier(letter, requests)
 }
 
-// Whether the letter can be accepted, and no earlier week has had it.
+// Whether the letter can be accepted, isn't a cut copy, and no earlier week has had it.
 pub spec fn is_fresh(
   letter: Letter,
   history: History,
@@ -334,6 +336,7 @@ pub spec fn is_fresh(
   desk_zone: Zone,
 ) -> Bool {
   is_acceptable(letter, register, desk_zone)
+    and letter.cut_from is none
     and not history.known.has(Identity.of_letter(letter))
     and not history.delivered.has(Delivery.of_letter(letter))
 }

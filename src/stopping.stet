@@ -222,6 +222,7 @@ fn Answers.judge(
   claim if succeeds and not result.is_new { @accepted.get(key) == result.stop }
   claim if succeeds and result.is_new {
     is_acceptable_stop(letter, register, desk_zone)
+      and letter.cut_from is none
       and result.stop == stop_of(letter, desk_zone)
       and not @accepted.has(key)
       and not has_nothing_left(result.stop, book.requests, book.reported_count)
@@ -230,6 +231,7 @@ fn Answers.judge(
   claim if fails and is_acceptable_stop(letter, register, desk_zone) {
     (any _, stop in @accepted { repeats(letter, stop) })
       or @repeats_its_thread(letter)
+      or letter.cut_from is not none
       or (letter.form.effective_on is none and @dated.has(delivery_of(letter)))
       or has_nothing_left(stop_of(letter, desk_zone), book.requests, book.reported_count)
   }
@@ -244,9 +246,10 @@ fn Answers.judge(
     return StopNotice { is_new: false, stop }
   }
 
+  if letter.cut_from is some(position) { fail Refusal.duplicate(position) }
   stop = intake.accept_stop(letter, register, desk_zone)
 
-  // The fuller copy was refused, and this one would stop more than the owner asked.
+  // A copy with an Effective line was refused, and this one would stop more than the owner asked.
   if not stop.has_effective_line and @dated.get(delivery_of(letter)) is some(position) {
     fail Refusal.duplicate(position)
   }
@@ -294,7 +297,8 @@ pub spec fn Handled.applies_every_stop(
     and every at, was in requests { is_stopped_by(@ledger.stops, was, @requests[at], false) }
 }
 
-// No stop is lost or accepted twice, and a new one is just what an acceptable letter asks for.
+// No stop is lost or accepted twice, and a new one is just what an acceptable letter asks for,
+// and not a cut copy.
 pub spec fn adds_only_mailed_stops(
   now: Ledger,
   earlier: Ledger,
@@ -315,7 +319,9 @@ spec fn is_remembered(stop: Stop, earlier: Ledger) -> Bool {
 
 spec fn is_mailed(stop: Stop, letters: [StopLetter], register: Register, desk_zone: Zone) -> Bool {
   any letter in letters {
-    is_acceptable_stop(letter, register, desk_zone) and stop == stop_of(letter, desk_zone)
+    is_acceptable_stop(letter, register, desk_zone)
+      and letter.cut_from is none
+      and stop == stop_of(letter, desk_zone)
   }
 }
 
@@ -361,6 +367,7 @@ spec fn repeats(letter: StopLetter, stop: Stop) -> Bool {
 
 pub spec fn is_known_or_cut(letter: StopLetter, stops: [Stop], letters: [StopLetter]) -> Bool {
   (any stop in stops { repeats(letter, stop) })
+    or letter.cut_from is not none
     or (letter.form.effective_on is none and has_dated_copy(delivery_of(letter), letters))
 }
 

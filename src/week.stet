@@ -58,8 +58,8 @@ pub fn process(register: Register, earlier: Ledger, mailbox: Mailbox, desk_zone:
   claim if succeeds and has_no_repeats(earlier) { has_no_repeats(result.ledger) }
   claim if succeeds and has_one_per_delivery(earlier) { has_one_per_delivery(result.ledger) }
 
-  // Any other request is just what a letter asked for, and wasn't charged in an earlier week. The
-  // stops of every week apply to it.
+  // Any other request is just what a letter asked for, which isn't a cut copy and wasn't charged in
+  // an earlier week. The stops of every week apply to it.
   claim if succeeds {
     every request in result.ledger.requests() {
       (any was in earlier.requests() {
@@ -68,6 +68,7 @@ pub fn process(register: Register, earlier: Ledger, mailbox: Mailbox, desk_zone:
         or (is_stopped_by(result.ledger.stops, unstopped(request), request, false)
           and any letter in mailbox.letters {
             is_acceptable(letter, register, desk_zone)
+              and letter.cut_from is none
               and not was_charged(letter, earlier)
               and is_request_of(request, letter, desk_zone)
           })
@@ -130,11 +131,11 @@ pub fn process(register: Register, earlier: Ledger, mailbox: Mailbox, desk_zone:
     }
   }
 
-  // A letter that can be accepted is charged, this week if not before, unless it only repeats a
-  // request in its thread, or asks for the free amount when there's none to give.
+  // A letter that can be accepted is charged, this week if not before, unless it's a cut copy, only
+  // repeats a request in its thread, or asks for the free amount when there's none to give.
   claim if succeeds {
     every letter in mailbox.letters {
-      if is_acceptable(letter, register, desk_zone) {
+      if is_acceptable(letter, register, desk_zone) and letter.cut_from is none {
         was_charged(letter, result.ledger)
           or quotes_a_request(letter, result.ledger)
           or gets_nothing_free(letter, result.ledger, result.refused, register, desk_zone)
@@ -208,7 +209,7 @@ pub fn process(register: Register, earlier: Ledger, mailbox: Mailbox, desk_zone:
   proof free_amounts_are_right(earlier, screened, handled, ledger, register)
   proof ledger_has_what_was_taken(earlier, ledger, letters, history, screened)
   prove every letter in letters {
-    if is_acceptable(letter, register, desk_zone) {
+    if is_acceptable(letter, register, desk_zone) and letter.cut_from is none {
       was_charged(letter, ledger)
         or quotes_a_request(letter, ledger)
         or has_no_figure(letter, screened.asks, screened.refused, register, desk_zone)
