@@ -1742,3 +1742,23 @@ test "a message isn't a cut copy of one that's deleted, or of another delivery" 
       == "1 new, 0 revised, 0 already reported, 1 refused"
   })
 }
+
+const joined = "Another message seems to start inside it. Export both again."
+
+test "a message doesn't vanish into one that was cut in the middle of a line" with scenarios {
+  first = mail("a1", "4 Jan 2027 09:00", "Contract: A-1\nAmount: $700.00\n\nThank you, Ann")
+  rest = mail("a2", "5 Jan 2027 09:00", "Contract: A-1\nAmount: $900.00")
+    + mail("a3", "6 Jan 2027 09:00", "Contract: A-1\nAmount: $4,000.00")
+  with_two_years(() => {
+    var result = run_export(first.cut_text(" you").0 + rest)
+    expect result.exit_code == 1
+      and answers(result) == ["NEW: contract A-1, received 2027-01-06 09:00:00", joined]
+    result = run_export(first + rest)
+    expect summary(result) == "2 new, 1 revised, 0 already reported, 0 refused"
+    expect totals(result) == [
+      "$700.00 requested: $700.00 free, $0.00 charged",
+      "$900.00 requested: $900.00 free, $0.00 charged",
+      "$4,000.00 requested: $3,400.00 free, $600.00 charged",
+    ]
+  })
+}
