@@ -183,3 +183,48 @@ test "a cut copy is found whatever the fuller message has after the cut" {
   )
   expect read_text(concat([cut, start, rest])).letters.map(letter => letter.cut_from) == [2]
 }
+
+table Separator | line: Str {
+  dash          | "From - Fri Jan  8 17:00:00 2027"
+  bare_dash     | "From -"
+  dated         | "From bob@example.com Tue Jan  5 09:00:00 2027"
+  zoned         | "From 17@xxx Tue Jan 05 09:00:00 EST 2027"
+  address       | "From bob@example.com"
+}
+
+test "wherever an export is cut, the one that's appended is read or the clerk is told" (
+  separator: Separator,
+  is_deleted: Bool,
+  has_crlf: Bool,
+) {
+  ending = if has_crlf { "\r\n" } else { "\n" }
+  before = mail("z", "3 Jan 2027 09:00", body).replace("\n", ending)
+  first = with_field(
+    mail("a", "4 Jan 2027 09:00", "{body}\nFrom Ann\n> Quoted\nThank you, Ann"),
+    if is_deleted { "X-Status: D" } else { "Status: R" },
+  ).replace("\n", ending)
+  second = "{separator.line}\n{mail("b", "5 Jan 2027 09:00", body).cut('\n').1 else ""}"
+  for size in 0..=first.size {
+    cut = first.first_bytes(size)
+
+    // A separator after > marks can't be told from a body line that the export has quoted.
+    if cut.ends_with("\n>") { continue }
+    mailbox = read_text(before + cut + second.replace("\n", ending))
+    is_read = mailbox.letters.any(letter => letter.message_id == "b@example.com")
+    expect is_read != mailbox.refused.any(message => {
+      message.refusal.reason() == "Another message seems to start inside it. Export both again."
+    })
+  }
+}
+
+test "a line that only looks like a joined separator doesn't get a message refused" {
+  (field, below) = each(
+    ("Status: R", "{each(">", ">>", ">>>")}{each(Separator.all).line}\nReceived: by desk"),
+    ("Status: R", "> {Separator.dated.line}\n> Received: by desk"),
+    ("Status: R", "Thank{Separator.dated.line}\n{each("", "See you: soon", ": Ann", "Ann")}"),
+    ("Status: R", "Greetings From Ann\nPhone: 555 0100"),
+    ("Received: From a.example by b.example; Mon, 4 Jan 2027 08:59:00 +0000", ""),
+  )
+  message = with_field(mail("a", "4 Jan 2027 09:00", "{body}\nThanks\n\n{below}"), field)
+  expect read_text(message).letters.size == 1
+}
