@@ -75,7 +75,10 @@
 - In finding a cut copy (README.md), line endings and any space at the end of the text don't count. So
   `Amount: 15` is the start of `Amount: 1500`. A cut copy is refused as a copy even if it's also damaged or its
   form is incomplete, and the reason names a message that isn't itself a cut copy.
-- A message is refused as deleted, before any other reason, if an X-Status field has a D or an
+- A message that another starts inside (README.md) gets that reason before all others. What counts as a
+  separator there is what would at the start of a line, unless it has a semicolon, as a Received field does.
+  Each of the messages that have run together can still be the fuller one of a cut copy.
+- A message is refused as deleted, before any other reason but that, if an X-Status field has a D or an
   X-Mozilla-Status has the bit 0008. An unflagged copy is judged as if the flagged one weren't there.
 - Refusals aren't remembered. A message that's exported again is judged again, and keeps its place in
   receipt order if it's then accepted.

@@ -92,6 +92,10 @@ A cut copy has the same sender, received time and Message-ID (or none) as a full
 its text is the start of that one's. It's refused as a copy, even if the fuller one is refused, unless that's
 flagged as deleted. A cut copy that's already in the ledger stands.
 
+If an export is appended to one that was cut in the middle of a line, two messages run together. So a message is
+refused if a separator line is joined to the end of one of its lines, and a header field comes next. Export both
+again. That isn't noticed if the line has only > marks before the separator.
+
 A later delivery of a refused message is judged by itself. So it may be accepted, and a stop may then reach a
 request that came between the two.
 

@@ -5,6 +5,7 @@ import extra/mbox
 import extra/mime
 import ./cut_copies { Body }
 import ./form { Form, StopForm }
+import ./joins
 import ./refusal { Refusal }
 
 // What the clerk needs to find a message. `position` counts from 1, in file order.
@@ -88,6 +89,16 @@ fn Mailbox.add(edit self, message: mbox.Message, edit bodies: List<Body>, is_clo
     subject: root.headers.get_text("subject") else "",
   }
 
+  // Any of the messages that have run together may be the fuller one of a cut copy.
+  if joins.split(message) is some(pieces) {
+    bodies.extend(pieces.filter_map(piece => {
+      body_of(mime.parse(piece.bytes, mime.Limits {}).0, piece.received_at, heading.position)
+    }))
+
+    @refused.push(Refused { heading, refusal: :joined })
+    return
+  }
+
   if body_of(root, message.received_at, heading.position) is some(body) { bodies.push(body) }
   {
     if is_deleted(root.headers) { fail Refusal.deleted }
@@ -113,7 +124,7 @@ fn Mailbox.mark_cut_copies(edit self, cut_from: Map<Int, Int>) {
   for edit letter in @letters { letter.cut_from = cut_from.get(letter.heading.position) }
   for edit letter in @stops { letter.cut_from = cut_from.get(letter.heading.position) }
   for edit message in @refused {
-    if cut_from.get(message.heading.position) is some(fuller) {
+    if cut_from.get(message.heading.position) is some(fuller) and message.refusal is not :joined {
       message.refusal = :duplicate(fuller)
     }
   }

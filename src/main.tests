@@ -1762,3 +1762,16 @@ test "a message doesn't vanish into one that was cut in the middle of a line" wi
     ]
   })
 }
+
+test "messages that have run together count as fuller ones, each up to where it ends"
+    with scenarios {
+  whole = mail("a", "4 Jan 2027 09:00", "{three_thousand}\nPayments: 2\nEvery: month")
+  other = mail("b", "5 Jan 2027 09:00", "Contract: A-1001\nAmount: 5")
+  cut = copy whole.cut_text("Payments").0
+  with_tool(() => {
+    together = each(whole.cut_text("nth").0 + other, other.trim_end() + whole)
+    expect answers(run_export(together + cut)) == [joined, "It's a copy of message 1."]
+    expect answers(run_export(whole.cut_text("nth").0 + other + whole.trim_end() + other + whole))
+      == ["NEW: contract A-1001, received 2027-01-04 09:00:00", joined, joined]
+  })
+}

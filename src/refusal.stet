@@ -1,6 +1,7 @@
 // Why a message wasn't accepted.
 
 pub type Refusal =
+  | joined
   | deleted
   | damaged
   | no_received_date
@@ -38,6 +39,7 @@ pub type Refusal =
 
 pub fn Refusal.reason(self) -> Text {
   match self {
+    :joined => "Another message seems to start inside it. Export both again."
     :deleted => "It's marked as deleted. That doesn't cancel a request which has been charged."
     :damaged => "The message is damaged or cut short."
     :no_received_date => "Nothing shows when the desk received it."
