@@ -57,8 +57,12 @@ fn Field.is_before_number_in(self, line: Str) -> Bool {
 fn Field.lacks_colon_in(self, line: Str) -> Bool {
   var rest = line
   for word in @label.words() {
-    (first, after) = unicode.split_prefix_where(rest, c => unicode.is_letter(c) or c.is_digit())
-    if not first.equals_no_case_ascii(word) { return false }
+    if not begins_with(rest, word) { return false }
+    after = rest[word.size..]
+    if after.chars.first() is some(next) and (unicode.is_letter(next) or next.is_digit()) {
+      return false
+    }
+
     rest = unicode.trim(after)
   }
 

@@ -92,25 +92,28 @@ fn Mailbox.add(edit self, message: mbox.Message, edit bodies: List<Body>, is_clo
   // Any of the messages that have run together may be the fuller one of a cut copy.
   if joins.split(message) is some(pieces) {
     bodies.extend(pieces.filter_map(piece => {
-      body_of(mime.parse(piece.bytes, mime.Limits {}).0, piece.received_at, heading.position)
+      (part, _) = mime.parse(piece.bytes, mime.Limits {})
+      body_of(part, Envelope.of(part.headers, piece.received_at), heading.position)
     }))
 
     @refused.push(Refused { heading, refusal: :joined })
     return
   }
 
-  if body_of(root, message.received_at, heading.position) is some(body) { bodies.push(body) }
+  envelope = Envelope.of(root.headers, message.received_at)
+  if body_of(root, envelope, heading.position) is some(body) { bodies.push(body) }
   {
-    if is_deleted(root.headers) { fail Refusal.deleted }
+    if envelope.is_deleted { fail Refusal.deleted }
 
     // An export that stops in the middle of a line may have lost the end of an amount.
     if not problems.is_empty() or not message.bytes.ends_with("\n") { fail Refusal.damaged }
-    received_at =
-      delivery_time(root.headers) else message.received_at else fail Refusal.no_received_date
-    from = sender(root.headers) else fail Refusal.unclear_sender
+    received_at = envelope.received_at else fail Refusal.no_received_date
+    from = envelope.sender else fail Refusal.unclear_sender
     match form.read(plain_text(root, is_closed)) {
-      :request(asked) => @letters.push(mail_of(heading, root.headers, received_at, from, asked))
-      :stop(asked) => @stops.push(mail_of(heading, root.headers, received_at, from, asked))
+      :request(asked) =>
+        @letters.push(mail_of(heading, root.headers, envelope.id, received_at, from, asked))
+      :stop(asked) =>
+        @stops.push(mail_of(heading, root.headers, envelope.id, received_at, from, asked))
     }
   } catch refusal {
     @refused.push(Refused { heading, refusal })
@@ -130,18 +133,31 @@ fn Mailbox.mark_cut_copies(edit self, cut_from: Map<Int, Int>) {
   }
 }
 
+// What a message's header says about its delivery, as far as that can be read.
+data Envelope { is_deleted: Bool, received_at: Moment?, sender: Text?, id: MessageId }
+data MessageId { text: Text, is_bare: Bool }
+
+fn Envelope.of(headers: mime.Headers, separator_time: Moment?) -> Envelope {
+  Envelope {
+    is_deleted: is_deleted(headers),
+    received_at: delivery_time(headers) else separator_time,
+    sender: sender(headers),
+    id: message_id(headers),
+  }
+}
+
 // As much as can be read of a message, even a damaged one. A deleted one doesn't count.
-fn body_of(root: mime.Part, separator_time: Moment?, position: Int) -> Body? {
-  if is_deleted(root.headers) { return none }
+fn body_of(root: mime.Part, envelope: Envelope, position: Int) -> Body? {
+  if envelope.is_deleted { return none }
 
   // `plain_parts` would leave out a uuencoded file, but not the first line of one that's cut.
   parts: List<mime.Part> = if is_plain(root) { [root] } else { plain_parts(root) }
   if parts.is_empty() { return none }
   Body {
     position,
-    received_at: delivery_time(root.headers) else try separator_time,
-    message_id: message_id(root.headers).0,
-    sender: try sender(root.headers),
+    received_at: try envelope.received_at,
+    message_id: envelope.id.text,
+    sender: try envelope.sender,
     text: parts.map(part => part.decoded_body_lossy()).join("\n"),
   }
 }
@@ -149,15 +165,15 @@ fn body_of(root: mime.Part, separator_time: Moment?, position: Int) -> Body? {
 fn mail_of<F>(
   heading: Heading,
   headers: mime.Headers,
+  id: MessageId,
   received_at: Moment,
   from: Str,
   take asked: F,
 ) -> Mail<F> {
-  (id, has_bare_id) = message_id(headers)
   Mail {
     heading,
-    message_id: id,
-    has_bare_id,
+    message_id: id.text,
+    has_bare_id: id.is_bare,
     replies_to: thread_ids(headers),
     received_at,
     sender: from,
@@ -175,12 +191,14 @@ fn is_deleted(headers: mime.Headers) -> Bool {
     })
 }
 
-// Returns the ID, and whether it lacks its <>.
-fn message_id(headers: mime.Headers) -> (Text, Bool) {
+fn message_id(headers: mime.Headers) -> MessageId {
   field = headers.get("message-id") else []
-  if mime.parse_message_ids(field).first() is some(id) { return (id, false) }
+  if mime.parse_message_ids(field).first() is some(id) {
+    return MessageId { text: id, is_bare: false }
+  }
+
   id = bare_ids(field).join("")
-  (id, not id.is_empty())
+  MessageId { text: id, is_bare: not id.is_empty() }
 }
 
 fn thread_ids(headers: mime.Headers) -> List<Text> {
