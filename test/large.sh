@@ -2,6 +2,7 @@
 # Runs far more than a desk's year of mail through the built program, twice, and stops half of it.
 # Then asks for the free amount of each contract, and many times of one.
 # Then runs the longest series that's accepted, and stops the longest that an old ledger can hold.
+# Last, runs as many replies, cut copies and joined messages.
 set -eu
 export TZ=UTC
 
@@ -79,3 +80,22 @@ grep -qF 'to 9999-12-04' report
 printf 'From - Mon Feb  1 09:00:00 2027\nFrom: owner0@example.com\n\nContract: C-0\nStop: all\n' > stop.mbox
 "$PROGRAM" register.csv stop.mbox --ledger older.json > report
 grep -qF 'Stopped: 95675 payments from 2027-02-04 to 9999-12-04' report
+
+# Every request gets a reply from a new address, which leaves out its payments.
+sed 's/@example/@new.example/' register.csv > moved.csv
+sed '/^Payments/d; /^Every/d; s/^Message-ID/In-Reply-To/; s/^\(From: .*\)@example/\1@new.example/' \
+  week.mbox > replies.mbox
+"$PROGRAM" moved.csv replies.mbox --ledger ledger.json > report || test $? = 1
+test "$(grep -cF "It's a reply that repeats a request" report)" = 100000
+
+# Every request is refused for its Every line, and has a copy that's cut before its payments.
+{ sed 's/month/monthly/' week.mbox; sed '/^Payments/d; /^Every/d' week.mbox; } > cut.mbox
+"$PROGRAM" register.csv cut.mbox --ledger cut.json --first-run > report || test $? = 1
+test "$(grep -cF "It's a copy of message" report)" = 100000
+test "$(tail -n 1 report)" = '0 new, 0 revised, 0 already reported, 200000 refused'
+
+# All the requests have run together.
+awk '/^From - / && NR > 1 { printf "Thank" } { print }' week.mbox > joined.mbox
+"$PROGRAM" register.csv joined.mbox --ledger joined.json --first-run > report || test $? = 1
+grep -qF 'Another message seems to start inside it.' report
+test "$(tail -n 1 report)" = '0 new, 0 revised, 0 already reported, 1 refused'
