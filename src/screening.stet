@@ -178,6 +178,10 @@ pub fn screen(
     }
 
     invariant every request in requests {
+      register.get(request.contract) is some(contract) and is_valued(request, contract)
+    }
+
+    invariant every request in requests {
       any done in letters { may_be_paid_for(request, done, history, requests) }
     }
 

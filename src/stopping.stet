@@ -61,10 +61,7 @@ pub fn handle(
 
   turns = in_turn(earlier.stops, letters)
   var book = Book.new(earlier.entries.map(entry => entry.request), requests)
-  var answers = Answers {
-    accepted: Map.of(earlier.stops, stop => (StopIdentity.of_stop(stop), stop)),
-    quotable: quotable_of(earlier.stops),
-  }
+  var answers = Answers.new(earlier.stops)
 
   spec start = book.requests
   spec var applied = List<Stop>()
@@ -156,17 +153,6 @@ fn updated(earlier: Ledger, requests: [Request], added: [Stop]) -> Ledger {
 // Accepted stops, by Message-ID and contract. A reply repeats one whoever sent it.
 type Quotable = Map<(Text, Text), List<Stop>>
 
-fn quotable_of(stops: [Stop]) -> Quotable {
-  claim has_only(result, stops)
-
-  var quotable = Map<(Text, Text), List<Stop>>()
-  for stop in stops {
-    quotable.get_or_insert((stop.message_id, stop.contract), []).push(stop)
-  }
-
-  quotable
-}
-
 // What has become of the letters so far.
 type Answers {
   accepted: Map<StopIdentity, Stop>,                // in any week
@@ -178,6 +164,24 @@ type Answers {
   refused: List<Refused> = [],
 }
 
+fn Answers.new(remembered: [Stop]) -> Answers {
+  accepted = Map.of(remembered, stop => (StopIdentity.of_stop(stop), stop))
+  Answers { accepted, quotable: quotable_of(accepted) }
+}
+
+fn quotable_of(accepted: Map<StopIdentity, Stop>) -> Quotable {
+  proved require every key, stop in accepted { key == StopIdentity.of_stop(stop) }
+
+  claim has_only(result, accepted)
+
+  var quotable = Map<(Text, Text), List<Stop>>()
+  for _, stop in accepted {
+    quotable.get_or_insert((stop.message_id, stop.contract), []).push(stop)
+  }
+
+  quotable
+}
+
 // Announces or refuses the letter. Returns its stop if that's new.
 fn Answers.add(
   edit self,
@@ -187,6 +191,14 @@ fn Answers.add(
   desk_zone: Zone,
 ) -> Stop? {
   proved require @has_true_keys()
+
+  claim @has_true_keys() and (old @added).is_prefix_of(@added)
+  claim if is_acceptable_stop(letter, register, desk_zone) {
+    (any _, stop in @accepted { repeats(letter, stop) })
+      or letter.cut_from is not none
+      or (letter.form.effective_on is none and @dated.has(delivery_of(letter)))
+      or has_nothing_left(stop_of(letter, desk_zone), book.requests, book.reported_count)
+  }
 
   if letter.form.effective_on is not none { @dated[delivery_of(letter)] = letter.heading.position }
   notice = @judge(letter, book, register, desk_zone) catch refusal {
@@ -230,7 +242,6 @@ fn Answers.judge(
 
   claim if fails and is_acceptable_stop(letter, register, desk_zone) {
     (any _, stop in @accepted { repeats(letter, stop) })
-      or @repeats_its_thread(letter)
       or letter.cut_from is not none
       or (letter.form.effective_on is none and @dated.has(delivery_of(letter)))
       or has_nothing_left(stop_of(letter, desk_zone), book.requests, book.reported_count)
@@ -357,6 +368,7 @@ spec fn is_letter_of(letter: StopLetter, stop: Stop) -> Bool {
 
 // Whether the letter is the stop's own message, a copy of that, or a reply that says the same.
 spec fn repeats(letter: StopLetter, stop: Stop) -> Bool {
+  opaque
   StopIdentity.of_stop(stop) == StopIdentity.of_letter(letter)
     or (stop.message_id != ""
       and letter.replies_to.has(stop.message_id)

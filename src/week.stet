@@ -18,7 +18,7 @@ import ./report
 import ./schedule { Schedule, as_asked, draws_on, is_stopped }
 import ./screening {
   History, Screened, first_year, has_no_figure, has_request, is_circular, is_quote, is_refused,
-  is_repeat,
+  is_repeat, may_be_paid_for,
 }
 import ./stop { Stop, is_stopped_by, would_stop }
 import ./stopping {
@@ -77,13 +77,7 @@ pub fn process(register: Register, earlier: Ledger, mailbox: Mailbox, desk_zone:
 
   // A reply is never paid if it repeats a request from an earlier week, or one received before it.
   claim if succeeds and has_no_repeats(earlier) {
-    every request in result.ledger.requests() {
-      has_identity(earlier, Identity.of_request(request)) or any letter in mailbox.letters {
-        asks_for(letter, request)
-          and not quotes_a_request(letter, earlier)
-          and not quotes_an_earlier(letter, result.ledger.requests())
-      }
-    }
+    pays_no_repeat(result.ledger, earlier, mailbox.letters)
   }
 
   // A new request for the free amount is for just what those before it left. It bears no charge,
@@ -207,6 +201,7 @@ pub fn process(register: Register, earlier: Ledger, mailbox: Mailbox, desk_zone:
   proof stops_do_no_harm(earlier, ledger, mailbox, register, desk_zone)
 
   proof free_amounts_are_right(earlier, screened, handled, ledger, register)
+  proof no_repeat_is_paid(earlier, ledger, mailbox.letters, history, screened.requests)
   proof ledger_has_what_was_taken(earlier, ledger, letters, history, screened)
   prove every letter in letters {
     if is_acceptable(letter, register, desk_zone) and letter.cut_from is none {
@@ -325,6 +320,17 @@ spec fn has_no_fallback(earlier: Ledger, ledger: Ledger, register: Register) -> 
   every was in earlier.entries {
     every now in ledger.open(register) {
       if identity_of(now) == identity_of(was) { keeps_own_rows(was, now) }
+    }
+  }
+}
+
+spec fn pays_no_repeat(ledger: Ledger, earlier: Ledger, letters: [Letter]) -> Bool {
+  opaque
+  every request in ledger.requests() {
+    has_identity(earlier, Identity.of_request(request)) or any letter in letters {
+      asks_for(letter, request)
+        and not quotes_a_request(letter, earlier)
+        and not quotes_an_earlier(letter, ledger.requests())
     }
   }
 }

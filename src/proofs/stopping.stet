@@ -30,15 +30,19 @@ spec fn are_stops_of(applied: [Stop], done: [Turn], remembered: [Stop], added: [
     }
 }
 
-spec fn has_only(quotable: Quotable, stops: [Stop]) -> Bool {
+spec fn has_only(quotable: Quotable, accepted: Map<StopIdentity, Stop>) -> Bool {
+  opaque
   every key, listed in quotable {
-    every stop in listed { key == (stop.message_id, stop.contract) and stops.has(stop) }
+    every stop in listed {
+      key == (stop.message_id, stop.contract) and accepted.get(StopIdentity.of_stop(stop)) == stop
+    }
   }
 }
 
 spec fn Answers.has_true_keys(self) -> Bool {
   (every key, stop in @accepted { key == StopIdentity.of_stop(stop) })
-    and every key, _ in @positions { @accepted.has(key) }
+    and (every key, _ in @positions { @accepted.has(key) })
+    and has_only(@quotable, @accepted)
 }
 
 spec fn Answers.are_sound(
@@ -51,7 +55,6 @@ spec fn Answers.are_sound(
   @has_true_keys()
     and (every stop in earlier.stops { @accepted.has(StopIdentity.of_stop(stop)) })
     and (every _, stop in @accepted { earlier.stops.has(stop) or @added.has(stop) })
-    and has_only(@quotable, earlier.stops + @added)
     and (every delivery, _ in @dated { has_dated_copy(delivery, letters) })
     and @added.all_distinct(stop => StopIdentity.of_stop(stop))
     and (every stop in @added {

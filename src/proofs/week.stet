@@ -73,6 +73,41 @@ proof fn ledger_has_what_was_taken(
   }
 }
 
+proof fn no_repeat_is_paid(
+  earlier: Ledger,
+  ledger: Ledger,
+  letters: [Letter],
+  history: History,
+  requests: [Request],
+) {
+  require every entry in earlier.entries { history.known.has(identity_of(entry)) }
+  require every identity, entry in history.known {
+    earlier.entries.has(entry) and identity_of(entry) == identity
+  }
+
+  require every now in ledger.requests() {
+    any was in earlier.requests() + requests { is_same_request(was, now) }
+  }
+
+  require every request in requests {
+    any letter in letters { may_be_paid_for(request, letter, history, requests) }
+  }
+
+  claim if has_no_repeats(earlier) { pays_no_repeat(ledger, earlier, letters) }
+
+  prove if has_no_repeats(earlier) {
+    every request in earlier.requests() {
+      history.known.get(Identity.of_request(request)) is some(was) and was.request == request
+    }
+  }
+
+  prove every letter in letters {
+    if quotes_an_earlier(letter, ledger.requests()) {
+      quotes_a_request(letter, earlier) or quotes_an_earlier(letter, requests)
+    }
+  }
+}
+
 proof fn mail_is_answered(
   week: Week,
   earlier: Ledger,
