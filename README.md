@@ -19,6 +19,9 @@ their messages once more, so that it learns their IDs. Until then, mail that may
 One case isn't caught: a second delivery of such a message is charged if its ID has gained <> on the way,
 and it's exported by itself.
 
+A message that an earlier version accepted may be refused when it's exported again, as for a missing colon. What
+was accepted still stands, so check the old reports before you ask the owner to send it again.
+
 | A report's entry | Means |
 |-|-|
 | NEW | The request is charged for the first time. |

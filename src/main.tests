@@ -1775,3 +1775,22 @@ test "messages that have run together count as fuller ones, each up to where it 
       == ["NEW: contract A-1001, received 2027-01-04 09:00:00", joined, joined]
   })
 }
+
+// An earlier version passed over what follows `form`, and so saved just what `form` does.
+test "mail that an earlier version misread is refused, and what was accepted stays" with scenarios {
+  (form, more) = each(
+    (three_thousand, "Payments six"),
+    (three_thousand, "From: my annuity\nTo: my bank"),
+    (three_thousand, "\nThanks\n\nFrom: my annuity\nTo: my bank\n\nPayments: 2\nEvery: month"),
+    (three_thousand, "\nThank{mail("y", "2 Feb 2027 09:00", stop_all)}"),
+    (stop_all, "Effective May 1, 2027"),
+    (stop_all, "\nThanks\n\nFrom: May\nTo: June\n\nEffective: 2027-05-01"),
+  )
+  with_series(() => {
+    _ = run_export(mail("x", "1 Feb 2027 09:00", form))
+    saved = read_file("ledger")
+    expect summary(run_export(mail("x", "1 Feb 2027 09:00", "{form}\n{more}")))
+      == "0 new, 0 revised, 0 already reported, 1 refused"
+    expect read_file("ledger") == saved
+  })
+}
