@@ -71,7 +71,7 @@
 - An export that stops at the end of a line can leave a series looking like a single withdrawal. So a
   message is refused if the ledger has one with the same Message-ID, received time, sender, contract and
   amount, but other payments. The one that was charged first stands, even if it's the cut one. If one
-  export has both copies, the fuller one is charged and the other is refused.
+  export has both copies and the fuller one is charged, the other is refused, even if their texts differ.
 - In finding a cut copy (README.md), line endings and any space at the end of the text don't count. So
   `Amount: 15` is the start of `Amount: 1500`. A cut copy is refused as a copy even if it's also damaged or its
   form is incomplete, and the reason names a message that isn't itself a cut copy.

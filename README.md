@@ -156,12 +156,14 @@ If that stop follows the example's week, its series is reported again:
 
 Its limits:
 - Two requests for one amount are both stopped.
-- A sentence, such as "Please stop my payments", stops nothing.
+- A sentence, such as "Please stop my payments", stops nothing. Above Contract and Amount lines, in a message
+  that isn't a reply to that request, it's even paid as a new one.
 - The tool doesn't know what the desk has paid. A payment that the desk made after the stop arrived has to
   be reversed.
 - A stop with no payment left to stop is refused, and isn't remembered. If its request turns up later,
   export the two together.
-- If an export ends just before a stop's Effective line, it counts as a stop without one.
+- If an export ends just before a stop's Effective line, it counts as a stop without one, unless the export also
+  has more of that message.
 
 ## What's proved
 The proofs start from the register and the messages as they were read, and end at the entries that the
@@ -189,9 +191,12 @@ for the latest figures, so the desk has to act on each REVISED entry.
 - A new request is accepted only if it's from the owner of a contract that has been issued, isn't backdated,
   has a value for its first year, and pays at least a cent each time. It also has to end within 50 years of
   its day of receipt, and by the year 9999.
-- A request that passes those checks and gives a figure is charged, with three exceptions: a copy of a charged
-  request, a reply that repeats one, and mail that asks for the same as a request whose ID an earlier version
+- A request that passes those checks and gives a figure is charged, with four exceptions: a copy of a charged
+  request, a reply that repeats one, a cut copy, and mail that may repeat a request whose ID an earlier version
   didn't record.
+- A reply is never paid if it names and repeats a request that an earlier run charged, or that was received before
+  it. That holds whatever address it's from, and even if it leaves out Payments and Every.
+- A message that was found to be a cut copy is never a new request or stop. Finding those is only tested.
 - A request can't start before its day of receipt, or draw on a year that had ended by then.
 - Charging stops the run only if the register can no longer value a request that's already in the ledger, or
   has lost a row that one was charged from. Stopped payments don't count for either.
@@ -244,15 +249,18 @@ for the latest figures, so the desk has to act on each REVISED entry.
 - That an old ledger's request gets its ID, and is ALREADY REPORTED, when it's exported again, and that
   its ID counts as unknown until then.
 - That a message which an export cut short isn't charged for part of its amount, and that a reply which
-  repeats a request or a stop is refused.
+  repeats a stop is refused.
+- That every cut copy is found and no other message is taken for one, that one in the ledger stands, and that
+  messages which have run together are refused. Generated messages are cut at every byte.
 - The report's text: that it prints each entry with the right amounts, dates and reason. Several weeks of
   generated requests and stops are run, and the printed amounts are compared with a plain model's.
 - The exit codes, and that a missing ledger is started only with `--first-run`.
 - That damaged input doesn't crash the tool.
 - That a crash or two runs at once can't damage the ledger or give out an allowance twice.
-- Size: 100,000 requests on 50,000 contracts take about 2 seconds and 440 MB, and so do 50,000 stops of
+- Size: 100,000 requests on 50,000 contracts take about 2 seconds and 450 MB, and so do 50,000 stops of
   them. Each stop looks at all of its contract's requests, so 10,000 of each on one contract take 5 seconds.
-  50,000 requests for the free amount on top of those take about 2 seconds and 490 MB.
+  50,000 requests for the free amount on top of those take about 2 seconds and 470 MB, and so do
+  100,000 replies. All of an export's plain text is kept in memory while it's read.
 
 ## What's checked at run time
 A ledger isn't read if it has a negative amount, a schedule that doesn't fit the calendar, a request
