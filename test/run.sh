@@ -23,6 +23,10 @@ example=$(dirname "$0")/../example
 expect_exit 1 "$PROGRAM" "$example/register.csv" "$example/week.mbox" --ledger ledger.json --first-run
 diff "$example/report.txt" out
 
+# README.md shows that very report.
+sed -n '/^It prints this report/,/^If you run it again/p' "$example/../README.md" \
+  | sed '1,2d; $d' | sed '$d; s/^    //' | diff - out
+
 expect_exit 1 "$PROGRAM" "$example/register.csv" "$example/week.mbox" --ledger ledger.json
 expect_text out '0 new, 0 revised, 2 already reported, 1 refused'
 
