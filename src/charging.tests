@@ -1,16 +1,13 @@
-import ./samples { day, register_csv }
-import ./register as registers
+import ./samples { day, register_of }
 import ./schedule { PaymentCount }
 
 // A-1 has $1,000 free in year 3, which ends on 2027-03-14, and $500 in year 4. B-2 has $150 left.
 fn contracts() -> Register {
-  registers.parse(register_csv([
+  register_of([
     "A-1,ann@example.com,2024-03-15,3,10000,10,",
     "A-1,ann@example.com,2024-03-15,4,5000,10,",
     "B-2,bob@example.com,2024-03-15,3,2000,10,50",
-  ])) catch e {
-    panic("{e}")
-  }
+  ])
 }
 
 fn asks(minute: Int, contract: Str, amount: Money, start: Str, count: PaymentCount = 1) -> Request {

@@ -1,5 +1,4 @@
-import ./register as registers
-import ./samples { day, register_csv }
+import ./samples { day, register_of }
 import ./schedule { Schedule }
 
 // It pays $100 on the 10th of February, March and April, and the last of those is in year 4.
@@ -23,13 +22,11 @@ fn ask_on(received: Str, year: Int = 3, ahead: Size = 0) -> Ask {
 }
 
 fn left_for(asks: [Ask], reported: [Request] = [], fresh: [Request] = []) -> List<Money> {
-  register = registers.parse(register_csv([
+  register = register_of([
     "A-1,ann@example.com,2024-03-15,3,10000,10,50",
     "A-1,ann@example.com,2024-03-15,4,5000,10,",
     "B-2,ann@example.com,2024-03-15,3,10000,10,",
-  ])) catch e {
-    panic("{e}")
-  }
+  ])
 
   amounts_left(asks, reported, fresh, register)
 }

@@ -1,20 +1,17 @@
 import time
 import ./form { Form }
 import ./mailbox { Heading }
-import ./register as registers
-import ./samples { day, register_csv }
+import ./samples { day, register_of }
 
 fn accept_from_ann(
   form: Form,
   at: Str = "2027-03-15T02:00:00Z",
   zone_rule: Str = "UTC0",
 ) -> Request {
-  register = registers.parse(register_csv([
+  register = register_of([
     "A-1,ann@example.com,2024-03-15,3,10000,10,",
     "B-2,bob@example.com,2024-03-15,3,10000,10,",
-  ])) catch e {
-    panic("{e}")
-  }
+  ])
 
   letter = Letter {
     heading: Heading { position: 1, from: "Ann", subject: "" },

@@ -1,15 +1,10 @@
 import ./charging { NoValue }
 import ./money { Money }
-import ./register as registers
-import ./samples { day, register_csv }
+import ./samples { day, register_of }
 import ./schedule { Schedule }
 
 const year_3 = "A-1,ann@example.com,2024-03-15,3,10000,10,"
 const year_4 = "A-1,ann@example.com,2024-03-15,4,5000,10,"
-
-fn register_of(rows: [Str]) -> Register {
-  registers.parse(register_csv(rows)) catch e { panic("{e}") }
-}
 
 fn asks(received: Str, amount: Money, start: Str) -> Request {
   Request {

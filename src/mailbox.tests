@@ -1,15 +1,12 @@
 import time
-import ./samples { mail, with_field }
+import ./samples { mail, mailbox_of, with_field }
 
 const body = "Contract: A-1\nAmount: 500\n"
 const from_ann = "From: ann@example.com\n"
 
-fn read_text(file: [u8]) -> Mailbox {
-  var chunk: List<u8>? = copy file
-  read(() => chunk.take())
+fn read_message(message: Str) -> Mailbox {
+  mailbox_of("From - Fri Jan  8 17:00:00 2027\n{message}")
 }
-
-fn read_message(message: Str) -> Mailbox { read_text("From - Fri Jan  8 17:00:00 2027\n{message}") }
 
 fn received(headers: Str) -> Text {
   time.format(read_message("{headers}{from_ann}\n{body}").letters[0].received_at)
@@ -18,7 +15,7 @@ fn received(headers: Str) -> Text {
 test "every message is kept, with its place in the file" {
   file = mail("a", "4 Jan 2027 09:00", "Hello")
     + mail("b", "4 Jan 2027 08:00", body, from: "Ann <ANN@example.com>")
-  mailbox = read_text(file.replace("\n", each("\n", "\r\n")))
+  mailbox = mailbox_of(file.replace("\n", each("\n", "\r\n")))
   expect mailbox.refused.map(refused => (refused.heading.position, refused.refusal))
     == [(1, :no_form)]
   expect mailbox.letters == [
@@ -32,8 +29,8 @@ test "every message is kept, with its place in the file" {
   ]
 }
 
-expect read_text("") == Mailbox {}
-expect read_text("contract,value\n") fails mbox.FormatError {}
+expect mailbox_of("") == Mailbox {}
+expect mailbox_of("contract,value\n") fails mbox.FormatError {}
 
 test "the received time is the desk's, and never the sender's" {
   forged = "Received: by sender; 1 Jan 2027 00:00 +0000\n"
@@ -42,7 +39,7 @@ test "the received time is the desk's, and never the sender's" {
   expect received("{stamp}{forged}{dated}") == "2027-01-04T14:00:00.000Z"
   expect received("Received: by desk\n{forged}{dated}") == "2027-01-08T17:00:00.000Z"
   expect received(dated) == "2027-01-08T17:00:00.000Z"
-  expect read_text("From - \n{dated}{from_ann}\n{body}").refused[0].refusal == :no_received_date
+  expect mailbox_of("From - \n{dated}{from_ann}\n{body}").refused[0].refusal == :no_received_date
 }
 
 test "a comment after the desk's date doesn't change it" {
@@ -150,13 +147,13 @@ test "a message is read as if it had no flags, unless one says that it's deleted
   var message = copy mbox.parse(plain)[0], file = List<u8>()
   message.set_flags(mbox.Flags { standard: marks.standard })
   mbox.write(message, edit file)
-  mailbox = read_text(
+  mailbox = mailbox_of(
     with_field(file.utf8_lossy(), if marks.is_upper_case { field.upper_ascii() } else { field })
   )
   if marks.is_deleted() {
     expect mailbox.letters.is_empty() and mailbox.refused.size == 1
   } else {
-    expect mailbox == read_text(plain)
+    expect mailbox == mailbox_of(plain)
   }
 }
 
@@ -170,7 +167,7 @@ test "a damaged mailbox doesn't crash the reader" (position: u16, new_byte: u8?)
   var file = copy mail("a", "4 Jan 2027 09:00", "{body}Payments: 2\nEvery: year").bytes
   index = Int(position) % file.size
   if new_byte is some(byte) { file[index] = byte } else { file.truncate(index) }
-  mailbox = read_text(file) catch mbox.FormatError(_) { return }
+  mailbox = mailbox_of(file) catch mbox.FormatError(_) { return }
   expect file.is_empty() or mailbox.letters.size + mailbox.refused.size == 1
 }
 
@@ -181,7 +178,7 @@ test "a cut copy is found whatever the fuller message has after the cut" {
     (copy start, copy "\u{e9}".bytes[..1]),
     ("{start}{file.cut_text(each("#", "`", "end")).0}", copy "{file}Payments: 2\n".bytes),
   )
-  expect read_text(concat([cut, start, rest])).letters.map(letter => letter.cut_from) == [2]
+  expect mailbox_of(concat([cut, start, rest])).letters.map(letter => letter.cut_from) == [2]
 }
 
 table Separator | line: Str {
@@ -209,7 +206,7 @@ test "wherever an export is cut, the one that's appended is read or the clerk is
 
     // A separator after > marks can't be told from a body line that the export has quoted.
     if cut.ends_with("\n>") { continue }
-    mailbox = read_text(before + cut + second.replace("\n", ending))
+    mailbox = mailbox_of(before + cut + second.replace("\n", ending))
     is_read = mailbox.letters.any(letter => letter.message_id == "b@example.com")
     expect is_read != mailbox.refused.any(message => {
       message.refusal.reason() == "Another message seems to start inside it. Export both again."
@@ -226,5 +223,5 @@ test "a line that only looks like a joined separator doesn't get a message refus
     ("Received: From a.example by b.example; Mon, 4 Jan 2027 08:59:00 +0000", ""),
   )
   message = with_field(mail("a", "4 Jan 2027 09:00", "{body}\nThanks\n\n{below}"), field)
-  expect read_text(message).letters.size == 1
+  expect mailbox_of(message).letters.size == 1
 }

@@ -5,7 +5,7 @@ import server/scenarios {
   write_file,
 }
 import ./charging { Entry, Request }
-import ./samples { mail, register_csv, with_field }
+import ./samples { bare_mail, mail, register_csv, replying_to, three_thousand, with_field }
 
 const example_register: [u8] = embed "../example/register.csv"
 const example_mailbox: [u8] = embed "../example/week.mbox"
@@ -34,17 +34,18 @@ test "the example in README.md" with scenarios {
 
 test "an empty mailbox is a quiet week" with scenarios {
   with_tool(() => {
-    write_file("mail", "")
-    expect run_command("register mail --ledger ledger")
+    expect run_export("")
       == CommandResult { stdout: "0 new, 0 revised, 0 already reported, 0 refused\n" }
   })
 }
 
 test "the desk's time zone decides the day of receipt" with scenarios {
   with_tool(() => {
-    write_file("mail", mail("a", "15 Mar 2027 02:00", "Contract: A-1001\nAmount: 5"))
-    expect run_command("TZ=EST5 register mail --ledger ledger").stdout
-      .contains("Year 3, 1 payment on 2027-03-14")
+    result = run_export(
+      mail("a", "15 Mar 2027 02:00", "Contract: A-1001\nAmount: 5"),
+      "TZ=EST5 register mail --ledger ledger",
+    )
+    expect result.stdout.contains("Year 3, 1 payment on 2027-03-14")
   })
 }
 
@@ -78,8 +79,7 @@ fn summary(result: CommandResult) -> Text { result.stdout.lines().last() else ""
 test "allowance that was used in one week is gone in the next" with scenarios {
   with_tool(() => {
     _ = run_command(weekly)
-    write_file("mail", mail("next", "16 Mar 2027 09:00", "Contract: A-1001\nAmount: 1500"))
-    result = run_command(weekly)
+    result = run_export(mail("next", "16 Mar 2027 09:00", "Contract: A-1001\nAmount: 1500"))
     expect result.exit_code == 0
     expect result.stdout.contains("$1,500.00 requested: $1,000.00 free, $500.00 charged")
     expect summary(result) == "1 new, 0 revised, 0 already reported, 0 refused"
@@ -103,13 +103,11 @@ test "a message that was delivered twice is charged once, but a reused ID loses 
     with scenarios {
   with_tool(() => {
     body = "Contract: A-1001\nAmount: 5"
-    write_file(
-      "mail",
+    result = run_export(
       mail("a", "5 Jan 2027 00:01", body)
         + mail("a", "4 Jan 2027 23:59", body)
-        + mail("a", "6 Jan 2027 09:00", "{body}0"),
+        + mail("a", "6 Jan 2027 09:00", "{body}0")
     )
-    result = run_command(weekly)
     expect result.stdout.contains("It's a copy of message 2.")
     expect summary(result) == "2 new, 0 revised, 0 already reported, 1 refused"
   })
@@ -124,11 +122,10 @@ test "a message that's cut short in one export isn't charged again from another"
     ).replace("Message-ID", each("Message-ID", "X-Other"))
     cut = whole.cut_text("Payments").0
     is_cut_first = each(true, false)
-    write_file("mail", if is_cut_first { cut } else { whole })
-    expect summary(run_command(weekly)) == "1 new, 0 revised, 0 already reported, 0 refused"
+    expect summary(run_export(if is_cut_first { cut } else { whole }))
+      == "1 new, 0 revised, 0 already reported, 0 refused"
     saved = read_file("ledger")
-    write_file("mail", if is_cut_first { whole } else { cut })
-    result = run_command(weekly)
+    result = run_export(if is_cut_first { whole } else { cut })
     expect result.stdout.contains("One of the two was cut short.")
     expect summary(result) == "0 new, 0 revised, 0 already reported, 1 refused"
     expect read_file("ledger") == saved
@@ -142,8 +139,7 @@ test "an export that has a message both whole and cut short charges the whole on
     whole = mail("a", "4 Jan 2027 09:00", form)
     cut = whole.cut_text(each("Payments", "First")).0
     tied = mail("b", "4 Jan 2027 09:00", "Contract: A-1001\nAmount: 5")
-    write_file("mail", each(cut + tied + whole, whole + tied + cut))
-    result = run_command(weekly)
+    result = run_export(each(cut + tied + whole, whole + tied + cut))
     expect summary(result) == "2 new, 0 revised, 0 already reported, 1 refused"
     expect result.stdout.lines()[2].starts_with("  Year 4, 2 payments from 2027-06-01")
     expect result.stdout.contains("It's a copy of message")
@@ -159,11 +155,9 @@ test "a message that differs from the one that was charged isn't shown as alread
     ("3 Jan 2027 09:00", "{body}", "Check whether it's a new request."),
   )
   with_tool(() => {
-    write_file("mail", mail("a", "4 Jan 2027 09:00", body))
-    _ = run_command(weekly)
+    _ = run_export(mail("a", "4 Jan 2027 09:00", body))
     saved = read_file("ledger")
-    write_file("mail", mail("a", at, form))
-    result = run_command(weekly)
+    result = run_export(mail("a", at, form))
     expect summary(result) == "0 new, 0 revised, 0 already reported, 1 refused"
     expect result.stdout.contains(reason) and read_file("ledger") == saved
   })
@@ -172,10 +166,9 @@ test "a message that differs from the one that was charged isn't shown as alread
 test "a reused ID with the same amount and other payments is a new request" with scenarios {
   with_tool(() => {
     body = "Contract: A-1001\nAmount: 3000"
-    write_file("mail", mail("a", "4 Jan 2027 09:00", body))
-    _ = run_command(weekly)
-    write_file("mail", mail("a", "11 Jan 2027 09:00", "{body}\nPayments: 2\nEvery: month"))
-    expect summary(run_command(weekly)) == "1 new, 0 revised, 0 already reported, 0 refused"
+    _ = run_export(mail("a", "4 Jan 2027 09:00", body))
+    result = run_export(mail("a", "11 Jan 2027 09:00", "{body}\nPayments: 2\nEvery: month"))
+    expect summary(result) == "1 new, 0 revised, 0 already reported, 0 refused"
   })
 }
 
@@ -183,9 +176,8 @@ test "a reply that quotes a request in another language isn't charged" with scen
   with_tool(() => {
     form = "Contract: A-1001\nAmount: 3000"
     quote = "Paid yet?\n\nVon: Ann <ann@example.com>\nGesendet: Montag\nAn: Desk\n\n{form}"
-    reply = with_field(mail("b", "5 Jan 2027 09:00", quote), "In-Reply-To: <a@example.com>")
-    write_file("mail", mail("a", "4 Jan 2027 09:00", form) + reply)
-    result = run_command(weekly)
+    reply = replying_to("a", mail("b", "5 Jan 2027 09:00", quote))
+    result = run_export(mail("a", "4 Jan 2027 09:00", form) + reply)
     expect summary(result) == "1 new, 0 revised, 0 already reported, 1 refused"
     expect result.stdout.contains("It's a reply that repeats a request which has been charged.")
   })
@@ -195,17 +187,10 @@ test "messages without an ID are told apart by when they were received" with sce
   with_tool(() => {
     body = "Contract: A-1001\nAmount: 5"
     both = mail("a", "4 Jan 2027 09:00", body) + mail("a", "5 Jan 2027 09:00", body)
-    write_file("mail", both.replace("Message-ID: <a@example.com>\n", each("", "Message-ID: <>\n")))
-    expect summary(run_command(weekly)) == "2 new, 0 revised, 0 already reported, 0 refused"
+    result = run_export(both.replace("Message-ID: <a@example.com>\n", each("", "Message-ID: <>\n")))
+    expect summary(result) == "2 new, 0 revised, 0 already reported, 0 refused"
     expect summary(run_command(weekly)) == "0 new, 0 revised, 2 already reported, 0 refused"
   })
-}
-
-const three_thousand = "Contract: A-1001\nAmount: $3,000.00"
-
-// A request whose Message-ID has no <>.
-fn bare_mail(id: Str, received: Str, body: Str = three_thousand) -> Text {
-  mail(id, received, body).replace("<{id}@example.com>", "{id}@example.com")
 }
 
 // Each entry's first line up to the sender, or a refusal's reason.
@@ -218,14 +203,12 @@ fn answers(result: CommandResult) -> List<Text> {
 
 test "an ID without <> counts as it does with them" with scenarios {
   with_tool(() => {
-    write_file(
-      "mail",
+    result = run_export(
       bare_mail("a1", "4 Jan 2027 09:00")
         + bare_mail("a1", "4 Jan 2027 09:05")
         + mail("a1", "4 Jan 2027 09:10", three_thousand)
-        + bare_mail("a2", "5 Jan 2027 09:00"),
+        + bare_mail("a2", "5 Jan 2027 09:00")
     )
-    result = run_command(weekly)
     expect result.exit_code == 1
       and answers(result) == [
         "NEW: contract A-1001, received 2027-01-04 09:00:00",
@@ -248,8 +231,7 @@ const old_ledger = `{"entries":[{"request":{"received_at":"2027-01-04T09:00:00.0
 test "a request that an old ledger has without its ID is already reported" with scenarios {
   with_tool(() => {
     write_file("ledger", old_ledger)
-    write_file("mail", bare_mail("a1", "4 Jan 2027 09:00") + bare_mail("a2", "5 Jan 2027 09:00"))
-    result = run_command(weekly)
+    result = run_export(bare_mail("a1", "4 Jan 2027 09:00") + bare_mail("a2", "5 Jan 2027 09:00"))
     expect result.exit_code == 0
       and answers(result) == [
         "ALREADY REPORTED: contract A-1001, received 2027-01-04 09:00:00",
@@ -266,12 +248,10 @@ test "a possible copy of an old ledger's request waits until that one is exporte
   )
   with_tool(() => {
     write_file("ledger", old_ledger)
-    write_file("mail", later + later.replace("a1@example.com", "<a1@example.com>"))
-    expect answers(run_command(weekly)).count(reason => reason.starts_with("It may be a copy")) == 2
-    write_file("mail", bare_mail("a1", "4 Jan 2027 09:00"))
-    expect run_command(weekly).exit_code == 0
-    write_file("mail", later)
-    expect answers(run_command(weekly))[0].starts_with(answer)
+    result = run_export(later + later.replace("a1@example.com", "<a1@example.com>"))
+    expect answers(result).count(reason => reason.starts_with("It may be a copy")) == 2
+    expect run_export(bare_mail("a1", "4 Jan 2027 09:00")).exit_code == 0
+    expect answers(run_export(later))[0].starts_with(answer)
   })
 }
 
@@ -296,8 +276,7 @@ test "an old ledger's request is told from other mail" with scenarios {
   )
   with_tool(() => {
     write_file("ledger", old_ledger)
-    write_file("mail", file)
-    expect summary(run_command(weekly))
+    expect summary(run_export(file))
       == "{counts.0} new, 0 revised, {counts.1} already reported, {counts.2} refused"
   })
 }
@@ -306,20 +285,16 @@ test "a reply that repeats an old ledger's request isn't charged" with scenarios
   field = each("In-Reply-To: <a1@example.com>", "References: a1@example.com")
   with_tool(() => {
     write_file("ledger", old_ledger)
-    write_file("mail", with_field(mail("b", "5 Jan 2027 09:00", three_thousand), field))
-    expect summary(run_command(weekly)) == "0 new, 0 revised, 0 already reported, 1 refused"
+    result = run_export(with_field(mail("b", "5 Jan 2027 09:00", three_thousand), field))
+    expect summary(result) == "0 new, 0 revised, 0 already reported, 1 refused"
   })
 }
 
 test "a request that's known to have had no ID doesn't hold up one that has" with scenarios {
   with_tool(() => {
-    write_file(
-      "mail",
-      mail("a1", "4 Jan 2027 09:00", three_thousand).replace("Message-ID", "X-Other"),
-    )
-    _ = run_command(weekly)
-    write_file("mail", bare_mail("a2", "5 Jan 2027 09:00"))
-    expect summary(run_command(weekly)) == "1 new, 0 revised, 0 already reported, 0 refused"
+    _ = run_export(mail("a1", "4 Jan 2027 09:00", three_thousand).replace("Message-ID", "X-Other"))
+    expect summary(run_export(bare_mail("a2", "5 Jan 2027 09:00")))
+      == "1 new, 0 revised, 0 already reported, 0 refused"
   })
 }
 
@@ -354,8 +329,7 @@ test "whatever an old ledger has, each message is paid, and none is paid again" 
     write_file("register", register_csv(["A-1001,ann@example.com,2024-03-15,3,500000,10,"]))
     write_file("ledger", Ledger { entries }.encode())
     for postings in weeks.map(drawn => drawn.filter_map(posting => posting)) + [all] {
-      write_file("mail", export_of(postings))
-      printed = answers(run_command(weekly))
+      printed = answers(run_export(export_of(postings)))
       for posting in all {
         ending = ": contract A-1001, received 2027-01-04 {posting.received()}:00"
         if paid.has(posting) {
@@ -412,8 +386,7 @@ test "a contract that leaves the register and comes back doesn't get its allowan
     expect read_file("ledger") == saved
 
     write_file("register", example_register)
-    write_file("mail", mail("next", "11 Jan 2027 09:00", "Contract: A-1001\nAmount: 5"))
-    result = run_command(weekly)
+    result = run_export(mail("next", "11 Jan 2027 09:00", "Contract: A-1001\nAmount: 5"))
     expect result.stdout.contains("$5.00 requested: $0.00 free, $5.00 charged")
     expect summary(result) == "1 new, 0 revised, 0 already reported, 0 refused"
   })
@@ -446,8 +419,7 @@ test "a refused message is reported with its reason, and uses no allowance" with
     ),
   )
   with_tool(() => {
-    write_file("mail", message)
-    result = run_command(weekly)
+    result = run_export(message)
     expect result.exit_code == 1 and result.stdout.starts_with("REFUSED: message 1 from ")
     expect result.stdout.ends_with(
       "\n  {reason}\n\n0 new, 0 revised, 0 already reported, 1 refused\n"
@@ -461,8 +433,7 @@ const too_far = "Its last payment is more than 50 years away."
 test "a request's last payment may be 50 years after its day of receipt, but no later"
     with scenarios {
   with_tool(() => {
-    write_file(
-      "mail",
+    result = run_export(
       mail("a1", "4 Jan 2027 09:00", "{three_thousand}\nFirst payment: 2077-01-04")
         + mail("a2", "4 Jan 2027 10:00", "{three_thousand}\nFirst payment: 2077-01-05")
         + mail(
@@ -470,9 +441,8 @@ test "a request's last payment may be 50 years after its day of receipt, but no 
           "4 Jan 2027 11:00",
           "Contract: A-1001\nAmount: $60,200.00\nPayments: 602\nEvery: month",
         )
-        + mail("a4", "4 Jan 2027 12:00", "{three_thousand}\nFirst payment: 2207-03-01"),
+        + mail("a4", "4 Jan 2027 12:00", "{three_thousand}\nFirst payment: 2207-03-01")
     )
-    result = run_command(weekly)
     expect answers(result)
       == ["NEW: contract A-1001, received 2027-01-04 09:00:00", too_far, too_far, too_far]
     expect result.exit_code == 1
@@ -490,12 +460,9 @@ test "a request that's already in the ledger stays accepted, however far away it
         .replace(`"year":3`, `"year":183`)
         .replace(`elsewhere":0.00`, `elsewhere":0.00,"estimated_from":3`),
     )
-    write_file(
-      "mail",
-      bare_mail("a1", "4 Jan 2027 09:00", "{three_thousand}\nFirst payment: 2207-01-04"),
-    )
-    expect answers(run_command(weekly))
-      == ["ALREADY REPORTED: contract A-1001, received 2027-01-04 09:00:00"]
+    result =
+      run_export(bare_mail("a1", "4 Jan 2027 09:00", "{three_thousand}\nFirst payment: 2207-01-04"))
+    expect answers(result) == ["ALREADY REPORTED: contract A-1001, received 2027-01-04 09:00:00"]
   })
 }
 
@@ -504,17 +471,15 @@ const deleted = "It's marked as deleted. That doesn't cancel a request which has
 test "mail that's flagged as deleted is refused, and an unflagged copy is charged" with scenarios {
   third = mail("a3", "6 Jan 2027 09:00", "Contract: A-1001\nAmount: $1,000.00")
   with_tool(() => {
-    write_file(
-      "mail",
+    result = run_export(
       with_field(mail("a1", "4 Jan 2027 09:00", three_thousand), "X-Mozilla-Status: 0009")
         + with_field(
           mail("a2", "5 Jan 2027 09:00", "Contract: A-1001\nAmount: $4,000.00"),
           "X-Status: AD",
         )
         + with_field(third, "X-Mozilla-Status: 001b")
-        + with_field(third, "X-Mozilla-Status: 0013\nX-Status: A"),
+        + with_field(third, "X-Mozilla-Status: 0013\nX-Status: A")
     )
-    result = run_command(weekly)
     expect result.exit_code == 1
       and result.stdout.contains("It fits in the $5,000.00 that was left")
     expect answers(result)
@@ -525,11 +490,10 @@ test "mail that's flagged as deleted is refused, and an unflagged copy is charge
 test "deleting a request that has been charged doesn't cancel it" with scenarios {
   message = mail("a", "4 Jan 2027 09:00", three_thousand)
   with_tool(() => {
-    write_file("mail", message)
-    _ = run_command(weekly)
+    _ = run_export(message)
     saved = read_file("ledger")
-    write_file("mail", with_field(message, "X-Status: D"))
-    expect answers(run_command(weekly)) == [deleted] and read_file("ledger") == saved
+    expect answers(run_export(with_field(message, "X-Status: D"))) == [deleted]
+      and read_file("ledger") == saved
   })
 }
 
@@ -577,13 +541,13 @@ test "a charged year's row may be corrected, but not left to an estimate" with s
   year_2 = "A-1,ann@example.com,2024-03-15,2,90000.00,10,"
   with_tool(() => {
     write_file("register", register_csv([year_2, "A-1,ann@example.com,2024-03-15,3,20000.00,10,"]))
-    write_file("mail", mail("a1", "4 Jan 2027 09:00", "Contract: A-1\nAmount: $3,000.00"))
-    expect run_command(weekly).stdout.contains("requested: $2,000.00 free, $1,000.00 charged")
+    var result = run_export(mail("a1", "4 Jan 2027 09:00", "Contract: A-1\nAmount: $3,000.00"))
+    expect result.stdout.contains("requested: $2,000.00 free, $1,000.00 charged")
     saved = read_file("ledger")
 
     write_file("register", register_csv([year_2]))
-    write_file("mail", mail("a2", "11 Jan 2027 09:00", "Contract: A-1\nAmount: $100.00"))
-    expect run_command(weekly) == complaint(
+    result = run_export(mail("a2", "11 Jan 2027 09:00", "Contract: A-1\nAmount: $100.00"))
+    expect result == complaint(
       2,
       "the ledger has a request for year 3 of contract A-1, but the register has no value for it",
     )
@@ -660,29 +624,17 @@ test "two runs at once act as if one ran after the other" with scenarios {
 
 const ann_row = "A-1,ann@example.com,2024-03-15,3,50000.00,10,"
 
-fn request_mail(id: Str, received: Str, body: Str, from: Str = "ann@example.com") -> Text {
-  mail(id, received, body, from)
-}
-
-fn stop_mail(id: Str, received: Str, body: Str, from: Str = "ann@example.com") -> Text {
-  mail(id, received, body, from).replace("Subject: Withdrawal", "Subject: Stop")
-}
-
 test "a stop ends a series, passes on what it held, and is remembered" with scenarios {
   with_tool(() => {
     write_file("register", register_csv([ann_row]))
-    write_file(
-      "mail",
-      [
-        request_mail(
-          "s1",
-          "4 Jan 2027 09:00",
-          "Contract: A-1\nAmount: $6,000.00\nPayments: 6\nEvery: month\nFirst payment: 2027-01-15",
-        ),
-        request_mail("w1", "6 Jan 2027 11:30", "Contract: A-1\nAmount: $4,500.00"),
-      ].join(""),
+    var result = run_export(
+      mail(
+        "s1",
+        "4 Jan 2027 09:00",
+        "Contract: A-1\nAmount: $6,000.00\nPayments: 6\nEvery: month\nFirst payment: 2027-01-15",
+      ) + mail("w1", "6 Jan 2027 11:30", "Contract: A-1\nAmount: $4,500.00")
     )
-    expect run_command(weekly) == CommandResult {
+    expect result == CommandResult {
       stdout: """
         NEW: contract A-1, received 2027-01-04 09:00:00 from ann@example.com
           $6,000.00 requested: $6,000.00 free, $0.00 charged
@@ -702,8 +654,9 @@ test "a stop ends a series, passes on what it held, and is remembered" with scen
         """,
     }
 
-    write_file("mail", stop_mail("x1", "1 Feb 2027 10:00", "Contract: A-1\nStop: $6,000.00"))
-    expect run_command(weekly) == CommandResult {
+    result =
+      run_export(mail("x1", "1 Feb 2027 10:00", "Contract: A-1\nStop: $6,000.00", subject: "Stop"))
+    expect result == CommandResult {
       stdout: """
         REVISED: contract A-1, received 2027-01-04 09:00:00 from ann@example.com
           $6,000.00 requested: $1,000.00 free, $0.00 charged, $5,000.00 stopped
@@ -727,25 +680,22 @@ test "a stop ends a series, passes on what it held, and is remembered" with scen
         """,
     }
 
-    write_file(
-      "mail",
-      [
-        request_mail(
-          "s1",
-          "4 Jan 2027 09:00",
-          "Contract: A-1\nAmount: $6,000.00\nPayments: 6\nEvery: month\nFirst payment: 2027-01-15",
-        ),
-        stop_mail("x1", "1 Feb 2027 10:00", "Contract: A-1\nStop: $6,000.00"),
-        stop_mail("x2", "2 Feb 2027 10:00", "Contract: A-1\nStop: $6,000.00"),
-        request_mail(
+    result = run_export(
+      mail(
+        "s1",
+        "4 Jan 2027 09:00",
+        "Contract: A-1\nAmount: $6,000.00\nPayments: 6\nEvery: month\nFirst payment: 2027-01-15",
+      )
+        + mail("x1", "1 Feb 2027 10:00", "Contract: A-1\nStop: $6,000.00", subject: "Stop")
+        + mail("x2", "2 Feb 2027 10:00", "Contract: A-1\nStop: $6,000.00", subject: "Stop")
+        + mail(
           "s2",
           "3 Feb 2027 09:00",
           "Contract: A-1\nAmount: $6,000.00\nPayments: 6\nEvery: month\nFirst payment: 2027-03-15",
-        ),
-        stop_mail("x3", "4 Feb 2027 10:00", "Contract: A-1\nStop: $4,500.00"),
-      ].join(""),
+        )
+        + mail("x3", "4 Feb 2027 10:00", "Contract: A-1\nStop: $4,500.00", subject: "Stop")
     )
-    expect run_command(weekly) == CommandResult {
+    expect result == CommandResult {
       exit_code: 1,
       stdout: """
         ALREADY REPORTED: contract A-1, received 2027-01-04 09:00:00 from ann@example.com
@@ -762,10 +712,10 @@ test "a stop ends a series, passes on what it held, and is remembered" with scen
         ALREADY REPORTED STOP: contract A-1, received 2027-02-01 10:00:00 from ann@example.com
           It stops earlier requests for $6,000.00, effective 2027-02-01.
 
-        REFUSED: message 3 from ann@example.com, "Stop"
+        REFUSED: message 3 from Ann <ann@example.com>, "Stop"
           There's no payment left for it to stop.
 
-        REFUSED: message 5 from ann@example.com, "Stop"
+        REFUSED: message 5 from Ann <ann@example.com>, "Stop"
           There's no payment left for it to stop.
 
         1 new, 0 revised, 2 already reported, 2 refused
@@ -779,15 +729,12 @@ test "a stop cancels a request that hasn't been reported, even one that turns up
     with scenarios {
   with_tool(() => {
     write_file("register", register_csv([ann_row]))
-    write_file(
-      "mail",
-      [
-        stop_mail("x1", "5 Jan 2027 08:00", "Contract: A-1\nStop: $60,000.00"),
-        request_mail("w1", "4 Jan 2027 09:00", "Contract: A-1\nAmount: $60,000.00"),
-        request_mail("w2", "5 Jan 2027 08:10", "Contract: A-1\nAmount: $6,000.00"),
-      ].join(""),
+    var result = run_export(
+      mail("x1", "5 Jan 2027 08:00", "Contract: A-1\nStop: $60,000.00")
+        + mail("w1", "4 Jan 2027 09:00", "Contract: A-1\nAmount: $60,000.00")
+        + mail("w2", "5 Jan 2027 08:10", "Contract: A-1\nAmount: $6,000.00")
     )
-    expect run_command(weekly) == CommandResult {
+    expect result == CommandResult {
       stdout: """
         NEW: contract A-1, received 2027-01-04 09:00:00 from ann@example.com
           $60,000.00 requested: $0.00 free, $0.00 charged, $60,000.00 stopped
@@ -806,14 +753,11 @@ test "a stop cancels a request that hasn't been reported, even one that turns up
         """,
     }
 
-    write_file(
-      "mail",
-      [
-        request_mail("w0", "4 Jan 2027 08:55", "Contract: A-1\nAmount: $60,000.00"),
-        request_mail("w3", "4 Jan 2027 08:00", "Contract: A-1\nAmount: $100.00"),
-      ].join(""),
+    result = run_export(
+      mail("w0", "4 Jan 2027 08:55", "Contract: A-1\nAmount: $60,000.00")
+        + mail("w3", "4 Jan 2027 08:00", "Contract: A-1\nAmount: $100.00")
     )
-    expect run_command(weekly) == CommandResult {
+    expect result == CommandResult {
       stdout: """
         NEW: contract A-1, received 2027-01-04 08:00:00 from ann@example.com
           $100.00 requested: $100.00 free, $0.00 charged
@@ -840,38 +784,31 @@ test "a stop cancels a request that hasn't been reported, even one that turns up
 test "a stop may name a day, and a further one may stop more" with scenarios {
   with_tool(() => {
     write_file("register", register_csv([ann_row, "B-2,bob@example.com,2025-06-01,2,20000.00,10,"]))
-    write_file(
-      "mail",
-      [
-        request_mail(
-          "s1",
-          "4 Jan 2027 09:00",
-          "Contract: A-1\nAmount: $1,000.03\nPayments: 4\nEvery: month\nFirst payment: 2027-01-31",
-        ),
-        request_mail(
+    result = run_export(
+      mail(
+        "s1",
+        "4 Jan 2027 09:00",
+        "Contract: A-1\nAmount: $1,000.03\nPayments: 4\nEvery: month\nFirst payment: 2027-01-31",
+      )
+        + mail(
           "s2",
           "4 Jan 2027 10:00",
           "Contract: A-1\nAmount: $12,000.00\nPayments: 4\nEvery: quarter\nFirst payment: 2027-01-20",
-        ),
-        request_mail(
+        )
+        + mail(
           "b1",
           "4 Jan 2027 11:00",
           "Contract: B-2\nAmount: $600.00\nPayments: 2\nEvery: half year",
           from: "bob@example.com",
-        ),
-        stop_mail(
+        )
+        + mail(
           "x1",
           "5 Jan 2027 09:00",
           "Please end these in April.\n\ncontract: a-1\nstop: ALL\neffective: 2027-04-30\n\nOn Monday, Ann wrote:\n> Contract: A-1\n> Amount: $12,000.00",
-        ),
-        stop_mail(
-          "x2",
-          "6 Jan 2027 09:00",
-          "Contract: A-1\nStop: $12,000.00\nEffective: 2027-04-20",
-        ),
-      ].join(""),
+        )
+        + mail("x2", "6 Jan 2027 09:00", "Contract: A-1\nStop: $12,000.00\nEffective: 2027-04-20")
     )
-    expect run_command(weekly) == CommandResult {
+    expect result == CommandResult {
       stdout: """
         NEW: contract A-1, received 2027-01-04 09:00:00 from ann@example.com
           $1,000.03 requested: $750.03 free, $0.00 charged, $250.00 stopped
@@ -929,11 +866,10 @@ test "a stop reaches an older ledger's requests, whichever address sent them" wi
   with_tool(() => {
     write_file("register", register_csv([ann_row.replace("ann@", "ann.lee@")]))
     write_file("ledger", ledger_before_stops)
-    write_file(
-      "mail",
-      stop_mail("x1", "10 Feb 2027 16:00", "Contract: A-1\nStop: all", from: "ann.lee@example.com"),
+    result = run_export(
+      mail("x1", "10 Feb 2027 16:00", "Contract: A-1\nStop: all", from: "ann.lee@example.com")
     )
-    expect run_command(weekly) == CommandResult {
+    expect result == CommandResult {
       stdout: """
         REVISED: contract A-1, received 2027-01-04 09:00:00 from ann@example.com
           $8,000.00 requested: $2,000.00 free, $0.00 charged, $6,000.00 stopped
@@ -963,38 +899,50 @@ test "a stop that can't be carried out is refused, with the first reason that ap
     with scenarios {
   with_tool(() => {
     write_file("register", register_csv([ann_row]))
-    write_file(
-      "mail",
-      [
-        request_mail(
-          "s1",
-          "4 Jan 2027 09:00",
-          "Contract: A-1\nAmount: $1,200.00\nPayments: 3\nEvery: month",
-        ),
-        stop_mail("x1", "5 Jan 2027 09:00", "Contract: A-1\nAmount: $1,200.00\nStop: all"),
-        stop_mail("x2", "5 Jan 2027 10:00", "Contract: A-1\nStop: yes"),
-        stop_mail("x3", "5 Jan 2027 11:00", "Contract: A-1\nStop: all\nEffective: soon"),
-        stop_mail("x4", "5 Jan 2027 12:00", "Contract: A-1\nStop: all", from: "eve@example.com"),
-        stop_mail("x5", "5 Jan 2027 13:00", "Contract: A-1\nStop: all\nEffective: 2027-01-04"),
-        stop_mail("x6", "5 Jan 2027 14:00", "Contract: A-1\nStop: $400.00"),
-        stop_mail(
+    result = run_export(
+      mail("s1", "4 Jan 2027 09:00", "Contract: A-1\nAmount: $1,200.00\nPayments: 3\nEvery: month")
+        + mail(
+          "x1",
+          "5 Jan 2027 09:00",
+          "Contract: A-1\nAmount: $1,200.00\nStop: all",
+          subject: "Stop",
+        )
+        + mail("x2", "5 Jan 2027 10:00", "Contract: A-1\nStop: yes", subject: "Stop")
+        + mail(
+          "x3",
+          "5 Jan 2027 11:00",
+          "Contract: A-1\nStop: all\nEffective: soon",
+          subject: "Stop",
+        )
+        + mail(
+          "x4",
+          "5 Jan 2027 12:00",
+          "Contract: A-1\nStop: all",
+          from: "eve@example.com",
+          subject: "Stop",
+        )
+        + mail(
+          "x5",
+          "5 Jan 2027 13:00",
+          "Contract: A-1\nStop: all\nEffective: 2027-01-04",
+          subject: "Stop",
+        )
+        + mail("x6", "5 Jan 2027 14:00", "Contract: A-1\nStop: $400.00", subject: "Stop")
+        + mail(
           "x7",
           "5 Jan 2027 15:00",
           "Contract: A-1\nStop: $1,200.00\nEffective: 2027-03-01",
-        ),
-        stop_mail(
+          subject: "Stop",
+        )
+        + mail(
           "x7",
           "5 Jan 2027 15:00",
           "Contract: A-1\nStop: $1,200.00\nEffective: 2027-03-01",
-        ),
-        request_mail(
-          "w1",
-          "6 Jan 2027 09:00",
-          "Contract: A-1\nAmount: $100.00\nEffective: 2027-04-01",
-        ),
-      ].join(""),
+          subject: "Stop",
+        )
+        + mail("w1", "6 Jan 2027 09:00", "Contract: A-1\nAmount: $100.00\nEffective: 2027-04-01")
     )
-    expect run_command(weekly) == CommandResult {
+    expect result == CommandResult {
       exit_code: 1,
       stdout: """
         NEW: contract A-1, received 2027-01-04 09:00:00 from ann@example.com
@@ -1006,28 +954,28 @@ test "a stop that can't be carried out is refused, with the first reason that ap
         NEW STOP: contract A-1, received 2027-01-05 15:00:00 from ann@example.com
           It stops earlier requests for $1,200.00, effective 2027-03-01.
 
-        REFUSED: message 2 from ann@example.com, "Stop"
+        REFUSED: message 2 from Ann <ann@example.com>, "Stop"
           It mixes a stop with a request.
 
-        REFUSED: message 3 from ann@example.com, "Stop"
+        REFUSED: message 3 from Ann <ann@example.com>, "Stop"
           The Stop line must be a request's amount, or all.
 
-        REFUSED: message 4 from ann@example.com, "Stop"
+        REFUSED: message 4 from Ann <ann@example.com>, "Stop"
           The Effective line must be a date such as 2027-03-01.
 
         REFUSED: message 5 from eve@example.com, "Stop"
           The sender isn't the registered owner of contract A-1.
 
-        REFUSED: message 6 from ann@example.com, "Stop"
+        REFUSED: message 6 from Ann <ann@example.com>, "Stop"
           Its Effective date is before the day it was received.
 
-        REFUSED: message 7 from ann@example.com, "Stop"
+        REFUSED: message 7 from Ann <ann@example.com>, "Stop"
           There's no payment left for it to stop.
 
-        REFUSED: message 9 from ann@example.com, "Stop"
+        REFUSED: message 9 from Ann <ann@example.com>, "Stop"
           It's a copy of message 8.
 
-        REFUSED: message 10 from ann@example.com, "Withdrawal"
+        REFUSED: message 10 from Ann <ann@example.com>, "Withdrawal"
           The form has no line called Effective.
 
         2 new, 0 revised, 0 already reported, 8 refused
@@ -1049,9 +997,9 @@ fn with_series(scene: fn()) {
   })
 }
 
-fn run_export(file: Str) -> CommandResult {
+fn run_export(file: Str, command: Str = weekly) -> CommandResult {
   write_file("mail", file)
-  run_command(weekly)
+  run_command(command)
 }
 
 test "a stop that's exported again is already reported, whatever the register now says"
@@ -1084,7 +1032,7 @@ test "a copy of a stop, or a reply that repeats it, doesn't reach a request that
       if are_joined { "It's a copy of message 3." } else { "Check whether it's a new stop." },
     ),
     (
-      with_field(mail("y", "1 Feb 2027 11:00", stop_all), "In-Reply-To: <x@example.com>"),
+      replying_to("x", mail("y", "1 Feb 2027 11:00", stop_all)),
       "To stop more, the owner has to send a new message.",
     ),
   )
@@ -1172,10 +1120,6 @@ test "a stop and a request that are run at once act as if one ran after the othe
   })
 }
 
-fn titled_mail(id: Str, received: Str, subject: Str, body: Str) -> Text {
-  mail(id, received, body, "ann@example.com").replace("Subject: Withdrawal", "Subject: {subject}")
-}
-
 const first_run = "register mail --ledger new --first-run"
 
 test "the free amount is what's left, and is then an ordinary request for that figure"
@@ -1185,24 +1129,18 @@ test "the free amount is what's left, and is then an ordinary request for that f
       "A-1,ann@example.com,2024-03-15,3,50000.00,10,250.50",
       "A-1,ann@example.com,2024-03-15,4,60000.00,10,",
     ]))
-    write_file(
-      "mail",
-      [
-        request_mail(
-          "a1",
-          "6 Jan 2027 10:00",
-          "Contract: A-1\nAmount: $6,000.00\nPayments: 6\nEvery: month\nFirst payment: 2027-01-15",
-        ),
-        request_mail("a2", "7 Jan 2027 09:00", "Contract: A-1\nAmount: free"),
-        request_mail(
-          "a3",
-          "7 Jan 2027 11:00",
-          "Contract: A-1\nAmount: FREE\nFirst payment: 2027-03-15",
-        ),
-        request_mail("a4", "8 Jan 2027 09:00", "Contract: A-1\nAmount: $100.00"),
-      ].join(""),
+    var result = run_export(
+      mail(
+        "a1",
+        "6 Jan 2027 10:00",
+        "Contract: A-1\nAmount: $6,000.00\nPayments: 6\nEvery: month\nFirst payment: 2027-01-15",
+      )
+        + mail("a2", "7 Jan 2027 09:00", "Contract: A-1\nAmount: free")
+        + mail("a3", "7 Jan 2027 11:00", "Contract: A-1\nAmount: FREE\nFirst payment: 2027-03-15")
+        + mail("a4", "8 Jan 2027 09:00", "Contract: A-1\nAmount: $100.00"),
+      first_run,
     )
-    expect run_command(first_run) == CommandResult {
+    expect result == CommandResult {
       stdout: """
         NEW: contract A-1, received 2027-01-06 10:00:00 from ann@example.com
           $6,000.00 requested: $6,000.00 free, $0.00 charged
@@ -1236,8 +1174,7 @@ test "the free amount is what's left, and is then an ordinary request for that f
       "A-1,ann@example.com,2024-03-15,3,48000.00,10,250.50",
       "A-1,ann@example.com,2024-03-15,4,65000.00,10,",
     ]))
-    write_file("mail", "")
-    expect run_command("register mail --ledger new") == CommandResult {
+    expect run_export("", "register mail --ledger new") == CommandResult {
       stdout: """
         REVISED: contract A-1, received 2027-01-07 09:00:00 from ann@example.com
           $2,749.50 requested: $2,549.50 free, $200.00 charged
@@ -1250,8 +1187,11 @@ test "the free amount is what's left, and is then an ordinary request for that f
         """,
     }
 
-    write_file("mail", stop_mail("a5", "1 Feb 2027 10:00", "Contract: A-1\nStop: $2,000.00"))
-    expect run_command("register mail --ledger new") == CommandResult {
+    result = run_export(
+      mail("a5", "1 Feb 2027 10:00", "Contract: A-1\nStop: $2,000.00"),
+      "register mail --ledger new",
+    )
+    expect result == CommandResult {
       stdout: """
         REVISED: contract A-1, received 2027-01-07 11:00:00 from ann@example.com
           $2,000.00 requested: $0.00 free, $0.00 charged, $2,000.00 stopped
@@ -1271,15 +1211,13 @@ test "the free amount is what's left, and is then an ordinary request for that f
 test "the free amount is worked out in receipt order, and only one request gets it" with scenarios {
   with_tool(() => {
     write_file("register", register_csv(["A-1,ann@example.com,2024-03-15,3,50000.00,10,"]))
-    write_file(
-      "mail",
-      [
-        titled_mail("b3", "8 Jan 2027 10:00", "Again", "Contract: A-1\nAmount: free"),
-        request_mail("b2", "7 Jan 2027 10:00", "Contract: A-1\nAmount: free"),
-        request_mail("b1", "6 Jan 2027 10:00", "Contract: A-1\nAmount: $1,234.56"),
-      ].join(""),
+    result = run_export(
+      mail("b3", "8 Jan 2027 10:00", "Contract: A-1\nAmount: free", subject: "Again")
+        + mail("b2", "7 Jan 2027 10:00", "Contract: A-1\nAmount: free")
+        + mail("b1", "6 Jan 2027 10:00", "Contract: A-1\nAmount: $1,234.56"),
+      first_run,
     )
-    expect run_command(first_run) == CommandResult {
+    expect result == CommandResult {
       exit_code: 1,
       stdout: """
         NEW: contract A-1, received 2027-01-06 10:00:00 from ann@example.com
@@ -1292,7 +1230,7 @@ test "the free amount is worked out in receipt order, and only one request gets 
           Year 3, 1 payment on 2027-01-07: $3,765.44 free, $0.00 charged
             It fits in the $3,765.44 that was left of the year's $5,000.00 allowance.
 
-        REFUSED: message 1 from ann@example.com, "Again"
+        REFUSED: message 1 from Ann <ann@example.com>, "Again"
           Nothing is left of the allowance for contract year 3.
 
         2 new, 0 revised, 0 already reported, 1 refused
@@ -1305,15 +1243,13 @@ test "the free amount is worked out in receipt order, and only one request gets 
 test "a stopped payment leaves its allowance to a request for the free amount" with scenarios {
   with_tool(() => {
     write_file("register", register_csv(["A-1,ann@example.com,2024-03-15,3,50000.00,10,"]))
-    write_file(
-      "mail",
-      [
-        request_mail("c1", "6 Jan 2027 10:00", "Contract: A-1\nAmount: $50,000.00"),
-        stop_mail("c2", "6 Jan 2027 11:00", "Contract: A-1\nStop: $50,000.00"),
-        request_mail("c3", "6 Jan 2027 12:00", "Contract: A-1\nAmount: free"),
-      ].join(""),
+    result = run_export(
+      mail("c1", "6 Jan 2027 10:00", "Contract: A-1\nAmount: $50,000.00")
+        + mail("c2", "6 Jan 2027 11:00", "Contract: A-1\nStop: $50,000.00")
+        + mail("c3", "6 Jan 2027 12:00", "Contract: A-1\nAmount: free"),
+      first_run,
     )
-    expect run_command(first_run) == CommandResult {
+    expect result == CommandResult {
       stdout: """
         NEW: contract A-1, received 2027-01-06 10:00:00 from ann@example.com
           $50,000.00 requested: $0.00 free, $0.00 charged, $50,000.00 stopped
@@ -1337,43 +1273,41 @@ test "a stopped payment leaves its allowance to a request for the free amount" w
 test "a request for the free amount is refused with the first reason that applies" with scenarios {
   with_tool(() => {
     write_file("register", register_csv(["A-1,ann@example.com,2024-03-15,3,50000.00,10,5000.00"]))
-    write_file(
-      "mail",
-      [
-        titled_mail(
-          "d1",
-          "6 Jan 2027 10:00",
-          "Series",
-          "Contract: A-1\nAmount: free\nPayments: 6\nEvery: month",
-        ),
-        titled_mail(
+    result = run_export(
+      mail(
+        "d1",
+        "6 Jan 2027 10:00",
+        "Contract: A-1\nAmount: free\nPayments: 6\nEvery: month",
+        subject: "Series",
+      )
+        + mail(
           "d2",
           "6 Jan 2027 11:00",
-          "Next year",
           "Contract: A-1\nAmount: free\nFirst payment: 2027-03-15",
-        ),
-        titled_mail("d3", "6 Jan 2027 12:00", "This year", "Contract: A-1\nAmount: free"),
-        titled_mail(
+          subject: "Next year",
+        )
+        + mail("d3", "6 Jan 2027 12:00", "Contract: A-1\nAmount: free", subject: "This year")
+        + mail(
           "d4",
           "6 Jan 2027 13:00",
-          "Yesterday",
           "Contract: A-1\nAmount: free\nFirst payment: 2027-01-05",
+          subject: "Yesterday",
         ),
-      ].join(""),
+      first_run,
     )
-    expect run_command(first_run) == CommandResult {
+    expect result == CommandResult {
       exit_code: 1,
       stdout: """
-        REFUSED: message 1 from ann@example.com, "Series"
+        REFUSED: message 1 from Ann <ann@example.com>, "Series"
           The free amount can only be taken as a single withdrawal.
 
-        REFUSED: message 2 from ann@example.com, "Next year"
+        REFUSED: message 2 from Ann <ann@example.com>, "Next year"
           The free amount isn't known until the register has a row for contract year 4.
 
-        REFUSED: message 3 from ann@example.com, "This year"
+        REFUSED: message 3 from Ann <ann@example.com>, "This year"
           Nothing is left of the allowance for contract year 3.
 
-        REFUSED: message 4 from ann@example.com, "Yesterday"
+        REFUSED: message 4 from Ann <ann@example.com>, "Yesterday"
           Its first payment is dated before the day it was received.
 
         0 new, 0 revised, 0 already reported, 4 refused
@@ -1413,10 +1347,7 @@ test "a copy of a request for the free amount, or a reply that repeats it, gets 
       mail("f", later, all_free),
       if are_joined { "It's a copy of message 2." } else { "Check whether it's a new request." },
     ),
-    (
-      with_field(reply, "In-Reply-To: <f@example.com>"),
-      "To ask again, the owner has to send a new message.",
-    ),
+    (replying_to("f", reply), "To ask again, the owner has to send a new message."),
   )
   with_tool(() => {
     write_file(
@@ -1433,8 +1364,7 @@ test "a copy of a request for the free amount, or a reply that repeats it, gets 
 
 test "the word free doesn't repeat a figure, and nor does another figure repeat it" with scenarios {
   (first, second) = each((three_thousand, all_free), (all_free, three_thousand))
-  reply =
-    with_field(mail(each("a", "b"), "5 Jan 2027 09:00", second), "In-Reply-To: <a@example.com>")
+  reply = replying_to("a", mail(each("a", "b"), "5 Jan 2027 09:00", second))
   with_tool(() => {
     _ = run_export(mail("a", "4 Jan 2027 09:00", first))
     expect summary(run_export(reply)) == "1 new, 0 revised, 0 already reported, 0 refused"
@@ -1444,7 +1374,7 @@ test "the word free doesn't repeat a figure, and nor does another figure repeat 
 test "a message that was refused the free amount has no copies" with scenarios {
   nothing = "Nothing is left of the allowance for contract year 3."
   refused = mail("f", "5 Jan 2027 09:00", all_free)
-  reply = with_field(mail("r", "6 Jan 2027 09:00", all_free), "In-Reply-To: <f@example.com>")
+  reply = replying_to("f", mail("r", "6 Jan 2027 09:00", all_free))
   with_tool(() => {
     _ = run_export(mail("a", "4 Jan 2027 09:00", all_free))
     expect answers(run_export(refused + refused + reply)) == [nothing, nothing, nothing]
@@ -1506,7 +1436,7 @@ test "a free amount that no figure fits is refused, and gets one from the next e
   file = mail("w", "4 Jan 2027 09:00", "Contract: A-1001\nAmount: 5000")
     + mail("f", "4 Jan 2027 10:00", "{all_free}\nFirst payment: 2027-03-01")
     + mail("x", "4 Jan 2027 11:00", "{stop_all}\nEffective: 2027-02-01")
-    + with_field(mail("y", "4 Jan 2027 12:00", stop_all), "In-Reply-To: <x@example.com>")
+    + replying_to("x", mail("y", "4 Jan 2027 12:00", stop_all))
     + mail("b", "4 Jan 2027 13:00", "Contract: B-2002\nAmount: free", from: "bob@example.com")
   with_tool(() => {
     var result = run_export(file)
@@ -1549,11 +1479,6 @@ fn with_two_years(scene: fn()) {
     write_file("register", register_csv(two_years))
     scene()
   })
-}
-
-// Makes a message from `mail` a reply.
-fn replying_to(id: Str, message: Str) -> Text {
-  with_field(message, "In-Reply-To: <{id}@example.com>\nReferences: <{id}@example.com>")
 }
 
 // What each request in the report comes to.

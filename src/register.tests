@@ -1,6 +1,6 @@
-import ./samples { day, register_csv }
+import ./samples { day, register_csv, register_of }
 
-fn contract_of(rows: [Str]) -> Contract { parse(register_csv(rows))["A-1"] }
+fn contract_of(rows: [Str]) -> Contract { register_of(rows)["A-1"] }
 
 fn complaint(text: Str) -> Text {
   _ = parse(text) catch e { return "{e}" }

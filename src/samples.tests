@@ -1,5 +1,7 @@
-// Values that several modules' tests use.
+// The registers and the mail that every module's tests are built from.
 import time { Date }
+import ./mailbox { Mailbox }
+import ./register { Register }
 
 pub fn day(text: Str) -> Date { Date.parse(text) else panic("not a date: {text}") }
 
@@ -9,14 +11,24 @@ pub fn register_csv(rows: [Str]) -> Text {
   text
 }
 
+pub fn register_of(rows: [Str]) -> Register {
+  register.parse(register_csv(rows)) catch e { panic("{e}") }
+}
+
 // One message of an mbox file. `received` is a time in UTC, such as "4 Jan 2027 09:00".
-pub fn mail(id: Str, received: Str, body: Str, from: Str = "Ann <ann@example.com>") -> Text {
+pub fn mail(
+  id: Str,
+  received: Str,
+  body: Str,
+  from: Str = "Ann <ann@example.com>",
+  subject: Str = "Withdrawal",
+) -> Text {
   """
     From - Fri Jan  8 17:00:00 2027
     Received: from mail.example.com by desk.example; {received} +0000
     Message-ID: <{id}@example.com>
     From: {from}
-    Subject: Withdrawal
+    Subject: {subject}
 
     {body}
 
@@ -24,7 +36,24 @@ pub fn mail(id: Str, received: Str, body: Str, from: Str = "Ann <ann@example.com
     """
 }
 
+pub const three_thousand = "Contract: A-1001\nAmount: $3,000.00"
+
+// A message whose Message-ID has no <>.
+pub fn bare_mail(id: Str, received: Str, body: Str = three_thousand) -> Text {
+  mail(id, received, body).replace("<{id}@example.com>", "{id}@example.com")
+}
+
 // Adds a field to the header of a message from `mail`.
 pub fn with_field(message: Str, field: Str) -> Text {
-  message.replace("Subject: Withdrawal", "{field}\nSubject: Withdrawal")
+  (above, some(below)) = message.cut_text("Subject: ") else panic("it has a subject")
+  "{above}{field}\nSubject: {below}"
+}
+
+pub fn replying_to(id: Str, message: Str) -> Text {
+  with_field(message, "In-Reply-To: <{id}@example.com>")
+}
+
+pub fn mailbox_of(file: [u8]) -> Mailbox {
+  var chunk: List<u8>? = copy file
+  mailbox.read(() => chunk.take())
 }

@@ -1,11 +1,9 @@
 // Runs several weeks of generated mail, and compares the outcome with a plain model of the spec.
 import codec
 import ./charging { NoValue }
-import ./mailbox as mailboxes
 import ./old_entries
 import ./refusal { Refusal }
-import ./register as registers
-import ./samples { mail, register_csv, with_field }
+import ./samples { mail, mailbox_of, register_of, replying_to, with_field }
 import ./schedule { Interval }
 
 // The anniversaries are on 15 March and at the end of February.
@@ -56,20 +54,15 @@ fn ask_as_mail(id: Int, ask: Ask) -> Text {
   mail("{id}", "4 Jan 2027 {ask.hour}:00", ask_as_form(ask))
 }
 
-fn mailbox_of(file: Str) -> Mailbox {
-  var chunk: List<u8>? = copy file.bytes
-  mailboxes.read(() => chunk.take())
-}
-
 fn figures_as_register(figures: Figures) -> Register {
-  var text = register_csv([])
+  var rows = List<Text>()
   for account in Account.all {
     start = "{account.number},ann@example.com,{account.issued}"
-    text.add("{start},3,{figures.year_3},7.5,{figures.taken_in_3}\n")
-    if figures.year_4 is some(value) { text.add("{start},4,{value},7.5,\n") }
+    rows.push("{start},3,{figures.year_3},7.5,{figures.taken_in_3}")
+    if figures.year_4 is some(value) { rows.push("{start},4,{value},7.5,") }
   }
 
-  registers.parse(text) catch e { panic("{e}") }
+  register_of(rows.map(row => row[..]))
 }
 
 // A number such as 20270231, where a day that the month lacks stands for its last.
@@ -567,20 +560,22 @@ fn Echo.line(self, same: Str, other: Str) -> Text {
   }
 }
 
+fn owned_by(address: Str) -> Register {
+  rows = Account.all.map(account => "{account.number},{address},{account.issued},3,9000,10,")
+  register_of(rows.map(row => row[..]))
+}
+
 // Runs a first export, and then a second once the owner's address is `address`. With `forgets_ids`,
 // the ledger between them is one that an earlier version would have saved.
 fn second_week(first: Str, second: Str, address: Str, forgets_ids: Bool = false) -> Week {
-  rows = Account.all.map(account => "{account.number},ann@example.com,{account.issued},3,9000,10,")
-  csv = register_csv(rows.map(row => row[..]))
   var ledger = Ledger { entries: [] }
-  ledger = process(registers.parse(csv), ledger, mailbox_of(first), Zone.new_utc()).ledger
+  ledger = process(owned_by("ann@example.com"), ledger, mailbox_of(first), Zone.new_utc()).ledger
   for edit entry in ledger.entries {
     if forgets_ids { entry.request.message_id = none }
   }
 
-  register = registers.parse(csv.replace("ann@example.com", address))
   matched = old_entries.match_up(ledger, mailbox_of(second), Zone.new_utc())
-  process(register, matched.ledger, matched.mailbox, Zone.new_utc())
+  process(owned_by(address), matched.ledger, matched.mailbox, Zone.new_utc())
 }
 
 test "from any address, a reply is paid only if it gives another amount, other payments or date" (
@@ -657,12 +652,10 @@ fn note_as_mail(id: Int, note: Note) -> Text {
 }
 
 fn register_with(year_3: Pot, year_4: Pot) -> Register {
-  registers.parse(register_csv([
+  register_of([
     "A-1,ann@example.com,2024-03-15,3,{year_3 + 1},100,1",
     "A-1,ann@example.com,2024-03-15,4,{year_4},100,",
-  ])) catch e {
-    panic("{e}")
-  }
+  ])
 }
 
 // Each request's ID, with the cents that it asked for and that were free and charged.
@@ -751,11 +744,7 @@ test "however stops and requests copy each other, the free amount is all that's 
   for number in 0..3 {
     file = messages.filter(each => each.note.weeks[number]).map(each => {
       message = note_as_mail(each.id, each.note)
-      if each.replies_to is some(id) {
-        with_field(message, "In-Reply-To: <{id}@example.com>")
-      } else {
-        message
-      }
+      if each.replies_to is some(id) { replying_to("{id}", message) } else { message }
     })
 
     week = process(register_with(year_3, year_4), ledger, mailbox_of(file.join("")), Zone.new_utc())
