@@ -1,4 +1,4 @@
-import ./samples { day, register_of }
+import ./tests/samples { day, register_of }
 import ./schedule { PaymentCount }
 
 // A-1 has $1,000 free in year 3, which ends on 2027-03-14, and $500 in year 4. B-2 has $150 left.

@@ -1,4 +1,4 @@
-import ./samples { day }
+import ./tests/samples { day }
 
 const single = "Contract: A-1\nAmount: 500\n"
 

@@ -1,4 +1,4 @@
-import ./samples { day, register_of }
+import ./tests/samples { day, register_of }
 import ./schedule { Schedule }
 
 // It pays $100 on the 10th of February, March and April, and the last of those is in year 4.

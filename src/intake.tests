@@ -1,7 +1,7 @@
 import time
 import ./form { Form }
 import ./mailbox { Heading }
-import ./samples { day, register_of }
+import ./tests/samples { day, register_of }
 
 fn accept_from_ann(
   form: Form,

@@ -1,6 +1,6 @@
 import ./charging { NoValue }
 import ./money { Money }
-import ./samples { day, register_of }
+import ./tests/samples { day, register_of }
 import ./schedule { Schedule }
 
 const year_3 = "A-1,ann@example.com,2024-03-15,3,10000,10,"

@@ -1,5 +1,5 @@
 import time
-import ./samples { mail, mailbox_of, with_field }
+import ./tests/samples { mail, mailbox_of, with_field }
 
 const body = "Contract: A-1\nAmount: 500\n"
 const from_ann = "From: ann@example.com\n"

@@ -153,7 +153,7 @@ fn report_error(exit_code: u8, message: Str) -> u8 {
   io.report(exit_code, "withdrawals: {system.unquoted_line(message)}")
 }
 
-fn main() -> u8 {
+pub fn main() -> u8 {
   options = cli.read<Options>("withdrawals") catch e { return cli.report(e) }
   is_all_accepted = run(options) catch failure {
     return match failure {

@@ -1,4 +1,4 @@
-import ./samples { day, register_csv, register_of }
+import ./tests/samples { day, register_csv, register_of }
 
 fn contract_of(rows: [Str]) -> Contract { register_of(rows)["A-1"] }
 

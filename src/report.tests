@@ -1,7 +1,7 @@
 import ./charging { Request }
 import ./mailbox { Heading }
 import ./register { Allowance }
-import ./samples { day }
+import ./tests/samples { day }
 import ./schedule { Schedule, Share }
 
 const part = Part {

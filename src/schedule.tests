@@ -1,4 +1,4 @@
-import ./samples { day }
+import ./tests/samples { day }
 
 fn monthly(amount: Money, count: PaymentCount, start: Str) -> Schedule {
   Schedule { amount, count, interval: :month, starts_on: day(start) }

@@ -1,4 +1,4 @@
-import ./samples { day }
+import ./tests/samples { day }
 import ./schedule { Schedule }
 
 // It pays on the 4th of January, February, March and April.

@@ -3,7 +3,7 @@ import codec
 import ./charging { NoValue }
 import ./old_entries
 import ./refusal { Refusal }
-import ./samples { mail, mailbox_of, register_of, replying_to, with_field }
+import ./tests/samples { mail, mailbox_of, register_of, replying_to, with_field }
 import ./schedule { Interval }
 
 // The anniversaries are on 15 March and at the end of February.

@@ -1,4 +1,4 @@
-import ./samples { day }
+import ./tests/samples { day }
 
 test "a year starts on its anniversary" {
   issued = day("2024-03-15")

@@ -1,7 +1,7 @@
 // The registers and the mail that every module's tests are built from.
 import time { Date }
-import ./mailbox { Mailbox }
-import ./register { Register }
+import ../mailbox { Mailbox }
+import ../register { Register }
 
 pub fn day(text: Str) -> Date { Date.parse(text) else panic("not a date: {text}") }
 
@@ -14,6 +14,18 @@ pub fn register_csv(rows: [Str]) -> Text {
 pub fn register_of(rows: [Str]) -> Register {
   register.parse(register_csv(rows)) catch e { panic("{e}") }
 }
+
+// Forms for A-1001, which is in the example's register.
+pub const three_thousand = "Contract: A-1001\nAmount: $3,000.00"
+pub const all_free = "Contract: A-1001\nAmount: free"
+pub const stop_all = "Contract: A-1001\nStop: all"
+
+// Rows and forms for A-1.
+pub const ann_row = "A-1,ann@example.com,2024-03-15,3,50000.00,10,"
+pub const two_years = [ann_row, "A-1,ann@example.com,2024-03-15,4,60000.00,10,"]
+pub const six_thousand = "Contract: A-1\nAmount: $6,000.00"
+pub const monthly = "Contract: A-1\nAmount: $6,000.00\nPayments: 6\nEvery: month"
+pub const from_january = "{monthly}\nFirst payment: 2027-01-15"
 
 // One message of an mbox file. `received` is a time in UTC, such as "4 Jan 2027 09:00".
 pub fn mail(
@@ -35,8 +47,6 @@ pub fn mail(
 
     """
 }
-
-pub const three_thousand = "Contract: A-1001\nAmount: $3,000.00"
 
 // A message whose Message-ID has no <>.
 pub fn bare_mail(id: Str, received: Str, body: Str = three_thousand) -> Text {
