@@ -1,9 +1,13 @@
 // Exports that are cut short: cut copies, and messages that have run together.
+import codec
 import server/scenarios { read_file, write_file }
+import ../ledger { Ledger }
+import ../refusal { Refusal }
 import ./desk {
   answers, example_register, joined, run_export, summary, totals, with_series, with_tool,
   with_two_years,
 }
+import ./drawn { DrawnRequest, amounts_charged, second_week }
 import ./samples {
   all_free, day, from_january, mail, monthly, six_thousand, stop_all, three_thousand, with_field,
 }
@@ -177,4 +181,96 @@ test "messages that have run together count as fuller ones, each up to where it 
     expect answers(run_export(whole.cut_text("nth").0 + other + whole.trim_end() + other + whole))
       == ["NEW: contract A-1001, received 2027-01-04 09:00:00", joined, joined]
   })
+}
+
+type Encoding = plain | base64 | quoted_printable
+type LineWidth = Int where 1 <= it <= 12
+type Exports = cut_then_whole | whole_then_cut | joined
+
+// Short lines put a break at every kind of place in the form.
+fn encoded_mail(text: Str, encoding: Encoding, width: LineWidth) -> Text {
+  (name, body) = match encoding {
+    :plain => ("7bit", copy text)
+    :base64 => ("base64", broken(codec.base64(text), 4 * width, "\n"))
+    :quoted_printable =>
+      ("quoted-printable", text.lines().map(line => broken(line, width, "=\n")).join("\n"))
+  }
+
+  with_field(mail("a", "4 Jan 2027 09:00", body), "Content-Transfer-Encoding: {name}")
+}
+
+fn broken(line: Str, width: Int, separator: Str) -> Text {
+  line.bytes.chunks(width).map(piece => piece.utf8_lossy()).join(separator)
+}
+
+test "wherever an export cuts a message, it's charged once and for its whole amount" (
+  request: DrawnRequest,
+  encoding: Encoding,
+  width: LineWidth,
+  exports: Exports,
+  has_crlf: Bool,
+) {
+  whole = encoded_mail(request.form(), encoding, width)
+    .replace("\n", if has_crlf { "\r\n" } else { "\n" })
+  for size in whole.cut_text("Received").0.size..whole.size {
+    cut = whole.first_bytes(size)
+
+    // After half a line, what follows isn't a separator, so the file isn't two exports any more.
+    if exports is :joined and not cut.ends_with("\n") { continue }
+    files: List<Text> = match exports {
+      :cut_then_whole => [cut, whole]
+      :whole_then_cut => [whole, cut]
+      :joined => [cut + whole]
+    }
+
+    expect amounts_charged(files) == [request.cents]
+  }
+}
+
+table Line      | text: Str {
+  series        | "Payments: 2\nEvery: month"
+  bad_series    | "Payments: 2\nEvery: monthly"
+  dated         | "First payment: 2027-06-01"
+  backdated     | "First payment: 2026-06-01"
+  effective     | "Effective: 2027-06-01"
+  bad_effective | "Effective: 6/1/2027"
+  unknown       | "Phone: 555 0100"
+  closing       | "\nMerci, Ren\u{e9}e"
+}
+
+// The ledger after one export, and the refusals by position. The export starts with a request for
+// a stop to reach.
+fn after_export(file: Str) -> (Ledger, Map<Int, Refusal>) {
+  first = mail("s", "3 Jan 2027 09:00", "Contract: A-1\nAmount: 9\nFirst payment: 2027-09-01")
+  week = second_week("", first + file, "ann@example.com")
+  (week.ledger, Map.of(week.refused, message => (message.heading.position, message.refusal)))
+}
+
+test "whatever becomes of a message, a cut copy in its export changes nothing" (
+  more_lines: [Line?; 3],
+  encoding: Encoding,
+  width: LineWidth,
+  has_id: Bool,
+  has_crlf: Bool,
+  is_damaged: Bool,
+) {
+  text = "Contract: A-1\n{each("Amount: 600", "Amount: free", "Stop: all")}"
+    + more_lines.filter_map(line => line).map(line => "\n{line.text}").join("")
+  whole = encoded_mail("{text}\n\nAnn", encoding, width)
+    .replace("Message-ID", if has_id { "Message-ID" } else { "X-Other" })
+    .replace("\n", if has_crlf { "\r\n" } else { "\n" })
+  fuller = if is_damaged { whole.trim_end() } else { whole[..] }
+  (expected, _) = after_export(fuller)
+  for size in "Contract: A-1\nStop".size..=text.size {
+    cut = encoded_mail(text.first_bytes(size), encoding, width)
+      .replace("Message-ID", if has_id { "Message-ID" } else { "X-Other" })
+    (file, at, of) = if is_damaged or size % 2 == 0 {
+      (cut + fuller, 2, 3)
+    } else {
+      (fuller + cut, 3, 2)
+    }
+
+    (ledger, refusals) = after_export(file)
+    expect ledger == expected and refusals.get(at) == :duplicate(of)
+  }
 }

@@ -1,6 +1,9 @@
 // Requests for whatever is still free.
 import server/scenarios { CommandResult, write_file }
+import ../ledger { Ledger }
+import ../week { Notice }
 import ./desk { answers, first_run, nothing_left, run_export, summary, with_tool }
+import ./drawn { DrawnMessage, Few, Pot, register_with, week_of }
 import ./samples { all_free, day, mail, register_csv, replying_to, stop_all, three_thousand }
 
 test "the free amount is what's left, and is then an ordinary request for that figure"
@@ -234,4 +237,30 @@ test "a free amount that no figure fits is refused, and gets one from the next e
     expect answers(result)[1] == "NEW: contract A-1001, received 2027-01-04 10:00:00"
     expect summary(result) == "2 new, 0 revised, 3 already reported, 0 refused"
   })
+}
+
+// Its message may have another's ID, or be a reply to another.
+data Tangled { message: DrawnMessage, id: Few, replies_to: Few? }
+
+test "however stops and requests copy each other, the free amount is all that's left" (
+  tangled: [Tangled; 8],
+  year_3: Pot,
+  year_4: Pot,
+) {
+  var ledger = Ledger { entries: [] }
+  for number in 0..3 {
+    file = tangled.filter(each => each.message.weeks[number]).map(each => {
+      text = each.message.mail(each.id)
+      if each.replies_to is some(id) { replying_to("{id}", text) } else { text }
+    })
+
+    week = week_of(register_with(year_3, year_4), ledger, file.join(""))
+    ledger = week.ledger
+    ledger.check()
+    for Notice { status, entry } in week.notices {
+      if status is :new and entry.request.is_for_free_amount {
+        expect entry.parts.all(part => part.charged == 0 and part.free == part.left)
+      }
+    }
+  }
 }

@@ -1,6 +1,8 @@
 // Replies and forwards that may repeat a request or a stop.
 import server/scenarios { write_file }
+import ../refusal { Refusal }
 import ./desk { answers, run_export, summary, totals, with_series, with_tool, with_two_years }
+import ./drawn { DrawnRequest, amounts_charged, second_week }
 import ./samples {
   all_free, from_january, mail, register_csv, replying_to, six_thousand, three_thousand, two_years,
   with_field,
@@ -83,4 +85,95 @@ test "the word free doesn't repeat a figure, and nor does another figure repeat 
     _ = run_export(mail("a", "4 Jan 2027 09:00", first))
     expect summary(run_export(reply)) == "1 new, 0 revised, 0 already reported, 0 refused"
   })
+}
+
+table Thread | field: Str {
+  to_own     | "In-Reply-To: <0@example.com>"
+  to_desk    | "In-Reply-To: <ack@desk.example>\nReferences: <0@example.com> <ack@desk.example>"
+  forwarded  | "References: <old@example.com>\n <0@example.com>"
+}
+
+fn exports_of(first: Str, second: Str, are_joined: Bool) -> List<Text> {
+  if are_joined { [second + first] } else { [first, second] }
+}
+
+test "however a reply marks its quote, the request is charged once" (
+  request: DrawnRequest,
+  mark: Text,
+  thread: Thread,
+  are_joined: Bool,
+) {
+  reply = mail("1", "5 Jan 2027 09:00", "Paid yet?\n\n{mark}\n\n{request.form()}")
+  files = exports_of(request.mail(0), with_field(reply, thread.field), are_joined)
+  expect amounts_charged(files) == [request.cents]
+}
+
+test "a reply that asks for something else is charged" (
+  request: DrawnRequest,
+  thread: Thread,
+  are_joined: Bool,
+) {
+  (was, now) = each(("Amount: ", "Amount: 1"), ("2027-", "2028-"))
+  form = request.form().replace(was, now)
+  reply = with_field(mail("1", "5 Jan 2027 09:00", form), thread.field)
+  expect amounts_charged(exports_of(request.mail(0), reply, are_joined)).size == 2
+}
+
+// What a reply's form does with a part of the one that it follows.
+type Echo = left_out | same | other
+
+fn Echo.line(self, same: Str, other: Str) -> Text {
+  match self {
+    :left_out => ""
+    :same => "\n{same}"
+    :other => "\n{other}"
+  }
+}
+
+test "from any address, a reply is paid only if it gives another amount, other payments or date" (
+  request: DrawnRequest,
+  thread: Thread,
+  has_other_amount: Bool,
+  payments: Echo,
+  date: Echo,
+) {
+  [contract, amount, count, interval, start] = request.form().lines() else panic("it has five")
+  other_payments = each(
+    "Payments: {request.count % 30 + 1}\n{interval}",
+    if request.count > 1 { "Payments: 1" } else { "Payments: 2\n{interval}" },
+    "Payments: {max(request.count, 2)}\nEvery: {if request.interval is :year { "month" } else { "year" }}",
+  )
+  form = "{contract}\n{if has_other_amount { amount.replace(": ", ": 1") } else { copy amount }}"
+    + payments.line("{count}\n{interval}", other_payments)
+    + date.line(start, start.replace("2027", "2028"))
+  (address, forgets_ids) =
+    each(("ann@example.com", false), ("lee@example.com", false), ("lee@example.com", true))
+  reply = with_field(mail("1", "5 Jan 2027 09:00", form, address), thread.field)
+  week = second_week(request.mail(0), reply, address, forgets_ids)
+  if has_other_amount or payments is :other or date is :other {
+    expect week.ledger.entries.size == 2
+  } else {
+    expect week.refused.map(message => message.refusal)
+      == [if forgets_ids { Refusal.possible_copy } else { :quoted_request }]
+  }
+}
+
+test "from any address, a reply stops more only if it gives another amount or date" {
+  (has_other_amount, date) = (each(false, true), each(Echo.all))
+  address = each("ann@example.com", "lee@example.com")
+  request = "Contract: A-1\nAmount: 60\nFirst payment: 2027-08-01"
+  stop = "Contract: A-1\nStop: all\nEffective: 2027-05-01"
+  form = "Contract: A-1\nStop: {if has_other_amount { "60" } else { "all" }}"
+    + date.line("Effective: 2027-05-01", "Effective: 2027-06-01")
+  week = second_week(
+    mail("a", "4 Jan 2027 09:00", request) + mail("0", "5 Jan 2027 09:00", stop),
+    mail("b", "6 Jan 2027 09:00", request, address)
+      + with_field(mail("1", "7 Jan 2027 09:00", form, address), each(Thread.all).field),
+    address,
+  )
+  if has_other_amount or date is :other {
+    expect week.ledger.stops.size == 2
+  } else {
+    expect week.refused.map(message => message.refusal) == [:quoted_stop]
+  }
 }
