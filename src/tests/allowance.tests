@@ -1,7 +1,7 @@
 // The allowance from week to week, as the register changes.
 import server/scenarios { CommandResult, read_file, run_command, write_file }
 import ./desk { complaint, example_register, run_export, summary, weekly, with_tool }
-import ./samples { mail, register_csv }
+import ./samples { mail, register_csv, with_field }
 
 test "allowance that was used in one week is gone in the next" with scenarios {
   with_tool(() => {
@@ -103,5 +103,54 @@ test "a contract that leaves the register and comes back doesn't get its allowan
     result = run_export(mail("next", "11 Jan 2027 09:00", "Contract: A-1001\nAmount: 5"))
     expect result.stdout.contains("$5.00 requested: $0.00 free, $5.00 charged")
     expect summary(result) == "1 new, 0 revised, 0 already reported, 0 refused"
+  })
+}
+
+test "mail in any encoding is charged by the desk's time, around a leap day's anniversary"
+    with scenarios {
+  first = mail("c1", "27 Feb 2027 22:30", "Q29udHJhY3Q6IEEtMQpBbW91bnQ6ICQxLDAwMC4wMAo=")
+    .replace("+0000", "-0500 (EST)")
+  second = mail(
+    "c2",
+    "27 Feb 2027 09:00",
+    "Contract: A-1\nAmount: $1,0=\n00.01\nPayments: 2\nEvery: month",
+  )
+  third = "From - Sat Feb 27 08:00:00 2027\nFrom: ann@example.com\n"
+    + "Content-Type: multipart/alternative; boundary=x\n\n"
+    + "--x\nContent-Type: text/plain\n\nContract: A-1\nAmount: $300.00\n"
+    + "--x\nContent-Type: text/html\n\n<p>Amount: $999.00</p>\n--x--\n\n"
+  file = with_field(first, "Date: 1 Feb 2027 09:00 +0000\nContent-Transfer-Encoding: base64")
+    + with_field(second, "Content-Transfer-Encoding: quoted-printable")
+    + third
+  with_tool(() => {
+    write_file("register", register_csv([
+      "A-1,ann@example.com,2024-02-29,3,10000.99,7.5,",
+      "A-1,ann@example.com,2024-02-29,4,20000.00,7.5,",
+    ]))
+    result = run_export(file.replace("\n", "\r\n"))
+    expect result == CommandResult {
+      stdout: """
+        NEW: contract A-1, received 2027-02-27 08:00:00 from ann@example.com
+          $300.00 requested: $300.00 free, $0.00 charged
+          Year 3, 1 payment on 2027-02-27: $300.00 free, $0.00 charged
+            It fits in the $750.07 that was left of the year's $750.07 allowance.
+
+        NEW: contract A-1, received 2027-02-27 09:00:00 from ann@example.com
+          $1,000.01 requested: $950.07 free, $49.94 charged
+          Split by contract year. Unused allowance doesn't carry past an anniversary.
+          Year 3, 1 payment on 2027-02-27: $450.07 free, $49.94 charged
+            Only $450.07 was left of the year's $750.07 allowance.
+          Year 4, 1 payment on 2027-03-27: $500.00 free, $0.00 charged
+            It fits in the $1,500.00 that was left of the year's $1,500.00 allowance.
+
+        NEW: contract A-1, received 2027-02-28 03:30:00 from ann@example.com
+          $1,000.00 requested: $1,000.00 free, $0.00 charged
+          Year 4, 1 payment on 2027-02-28: $1,000.00 free, $0.00 charged
+            It fits in the $1,000.00 that was left of the year's $1,500.00 allowance.
+
+        3 new, 0 revised, 0 already reported, 0 refused
+
+        """,
+    }
   })
 }

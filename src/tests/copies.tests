@@ -1,7 +1,10 @@
 // Messages that are exported or delivered more than once.
-import server/scenarios { read_file, run_command, write_file }
+import server/scenarios { CommandResult, read_file, run_command, write_file }
 import ./desk { answers, example_register, run_export, summary, weekly, with_series, with_tool }
-import ./samples { all_free, bare_mail, mail, register_csv, replying_to, stop_all, three_thousand }
+import ./samples {
+  all_free, ann_row, bare_mail, from_january, mail, register_csv, replying_to, six_thousand,
+  stop_all, three_thousand,
+}
 
 test "an export that's run again charges nothing, even after the owner's address changes"
     with scenarios {
@@ -195,5 +198,80 @@ test "a stop that reaches only the free amount still has its copy refused" with 
       "  $2,000.00 requested: $2,000.00 free, $0.00 charged",
     ]
     expect answers(result).last() == "It's a copy of message 2."
+  })
+}
+
+// Each pair's texts differ below the form, so neither is a cut copy. Then the second export has
+// nothing to compare its messages with but the ledger.
+test "one copy of a delivery counts, even if their texts differ or they're in two exports"
+    with scenarios {
+  stop = "Contract: A-1\nStop: $6,000.00\nEffective: 2027"
+  with_tool(() => {
+    write_file("register", register_csv([ann_row]))
+    var result = run_export(
+      mail("a1", "4 Jan 2027 09:00", "{six_thousand}\n\nThanks, Ann")
+        + mail("a1", "4 Jan 2027 09:00", "{from_january}\n\nThanks, Ann")
+        + mail(
+          "x1",
+          "5 Jan 2027 09:00",
+          "Contract: A-1\nStop: all\nEffective: 2027-01-01\n\nThanks, Ann",
+        )
+        + mail("x1", "5 Jan 2027 09:00", "Contract: A-1\nStop: all\n\nThanks, Ann")
+        + mail("x2", "6 Jan 2027 09:00", "{stop}-06-01")
+    )
+    expect result == CommandResult {
+      exit_code: 1,
+      stdout: """
+        NEW: contract A-1, received 2027-01-04 09:00:00 from ann@example.com
+          $6,000.00 requested: $5,000.00 free, $0.00 charged, $1,000.00 stopped
+          Split by contract year. Unused allowance doesn't carry past an anniversary.
+          Year 3, 2 payments from 2027-01-15 to 2027-02-15: $2,000.00 free, $0.00 charged
+            It fits in the $5,000.00 that was left of the year's $5,000.00 allowance.
+          Year 4, 3 payments from 2027-03-15 to 2027-05-15: $3,000.00 free, $0.00 charged
+            It fits in the $5,000.00 that was left of the year's $5,000.00 allowance. That's an estimate from year 3.
+          Stopped: 1 payment on 2027-06-15
+
+        NEW STOP: contract A-1, received 2027-01-06 09:00:00 from ann@example.com
+          It stops earlier requests for $6,000.00, effective 2027-06-01.
+
+        REFUSED: message 1 from Ann <ann@example.com>, "Withdrawal"
+          It's a copy of message 2.
+
+        REFUSED: message 3 from Ann <ann@example.com>, "Withdrawal"
+          Its Effective date is before the day it was received.
+
+        REFUSED: message 4 from Ann <ann@example.com>, "Withdrawal"
+          It's a copy of message 3.
+
+        2 new, 0 revised, 0 already reported, 3 refused
+
+        """,
+    }
+
+    result = run_export(
+      mail("a1", "4 Jan 2027 09:00", six_thousand)
+        + mail("a1", "4 Jan 2027 09:05", from_january)
+        + mail("x2", "6 Jan 2027 09:00", "{stop}-05-01")
+        + mail("x2", "6 Jan 2027 09:05", "{stop}-06-01")
+    )
+    expect result == CommandResult {
+      exit_code: 1,
+      stdout: """
+        REFUSED: message 1 from Ann <ann@example.com>, "Withdrawal"
+          It was charged from an earlier export, with other payments. One of the two was cut short.
+
+        REFUSED: message 2 from Ann <ann@example.com>, "Withdrawal"
+          A message with this ID and amount was charged, but was received at another time. Check whether it's a new request.
+
+        REFUSED: message 3 from Ann <ann@example.com>, "Withdrawal"
+          It was accepted from an earlier export, with another effective day. One of the two was cut short.
+
+        REFUSED: message 4 from Ann <ann@example.com>, "Withdrawal"
+          A stop with this ID and Stop line was accepted, but was received at another time. Check whether it's a new stop.
+
+        0 new, 0 revised, 0 already reported, 4 refused
+
+        """,
+    }
   })
 }

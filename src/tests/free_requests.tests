@@ -264,3 +264,34 @@ test "however stops and requests copy each other, the free amount is all that's 
     }
   }
 }
+
+test "when no figure fits the free amount, the stop that's accepted is the reply" with scenarios {
+  with_tool(() => {
+    result = run_export(
+      mail("e1", "4 Jan 2027 09:00", "Contract: A-1001\nAmount: $5,000.00")
+        + mail("e2", "4 Jan 2027 10:00", "{all_free}\nFirst payment: 2027-03-01")
+        + mail("e3", "4 Jan 2027 11:00", "{stop_all}\nEffective: 2027-02-01")
+        + replying_to("e3", mail("e4", "4 Jan 2027 12:00", stop_all))
+    )
+    expect result == CommandResult {
+      exit_code: 1,
+      stdout: """
+        NEW: contract A-1001, received 2027-01-04 09:00:00 from ann@example.com
+          $5,000.00 requested: $0.00 free, $0.00 charged, $5,000.00 stopped
+          Stopped: 1 payment on 2027-01-04
+
+        NEW STOP: contract A-1001, received 2027-01-04 12:00:00 from ann@example.com
+          It stops all earlier requests, effective 2027-01-04.
+
+        REFUSED: message 2 from Ann <ann@example.com>, "Withdrawal"
+          The free amount and this export's stops depend on each other. Export it again.
+
+        REFUSED: message 3 from Ann <ann@example.com>, "Withdrawal"
+          There's no payment left for it to stop.
+
+        2 new, 0 revised, 0 already reported, 2 refused
+
+        """,
+    }
+  })
+}

@@ -3,7 +3,9 @@ import server/scenarios { CommandResult, read_file, write_file }
 import ../charging { Entry, Request }
 import ../ledger { Ledger }
 import ./desk { answers, run_export, summary, with_series, with_tool }
-import ./samples { ann_row, bare_mail, mail, register_csv, stop_all, three_thousand, with_field }
+import ./samples {
+  ann_row, bare_mail, mail, register_csv, replying_to, stop_all, three_thousand, with_field,
+}
 
 // What the version that didn't read such IDs saved for bare_mail("a1", "4 Jan 2027 09:00").
 const old_ledger = `{"entries":[{"request":{"received_at":"2027-01-04T09:00:00.000Z",`
@@ -234,5 +236,35 @@ test "mail that an earlier version misread is refused, and what was accepted sta
     expect summary(run_export(mail("x", "1 Feb 2027 09:00", "{form}\n{more}")))
       == "0 new, 0 revised, 0 already reported, 1 refused"
     expect read_file("ledger") == saved
+  })
+}
+
+test "an old ledger's request holds up a bare ID and a reply, but not a new message"
+    with scenarios {
+  with_tool(() => {
+    write_file("ledger", old_ledger)
+    result = run_export(
+      bare_mail("d1", "4 Jan 2027 09:05")
+        + replying_to("d1", mail("d2", "5 Jan 2027 09:00", three_thousand))
+        + mail("d3", "6 Jan 2027 09:00", three_thousand)
+    )
+    expect result == CommandResult {
+      exit_code: 1,
+      stdout: """
+        NEW: contract A-1001, received 2027-01-06 09:00:00 from ann@example.com
+          $3,000.00 requested: $2,000.00 free, $1,000.00 charged
+          Year 3, 1 payment on 2027-01-06: $2,000.00 free, $1,000.00 charged
+            Only $2,000.00 was left of the year's $5,000.00 allowance.
+
+        REFUSED: message 1 from Ann <ann@example.com>, "Withdrawal"
+          It may be a copy of a request that was charged without its ID. To find out, export that request's message along with it.
+
+        REFUSED: message 2 from Ann <ann@example.com>, "Withdrawal"
+          It may be a copy of a request that was charged without its ID. To find out, export that request's message along with it.
+
+        1 new, 0 revised, 0 already reported, 2 refused
+
+        """,
+    }
   })
 }

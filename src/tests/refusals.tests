@@ -1,10 +1,11 @@
 // Mail that's refused for what it is or says, whatever other mail there has been.
-import server/scenarios { read_file }
+import server/scenarios { CommandResult, read_file, write_file }
 import ./desk {
   answers, empty_ledger, nothing_left, run_export, totals, with_series, with_tool, with_two_years,
 }
 import ./samples {
-  day, from_january, mail, monthly, six_thousand, stop_all, three_thousand, with_field,
+  ann_row, day, from_january, mail, monthly, register_csv, six_thousand, stop_all, three_thousand,
+  with_field,
 }
 
 const too_far = "Its last payment is more than 50 years away."
@@ -181,5 +182,58 @@ test "From and To lines don't hide the rest of a form" with scenarios {
       unknown,
     ]
     expect totals(result) == ["$500.00 requested: $500.00 free, $0.00 charged"]
+  })
+}
+
+test "the report names each refused message by its place, sender and subject" with scenarios {
+  at = "4 Jan 2027 09:00"
+  form = "Contract: A-1\nAmount: $100.00"
+  with_tool(() => {
+    write_file("register", register_csv([ann_row]))
+    result = run_export(
+      "From - \nFrom: Ann <ann@example.com>\nSubject: Withdrawal\n\n{form}\n\n"
+        + mail("b2", at, form, from: "ann@example.com, bob@example.com")
+        + with_field(mail("b3", at, "<p>{form}</p>"), "Content-Type: text/html")
+        + mail("b4", at, "{form}\nAmount: $200.00")
+        + mail("b5", at, form.replace("A-1", "Z-9"))
+        + mail("b6", "14 Mar 2024 09:00", form)
+        + mail("b7", "14 Mar 2026 09:00", form)
+        + mail("b8", at, "Contract: A-1\nAmount: $0.05\nPayments: 6\nEvery: month")
+        + mail("b9", at, form).cut_text("0.00").0
+    )
+    expect result == CommandResult {
+      exit_code: 1,
+      stdout: """
+        REFUSED: message 1 from Ann <ann@example.com>, "Withdrawal"
+          Nothing shows when the desk received it.
+
+        REFUSED: message 2 from ann@example.com, bob@example.com, "Withdrawal"
+          It doesn't have exactly one sender.
+
+        REFUSED: message 3 from Ann <ann@example.com>, "Withdrawal"
+          It has no plain-text body.
+
+        REFUSED: message 4 from Ann <ann@example.com>, "Withdrawal"
+          It has more than one Amount line.
+
+        REFUSED: message 5 from Ann <ann@example.com>, "Withdrawal"
+          Contract Z-9 isn't in the register.
+
+        REFUSED: message 6 from Ann <ann@example.com>, "Withdrawal"
+          It was received before the contract was issued.
+
+        REFUSED: message 7 from Ann <ann@example.com>, "Withdrawal"
+          The register has no value for contract year 2 or an earlier one.
+
+        REFUSED: message 8 from Ann <ann@example.com>, "Withdrawal"
+          Its payments would be less than a cent each.
+
+        REFUSED: message 9 from Ann <ann@example.com>, "Withdrawal"
+          The message is damaged or cut short.
+
+        0 new, 0 revised, 0 already reported, 9 refused
+
+        """,
+    }
   })
 }
