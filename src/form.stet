@@ -5,7 +5,7 @@ import ./money { Money }
 import ./refusal { Refusal }
 import ./schedule { Interval, PaymentCount }
 
-pub data Form {
+pub data RequestForm {
   contract: Text,  // in capitals
   amount: Money?,  // none for whatever is still free
   count: PaymentCount = 1,
@@ -15,7 +15,9 @@ pub data Form {
 }
 
 // How many of the optional parts it has: a series, and a date.
-pub fn Form.detail_count(self) -> Int { [@count > 1, @starts_on is not none].count(has => has) }
+pub fn RequestForm.detail_count(self) -> Int {
+  [@count > 1, @starts_on is not none].count(has => has)
+}
 
 pub data StopForm {
   contract: Text,  // in capitals
@@ -27,7 +29,7 @@ pub fn StopForm.detail_count(self) -> Int {
   if @effective_on is none { 0 } else { 1 }
 }
 
-pub type AnyForm = request(Form) | stop(StopForm)
+pub type AnyForm = request(RequestForm) | stop(StopForm)
 
 table Field | label: Str      | expected: Str {
   contract  | "Contract"      | "a contract number"
@@ -78,12 +80,12 @@ pub fn read(text: Str) -> AnyForm {
   if is_stop { :stop(parse_stop(lines)) } else { :request(parse_request(lines)) }
 }
 
-fn parse_request(lines: [Str]) -> Form {
+fn parse_request(lines: [Str]) -> RequestForm {
   (values, nearby) = field_values(lines, request_fields)
   if not values.has(:contract) and not values.has(:amount) { fail Refusal.no_form }
   check_colons(lines, nearby, values, [:payments, :start])
 
-  var form = Form { contract: contract_in(values), amount: none }
+  var form = RequestForm { contract: contract_in(values), amount: none }
   amount = values.get(:amount) else fail Field.amount.missing()
   if not amount.equals_no_case_ascii("free") {
     form.amount = parse_amount(amount) else fail Field.amount.bad()

@@ -2,7 +2,7 @@ import ./tests/samples { day }
 
 const single = "Contract: A-1\nAmount: 500\n"
 
-fn parse(text: Str) -> Form {
+fn parse(text: Str) -> RequestForm {
   :request(form) = read(text) else panic("that's a stop")
   form
 }
@@ -10,23 +10,24 @@ fn parse(text: Str) -> Form {
 test "a single withdrawal needs only a contract and an amount" {
   expect parse(
     "Dear desk,\r\nMy request:\r\n  CONTRACT : a-1\r\namount:\u{a0}$500\r\nThanks :)\r\n"
-  ) == Form { contract: "A-1", amount: 500 }
+  ) == RequestForm { contract: "A-1", amount: 500 }
 }
 
 test "the amount may be the word free, in any case" {
   expect parse("Contract: A-1\nAmount: {each("free", "FREE", " Free ")}")
-    == Form { contract: "A-1", amount: none }
+    == RequestForm { contract: "A-1", amount: none }
 }
 
 test "a series says how many payments, how often and from when" {
-  expect parse("{single}Payments: 4\nEvery: Half year\n\nFirst payment: 2027-02-01") == Form {
-    contract: "A-1",
-    amount: 500,
-    count: 4,
-    has_payments_line: true,
-    interval: :half_year,
-    starts_on: day("2027-02-01"),
-  }
+  expect parse("{single}Payments: 4\nEvery: Half year\n\nFirst payment: 2027-02-01")
+    == RequestForm {
+      contract: "A-1",
+      amount: 500,
+      count: 4,
+      has_payments_line: true,
+      interval: :half_year,
+      starts_on: day("2027-02-01"),
+    }
 }
 
 test "a form that's incomplete or unclear is refused" {
@@ -67,7 +68,7 @@ test "a value that can't be read is refused" {
 }
 
 test "a signature's labels are ignored" {
-  expect parse("{single}\nAnn\nPhone: 555 0100") == Form { contract: "A-1", amount: 500 }
+  expect parse("{single}\nAnn\nPhone: 555 0100") == RequestForm { contract: "A-1", amount: 500 }
 }
 
 test "a mislabeled line below a blank line is refused" {
@@ -135,7 +136,8 @@ test "any other paragraph below the form is ignored" {
     ": Ann",
     "> Start date: 2027-04-01",
   )
-  expect parse("Phone: 555 0100\n\n{single}\n{below}") == Form { contract: "A-1", amount: 500 }
+  expect parse("Phone: 555 0100\n\n{single}\n{below}")
+    == RequestForm { contract: "A-1", amount: 500 }
 }
 
 test "quoted mail isn't a request" {
@@ -147,14 +149,14 @@ test "quoted mail isn't a request" {
     "From: Ann\nSent: Monday\n\n{single}",
   )
   expect parse("Has this been paid?\n\n{quoted}") fails :no_form
-  expect parse("Contract: B-2\nAmount: 7\n\n{quoted}") == Form { contract: "B-2", amount: 7 }
+  expect parse("Contract: B-2\nAmount: 7\n\n{quoted}") == RequestForm { contract: "B-2", amount: 7 }
 }
 
 test "what an owner writes below a quote is read" {
   quote = "On Monday at 09:15, Desk <desk@example.com> wrote:\n> How many payments?\n"
-  expect parse("{quote}\n{single}") == Form { contract: "A-1", amount: 500 }
+  expect parse("{quote}\n{single}") == RequestForm { contract: "A-1", amount: 500 }
   expect parse("{single}\n{quote}\nPayments: 6\nEvery: month")
-    == Form { contract: "A-1", amount: 500, count: 6, has_payments_line: true }
+    == RequestForm { contract: "A-1", amount: 500, count: 6, has_payments_line: true }
 }
 
 table Introduction | text: Str {
@@ -204,10 +206,10 @@ test "a sentence that starts like an optional line is only a sentence further do
   sentence =
     each("Payments go to account 1234", "Every 1 of you", "Payments", "Effective 2027-04-01")
   expect parse("{single}{sentence}") fails :no_colon(_)
-  expect parse("{single}\nThanks\n\n{sentence}") == Form { contract: "A-1", amount: 500 }
+  expect parse("{single}\nThanks\n\n{sentence}") == RequestForm { contract: "A-1", amount: 500 }
 }
 
-expect parse("{single}Contract 1 is mine") == Form { contract: "A-1", amount: 500 }
+expect parse("{single}Contract 1 is mine") == RequestForm { contract: "A-1", amount: 500 }
 expect parse("{single}\nThanks\n\nPayments 6") fails :no_colon("Payments")
 expect parse("{single}Payments per year: 6") fails :unknown_line("Payments per year")
 
@@ -250,7 +252,7 @@ test "without a Stop line of its own, Effective is an unknown label" {
     "> Stop: all",
     "\nOn Monday, Ann wrote:\n\n{stop_all}",
   )
-  expect parse("{single}{below}") == Form { contract: "A-1", amount: 500 }
+  expect parse("{single}{below}") == RequestForm { contract: "A-1", amount: 500 }
 }
 
 // Where a line is put: among the form's lines, in the next paragraph, further down, or above it.
@@ -347,5 +349,5 @@ test "a header is quoted mail above the form, or below it with Sent or Subject" 
 
   mark = each("Sent: Monday\n", "SUBJECT: Your form\n")
   expect parse(each("{single}{gap.text}{block}{mark}", "{single}\n-----\n{mark}{block}") + quoted)
-    == Form { contract: "A-1", amount: 500 }
+    == RequestForm { contract: "A-1", amount: 500 }
 }

@@ -8,7 +8,7 @@ import ./ledger { Ledger }
 import ./money { Dollars, Money }
 import ./register { Register }
 import ./schedule { is_stopped, shared_to }
-import ./stopping { Handled }
+import ./stop_screening { AfterStops }
 import ./years { contract_year }
 
 // It's `circular` if it decides which stops are accepted, and those then change it.
@@ -34,14 +34,19 @@ pub fn Guesses.new(letter_count: Size) -> Guesses {
 }
 
 // Takes what came of the figures, and corrects those that were wrong. Returns whether any was.
-pub fn Guesses.correct(edit self, asks: [Ask], handled: Handled, register: Register) -> Bool {
-  proved require are_in_order(asks, handled.requests.size)
+pub fn Guesses.correct(
+  edit self,
+  asks: [Ask],
+  after_stops: AfterStops,
+  register: Register,
+) -> Bool {
+  proved require are_in_order(asks, after_stops.requests.size)
 
-  claim result or are_right(asks, handled.ledger.requests(), handled.requests, register)
+  claim result or are_right(asks, after_stops.ledger.requests(), after_stops.requests, register)
 
   if asks.is_empty() { return false }
-  reported = handled.ledger.entries.map(entry => entry.request)
-  amounts = amounts_left(asks, reported, handled.requests, register)
+  reported = after_stops.ledger.entries.map(entry => entry.request)
+  amounts = amounts_left(asks, reported, after_stops.requests, register)
 
   // If these were tried before, correcting them again would go round for ever.
   is_circle = not @tried.add(@figures)

@@ -1,12 +1,12 @@
 // Recognizes a request or a stop that has been seen before, in this export or an earlier one.
 import zone { Zone }
 import ./charging { Request }
-import ./form { Form }
+import ./form { RequestForm }
 import ./intake { is_request_of }
-import ./mailbox { Letter, StopLetter }
+import ./mailbox { RequestLetter, StopLetter }
 import ./money { Money }
 import ./schedule { Interval }
-import ./stop { Stop }
+import ./stopped_payments { Stop }
 
 // It has what's asked for as well as the Message-ID, so that a mail program that reuses an ID
 // doesn't lose a request. It leaves out the first payment's date, which may differ between two
@@ -26,7 +26,7 @@ fn message_key(message_id: Text?, received_at: Moment) -> MessageKey {
   if message_id is some(id) and not id.is_empty() { :id(id) } else { :received(received_at) }
 }
 
-pub fn Identity.of_letter(letter: Letter) -> Identity {
+pub fn Identity.of_letter(letter: RequestLetter) -> Identity {
   Identity {
     message: message_key(letter.message_id, letter.received_at),
     sender: letter.sender,
@@ -59,7 +59,7 @@ pub data Delivery {
   amount: Money?,
 }
 
-pub fn Delivery.of_letter(letter: Letter) -> Delivery {
+pub fn Delivery.of_letter(letter: RequestLetter) -> Delivery {
   Delivery {
     message: message_key(letter.message_id, letter.received_at),
     received_at: letter.received_at,
@@ -123,7 +123,7 @@ pub proof fn keys_compare_stops(a: Stop, b: Stop) {
 }
 
 // A letter that's exported again is recognized as the request that was made from it.
-pub proof fn keys_survive_acceptance(request: Request, letter: Letter, desk_zone: Zone) {
+pub proof fn keys_survive_acceptance(request: Request, letter: RequestLetter, desk_zone: Zone) {
   require is_request_of(request, letter, desk_zone)
 
   claim Identity.of_request(request) == Identity.of_letter(letter)
@@ -131,34 +131,34 @@ pub proof fn keys_survive_acceptance(request: Request, letter: Letter, desk_zone
 }
 
 // Whether the request has the letter's received time and all that its form says.
-pub spec fn asks_for(letter: Letter, request: Request) -> Bool {
+pub spec fn asks_for(letter: RequestLetter, request: Request) -> Bool {
   Identity.of_request(request) == Identity.of_letter(letter)
     and request.received_at == letter.received_at
     and if letter.form.starts_on is some(date) { request.schedule.starts_on == date }
 }
 
 // Whether the letter is the request's own message, or a copy of which one of the two was cut short.
-pub spec fn is_copy_of(letter: Letter, request: Request) -> Bool {
+pub spec fn is_copy_of(letter: RequestLetter, request: Request) -> Bool {
   Identity.of_request(request) == Identity.of_letter(letter)
     or Delivery.of_request(request) == Delivery.of_letter(letter)
 }
 
 // Whether the letter is a reply to the request's message, and its form says nothing different.
-pub spec fn is_quote_of(letter: Letter, request: Request) -> Bool {
+pub spec fn is_quote_of(letter: RequestLetter, request: Request) -> Bool {
   request.message_id is some(id)
     and id != ""
     and letter.replies_to.has(id)
     and says_nothing_different(letter.form, request)
 }
 
-pub spec fn quotes_an_earlier(letter: Letter, requests: [Request]) -> Bool {
+pub spec fn quotes_an_earlier(letter: RequestLetter, requests: [Request]) -> Bool {
   any request in requests {
     request.received_at < letter.received_at and is_quote_of(letter, request)
   }
 }
 
 // A request for the free amount has both the word and a figure. A single payment has no interval.
-pub spec fn says_nothing_different(form: Form, request: Request) -> Bool {
+pub spec fn says_nothing_different(form: RequestForm, request: Request) -> Bool {
   form.contract == request.contract
     and (if form.amount is some(figure) {
       figure == request.schedule.amount

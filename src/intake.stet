@@ -2,18 +2,18 @@
 import time { Date }
 import zone { Zone }
 import ./charging { Request }
-import ./mailbox { Letter, Mail, StopLetter }
+import ./mailbox { RequestLetter, Letter, StopLetter }
 import ./refusal { Refusal }
 import ./register { Contract, Register }
 import ./schedule { Schedule, fits_calendar }
-import ./stop { Stop }
+import ./stopped_payments { Stop }
 import ./years { contract_year }
 
 const max_years_ahead = 50
 
 // The desk's time zone decides which day the letter was received on. A request for the free
 // amount is for $0.00 until it's given its figure.
-pub fn accept(letter: Letter, register: Register, desk_zone: Zone) -> Request {
+pub fn accept(letter: RequestLetter, register: Register, desk_zone: Zone) -> Request {
   claim succeeds == is_acceptable(letter, register, desk_zone)
   claim if succeeds { is_request_of(result, letter, desk_zone) }
   claim if succeeds { result.schedule.stopped_from is none }
@@ -119,11 +119,11 @@ fn owned_contract(
 
 // The terms that the claims use.
 
-pub spec fn day_of_receipt<F>(letter: Mail<F>, desk_zone: Zone) -> Date {
+pub spec fn day_of_receipt<F>(letter: Letter<F>, desk_zone: Zone) -> Date {
   desk_zone.to_local(letter.received_at).date
 }
 
-pub spec fn first_day(letter: Letter, desk_zone: Zone) -> Date {
+pub spec fn first_day(letter: RequestLetter, desk_zone: Zone) -> Date {
   letter.form.starts_on else day_of_receipt(letter, desk_zone)
 }
 
@@ -132,7 +132,7 @@ spec fn is_within_50_years(date: Date, from: Date) -> Bool {
   if date.month != from.month { date.month < from.month } else { date.day <= from.day }
 }
 
-pub spec fn is_acceptable(letter: Letter, register: Register, desk_zone: Zone) -> Bool {
+pub spec fn is_acceptable(letter: RequestLetter, register: Register, desk_zone: Zone) -> Bool {
   form = letter.form
   contract = register.get(form.contract) else return false
   start = first_day(letter, desk_zone)
@@ -150,7 +150,7 @@ pub spec fn is_acceptable(letter: Letter, register: Register, desk_zone: Zone) -
 }
 
 // Whether the request is just what the letter asks for.
-pub spec fn is_request_of(request: Request, letter: Letter, desk_zone: Zone) -> Bool {
+pub spec fn is_request_of(request: Request, letter: RequestLetter, desk_zone: Zone) -> Bool {
   request.message_id == letter.message_id
     and request.received_at == letter.received_at
     and request.sender == letter.sender

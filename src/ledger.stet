@@ -6,7 +6,7 @@ import ./charging { Entry, NoValue, Request, adds_up, available, is_fair, is_val
 import ./identity { Identity }
 import ./register { Register }
 import ./schedule { draws_on }
-import ./stop { Stop }
+import ./stopped_payments { Stop }
 
 pub data Ledger { entries: List<Entry>, stops: List<Stop> = [] }
 

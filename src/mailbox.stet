@@ -4,7 +4,7 @@ import zone
 import extra/mbox
 import extra/mime
 import ./cut_copies { Body }
-import ./form { Form, StopForm }
+import ./form { RequestForm, StopForm }
 import ./joins
 import ./refusal { Refusal }
 
@@ -12,7 +12,7 @@ import ./refusal { Refusal }
 pub data Heading { position: Int, from: Text, subject: Text }
 
 // A message that has a readable form.
-pub data Mail<F> {
+pub data Letter<F> {
   heading: Heading,
   message_id: Text,             // empty if it has none
   has_bare_id: Bool = false,    // whether the ID was written without <>
@@ -23,19 +23,21 @@ pub data Mail<F> {
   cut_from: Int? = none,  // if it's a cut copy, the position of the fuller message
 }
 
-pub type Letter = Mail<Form>
-pub type StopLetter = Mail<StopForm>
+pub type RequestLetter = Letter<RequestForm>
+pub type StopLetter = Letter<StopForm>
 
 pub data Refused { heading: Heading, refusal: Refusal }
 
 // Every message of the file is in one of these lists, in file order.
 pub data Mailbox {
-  letters: List<Letter> = [],
-  stops: List<StopLetter> = [],
+  request_letters: List<RequestLetter> = [],
+  stop_letters: List<StopLetter> = [],
   refused: List<Refused> = [],
 }
 
-pub spec fn Mailbox.message_count(self) -> Int { @letters.size + @stops.size + @refused.size }
+pub spec fn Mailbox.message_count(self) -> Int {
+  @request_letters.size + @stop_letters.size + @refused.size
+}
 
 // `next_chunk` returns the file a piece at a time, so only the messages' plain text stays in
 // memory.
@@ -79,12 +81,13 @@ fn Window.end_message(edit self, offset: Int) -> Bool {
 
 fn Mailbox.add(edit self, message: mbox.Message, edit bodies: List<Body>, is_closed: Bool) {
   claim @message_count() == (old self).message_count() + 1
-  claim (old @letters).is_prefix_of(@letters) and (old @refused).is_prefix_of(@refused)
-  claim (old @stops).is_prefix_of(@stops)
+  claim (old @request_letters).is_prefix_of(@request_letters)
+    and (old @refused).is_prefix_of(@refused)
+  claim (old @stop_letters).is_prefix_of(@stop_letters)
 
   (root, problems) = mime.parse(message.bytes, mime.Limits {})
   heading = Heading {
-    position: @letters.size + @stops.size + @refused.size + 1,
+    position: @request_letters.size + @stop_letters.size + @refused.size + 1,
     from: root.headers.get_text("from") else "",
     subject: root.headers.get_text("subject") else "",
   }
@@ -111,9 +114,9 @@ fn Mailbox.add(edit self, message: mbox.Message, edit bodies: List<Body>, is_clo
     from = envelope.sender else fail Refusal.unclear_sender
     match form.read(plain_text(root, is_closed)) {
       :request(asked) =>
-        @letters.push(mail_of(heading, root.headers, envelope.id, received_at, from, asked))
+        @request_letters.push(mail_of(heading, root.headers, envelope.id, received_at, from, asked))
       :stop(asked) =>
-        @stops.push(mail_of(heading, root.headers, envelope.id, received_at, from, asked))
+        @stop_letters.push(mail_of(heading, root.headers, envelope.id, received_at, from, asked))
     }
   } catch refusal {
     @refused.push(Refused { heading, refusal })
@@ -124,8 +127,8 @@ fn Mailbox.add(edit self, message: mbox.Message, edit bodies: List<Body>, is_clo
 fn Mailbox.mark_cut_copies(edit self, cut_from: Map<Int, Int>) {
   claim @message_count() == (old self).message_count()
 
-  for edit letter in @letters { letter.cut_from = cut_from.get(letter.heading.position) }
-  for edit letter in @stops { letter.cut_from = cut_from.get(letter.heading.position) }
+  for edit letter in @request_letters { letter.cut_from = cut_from.get(letter.heading.position) }
+  for edit letter in @stop_letters { letter.cut_from = cut_from.get(letter.heading.position) }
   for edit message in @refused {
     if cut_from.get(message.heading.position) is some(fuller) and message.refusal is not :joined {
       message.refusal = :duplicate(fuller)
@@ -169,8 +172,8 @@ fn mail_of<F>(
   received_at: Moment,
   from: Str,
   take asked: F,
-) -> Mail<F> {
-  Mail {
+) -> Letter<F> {
+  Letter {
     heading,
     message_id: id.text,
     has_bare_id: id.is_bare,

@@ -9,7 +9,7 @@ fn read_message(message: Str) -> Mailbox {
 }
 
 fn received(headers: Str) -> Text {
-  time.format(read_message("{headers}{from_ann}\n{body}").letters[0].received_at)
+  time.format(read_message("{headers}{from_ann}\n{body}").request_letters[0].received_at)
 }
 
 test "every message is kept, with its place in the file" {
@@ -18,13 +18,13 @@ test "every message is kept, with its place in the file" {
   mailbox = mailbox_of(file.replace("\n", each("\n", "\r\n")))
   expect mailbox.refused.map(refused => (refused.heading.position, refused.refusal))
     == [(1, :no_form)]
-  expect mailbox.letters == [
-    Letter {
+  expect mailbox.request_letters == [
+    RequestLetter {
       heading: Heading { position: 2, from: "Ann <ANN@example.com>", subject: "Withdrawal" },
       message_id: "b@example.com",
       received_at: time.parse("2027-01-04T08:00:00Z") else panic("that's a time"),
       sender: "ann@example.com",
-      form: Form { contract: "A-1", amount: 500 },
+      form: RequestForm { contract: "A-1", amount: 500 },
     },
   ]
 }
@@ -87,7 +87,7 @@ test "an ID is the same however it's written, in a message's own field and in a 
     + "{if has_opening { "<" } else { "" }}{id}{if has_closing { ">" } else { "" }}"
     + after.map(filler => filler.text).join("")
   thread = each("In-Reply-To: {value}", "References: old@example.com {value} <ack@desk.example>")
-  letter = read_message("Message-ID: {value}\n{thread}\n{from_ann}\n{body}").letters[0]
+  letter = read_message("Message-ID: {value}\n{thread}\n{from_ann}\n{body}").request_letters[0]
   expect letter.message_id == id and letter.replies_to.has(id)
 }
 
@@ -97,8 +97,8 @@ test "the form is found in encoded and multipart mail" {
     "Content-Transfer-Encoding: quoted-printable\n\nContract: A-1\nAmount:=205=\n00\n\nRen=E9e\n",
     "Content-Type: multipart/alternative; boundary=x\n\n--x\n\n{body}--x\nContent-Type: text/html\n\n{body}--x--\n",
   )
-  expect read_message("{from_ann}{content}").letters[0].form
-    == Form { contract: "A-1", amount: 500 }
+  expect read_message("{from_ann}{content}").request_letters[0].form
+    == RequestForm { contract: "A-1", amount: 500 }
 }
 
 test "mail that can't be trusted to mean one thing is refused" {
@@ -122,7 +122,7 @@ test "encoded mail that stops partway through its amount is refused" {
   )
   cut = "{from_ann}Content-Transfer-Encoding: {encoding}\n\n{start}"
   expect read_message(cut).refused.map(refused => refused.refusal) == [:damaged]
-  expect read_message("{cut}{rest}\n").letters[0].form.amount == 30_000
+  expect read_message("{cut}{rest}\n").request_letters[0].form.amount == 30_000
 }
 
 test "encoded mail needn't end its last line, however the file is read" {
@@ -131,7 +131,7 @@ test "encoded mail needn't end its last line, however the file is read" {
   file = "{message}\n{message}{message}\n".replace("\n", each("\n", "\r\n"))
   var chunks = file.bytes.chunks(each(1, 7, 100, 1000)).map(chunk => copy chunk).reversed()
   mailbox = read(() => chunks.pop())
-  expect mailbox.letters.map(letter => letter.heading.position) == [1, 3]
+  expect mailbox.request_letters.map(letter => letter.heading.position) == [1, 3]
   expect mailbox.refused.map(refused => refused.refusal) == [:damaged]
 }
 
@@ -151,7 +151,7 @@ test "a message is read as if it had no flags, unless one says that it's deleted
     with_field(file.utf8_lossy(), if marks.is_upper_case { field.upper_ascii() } else { field })
   )
   if marks.is_deleted() {
-    expect mailbox.letters.is_empty() and mailbox.refused.size == 1
+    expect mailbox.request_letters.is_empty() and mailbox.refused.size == 1
   } else {
     expect mailbox == mailbox_of(plain)
   }
@@ -160,7 +160,8 @@ test "a message is read as if it had no flags, unless one says that it's deleted
 test "a sender's Content-Length can't swallow the next message" {
   next = mail("b", "4 Jan 2027 09:00", body)
   length = each(0..4) + next.size
-  expect read_message("{from_ann}Content-Length: {length}\n\nHi\n\n{next}").letters.size == 1
+  expect read_message("{from_ann}Content-Length: {length}\n\nHi\n\n{next}").request_letters.size
+    == 1
 }
 
 test "a damaged mailbox doesn't crash the reader" (position: u16, new_byte: u8?) {
@@ -168,7 +169,7 @@ test "a damaged mailbox doesn't crash the reader" (position: u16, new_byte: u8?)
   index = Int(position) % file.size
   if new_byte is some(byte) { file[index] = byte } else { file.truncate(index) }
   mailbox = mailbox_of(file) catch mbox.FormatError(_) { return }
-  expect file.is_empty() or mailbox.letters.size + mailbox.refused.size == 1
+  expect file.is_empty() or mailbox.request_letters.size + mailbox.refused.size == 1
 }
 
 test "a cut copy is found whatever the fuller message has after the cut" {
@@ -178,7 +179,8 @@ test "a cut copy is found whatever the fuller message has after the cut" {
     (copy start, copy "\u{e9}".bytes[..1]),
     ("{start}{file.cut_text(each("#", "`", "end")).0}", copy "{file}Payments: 2\n".bytes),
   )
-  expect mailbox_of(concat([cut, start, rest])).letters.map(letter => letter.cut_from) == [2]
+  expect mailbox_of(concat([cut, start, rest])).request_letters.map(letter => letter.cut_from)
+    == [2]
 }
 
 table Separator | line: Str {
@@ -207,7 +209,7 @@ test "wherever an export is cut, the one that's appended is read or the clerk is
     // A separator after > marks can't be told from a body line that the export has quoted.
     if cut.ends_with("\n>") { continue }
     mailbox = mailbox_of(before + cut + second.replace("\n", ending))
-    is_read = mailbox.letters.any(letter => letter.message_id == "b@example.com")
+    is_read = mailbox.request_letters.any(letter => letter.message_id == "b@example.com")
     expect is_read != mailbox.refused.any(message => {
       message.refusal.reason() == "Another message seems to start inside it. Export both again."
     })
@@ -223,5 +225,5 @@ test "a line that only looks like a joined separator doesn't get a message refus
     ("Received: From a.example by b.example; Mon, 4 Jan 2027 08:59:00 +0000", ""),
   )
   message = with_field(mail("a", "4 Jan 2027 09:00", "{body}\nThanks\n\n{below}"), field)
-  expect mailbox_of(message).letters.size == 1
+  expect mailbox_of(message).request_letters.size == 1
 }

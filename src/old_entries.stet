@@ -6,32 +6,32 @@ import ./charging { Entry, Request }
 import ./identity { Delivery, Identity, is_copy_of, says_nothing_different }
 import ./intake { first_day, is_request_of }
 import ./ledger { Ledger, all_add_up, has_no_repeats }
-import ./mailbox { Letter, Mailbox, Refused }
+import ./mailbox { RequestLetter, Mailbox, Refused }
 import ./replies { Quotable }
-import ./screening { is_refused }
+import ./request_screening { is_refused }
 
 pub data Matched { ledger: Ledger, mailbox: Mailbox }
 
 pub fn match_up(take ledger: Ledger, take mailbox: Mailbox, desk_zone: Zone) -> Matched {
-  claim only_gains_ids(old ledger, result.ledger, old mailbox.letters, desk_zone)
+  claim only_gains_ids(old ledger, result.ledger, old mailbox.request_letters, desk_zone)
   claim if has_no_repeats(old ledger) { has_no_repeats(result.ledger) }
   claim if all_add_up(old ledger) { all_add_up(result.ledger) }
   claim keeps_every_message(old mailbox, result.mailbox, result.ledger)
-  claim has_no_hidden_copy(result.mailbox.letters, result.ledger)
+  claim has_no_hidden_copy(result.mailbox.request_letters, result.ledger)
 
   if ledger.entries.all(entry => entry.request.message_id is not none)
-      and mailbox.letters.all(letter => not letter.has_bare_id) {
+      and mailbox.request_letters.all(letter => not letter.has_bare_id) {
     return Matched { ledger, mailbox }
   }
 
-  fill_in_ids(edit ledger, mailbox.letters, desk_zone)
+  fill_in_ids(edit ledger, mailbox.request_letters, desk_zone)
   matched = matched_mail(mailbox, ledger)
   Matched { ledger, mailbox: matched }
 }
 
 // Gives each such request the ID of its own message, if that has been exported again. A message
 // that was charged twice has its ID on only one entry, and the other is known by its time.
-fn fill_in_ids(edit ledger: Ledger, letters: [Letter], desk_zone: Zone) {
+fn fill_in_ids(edit ledger: Ledger, letters: [RequestLetter], desk_zone: Zone) {
   claim only_gains_ids(old ledger, ledger, letters, desk_zone)
   claim if has_no_repeats(old ledger) { has_no_repeats(ledger) }
 
@@ -52,7 +52,11 @@ fn fill_in_ids(edit ledger: Ledger, letters: [Letter], desk_zone: Zone) {
 }
 
 // The letters' IDs, by the request that each would have been without one, and its first day.
-fn ids_on_offer(letters: [Letter], ledger: Ledger, desk_zone: Zone) -> Map<(Identity, Date), Text> {
+fn ids_on_offer(
+  letters: [RequestLetter],
+  ledger: Ledger,
+  desk_zone: Zone,
+) -> Map<(Identity, Date), Text> {
   claim every key, id in result {
     any letter in letters {
       letter.message_id == id
@@ -75,20 +79,23 @@ fn ids_on_offer(letters: [Letter], ledger: Ledger, desk_zone: Zone) -> Map<(Iden
 // delivery of a request whose ID is still unknown, or a reply that quotes it, is refused.
 fn matched_mail(take mailbox: Mailbox, ledger: Ledger) -> Mailbox {
   claim keeps_every_message(old mailbox, result, ledger)
-  claim has_no_hidden_copy(result.letters, ledger)
+  claim has_no_hidden_copy(result.request_letters, ledger)
 
   identities = identities_in(ledger)
   deliveries = deliveries_in(ledger)
   unknown = forms_without_ids(ledger)
   quotable = requests_without_ids(ledger)
-  bare_ids = bare_ids_in(mailbox.letters)
-  var matched = Mailbox { stops: mailbox.stops, refused: mailbox.refused }
-  for at, letter in mailbox.letters {
-    invariant matched.letters.size + matched.refused.size == at + (old mailbox).refused.size
+  bare_ids = bare_ids_in(mailbox.request_letters)
+  var matched = Mailbox { stop_letters: mailbox.stop_letters, refused: mailbox.refused }
+  for at, letter in mailbox.request_letters {
+    invariant matched.request_letters.size + matched.refused.size == at + (old mailbox).refused.size
     invariant (old mailbox).refused.is_prefix_of(matched.refused)
-    invariant every kept in matched.letters { comes_from(kept, (old mailbox).letters, ledger) }
-    invariant every done in (old mailbox).letters[..at] { is_kept(done, matched, ledger) }
-    invariant has_no_hidden_copy(matched.letters, ledger)
+    invariant every kept in matched.request_letters {
+      comes_from(kept, (old mailbox).request_letters, ledger)
+    }
+
+    invariant every done in (old mailbox).request_letters[..at] { is_kept(done, matched, ledger) }
+    invariant has_no_hidden_copy(matched.request_letters, ledger)
 
     identity = Identity.of_letter(letter)
     is_bare = bare_ids.has(letter.message_id)  // in this copy or another
@@ -96,20 +103,22 @@ fn matched_mail(take mailbox: Mailbox, ledger: Ledger) -> Mailbox {
     is_suspect = ((is_bare or is_reply) and unknown.has(form_of(identity)))
       or (is_reply and quotable.is_repeated_by(none, letter.form))
     if deliveries.has(Delivery.of_letter(letter)) {
-      matched.letters.push(letter)
+      matched.request_letters.push(letter)
     } else if is_bare and deliveries.has(Delivery.of_letter(without_id(letter))) {
-      matched.letters.push(without_id(letter))
+      matched.request_letters.push(without_id(letter))
     } else if is_suspect and not identities.has(identity) {
       matched.refused.push(Refused { heading: letter.heading, refusal: :possible_copy })
     } else {
-      matched.letters.push(letter)
+      matched.request_letters.push(letter)
     }
   }
 
   matched
 }
 
-fn without_id(letter: Letter) -> Letter { Letter { ..letter, message_id: "", has_bare_id: false } }
+fn without_id(letter: RequestLetter) -> RequestLetter {
+  RequestLetter { ..letter, message_id: "", has_bare_id: false }
+}
 
 // Who asks for what, in whichever message.
 fn form_of(identity: Identity) -> Identity { Identity { ..identity, message: :id("") } }
@@ -143,7 +152,7 @@ fn requests_without_ids(ledger: Ledger) -> Quotable {
   quotable
 }
 
-fn bare_ids_in(letters: [Letter]) -> Set<Text> {
+fn bare_ids_in(letters: [RequestLetter]) -> Set<Text> {
   claim every letter in letters {
     if letter.has_bare_id { result.has(letter.message_id) }
   }
@@ -167,7 +176,12 @@ fn deliveries_in(ledger: Ledger) -> Set<Delivery> {
 // The terms that the claims use.
 
 // An entry is unchanged, except that a missing ID may be filled in from the request's own letter.
-spec fn only_gains_ids(was: Ledger, now: Ledger, letters: [Letter], desk_zone: Zone) -> Bool {
+spec fn only_gains_ids(
+  was: Ledger,
+  now: Ledger,
+  letters: [RequestLetter],
+  desk_zone: Zone,
+) -> Bool {
   was.stops == now.stops
     and was.entries.size == now.entries.size
     and every i in 0..was.entries.size {
@@ -175,7 +189,12 @@ spec fn only_gains_ids(was: Ledger, now: Ledger, letters: [Letter], desk_zone: Z
     }
 }
 
-spec fn is_same_or_named(was: Entry, now: Entry, letters: [Letter], desk_zone: Zone) -> Bool {
+spec fn is_same_or_named(
+  was: Entry,
+  now: Entry,
+  letters: [RequestLetter],
+  desk_zone: Zone,
+) -> Bool {
   now == was
     or (was.request.message_id is none
       and now.parts == was.parts
@@ -186,30 +205,31 @@ spec fn is_same_or_named(was: Entry, now: Entry, letters: [Letter], desk_zone: Z
 
 // No message is lost or made up.
 spec fn keeps_every_message(was: Mailbox, now: Mailbox, ledger: Ledger) -> Bool {
-  now.letters.size + now.refused.size == was.letters.size + was.refused.size
-    and now.stops == was.stops
+  now.request_letters.size + now.refused.size == was.request_letters.size + was.refused.size
+    and now.stop_letters == was.stop_letters
     and was.refused.is_prefix_of(now.refused)
-    and (every letter in now.letters { comes_from(letter, was.letters, ledger) })
-    and every letter in was.letters { is_kept(letter, now, ledger) }
+    and (every letter in now.request_letters { comes_from(letter, was.request_letters, ledger) })
+    and every letter in was.request_letters { is_kept(letter, now, ledger) }
 }
 
-spec fn comes_from(letter: Letter, letters: [Letter], ledger: Ledger) -> Bool {
+spec fn comes_from(letter: RequestLetter, letters: [RequestLetter], ledger: Ledger) -> Bool {
   letters.has(letter)
     or (has_delivery(ledger, letter) and any other in letters { letter == without_id(other) })
 }
 
 // A letter loses its ID only if it was charged without one, and is refused only if it asks for the
 // same as a request whose ID is unknown.
-spec fn is_kept(letter: Letter, mailbox: Mailbox, ledger: Ledger) -> Bool {
-  mailbox.letters.has(letter)
-    or (mailbox.letters.has(without_id(letter)) and has_delivery(ledger, without_id(letter)))
+spec fn is_kept(letter: RequestLetter, mailbox: Mailbox, ledger: Ledger) -> Bool {
+  mailbox.request_letters.has(letter)
+    or (mailbox.request_letters.has(without_id(letter))
+      and has_delivery(ledger, without_id(letter)))
     or ((may_be_copy(letter, ledger) or may_be_quote(letter, ledger))
       and is_refused(letter, mailbox.refused))
 }
 
 // A letter that may be, or quote, one that the earlier version charged goes on only if the ledger
 // recognizes it.
-spec fn has_no_hidden_copy(letters: [Letter], ledger: Ledger) -> Bool {
+spec fn has_no_hidden_copy(letters: [RequestLetter], ledger: Ledger) -> Bool {
   every letter in letters {
     if ((letter.has_bare_id or letter.replies_to.size > 0) and may_be_copy(letter, ledger))
         or may_be_quote(letter, ledger)
@@ -219,13 +239,13 @@ spec fn has_no_hidden_copy(letters: [Letter], ledger: Ledger) -> Bool {
   }
 }
 
-spec fn has_delivery(ledger: Ledger, letter: Letter) -> Bool {
+spec fn has_delivery(ledger: Ledger, letter: RequestLetter) -> Bool {
   any entry in ledger.entries {
     Delivery.of_request(entry.request) == Delivery.of_letter(letter)
   }
 }
 
-spec fn may_be_copy(letter: Letter, ledger: Ledger) -> Bool {
+spec fn may_be_copy(letter: RequestLetter, ledger: Ledger) -> Bool {
   any entry in ledger.entries {
     entry.request.message_id is none
       and entry.request.sender == letter.sender
@@ -236,7 +256,7 @@ spec fn may_be_copy(letter: Letter, ledger: Ledger) -> Bool {
   }
 }
 
-spec fn may_be_quote(letter: Letter, ledger: Ledger) -> Bool {
+spec fn may_be_quote(letter: RequestLetter, ledger: Ledger) -> Bool {
   letter.replies_to.size > 0 and any entry in ledger.entries {
     entry.request.message_id is none and says_nothing_different(letter.form, entry.request)
   }

@@ -1,7 +1,7 @@
 // Finds the request that a reply repeats. Mail programs mark a quote in too many ways for the
 // form's reader to know them all, but they do name the messages that a reply or a forward follows.
 import ./charging { Request }
-import ./form { Form }
+import ./form { RequestForm }
 import ./identity { says_nothing_different }
 
 // Charged requests, by Message-ID and contract. Who sent them doesn't count, since an owner's
@@ -24,7 +24,7 @@ pub fn Quotable.add(edit self, request: Request) {
 }
 
 // Whether the form repeats a request with this ID, which is none if the ledger doesn't know it.
-pub fn Quotable.is_repeated_by(self, message_id: Text?, form: Form) -> Bool {
+pub fn Quotable.is_repeated_by(self, message_id: Text?, form: RequestForm) -> Bool {
   claim result == any request: Request {
     @has(request) and request.message_id == message_id and says_nothing_different(form, request)
   }
@@ -33,7 +33,7 @@ pub fn Quotable.is_repeated_by(self, message_id: Text?, form: Form) -> Bool {
   requests.any(request => repeats(form, request))
 }
 
-fn repeats(form: Form, request: Request) -> Bool {
+fn repeats(form: RequestForm, request: Request) -> Bool {
   schedule = request.schedule
   if form.amount != schedule.amount and form.amount != request.written_amount() { return false }
   if form.has_payments_line and form.count != schedule.count { return false }

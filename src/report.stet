@@ -5,7 +5,7 @@ import zone { Zone }
 import ./charging { Entry, Part }
 import ./mailbox { Refused }
 import ./money { Money, show }
-import ./stop { Stop }
+import ./stopped_payments { Stop }
 
 pub fn charged(label: Str, entry: Entry, desk_zone: Zone) -> Text {
   request = entry.request

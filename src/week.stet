@@ -11,18 +11,18 @@ import ./free_amount {
 import ./identity { Delivery, Identity, asks_for, is_copy_of, is_quote_of, quotes_an_earlier }
 import ./intake { day_of_receipt, is_acceptable, is_acceptable_stop, is_request_of, stop_of }
 import ./ledger { Ledger, all_add_up, has_no_repeats, keeps_own_rows }
-import ./mailbox { Letter, Mailbox, Refused, StopLetter }
+import ./mailbox { RequestLetter, Mailbox, Refused, StopLetter }
 import ./money { Money }
 import ./register { Register }
 import ./report
 import ./schedule { Schedule, as_asked, draws_on, is_stopped }
-import ./screening {
-  History, Screened, first_year, has_no_figure, has_request, is_circular, is_quote, is_refused,
-  is_repeat, may_be_paid_for,
+import ./request_screening {
+  History, ScreenedRequests, first_year, has_no_figure, has_request, is_circular, is_quote,
+  is_refused, is_repeat, may_be_paid_for,
 }
-import ./stop { Stop, is_stopped_by, would_stop }
-import ./stopping {
-  Handled, StopNotice, adds_only_mailed_stops, answers_every_stop, are_true_notices,
+import ./stopped_payments { Stop, is_stopped_by, would_stop }
+import ./stop_screening {
+  AfterStops, StopNotice, adds_only_mailed_stops, answers_every_stop, are_true_notices,
   has_nothing_left, is_known_or_cut, stops_since,
 }
 
@@ -66,7 +66,7 @@ pub fn process(register: Register, earlier: Ledger, mailbox: Mailbox, desk_zone:
         is_stopped_by(stops_since(result.ledger, earlier), was, request, true)
       })
         or (is_stopped_by(result.ledger.stops, unstopped(request), request, false)
-          and any letter in mailbox.letters {
+          and any letter in mailbox.request_letters {
             is_acceptable(letter, register, desk_zone)
               and letter.cut_from is none
               and not was_charged(letter, earlier)
@@ -77,7 +77,7 @@ pub fn process(register: Register, earlier: Ledger, mailbox: Mailbox, desk_zone:
 
   // A reply is never paid if it repeats a request from an earlier week, or one received before it.
   claim if succeeds and has_no_repeats(earlier) {
-    pays_no_repeat(result.ledger, earlier, mailbox.letters)
+    pays_no_repeat(result.ledger, earlier, mailbox.request_letters)
   }
 
   // A new request for the free amount is for just what those before it left. It bears no charge,
@@ -99,16 +99,16 @@ pub fn process(register: Register, earlier: Ledger, mailbox: Mailbox, desk_zone:
 
   // Stops are remembered, and each one in the mailbox is announced or refused.
   claim if succeeds {
-    adds_only_mailed_stops(result.ledger, earlier, mailbox.stops, register, desk_zone)
-      and answers_every_stop(result.stops, result.refused, mailbox.stops)
+    adds_only_mailed_stops(result.ledger, earlier, mailbox.stop_letters, register, desk_zone)
+      and answers_every_stop(result.stops, result.refused, mailbox.stop_letters)
       and are_true_notices(result.stops, result.ledger, earlier)
   }
 
   // A stop from the owner is refused only if it's a copy or a reply, or has no payment to stop.
   claim if succeeds {
-    every letter in mailbox.stops {
+    every letter in mailbox.stop_letters {
       if is_acceptable_stop(letter, register, desk_zone) {
-        is_known_or_cut(letter, result.ledger.stops, mailbox.stops)
+        is_known_or_cut(letter, result.ledger.stops, mailbox.stop_letters)
           or finds_no_payment(stop_of(letter, desk_zone), result.ledger, earlier)
       }
     }
@@ -128,7 +128,7 @@ pub fn process(register: Register, earlier: Ledger, mailbox: Mailbox, desk_zone:
   // A letter that can be accepted is charged, this week if not before, unless it's a cut copy, only
   // repeats a request in its thread, or asks for the free amount when there's none to give.
   claim if succeeds {
-    every letter in mailbox.letters {
+    every letter in mailbox.request_letters {
       if is_acceptable(letter, register, desk_zone) and letter.cut_from is none {
         was_charged(letter, result.ledger)
           or quotes_a_request(letter, result.ledger)
@@ -169,12 +169,13 @@ pub fn process(register: Register, earlier: Ledger, mailbox: Mailbox, desk_zone:
   history = History.of(earlier.entries)
 
   // In receipt order, the copy of a message that counts is the one that came first.
-  letters = screening.in_order(
-    mailbox.letters,
+  letters = request_screening.in_order(
+    mailbox.request_letters,
     letter => Delivery.of_letter(letter),
     form => form.detail_count(),
   )
-  (screened, handled) = judge(letters, mailbox.stops, earlier, history, register, desk_zone)
+  (screened, after_stops) =
+    judge(letters, mailbox.stop_letters, earlier, history, register, desk_zone)
   spec as_screened = screened
 
   prove every letter in letters {
@@ -191,17 +192,17 @@ pub fn process(register: Register, earlier: Ledger, mailbox: Mailbox, desk_zone:
     (earlier.requests() + screened.requests).all_distinct(request => Delivery.of_request(request))
   }
 
-  spec as_handled = handled
-  proof stops_need_no_new_row(earlier, screened.requests, handled, register)
-  ledger = handled.ledger.with_requests(register, handled.requests)
-  proof stops_lose_nothing(earlier, screened.requests, handled, ledger, register)
-  proof stops_repeat_nothing(earlier, screened.requests, handled, ledger, register)
-  proof stops_keep_entries(earlier, screened.requests, handled, ledger, register)
-  proof stops_leave_nothing(earlier, screened.requests, handled, ledger, register)
+  spec as_stopped = after_stops
+  proof stops_need_no_new_row(earlier, screened.requests, after_stops, register)
+  ledger = after_stops.ledger.with_requests(register, after_stops.requests)
+  proof stops_lose_nothing(earlier, screened.requests, after_stops, ledger, register)
+  proof stops_repeat_nothing(earlier, screened.requests, after_stops, ledger, register)
+  proof stops_keep_entries(earlier, screened.requests, after_stops, ledger, register)
+  proof stops_leave_nothing(earlier, screened.requests, after_stops, ledger, register)
   proof stops_do_no_harm(earlier, ledger, mailbox, register, desk_zone)
 
-  proof free_amounts_are_right(earlier, screened, handled, ledger, register)
-  proof no_repeat_is_paid(earlier, ledger, mailbox.letters, history, screened.requests)
+  proof free_amounts_are_right(earlier, screened, after_stops, ledger, register)
+  proof no_repeat_is_paid(earlier, ledger, mailbox.request_letters, history, screened.requests)
   proof ledger_has_what_was_taken(earlier, ledger, letters, history, screened)
   prove every letter in letters {
     if is_acceptable(letter, register, desk_zone) and letter.cut_from is none {
@@ -211,33 +212,33 @@ pub fn process(register: Register, earlier: Ledger, mailbox: Mailbox, desk_zone:
     }
   }
 
-  _ = take handled.ledger  // That's a whole copy of the entries, so free it now.
+  _ = take after_stops.ledger  // That's a whole copy of the entries, so free it now.
   notices = announce(ledger, history.known, screened.positions)
-  var refused = mailbox.refused + screened.refused + handled.refused
+  var refused = mailbox.refused + screened.refused + after_stops.refused
   refused.sort_by_int(message => message.heading.position)
-  week = Week { ledger, notices, stops: handled.notices, refused }
+  week = Week { ledger, notices, stops: after_stops.notices, refused }
   proof notices_are_true(week, earlier, history.known, as_screened.positions)
-  proof refusals_leave_nothing(week, as_screened, mailbox, as_handled, register, desk_zone)
+  proof refusals_leave_nothing(week, as_screened, mailbox, as_stopped, register, desk_zone)
   proof still_add_up(week.ledger, earlier, register)
-  proof mail_is_answered(week, earlier, mailbox, letters, history.known, as_screened, as_handled)
+  proof mail_is_answered(week, earlier, mailbox, letters, history.known, as_screened, as_stopped)
   week
 }
 
 // Screens the letters and carries out the stops. That takes one round, unless a new letter asks for
 // the free amount. It's inline so that it's proved with what `process` knows.
 inline fn judge(
-  letters: [Letter],
+  letters: [RequestLetter],
   stops: [StopLetter],
   earlier: Ledger,
   history: History,
   register: Register,
   desk_zone: Zone,
-) -> (Screened, Handled) {
+) -> (ScreenedRequests, AfterStops) {
   var guesses = Guesses.new(letters.size)
   loop {
-    screened = screening.screen(letters, guesses.figures, history, register, desk_zone)
-    handled = stopping.handle(stops, earlier, screened.requests, register, desk_zone)
-    if not guesses.correct(screened.asks, handled, register) { return (screened, handled) }
+    screened = request_screening.screen(letters, guesses.figures, history, register, desk_zone)
+    after_stops = stop_screening.carry_out(stops, earlier, screened.requests, register, desk_zone)
+    if not guesses.correct(screened.asks, after_stops, register) { return (screened, after_stops) }
   }
 }
 
@@ -324,7 +325,7 @@ spec fn has_no_fallback(earlier: Ledger, ledger: Ledger, register: Register) -> 
   }
 }
 
-spec fn pays_no_repeat(ledger: Ledger, earlier: Ledger, letters: [Letter]) -> Bool {
+spec fn pays_no_repeat(ledger: Ledger, earlier: Ledger, letters: [RequestLetter]) -> Bool {
   opaque
   every request in ledger.requests() {
     has_identity(earlier, Identity.of_request(request)) or any letter in letters {
@@ -346,7 +347,7 @@ spec fn gives_what_is_free(ledger: Ledger, earlier: Ledger, register: Register) 
 
 // Whether the letter asks for the free amount of a year that's used up, or is refused as circular.
 spec fn gets_nothing_free(
-  letter: Letter,
+  letter: RequestLetter,
   ledger: Ledger,
   refused: [Refused],
   register: Register,
@@ -377,7 +378,7 @@ spec fn is_unharmed(was: Request, now: Request, mailbox: Mailbox, desk_zone: Zon
     if is_stopped(was.schedule, due_on) {
       is_stopped(now.schedule, due_on)
     } else {
-      not is_stopped(now.schedule, due_on) or any letter in mailbox.stops {
+      not is_stopped(now.schedule, due_on) or any letter in mailbox.stop_letters {
         letter.form.contract == was.contract
           and letter.received_at > was.received_at
           and day_of_receipt(letter, desk_zone) <= due_on
@@ -386,11 +387,11 @@ spec fn is_unharmed(was: Request, now: Request, mailbox: Mailbox, desk_zone: Zon
   }
 }
 
-spec fn was_charged(letter: Letter, ledger: Ledger) -> Bool {
+spec fn was_charged(letter: RequestLetter, ledger: Ledger) -> Bool {
   any request in ledger.requests() { is_copy_of(letter, request) }
 }
 
-spec fn quotes_a_request(letter: Letter, ledger: Ledger) -> Bool {
+spec fn quotes_a_request(letter: RequestLetter, ledger: Ledger) -> Bool {
   any request in ledger.requests() { is_quote_of(letter, request) }
 }
 
@@ -427,15 +428,15 @@ spec fn has_notice(notices: [Notice], identity: Identity) -> Bool {
 }
 
 spec fn has_letter(mailbox: Mailbox, request: Request) -> Bool {
-  any letter in mailbox.letters { asks_for(letter, request) }
+  any letter in mailbox.request_letters { asks_for(letter, request) }
 }
 
-spec fn is_in_ledger(letter: Letter, ledger: Ledger) -> Bool {
+spec fn is_in_ledger(letter: RequestLetter, ledger: Ledger) -> Bool {
   any request in ledger.requests() { asks_for(letter, request) }
 }
 
-spec fn are_copies_refused(letter: Letter, mailbox: Mailbox, refused: [Refused]) -> Bool {
-  every other in mailbox.letters {
+spec fn are_copies_refused(letter: RequestLetter, mailbox: Mailbox, refused: [Refused]) -> Bool {
+  every other in mailbox.request_letters {
     Identity.of_letter(other) != Identity.of_letter(letter)
       or other.heading.position == letter.heading.position
       or is_refused(other, refused)
@@ -462,11 +463,12 @@ spec fn Week.announces_every_change(self, earlier: Ledger) -> Bool {
 // refused.
 spec fn Week.drops_no_message(self, mailbox: Mailbox) -> Bool {
   opaque
-  (every message in mailbox.refused { @refused.has(message) }) and every letter in mailbox.letters {
-    is_refused(letter, @refused)
-      or ((any each in @notices { asks_for(letter, each.entry.request) })
-        and are_copies_refused(letter, mailbox, @refused))
-  }
+  (every message in mailbox.refused { @refused.has(message) })
+    and every letter in mailbox.request_letters {
+      is_refused(letter, @refused)
+        or ((any each in @notices { asks_for(letter, each.entry.request) })
+          and are_copies_refused(letter, mailbox, @refused))
+    }
 }
 
 // The refusals, the stops, and the notices that are about a letter in the mailbox.

@@ -28,9 +28,9 @@ proof fn still_add_up(ledger: Ledger, earlier: Ledger, register: Register) {
 proof fn ledger_has_what_was_taken(
   earlier: Ledger,
   ledger: Ledger,
-  letters: [Letter],
+  letters: [RequestLetter],
   history: History,
-  screened: Screened,
+  screened: ScreenedRequests,
 ) {
   require every entry in earlier.entries { history.known.has(identity_of(entry)) }
   require every identity, entry in history.known {
@@ -76,7 +76,7 @@ proof fn ledger_has_what_was_taken(
 proof fn no_repeat_is_paid(
   earlier: Ledger,
   ledger: Ledger,
-  letters: [Letter],
+  letters: [RequestLetter],
   history: History,
   requests: [Request],
 ) {
@@ -112,15 +112,15 @@ proof fn mail_is_answered(
   week: Week,
   earlier: Ledger,
   mailbox: Mailbox,
-  letters: [Letter],
+  letters: [RequestLetter],
   known: Map<Identity, Entry>,
-  screened: Screened,
-  handled: Handled,
+  screened: ScreenedRequests,
+  after_stops: AfterStops,
 ) {
-  require is_permutation(letters, mailbox.letters)
-  require is_permutation(week.refused, mailbox.refused + screened.refused + handled.refused)
-  require week.stops.size + handled.refused.size == mailbox.stops.size
-  require answers_every_stop(week.stops, handled.refused, mailbox.stops)
+  require is_permutation(letters, mailbox.request_letters)
+  require is_permutation(week.refused, mailbox.refused + screened.refused + after_stops.refused)
+  require week.stops.size + after_stops.refused.size == mailbox.stop_letters.size
+  require answers_every_stop(week.stops, after_stops.refused, mailbox.stop_letters)
   require are_notices_of(week.notices, week.ledger, known, screened.positions)
   require every identity, _ in screened.positions { has_identity(week.ledger, identity) }
   require screened.positions.size + screened.refused.size == letters.size
@@ -145,7 +145,7 @@ proof fn mail_is_answered(
   require if has_no_repeats(earlier) { week.notices.all_distinct(each => identity_of(each.entry)) }
 
   claim week.drops_no_message(mailbox)
-  claim answers_every_stop(week.stops, week.refused, mailbox.stops)
+  claim answers_every_stop(week.stops, week.refused, mailbox.stop_letters)
   claim if has_no_repeats(earlier) { week.answer_count(mailbox) == mailbox.message_count() }
 
   prove every identity, _ in screened.positions { has_notice(week.notices, identity) }
@@ -175,17 +175,17 @@ spec fn has_same_request(ledger: Ledger, was: Request) -> Bool {
 proof fn stops_need_no_new_row(
   earlier: Ledger,
   requests: [Request],
-  handled: Handled,
+  after_stops: AfterStops,
   register: Register,
 ) {
-  require handled.applies_every_stop(earlier, requests, register)
+  require after_stops.applies_every_stop(earlier, requests, register)
   require every request in requests {
     register.get(request.contract) is some(contract) and is_valued(request, contract)
   }
 
-  claim every request in handled.requests { register.has(request.contract) }
-  claim if handled.ledger.has_lost_a_row(register) { earlier.has_lost_a_row(register) }
-  claim if lacks_a_value(handled.ledger.requests() + handled.requests, register) {
+  claim every request in after_stops.requests { register.has(request.contract) }
+  claim if after_stops.ledger.has_lost_a_row(register) { earlier.has_lost_a_row(register) }
+  claim if lacks_a_value(after_stops.ledger.requests() + after_stops.requests, register) {
     lacks_a_value(earlier.requests(), register)
   }
 
@@ -193,14 +193,14 @@ proof fn stops_need_no_new_row(
     if register.get(was.request.contract) is some(contract) {
       has_no_new_year(
         was.request.schedule,
-        handled.ledger.entries[at].request.schedule,
+        after_stops.ledger.entries[at].request.schedule,
         contract.issued,
       )
     }
   }
 
   prove every at, was in requests {
-    has_no_new_year(was.schedule, handled.requests[at].schedule, register[was.contract].issued)
+    has_no_new_year(was.schedule, after_stops.requests[at].schedule, register[was.contract].issued)
   }
 }
 
@@ -219,13 +219,13 @@ spec fn has_no_new_year(was: Schedule, now: Schedule, issued: Date) -> Bool {
 proof fn stops_lose_nothing(
   earlier: Ledger,
   requests: [Request],
-  handled: Handled,
+  after_stops: AfterStops,
   ledger: Ledger,
   register: Register,
 ) {
-  require handled.applies_every_stop(earlier, requests, register)
-  require is_permutation(ledger.requests(), handled.ledger.requests() + handled.requests)
-  require ledger.stops == handled.ledger.stops
+  require after_stops.applies_every_stop(earlier, requests, register)
+  require is_permutation(ledger.requests(), after_stops.ledger.requests() + after_stops.requests)
+  require ledger.stops == after_stops.ledger.stops
 
   claim every was in earlier.requests() {
     any now in ledger.requests() { is_stopped_by(stops_since(ledger, earlier), was, now, true) }
@@ -236,7 +236,7 @@ proof fn stops_lose_nothing(
     has_identity(ledger, Identity.of_request(was))
   }
 
-  claim every letter: Letter {
+  claim every letter: RequestLetter {
     if any was in earlier.requests() + requests { is_copy_of(letter, was) } {
       was_charged(letter, ledger)
     }
@@ -251,12 +251,12 @@ proof fn stops_lose_nothing(
 proof fn stops_repeat_nothing(
   earlier: Ledger,
   requests: [Request],
-  handled: Handled,
+  after_stops: AfterStops,
   ledger: Ledger,
   register: Register,
 ) {
-  require handled.applies_every_stop(earlier, requests, register)
-  require is_permutation(ledger.requests(), handled.ledger.requests() + handled.requests)
+  require after_stops.applies_every_stop(earlier, requests, register)
+  require is_permutation(ledger.requests(), after_stops.ledger.requests() + after_stops.requests)
 
   spec was = earlier.requests() + requests
   claim if was.all_distinct(request => Identity.of_request(request)) { has_no_repeats(ledger) }
@@ -264,7 +264,7 @@ proof fn stops_repeat_nothing(
     has_one_per_delivery(ledger)
   }
 
-  now = handled.ledger.requests() + handled.requests
+  now = after_stops.ledger.requests() + after_stops.requests
   prove now.size == was.size and every at in 0..now.size { is_same_request(was[at], now[at]) }
   permutation_distinct(ledger.requests(), now, request => Identity.of_request(request))
   permutation_distinct(ledger.requests(), now, request => Delivery.of_request(request))
@@ -273,19 +273,22 @@ proof fn stops_repeat_nothing(
 proof fn stops_keep_entries(
   earlier: Ledger,
   requests: [Request],
-  handled: Handled,
+  after_stops: AfterStops,
   ledger: Ledger,
   register: Register,
 ) {
-  require handled.applies_every_stop(earlier, requests, register)
-  require ledger.has_no_fallback_from(handled.ledger, register)
-  require is_permutation(ledger.requests(), handled.ledger.requests() + handled.requests)
+  require after_stops.applies_every_stop(earlier, requests, register)
+  require ledger.has_no_fallback_from(after_stops.ledger, register)
+  require is_permutation(ledger.requests(), after_stops.ledger.requests() + after_stops.requests)
 
-  claim handled.ledger.closed(register) == earlier.closed(register)
+  claim after_stops.ledger.closed(register) == earlier.closed(register)
   claim if has_no_repeats(ledger) { has_no_fallback(earlier, ledger, register) }
 
-  same_closed(earlier.entries, handled.ledger.entries, register)
-  permutation_has_same_items(ledger.requests(), handled.ledger.requests() + handled.requests)
+  same_closed(earlier.entries, after_stops.ledger.entries, register)
+  permutation_has_same_items(
+    ledger.requests(),
+    after_stops.ledger.requests() + after_stops.requests,
+  )
   prove every now in ledger.open(register) { ledger.requests().has(now.request) }
 }
 
@@ -311,7 +314,7 @@ proof fn stops_do_no_harm(
   register: Register,
   desk_zone: Zone,
 ) {
-  require adds_only_mailed_stops(ledger, earlier, mailbox.stops, register, desk_zone)
+  require adds_only_mailed_stops(ledger, earlier, mailbox.stop_letters, register, desk_zone)
   require every was in earlier.requests() {
     any now in ledger.requests() { is_stopped_by(stops_since(ledger, earlier), was, now, true) }
   }
@@ -330,13 +333,13 @@ proof fn stops_do_no_harm(
 proof fn stops_leave_nothing(
   earlier: Ledger,
   requests: [Request],
-  handled: Handled,
+  after_stops: AfterStops,
   ledger: Ledger,
   register: Register,
 ) {
-  spec now = handled.ledger.requests() + handled.requests
+  spec now = after_stops.ledger.requests() + after_stops.requests
 
-  require handled.applies_every_stop(earlier, requests, register)
+  require after_stops.applies_every_stop(earlier, requests, register)
   require is_permutation(ledger.requests(), now)
   require every request in requests { not has_identity(earlier, Identity.of_request(request)) }
 
@@ -360,29 +363,31 @@ spec fn has_true_zeros(asks: [free_amount.Ask], ledger: Ledger, register: Regist
 
 proof fn free_amounts_are_right(
   earlier: Ledger,
-  screened: Screened,
-  handled: Handled,
+  screened: ScreenedRequests,
+  after_stops: AfterStops,
   ledger: Ledger,
   register: Register,
 ) {
-  require handled.applies_every_stop(earlier, screened.requests, register)
-  require is_charged_from(ledger, handled.ledger, handled.requests, register)
-  require is_permutation(ledger.requests(), handled.ledger.requests() + handled.requests)
+  require after_stops.applies_every_stop(earlier, screened.requests, register)
+  require is_charged_from(ledger, after_stops.ledger, after_stops.requests, register)
+  require is_permutation(ledger.requests(), after_stops.ledger.requests() + after_stops.requests)
   require is_in_receipt_order(screened.requests),
     have_their_figures(screened.requests, screened.asks, register)
-  require are_right(screened.asks, handled.ledger.requests(), handled.requests, register)
+  require are_right(screened.asks, after_stops.ledger.requests(), after_stops.requests, register)
 
   claim has_true_zeros(screened.asks, ledger, register)
   claim if has_no_repeats(ledger) { gives_what_is_free(ledger, earlier, register) }
 
-  free_amount.zeros_are_used_up(ledger, handled.ledger, handled.requests, screened.asks, register)
+  free_amount.zeros_are_used_up(
+    ledger, after_stops.ledger, after_stops.requests, screened.asks, register,
+  )
   if has_no_repeats(ledger) {
     prove ledger.entries.all_distinct(entry => entry.request)
     prove ledger.open(register).all_distinct(entry => entry.request)
     free_amount.figures_are_the_rest(
-      ledger, handled.ledger, handled.requests, screened.asks, register,
+      ledger, after_stops.ledger, after_stops.requests, screened.asks, register,
     )
-    prove every request in handled.ledger.requests() {
+    prove every request in after_stops.ledger.requests() {
       has_identity(earlier, Identity.of_request(request))
     }
 
@@ -392,16 +397,16 @@ proof fn free_amounts_are_right(
 
 proof fn refusals_leave_nothing(
   week: Week,
-  screened: Screened,
+  screened: ScreenedRequests,
   mailbox: Mailbox,
-  handled: Handled,
+  after_stops: AfterStops,
   register: Register,
   desk_zone: Zone,
 ) {
-  require is_permutation(week.refused, mailbox.refused + screened.refused + handled.refused)
+  require is_permutation(week.refused, mailbox.refused + screened.refused + after_stops.refused)
   require has_true_zeros(screened.asks, week.ledger, register)
 
-  claim every letter in mailbox.letters {
+  claim every letter in mailbox.request_letters {
     if register.has(letter.form.contract)
         and has_no_figure(letter, screened.asks, screened.refused, register, desk_zone) {
       gets_nothing_free(letter, week.ledger, week.refused, register, desk_zone)

@@ -1,5 +1,5 @@
 // What holds while stops are handled one after another, and lemmas about it.
-part of stopping
+part of stop_screening
 
 spec fn mailed_count(turns: [Turn]) -> Int { turns.count(turn => turn is :mailed(_)) }
 
@@ -71,14 +71,14 @@ spec fn Answers.are_sound(
 proof fn one_more_stop(
   start: [Request],
   was: [Request],
-  book: Book,
+  stoppable: StoppableRequests,
   applied: [Stop],
   added: [Stop],
   stop: Stop,
   is_new: Bool,
   register: Register,
 ) {
-  spec (now, count) = (book.requests, book.reported_count)
+  spec (now, count) = (stoppable.requests, stoppable.reported_count)
 
   require has_applied(was, start, count, applied, added, register)
   require now.size == was.size, not is_new or register.has(stop.contract)
@@ -108,7 +108,7 @@ proof fn one_more_stop(
 }
 
 proof fn all_are_applied(
-  handled: Handled,
+  after_stops: AfterStops,
   earlier: Ledger,
   requests: [Request],
   now: [Request],
@@ -119,22 +119,24 @@ proof fn all_are_applied(
   spec count = earlier.entries.size
 
   require has_applied(now, earlier.requests() + requests, count, applied, added, register)
-  require handled.ledger.stops == earlier.stops + added
-  require every stop in applied { handled.ledger.stops.has(stop) }
-  require every stop in handled.ledger.stops { applied.has(stop) }
-  require count <= now.size, handled.requests == now[count..], handled.ledger.entries.size == count
-  require every at, entry in handled.ledger.entries {
+  require after_stops.ledger.stops == earlier.stops + added
+  require every stop in applied { after_stops.ledger.stops.has(stop) }
+  require every stop in after_stops.ledger.stops { applied.has(stop) }
+  require count <= now.size,
+    after_stops.requests == now[count..],
+    after_stops.ledger.entries.size == count
+  require every at, entry in after_stops.ledger.entries {
     entry.request == now[at] and entry.parts == earlier.entries[at].parts
   }
 
-  claim handled.applies_every_stop(earlier, requests, register)
-  claim handled.ledger.requests() + handled.requests == now
+  claim after_stops.applies_every_stop(earlier, requests, register)
+  claim after_stops.ledger.requests() + after_stops.requests == now
 
-  prove every at, was in requests { is_stopped_by(applied, was, handled.requests[at], false) }
+  prove every at, was in requests { is_stopped_by(applied, was, after_stops.requests[at], false) }
 }
 
 proof fn answers_stand(
-  handled: Handled,
+  after_stops: AfterStops,
   answers: Answers,
   earlier: Ledger,
   letters: [StopLetter],
@@ -143,10 +145,11 @@ proof fn answers_stand(
 ) {
   require answers.are_sound(earlier, letters, register, desk_zone)
   require answers_every_stop(answers.notices, answers.refused, letters)
-  require handled.ledger.stops == earlier.stops + answers.added
-  require is_permutation(handled.notices, answers.notices), handled.refused == answers.refused
+  require after_stops.ledger.stops == earlier.stops + answers.added
+  require is_permutation(after_stops.notices, answers.notices),
+    after_stops.refused == answers.refused
 
-  claim adds_only_mailed_stops(handled.ledger, earlier, letters, register, desk_zone)
-  claim answers_every_stop(handled.notices, handled.refused, letters)
-  claim are_true_notices(handled.notices, handled.ledger, earlier)
+  claim adds_only_mailed_stops(after_stops.ledger, earlier, letters, register, desk_zone)
+  claim answers_every_stop(after_stops.notices, after_stops.refused, letters)
+  claim are_true_notices(after_stops.notices, after_stops.ledger, earlier)
 }

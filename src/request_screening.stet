@@ -4,7 +4,7 @@ import ./charging { Entry, Request, is_valued }
 import ./free_amount { Ask, Figure, are_in_order, have_their_figures, is_in_receipt_order }
 import ./identity { Delivery, Identity, asks_for, is_copy_of, is_quote_of, quotes_an_earlier }
 import ./intake { first_day, is_acceptable, is_request_of }
-import ./mailbox { Letter, Mail, Refused }
+import ./mailbox { RequestLetter, Letter, Refused }
 import ./refusal { Refusal }
 import ./register { Register }
 import ./replies { Quotable }
@@ -42,7 +42,7 @@ fn History.quotable(self) -> Quotable {
 
 // `requests` are the new ones. `positions` says where those and the repeats are in the mailbox.
 // `asks` are the letters that were accepted or refused by their figures.
-pub data Screened {
+pub data ScreenedRequests {
   requests: List<Request>,
   positions: Map<Identity, Int>,
   refused: List<Refused>,
@@ -52,10 +52,10 @@ pub data Screened {
 // Puts letters in receipt order, with ties in file order. Copies of one delivery come together, and
 // the one whose text and form have the most comes first, since the others were cut short.
 pub fn in_order<F: Copy + Equal, D: Key + Copy>(
-  letters: [Mail<F>],
-  delivery_of: fn(Mail<F>) -> D,
+  letters: [Letter<F>],
+  delivery_of: fn(Letter<F>) -> D,
   detail_count: fn(F) -> Int,
-) -> List<Mail<F>> {
+) -> List<Letter<F>> {
   claim is_permutation(result, letters)
   claim every j in 0..result.size {
     every i in 0..j { result[i].received_at <= result[j].received_at }
@@ -76,12 +76,12 @@ pub fn in_order<F: Copy + Equal, D: Key + Copy>(
 // Of several copies of a message, the one that counts is the first in `letters`. Each letter has
 // a figure, which is used only if it asks for the free amount.
 pub fn screen(
-  letters: [Letter],
+  letters: [RequestLetter],
   figures: [Figure],
   history: History,
   register: Register,
   desk_zone: Zone,
-) -> Screened {
+) -> ScreenedRequests {
   require figures.size == letters.size
   proved require every j in 0..letters.size {
     every i in 0..j { letters[i].received_at <= letters[j].received_at }
@@ -253,45 +253,45 @@ pub fn screen(
     }
   }
 
-  Screened { requests, positions, refused, asks }
+  ScreenedRequests { requests, positions, refused, asks }
 }
 
 // A letter with a charged request's Identity may still be another request, if its ID was reused, or
 // the whole of one that was cut short. The clerk has to hear of either.
-fn check_repeat(letter: Letter, request: Request) {
+fn check_repeat(letter: RequestLetter, request: Request) {
   if letter.received_at != request.received_at { fail Refusal.other_delivery }
   if letter.form.starts_on is some(date) and date != request.schedule.starts_on {
     fail Refusal.changed_copy
   }
 }
 
-fn repeats_its_thread(letter: Letter, quotable: Quotable) -> Bool {
+fn repeats_its_thread(letter: RequestLetter, quotable: Quotable) -> Bool {
   letter.replies_to.any(id => id != "" and quotable.is_repeated_by(id, letter.form))
 }
 
 // The terms that the claims use.
 
-pub spec fn is_refused(letter: Letter, refused: [Refused]) -> Bool {
+pub spec fn is_refused(letter: RequestLetter, refused: [Refused]) -> Bool {
   any message in refused { message.heading == letter.heading }
 }
 
-pub spec fn is_repeat(letter: Letter, history: History) -> Bool {
+pub spec fn is_repeat(letter: RequestLetter, history: History) -> Bool {
   history.known.get(Identity.of_letter(letter)) is some(was) and asks_for(letter, was.request)
 }
 
 // Whether what the letter asks for was accepted in an earlier week, or is among the new requests.
-pub spec fn has_request(letter: Letter, history: History, requests: [Request]) -> Bool {
+pub spec fn has_request(letter: RequestLetter, history: History, requests: [Request]) -> Bool {
   is_repeat(letter, history) or any request in requests { asks_for(letter, request) }
 }
 
-pub spec fn is_quote(letter: Letter, history: History, requests: [Request]) -> Bool {
+pub spec fn is_quote(letter: RequestLetter, history: History, requests: [Request]) -> Bool {
   (any _, was in history.known { is_quote_of(letter, was.request) })
     or any request in requests { is_quote_of(letter, request) }
 }
 
 // Whether the letter asks for the free amount, and its figure was nothing or was circular.
 pub spec fn has_no_figure(
-  letter: Letter,
+  letter: RequestLetter,
   asks: [Ask],
   refused: [Refused],
   register: Register,
@@ -305,13 +305,13 @@ pub spec fn has_no_figure(
     })
 }
 
-pub spec fn is_circular(letter: Letter, refused: [Refused]) -> Bool {
+pub spec fn is_circular(letter: RequestLetter, refused: [Refused]) -> Bool {
   any message in refused {
     message.heading == letter.heading and message.refusal is :free_circular
   }
 }
 
-pub spec fn first_year(letter: Letter, register: Register, desk_zone: Zone) -> Int {
+pub spec fn first_year(letter: RequestLetter, register: Register, desk_zone: Zone) -> Int {
   contract = register.get(letter.form.contract) else return 0
   contract_year(contract.issued, first_day(letter, desk_zone))
 }
@@ -323,7 +323,7 @@ spec fn History.has(self, request: Request) -> Bool {
 // Whether the letter asks for the request, and isn't a reply that repeats one from before it.
 pub spec fn may_be_paid_for(
   request: Request,
-  letter: Letter,
+  letter: RequestLetter,
   history: History,
   requests: [Request],
 ) -> Bool {
@@ -334,7 +334,7 @@ pub spec fn may_be_paid_for(
 
 // Whether the letter can be accepted, isn't a cut copy, and no earlier week has had it.
 pub spec fn is_fresh(
-  letter: Letter,
+  letter: RequestLetter,
   history: History,
   register: Register,
   desk_zone: Zone,

@@ -24,7 +24,7 @@ fn Stop.first_day(self, request: Request, is_reported: Bool) -> Date? {
 }
 
 // The requests of all the weeks so far. The first `reported_count` are from earlier runs.
-pub type Book {
+pub type StoppableRequests {
   pub readonly requests: List<Request>,
   pub readonly reported_count: Size,
   places: Map<Text, List<Size>>,  // where each contract's requests are
@@ -37,18 +37,18 @@ pub type Book {
     @places.get(request.contract) is some(places) and places.has(at)
   }
 
-pub fn Book.new(take reported: List<Request>, fresh: [Request]) -> Book {
+pub fn StoppableRequests.new(take reported: List<Request>, fresh: [Request]) -> StoppableRequests {
   claim result.requests == (old reported) + fresh and result.reported_count == (old reported).size
 
   reported_count = reported.size
   reported.extend(fresh)
   var places = Map<Text, List<Size>>()
   for at, request in reported { places.get_or_insert(request.contract, []).push(at) }
-  Book { requests: reported, reported_count, places }
+  StoppableRequests { requests: reported, reported_count, places }
 }
 
 // Whether the stop would stop any further payment.
-pub fn Book.has_payment_for(self, stop: Stop) -> Bool {
+pub fn StoppableRequests.has_payment_for(self, stop: Stop) -> Bool {
   claim result == any at, request in @requests { would_stop(stop, request, at < @reported_count) }
 
   places = @places.get(stop.contract) else return false
@@ -59,7 +59,7 @@ pub fn Book.has_payment_for(self, stop: Stop) -> Bool {
 }
 
 // A stop that an earlier run accepted has already done its work on the reported requests.
-pub fn Book.apply(edit self, stop: Stop, is_new: Bool) {
+pub fn StoppableRequests.apply(edit self, stop: Stop, is_new: Bool) {
   claim @requests.size == old @requests.size and @reported_count == old @reported_count
   claim every at, was in old @requests {
     if was.contract != stop.contract or (at < @reported_count and not is_new) {

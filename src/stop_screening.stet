@@ -1,5 +1,5 @@
 // Handles a mailbox's stops along with the remembered ones, in the order they were received.
-part proofs/stopping
+part proofs/stop_screening
 
 import zone { Zone }
 import ./charging { Request }
@@ -10,14 +10,14 @@ import ./mailbox { Refused, StopLetter }
 import ./refusal { Refusal }
 import ./register { Register }
 import ./schedule { stops_move_nothing }
-import ./screening
-import ./stop { Book, Stop, is_stopped_by, would_stop }
+import ./request_screening
+import ./stopped_payments { StoppableRequests, Stop, is_stopped_by, would_stop }
 
 pub data StopNotice { is_new: Bool, stop: Stop }
 
 // `ledger` and `requests` are those that were given, with the stops applied. The ledger has gained
 // the new stops, and its entries are still to be charged again.
-pub data Handled {
+pub data AfterStops {
   ledger: Ledger,
   requests: List<Request>,
   notices: List<StopNotice>,
@@ -34,13 +34,13 @@ fn Turn.received_at(self) -> Moment {
 }
 
 // `requests` are this week's new ones.
-pub fn handle(
+pub fn carry_out(
   letters: [StopLetter],
   earlier: Ledger,
   requests: [Request],
   register: Register,
   desk_zone: Zone,
-) -> Handled {
+) -> AfterStops {
   claim result.applies_every_stop(earlier, requests, register)
   claim adds_only_mailed_stops(result.ledger, earlier, letters, register, desk_zone)
   claim answers_every_stop(result.notices, result.refused, letters)
@@ -60,15 +60,15 @@ pub fn handle(
   }
 
   turns = in_turn(earlier.stops, letters)
-  var book = Book.new(earlier.entries.map(entry => entry.request), requests)
+  var stoppable = StoppableRequests.new(earlier.entries.map(entry => entry.request), requests)
   var answers = Answers.new(earlier.stops)
 
-  spec start = book.requests
+  spec start = stoppable.requests
   spec var applied = List<Stop>()
   for at, turn in turns {
-    invariant book.reported_count == earlier.entries.size
+    invariant stoppable.reported_count == earlier.entries.size
     invariant has_applied(
-      book.requests, start, book.reported_count, applied, answers.added, register,
+      stoppable.requests, start, stoppable.reported_count, applied, answers.added, register,
     )
     invariant are_stops_of(applied, turns[..at], earlier.stops, answers.added)
     invariant answers.are_sound(earlier, letters, register, desk_zone)
@@ -80,34 +80,38 @@ pub fn handle(
     invariant every done in turns[..at] {
       if done is :mailed(letter) and is_acceptable_stop(letter, register, desk_zone) {
         is_known_or_cut(letter, earlier.stops + answers.added, letters)
-          or has_nothing_left(stop_of(letter, desk_zone), book.requests, book.reported_count)
+          or has_nothing_left(
+            stop_of(letter, desk_zone),
+            stoppable.requests,
+            stoppable.reported_count,
+          )
       }
     }
 
-    spec (was, had) = (book.requests, answers.added)
+    spec (was, had) = (stoppable.requests, answers.added)
     (stop, is_new) = match turn {
       :remembered(known) => (known, false)
-      :mailed(letter) => (answers.add(letter, book, register, desk_zone) else continue, true)
+      :mailed(letter) => (answers.add(letter, stoppable, register, desk_zone) else continue, true)
     }
 
-    book.apply(stop, is_new)
-    proof one_more_stop(start, was, book, applied, had, stop, is_new, register)
+    stoppable.apply(stop, is_new)
+    proof one_more_stop(start, was, stoppable, applied, had, stop, is_new, register)
     spec applied = applied + [stop]
   }
 
   spec answered = answers
-  handled = Handled {
-    ledger: updated(earlier, book.requests[..book.reported_count], answers.added),
-    requests: book.requests[book.reported_count..],
+  after_stops = AfterStops {
+    ledger: updated(earlier, stoppable.requests[..stoppable.reported_count], answers.added),
+    requests: stoppable.requests[stoppable.reported_count..],
     notices: answers.notices.sorted_by(notice => (notice.stop.received_at, notice.is_new)),
     refused: answers.refused,
   }
 
   proof all_are_applied(
-    handled, earlier, requests, book.requests, applied, answered.added, register,
+    after_stops, earlier, requests, stoppable.requests, applied, answered.added, register,
   )
-  proof answers_stand(handled, answered, earlier, letters, register, desk_zone)
-  handled
+  proof answers_stand(after_stops, answered, earlier, letters, register, desk_zone)
+  after_stops
 }
 
 // At the same received time, the remembered stops come first.
@@ -124,7 +128,8 @@ fn in_turn(remembered: [Stop], letters: [StopLetter]) -> List<Turn> {
   claim mailed_count(result) == letters.size
   claim every i in 1..result.size { result[i - 1].received_at() <= result[i].received_at() }
 
-  in_order = screening.in_order(letters, letter => delivery_of(letter), form => form.detail_count())
+  in_order =
+    request_screening.in_order(letters, letter => delivery_of(letter), form => form.detail_count())
   known = remembered.map(stop => Turn.remembered(stop))
   mailed = in_order.map(letter => Turn.mailed(letter))
   prove mailed_count(known) == 0 and mailed_count(mailed) == letters.size
@@ -186,7 +191,7 @@ fn quotable_of(accepted: Map<StopIdentity, Stop>) -> Quotable {
 fn Answers.add(
   edit self,
   letter: StopLetter,
-  book: Book,
+  stoppable: StoppableRequests,
   register: Register,
   desk_zone: Zone,
 ) -> Stop? {
@@ -197,11 +202,11 @@ fn Answers.add(
     (any _, stop in @accepted { repeats(letter, stop) })
       or letter.cut_from is not none
       or (letter.form.effective_on is none and @dated.has(delivery_of(letter)))
-      or has_nothing_left(stop_of(letter, desk_zone), book.requests, book.reported_count)
+      or has_nothing_left(stop_of(letter, desk_zone), stoppable.requests, stoppable.reported_count)
   }
 
   if letter.form.effective_on is not none { @dated[delivery_of(letter)] = letter.heading.position }
-  notice = @judge(letter, book, register, desk_zone) catch refusal {
+  notice = @judge(letter, stoppable, register, desk_zone) catch refusal {
     @refused.push(Refused { heading: letter.heading, refusal })
     return none
   }
@@ -220,7 +225,7 @@ fn Answers.add(
 fn Answers.judge(
   self,
   letter: StopLetter,
-  book: Book,
+  stoppable: StoppableRequests,
   register: Register,
   desk_zone: Zone,
 ) -> StopNotice {
@@ -237,14 +242,14 @@ fn Answers.judge(
       and letter.cut_from is none
       and result.stop == stop_of(letter, desk_zone)
       and not @accepted.has(key)
-      and not has_nothing_left(result.stop, book.requests, book.reported_count)
+      and not has_nothing_left(result.stop, stoppable.requests, stoppable.reported_count)
   }
 
   claim if fails and is_acceptable_stop(letter, register, desk_zone) {
     (any _, stop in @accepted { repeats(letter, stop) })
       or letter.cut_from is not none
       or (letter.form.effective_on is none and @dated.has(delivery_of(letter)))
-      or has_nothing_left(stop_of(letter, desk_zone), book.requests, book.reported_count)
+      or has_nothing_left(stop_of(letter, desk_zone), stoppable.requests, stoppable.reported_count)
   }
 
   identity = StopIdentity.of_letter(letter)
@@ -266,7 +271,7 @@ fn Answers.judge(
   }
 
   if @repeats_its_thread(letter) { fail Refusal.quoted_stop }
-  if not book.has_payment_for(stop) { fail Refusal.nothing_to_stop }
+  if not stoppable.has_payment_for(stop) { fail Refusal.nothing_to_stop }
   StopNotice { is_new: true, stop }
 }
 
@@ -291,7 +296,7 @@ pub spec fn stops_since(now: Ledger, earlier: Ledger) -> [Stop] {
 }
 
 // The new stops apply to every request, and the remembered ones to the new requests.
-pub spec fn Handled.applies_every_stop(
+pub spec fn AfterStops.applies_every_stop(
   self,
   earlier: Ledger,
   requests: [Request],

@@ -26,9 +26,9 @@ fn effective(date: Str) -> Stop {
 
 // How many payments stand of the series if it has been reported, and if it hasn't.
 fn left_after(stops: [Stop], are_new: Bool = true) -> List<Int> {
-  var book = Book.new([series], [series])
-  for stop in stops { book.apply(stop, are_new) }
-  book.requests.map(request => request.schedule.standing().size)
+  var stoppable = StoppableRequests.new([series], [series])
+  for stop in stops { stoppable.apply(stop, are_new) }
+  stoppable.requests.map(request => request.schedule.standing().size)
 }
 
 test "without an Effective line, a request that hasn't been reported is stopped whole" {
@@ -43,7 +43,8 @@ test "a stop leaves other contracts, other amounts and later requests alone" {
     Stop { ..plain, received_at: series.received_at },
     Stop { ..plain, received_at: series.received_at - 1s },
   )
-  expect left_after([stop]) == [4, 4] and not Book.new([series], [series]).has_payment_for(stop)
+  expect left_after([stop]) == [4, 4]
+    and not StoppableRequests.new([series], [series]).has_payment_for(stop)
 }
 
 test "a further stop may stop more, but never brings a payment back" {
@@ -56,10 +57,10 @@ test "a remembered stop reaches a request that turns up later" {
 }
 
 test "a payment is left to stop only if it stands, and is due on or after the day" {
-  var book = Book.new([series], [])
-  expect book.has_payment_for(effective("2027-04-04"))
-  expect not book.has_payment_for(effective("2027-04-05"))
-  book.apply(effective("2027-03-20"), is_new: true)
-  expect book.has_payment_for(effective("2027-03-04"))
-  expect not book.has_payment_for(effective(each("2027-03-05", "2027-03-20", "2027-04-04")))
+  var stoppable = StoppableRequests.new([series], [])
+  expect stoppable.has_payment_for(effective("2027-04-04"))
+  expect not stoppable.has_payment_for(effective("2027-04-05"))
+  stoppable.apply(effective("2027-03-20"), is_new: true)
+  expect stoppable.has_payment_for(effective("2027-03-04"))
+  expect not stoppable.has_payment_for(effective(each("2027-03-05", "2027-03-20", "2027-04-04")))
 }
