@@ -1,13 +1,13 @@
 // Charges requests against each contract year's free allowance, in the order they were received.
 import json { Json }
+import ./message_ids { MessageId }
 import ./money { Money }
 import ./register { Allowance, Contract, Register }
 import ./schedule { Schedule, Share, as_asked, draws_on }
 
-// A withdrawal request that has been accepted. `message_id` is empty if its message had none, and
-// none if an earlier version didn't record it (old_entries.stet).
+// A withdrawal request that has been accepted.
 pub data Request {
-  message_id: Text?,
+  recorded_id: MessageId?,  // none if an earlier version didn't record it (old_entries.stet)
   received_at: Moment,
   sender: Text,
   contract: Text,
@@ -15,7 +15,10 @@ pub data Request {
   is_for_free_amount: Bool = false,  // whether its message had `free` in place of the figure
 }
 
-pub Request is Json { omits_defaults = true }
+pub Request is Json {
+  omits_defaults = true
+  recorded_id as "message_id"
+}
 
 // The amount as its form gave it.
 pub fn Request.written_amount(self) -> Money? {

@@ -12,7 +12,7 @@ fn contracts() -> Register {
 
 fn asks(minute: Int, contract: Str, amount: Money, start: Str, count: PaymentCount = 1) -> Request {
   Request {
-    message_id: none,
+    recorded_id: none,
     received_at: day("2027-01-04").start_of_day() + 1m * minute,
     sender: "ann@example.com",
     contract,

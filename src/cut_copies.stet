@@ -1,12 +1,19 @@
 // Finds the messages of an export that are only the start of another. It goes by their text, since
 // the fuller one may have no form that can be read.
+import ./message_ids { MessageId }
 
 // `text` isn't decoded from its character set, since a cut can fall inside a character, or change
 // which set is guessed.
-pub data Body { position: Int, received_at: Moment, message_id: Text, sender: Text, text: List<u8> }
+pub data Body {
+  position: Int,
+  received_at: Moment,
+  message_id: MessageId,
+  sender: Text,
+  text: List<u8>,
+}
 
 // What all the copies of one delivery share.
-fn Body.delivery(self) -> (Moment, Str, Str) { (@received_at, @message_id, @sender) }
+fn Body.delivery(self) -> (Moment, Str, Str) { (@received_at, @message_id.text(), @sender) }
 
 // For each cut copy's position, returns that of a fuller message which isn't a cut copy itself.
 pub fn find(take bodies: List<Body>) -> Map<Int, Int> {

@@ -5,7 +5,7 @@ fn Drawn.body(self, position: Int) -> Body {
   Body {
     position,
     received_at: Moment.epoch() + if @is_later { 1s } else { 0s },
-    message_id: if @has_id { "a" } else { "" },
+    message_id: if @has_id { :given("a") } else { :absent },
     sender: if @is_from_ann { "ann" } else { "bob" },
     text: @letters.filter_map(letter => letter).map(is_a => u8(if is_a { 'a' } else { 'b' })),
   }

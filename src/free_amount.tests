@@ -3,7 +3,7 @@ import ./schedule { Schedule }
 
 // It pays $100 on the 10th of February, March and April, and the last of those is in year 4.
 const series = Request {
-  message_id: "",
+  recorded_id: :absent,
   received_at: day("2027-01-05").start_of_day(),
   sender: "ann@example.com",
   contract: "A-1",

@@ -4,6 +4,7 @@ import ./charging { Request }
 import ./form { RequestForm }
 import ./intake { is_request_of }
 import ./mailbox { RequestLetter, StopLetter }
+import ./message_ids { IdText, MessageId }
 import ./money { Money }
 import ./schedule { Interval }
 import ./stopped_payments { Stop }
@@ -20,15 +21,21 @@ pub data Identity {
   interval: Interval,
 }
 
-pub type MessageKey = id(Text) | received(Moment)
+// Without an ID, the received time stands in for it.
+pub type MessageKey = id(IdText) | received(Moment)
 
-fn message_key(message_id: Text?, received_at: Moment) -> MessageKey {
-  if message_id is some(id) and not id.is_empty() { :id(id) } else { :received(received_at) }
+fn MessageKey.of(message_id: MessageId, received_at: Moment) -> MessageKey {
+  if message_id is :given(id) { :id(id) } else { :received(received_at) }
+}
+
+fn MessageKey.of_request(request: Request) -> MessageKey {
+  message_id = request.recorded_id else return :received(request.received_at)
+  MessageKey.of(message_id, request.received_at)
 }
 
 pub fn Identity.of_letter(letter: RequestLetter) -> Identity {
   Identity {
-    message: message_key(letter.message_id, letter.received_at),
+    message: MessageKey.of(letter.message_id, letter.received_at),
     sender: letter.sender,
     contract: letter.form.contract,
     amount: letter.form.amount,
@@ -39,7 +46,7 @@ pub fn Identity.of_letter(letter: RequestLetter) -> Identity {
 
 pub fn Identity.of_request(request: Request) -> Identity {
   Identity {
-    message: message_key(request.message_id, request.received_at),
+    message: MessageKey.of_request(request),
     sender: request.sender,
     contract: request.contract,
     amount: request.written_amount(),
@@ -61,7 +68,7 @@ pub data Delivery {
 
 pub fn Delivery.of_letter(letter: RequestLetter) -> Delivery {
   Delivery {
-    message: message_key(letter.message_id, letter.received_at),
+    message: MessageKey.of(letter.message_id, letter.received_at),
     received_at: letter.received_at,
     sender: letter.sender,
     contract: letter.form.contract,
@@ -71,7 +78,7 @@ pub fn Delivery.of_letter(letter: RequestLetter) -> Delivery {
 
 pub fn Delivery.of_request(request: Request) -> Delivery {
   Delivery {
-    message: message_key(request.message_id, request.received_at),
+    message: MessageKey.of_request(request),
     received_at: request.received_at,
     sender: request.sender,
     contract: request.contract,
@@ -85,7 +92,7 @@ pub data StopIdentity { message: MessageKey, sender: Text, contract: Text, amoun
 
 pub fn StopIdentity.of_letter(letter: StopLetter) -> StopIdentity {
   StopIdentity {
-    message: message_key(letter.message_id, letter.received_at),
+    message: MessageKey.of(letter.message_id, letter.received_at),
     sender: letter.sender,
     contract: letter.form.contract,
     amount: letter.form.amount,
@@ -94,7 +101,7 @@ pub fn StopIdentity.of_letter(letter: StopLetter) -> StopIdentity {
 
 pub fn StopIdentity.of_stop(stop: Stop) -> StopIdentity {
   StopIdentity {
-    message: message_key(stop.message_id, stop.received_at),
+    message: MessageKey.of(stop.message_id, stop.received_at),
     sender: stop.sender,
     contract: stop.contract,
     amount: stop.amount,
@@ -116,7 +123,7 @@ pub proof fn keys_compare_requests(a: Request, b: Request) {
 pub proof fn keys_compare_stops(a: Stop, b: Stop) {
   claim (StopIdentity.of_stop(a) == StopIdentity.of_stop(b))
     == (a.message_id == b.message_id
-      and (a.message_id != "" or a.received_at == b.received_at)
+      and (a.message_id is :given(_) or a.received_at == b.received_at)
       and a.sender == b.sender
       and a.contract == b.contract
       and a.amount == b.amount)
@@ -145,8 +152,7 @@ pub spec fn is_copy_of(letter: RequestLetter, request: Request) -> Bool {
 
 // Whether the letter is a reply to the request's message, and its form says nothing different.
 pub spec fn is_quote_of(letter: RequestLetter, request: Request) -> Bool {
-  request.message_id is some(id)
-    and id != ""
+  request.recorded_id is some(:given(id))
     and letter.replies_to.has(id)
     and says_nothing_different(letter.form, request)
 }
@@ -173,9 +179,11 @@ pub spec fn says_nothing_different(form: RequestForm, request: Request) -> Bool 
 }
 
 spec fn is_same_message(a: Request, b: Request) -> Bool {
-  id = a.message_id else ""
-  id == (b.message_id else "")
-    and (id != "" or a.received_at == b.received_at)
+  (if a.recorded_id is some(:given(_)) or b.recorded_id is some(:given(_)) {
+    a.recorded_id == b.recorded_id
+  } else {
+    a.received_at == b.received_at
+  })
     and a.sender == b.sender
     and a.contract == b.contract
     and a.is_for_free_amount == b.is_for_free_amount

@@ -73,7 +73,7 @@ pub fn accept(letter: RequestLetter, register: Register, desk_zone: Zone) -> Req
   }
 
   Request {
-    message_id: letter.message_id,
+    recorded_id: letter.message_id,
     received_at: letter.received_at,
     sender: letter.sender,
     contract: form.contract,
@@ -151,7 +151,7 @@ pub spec fn is_acceptable(letter: RequestLetter, register: Register, desk_zone: 
 
 // Whether the request is just what the letter asks for.
 pub spec fn is_request_of(request: Request, letter: RequestLetter, desk_zone: Zone) -> Bool {
-  request.message_id == letter.message_id
+  request.recorded_id == letter.message_id
     and request.received_at == letter.received_at
     and request.sender == letter.sender
     and request.contract == letter.form.contract

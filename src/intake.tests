@@ -15,7 +15,7 @@ fn accept_from_ann(
 
   letter = RequestLetter {
     heading: Heading { position: 1, from: "Ann", subject: "" },
-    message_id: "",
+    message_id: :absent,
     received_at: time.parse(at) else panic("that's a time"),
     sender: "ann@example.com",
     form,

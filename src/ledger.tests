@@ -1,4 +1,5 @@
 import ./charging { NoValue }
+import ./message_ids { MessageId }
 import ./money { Money }
 import ./tests/samples { day, register_of }
 import ./schedule { Schedule }
@@ -8,7 +9,7 @@ const year_4 = "A-1,ann@example.com,2024-03-15,4,5000,10,"
 
 fn asks(received: Str, amount: Money, start: Str) -> Request {
   Request {
-    message_id: none,
+    recorded_id: none,
     received_at: day(received).start_of_day(),
     sender: "ann@example.com",
     contract: "A-1",
@@ -89,4 +90,15 @@ test "a saved ledger reads back" (ledger: Ledger) { expect Ledger.parse(ledger.e
 
 test "a damaged ledger isn't taken for an empty one" {
   expect Ledger.parse(each("", "\{}", "\{\"entries\":[")) fails _
+}
+
+test "an ID that's given, absent or not recorded is saved as every version has saved it" {
+  (recorded_id, start): (MessageId?, Str) = each(
+    (:given("a@example.com"), `"message_id":"a@example.com","received_at"`),
+    (:absent, `"message_id":"","received_at"`),
+    (none, `"received_at"`),
+  )
+  ledger = ledger_with(Request { ..asks("2027-01-04", 800, "2027-01-04"), recorded_id })
+  expect ledger.encode().starts_with(`{"entries":[{"request":{` + start)
+  expect Ledger.parse(ledger.encode()) == ledger
 }

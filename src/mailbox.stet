@@ -6,6 +6,7 @@ import extra/mime
 import ./cut_copies { Body }
 import ./form { RequestForm, StopForm }
 import ./joins
+import ./message_ids { IdText, MessageId }
 import ./refusal { Refusal }
 
 // What the clerk needs to find a message. `position` counts from 1, in file order.
@@ -14,9 +15,9 @@ pub data Heading { position: Int, from: Text, subject: Text }
 // A message that has a readable form.
 pub data Letter<F> {
   heading: Heading,
-  message_id: Text,             // empty if it has none
-  has_bare_id: Bool = false,    // whether the ID was written without <>
-  replies_to: List<Text> = [],  // the IDs of the earlier messages in its thread
+  message_id: MessageId,
+  has_bare_id: Bool = false,      // whether the ID was written without <>
+  replies_to: List<IdText> = [],  // the IDs of the earlier messages in its thread
   received_at: Moment,
   sender: Text,  // the address, in lower case
   form: F,
@@ -137,8 +138,8 @@ fn Mailbox.mark_cut_copies(edit self, cut_from: Map<Int, Int>) {
 }
 
 // What a message's header says about its delivery, as far as that can be read.
-data Envelope { is_deleted: Bool, received_at: Moment?, sender: Text?, id: MessageId }
-data MessageId { text: Text, is_bare: Bool }
+data Envelope { is_deleted: Bool, received_at: Moment?, sender: Text?, id: WrittenId }
+data WrittenId { value: MessageId, is_bare: Bool }
 
 fn Envelope.of(headers: mime.Headers, separator_time: Moment?) -> Envelope {
   Envelope {
@@ -159,7 +160,7 @@ fn body_of(root: mime.Part, envelope: Envelope, position: Int) -> Body? {
   Body {
     position,
     received_at: try envelope.received_at,
-    message_id: envelope.id.text,
+    message_id: envelope.id.value,
     sender: try envelope.sender,
     text: parts.map(part => part.decoded_body_lossy()).join("\n"),
   }
@@ -168,14 +169,14 @@ fn body_of(root: mime.Part, envelope: Envelope, position: Int) -> Body? {
 fn mail_of<F>(
   heading: Heading,
   headers: mime.Headers,
-  id: MessageId,
+  id: WrittenId,
   received_at: Moment,
   from: Str,
   take asked: F,
 ) -> Letter<F> {
   Letter {
     heading,
-    message_id: id.text,
+    message_id: id.value,
     has_bare_id: id.is_bare,
     replies_to: thread_ids(headers),
     received_at,
@@ -194,19 +195,21 @@ fn is_deleted(headers: mime.Headers) -> Bool {
     })
 }
 
-fn message_id(headers: mime.Headers) -> MessageId {
+fn message_id(headers: mime.Headers) -> WrittenId {
   field = headers.get("message-id") else []
   if mime.parse_message_ids(field).first() is some(id) {
-    return MessageId { text: id, is_bare: false }
+    return WrittenId { value: MessageId.of(id), is_bare: false }
   }
 
   id = bare_ids(field).join("")
-  MessageId { text: id, is_bare: not id.is_empty() }
+  WrittenId { value: MessageId.of(id), is_bare: not id.is_empty() }
 }
 
-fn thread_ids(headers: mime.Headers) -> List<Text> {
+fn thread_ids(headers: mime.Headers) -> List<IdText> {
   fields = headers.get_all("in-reply-to") + headers.get_all("references")
-  fields.flat_map(field => mime.parse_message_ids(field) + bare_ids(field))
+  fields
+    .flat_map(field => mime.parse_message_ids(field) + bare_ids(field))
+    .filter_map(id => IdText.of(id))
 }
 
 // Reads each word that's outside the field's comments as if it had <> around it.

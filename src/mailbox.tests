@@ -21,7 +21,7 @@ test "every message is kept, with its place in the file" {
   expect mailbox.request_letters == [
     RequestLetter {
       heading: Heading { position: 2, from: "Ann <ANN@example.com>", subject: "Withdrawal" },
-      message_id: "b@example.com",
+      message_id: :given("b@example.com"),
       received_at: time.parse("2027-01-04T08:00:00Z") else panic("that's a time"),
       sender: "ann@example.com",
       form: RequestForm { contract: "A-1", amount: 500 },
@@ -88,7 +88,7 @@ test "an ID is the same however it's written, in a message's own field and in a 
     + after.map(filler => filler.text).join("")
   thread = each("In-Reply-To: {value}", "References: old@example.com {value} <ack@desk.example>")
   letter = read_message("Message-ID: {value}\n{thread}\n{from_ann}\n{body}").request_letters[0]
-  expect letter.message_id == id and letter.replies_to.has(id)
+  expect letter.message_id == :given(id) and letter.replies_to.has(id)
 }
 
 test "the form is found in encoded and multipart mail" {
@@ -209,7 +209,7 @@ test "wherever an export is cut, the one that's appended is read or the clerk is
     // A separator after > marks can't be told from a body line that the export has quoted.
     if cut.ends_with("\n>") { continue }
     mailbox = mailbox_of(before + cut + second.replace("\n", ending))
-    is_read = mailbox.request_letters.any(letter => letter.message_id == "b@example.com")
+    is_read = mailbox.request_letters.any(letter => letter.message_id == :given("b@example.com"))
     expect is_read != mailbox.refused.any(message => {
       message.refusal.reason() == "Another message seems to start inside it. Export both again."
     })

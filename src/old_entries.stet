@@ -7,8 +7,11 @@ import ./identity { Delivery, Identity, is_copy_of, says_nothing_different }
 import ./intake { first_day, is_request_of }
 import ./ledger { Ledger, all_add_up, has_no_repeats }
 import ./mailbox { RequestLetter, Mailbox, Refused }
+import ./message_ids { MessageId }
+import ./money { Money }
 import ./replies { Quotable }
 import ./request_screening { is_refused }
+import ./schedule { Interval }
 
 pub data Matched { ledger: Ledger, mailbox: Mailbox }
 
@@ -19,7 +22,7 @@ pub fn match_up(take ledger: Ledger, take mailbox: Mailbox, desk_zone: Zone) -> 
   claim keeps_every_message(old mailbox, result.mailbox, result.ledger)
   claim has_no_hidden_copy(result.mailbox.request_letters, result.ledger)
 
-  if ledger.entries.all(entry => entry.request.message_id is not none)
+  if ledger.entries.all(entry => entry.request.recorded_id is not none)
       and mailbox.request_letters.all(letter => not letter.has_bare_id) {
     return Matched { ledger, mailbox }
   }
@@ -44,10 +47,10 @@ fn fill_in_ids(edit ledger: Ledger, letters: [RequestLetter], desk_zone: Zone) {
     invariant every entry in ledger.entries { identities.has(Identity.of_request(entry.request)) }
 
     request = ledger.entries[at].request
-    if request.message_id is not none { continue }
+    if request.recorded_id is not none { continue }
     id = ids.get((Identity.of_request(request), request.schedule.starts_on)) else continue
-    is_free = identities.add(Identity.of_request(Request { ..request, message_id: id }))
-    ledger.entries[at].request.message_id = if is_free { id } else { "" }
+    is_free = identities.add(Identity.of_request(Request { ..request, recorded_id: id }))
+    ledger.entries[at].request.recorded_id = if is_free { id } else { :absent }
   }
 }
 
@@ -56,7 +59,7 @@ fn ids_on_offer(
   letters: [RequestLetter],
   ledger: Ledger,
   desk_zone: Zone,
-) -> Map<(Identity, Date), Text> {
+) -> Map<(Identity, Date), MessageId> {
   claim every key, id in result {
     any letter in letters {
       letter.message_id == id
@@ -65,9 +68,9 @@ fn ids_on_offer(
   }
 
   deliveries = deliveries_in(ledger)
-  var ids = Map<(Identity, Date), Text>()
+  var ids = Map<(Identity, Date), MessageId>()
   for letter in letters {
-    if letter.message_id != "" and deliveries.has(Delivery.of_letter(letter)) { continue }
+    if letter.message_id is :given(_) and deliveries.has(Delivery.of_letter(letter)) { continue }
     starts_on = letter.form.starts_on else desk_zone.to_local(letter.received_at).date
     _ = ids.get_or_insert((Identity.of_letter(without_id(letter)), starts_on), letter.message_id)
   }
@@ -83,7 +86,7 @@ fn matched_mail(take mailbox: Mailbox, ledger: Ledger) -> Mailbox {
 
   identities = identities_in(ledger)
   deliveries = deliveries_in(ledger)
-  unknown = forms_without_ids(ledger)
+  unknown = asked_without_ids(ledger)
   quotable = requests_without_ids(ledger)
   bare_ids = bare_ids_in(mailbox.request_letters)
   var matched = Mailbox { stop_letters: mailbox.stop_letters, refused: mailbox.refused }
@@ -100,7 +103,7 @@ fn matched_mail(take mailbox: Mailbox, ledger: Ledger) -> Mailbox {
     identity = Identity.of_letter(letter)
     is_bare = bare_ids.has(letter.message_id)  // in this copy or another
     is_reply = not letter.replies_to.is_empty()
-    is_suspect = ((is_bare or is_reply) and unknown.has(form_of(identity)))
+    is_suspect = ((is_bare or is_reply) and unknown.has(Asked.of(identity)))
       or (is_reply and quotable.is_repeated_by(none, letter.form))
     if deliveries.has(Delivery.of_letter(letter)) {
       matched.request_letters.push(letter)
@@ -117,47 +120,52 @@ fn matched_mail(take mailbox: Mailbox, ledger: Ledger) -> Mailbox {
 }
 
 fn without_id(letter: RequestLetter) -> RequestLetter {
-  RequestLetter { ..letter, message_id: "", has_bare_id: false }
+  RequestLetter { ..letter, message_id: :absent, has_bare_id: false }
 }
 
 // Who asks for what, in whichever message.
-fn form_of(identity: Identity) -> Identity { Identity { ..identity, message: :id("") } }
+data Asked { sender: Text, contract: Text, amount: Money?, count: Int, interval: Interval }
 
-fn forms_without_ids(ledger: Ledger) -> Set<Identity> {
-  claim every form: Identity {
-    result.has(form) == any entry in ledger.entries {
-      entry.request.message_id is none and form_of(Identity.of_request(entry.request)) == form
+fn Asked.of(identity: Identity) -> Asked {
+  Identity { sender, contract, amount, count, interval, .. } = identity
+  Asked { sender, contract, amount, count, interval }
+}
+
+fn asked_without_ids(ledger: Ledger) -> Set<Asked> {
+  claim every asked: Asked {
+    result.has(asked) == any entry in ledger.entries {
+      entry.request.recorded_id is none and Asked.of(Identity.of_request(entry.request)) == asked
     }
   }
 
-  var forms = Set<Identity>()
+  var asked = Set<Asked>()
   for Entry { request, .. } in ledger.entries {
-    if request.message_id is none { forms.add(form_of(Identity.of_request(request))) }
+    if request.recorded_id is none { asked.add(Asked.of(Identity.of_request(request))) }
   }
 
-  forms
+  asked
 }
 
 fn requests_without_ids(ledger: Ledger) -> Quotable {
   claim every request: Request {
     result.has(request)
-      == (request.message_id is none and any entry in ledger.entries { entry.request == request })
+      == (request.recorded_id is none and any entry in ledger.entries { entry.request == request })
   }
 
   var quotable = Quotable.new()
   for Entry { request, .. } in ledger.entries {
-    if request.message_id is none { quotable.add(request) }
+    if request.recorded_id is none { quotable.add(request) }
   }
 
   quotable
 }
 
-fn bare_ids_in(letters: [RequestLetter]) -> Set<Text> {
+fn bare_ids_in(letters: [RequestLetter]) -> Set<MessageId> {
   claim every letter in letters {
     if letter.has_bare_id { result.has(letter.message_id) }
   }
 
-  var ids = Set<Text>()
+  var ids = Set<MessageId>()
   for letter in letters {
     if letter.has_bare_id { ids.add(letter.message_id) }
   }
@@ -196,10 +204,10 @@ spec fn is_same_or_named(
   desk_zone: Zone,
 ) -> Bool {
   now == was
-    or (was.request.message_id is none
+    or (was.request.recorded_id is none
       and now.parts == was.parts
-      and Request { ..now.request, message_id: none } == was.request
-      and (now.request.message_id == ""
+      and Request { ..now.request, recorded_id: none } == was.request
+      and (now.request.recorded_id == :absent
         or any letter in letters { is_request_of(now.request, letter, desk_zone) }))
 }
 
@@ -247,7 +255,7 @@ spec fn has_delivery(ledger: Ledger, letter: RequestLetter) -> Bool {
 
 spec fn may_be_copy(letter: RequestLetter, ledger: Ledger) -> Bool {
   any entry in ledger.entries {
-    entry.request.message_id is none
+    entry.request.recorded_id is none
       and entry.request.sender == letter.sender
       and entry.request.contract == letter.form.contract
       and entry.request.written_amount() == letter.form.amount
@@ -258,6 +266,6 @@ spec fn may_be_copy(letter: RequestLetter, ledger: Ledger) -> Bool {
 
 spec fn may_be_quote(letter: RequestLetter, ledger: Ledger) -> Bool {
   letter.replies_to.size > 0 and any entry in ledger.entries {
-    entry.request.message_id is none and says_nothing_different(letter.form, entry.request)
+    entry.request.recorded_id is none and says_nothing_different(letter.form, entry.request)
   }
 }

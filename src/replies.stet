@@ -3,12 +3,13 @@
 import ./charging { Request }
 import ./form { RequestForm }
 import ./identity { says_nothing_different }
+import ./message_ids { MessageId }
 
 // Charged requests, by Message-ID and contract. Who sent them doesn't count, since an owner's
 // address may change.
-pub type Quotable { requests: Map<(Text?, Text), List<Request>> }
+pub type Quotable { requests: Map<(MessageId?, Text), List<Request>> }
   claim every key, requests in @requests {
-    every request in requests { key == (request.message_id, request.contract) }
+    every request in requests { key == (request.recorded_id, request.contract) }
   }
 
 pub fn Quotable.new() -> Quotable {
@@ -20,16 +21,16 @@ pub fn Quotable.new() -> Quotable {
 pub fn Quotable.add(edit self, request: Request) {
   claim every other: Request { @has(other) == ((old self).has(other) or other == request) }
 
-  @requests.get_or_insert((request.message_id, request.contract), []).push(request)
+  @requests.get_or_insert((request.recorded_id, request.contract), []).push(request)
 }
 
-// Whether the form repeats a request with this ID, which is none if the ledger doesn't know it.
-pub fn Quotable.is_repeated_by(self, message_id: Text?, form: RequestForm) -> Bool {
+// Whether the form repeats a request with this ID, or with none recorded.
+pub fn Quotable.is_repeated_by(self, recorded_id: MessageId?, form: RequestForm) -> Bool {
   claim result == any request: Request {
-    @has(request) and request.message_id == message_id and says_nothing_different(form, request)
+    @has(request) and request.recorded_id == recorded_id and says_nothing_different(form, request)
   }
 
-  requests = @requests.get((message_id, form.contract)) else return false
+  requests = @requests.get((recorded_id, form.contract)) else return false
   requests.any(request => repeats(form, request))
 }
 
@@ -47,5 +48,5 @@ fn repeats(form: RequestForm, request: Request) -> Bool {
 // The terms that the claims use.
 
 pub spec fn Quotable.has(self, request: Request) -> Bool {
-  @requests.get((request.message_id, request.contract)) is some(requests) and requests.has(request)
+  @requests.get((request.recorded_id, request.contract)) is some(requests) and requests.has(request)
 }

@@ -35,7 +35,7 @@ test "the reason mentions an estimate, or what was taken elsewhere" {
 
 test "stopped payments are in the totals, and are listed after those that stand" {
   request = Request {
-    message_id: "",
+    recorded_id: :absent,
     received_at: day("2027-01-04").start_of_day(),
     sender: "ann@example.com",
     contract: "A-1",

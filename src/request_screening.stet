@@ -266,7 +266,7 @@ fn check_repeat(letter: RequestLetter, request: Request) {
 }
 
 fn repeats_its_thread(letter: RequestLetter, quotable: Quotable) -> Bool {
-  letter.replies_to.any(id => id != "" and quotable.is_repeated_by(id, letter.form))
+  letter.replies_to.any(id => quotable.is_repeated_by(:given(id), letter.form))
 }
 
 // The terms that the claims use.

@@ -7,6 +7,7 @@ import ./identity { StopIdentity }
 import ./intake { is_acceptable_stop, stop_of }
 import ./ledger { Ledger }
 import ./mailbox { Refused, StopLetter }
+import ./message_ids { MessageId }
 import ./refusal { Refusal }
 import ./register { Register }
 import ./schedule { stops_move_nothing }
@@ -156,7 +157,7 @@ fn updated(earlier: Ledger, requests: [Request], added: [Stop]) -> Ledger {
 }
 
 // Accepted stops, by Message-ID and contract. A reply repeats one whoever sent it.
-type Quotable = Map<(Text, Text), List<Stop>>
+type Quotable = Map<(MessageId, Text), List<Stop>>
 
 // What has become of the letters so far.
 type Answers {
@@ -179,7 +180,7 @@ fn quotable_of(accepted: Map<StopIdentity, Stop>) -> Quotable {
 
   claim has_only(result, accepted)
 
-  var quotable = Map<(Text, Text), List<Stop>>()
+  var quotable = Map<(MessageId, Text), List<Stop>>()
   for _, stop in accepted {
     quotable.get_or_insert((stop.message_id, stop.contract), []).push(stop)
   }
@@ -277,8 +278,7 @@ fn Answers.judge(
 
 fn Answers.repeats_its_thread(self, letter: StopLetter) -> Bool {
   letter.replies_to.any(id => {
-    id != ""
-      and @quotable.get((id, letter.form.contract)) is some(stops)
+    @quotable.get((:given(id), letter.form.contract)) is some(stops)
       and stops.any(stop => stop.amount == letter.form.amount and agrees_with(letter, stop))
   })
 }
@@ -375,8 +375,8 @@ spec fn is_letter_of(letter: StopLetter, stop: Stop) -> Bool {
 spec fn repeats(letter: StopLetter, stop: Stop) -> Bool {
   opaque
   StopIdentity.of_stop(stop) == StopIdentity.of_letter(letter)
-    or (stop.message_id != ""
-      and letter.replies_to.has(stop.message_id)
+    or (stop.message_id is :given(id)
+      and letter.replies_to.has(id)
       and stop.contract == letter.form.contract
       and stop.amount == letter.form.amount
       and if letter.form.effective_on is some(date) { stop.effective_on == date })

@@ -1,12 +1,13 @@
 // An owner's order to stop payments, and what it does to the requests that came before it.
 import time { Date }
 import ./charging { Request, is_same_request }
+import ./message_ids { MessageId }
 import ./money { Money }
 import ./schedule { is_stopped }
 
-// A stop that has been accepted. `message_id` is empty if its message had none.
+// A stop that has been accepted.
 pub data Stop {
-  message_id: Text,
+  message_id: MessageId,
   received_at: Moment,
   sender: Text,
   contract: Text,

@@ -3,7 +3,7 @@ import ./schedule { Schedule }
 
 // It pays on the 4th of January, February, March and April.
 const series = Request {
-  message_id: "",
+  recorded_id: :absent,
   received_at: day("2027-01-04").start_of_day(),
   sender: "ann@example.com",
   contract: "A-1",
@@ -11,7 +11,7 @@ const series = Request {
 }
 
 const plain = Stop {
-  message_id: "",
+  message_id: :absent,
   received_at: day("2027-02-04").start_of_day(),
   sender: "lee@example.com",
   contract: "A-1",

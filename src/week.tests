@@ -75,6 +75,11 @@ fn uses_row_4(outcome: Outcome, figures: Figures) -> Bool {
 
 data Batch { requests: List<DrawnRequest>, figures: Figures, exports_old_mail: Bool }
 
+fn id_of(entry: Entry) -> Str {
+  some(:given(id)) = entry.request.recorded_id else panic("each message has an ID")
+  id
+}
+
 test "what the reports have said so far matches the model" (batches: List<Batch>) {
   var saved = Ledger { entries: [] }.encode(), requests = List<DrawnRequest>()
   var reported = Map<Text, Map<Int, (Int, Int)>>(), needs_row_4 = false
@@ -99,7 +104,7 @@ test "what the reports have said so far matches the model" (batches: List<Batch>
 
     // The clerk acts only on what's new or revised.
     for Notice { status, entry } in week.notices {
-      id = entry.request.message_id else panic("each message has an ID")
+      id = id_of(entry)
       expect (status is :new) == not reported.has(id)
       if status is :repeated { continue }
       reported[id] =
@@ -420,7 +425,7 @@ test "whatever each export has, the free amount is the model's" (
 
     order = accepted + mailed.filter(id => not accepted.has(id))
     charges = week.ledger.entries.map(entry => {
-      id = entry.request.message_id?.cut('@').0.to_int() else panic("an ID starts with a number")
+      id = id_of(entry).cut('@').0.to_int() else panic("an ID starts with a number")
       (
         id,
         [entry.request.schedule.amount, entry.free(), entry.charged()].map(amount => amount.units),

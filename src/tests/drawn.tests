@@ -121,7 +121,7 @@ pub fn second_week(first: Str, second: Str, address: Str, forgets_ids: Bool = fa
   var ledger = Ledger { entries: [] }
   ledger = week_of(owned_by("ann@example.com"), ledger, first).ledger
   for edit entry in ledger.entries {
-    if forgets_ids { entry.request.message_id = none }
+    if forgets_ids { entry.request.recorded_id = none }
   }
 
   matched = old_entries.match_up(ledger, mailbox_of(second), Zone.new_utc())
