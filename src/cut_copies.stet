@@ -2,8 +2,7 @@
 // the fuller one may have no form that can be read.
 import ./message_ids { MessageId }
 
-// `text` isn't decoded from its character set, since a cut can fall inside a character, or change
-// which set is guessed.
+// A message's text, with what says which delivery it is.
 pub data Body {
   position: Int,
   received_at: Moment,

@@ -1,13 +1,14 @@
-// Reads the desk's exported mailbox.
-import system
-import zone
+// Reads the desk's exported mailbox, and sorts it into requests, stops and unreadable mail.
 import extra/mbox
 import extra/mime
 import ./cut_copies { Body }
+import ./envelope { Envelope, thread_ids }
 import ./form { RequestForm, StopForm }
 import ./joins
 import ./message_ids { IdText, MessageId }
+import ./plain_text
 import ./refusal { Refusal }
+import ./splitting { Splitter }
 
 // What the clerk needs to find a message. `position` counts from 1, in file order.
 pub data Heading { position: Int, from: Text, subject: Text }
@@ -46,81 +47,34 @@ pub fn read<E>(next_chunk: fn() -> List<u8>? fails E) -> Mailbox {
   // No message that the reader finds is left out. Its last call finds the end of the file.
   claim if succeeds { result.message_count() == mbox.Reader.next.calls.size - 1 }
 
-  var reader = mbox.Reader.new(), mailbox = Mailbox {}
-  reader.max_message_bytes = system.no_limit
-
-  // A sender can write that field, and could use it to swallow the next owner's request.
-  reader.trusts_content_length = false
-  var window = Window {}, bodies = List<Body>()
-  while reader.next(() => window.pass_on(next_chunk())) is some(message) {
+  var splitter = Splitter.new(), mailbox = Mailbox {}, bodies = List<Body>()
+  var position = 1
+  while splitter.next(next_chunk) is some((message, is_closed)) {
     invariant mailbox.message_count() == mbox.Reader.next.calls.size
 
-    mailbox.add(message, edit bodies, is_closed: window.end_message(reader.offset()))
+    (reading, its_bodies) = read_message(message, is_closed, position)
+    mailbox.add(reading)
+    bodies.append(its_bodies)
+    position += 1
   }
 
   mailbox.mark_cut_copies(cut_copies.find(bodies))
   mailbox
 }
 
-// The reader doesn't say whether a message had the empty line that closes it, so this keeps the
-// bytes to look at. `start` and `message_start` are offsets in the file.
-type Window { bytes: List<u8> = [], start: Int = 0, message_start: Int = 0 }
+// What one message turns out to be.
+type Reading = request(RequestLetter) | stop(StopLetter) | refused(Refused)
 
-fn Window.pass_on(edit self, take chunk: List<u8>?) -> List<u8>? {
-  @bytes.remove_range(0, @message_start - @start)
-  @start = @message_start
-  if chunk is some(bytes) { @bytes.extend(bytes) }
-  chunk
-}
-
-// Returns whether the message that ends at this offset was closed.
-fn Window.end_message(edit self, offset: Int) -> Bool {
-  @message_start = offset
-  before = @bytes[..offset - @start]
-  before.ends_with("\n\n") or before.ends_with("\n\r\n")
-}
-
-fn Mailbox.add(edit self, message: mbox.Message, edit bodies: List<Body>, is_closed: Bool) {
+fn Mailbox.add(edit self, take reading: Reading) {
   claim @message_count() == (old self).message_count() + 1
   claim (old @request_letters).is_prefix_of(@request_letters)
     and (old @refused).is_prefix_of(@refused)
   claim (old @stop_letters).is_prefix_of(@stop_letters)
 
-  (root, problems) = mime.parse(message.bytes, mime.Limits {})
-  heading = Heading {
-    position: @request_letters.size + @stop_letters.size + @refused.size + 1,
-    from: root.headers.get_text("from") else "",
-    subject: root.headers.get_text("subject") else "",
-  }
-
-  // Any of the messages that have run together may be the fuller one of a cut copy.
-  if joins.split(message) is some(pieces) {
-    bodies.extend(pieces.filter_map(piece => {
-      (part, _) = mime.parse(piece.bytes, mime.Limits {})
-      body_of(part, Envelope.of(part.headers, piece.received_at), heading.position)
-    }))
-
-    @refused.push(Refused { heading, refusal: :joined })
-    return
-  }
-
-  envelope = Envelope.of(root.headers, message.received_at)
-  if body_of(root, envelope, heading.position) is some(body) { bodies.push(body) }
-  {
-    if envelope.is_deleted { fail Refusal.deleted }
-
-    // An export that stops in the middle of a line may have lost the end of an amount.
-    if not problems.is_empty() or not message.bytes.ends_with("\n") { fail Refusal.damaged }
-    received_at = envelope.received_at else fail Refusal.no_received_date
-    from = envelope.sender else fail Refusal.unclear_sender
-    match form.read(plain_text(root, is_closed)) {
-      :request(asked) =>
-        @request_letters.push(mail_of(heading, root.headers, envelope.id, received_at, from, asked))
-      :stop(asked) =>
-        @stop_letters.push(mail_of(heading, root.headers, envelope.id, received_at, from, asked))
-    }
-  } catch refusal {
-    @refused.push(Refused { heading, refusal })
+  match take reading {
+    :request(letter) => @request_letters.push(letter)
+    :stop(letter) => @stop_letters.push(letter)
+    :refused(message) => @refused.push(message)
   }
 }
 
@@ -137,143 +91,83 @@ fn Mailbox.mark_cut_copies(edit self, cut_from: Map<Int, Int>) {
   }
 }
 
-// What a message's header says about its delivery, as far as that can be read.
-data Envelope { is_deleted: Bool, received_at: Moment?, sender: Text?, id: WrittenId }
-data WrittenId { value: MessageId, is_bare: Bool }
+// Also returns the bodies that cut copies are compared with. Messages that have run together have
+// one each, since any of them may be the fuller one.
+fn read_message(message: mbox.Message, is_closed: Bool, position: Int) -> (Reading, List<Body>) {
+  (root, problems) = mime.parse(message.bytes, mime.Limits {})
+  heading = Heading {
+    position,
+    from: root.headers.get_text("from") else "",
+    subject: root.headers.get_text("subject") else "",
+  }
 
-fn Envelope.of(headers: mime.Headers, separator_time: Moment?) -> Envelope {
-  Envelope {
-    is_deleted: is_deleted(headers),
-    received_at: delivery_time(headers) else separator_time,
-    sender: sender(headers),
-    id: message_id(headers),
+  if joins.split(message) is some(pieces) {
+    bodies = pieces.filter_map(piece => body_of_piece(piece, position))
+    return (:refused(Refused { heading, refusal: :joined }), bodies)
+  }
+
+  envelope = Envelope.of(root.headers, message.received_at)
+  bodies: List<Body> = if body_of(root, envelope, position) is some(body) { [body] } else { [] }
+
+  // An export that stops in the middle of a line may have lost the end of an amount.
+  is_damaged = not problems.is_empty() or not message.bytes.ends_with("\n")
+  reading = read_letter(heading, envelope, root, is_damaged, is_closed) catch refusal {
+    :refused(Refused { heading, refusal })
+  }
+
+  (reading, bodies)
+}
+
+// Fails with the first reason that the message can't be read.
+fn read_letter(
+  heading: Heading,
+  envelope: Envelope,
+  root: mime.Part,
+  is_damaged: Bool,
+  is_closed: Bool,
+) -> Reading {
+  if envelope.is_deleted { fail Refusal.deleted }
+  if is_damaged { fail Refusal.damaged }
+  received_at = envelope.received_at else fail Refusal.no_received_date
+  sender = envelope.sender else fail Refusal.unclear_sender
+  written = form.read(plain_text.whole(root, is_closed))
+  Envelope { message_id, has_bare_id, .. } = envelope
+  replies_to = thread_ids(root.headers)
+  match take written {
+    :request(asked) => :request(Letter {
+      heading,
+      message_id,
+      has_bare_id,
+      replies_to,
+      received_at,
+      sender,
+      form: asked,
+    })
+    :stop(asked) => :stop(Letter {
+      heading,
+      message_id,
+      has_bare_id,
+      replies_to,
+      received_at,
+      sender,
+      form: asked,
+    })
   }
 }
 
-// As much as can be read of a message, even a damaged one. A deleted one doesn't count.
+// Even a damaged message has a body, but a deleted one doesn't count.
 fn body_of(root: mime.Part, envelope: Envelope, position: Int) -> Body? {
   if envelope.is_deleted { return none }
-
-  // `plain_parts` would leave out a uuencoded file, but not the first line of one that's cut.
-  parts: List<mime.Part> = if is_plain(root) { [root] } else { plain_parts(root) }
-  if parts.is_empty() { return none }
   Body {
     position,
     received_at: try envelope.received_at,
-    message_id: envelope.id.value,
+    message_id: envelope.message_id,
     sender: try envelope.sender,
-    text: parts.map(part => part.decoded_body_lossy()).join("\n"),
+    text: try plain_text.bytes_so_far(root),
   }
 }
 
-fn mail_of<F>(
-  heading: Heading,
-  headers: mime.Headers,
-  id: WrittenId,
-  received_at: Moment,
-  from: Str,
-  take asked: F,
-) -> Letter<F> {
-  Letter {
-    heading,
-    message_id: id.value,
-    has_bare_id: id.is_bare,
-    replies_to: thread_ids(headers),
-    received_at,
-    sender: from,
-    form: asked,
-  }
-}
-
-const mozilla_deleted_bit = 0x0008
-
-// Mail programs leave a deleted message in the file, with a flag, until they compact it.
-fn is_deleted(headers: mime.Headers) -> Bool {
-  headers.get_all("x-status").any(flags => flags.has('D'))
-    or headers.get_all("x-mozilla-status").any(digits => {
-      digits.trim().parse_digits(16) is some(bits) and (bits & mozilla_deleted_bit) != 0
-    })
-}
-
-fn message_id(headers: mime.Headers) -> WrittenId {
-  field = headers.get("message-id") else []
-  if mime.parse_message_ids(field).first() is some(id) {
-    return WrittenId { value: MessageId.of(id), is_bare: false }
-  }
-
-  id = bare_ids(field).join("")
-  WrittenId { value: MessageId.of(id), is_bare: not id.is_empty() }
-}
-
-fn thread_ids(headers: mime.Headers) -> List<IdText> {
-  fields = headers.get_all("in-reply-to") + headers.get_all("references")
-  fields
-    .flat_map(field => mime.parse_message_ids(field) + bare_ids(field))
-    .filter_map(id => IdText.of(id))
-}
-
-// Reads each word that's outside the field's comments as if it had <> around it.
-fn bare_ids(field: [u8]) -> List<Text> {
-  var plain = List<u8>(), depth = 0, is_escaped = false
-  for byte in field {
-    if is_escaped {
-      is_escaped = false
-    } else if byte == '(' {
-      depth += 1
-    } else if depth == 0 {
-      plain.push(if byte is '<' | '>' { ' ' } else { byte })
-    } else if byte == ')' {
-      depth -= 1
-    } else {
-      is_escaped = byte == '\\'
-    }
-  }
-
-  plain.words().filter_map(word => mime.parse_message_ids(concat(["<", word, ">"])).pop())
-}
-
-// The desk's own server adds the first Received field. The sender can write any of the others, and
-// the Date field, so trusting those would let a request jump the queue.
-fn delivery_time(headers: mime.Headers) -> Moment? {
-  stamp = (try headers.get("received")).utf8_lossy()
-  if not stamp.ends_with(")") { return parse_moment(try stamp.cut_last(';').1) }
-
-  // A comment after the date may have the sender's address, which can hold a semicolon, a date and
-  // stray parentheses. Of several dates the latest counts, so writing one gains nothing.
-  pieces = (try stamp.cut(';').1).split(';')
-  pieces.filter_map(piece => parse_moment(piece) else parse_moment(piece.cut('(').0)).max()
-}
-
-fn parse_moment(date: Str) -> Moment? { (try zone.parse_email_date(date.trim())).moment() }
-
-fn sender(headers: mime.Headers) -> Text? {
-  [field] = headers.get_all("from") else return none
-  [mailbox] = (mime.parse_mailboxes_strict(field) catch _ { return none }) else return none
-
-  // An empty address would match an owner who has none in the register.
-  if mailbox.address.is_empty() { return none }
-  mailbox.address.lower_ascii()
-}
-
-fn plain_parts(root: mime.Part) -> List<mime.Part> {
-  root.body_parts("text/plain").filter(part => is_plain(part))
-}
-
-fn is_plain(part: mime.Part) -> Bool { part.headers.content_type() == "text/plain" }
-
-fn plain_text(root: mime.Part, is_closed: Bool) -> Text {
-  parts = plain_parts(root)
-  if parts.is_empty() { fail Refusal.no_plain_text }
-
-  // A broken transfer encoding may lose digits. A stray byte in a signature does no harm.
-  for part in parts {
-    _ = part.decoded_body_strict() catch _ { fail Refusal.damaged }
-  }
-
-  text = parts.map(part => part.text_lossy()).join("\n")
-
-  // An encoding breaks its lines anywhere, so the text can stop in the middle of a line though the
-  // export doesn't. A multipart's last boundary shows that it's whole.
-  if not (text.ends_with("\n") or is_closed or root.is_multipart) { fail Refusal.damaged }
-  text
+fn body_of_piece(piece: mbox.Message, position: Int) -> Body? {
+  (root, _) = mime.parse(piece.bytes, mime.Limits {})
+  body_of(root, Envelope.of(root.headers, piece.received_at), position)
 }

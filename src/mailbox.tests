@@ -4,12 +4,12 @@ import ./tests/samples { mail, mailbox_of, with_field }
 const body = "Contract: A-1\nAmount: 500\n"
 const from_ann = "From: ann@example.com\n"
 
-fn read_message(message: Str) -> Mailbox {
+fn mailbox_with(message: Str) -> Mailbox {
   mailbox_of("From - Fri Jan  8 17:00:00 2027\n{message}")
 }
 
 fn received(headers: Str) -> Text {
-  time.format(read_message("{headers}{from_ann}\n{body}").request_letters[0].received_at)
+  time.format(mailbox_with("{headers}{from_ann}\n{body}").request_letters[0].received_at)
 }
 
 test "every message is kept, with its place in the file" {
@@ -87,7 +87,7 @@ test "an ID is the same however it's written, in a message's own field and in a 
     + "{if has_opening { "<" } else { "" }}{id}{if has_closing { ">" } else { "" }}"
     + after.map(filler => filler.text).join("")
   thread = each("In-Reply-To: {value}", "References: old@example.com {value} <ack@desk.example>")
-  letter = read_message("Message-ID: {value}\n{thread}\n{from_ann}\n{body}").request_letters[0]
+  letter = mailbox_with("Message-ID: {value}\n{thread}\n{from_ann}\n{body}").request_letters[0]
   expect letter.message_id == :given(id) and letter.replies_to.has(id)
 }
 
@@ -97,7 +97,7 @@ test "the form is found in encoded and multipart mail" {
     "Content-Transfer-Encoding: quoted-printable\n\nContract: A-1\nAmount:=205=\n00\n\nRen=E9e\n",
     "Content-Type: multipart/alternative; boundary=x\n\n--x\n\n{body}--x\nContent-Type: text/html\n\n{body}--x--\n",
   )
-  expect read_message("{from_ann}{content}").request_letters[0].form
+  expect mailbox_with("{from_ann}{content}").request_letters[0].form
     == RequestForm { contract: "A-1", amount: 500 }
 }
 
@@ -112,7 +112,7 @@ test "mail that can't be trusted to mean one thing is refused" {
     ("{from_ann}Content-Transfer-Encoding: base64\n\nQ29ud*HJhY\n", Refusal.damaged),
     ("{from_ann}\nContract: A-1\nAmount: 50", Refusal.damaged),
   )
-  expect read_message(message).refused.map(refused => refused.refusal) == [refusal]
+  expect mailbox_with(message).refused.map(refused => refused.refusal) == [refusal]
 }
 
 test "encoded mail that stops partway through its amount is refused" {
@@ -121,8 +121,8 @@ test "encoded mail that stops partway through its amount is refused" {
     ("quoted-printable", "Contract: A-1\nAmount: 30=\n", "000=\n"),
   )
   cut = "{from_ann}Content-Transfer-Encoding: {encoding}\n\n{start}"
-  expect read_message(cut).refused.map(refused => refused.refusal) == [:damaged]
-  expect read_message("{cut}{rest}\n").request_letters[0].form.amount == 30_000
+  expect mailbox_with(cut).refused.map(refused => refused.refusal) == [:damaged]
+  expect mailbox_with("{cut}{rest}\n").request_letters[0].form.amount == 30_000
 }
 
 test "encoded mail needn't end its last line, however the file is read" {
@@ -160,7 +160,7 @@ test "a message is read as if it had no flags, unless one says that it's deleted
 test "a sender's Content-Length can't swallow the next message" {
   next = mail("b", "4 Jan 2027 09:00", body)
   length = each(0..4) + next.size
-  expect read_message("{from_ann}Content-Length: {length}\n\nHi\n\n{next}").request_letters.size
+  expect mailbox_with("{from_ann}Content-Length: {length}\n\nHi\n\n{next}").request_letters.size
     == 1
 }
 
