@@ -9,6 +9,7 @@ import ./ledger { Ledger, all_add_up, has_no_repeats }
 import ./mailbox { Mailbox }
 import ./old_entries
 import ./register { Register }
+import ./report
 import ./week
 
 // Charges owners' mailed withdrawal requests against each contract year's free allowance.
@@ -77,7 +78,7 @@ fn run(options: Options) -> Bool {
 
   // What's printed and saved is the week's own outcome, and that started from the saved ledger.
   claim before io.write_stdout(text) {
-    last week.process(_, _, _, desk) returned outcome and text == outcome.report(desk).bytes
+    last week.process(_, _, _, desk) returned outcome and text == report.of(outcome, desk).bytes
   }
 
   claim before file_changes.Snapshot.replace_if_unchanged(seen, _, bytes, _) {
@@ -132,7 +133,7 @@ fn run(options: Options) -> Bool {
     )
   }
 
-  io.write_stdout(outcome.report(desk_zone)) catch e {
+  io.write_stdout(report.of(outcome, desk_zone)) catch e {
     fail Failure.write_failed("the report is incomplete, so the ledger wasn't changed: {e}")
   }
 

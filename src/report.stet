@@ -5,9 +5,40 @@ import zone { Zone }
 import ./charging { Entry, Part }
 import ./mailbox { Refused }
 import ./money { Money, show }
+import ./stop_screening { StopNotice }
 import ./stopped_payments { Stop }
+import ./week { Notice, Week }
 
-pub fn charged(label: Str, entry: Entry, desk_zone: Zone) -> Text {
+pub fn of(week: Week, desk_zone: Zone) -> Text {
+  var text = ""
+  for Notice { status, entry } in week.notices {
+    text.add(match status {
+      :new => charged("NEW", entry, desk_zone)
+      :revised(was) => charged("REVISED", entry, desk_zone) + previously(was)
+      :repeated => charged("ALREADY REPORTED", entry, desk_zone)
+    })
+
+    text.add("\n")
+  }
+
+  for StopNotice { is_new, stop } in week.stops {
+    label = if is_new { "NEW STOP" } else { "ALREADY REPORTED STOP" }
+    text.add("{accepted_stop(label, stop, desk_zone)}\n")
+  }
+
+  for message in week.refused { text.add("{refused(message)}\n") }
+  text + summary(week)
+}
+
+fn summary(week: Week) -> Text {
+  new = week.notices.count(each => each.status is :new) + week.stops.count(each => each.is_new)
+  revised = week.notices.count(each => each.status is :revised(_))
+  repeated =
+    week.notices.count(each => each.status is :repeated) + week.stops.count(each => not each.is_new)
+  "{new} new, {revised} revised, {repeated} already reported, {week.refused.size} refused\n"
+}
+
+fn charged(label: Str, entry: Entry, desk_zone: Zone) -> Text {
   request = entry.request
   var text = title(label, request.contract, request.received_at, request.sender, desk_zone)
   stopped = request.schedule.stopped()
@@ -35,7 +66,7 @@ pub fn charged(label: Str, entry: Entry, desk_zone: Zone) -> Text {
 }
 
 // How a revised request was charged when it was last reported.
-pub fn previously(entry: Entry) -> Text {
+fn previously(entry: Entry) -> Text {
   var text = ""
   for part in entry.parts {
     text.add("  Last reported for year {part.share.year}: {amounts(part.free, part.charged)}\n")
@@ -44,7 +75,7 @@ pub fn previously(entry: Entry) -> Text {
   text
 }
 
-pub fn accepted_stop(label: Str, stop: Stop, desk_zone: Zone) -> Text {
+fn accepted_stop(label: Str, stop: Stop, desk_zone: Zone) -> Text {
   requests = if stop.amount is some(amount) {
     "earlier requests for {show(amount)}"
   } else {
@@ -88,7 +119,7 @@ fn reason(part: Part) -> Text {
   text
 }
 
-pub fn refused(message: Refused) -> Text {
+fn refused(message: Refused) -> Text {
   heading = message.heading
   "REFUSED: message {heading.position} from {safe(heading.from)}, \"{safe(heading.subject)}\"\n"
     + "  {safe(message.refusal.reason())}\n"

@@ -14,7 +14,6 @@ import ./ledger { Ledger, all_add_up, has_no_repeats, keeps_own_rows }
 import ./mailbox { RequestLetter, Mailbox, Refused, StopLetter }
 import ./money { Money }
 import ./register { Register }
-import ./report
 import ./schedule { Schedule, as_asked, draws_on, is_stopped }
 import ./request_screening {
   History, ScreenedRequests, first_year, has_no_figure, has_request, is_circular, is_quote,
@@ -282,32 +281,6 @@ fn notice(entry: Entry, earlier: Entry?, is_in_mailbox: Bool) -> Notice? {
 
 fn charges(entry: Entry) -> List<(Int, Money, Money)> {
   entry.parts.map(part => (part.share.year, part.free, part.charged))
-}
-
-pub fn Week.report(self, desk_zone: Zone) -> Text {
-  var text = ""
-  for Notice { status, entry } in @notices {
-    text.add(match status {
-      :new => report.charged("NEW", entry, desk_zone)
-      :revised(was) => report.charged("REVISED", entry, desk_zone) + report.previously(was)
-      :repeated => report.charged("ALREADY REPORTED", entry, desk_zone)
-    })
-
-    text.add("\n")
-  }
-
-  for StopNotice { is_new, stop } in @stops {
-    label = if is_new { "NEW STOP" } else { "ALREADY REPORTED STOP" }
-    text.add("{report.accepted_stop(label, stop, desk_zone)}\n")
-  }
-
-  for message in @refused { text.add("{report.refused(message)}\n") }
-
-  new = @notices.count(each => each.status is :new) + @stops.count(each => each.is_new)
-  revised = @notices.count(each => each.status is :revised(_))
-  repeated =
-    @notices.count(each => each.status is :repeated) + @stops.count(each => not each.is_new)
-  text + "{new} new, {revised} revised, {repeated} already reported, {@refused.size} refused\n"
 }
 
 // The terms that the claims use.

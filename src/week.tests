@@ -1,6 +1,7 @@
 // Runs several weeks of generated mail, and compares the outcome with plain models of charging, of
 // stops and of the free amount.
 import ./charging { NoValue }
+import ./report
 import ./tests/drawn {
   Account, DrawnMessage, DrawnRequest, Figures, Hour, Pot, figures_as_register, register_with,
   week_of,
@@ -175,7 +176,7 @@ test "the printed report answers every message, with the model's amounts" (expor
     }
 
     week = week_of(register, ledger, file)
-    text = week.report(Zone.new_utc())
+    text = report.of(week, Zone.new_utc())
     ledger = week.ledger
     blocks = text.split_text("\n\n").list()
     expect blocks.size == message_count + 1
@@ -316,7 +317,8 @@ test "whatever each export has, the report stops the payments that the model doe
       pick.figures.year_4 is not none and model_year(requests[id], at) == 4
     })
 
-    var blocks = week.report(Zone.new_utc()).split_text("\n\n").map(block => copy block).reversed()
+    var blocks =
+      report.of(week, Zone.new_utc()).split_text("\n\n").map(block => copy block).reversed()
     for id in [0, 1, 2, 3].sorted_by(id => requests[id].hour) {
       by_year = outcome["{id}@example.com"]
       is_revised = reported.get(id) is some(was) and was != by_year
