@@ -15,19 +15,41 @@ pub data RequestForm {
   starts_on: Date? = none,
 }
 
-// How many of the optional parts it has: a series, and a date.
-pub fn RequestForm.detail_count(self) -> Int {
-  [@count > 1, @starts_on is not none].count(has => has)
-}
-
 pub data StopForm {
   contract: Text,  // in capitals
   amount: Money?,  // none for all
   effective_on: Date? = none,
 }
 
-pub fn StopForm.detail_count(self) -> Int {
-  if @effective_on is none { 0 } else { 1 }
+// A request's number of payments, and their interval.
+pub type Payments = (Int, Interval)
+
+// What the rules on copies and replies ask of either form.
+pub trait Form: Copy + Equal {
+  contract_number(self) -> Str uses nothing
+  written_amount(self) -> Money? uses nothing  // none for the word free or all
+  payments(self) -> Payments? uses nothing     // none for a stop
+  day(self) -> Date? uses nothing              // from the First payment or Effective line
+}
+
+// How many of the optional parts it has: a series, and a day.
+pub fn Form.detail_count(self) -> Int {
+  is_series = @payments() is some((count, _)) and count > 1
+  [is_series, @day() is not none].count(has => has)
+}
+
+pub RequestForm is Form {
+  fn contract_number(self) -> Str { @contract }
+  fn written_amount(self) -> Money? { @amount }
+  fn payments(self) -> Payments? { (@count, @interval) }
+  fn day(self) -> Date? { @starts_on }
+}
+
+pub StopForm is Form {
+  fn contract_number(self) -> Str { @contract }
+  fn written_amount(self) -> Money? { @amount }
+  fn payments(self) -> Payments? { none }
+  fn day(self) -> Date? { @effective_on }
 }
 
 pub type AnyForm = request(RequestForm) | stop(StopForm)

@@ -1,24 +1,22 @@
 // Recognizes a request or a stop that has been seen before, in this export or an earlier one.
 import zone { Zone }
 import ./charging { Request }
-import ./form { RequestForm }
+import ./form { Form, Payments, RequestForm }
 import ./intake { is_request_of }
-import ./mailbox { RequestLetter, StopLetter }
+import ./mailbox { Letter, RequestLetter }
 import ./message_ids { IdText, MessageId }
 import ./money { Money }
-import ./schedule { Interval }
 import ./stopped_payments { Stop }
 
 // It has what's asked for as well as the Message-ID, so that a mail program that reuses an ID
-// doesn't lose a request. It leaves out the first payment's date, which may differ between two
-// deliveries of one message. So may the figure for the free amount, so `amount` is none for that.
+// doesn't lose a request. It leaves out the form's day, which may differ between two deliveries of
+// one message. So may the figure for the free amount, so `amount` is none for that.
 pub data Identity {
   message: MessageKey,
   sender: Text,
   contract: Text,
   amount: Money?,
-  count: Int,
-  interval: Interval,
+  payments: Payments?,  // none for a stop
 }
 
 // Without an ID, the received time stands in for it.
@@ -33,14 +31,13 @@ fn MessageKey.of_request(request: Request) -> MessageKey {
   MessageKey.of(message_id, request.received_at)
 }
 
-pub fn Identity.of_letter(letter: RequestLetter) -> Identity {
+pub fn Identity.of_letter<F: Form>(letter: Letter<F>) -> Identity {
   Identity {
     message: MessageKey.of(letter.message_id, letter.received_at),
     sender: letter.sender,
-    contract: letter.form.contract,
-    amount: letter.form.amount,
-    count: letter.form.count,
-    interval: letter.form.interval,
+    contract: letter.form.contract_number(),
+    amount: letter.form.written_amount(),
+    payments: letter.form.payments(),
   }
 }
 
@@ -50,8 +47,17 @@ pub fn Identity.of_request(request: Request) -> Identity {
     sender: request.sender,
     contract: request.contract,
     amount: request.written_amount(),
-    count: request.schedule.count,
-    interval: request.schedule.interval,
+    payments: (request.schedule.count, request.schedule.interval),
+  }
+}
+
+pub fn Identity.of_stop(stop: Stop) -> Identity {
+  Identity {
+    message: MessageKey.of(stop.message_id, stop.received_at),
+    sender: stop.sender,
+    contract: stop.contract,
+    amount: stop.amount,
+    payments: none,
   }
 }
 
@@ -66,13 +72,13 @@ pub data Delivery {
   amount: Money?,
 }
 
-pub fn Delivery.of_letter(letter: RequestLetter) -> Delivery {
+pub fn Delivery.of_letter<F: Form>(letter: Letter<F>) -> Delivery {
   Delivery {
     message: MessageKey.of(letter.message_id, letter.received_at),
     received_at: letter.received_at,
     sender: letter.sender,
-    contract: letter.form.contract,
-    amount: letter.form.amount,
+    contract: letter.form.contract_number(),
+    amount: letter.form.written_amount(),
   }
 }
 
@@ -86,30 +92,18 @@ pub fn Delivery.of_request(request: Request) -> Delivery {
   }
 }
 
-// A stop's Identity. It leaves out the Effective date, which is all that a cut can take from its
-// form, so with the received time it's also a stop's Delivery.
-pub data StopIdentity { message: MessageKey, sender: Text, contract: Text, amount: Money? }
-
-pub fn StopIdentity.of_letter(letter: StopLetter) -> StopIdentity {
-  StopIdentity {
-    message: MessageKey.of(letter.message_id, letter.received_at),
-    sender: letter.sender,
-    contract: letter.form.contract,
-    amount: letter.form.amount,
-  }
-}
-
-pub fn StopIdentity.of_stop(stop: Stop) -> StopIdentity {
-  StopIdentity {
+pub fn Delivery.of_stop(stop: Stop) -> Delivery {
+  Delivery {
     message: MessageKey.of(stop.message_id, stop.received_at),
+    received_at: stop.received_at,
     sender: stop.sender,
     contract: stop.contract,
     amount: stop.amount,
   }
 }
 
-// The other modules' claims compare requests by these two keys, and stops by theirs, so here's what
-// that comes to.
+// The other modules' claims compare requests and stops by these two keys, so here's what that comes
+// to.
 pub proof fn keys_compare_requests(a: Request, b: Request) {
   claim (Identity.of_request(a) == Identity.of_request(b))
     == (is_same_message(a, b)
@@ -121,12 +115,15 @@ pub proof fn keys_compare_requests(a: Request, b: Request) {
 }
 
 pub proof fn keys_compare_stops(a: Stop, b: Stop) {
-  claim (StopIdentity.of_stop(a) == StopIdentity.of_stop(b))
+  claim (Identity.of_stop(a) == Identity.of_stop(b))
     == (a.message_id == b.message_id
       and (a.message_id is :given(_) or a.received_at == b.received_at)
       and a.sender == b.sender
       and a.contract == b.contract
       and a.amount == b.amount)
+
+  claim (Delivery.of_stop(a) == Delivery.of_stop(b))
+    == (Identity.of_stop(a) == Identity.of_stop(b) and a.received_at == b.received_at)
 }
 
 // A letter that's exported again is recognized as the request that was made from it.

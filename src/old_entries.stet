@@ -3,6 +3,7 @@
 import time { Date }
 import zone { Zone }
 import ./charging { Entry, Request }
+import ./form { Payments }
 import ./identity { Delivery, Identity, is_copy_of, says_nothing_different }
 import ./intake { first_day, is_request_of }
 import ./ledger { Ledger, all_add_up, has_no_repeats }
@@ -11,7 +12,6 @@ import ./message_ids { MessageId }
 import ./money { Money }
 import ./replies { Quotable }
 import ./request_screening { is_refused }
-import ./schedule { Interval }
 
 pub data Matched { ledger: Ledger, mailbox: Mailbox }
 
@@ -124,11 +124,11 @@ fn without_id(letter: RequestLetter) -> RequestLetter {
 }
 
 // Who asks for what, in whichever message.
-data Asked { sender: Text, contract: Text, amount: Money?, count: Int, interval: Interval }
+data Asked { sender: Text, contract: Text, amount: Money?, payments: Payments? }
 
 fn Asked.of(identity: Identity) -> Asked {
-  Identity { sender, contract, amount, count, interval, .. } = identity
-  Asked { sender, contract, amount, count, interval }
+  Identity { sender, contract, amount, payments, .. } = identity
+  Asked { sender, contract, amount, payments }
 }
 
 fn asked_without_ids(ledger: Ledger) -> Set<Asked> {

@@ -1,6 +1,7 @@
 // Sorts a mailbox's letters into new requests, repeats of earlier ones, and refusals.
 import zone { Zone }
 import ./charging { Entry, Request, is_valued }
+import ./form { Form }
 import ./free_amount { Ask, Figure, are_in_order, have_their_figures, is_in_receipt_order }
 import ./identity { Delivery, Identity, asks_for, is_copy_of, is_quote_of, quotes_an_earlier }
 import ./intake { first_day, is_acceptable, is_request_of }
@@ -51,25 +52,21 @@ pub data ScreenedRequests {
 
 // Puts letters in receipt order, with ties in file order. Copies of one delivery come together, and
 // the one whose text and form have the most comes first, since the others were cut short.
-pub fn in_order<F: Copy + Equal, D: Key + Copy>(
-  letters: [Letter<F>],
-  delivery_of: fn(Letter<F>) -> D,
-  detail_count: fn(F) -> Int,
-) -> List<Letter<F>> {
+pub fn in_order<F: Form>(letters: [Letter<F>]) -> List<Letter<F>> {
   claim is_permutation(result, letters)
   claim every j in 0..result.size {
     every i in 0..j { result[i].received_at <= result[j].received_at }
   }
 
-  var first_seen = Map<D, Int>(), place_of = Map<Int, Int>()
+  var first_seen = Map<Delivery, Int>(), place_of = Map<Int, Int>()
   for letter in letters {
     position = letter.heading.position
-    place_of[position] = first_seen.get_or_insert(delivery_of(letter), position)
+    place_of[position] = first_seen.get_or_insert(Delivery.of_letter(letter), position)
   }
 
   letters.sorted_by(letter => {
     is_cut = letter.cut_from is not none
-    (letter.received_at, place_of[letter.heading.position], is_cut, -detail_count(letter.form))
+    (letter.received_at, place_of[letter.heading.position], is_cut, -letter.form.detail_count())
   })
 }
 

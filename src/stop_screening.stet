@@ -3,7 +3,7 @@ part proofs/stop_screening
 
 import zone { Zone }
 import ./charging { Request }
-import ./identity { StopIdentity }
+import ./identity { Delivery, Identity }
 import ./intake { is_acceptable_stop, stop_of }
 import ./ledger { Ledger }
 import ./mailbox { Refused, StopLetter }
@@ -129,17 +129,12 @@ fn in_turn(remembered: [Stop], letters: [StopLetter]) -> List<Turn> {
   claim mailed_count(result) == letters.size
   claim every i in 1..result.size { result[i - 1].received_at() <= result[i].received_at() }
 
-  in_order =
-    request_screening.in_order(letters, letter => delivery_of(letter), form => form.detail_count())
+  in_order = request_screening.in_order(letters)
   known = remembered.map(stop => Turn.remembered(stop))
   mailed = in_order.map(letter => Turn.mailed(letter))
   prove mailed_count(known) == 0 and mailed_count(mailed) == letters.size
   prove mailed_count(known + mailed) == letters.size
   (known + mailed).sorted_by(turn => turn.received_at())
-}
-
-fn delivery_of(letter: StopLetter) -> (StopIdentity, Moment) {
-  (StopIdentity.of_letter(letter), letter.received_at)
 }
 
 // The ledger with these requests in place of its own, and with the added stops.
@@ -161,22 +156,22 @@ type Quotable = Map<(MessageId, Text), List<Stop>>
 
 // What has become of the letters so far.
 type Answers {
-  accepted: Map<StopIdentity, Stop>,                // in any week
-  quotable: Quotable,                               // the same stops
-  positions: Map<StopIdentity, Int> = Map(),        // where those are in this mailbox
-  dated: Map<(StopIdentity, Moment), Int> = Map(),  // and where any with an Effective line are
+  accepted: Map<Identity, Stop>,          // in any week
+  quotable: Quotable,                     // the same stops
+  positions: Map<Identity, Int> = Map(),  // where those are in this mailbox
+  dated: Map<Delivery, Int> = Map(),      // and where any with an Effective line are
   added: List<Stop> = [],
   notices: List<StopNotice> = [],
   refused: List<Refused> = [],
 }
 
 fn Answers.new(remembered: [Stop]) -> Answers {
-  accepted = Map.of(remembered, stop => (StopIdentity.of_stop(stop), stop))
+  accepted = Map.of(remembered, stop => (Identity.of_stop(stop), stop))
   Answers { accepted, quotable: quotable_of(accepted) }
 }
 
-fn quotable_of(accepted: Map<StopIdentity, Stop>) -> Quotable {
-  proved require every key, stop in accepted { key == StopIdentity.of_stop(stop) }
+fn quotable_of(accepted: Map<Identity, Stop>) -> Quotable {
+  proved require every key, stop in accepted { key == Identity.of_stop(stop) }
 
   claim has_only(result, accepted)
 
@@ -202,17 +197,20 @@ fn Answers.add(
   claim if is_acceptable_stop(letter, register, desk_zone) {
     (any _, stop in @accepted { repeats(letter, stop) })
       or letter.cut_from is not none
-      or (letter.form.effective_on is none and @dated.has(delivery_of(letter)))
+      or (letter.form.effective_on is none and @dated.has(Delivery.of_letter(letter)))
       or has_nothing_left(stop_of(letter, desk_zone), stoppable.requests, stoppable.reported_count)
   }
 
-  if letter.form.effective_on is not none { @dated[delivery_of(letter)] = letter.heading.position }
+  if letter.form.effective_on is not none {
+    @dated[Delivery.of_letter(letter)] = letter.heading.position
+  }
+
   notice = @judge(letter, stoppable, register, desk_zone) catch refusal {
     @refused.push(Refused { heading: letter.heading, refusal })
     return none
   }
 
-  identity = StopIdentity.of_letter(letter)
+  identity = Identity.of_letter(letter)
   @positions[identity] = letter.heading.position
   @notices.push(notice)
   if not notice.is_new { return none }
@@ -232,7 +230,7 @@ fn Answers.judge(
 ) -> StopNotice {
   proved require @has_true_keys()
 
-  spec key = StopIdentity.of_letter(letter)
+  spec key = Identity.of_letter(letter)
   claim if succeeds {
     is_letter_of(letter, result.stop) and not @positions.has(key)
   }
@@ -249,11 +247,11 @@ fn Answers.judge(
   claim if fails and is_acceptable_stop(letter, register, desk_zone) {
     (any _, stop in @accepted { repeats(letter, stop) })
       or letter.cut_from is not none
-      or (letter.form.effective_on is none and @dated.has(delivery_of(letter)))
+      or (letter.form.effective_on is none and @dated.has(Delivery.of_letter(letter)))
       or has_nothing_left(stop_of(letter, desk_zone), stoppable.requests, stoppable.reported_count)
   }
 
-  identity = StopIdentity.of_letter(letter)
+  identity = Identity.of_letter(letter)
   if @positions.get(identity) is some(position) { fail Refusal.duplicate(position) }
 
   // A stop that was accepted once stays accepted, even if the owner's address has changed.
@@ -267,7 +265,7 @@ fn Answers.judge(
   stop = intake.accept_stop(letter, register, desk_zone)
 
   // A copy with an Effective line was refused, and this one would stop more than the owner asked.
-  if not stop.has_effective_line and @dated.get(delivery_of(letter)) is some(position) {
+  if not stop.has_effective_line and @dated.get(Delivery.of_letter(letter)) is some(position) {
     fail Refusal.duplicate(position)
   }
 
@@ -323,14 +321,14 @@ pub spec fn adds_only_mailed_stops(
   desk_zone: Zone,
 ) -> Bool {
   earlier.stops.is_prefix_of(now.stops)
-    and stops_since(now, earlier).all_distinct(stop => StopIdentity.of_stop(stop))
+    and stops_since(now, earlier).all_distinct(stop => Identity.of_stop(stop))
     and every stop in stops_since(now, earlier) {
       not is_remembered(stop, earlier) and is_mailed(stop, letters, register, desk_zone)
     }
 }
 
 spec fn is_remembered(stop: Stop, earlier: Ledger) -> Bool {
-  any other in earlier.stops { StopIdentity.of_stop(other) == StopIdentity.of_stop(stop) }
+  any other in earlier.stops { Identity.of_stop(other) == Identity.of_stop(stop) }
 }
 
 spec fn is_mailed(stop: Stop, letters: [StopLetter], register: Register, desk_zone: Zone) -> Bool {
@@ -366,7 +364,7 @@ pub spec fn are_true_notices(notices: [StopNotice], now: Ledger, earlier: Ledger
 
 // Whether the stop has the letter's received time and all that its form says.
 spec fn is_letter_of(letter: StopLetter, stop: Stop) -> Bool {
-  StopIdentity.of_stop(stop) == StopIdentity.of_letter(letter)
+  Identity.of_stop(stop) == Identity.of_letter(letter)
     and stop.received_at == letter.received_at
     and if letter.form.effective_on is some(date) { stop.effective_on == date }
 }
@@ -374,7 +372,7 @@ spec fn is_letter_of(letter: StopLetter, stop: Stop) -> Bool {
 // Whether the letter is the stop's own message, a copy of that, or a reply that says the same.
 spec fn repeats(letter: StopLetter, stop: Stop) -> Bool {
   opaque
-  StopIdentity.of_stop(stop) == StopIdentity.of_letter(letter)
+  Identity.of_stop(stop) == Identity.of_letter(letter)
     or (stop.message_id is :given(id)
       and letter.replies_to.has(id)
       and stop.contract == letter.form.contract
@@ -385,12 +383,12 @@ spec fn repeats(letter: StopLetter, stop: Stop) -> Bool {
 pub spec fn is_known_or_cut(letter: StopLetter, stops: [Stop], letters: [StopLetter]) -> Bool {
   (any stop in stops { repeats(letter, stop) })
     or letter.cut_from is not none
-    or (letter.form.effective_on is none and has_dated_copy(delivery_of(letter), letters))
+    or (letter.form.effective_on is none and has_dated_copy(Delivery.of_letter(letter), letters))
 }
 
-spec fn has_dated_copy(delivery: (StopIdentity, Moment), letters: [StopLetter]) -> Bool {
+spec fn has_dated_copy(delivery: Delivery, letters: [StopLetter]) -> Bool {
   any letter in letters {
-    delivery_of(letter) == delivery and letter.form.effective_on is not none
+    Delivery.of_letter(letter) == delivery and letter.form.effective_on is not none
   }
 }
 

@@ -168,11 +168,7 @@ pub fn process(register: Register, earlier: Ledger, mailbox: Mailbox, desk_zone:
   history = History.of(earlier.entries)
 
   // In receipt order, the copy of a message that counts is the one that came first.
-  letters = request_screening.in_order(
-    mailbox.request_letters,
-    letter => Delivery.of_letter(letter),
-    form => form.detail_count(),
-  )
+  letters = request_screening.in_order(mailbox.request_letters)
   (screened, after_stops) =
     judge(letters, mailbox.stop_letters, earlier, history, register, desk_zone)
   spec as_screened = screened

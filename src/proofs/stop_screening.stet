@@ -30,17 +30,17 @@ spec fn are_stops_of(applied: [Stop], done: [Turn], remembered: [Stop], added: [
     }
 }
 
-spec fn has_only(quotable: Quotable, accepted: Map<StopIdentity, Stop>) -> Bool {
+spec fn has_only(quotable: Quotable, accepted: Map<Identity, Stop>) -> Bool {
   opaque
   every key, listed in quotable {
     every stop in listed {
-      key == (stop.message_id, stop.contract) and accepted.get(StopIdentity.of_stop(stop)) == stop
+      key == (stop.message_id, stop.contract) and accepted.get(Identity.of_stop(stop)) == stop
     }
   }
 }
 
 spec fn Answers.has_true_keys(self) -> Bool {
-  (every key, stop in @accepted { key == StopIdentity.of_stop(stop) })
+  (every key, stop in @accepted { key == Identity.of_stop(stop) })
     and (every key, _ in @positions { @accepted.has(key) })
     and has_only(@quotable, @accepted)
 }
@@ -53,12 +53,12 @@ spec fn Answers.are_sound(
   desk_zone: Zone,
 ) -> Bool {
   @has_true_keys()
-    and (every stop in earlier.stops { @accepted.has(StopIdentity.of_stop(stop)) })
+    and (every stop in earlier.stops { @accepted.has(Identity.of_stop(stop)) })
     and (every _, stop in @accepted { earlier.stops.has(stop) or @added.has(stop) })
     and (every delivery, _ in @dated { has_dated_copy(delivery, letters) })
-    and @added.all_distinct(stop => StopIdentity.of_stop(stop))
+    and @added.all_distinct(stop => Identity.of_stop(stop))
     and (every stop in @added {
-      @positions.has(StopIdentity.of_stop(stop))
+      @positions.has(Identity.of_stop(stop))
         and not is_remembered(stop, earlier)
         and is_mailed(stop, letters, register, desk_zone)
         and any notice in @notices { notice.stop == stop }
