@@ -6,6 +6,7 @@ import ./charging {
 }
 import ./ledger { Ledger }
 import ./money { Dollars, Money }
+import ./refusal { Refusal }
 import ./register { Register }
 import ./schedule { is_stopped, shared_to }
 import ./stop_screening { AfterStops }
@@ -23,6 +24,25 @@ pub data Ask {
   year: Int,
   ahead: Size,
   figure: Figure,
+}
+
+pub fn Ask.of(
+  request: Request,
+  letter_index: Size,
+  ahead: Size,
+  figure: Figure,
+  register: Register,
+) -> Ask {
+  Request { received_at, contract, .. } = request
+  year = contract_year(register[contract].issued, request.schedule.starts_on)
+  Ask { letter_index, received_at, contract, year, ahead, figure }
+}
+
+// Fails if its letter has to be refused.
+pub fn Ask.amount(self) -> Money {
+  :amount(figure) = @figure else fail Refusal.free_circular
+  if figure == 0 { fail Refusal.nothing_free(@year) }
+  figure
 }
 
 // A figure depends on what's stopped, a stop on the figures that it reaches, and a copy on whether

@@ -1,7 +1,7 @@
 // Recognizes a request or a stop that has been seen before, in this export or an earlier one.
 import zone { Zone }
 import ./charging { Request }
-import ./form { Form, Payments, RequestForm }
+import ./form { Form, Payments, RequestForm, StopForm }
 import ./intake { is_request_of }
 import ./mailbox { Letter, RequestLetter }
 import ./message_ids { IdText, MessageId }
@@ -173,6 +173,12 @@ pub spec fn says_nothing_different(form: RequestForm, request: Request) -> Bool 
         and if form.count > 1 { form.interval == request.schedule.interval }
     })
     and if form.starts_on is some(date) { request.schedule.starts_on == date }
+}
+
+pub spec fn stops_nothing_different(form: StopForm, stop: Stop) -> Bool {
+  stop.contract == form.contract
+    and stop.amount == form.amount
+    and if form.effective_on is some(date) { stop.effective_on == date }
 }
 
 spec fn is_same_message(a: Request, b: Request) -> Bool {

@@ -146,13 +146,13 @@ fn asked_without_ids(ledger: Ledger) -> Set<Asked> {
   asked
 }
 
-fn requests_without_ids(ledger: Ledger) -> Quotable {
+fn requests_without_ids(ledger: Ledger) -> Quotable<Request> {
   claim every request: Request {
     result.has(request)
       == (request.recorded_id is none and any entry in ledger.entries { entry.request == request })
   }
 
-  var quotable = Quotable.new()
+  var quotable = Quotable<Request>.new()
   for Entry { request, .. } in ledger.entries {
     if request.recorded_id is none { quotable.add(request) }
   }

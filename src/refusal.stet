@@ -1,5 +1,7 @@
 // Why a message wasn't accepted.
 
+pub type Kind = request | stop
+
 pub type Refusal =
   | joined
   | deleted
@@ -29,13 +31,10 @@ pub type Refusal =
   | nothing_free(year: Int)
   | free_circular
   | duplicate(of: Int)
-  | changed_copy
-  | other_delivery
+  | changed_copy(Kind)
+  | other_delivery(Kind)
+  | quoted(Kind)
   | possible_copy
-  | quoted_request
-  | changed_stop
-  | other_stop_delivery
-  | quoted_stop
 
 pub fn Refusal.reason(self) -> Text {
   match self {
@@ -69,13 +68,13 @@ pub fn Refusal.reason(self) -> Text {
     :free_circular =>
       "The free amount and this export's stops depend on each other. Export it again."
     :duplicate(position) => "It's a copy of message {position}."
-    :changed_copy =>
+    :changed_copy(:request) =>
       "It was charged from an earlier export, with other payments. One of the two was cut short."
-    :other_delivery => "A message with this ID and amount was charged, but was received at another time. Check whether it's a new request."
+    :changed_copy(:stop) => "It was accepted from an earlier export, with another effective day. One of the two was cut short."
+    :other_delivery(:request) => "A message with this ID and amount was charged, but was received at another time. Check whether it's a new request."
+    :other_delivery(:stop) => "A stop with this ID and Stop line was accepted, but was received at another time. Check whether it's a new stop."
+    :quoted(:request) => "It's a reply that repeats a request which has been charged. To ask again, the owner has to send a new message."
+    :quoted(:stop) => "It's a reply that repeats a stop which has been accepted. To stop more, the owner has to send a new message."
     :possible_copy => "It may be a copy of a request that was charged without its ID. To find out, export that request's message along with it."
-    :quoted_request => "It's a reply that repeats a request which has been charged. To ask again, the owner has to send a new message."
-    :changed_stop => "It was accepted from an earlier export, with another effective day. One of the two was cut short."
-    :other_stop_delivery => "A stop with this ID and Stop line was accepted, but was received at another time. Check whether it's a new stop."
-    :quoted_stop => "It's a reply that repeats a stop which has been accepted. To stop more, the owner has to send a new message."
   }
 }

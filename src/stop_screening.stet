@@ -3,15 +3,14 @@ part proofs/stop_screening
 
 import zone { Zone }
 import ./charging { Request }
-import ./identity { Delivery, Identity }
+import ./identity { Delivery, Identity, stops_nothing_different }
 import ./intake { is_acceptable_stop, stop_of }
 import ./ledger { Ledger }
 import ./mailbox { Refused, StopLetter }
-import ./message_ids { MessageId }
 import ./refusal { Refusal }
 import ./register { Register }
+import ./repeats { Answers, History }
 import ./schedule { stops_move_nothing }
-import ./request_screening
 import ./stopped_payments { StoppableRequests, Stop, is_stopped_by, would_stop }
 
 pub data StopNotice { is_new: Bool, stop: Stop }
@@ -62,7 +61,8 @@ pub fn carry_out(
 
   turns = in_turn(earlier.stops, letters)
   var stoppable = StoppableRequests.new(earlier.entries.map(entry => entry.request), requests)
-  var answers = Answers.new(earlier.stops)
+  history = History.of(earlier.stops)
+  var answers = Answers<Stop>.new(), notices = List<StopNotice>()
 
   spec start = stoppable.requests
   spec var applied = List<Stop>()
@@ -72,10 +72,10 @@ pub fn carry_out(
       stoppable.requests, start, stoppable.reported_count, applied, answers.added, register,
     )
     invariant are_stops_of(applied, turns[..at], earlier.stops, answers.added)
-    invariant answers.are_sound(earlier, letters, register, desk_zone)
-    invariant answers.notices.size + answers.refused.size == mailed_count(turns[..at])
+    invariant are_sound(answers, notices, history, earlier, letters, register, desk_zone)
+    invariant notices.size + answers.refused.size == mailed_count(turns[..at])
     invariant every done in turns[..at] {
-      if done is :mailed(letter) { is_answered(letter, answers.notices, answers.refused) }
+      if done is :mailed(letter) { is_answered(letter, notices, answers.refused) }
     }
 
     invariant every done in turns[..at] {
@@ -92,7 +92,12 @@ pub fn carry_out(
     spec (was, had) = (stoppable.requests, answers.added)
     (stop, is_new) = match turn {
       :remembered(known) => (known, false)
-      :mailed(letter) => (answers.add(letter, stoppable, register, desk_zone) else continue, true)
+      :mailed(letter) => {
+        notice = answer(edit answers, letter, history, stoppable, register, desk_zone) else continue
+        notices.push(notice)
+        if not notice.is_new { continue }
+        (notice.stop, true)
+      }
     }
 
     stoppable.apply(stop, is_new)
@@ -100,19 +105,45 @@ pub fn carry_out(
     spec applied = applied + [stop]
   }
 
-  spec answered = answers
+  // These are about to be moved, and the lemmas below still speak of them.
+  spec (answered, unsorted) = (answers, notices)
   after_stops = AfterStops {
     ledger: updated(earlier, stoppable.requests[..stoppable.reported_count], answers.added),
     requests: stoppable.requests[stoppable.reported_count..],
-    notices: answers.notices.sorted_by(notice => (notice.stop.received_at, notice.is_new)),
+    notices: notices.sorted_by(notice => (notice.stop.received_at, notice.is_new)),
     refused: answers.refused,
   }
 
   proof all_are_applied(
     after_stops, earlier, requests, stoppable.requests, applied, answered.added, register,
   )
-  proof answers_stand(after_stops, answered, earlier, letters, register, desk_zone)
+  proof answers_stand(
+    after_stops, answered, unsorted, history, earlier, letters, register, desk_zone,
+  )
   after_stops
+}
+
+// Returns none if the letter is refused.
+fn answer(
+  edit answers: Answers<Stop>,
+  letter: StopLetter,
+  history: History<Stop>,
+  stoppable: StoppableRequests,
+  register: Register,
+  desk_zone: Zone,
+) -> StopNotice? {
+  {
+    verdict = answers.judge(letter, history, register, desk_zone)
+    if verdict.is_new and not stoppable.has_payment_for(verdict.instruction) {
+      fail Refusal.nothing_to_stop
+    }
+
+    answers.accept(letter, verdict)
+    StopNotice { is_new: verdict.is_new, stop: verdict.instruction }
+  } catch refusal {
+    answers.refuse(letter, refusal)
+    none
+  }
 }
 
 // At the same received time, the remembered stops come first.
@@ -129,7 +160,7 @@ fn in_turn(remembered: [Stop], letters: [StopLetter]) -> List<Turn> {
   claim mailed_count(result) == letters.size
   claim every i in 1..result.size { result[i - 1].received_at() <= result[i].received_at() }
 
-  in_order = request_screening.in_order(letters)
+  in_order = repeats.in_order(letters)
   known = remembered.map(stop => Turn.remembered(stop))
   mailed = in_order.map(letter => Turn.mailed(letter))
   prove mailed_count(known) == 0 and mailed_count(mailed) == letters.size
@@ -149,141 +180,6 @@ fn updated(earlier: Ledger, requests: [Request], added: [Stop]) -> Ledger {
   var ledger = Ledger { entries: earlier.entries, stops: earlier.stops + added }
   for at, request in requests { ledger.entries[at].request = request }
   ledger
-}
-
-// Accepted stops, by Message-ID and contract. A reply repeats one whoever sent it.
-type Quotable = Map<(MessageId, Text), List<Stop>>
-
-// What has become of the letters so far.
-type Answers {
-  accepted: Map<Identity, Stop>,          // in any week
-  quotable: Quotable,                     // the same stops
-  positions: Map<Identity, Int> = Map(),  // where those are in this mailbox
-  dated: Map<Delivery, Int> = Map(),      // and where any with an Effective line are
-  added: List<Stop> = [],
-  notices: List<StopNotice> = [],
-  refused: List<Refused> = [],
-}
-
-fn Answers.new(remembered: [Stop]) -> Answers {
-  accepted = Map.of(remembered, stop => (Identity.of_stop(stop), stop))
-  Answers { accepted, quotable: quotable_of(accepted) }
-}
-
-fn quotable_of(accepted: Map<Identity, Stop>) -> Quotable {
-  proved require every key, stop in accepted { key == Identity.of_stop(stop) }
-
-  claim has_only(result, accepted)
-
-  var quotable = Map<(MessageId, Text), List<Stop>>()
-  for _, stop in accepted {
-    quotable.get_or_insert((stop.message_id, stop.contract), []).push(stop)
-  }
-
-  quotable
-}
-
-// Announces or refuses the letter. Returns its stop if that's new.
-fn Answers.add(
-  edit self,
-  letter: StopLetter,
-  stoppable: StoppableRequests,
-  register: Register,
-  desk_zone: Zone,
-) -> Stop? {
-  proved require @has_true_keys()
-
-  claim @has_true_keys() and (old @added).is_prefix_of(@added)
-  claim if is_acceptable_stop(letter, register, desk_zone) {
-    (any _, stop in @accepted { repeats(letter, stop) })
-      or letter.cut_from is not none
-      or (letter.form.effective_on is none and @dated.has(Delivery.of_letter(letter)))
-      or has_nothing_left(stop_of(letter, desk_zone), stoppable.requests, stoppable.reported_count)
-  }
-
-  if letter.form.effective_on is not none {
-    @dated[Delivery.of_letter(letter)] = letter.heading.position
-  }
-
-  notice = @judge(letter, stoppable, register, desk_zone) catch refusal {
-    @refused.push(Refused { heading: letter.heading, refusal })
-    return none
-  }
-
-  identity = Identity.of_letter(letter)
-  @positions[identity] = letter.heading.position
-  @notices.push(notice)
-  if not notice.is_new { return none }
-  @accepted[identity] = notice.stop
-  @quotable.get_or_insert((letter.message_id, letter.form.contract), []).push(notice.stop)
-  @added.push(notice.stop)
-  notice.stop
-}
-
-// Fails if the letter is refused.
-fn Answers.judge(
-  self,
-  letter: StopLetter,
-  stoppable: StoppableRequests,
-  register: Register,
-  desk_zone: Zone,
-) -> StopNotice {
-  proved require @has_true_keys()
-
-  spec key = Identity.of_letter(letter)
-  claim if succeeds {
-    is_letter_of(letter, result.stop) and not @positions.has(key)
-  }
-
-  claim if succeeds and not result.is_new { @accepted.get(key) == result.stop }
-  claim if succeeds and result.is_new {
-    is_acceptable_stop(letter, register, desk_zone)
-      and letter.cut_from is none
-      and result.stop == stop_of(letter, desk_zone)
-      and not @accepted.has(key)
-      and not has_nothing_left(result.stop, stoppable.requests, stoppable.reported_count)
-  }
-
-  claim if fails and is_acceptable_stop(letter, register, desk_zone) {
-    (any _, stop in @accepted { repeats(letter, stop) })
-      or letter.cut_from is not none
-      or (letter.form.effective_on is none and @dated.has(Delivery.of_letter(letter)))
-      or has_nothing_left(stop_of(letter, desk_zone), stoppable.requests, stoppable.reported_count)
-  }
-
-  identity = Identity.of_letter(letter)
-  if @positions.get(identity) is some(position) { fail Refusal.duplicate(position) }
-
-  // A stop that was accepted once stays accepted, even if the owner's address has changed.
-  if @accepted.get(identity) is some(stop) {
-    if letter.received_at != stop.received_at { fail Refusal.other_stop_delivery }
-    if not agrees_with(letter, stop) { fail Refusal.changed_stop }
-    return StopNotice { is_new: false, stop }
-  }
-
-  if letter.cut_from is some(position) { fail Refusal.duplicate(position) }
-  stop = intake.accept_stop(letter, register, desk_zone)
-
-  // A copy with an Effective line was refused, and this one would stop more than the owner asked.
-  if not stop.has_effective_line and @dated.get(Delivery.of_letter(letter)) is some(position) {
-    fail Refusal.duplicate(position)
-  }
-
-  if @repeats_its_thread(letter) { fail Refusal.quoted_stop }
-  if not stoppable.has_payment_for(stop) { fail Refusal.nothing_to_stop }
-  StopNotice { is_new: true, stop }
-}
-
-fn Answers.repeats_its_thread(self, letter: StopLetter) -> Bool {
-  letter.replies_to.any(id => {
-    @quotable.get((:given(id), letter.form.contract)) is some(stops)
-      and stops.any(stop => stop.amount == letter.form.amount and agrees_with(letter, stop))
-  })
-}
-
-// Whether the letter names no other effective day than the stop's.
-fn agrees_with(letter: StopLetter, stop: Stop) -> Bool {
-  (letter.form.effective_on else stop.effective_on) == stop.effective_on
 }
 
 // The terms that the claims use.
@@ -370,18 +266,16 @@ spec fn is_letter_of(letter: StopLetter, stop: Stop) -> Bool {
 }
 
 // Whether the letter is the stop's own message, a copy of that, or a reply that says the same.
-spec fn repeats(letter: StopLetter, stop: Stop) -> Bool {
+spec fn is_repeat_of(letter: StopLetter, stop: Stop) -> Bool {
   opaque
   Identity.of_stop(stop) == Identity.of_letter(letter)
     or (stop.message_id is :given(id)
       and letter.replies_to.has(id)
-      and stop.contract == letter.form.contract
-      and stop.amount == letter.form.amount
-      and if letter.form.effective_on is some(date) { stop.effective_on == date })
+      and stops_nothing_different(letter.form, stop))
 }
 
 pub spec fn is_known_or_cut(letter: StopLetter, stops: [Stop], letters: [StopLetter]) -> Bool {
-  (any stop in stops { repeats(letter, stop) })
+  (any stop in stops { is_repeat_of(letter, stop) })
     or letter.cut_from is not none
     or (letter.form.effective_on is none and has_dated_copy(Delivery.of_letter(letter), letters))
 }

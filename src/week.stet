@@ -11,19 +11,20 @@ import ./free_amount {
 import ./identity { Delivery, Identity, asks_for, is_copy_of, is_quote_of, quotes_an_earlier }
 import ./intake { day_of_receipt, is_acceptable, is_acceptable_stop, is_request_of, stop_of }
 import ./ledger { Ledger, all_add_up, has_no_repeats, keeps_own_rows }
-import ./mailbox { RequestLetter, Mailbox, Refused, StopLetter }
+import ./mailbox { Mailbox, Refused, RequestLetter, StopLetter }
 import ./money { Money }
 import ./register { Register }
-import ./schedule { Schedule, as_asked, draws_on, is_stopped }
+import ./repeats { History }
 import ./request_screening {
-  History, ScreenedRequests, first_year, has_no_figure, has_request, is_circular, is_quote,
-  is_refused, is_repeat, may_be_paid_for,
+  ScreenedRequests, first_year, has_no_figure, has_request, is_circular, is_quote, is_refused,
+  is_repeat, may_be_paid_for,
 }
-import ./stopped_payments { Stop, is_stopped_by, would_stop }
+import ./schedule { Schedule, as_asked, draws_on, is_stopped }
 import ./stop_screening {
   AfterStops, StopNotice, adds_only_mailed_stops, answers_every_stop, are_true_notices,
   has_nothing_left, is_known_or_cut, stops_since,
 }
+import ./stopped_payments { Stop, is_stopped_by, would_stop }
 
 pub type Status = new | revised(was: Entry) | repeated
 pub data Notice { status: Status, entry: Entry }
@@ -165,10 +166,10 @@ pub fn process(register: Register, earlier: Ledger, mailbox: Mailbox, desk_zone:
     }
   }
 
-  history = History.of(earlier.entries)
+  history = History.of(earlier.entries.map(entry => entry.request))
 
   // In receipt order, the copy of a message that counts is the one that came first.
-  letters = request_screening.in_order(mailbox.request_letters)
+  letters = repeats.in_order(mailbox.request_letters)
   (screened, after_stops) =
     judge(letters, mailbox.stop_letters, earlier, history, register, desk_zone)
   spec as_screened = screened
@@ -208,14 +209,14 @@ pub fn process(register: Register, earlier: Ledger, mailbox: Mailbox, desk_zone:
   }
 
   _ = take after_stops.ledger  // That's a whole copy of the entries, so free it now.
-  notices = announce(ledger, history.known, screened.positions)
+  notices = announce(ledger, earlier, screened.positions)
   var refused = mailbox.refused + screened.refused + after_stops.refused
   refused.sort_by_int(message => message.heading.position)
   week = Week { ledger, notices, stops: after_stops.notices, refused }
-  proof notices_are_true(week, earlier, history.known, as_screened.positions)
+  proof notices_are_true(week, earlier, as_screened.positions)
   proof refusals_leave_nothing(week, as_screened, mailbox, as_stopped, register, desk_zone)
   proof still_add_up(week.ledger, earlier, register)
-  proof mail_is_answered(week, earlier, mailbox, letters, history.known, as_screened, as_stopped)
+  proof mail_is_answered(week, earlier, mailbox, letters, as_screened, as_stopped)
   week
 }
 
@@ -225,7 +226,7 @@ inline fn judge(
   letters: [RequestLetter],
   stops: [StopLetter],
   earlier: Ledger,
-  history: History,
+  history: History<Request>,
   register: Register,
   desk_zone: Zone,
 ) -> (ScreenedRequests, AfterStops) {
@@ -237,22 +238,21 @@ inline fn judge(
   }
 }
 
-// `known` has the earlier weeks' entries, and `positions` the mailbox's requests.
-fn announce(
-  ledger: Ledger,
-  known: Map<Identity, Entry>,
-  positions: Map<Identity, Int>,
-) -> List<Notice> {
-  claim are_notices_of(result, ledger, known, positions)
+// `positions` has the mailbox's requests.
+fn announce(ledger: Ledger, earlier: Ledger, positions: Map<Identity, Int>) -> List<Notice> {
+  claim are_notices_of(result, ledger, earlier, positions)
   claim if has_no_repeats(ledger) { result.all_distinct(each => identity_of(each.entry)) }
   claim every i in 1..result.size {
     result[i - 1].entry.request.received_at <= result[i].entry.request.received_at
   }
 
   prove if has_no_repeats(ledger) { ledger.entries.all_distinct(entry => identity_of(entry)) }
+  var reported = Map<Identity, Size>()  // where each is in `earlier`
+  for at, entry in earlier.entries { reported[Identity.of_request(entry.request)] = at }
   var notices = ledger.entries.filter_map(entry => {
     identity = Identity.of_request(entry.request)
-    notice(entry, known.get(identity), positions.has(identity))
+    at = reported.get(identity) else return Notice { status: :new, entry }
+    notice(entry, earlier.entries[at], positions.has(identity))
   })
 
   prove if has_no_repeats(ledger) { notices.all_distinct(each => identity_of(each.entry)) }
@@ -262,15 +262,14 @@ fn announce(
   notices
 }
 
-fn notice(entry: Entry, earlier: Entry?, is_in_mailbox: Bool) -> Notice? {
+// `was` is how the request was last reported.
+fn notice(entry: Entry, was: Entry, is_in_mailbox: Bool) -> Notice? {
   claim if result is some(given) {
-    given.entry == entry and is_status_of(given.status, entry, earlier)
+    given.entry == entry and is_status_of(given.status, entry, was)
   }
 
-  claim (result is none)
-    == (not is_in_mailbox and earlier is some(last) and has_same_charges(last, entry))
+  claim (result is none) == (not is_in_mailbox and has_same_charges(was, entry))
 
-  was = earlier else return Notice { status: :new, entry }
   if charges(was) != charges(entry) { return Notice { status: :revised(was), entry } }
   if is_in_mailbox { Notice { status: :repeated, entry } } else { none }
 }
@@ -370,9 +369,8 @@ spec fn has_identity(ledger: Ledger, identity: Identity) -> Bool {
 
 spec fn identity_of(entry: Entry) -> Identity { Identity.of_request(entry.request) }
 
-// `earlier` is how the request was last reported, if it ever was.
-spec fn is_status_of(status: Status, entry: Entry, earlier: Entry?) -> Bool {
-  last = earlier else return status is :new
+// `last` is how the request was last reported.
+spec fn is_status_of(status: Status, entry: Entry, last: Entry) -> Bool {
   if has_same_charges(last, entry) { status is :repeated } else { status == :revised(last) }
 }
 
@@ -449,18 +447,17 @@ spec fn Week.answer_count(self, mailbox: Mailbox) -> Int {
 spec fn are_notices_of(
   notices: [Notice],
   ledger: Ledger,
-  known: Map<Identity, Entry>,
+  earlier: Ledger,
   positions: Map<Identity, Int>,
 ) -> Bool {
   opaque
   (every each in notices {
-    ledger.entries.has(each.entry)
-      and is_status_of(each.status, each.entry, known.get(identity_of(each.entry)))
+    ledger.entries.has(each.entry) and has_true_status(each, earlier)
   })
     and every entry in ledger.entries {
       (any each in notices { each.entry == entry })
-        or (not positions.has(identity_of(entry))
-          and known.get(identity_of(entry)) is some(was)
-          and has_same_charges(was, entry))
+        or (not positions.has(identity_of(entry)) and any was in earlier.entries {
+          identity_of(was) == identity_of(entry) and has_same_charges(was, entry)
+        })
     }
 }

@@ -30,41 +30,24 @@ spec fn are_stops_of(applied: [Stop], done: [Turn], remembered: [Stop], added: [
     }
 }
 
-spec fn has_only(quotable: Quotable, accepted: Map<Identity, Stop>) -> Bool {
-  opaque
-  every key, listed in quotable {
-    every stop in listed {
-      key == (stop.message_id, stop.contract) and accepted.get(Identity.of_stop(stop)) == stop
-    }
-  }
-}
-
-spec fn Answers.has_true_keys(self) -> Bool {
-  (every key, stop in @accepted { key == Identity.of_stop(stop) })
-    and (every key, _ in @positions { @accepted.has(key) })
-    and has_only(@quotable, @accepted)
-}
-
-spec fn Answers.are_sound(
-  self,
+// Each new stop was mailed and has a notice, and every other notice is of a remembered stop.
+spec fn are_sound(
+  answers: Answers<Stop>,
+  notices: [StopNotice],
+  history: History<Stop>,
   earlier: Ledger,
   letters: [StopLetter],
   register: Register,
   desk_zone: Zone,
 ) -> Bool {
-  @has_true_keys()
-    and (every stop in earlier.stops { @accepted.has(Identity.of_stop(stop)) })
-    and (every _, stop in @accepted { earlier.stops.has(stop) or @added.has(stop) })
-    and (every delivery, _ in @dated { has_dated_copy(delivery, letters) })
-    and @added.all_distinct(stop => Identity.of_stop(stop))
-    and (every stop in @added {
-      @positions.has(Identity.of_stop(stop))
-        and not is_remembered(stop, earlier)
-        and is_mailed(stop, letters, register, desk_zone)
-        and any notice in @notices { notice.stop == stop }
+  answers.are_indexed(history)
+    and (every delivery, _ in answers.dated_stops { has_dated_copy(delivery, letters) })
+    and (every stop in answers.added {
+      is_mailed(stop, letters, register, desk_zone)
+        and any notice in notices { notice.stop == stop }
     })
-    and every notice in @notices {
-      if notice.is_new { @added.has(notice.stop) } else { earlier.stops.has(notice.stop) }
+    and every notice in notices {
+      if notice.is_new { answers.added.has(notice.stop) } else { earlier.stops.has(notice.stop) }
     }
 }
 
@@ -137,17 +120,19 @@ proof fn all_are_applied(
 
 proof fn answers_stand(
   after_stops: AfterStops,
-  answers: Answers,
+  answers: Answers<Stop>,
+  notices: [StopNotice],
+  history: History<Stop>,
   earlier: Ledger,
   letters: [StopLetter],
   register: Register,
   desk_zone: Zone,
 ) {
-  require answers.are_sound(earlier, letters, register, desk_zone)
-  require answers_every_stop(answers.notices, answers.refused, letters)
+  require history.is_of(earlier.stops)
+  require are_sound(answers, notices, history, earlier, letters, register, desk_zone)
+  require answers_every_stop(notices, answers.refused, letters)
   require after_stops.ledger.stops == earlier.stops + answers.added
-  require is_permutation(after_stops.notices, answers.notices),
-    after_stops.refused == answers.refused
+  require is_permutation(after_stops.notices, notices), after_stops.refused == answers.refused
 
   claim adds_only_mailed_stops(after_stops.ledger, earlier, letters, register, desk_zone)
   claim answers_every_stop(after_stops.notices, after_stops.refused, letters)

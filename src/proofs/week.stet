@@ -1,18 +1,8 @@
 // Lemmas that put a week's claims together from those of its steps.
 part of week
 
-proof fn notices_are_true(
-  week: Week,
-  earlier: Ledger,
-  known: Map<Identity, Entry>,
-  positions: Map<Identity, Int>,
-) {
-  require every entry in earlier.entries { known.has(identity_of(entry)) }
-  require every identity, entry in known {
-    earlier.entries.has(entry) and identity_of(entry) == identity
-  }
-
-  require are_notices_of(week.notices, week.ledger, known, positions)
+proof fn notices_are_true(week: Week, earlier: Ledger, positions: Map<Identity, Int>) {
+  require are_notices_of(week.notices, week.ledger, earlier, positions)
 
   claim week.has_true_notices(earlier)
   claim week.announces_every_change(earlier)
@@ -29,14 +19,10 @@ proof fn ledger_has_what_was_taken(
   earlier: Ledger,
   ledger: Ledger,
   letters: [RequestLetter],
-  history: History,
+  history: History<Request>,
   screened: ScreenedRequests,
 ) {
-  require every entry in earlier.entries { history.known.has(identity_of(entry)) }
-  require every identity, entry in history.known {
-    earlier.entries.has(entry) and identity_of(entry) == identity
-  }
-
+  require history.is_of(earlier.requests())
   require every was in earlier.requests() { has_same_request(ledger, was) }
   require every was in screened.requests { has_same_request(ledger, was) }
   require every now in ledger.requests() {
@@ -65,10 +51,10 @@ proof fn ledger_has_what_was_taken(
     }
   }
 
-  prove every _, entry in history.known { has_same_request(ledger, entry.request) }
+  prove every _, was in history.known { has_same_request(ledger, was) }
   prove if has_no_repeats(earlier) {
     every request in earlier.requests() {
-      history.known.get(Identity.of_request(request)) is some(was) and was.request == request
+      history.known.get(Identity.of_request(request)) == request
     }
   }
 }
@@ -77,14 +63,10 @@ proof fn no_repeat_is_paid(
   earlier: Ledger,
   ledger: Ledger,
   letters: [RequestLetter],
-  history: History,
+  history: History<Request>,
   requests: [Request],
 ) {
-  require every entry in earlier.entries { history.known.has(identity_of(entry)) }
-  require every identity, entry in history.known {
-    earlier.entries.has(entry) and identity_of(entry) == identity
-  }
-
+  require history.is_of(earlier.requests())
   require every now in ledger.requests() {
     any was in earlier.requests() + requests { is_same_request(was, now) }
   }
@@ -97,7 +79,7 @@ proof fn no_repeat_is_paid(
 
   prove if has_no_repeats(earlier) {
     every request in earlier.requests() {
-      history.known.get(Identity.of_request(request)) is some(was) and was.request == request
+      history.known.get(Identity.of_request(request)) == request
     }
   }
 
@@ -113,7 +95,6 @@ proof fn mail_is_answered(
   earlier: Ledger,
   mailbox: Mailbox,
   letters: [RequestLetter],
-  known: Map<Identity, Entry>,
   screened: ScreenedRequests,
   after_stops: AfterStops,
 ) {
@@ -121,7 +102,7 @@ proof fn mail_is_answered(
   require is_permutation(week.refused, mailbox.refused + screened.refused + after_stops.refused)
   require week.stops.size + after_stops.refused.size == mailbox.stop_letters.size
   require answers_every_stop(week.stops, after_stops.refused, mailbox.stop_letters)
-  require are_notices_of(week.notices, week.ledger, known, screened.positions)
+  require are_notices_of(week.notices, week.ledger, earlier, screened.positions)
   require every identity, _ in screened.positions { has_identity(week.ledger, identity) }
   require screened.positions.size + screened.refused.size == letters.size
   require every letter in letters {

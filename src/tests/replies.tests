@@ -154,7 +154,7 @@ test "from any address, a reply is paid only if it gives another amount, other p
     expect week.ledger.entries.size == 2
   } else {
     expect week.refused.map(message => message.refusal)
-      == [if forgets_ids { Refusal.possible_copy } else { :quoted_request }]
+      == [if forgets_ids { Refusal.possible_copy } else { :quoted(:request) }]
   }
 }
 
@@ -174,6 +174,6 @@ test "from any address, a reply stops more only if it gives another amount or da
   if has_other_amount or date is :other {
     expect week.ledger.stops.size == 2
   } else {
-    expect week.refused.map(message => message.refusal) == [:quoted_stop]
+    expect week.refused.map(message => message.refusal) == [:quoted(:stop)]
   }
 }

@@ -1,0 +1,165 @@
+// The rules on copies and replies, for both requests and stops. `Answers.judge` has them in order.
+import zone { Zone }
+import ./form { Form }
+import ./identity { Delivery, Identity }
+import ./instructions { Instruction }
+import ./mailbox { Letter, Refused }
+import ./refusal { Refusal }
+import ./register { Register }
+import ./replies { Quotable }
+
+// The requests or the stops that earlier runs accepted.
+pub data History<T: Instruction> {
+  known: Map<Identity, T>,
+  delivered: Set<Delivery>,
+  quotable: Quotable<T>,
+}
+
+pub fn History.of(earlier: [T]) -> History<T> {
+  claim result.is_of(earlier)
+
+  known = Map.of(earlier, each => (each.identity(), each))
+  var delivered = Set<Delivery>(), quotable = Quotable<T>.new()
+  for each in earlier { delivered.add(each.delivery()) }
+  for _, each in known { quotable.add(each) }
+  History { known, delivered, quotable }
+}
+
+// What has become of one export's requests or stops so far. Each Int is a message's position.
+pub data Answers<T: Instruction> {
+  added: List<T> = [],                    // the new ones
+  positions: Map<Identity, Int> = Map(),  // of those, and of the ones that are already reported
+  delivered: Map<Delivery, Int> = Map(),  // of the new ones
+  quotable: Quotable<T>,                  // the new ones
+  refused: List<Refused> = [],
+  dated_stops: Map<Delivery, Int> = Map(),  // of the refused stops that have an Effective line
+}
+
+pub fn Answers.new() -> Answers<T> { Answers { quotable: Quotable.new() } }
+
+// What a letter asks for. It isn't new if an earlier run accepted it.
+pub data Verdict<T> { instruction: T, is_new: Bool }
+
+// Puts letters in receipt order, with ties in file order. Copies of one delivery come together, and
+// the one whose text and form have the most comes first, since the others were cut short.
+pub fn in_order<F: Form>(letters: [Letter<F>]) -> List<Letter<F>> {
+  claim is_permutation(result, letters)
+  claim every j in 0..result.size {
+    every i in 0..j { result[i].received_at <= result[j].received_at }
+  }
+
+  var first_seen = Map<Delivery, Int>(), place_of = Map<Int, Int>()
+  for letter in letters {
+    position = letter.heading.position
+    place_of[position] = first_seen.get_or_insert(Delivery.of_letter(letter), position)
+  }
+
+  letters.sorted_by(letter => {
+    is_cut = letter.cut_from is not none
+    (letter.received_at, place_of[letter.heading.position], is_cut, -letter.form.detail_count())
+  })
+}
+
+// Fails with the first reason to refuse the letter. The letters have to come as `in_order` has
+// them, since the copy that counts is the first that's accepted.
+pub fn Answers.judge(
+  self,
+  letter: Letter<T.Form>,
+  history: History<T>,
+  register: Register,
+  desk_zone: Zone,
+) -> Verdict<T> {
+  identity = Identity.of_letter(letter)
+  delivery = Delivery.of_letter(letter)
+
+  // 1. This export has had the message already.
+  if @positions.get(identity) is some(position) { fail Refusal.duplicate(position) }
+
+  // 2. An earlier run accepted it, so it stays accepted, even if it's cut or the owner's address
+  //    has
+  // changed. But its ID may have been reused, or it may be the whole of one that was cut before its
+  // day. The clerk has to hear of either.
+  if history.known.get(identity) is some(was) {
+    if was.delivery() != delivery { fail Refusal.other_delivery(T.kind) }
+    if was.has_other_day_in(letter.form) { fail Refusal.changed_copy(T.kind) }
+    return Verdict { instruction: was, is_new: false }
+  }
+
+  // 3. Its text is the start of another's in this export, whatever became of that
+  //    (cut_copies.stet).
+  if letter.cut_from is some(position) { fail Refusal.duplicate(position) }
+
+  // 4. The register or its dates rule it out.
+  instruction = T.accept(letter, register, desk_zone)
+
+  // 5. Another copy of its delivery counts. Check 3 misses that one if it was in an earlier export,
+  // or if neither text is the start of the other, as when lines are gone from the middle. Checks 1
+  // and 2 miss it if it has other payments.
+  if history.delivered.has(delivery) { fail Refusal.changed_copy(T.kind) }
+  if @delivered.get(delivery) is some(position) { fail Refusal.duplicate(position) }
+
+  // A stop's Effective line counts even if that copy was refused, since one without it would stop
+  // more than the owner asked.
+  if letter.form.day() is none and @dated_stops.get(delivery) is some(position) {
+    fail Refusal.duplicate(position)
+  }
+
+  // 6. It's a reply that only repeats what has been accepted (replies.stet).
+  if history.quotable.is_quoted_by(letter) or @quotable.is_quoted_by(letter) {
+    fail Refusal.quoted(T.kind)
+  }
+
+  Verdict { instruction, is_new: true }
+}
+
+pub fn Answers.accept(edit self, letter: Letter<T.Form>, take verdict: Verdict<T>) {
+  @positions[Identity.of_letter(letter)] = letter.heading.position
+  if not verdict.is_new { return }
+  @delivered[Delivery.of_letter(letter)] = letter.heading.position
+  @quotable.add(verdict.instruction)
+  @added.push(take verdict.instruction)
+}
+
+pub fn Answers.refuse(edit self, letter: Letter<T.Form>, take refusal: Refusal) {
+  @refused.push(Refused { heading: letter.heading, refusal })
+  if T.kind is :stop and letter.form.day() is not none {
+    @dated_stops[Delivery.of_letter(letter)] = letter.heading.position
+  }
+}
+
+// The terms that the claims use.
+
+// The indexes have just these. Of two with one Identity, only one is known and can be quoted.
+pub spec fn History.is_of(self, earlier: [T]) -> Bool {
+  @has_true_keys()
+    and (every each in earlier { @known.has(each.identity()) })
+    and (every _, each in @known { earlier.has(each) })
+    and every delivery: Delivery {
+      @delivered.has(delivery) == any each in earlier { each.delivery() == delivery }
+    }
+}
+
+pub spec fn History.has_true_keys(self) -> Bool {
+  (every identity, each in @known { each.identity() == identity }) and every each: T {
+    @quotable.has(each) == any _, was in @known { was == each }
+  }
+}
+
+// Nothing has been added twice or was known already, and the indexes have just what was added.
+pub spec fn Answers.are_indexed(self, history: History<T>) -> Bool {
+  @added.all_distinct(each => each.identity())
+    and @added.all_distinct(each => each.delivery())
+    and (every each in @added {
+      @positions.has(each.identity())
+        and @delivered.has(each.delivery())
+        and not history.known.has(each.identity())
+        and not history.delivered.has(each.delivery())
+    })
+    and (every identity, _ in @positions {
+      history.known.has(identity) or any each in @added { each.identity() == identity }
+    })
+    and (every delivery, _ in @delivered {
+      any each in @added { each.delivery() == delivery }
+    })
+    and every each: T { @quotable.has(each) == @added.has(each) }
+}
