@@ -97,7 +97,9 @@ fn check_numbers(lines: [Str], left_out: [Field]) {
 // "Payments six" is one only near the form, since further off it's likelier to start a sentence.
 fn check_words(near: [NearLine], left_out: [Field]) {
   for field in left_out {
-    if near.any(line => field.lacks_colon_in(line.text)) { fail Refusal.no_colon(field.label) }
+    if near.any(line => line.field is none and field.lacks_colon_in(line.text)) {
+      fail Refusal.no_colon(field.label)
+    }
   }
 }
 

@@ -23,6 +23,7 @@ pub trait Instruction: Copy + Equal + Owned {
   identity(self) -> Identity uses nothing
   delivery(self) -> Delivery uses nothing
   thread(self) -> Thread uses nothing
+  receipt(self) -> Moment uses nothing
   day(self) -> Date uses nothing  // of the first payment, or the first that's stopped
 
   // Whether the form is for the same amount, and gives no other payments.
@@ -48,6 +49,7 @@ pub Request is Instruction {
   fn identity(self) -> Identity { Identity.of_request(self) }
   fn delivery(self) -> Delivery { Delivery.of_request(self) }
   fn thread(self) -> Thread { (@recorded_id, @contract) }
+  fn receipt(self) -> Moment { @received_at }
   fn day(self) -> Date { @schedule.starts_on }
 
   fn has_terms_of(self, form: RequestForm) -> Bool {
@@ -70,6 +72,7 @@ pub Stop is Instruction {
   fn identity(self) -> Identity { Identity.of_stop(self) }
   fn delivery(self) -> Delivery { Delivery.of_stop(self) }
   fn thread(self) -> Thread { (@message_id, @contract) }
+  fn receipt(self) -> Moment { @received_at }
   fn day(self) -> Date { @effective_on }
   fn has_terms_of(self, form: StopForm) -> Bool { form.amount == @amount }
   spec fn is_restated_by(self, form: StopForm) -> Bool { stops_nothing_different(form, self) }

@@ -31,7 +31,9 @@ pub fn bytes_so_far(root: mime.Part) -> List<u8>? {
 }
 
 fn plain_parts(root: mime.Part) -> List<mime.Part> {
-  root.body_parts("text/plain").filter(part => is_plain(part))
+  var parts = root.body_parts("text/plain")
+  parts.retain(part => is_plain(part))
+  parts
 }
 
 fn is_plain(part: mime.Part) -> Bool { part.headers.content_type() == "text/plain" }

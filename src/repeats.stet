@@ -10,20 +10,28 @@ import ./replies { Quotable }
 
 // The requests or the stops that earlier runs accepted.
 pub data History<T: Instruction> {
-  known: Map<Identity, T>,
+  accepted: List<T>,           // in the ledger's order
+  known: Map<Identity, Size>,  // where each is in `accepted`
   delivered: Set<Delivery>,
   quotable: Quotable<T>,
 }
 
-pub fn History.of(earlier: [T]) -> History<T> {
-  claim result.is_of(earlier)
+pub fn History.of(take accepted: List<T>) -> History<T> {
+  claim result.accepted == old accepted and result.is_indexed()
 
-  known = Map.of(earlier, each => (each.identity(), each))
-  var delivered = Set<Delivery>(), quotable = Quotable<T>.new()
-  for each in earlier { delivered.add(each.delivery()) }
-  for _, each in known { quotable.add(each) }
-  History { known, delivered, quotable }
+  var known = Map<Identity, Size>(), delivered = Set<Delivery>(), quotable = Quotable<T>.new()
+  known.reserve(accepted.size)
+  delivered.reserve(accepted.size)
+  for at, each in accepted {
+    known.put(each.identity(), at)
+    delivered.add(each.delivery())
+  }
+
+  for _, at in known { quotable.add(accepted[at]) }
+  History { accepted, known, delivered, quotable }
 }
+
+pub fn History.get(self, identity: Identity) -> read T? { @accepted[try @known.get(identity)] }
 
 // What has become of one export's requests or stops so far. Each Int is a message's position.
 pub data Answers<T: Instruction> {
@@ -37,8 +45,7 @@ pub data Answers<T: Instruction> {
 
 pub fn Answers.new() -> Answers<T> { Answers { quotable: Quotable.new() } }
 
-// What a letter asks for. It isn't new if an earlier run accepted it.
-pub data Verdict<T> { instruction: T, is_new: Bool }
+pub type Verdict<T> = new(T) | already_reported
 
 // Puts letters in receipt order, with ties in file order. Copies of one delivery come together, and
 // the one whose text and form have the most comes first, since the others were cut short.
@@ -70,7 +77,6 @@ pub fn Answers.judge(
   desk_zone: Zone,
 ) -> Verdict<T> {
   identity = Identity.of_letter(letter)
-  delivery = Delivery.of_letter(letter)
 
   // 1. This export has had the message already.
   if @positions.get(identity) is some(position) { fail Refusal.duplicate(position) }
@@ -79,10 +85,10 @@ pub fn Answers.judge(
   //    has
   // changed. But its ID may have been reused, or it may be the whole of one that was cut before its
   // day. The clerk has to hear of either.
-  if history.known.get(identity) is some(was) {
-    if was.delivery() != delivery { fail Refusal.other_delivery(T.kind) }
+  if history.get(identity) is some(was) {
+    if was.receipt() != letter.received_at { fail Refusal.other_delivery(T.kind) }
     if was.has_other_day_in(letter.form) { fail Refusal.changed_copy(T.kind) }
-    return Verdict { instruction: was, is_new: false }
+    return :already_reported
   }
 
   // 3. Its text is the start of another's in this export, whatever became of that
@@ -95,6 +101,7 @@ pub fn Answers.judge(
   // 5. Another copy of its delivery counts. Check 3 misses that one if it was in an earlier export,
   // or if neither text is the start of the other, as when lines are gone from the middle. Checks 1
   // and 2 miss it if it has other payments.
+  delivery = Delivery.of_letter(letter)
   if history.delivered.has(delivery) { fail Refusal.changed_copy(T.kind) }
   if @delivered.get(delivery) is some(position) { fail Refusal.duplicate(position) }
 
@@ -109,40 +116,41 @@ pub fn Answers.judge(
     fail Refusal.quoted(T.kind)
   }
 
-  Verdict { instruction, is_new: true }
+  :new(instruction)
 }
 
 pub fn Answers.accept(edit self, letter: Letter<T.Form>, take verdict: Verdict<T>) {
-  @positions[Identity.of_letter(letter)] = letter.heading.position
-  if not verdict.is_new { return }
-  @delivered[Delivery.of_letter(letter)] = letter.heading.position
-  @quotable.add(verdict.instruction)
-  @added.push(take verdict.instruction)
+  @positions.put(Identity.of_letter(letter), letter.heading.position)
+  :new(instruction) = take verdict else return
+  @delivered.put(Delivery.of_letter(letter), letter.heading.position)
+  @quotable.add(instruction)
+  @added.push(instruction)
 }
 
 pub fn Answers.refuse(edit self, letter: Letter<T.Form>, take refusal: Refusal) {
   @refused.push(Refused { heading: letter.heading, refusal })
   if T.kind is :stop and letter.form.day() is not none {
-    @dated_stops[Delivery.of_letter(letter)] = letter.heading.position
+    @dated_stops.put(Delivery.of_letter(letter), letter.heading.position)
   }
 }
 
 // The terms that the claims use.
 
-// The indexes have just these. Of two with one Identity, only one is known and can be quoted.
-pub spec fn History.is_of(self, earlier: [T]) -> Bool {
-  @has_true_keys()
-    and (every each in earlier { @known.has(each.identity()) })
-    and (every _, each in @known { earlier.has(each) })
-    and every delivery: Delivery {
-      @delivered.has(delivery) == any each in earlier { each.delivery() == delivery }
-    }
+// The indexes have just what was accepted. Of two with one Identity, only one can be found or
+// quoted.
+pub spec fn History.is_indexed(self) -> Bool {
+  (every identity, at in @known { at < @accepted.size and @accepted[at].identity() == identity })
+    and (every each in @accepted { @known.has(each.identity()) })
+    and (every delivery: Delivery {
+      @delivered.has(delivery) == any each in @accepted { each.delivery() == delivery }
+    })
+    and every each: T { @quotable.has(each) == @has(each) }
 }
 
-pub spec fn History.has_true_keys(self) -> Bool {
-  (every identity, each in @known { each.identity() == identity }) and every each: T {
-    @quotable.has(each) == any _, was in @known { was == each }
-  }
+pub spec fn History.has(self, each: T) -> Bool { @found(each.identity()) == each }
+
+pub spec fn History.found(self, identity: Identity) -> T? {
+  @accepted.get(try @known.get(identity))
 }
 
 // Nothing has been added twice or was known already, and the indexes have just what was added.

@@ -32,7 +32,7 @@ pub fn screen(
     every i in 0..j { letters[i].received_at <= letters[j].received_at }
   }
 
-  proved require history.has_true_keys()
+  proved require history.is_indexed()
 
   claim result.answers_each(letters, history)
   claim result.takes_every_fresh(letters, history, register, desk_zone)
@@ -58,10 +58,9 @@ pub fn screen(
 
     {
       var verdict = answers.judge(letter, history, register, desk_zone)
-      if verdict.is_new and verdict.instruction.is_for_free_amount {
-        ask = Ask.of(verdict.instruction, at, ahead: answers.added.size, figures[at], register)
-        asks.push(ask)
-        verdict.instruction.schedule.amount = ask.amount()
+      if edit verdict is :new(request) and request.is_for_free_amount {
+        asks.push(Ask.of(request, at, ahead: answers.added.size, figures[at], register))
+        request.schedule.amount = asks[asks.size - 1].amount()
       }
 
       answers.accept(letter, verdict)
@@ -164,7 +163,7 @@ pub spec fn is_refused(letter: RequestLetter, refused: [Refused]) -> Bool {
 }
 
 pub spec fn is_repeat(letter: RequestLetter, history: History<Request>) -> Bool {
-  history.known.get(Identity.of_letter(letter)) is some(was) and asks_for(letter, was)
+  history.found(Identity.of_letter(letter)) is some(was) and asks_for(letter, was)
 }
 
 // Whether what the letter asks for was accepted in an earlier week, or is among the new requests.
@@ -181,7 +180,7 @@ pub spec fn is_quote(
   history: History<Request>,
   requests: [Request],
 ) -> Bool {
-  (any _, was in history.known { is_quote_of(letter, was) })
+  (any was in history.accepted { history.has(was) and is_quote_of(letter, was) })
     or any request in requests { is_quote_of(letter, request) }
 }
 

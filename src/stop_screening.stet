@@ -2,7 +2,7 @@
 part proofs/stop_screening
 
 import zone { Zone }
-import ./charging { Request }
+import ./charging { Entry, Request }
 import ./identity { Delivery, Identity, stops_nothing_different }
 import ./intake { is_acceptable_stop, stop_of }
 import ./ledger { Ledger }
@@ -106,17 +106,16 @@ pub fn carry_out(
   }
 
   // These are about to be moved, and the lemmas below still speak of them.
-  spec (answered, unsorted) = (answers, notices)
+  spec (answered, unsorted, stopped) = (answers, notices, stoppable.requests)
+  (reported, fresh) = stoppable.split()
   after_stops = AfterStops {
-    ledger: updated(earlier, stoppable.requests[..stoppable.reported_count], answers.added),
-    requests: stoppable.requests[stoppable.reported_count..],
+    ledger: updated(earlier, reported, answers.added),
+    requests: fresh,
     notices: notices.sorted_by(notice => (notice.stop.received_at, notice.is_new)),
     refused: answers.refused,
   }
 
-  proof all_are_applied(
-    after_stops, earlier, requests, stoppable.requests, applied, answered.added, register,
-  )
+  proof all_are_applied(after_stops, earlier, requests, stopped, applied, answered.added, register)
   proof answers_stand(
     after_stops, answered, unsorted, history, earlier, letters, register, desk_zone,
   )
@@ -134,12 +133,17 @@ fn answer(
 ) -> StopNotice? {
   {
     verdict = answers.judge(letter, history, register, desk_zone)
-    if verdict.is_new and not stoppable.has_payment_for(verdict.instruction) {
-      fail Refusal.nothing_to_stop
+    notice = match verdict {
+      :new(stop) if not stoppable.has_payment_for(stop) => fail Refusal.nothing_to_stop
+      :new(stop) => StopNotice { is_new: true, stop }
+      :already_reported => StopNotice {
+        is_new: false,
+        stop: history.get(Identity.of_letter(letter)) else panic("it was reported"),
+      }
     }
 
     answers.accept(letter, verdict)
-    StopNotice { is_new: verdict.is_new, stop: verdict.instruction }
+    notice
   } catch refusal {
     answers.refuse(letter, refusal)
     none
@@ -169,17 +173,20 @@ fn in_turn(remembered: [Stop], letters: [StopLetter]) -> List<Turn> {
 }
 
 // The ledger with these requests in place of its own, and with the added stops.
-fn updated(earlier: Ledger, requests: [Request], added: [Stop]) -> Ledger {
+fn updated(earlier: Ledger, take requests: List<Request>, added: [Stop]) -> Ledger {
   require requests.size == earlier.entries.size
 
-  claim result.stops == earlier.stops + added and result.entries.size == requests.size
+  claim result.stops == earlier.stops + added and result.entries.size == (old requests).size
   claim every at, entry in result.entries {
-    entry.request == requests[at] and entry.parts == earlier.entries[at].parts
+    entry.request == (old requests)[at] and entry.parts == earlier.entries[at].parts
   }
 
-  var ledger = Ledger { entries: earlier.entries, stops: earlier.stops + added }
-  for at, request in requests { ledger.entries[at].request = request }
-  ledger
+  var entries = List<Entry>()
+  for at, request in take requests {
+    entries.push(Entry { request, parts: earlier.entries[at].parts })
+  }
+
+  Ledger { entries, stops: earlier.stops + added }
 }
 
 // The terms that the claims use.

@@ -19,8 +19,8 @@ pub data Stop {
 // The day from which it stops the request's payments, or none if it doesn't apply to the request.
 // One that no earlier run has reported hasn't been paid, so even its past payments can be stopped.
 fn Stop.first_day(self, request: Request, is_reported: Bool) -> Date? {
-  if request.contract != @contract or request.received_at >= @received_at { return none }
   if @amount is some(amount) and amount != request.schedule.amount { return none }
+  if request.contract != @contract or request.received_at >= @received_at { return none }
   if is_reported or @has_effective_line { @effective_on } else { request.schedule.starts_on }
 }
 
@@ -88,6 +88,16 @@ pub fn StoppableRequests.apply(edit self, stop: Stop, is_new: Bool) {
     day = stop.first_day(@requests[at], is_reported) else continue
     @requests[at].schedule.stop_from(day)
   }
+}
+
+// Returns the reported requests, and then the others.
+pub fn StoppableRequests.split(take self) -> (List<Request>, List<Request>) {
+  claim result.0 + result.1 == (old self).requests and result.0.size == (old self).reported_count
+
+  StoppableRequests { requests, reported_count, .. } = take self
+  var reported = requests
+  fresh = reported.split_off(reported_count)
+  (reported, fresh)
 }
 
 // The terms that the claims use.

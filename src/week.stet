@@ -3,7 +3,7 @@ part proofs/week
 
 import time { Date }
 import zone { Zone }
-import ./charging { Entry, Request, is_same_request, is_valued }
+import ./charging { Entry, Part, Request, is_same_request, is_valued }
 import ./free_amount {
   Guesses, are_right, have_their_figures, is_charged_from, is_in_receipt_order, is_used_up,
   takes_what_is_left,
@@ -209,7 +209,7 @@ pub fn process(register: Register, earlier: Ledger, mailbox: Mailbox, desk_zone:
   }
 
   _ = take after_stops.ledger  // That's a whole copy of the entries, so free it now.
-  notices = announce(ledger, earlier, screened.positions)
+  notices = announce(ledger, earlier, history, screened.positions)
   var refused = mailbox.refused + screened.refused + after_stops.refused
   refused.sort_by_int(message => message.heading.position)
   week = Week { ledger, notices, stops: after_stops.notices, refused }
@@ -239,7 +239,14 @@ inline fn judge(
 }
 
 // `positions` has the mailbox's requests.
-fn announce(ledger: Ledger, earlier: Ledger, positions: Map<Identity, Int>) -> List<Notice> {
+fn announce(
+  ledger: Ledger,
+  earlier: Ledger,
+  history: History<Request>,
+  positions: Map<Identity, Int>,
+) -> List<Notice> {
+  proved require history.accepted == earlier.requests() and history.is_indexed()
+
   claim are_notices_of(result, ledger, earlier, positions)
   claim if has_no_repeats(ledger) { result.all_distinct(each => identity_of(each.entry)) }
   claim every i in 1..result.size {
@@ -247,11 +254,9 @@ fn announce(ledger: Ledger, earlier: Ledger, positions: Map<Identity, Int>) -> L
   }
 
   prove if has_no_repeats(ledger) { ledger.entries.all_distinct(entry => identity_of(entry)) }
-  var reported = Map<Identity, Size>()  // where each is in `earlier`
-  for at, entry in earlier.entries { reported[Identity.of_request(entry.request)] = at }
   var notices = ledger.entries.filter_map(entry => {
     identity = Identity.of_request(entry.request)
-    at = reported.get(identity) else return Notice { status: :new, entry }
+    at = history.known.get(identity) else return Notice { status: :new, entry }
     notice(entry, earlier.entries[at], positions.has(identity))
   })
 
@@ -270,13 +275,22 @@ fn notice(entry: Entry, was: Entry, is_in_mailbox: Bool) -> Notice? {
 
   claim (result is none) == (not is_in_mailbox and has_same_charges(was, entry))
 
-  if charges(was) != charges(entry) { return Notice { status: :revised(was), entry } }
+  if is_revised(was, entry) { return Notice { status: :revised(was), entry } }
   if is_in_mailbox { Notice { status: :repeated, entry } } else { none }
 }
 
-fn charges(entry: Entry) -> List<(Int, Money, Money)> {
-  entry.parts.map(part => (part.share.year, part.free, part.charged))
+fn is_revised(was: Entry, now: Entry) -> Bool {
+  claim result != has_same_charges(was, now)
+
+  if was.parts.size != now.parts.size { return true }
+  for at, part in now.parts {
+    if charge(part) != charge(was.parts[at]) { return true }
+  }
+
+  false
 }
+
+fn charge(part: Part) -> (Int, Money, Money) { (part.share.year, part.free, part.charged) }
 
 // The terms that the claims use.
 

@@ -128,7 +128,7 @@ proof fn answers_stand(
   register: Register,
   desk_zone: Zone,
 ) {
-  require history.is_of(earlier.stops)
+  require history.accepted == earlier.stops, history.is_indexed()
   require are_sound(answers, notices, history, earlier, letters, register, desk_zone)
   require answers_every_stop(notices, answers.refused, letters)
   require after_stops.ledger.stops == earlier.stops + answers.added

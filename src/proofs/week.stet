@@ -22,7 +22,7 @@ proof fn ledger_has_what_was_taken(
   history: History<Request>,
   screened: ScreenedRequests,
 ) {
-  require history.is_of(earlier.requests())
+  require history.accepted == earlier.requests(), history.is_indexed()
   require every was in earlier.requests() { has_same_request(ledger, was) }
   require every was in screened.requests { has_same_request(ledger, was) }
   require every now in ledger.requests() {
@@ -51,11 +51,9 @@ proof fn ledger_has_what_was_taken(
     }
   }
 
-  prove every _, was in history.known { has_same_request(ledger, was) }
+  prove every was in history.accepted { has_same_request(ledger, was) }
   prove if has_no_repeats(earlier) {
-    every request in earlier.requests() {
-      history.known.get(Identity.of_request(request)) == request
-    }
+    every request in earlier.requests() { history.has(request) }
   }
 }
 
@@ -66,7 +64,7 @@ proof fn no_repeat_is_paid(
   history: History<Request>,
   requests: [Request],
 ) {
-  require history.is_of(earlier.requests())
+  require history.accepted == earlier.requests(), history.is_indexed()
   require every now in ledger.requests() {
     any was in earlier.requests() + requests { is_same_request(was, now) }
   }
@@ -78,9 +76,7 @@ proof fn no_repeat_is_paid(
   claim if has_no_repeats(earlier) { pays_no_repeat(ledger, earlier, letters) }
 
   prove if has_no_repeats(earlier) {
-    every request in earlier.requests() {
-      history.known.get(Identity.of_request(request)) == request
-    }
+    every request in earlier.requests() { history.has(request) }
   }
 
   prove every letter in letters {
