@@ -103,7 +103,7 @@ pub fn Ledger.with_requests(self, register: Register, requests: [Request]) -> Le
 
   open.extend(requests)
   charged = charging.charge_all(register, open)
-  spec halves = (charged, closed)
+  spec halves = (charged, closed)  // for the lemma, since joining them moves them
   ledger = Ledger { entries: charged + closed, stops: @stops }
   proof splits_back(ledger, register, halves.0, halves.1)
   proof keeps_every_request(self, ledger, register, requests)

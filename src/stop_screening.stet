@@ -46,32 +46,25 @@ pub fn carry_out(
   claim answers_every_stop(result.notices, result.refused, letters)
   claim are_true_notices(result.notices, result.ledger, earlier)
   claim result.notices.size + result.refused.size == letters.size
-
-  // A stop from the owner is refused only if it's a copy or a reply, or has no payment to stop.
-  claim every letter in letters {
-    if is_acceptable_stop(letter, register, desk_zone) {
-      is_known_or_cut(letter, result.ledger.stops, letters)
-        or has_nothing_left(
-          stop_of(letter, desk_zone),
-          result.ledger.requests() + result.requests,
-          earlier.entries.size,
-        )
-    }
-  }
+  claim result.takes_every_good_stop(letters, earlier, register, desk_zone)
 
   turns = in_turn(earlier.stops, letters)
   var stoppable = StoppableRequests.new(earlier.entries.map(entry => entry.request), requests)
   history = History.of(earlier.stops)
   var answers = Answers<Stop>.new(), notices = List<StopNotice>()
 
+  // For the proof: the requests before any stop, and the stops that have been applied to them.
   spec start = stoppable.requests
   spec var applied = List<Stop>()
   for at, turn in turns {
+    // Each stop so far has been applied, whether it was remembered or is new.
     invariant stoppable.reported_count == earlier.entries.size
     invariant has_applied(
       stoppable.requests, start, stoppable.reported_count, applied, answers.added, register,
     )
     invariant are_stops_of(applied, turns[..at], earlier.stops, answers.added)
+
+    // Each letter so far has one answer, and a good one was refused only for good reason.
     invariant are_sound(answers, notices, history, earlier, letters, register, desk_zone)
     invariant notices.size + answers.refused.size == mailed_count(turns[..at])
     invariant every done in turns[..at] {
@@ -212,6 +205,26 @@ pub spec fn AfterStops.applies_every_stop(
         and (register.has(was.request.contract) or now == was)
     })
     and every at, was in requests { is_stopped_by(@ledger.stops, was, @requests[at], false) }
+}
+
+// A stop from the owner is refused only if it's a copy or a reply, or has no payment to stop.
+pub spec fn AfterStops.takes_every_good_stop(
+  self,
+  letters: [StopLetter],
+  earlier: Ledger,
+  register: Register,
+  desk_zone: Zone,
+) -> Bool {
+  every letter in letters {
+    if is_acceptable_stop(letter, register, desk_zone) {
+      is_known_or_cut(letter, @ledger.stops, letters)
+        or has_nothing_left(
+          stop_of(letter, desk_zone),
+          @ledger.requests() + @requests,
+          earlier.entries.size,
+        )
+    }
+  }
 }
 
 // No stop is lost or accepted twice, and a new one is just what an acceptable letter asks for,

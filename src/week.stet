@@ -38,63 +38,26 @@ pub data Week {
 }
 
 pub fn process(register: Register, earlier: Ledger, mailbox: Mailbox, desk_zone: Zone) -> Week {
-  // The rules hold over all the weeks so far, and no earlier request is lost.
+  // The rules hold over all the weeks so far, and the ledger changes only as the mail asks.
   claim if succeeds { result.ledger.keeps_the_rules(register) }
   claim if succeeds { result.ledger.closed(register) == earlier.closed(register) }
+  claim if succeeds { loses_no_request(result.ledger, earlier) }
   claim if succeeds {
-    every was in earlier.requests() {
-      any now in result.ledger.requests() {
-        is_stopped_by(stops_since(result.ledger, earlier), was, now, true)
-      }
-    }
+    result.adds_only_mailed_requests(earlier, mailbox, register, desk_zone)
   }
 
-  // A year that was charged from its own row never falls back to an estimate.
-  claim if succeeds and has_no_repeats(earlier) {
-    has_no_fallback(earlier, result.ledger, register)
-  }
-
-  // No request is charged twice, and nor is one delivery, however its copies were cut short.
+  // No request is charged twice, and nor is one delivery, or a reply that repeats a request.
   claim if succeeds and has_no_repeats(earlier) { has_no_repeats(result.ledger) }
   claim if succeeds and has_one_per_delivery(earlier) { has_one_per_delivery(result.ledger) }
-
-  // Any other request is just what a letter asked for, which isn't a cut copy and wasn't charged in
-  // an earlier week. The stops of every week apply to it.
-  claim if succeeds {
-    every request in result.ledger.requests() {
-      (any was in earlier.requests() {
-        is_stopped_by(stops_since(result.ledger, earlier), was, request, true)
-      })
-        or (is_stopped_by(result.ledger.stops, unstopped(request), request, false)
-          and any letter in mailbox.request_letters {
-            is_acceptable(letter, register, desk_zone)
-              and letter.cut_from is none
-              and not was_charged(letter, earlier)
-              and is_request_of(request, letter, desk_zone)
-          })
-    }
-  }
-
-  // A reply is never paid if it repeats a request from an earlier week, or one received before it.
   claim if succeeds and has_no_repeats(earlier) {
     pays_no_repeat(result.ledger, earlier, mailbox.request_letters)
   }
 
-  // A new request for the free amount is for just what those before it left. It bears no charge,
-  // and leaves nothing unless it's stopped.
+  // What has been reported comes to no harm, and a new request for the free amount gets just that.
   claim if succeeds and has_no_repeats(earlier) {
-    gives_what_is_free(result.ledger, earlier, register)
-  }
-
-  // Once a request has been reported, its amount never changes.
-  claim if succeeds and has_no_repeats(earlier) {
-    every was in earlier.requests() {
-      every now in result.ledger.requests() {
-        if Identity.of_request(now) == Identity.of_request(was) {
-          now.schedule.amount == was.schedule.amount
-        }
-      }
-    }
+    has_no_fallback(earlier, result.ledger, register)
+      and harms_no_request(result.ledger, earlier, mailbox, desk_zone)
+      and gives_what_is_free(result.ledger, earlier, register)
   }
 
   // Stops are remembered, and each one in the mailbox is announced or refused.
@@ -104,42 +67,20 @@ pub fn process(register: Register, earlier: Ledger, mailbox: Mailbox, desk_zone:
       and are_true_notices(result.stops, result.ledger, earlier)
   }
 
-  // A stop from the owner is refused only if it's a copy or a reply, or has no payment to stop.
+  // An owner's good mail is refused only for the reasons that these list.
   claim if succeeds {
-    every letter in mailbox.stop_letters {
-      if is_acceptable_stop(letter, register, desk_zone) {
-        is_known_or_cut(letter, result.ledger.stops, mailbox.stop_letters)
-          or finds_no_payment(stop_of(letter, desk_zone), result.ledger, earlier)
-      }
-    }
+    result.takes_every_good_request(mailbox, register, desk_zone)
   }
 
-  // Whatever the stops say, they do no harm to what has been reported.
-  claim if succeeds and has_no_repeats(earlier) {
-    every was in earlier.requests() {
-      every now in result.ledger.requests() {
-        if Identity.of_request(now) == Identity.of_request(was) {
-          is_unharmed(was, now, mailbox, desk_zone)
-        }
-      }
-    }
-  }
-
-  // A letter that can be accepted is charged, this week if not before, unless it's a cut copy, only
-  // repeats a request in its thread, or asks for the free amount when there's none to give.
   claim if succeeds {
-    every letter in mailbox.request_letters {
-      if is_acceptable(letter, register, desk_zone) and letter.cut_from is none {
-        was_charged(letter, result.ledger)
-          or quotes_a_request(letter, result.ledger)
-          or gets_nothing_free(letter, result.ledger, result.refused, register, desk_zone)
-      }
-    }
+    result.takes_every_good_stop(earlier, mailbox, register, desk_zone)
   }
 
   // A request is announced as new only once, and nothing is added or changed without a notice.
-  claim if succeeds { result.has_true_notices(earlier) }
-  claim if succeeds { result.announces_every_change(earlier) }
+  claim if succeeds {
+    result.has_true_notices(earlier) and result.announces_every_change(earlier)
+  }
+
   claim if succeeds and has_no_repeats(earlier) {
     result.notices.all_distinct(each => identity_of(each.entry))
   }
@@ -161,79 +102,45 @@ pub fn process(register: Register, earlier: Ledger, mailbox: Mailbox, desk_zone:
 
   // No mail can stop the run, but only a register that has lost a year that was charged before.
   claim if fails {
-    earlier.has_lost_a_row(register) or any request in earlier.requests() {
-      register.get(request.contract) is some(contract) and not is_valued(request, contract)
-    }
+    earlier.has_lost_a_row(register) or lacks_a_value(earlier.requests(), register)
   }
 
   history = History.of(earlier.entries.map(entry => entry.request))
+  (screened, after_stops) = judge(mailbox, earlier, history, register, desk_zone)
+  spec judged = (screened, after_stops)  // for the last lemma, since parts of them are moved first
 
-  // In receipt order, the copy of a message that counts is the one that came first.
-  letters = repeats.in_order(mailbox.request_letters)
-  (screened, after_stops) =
-    judge(letters, mailbox.stop_letters, earlier, history, register, desk_zone)
-  spec as_screened = screened
-
-  prove every letter in letters {
-    was_charged(letter, earlier)
-      == (history.known.has(Identity.of_letter(letter))
-        or history.delivered.has(Delivery.of_letter(letter)))
-  }
-
-  prove if has_no_repeats(earlier) {
-    (earlier.requests() + screened.requests).all_distinct(request => Identity.of_request(request))
-  }
-
-  prove if has_one_per_delivery(earlier) {
-    (earlier.requests() + screened.requests).all_distinct(request => Delivery.of_request(request))
-  }
-
-  spec as_stopped = after_stops
   proof stops_need_no_new_row(earlier, screened.requests, after_stops, register)
   ledger = after_stops.ledger.with_requests(register, after_stops.requests)
-  proof stops_lose_nothing(earlier, screened.requests, after_stops, ledger, register)
-  proof stops_repeat_nothing(earlier, screened.requests, after_stops, ledger, register)
-  proof stops_keep_entries(earlier, screened.requests, after_stops, ledger, register)
-  proof stops_leave_nothing(earlier, screened.requests, after_stops, ledger, register)
-  proof stops_do_no_harm(earlier, ledger, mailbox, register, desk_zone)
-
-  proof free_amounts_are_right(earlier, screened, after_stops, ledger, register)
-  proof no_repeat_is_paid(earlier, ledger, mailbox.request_letters, history, screened.requests)
-  proof ledger_has_what_was_taken(earlier, ledger, letters, history, screened)
-  prove every letter in letters {
-    if is_acceptable(letter, register, desk_zone) and letter.cut_from is none {
-      was_charged(letter, ledger)
-        or quotes_a_request(letter, ledger)
-        or has_no_figure(letter, screened.asks, screened.refused, register, desk_zone)
-    }
-  }
-
   _ = take after_stops.ledger  // That's a whole copy of the entries, so free it now.
+
   notices = announce(ledger, earlier, history, screened.positions)
   var refused = mailbox.refused + screened.refused + after_stops.refused
   refused.sort_by_int(message => message.heading.position)
   week = Week { ledger, notices, stops: after_stops.notices, refused }
-  proof notices_are_true(week, earlier, as_screened.positions)
-  proof refusals_leave_nothing(week, as_screened, mailbox, as_stopped, register, desk_zone)
-  proof still_add_up(week.ledger, earlier, register)
-  proof mail_is_answered(week, earlier, mailbox, letters, as_screened, as_stopped)
+  proof week_is_right(week, earlier, mailbox, history, judged.0, judged.1, register, desk_zone)
   week
 }
 
-// Screens the letters and carries out the stops. That takes one round, unless a new letter asks for
-// the free amount. It's inline so that it's proved with what `process` knows.
-inline fn judge(
-  letters: [RequestLetter],
-  stops: [StopLetter],
+// Screens the requests and carries out the stops. That takes one round, unless a new letter asks
+// for the free amount.
+fn judge(
+  mailbox: Mailbox,
   earlier: Ledger,
   history: History<Request>,
   register: Register,
   desk_zone: Zone,
 ) -> (ScreenedRequests, AfterStops) {
+  proved require history.is_indexed()
+
+  claim is_judged(mailbox, earlier, history, result.0, result.1, register, desk_zone)
+
+  letters = repeats.in_order(mailbox.request_letters)
   var guesses = Guesses.new(letters.size)
   loop {
     screened = request_screening.screen(letters, guesses.figures, history, register, desk_zone)
-    after_stops = stop_screening.carry_out(stops, earlier, screened.requests, register, desk_zone)
+    after_stops = stop_screening.carry_out(
+      mailbox.stop_letters, earlier, screened.requests, register, desk_zone,
+    )
     if not guesses.correct(screened.asks, after_stops, register) { return (screened, after_stops) }
   }
 }
@@ -294,10 +201,99 @@ fn charge(part: Part) -> (Int, Money, Money) { (part.share.year, part.free, part
 
 // The terms that the claims use.
 
+spec fn loses_no_request(ledger: Ledger, earlier: Ledger) -> Bool {
+  every was in earlier.requests() {
+    any now in ledger.requests() { is_stopped_by(stops_since(ledger, earlier), was, now, true) }
+  }
+}
+
+// Any other request is just what a letter asked for, which isn't a cut copy and wasn't charged in
+// an earlier week. The stops of every week apply to it.
+spec fn Week.adds_only_mailed_requests(
+  self,
+  earlier: Ledger,
+  mailbox: Mailbox,
+  register: Register,
+  desk_zone: Zone,
+) -> Bool {
+  opaque
+  every request in @ledger.requests() {
+    (any was in earlier.requests() {
+      is_stopped_by(stops_since(@ledger, earlier), was, request, true)
+    })
+      or (is_stopped_by(@ledger.stops, unstopped(request), request, false)
+        and any letter in mailbox.request_letters {
+          is_acceptable(letter, register, desk_zone)
+            and letter.cut_from is none
+            and not was_charged(letter, earlier)
+            and is_request_of(request, letter, desk_zone)
+        })
+  }
+}
+
+// A letter that can be accepted is charged, this week if not before, unless it's a cut copy, only
+// repeats a request in its thread, or asks for the free amount when there's none to give.
+spec fn Week.takes_every_good_request(
+  self,
+  mailbox: Mailbox,
+  register: Register,
+  desk_zone: Zone,
+) -> Bool {
+  opaque
+  every letter in mailbox.request_letters {
+    if is_acceptable(letter, register, desk_zone) and letter.cut_from is none {
+      was_charged(letter, @ledger)
+        or quotes_a_request(letter, @ledger)
+        or gets_nothing_free(letter, @ledger, @refused, register, desk_zone)
+    }
+  }
+}
+
+// A stop from the owner is refused only if it's a copy or a reply, or has no payment to stop.
+spec fn Week.takes_every_good_stop(
+  self,
+  earlier: Ledger,
+  mailbox: Mailbox,
+  register: Register,
+  desk_zone: Zone,
+) -> Bool {
+  opaque
+  every letter in mailbox.stop_letters {
+    if is_acceptable_stop(letter, register, desk_zone) {
+      is_known_or_cut(letter, @ledger.stops, mailbox.stop_letters)
+        or finds_no_payment(stop_of(letter, desk_zone), @ledger, earlier)
+    }
+  }
+}
+
+// Once a request has been reported, its amount never changes, and no stop does it any harm.
+spec fn harms_no_request(
+  ledger: Ledger,
+  earlier: Ledger,
+  mailbox: Mailbox,
+  desk_zone: Zone,
+) -> Bool {
+  opaque
+  every was in earlier.requests() {
+    every now in ledger.requests() {
+      if Identity.of_request(now) == Identity.of_request(was) {
+        now.schedule.amount == was.schedule.amount and is_unharmed(was, now, mailbox, desk_zone)
+      }
+    }
+  }
+}
+
+spec fn lacks_a_value(requests: [Request], register: Register) -> Bool {
+  any request in requests {
+    register.get(request.contract) is some(contract) and not is_valued(request, contract)
+  }
+}
+
 spec fn has_one_per_delivery(ledger: Ledger) -> Bool {
   ledger.requests().all_distinct(request => Delivery.of_request(request))
 }
 
+// A year that was charged from its own row never falls back to an estimate.
 spec fn has_no_fallback(earlier: Ledger, ledger: Ledger, register: Register) -> Bool {
   opaque
   every was in earlier.entries {
@@ -307,6 +303,7 @@ spec fn has_no_fallback(earlier: Ledger, ledger: Ledger, register: Register) -> 
   }
 }
 
+// A reply is never paid if it repeats a request from an earlier week, or one received before it.
 spec fn pays_no_repeat(ledger: Ledger, earlier: Ledger, letters: [RequestLetter]) -> Bool {
   opaque
   every request in ledger.requests() {
@@ -318,6 +315,8 @@ spec fn pays_no_repeat(ledger: Ledger, earlier: Ledger, letters: [RequestLetter]
   }
 }
 
+// A new request for the free amount is for just what those before it left. It bears no charge, and
+// leaves nothing unless it's stopped.
 spec fn gives_what_is_free(ledger: Ledger, earlier: Ledger, register: Register) -> Bool {
   opaque
   every at, entry in ledger.open(register) {

@@ -1,6 +1,114 @@
 // Lemmas that put a week's claims together from those of its steps.
 part of week
 
+// All that `screen`, `carry_out` and the guesses claim, once the last round is over.
+spec fn is_judged(
+  mailbox: Mailbox,
+  earlier: Ledger,
+  history: History<Request>,
+  screened: ScreenedRequests,
+  after_stops: AfterStops,
+  register: Register,
+  desk_zone: Zone,
+) -> Bool {
+  (requests, stops) = (mailbox.request_letters, mailbox.stop_letters)
+  screened.answers_each(requests, history)
+    and screened.takes_every_fresh(requests, history, register, desk_zone)
+    and screened.takes_only_fresh(requests, history, register, desk_zone)
+    and screened.repeats_nothing(history)
+    and screened.can_be_charged(register)
+    and after_stops.applies_every_stop(earlier, screened.requests, register)
+    and adds_only_mailed_stops(after_stops.ledger, earlier, stops, register, desk_zone)
+    and answers_every_stop(after_stops.notices, after_stops.refused, stops)
+    and are_true_notices(after_stops.notices, after_stops.ledger, earlier)
+    and after_stops.notices.size + after_stops.refused.size == stops.size
+    and after_stops.takes_every_good_stop(stops, earlier, register, desk_zone)
+    and are_right(screened.asks, after_stops.ledger.requests(), after_stops.requests, register)
+}
+
+// It requires what each step of `process` claims, and shows the rest of what that claims.
+proof fn week_is_right(
+  week: Week,
+  earlier: Ledger,
+  mailbox: Mailbox,
+  history: History<Request>,
+  screened: ScreenedRequests,
+  after_stops: AfterStops,
+  register: Register,
+  desk_zone: Zone,
+) {
+  spec (ledger, letters) = (week.ledger, mailbox.request_letters)
+
+  require history.accepted == earlier.requests(), history.is_indexed()
+  require is_judged(mailbox, earlier, history, screened, after_stops, register, desk_zone)
+  require is_charged_from(ledger, after_stops.ledger, after_stops.requests, register)
+  require is_permutation(ledger.requests(), after_stops.ledger.requests() + after_stops.requests)
+  require ledger.stops == after_stops.ledger.stops, week.stops == after_stops.notices
+  require ledger.closed(register) == after_stops.ledger.closed(register)
+  require ledger.has_no_fallback_from(after_stops.ledger, register)
+  require are_notices_of(week.notices, ledger, earlier, screened.positions)
+  require if has_no_repeats(ledger) { week.notices.all_distinct(each => identity_of(each.entry)) }
+  require is_permutation(week.refused, mailbox.refused + screened.refused + after_stops.refused)
+
+  claim ledger.closed(register) == earlier.closed(register) and loses_no_request(ledger, earlier)
+  claim week.adds_only_mailed_requests(earlier, mailbox, register, desk_zone)
+  claim if has_one_per_delivery(earlier) { has_one_per_delivery(ledger) }
+  claim if has_no_repeats(earlier) {
+    has_no_repeats(ledger)
+      and pays_no_repeat(ledger, earlier, letters)
+      and has_no_fallback(earlier, ledger, register)
+      and harms_no_request(ledger, earlier, mailbox, desk_zone)
+      and gives_what_is_free(ledger, earlier, register)
+      and week.answer_count(mailbox) == mailbox.message_count()
+  }
+
+  claim answers_every_stop(week.stops, week.refused, mailbox.stop_letters)
+  claim week.takes_every_good_request(mailbox, register, desk_zone)
+  claim week.takes_every_good_stop(earlier, mailbox, register, desk_zone)
+  claim week.has_true_notices(earlier) and week.announces_every_change(earlier)
+  claim every each in week.notices { ledger.entries.has(each.entry) }
+  claim if all_add_up(earlier) { all_add_up(ledger) }
+  claim week.drops_no_message(mailbox)
+
+  // A request that screening found to be new is new to the ledger.
+  prove every letter in letters {
+    was_charged(letter, earlier)
+      == (history.known.has(Identity.of_letter(letter))
+        or history.delivered.has(Delivery.of_letter(letter)))
+  }
+
+  prove if has_no_repeats(earlier) {
+    (earlier.requests() + screened.requests).all_distinct(request => Identity.of_request(request))
+  }
+
+  prove if has_one_per_delivery(earlier) {
+    (earlier.requests() + screened.requests).all_distinct(request => Delivery.of_request(request))
+  }
+
+  // What was true of the screened requests survives the stops and the charging.
+  stops_lose_nothing(earlier, screened.requests, after_stops, ledger, register)
+  stops_repeat_nothing(earlier, screened.requests, after_stops, ledger, register)
+  stops_keep_entries(earlier, screened.requests, after_stops, ledger, register)
+  stops_leave_nothing(earlier, screened.requests, after_stops, ledger, register)
+  stops_do_no_harm(earlier, ledger, mailbox, register, desk_zone)
+  free_amounts_are_right(earlier, screened, after_stops, ledger, register)
+  no_repeat_is_paid(earlier, ledger, letters, history, screened.requests)
+  ledger_has_what_was_taken(earlier, ledger, letters, history, screened)
+  prove every letter in letters {
+    if is_acceptable(letter, register, desk_zone) and letter.cut_from is none {
+      was_charged(letter, ledger)
+        or quotes_a_request(letter, ledger)
+        or has_no_figure(letter, screened.asks, screened.refused, register, desk_zone)
+    }
+  }
+
+  // The notices and the refusals tell the clerk all of it.
+  notices_are_true(week, earlier, screened.positions)
+  refusals_leave_nothing(week, screened, mailbox, after_stops, register, desk_zone)
+  still_add_up(ledger, earlier, register)
+  mail_is_answered(week, earlier, mailbox, screened, after_stops)
+}
+
 proof fn notices_are_true(week: Week, earlier: Ledger, positions: Map<Identity, Int>) {
   require are_notices_of(week.notices, week.ledger, earlier, positions)
 
@@ -90,11 +198,11 @@ proof fn mail_is_answered(
   week: Week,
   earlier: Ledger,
   mailbox: Mailbox,
-  letters: [RequestLetter],
   screened: ScreenedRequests,
   after_stops: AfterStops,
 ) {
-  require is_permutation(letters, mailbox.request_letters)
+  spec letters = mailbox.request_letters
+
   require is_permutation(week.refused, mailbox.refused + screened.refused + after_stops.refused)
   require week.stops.size + after_stops.refused.size == mailbox.stop_letters.size
   require answers_every_stop(week.stops, after_stops.refused, mailbox.stop_letters)
@@ -181,12 +289,6 @@ proof fn stops_need_no_new_row(
   }
 }
 
-spec fn lacks_a_value(requests: [Request], register: Register) -> Bool {
-  any request in requests {
-    register.get(request.contract) is some(contract) and not is_valued(request, contract)
-  }
-}
-
 spec fn has_no_new_year(was: Schedule, now: Schedule, issued: Date) -> Bool {
   every year: Int {
     if draws_on(now, issued, year) { draws_on(was, issued, year) }
@@ -204,10 +306,7 @@ proof fn stops_lose_nothing(
   require is_permutation(ledger.requests(), after_stops.ledger.requests() + after_stops.requests)
   require ledger.stops == after_stops.ledger.stops
 
-  claim every was in earlier.requests() {
-    any now in ledger.requests() { is_stopped_by(stops_since(ledger, earlier), was, now, true) }
-  }
-
+  claim loses_no_request(ledger, earlier)
   claim every was in earlier.requests() + requests { has_same_request(ledger, was) }
   claim every was in earlier.requests() + requests {
     has_identity(ledger, Identity.of_request(was))
@@ -292,19 +391,9 @@ proof fn stops_do_no_harm(
   desk_zone: Zone,
 ) {
   require adds_only_mailed_stops(ledger, earlier, mailbox.stop_letters, register, desk_zone)
-  require every was in earlier.requests() {
-    any now in ledger.requests() { is_stopped_by(stops_since(ledger, earlier), was, now, true) }
-  }
+  require loses_no_request(ledger, earlier)
 
-  claim if has_no_repeats(ledger) {
-    every was in earlier.requests() {
-      every now in ledger.requests() {
-        if Identity.of_request(now) == Identity.of_request(was) {
-          is_unharmed(was, now, mailbox, desk_zone)
-        }
-      }
-    }
-  }
+  claim if has_no_repeats(ledger) { harms_no_request(ledger, earlier, mailbox, desk_zone) }
 }
 
 proof fn stops_leave_nothing(
