@@ -2,11 +2,11 @@
 // the two, for the rules in repeats.stet.
 import time { Date }
 import zone { Zone }
-import ./charging { Request }
+import ./charging { Request, is_valued }
 import ./form { Form, RequestForm, StopForm }
 import ./identity { Delivery, Identity, says_nothing_different, stops_nothing_different }
-import ./intake
-import ./mailbox { Letter }
+import ./intake { is_acceptable, is_acceptable_stop, is_request_of, stop_of }
+import ./mailbox { Letter, RequestLetter, StopLetter }
 import ./message_ids { MessageId }
 import ./refusal { Kind, Refusal }
 import ./register { Register }
@@ -29,7 +29,9 @@ pub trait Instruction: Copy + Equal + Owned {
   // Whether the form is for the same amount, and gives no other payments.
   has_terms_of(self, form: Self.Form) -> Bool uses nothing
 
-  // What the claims mean by a form that repeats it.
+  // For the claims: when `accept` succeeds, what it returns, and what it is to repeat that.
+  spec can_accept(letter: Letter<Self.Form>, register: Register, desk_zone: Zone) -> Bool
+  spec is_made_from(self, letter: Letter<Self.Form>, register: Register, desk_zone: Zone) -> Bool
   spec is_restated_by(self, form: Self.Form) -> Bool
 }
 
@@ -42,7 +44,7 @@ pub Request is Instruction {
   Form = RequestForm
   kind = :request
 
-  fn accept(letter: Letter<RequestForm>, register: Register, desk_zone: Zone) -> Request {
+  fn accept(letter: RequestLetter, register: Register, desk_zone: Zone) -> Request {
     intake.accept(letter, register, desk_zone)
   }
 
@@ -58,6 +60,17 @@ pub Request is Instruction {
     form.count == @schedule.count and (form.count == 1 or form.interval == @schedule.interval)
   }
 
+  spec fn can_accept(letter: RequestLetter, register: Register, desk_zone: Zone) -> Bool {
+    is_acceptable(letter, register, desk_zone)
+  }
+
+  spec fn is_made_from(self, letter: RequestLetter, register: Register, desk_zone: Zone) -> Bool {
+    is_request_of(self, letter, desk_zone)
+      and @schedule.stopped_from is none
+      and register.get(@contract) is some(contract)
+      and is_valued(self, contract)
+  }
+
   spec fn is_restated_by(self, form: RequestForm) -> Bool { says_nothing_different(form, self) }
 }
 
@@ -65,7 +78,7 @@ pub Stop is Instruction {
   Form = StopForm
   kind = :stop
 
-  fn accept(letter: Letter<StopForm>, register: Register, desk_zone: Zone) -> Stop {
+  fn accept(letter: StopLetter, register: Register, desk_zone: Zone) -> Stop {
     intake.accept_stop(letter, register, desk_zone)
   }
 
@@ -75,5 +88,14 @@ pub Stop is Instruction {
   fn receipt(self) -> Moment { @received_at }
   fn day(self) -> Date { @effective_on }
   fn has_terms_of(self, form: StopForm) -> Bool { form.amount == @amount }
+
+  spec fn can_accept(letter: StopLetter, register: Register, desk_zone: Zone) -> Bool {
+    is_acceptable_stop(letter, register, desk_zone)
+  }
+
+  spec fn is_made_from(self, letter: StopLetter, _register: Register, desk_zone: Zone) -> Bool {
+    self == stop_of(letter, desk_zone)
+  }
+
   spec fn is_restated_by(self, form: StopForm) -> Bool { stops_nothing_different(form, self) }
 }

@@ -6,7 +6,7 @@ import ./instructions { Instruction }
 import ./mailbox { Letter, Refused }
 import ./refusal { Refusal }
 import ./register { Register }
-import ./replies { Quotable }
+import ./replies { Quotable, quotes }
 
 // The requests or the stops that earlier runs accepted.
 pub data History<T: Instruction> {
@@ -23,11 +23,30 @@ pub fn History.of(take accepted: List<T>) -> History<T> {
   known.reserve(accepted.size)
   delivered.reserve(accepted.size)
   for at, each in accepted {
+    invariant every identity, place in known {
+      place < at and accepted[place].identity() == identity
+    }
+
+    invariant every done in accepted[..at] { known.has(done.identity()) }
+    invariant every delivery: Delivery {
+      delivered.has(delivery) == any done in accepted[..at] { done.delivery() == delivery }
+    }
+
     known.put(each.identity(), at)
     delivered.add(each.delivery())
   }
 
-  for _, at in known { quotable.add(accepted[at]) }
+  for _, at in known {
+    invariant every each: T {
+      quotable.has(each)
+        == (not _rest.has(each.identity())
+          and known.get(each.identity()) is some(place)
+          and accepted[place] == each)
+    }
+
+    quotable.add(accepted[at])
+  }
+
   History { accepted, known, delivered, quotable }
 }
 
@@ -76,6 +95,14 @@ pub fn Answers.judge(
   register: Register,
   desk_zone: Zone,
 ) -> Verdict<T> {
+  proved require history.is_indexed()
+
+  claim if succeeds {
+    @is_right_verdict(result, letter, history, register, desk_zone)
+  }
+
+  claim if fails { @may_refuse(letter, history, register, desk_zone) }
+
   identity = Identity.of_letter(letter)
 
   // 1. This export has had the message already.
@@ -120,6 +147,13 @@ pub fn Answers.judge(
 }
 
 pub fn Answers.accept(edit self, letter: Letter<T.Form>, take verdict: Verdict<T>) {
+  proved require @are_indexed() and not @positions.has(Identity.of_letter(letter))
+  proved require if verdict is :new(instruction) {
+    has_keys_of(instruction, letter) and not @delivered.has(Delivery.of_letter(letter))
+  }
+
+  claim @are_indexed()
+
   @positions.put(Identity.of_letter(letter), letter.heading.position)
   :new(instruction) = take verdict else return
   @delivered.put(Delivery.of_letter(letter), letter.heading.position)
@@ -153,21 +187,72 @@ pub spec fn History.found(self, identity: Identity) -> T? {
   @accepted.get(try @known.get(identity))
 }
 
-// Nothing has been added twice or was known already, and the indexes have just what was added.
-pub spec fn Answers.are_indexed(self, history: History<T>) -> Bool {
+// Nothing has been added twice, and the indexes have just what was added.
+pub spec fn Answers.are_indexed(self) -> Bool {
   @added.all_distinct(each => each.identity())
     and @added.all_distinct(each => each.delivery())
     and (every each in @added {
-      @positions.has(each.identity())
-        and @delivered.has(each.delivery())
-        and not history.known.has(each.identity())
-        and not history.delivered.has(each.delivery())
-    })
-    and (every identity, _ in @positions {
-      history.known.has(identity) or any each in @added { each.identity() == identity }
+      @positions.has(each.identity()) and @delivered.has(each.delivery())
     })
     and (every delivery, _ in @delivered {
       any each in @added { each.delivery() == delivery }
     })
     and every each: T { @quotable.has(each) == @added.has(each) }
+}
+
+// Each message that has been accepted is either known or added.
+pub spec fn Answers.are_known_or_added(self, history: History<T>) -> Bool {
+  every identity, _ in @positions {
+    history.known.has(identity) or any each in @added { each.identity() == identity }
+  }
+}
+
+spec fn has_keys_of<T: Instruction>(instruction: T, letter: Letter<T.Form>) -> Bool {
+  instruction.identity() == Identity.of_letter(letter)
+    and instruction.delivery() == Delivery.of_letter(letter)
+}
+
+spec fn History.has_reported(self, letter: Letter<T.Form>) -> Bool {
+  @found(Identity.of_letter(letter)) is some(was)
+    and was.receipt() == letter.received_at
+    and not was.has_other_day_in(letter.form)
+}
+
+// Whether the letter is neither a cut copy, nor a copy of or a reply to what has been accepted.
+spec fn Answers.is_original(self, letter: Letter<T.Form>, history: History<T>) -> Bool {
+  letter.cut_from is none
+    and not history.known.has(Identity.of_letter(letter))
+    and not history.delivered.has(Delivery.of_letter(letter))
+    and not @delivered.has(Delivery.of_letter(letter))
+    and not (letter.form.day() is none and @dated_stops.has(Delivery.of_letter(letter)))
+    and not (any each: T { history.quotable.has(each) and quotes(letter, each) })
+    and not any each: T { @quotable.has(each) and quotes(letter, each) }
+}
+
+spec fn Answers.is_right_verdict(
+  self,
+  verdict: Verdict<T>,
+  letter: Letter<T.Form>,
+  history: History<T>,
+  register: Register,
+  desk_zone: Zone,
+) -> Bool {
+  not @positions.has(Identity.of_letter(letter)) and match verdict {
+    :already_reported => history.has_reported(letter)
+    :new(instruction) => @is_original(letter, history)
+      and T.can_accept(letter, register, desk_zone)
+      and instruction.is_made_from(letter, register, desk_zone)
+  }
+}
+
+spec fn Answers.may_refuse(
+  self,
+  letter: Letter<T.Form>,
+  history: History<T>,
+  register: Register,
+  desk_zone: Zone,
+) -> Bool {
+  @positions.has(Identity.of_letter(letter))
+    or not (history.has_reported(letter)
+      or (@is_original(letter, history) and T.can_accept(letter, register, desk_zone)))
 }

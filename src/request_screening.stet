@@ -8,6 +8,7 @@ import ./intake { first_day, is_acceptable, is_request_of }
 import ./mailbox { Refused, RequestLetter }
 import ./register { Register }
 import ./repeats { Answers, History }
+import ./replies { quotes }
 import ./years { contract_year }
 
 // `requests` are the new ones. `positions` says where those and the repeats are in the mailbox.
@@ -49,13 +50,17 @@ pub fn screen(
     invariant so_far(answers, asks).can_be_charged(register)
 
     // What `judge` looks up is right, and none of it was received after this letter.
-    invariant answers.are_indexed(history) and answers.dated_stops.is_empty()
+    invariant answers.are_indexed() and answers.are_known_or_added(history)
+    invariant answers.dated_stops.is_empty()
     invariant every request in answers.added {
       at > 0 and request.received_at <= letters[at - 1].received_at
     }
 
     invariant every ask in asks { at > 0 and ask.received_at <= letters[at - 1].received_at }
 
+    prove is_quote(letter, history, answers.added)
+      == ((any each: Request { history.quotable.has(each) and quotes(letter, each) })
+        or any each: Request { answers.quotable.has(each) and quotes(letter, each) })
     {
       var verdict = answers.judge(letter, history, register, desk_zone)
       if edit verdict is :new(request) and request.is_for_free_amount {

@@ -124,6 +124,43 @@ fn answer(
   register: Register,
   desk_zone: Zone,
 ) -> StopNotice? {
+  proved require history.is_indexed()
+    and answers.are_indexed()
+    and answers.are_known_or_added(history)
+
+  claim answers.are_indexed() and answers.are_known_or_added(history)
+  claim every delivery, _ in answers.dated_stops {
+    (old answers).dated_stops.has(delivery) or has_dated_copy(delivery, [letter])
+  }
+
+  claim if result is some(notice) {
+    is_letter_of(letter, notice.stop) and answers.refused == (old answers).refused
+  } else {
+    answers.refused.size == (old answers).refused.size + 1
+      and (old answers).refused.is_prefix_of(answers.refused)
+      and answers.refused[answers.refused.size - 1].heading == letter.heading
+  }
+
+  claim if result is some(notice) and notice.is_new {
+    answers.added == (old answers).added + [notice.stop]
+      and is_mailed(notice.stop, [letter], register, desk_zone)
+      and not history.known.has(Identity.of_stop(notice.stop))
+      and not has_nothing_left(notice.stop, stoppable.requests, stoppable.reported_count)
+  } else {
+    answers.added == (old answers).added
+  }
+
+  claim if result is some(notice) and not notice.is_new { history.accepted.has(notice.stop) }
+
+  // A stop from the owner is refused only if it's a copy or a reply, or has no payment to stop.
+  claim if is_acceptable_stop(letter, register, desk_zone) {
+    (any stop in history.accepted + answers.added { is_repeat_of(letter, stop) })
+      or letter.cut_from is not none
+      or (letter.form.effective_on is none
+        and (old answers).dated_stops.has(Delivery.of_letter(letter)))
+      or has_nothing_left(stop_of(letter, desk_zone), stoppable.requests, stoppable.reported_count)
+  }
+
   {
     verdict = answers.judge(letter, history, register, desk_zone)
     notice = match verdict {

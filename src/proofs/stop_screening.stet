@@ -40,10 +40,12 @@ spec fn are_sound(
   register: Register,
   desk_zone: Zone,
 ) -> Bool {
-  answers.are_indexed(history)
+  answers.are_indexed()
+    and answers.are_known_or_added(history)
     and (every delivery, _ in answers.dated_stops { has_dated_copy(delivery, letters) })
     and (every stop in answers.added {
-      is_mailed(stop, letters, register, desk_zone)
+      not is_remembered(stop, earlier)
+        and is_mailed(stop, letters, register, desk_zone)
         and any notice in notices { notice.stop == stop }
     })
     and every notice in notices {
