@@ -58,6 +58,7 @@ pub fn screen(
 
     invariant every ask in asks { at > 0 and ask.received_at <= letters[at - 1].received_at }
 
+    // `judge` speaks of its indexes, and the claims of the requests in them.
     prove is_quote(letter, history, answers.added)
       == ((any each: Request { history.quotable.has(each) and quotes(letter, each) })
         or any each: Request { answers.quotable.has(each) and quotes(letter, each) })
@@ -77,6 +78,7 @@ pub fn screen(
   so_far(answers, asks)
 }
 
+// What the claims are about, without the indexes.
 fn so_far(take answers: Answers<Request>, take asks: List<Ask>) -> ScreenedRequests {
   Answers { added, positions, refused, .. } = take answers
   ScreenedRequests { requests: added, positions, refused, asks }
