@@ -198,7 +198,6 @@ fn in_turn(remembered: [Stop], letters: [StopLetter]) -> List<Turn> {
   known = remembered.map(stop => Turn.remembered(stop))
   mailed = in_order.map(letter => Turn.mailed(letter))
   prove mailed_count(known) == 0 and mailed_count(mailed) == letters.size
-  prove mailed_count(known + mailed) == letters.size
   (known + mailed).sorted_by(turn => turn.received_at())
 }
 

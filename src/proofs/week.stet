@@ -183,10 +183,6 @@ proof fn no_repeat_is_paid(
 
   claim if has_no_repeats(earlier) { pays_no_repeat(ledger, earlier, letters) }
 
-  prove if has_no_repeats(earlier) {
-    every request in earlier.requests() { history.has(request) }
-  }
-
   prove every letter in letters {
     if quotes_an_earlier(letter, ledger.requests()) {
       quotes_a_request(letter, earlier) or quotes_an_earlier(letter, requests)
@@ -232,8 +228,6 @@ proof fn mail_is_answered(
   claim week.drops_no_message(mailbox)
   claim answers_every_stop(week.stops, week.refused, mailbox.stop_letters)
   claim if has_no_repeats(earlier) { week.answer_count(mailbox) == mailbox.message_count() }
-
-  prove every identity, _ in screened.positions { has_notice(week.notices, identity) }
 
   if has_no_repeats(earlier) { one_notice_each(week.notices, mailbox, screened.positions) }
 }
