@@ -333,3 +333,22 @@ The tests cover these jobs, and no proof does:
 A ledger isn't read if it has a negative amount, a schedule that doesn't fit the calendar, a request
 twice or an entry that doesn't add up. Just before the ledger is saved, the run checks that nothing else
 has changed it. The limits in package.stet keep the tool from changing any other file.
+
+## Finding your way in the code
+A run goes through these modules of src/, in this order:
+
+| Step | Where it is |
+|-|-|
+| Read the command line and the files | main.stet, register.stet and ledger.stet |
+| Split the mailbox, and read each message | mailbox.stet, with splitting.stet, joins.stet, envelope.stet, plain_text.stet and cut_copies.stet |
+| Read a message's form | form.stet, with quotes.stet and form_lines.stet |
+| Match mail with an old ledger's requests that have no ID | old_entries.stet |
+| Accept or refuse each request and stop | week.stet, which calls request_screening.stet and stop_screening.stet. Both ask `Answers.judge` in repeats.stet, which has the rules on copies and replies in order |
+| Work out free amounts, and stop payments | free_amount.stet and stopped_payments.stet |
+| Charge the requests | ledger.stet, with charging.stet and schedule.stet |
+| Write the report | report.stet and refusal.stet |
+
+The claims on `week.process` are the main rules, and their lemmas are in src/proofs/. A module's own tests are
+beside it, and week.tests has the plain models. src/tests/ has the tests of the whole tool by subject, with their
+helpers in samples.tests, desk.tests and drawn.tests. To check everything, run `stet prove --thorough` and then
+`stet test --thorough --scripts`.

@@ -108,26 +108,24 @@ pub fn Answers.judge(
   // 1. This export has had the message already.
   if @positions.get(identity) is some(position) { fail Refusal.duplicate(position) }
 
-  // 2. An earlier run accepted it, so it stays accepted, even if it's cut or the owner's address
-  //    has
-  // changed. But its ID may have been reused, or it may be the whole of one that was cut before its
-  // day. The clerk has to hear of either.
+  // 2. An earlier run accepted it, so it stays accepted, even if it's cut or from an old address.
+  //    But its ID may have been reused, or it may be the whole of one that was cut before its day.
+  //    The clerk has to hear of either.
   if history.get(identity) is some(was) {
     if was.receipt() != letter.received_at { fail Refusal.other_delivery(T.kind) }
     if was.has_other_day_in(letter.form) { fail Refusal.changed_copy(T.kind) }
     return :already_reported
   }
 
-  // 3. Its text is the start of another's in this export, whatever became of that
-  //    (cut_copies.stet).
+  // 3. Its text is the start of another's in this export, whatever became of that one.
   if letter.cut_from is some(position) { fail Refusal.duplicate(position) }
 
   // 4. The register or its dates rule it out.
   instruction = T.accept(letter, register, desk_zone)
 
   // 5. Another copy of its delivery counts. Check 3 misses that one if it was in an earlier export,
-  // or if neither text is the start of the other, as when lines are gone from the middle. Checks 1
-  // and 2 miss it if it has other payments.
+  //    or if neither text is the start of the other, as when lines are gone from the middle.
+  //    Checks 1 and 2 miss it if it has other payments.
   delivery = Delivery.of_letter(letter)
   if history.delivered.has(delivery) { fail Refusal.changed_copy(T.kind) }
   if @delivered.get(delivery) is some(position) { fail Refusal.duplicate(position) }
@@ -143,6 +141,7 @@ pub fn Answers.judge(
     fail Refusal.quoted(T.kind)
   }
 
+  // 7. The caller may still refuse it, if there's nothing left for it to take free or to stop.
   :new(instruction)
 }
 

@@ -106,7 +106,7 @@ pub fn process(register: Register, earlier: Ledger, mailbox: Mailbox, desk_zone:
   }
 
   history = History.of(earlier.entries.map(entry => entry.request))
-  (screened, after_stops) = judge(mailbox, earlier, history, register, desk_zone)
+  (screened, after_stops) = screen_mail(mailbox, earlier, history, register, desk_zone)
   spec judged = (screened, after_stops)  // for the last lemma, since parts of them are moved first
 
   proof stops_need_no_new_row(earlier, screened.requests, after_stops, register)
@@ -123,7 +123,7 @@ pub fn process(register: Register, earlier: Ledger, mailbox: Mailbox, desk_zone:
 
 // Screens the requests and carries out the stops. That takes one round, unless a new letter asks
 // for the free amount.
-fn judge(
+fn screen_mail(
   mailbox: Mailbox,
   earlier: Ledger,
   history: History<Request>,
@@ -168,7 +168,7 @@ fn announce(
   })
 
   prove if has_no_repeats(ledger) { notices.all_distinct(each => identity_of(each.entry)) }
-  spec unsorted = notices
+  spec unsorted = notices  // so that the lemma can compare them with the sorted ones
   notices.sort_by(each => each.entry.request.received_at)
   proof permutation_distinct(notices, unsorted, each => identity_of(each.entry))
   notices

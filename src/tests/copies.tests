@@ -201,8 +201,8 @@ test "a stop that reaches only the free amount still has its copy refused" with 
   })
 }
 
-// Each pair's texts differ below the form, so neither is a cut copy. Then the second export has
-// nothing to compare its messages with but the ledger.
+// In the first export, the shorter of each pair lacks lines from its middle, so it isn't a cut
+// copy. In the second, the other copies are only in the ledger.
 test "one copy of a delivery counts, even if their texts differ or they're in two exports"
     with scenarios {
   stop = "Contract: A-1\nStop: $6,000.00\nEffective: 2027"
