@@ -107,17 +107,22 @@ pub fn process(register: Register, earlier: Ledger, mailbox: Mailbox, desk_zone:
 
   history = History.of(earlier.entries.map(entry => entry.request))
   (screened, after_stops) = screen_mail(mailbox, earlier, history, register, desk_zone)
-  spec judged = (screened, after_stops)  // for the last lemma, since parts of them are moved first
+
+  // These are freed or moved below, and the last lemma still speaks of them.
+  spec (as_indexed, as_screened, as_stopped) = (history, screened, after_stops)
+  History { known, .. } = take history  // The rest is large, and isn't needed any more.
 
   proof stops_need_no_new_row(earlier, screened.requests, after_stops, register)
   ledger = after_stops.ledger.with_requests(register, after_stops.requests)
   _ = take after_stops.ledger  // That's a whole copy of the entries, so free it now.
 
-  notices = announce(ledger, earlier, history, screened.positions)
+  notices = announce(ledger, earlier, known, screened.positions)
   var refused = mailbox.refused + screened.refused + after_stops.refused
   refused.sort_by_int(message => message.heading.position)
   week = Week { ledger, notices, stops: after_stops.notices, refused }
-  proof week_is_right(week, earlier, mailbox, history, judged.0, judged.1, register, desk_zone)
+  proof week_is_right(
+    week, earlier, mailbox, as_indexed, as_screened, as_stopped, register, desk_zone,
+  )
   week
 }
 
@@ -145,14 +150,17 @@ fn screen_mail(
   }
 }
 
-// `positions` has the mailbox's requests.
+// `known` says where each request is in `earlier`, and `positions` has the mailbox's requests.
 fn announce(
   ledger: Ledger,
   earlier: Ledger,
-  history: History<Request>,
+  known: Map<Identity, Size>,
   positions: Map<Identity, Int>,
 ) -> List<Notice> {
-  proved require history.accepted == earlier.requests() and history.is_indexed()
+  proved require every entry in earlier.entries { known.has(identity_of(entry)) }
+  proved require every identity, at in known {
+    at < earlier.entries.size and identity_of(earlier.entries[at]) == identity
+  }
 
   claim are_notices_of(result, ledger, earlier, positions)
   claim if has_no_repeats(ledger) { result.all_distinct(each => identity_of(each.entry)) }
@@ -163,7 +171,7 @@ fn announce(
   prove if has_no_repeats(ledger) { ledger.entries.all_distinct(entry => identity_of(entry)) }
   var notices = ledger.entries.filter_map(entry => {
     identity = Identity.of_request(entry.request)
-    at = history.known.get(identity) else return Notice { status: :new, entry }
+    at = known.get(identity) else return Notice { status: :new, entry }
     notice(entry, earlier.entries[at], positions.has(identity))
   })
 
